@@ -1,0 +1,15 @@
+# Notes
+
+## Open questions about the spec
+- Can a "whole number" be negative? We take it to be 0 or more, so a cell with no bounds can't go
+  below 0, and a negative total, entry or bound is refused.
+
+## Rules that must always hold
+1. Every filling that I'm given adds up to each row total and column total, and keeps each cell
+   within its bounds.
+2. If my table can be filled, I get a filling. I'm never told that it can't be.
+3. If it can't be filled, the rows and columns that I'm told about really can't all meet their totals.
+4. No valid filling has a cell outside the range that I was given for it.
+5. Both ends of each range are reached by some valid filling.
+6. An unknown cell is called forced exactly when every valid filling gives it the same value.
+7. If I keep asking for further fillings, I get every valid one, and none of them twice.
