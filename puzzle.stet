@@ -1,0 +1,82 @@
+// What survives of a table: its totals, and what's known about each cell.
+
+// A table's cells, as a list of rows.
+pub type Table = List<List<Int>>
+
+// The whole numbers from low to high, with both ends included.
+pub data Range { low: Int, high: Int } where 0 <= low <= high
+
+pub fn Range.has(self, value: Int) -> Bool { @low <= value <= @high }
+
+pub fn Range.is_single(self) -> Bool { @low == @high }
+
+Range is Shown {
+  fn text(self) -> Text {
+    if @is_single() { "{@low}" } else { "{@low} to {@high}" }
+  }
+}
+
+// What's known about one cell. A bound includes the number that it names.
+pub type Clue = unknown | known(Int) | at_least(Int) | at_most(Int) | between(Int, Int)
+
+pub type InputError =
+  | negative_row_total(Int)
+  | negative_column_total(Int)
+  | no_such_cell(Int, Int)
+  | negative_clue(Int, Int)
+  | reversed_bounds(Int, Int)
+
+InputError is Shown {
+  fn text(self) -> Text {
+    match self {
+      :negative_row_total(row) => "the total of row {row} is negative"
+      :negative_column_total(column) => "the total of column {column} is negative"
+      :no_such_cell(row, column) => "there's no cell at row {row}, column {column}"
+      :negative_clue(row, column) => "the clue for row {row}, column {column} is negative"
+      :reversed_bounds(row, column) => "the bounds for row {row}, column {column} are reversed"
+    }
+  }
+}
+
+const largest = Int.max_value()
+
+pub type Puzzle {
+  pub readonly row_totals: List<Int>,
+  pub readonly column_totals: List<Int>,
+  pub readonly bounds: List<List<Range>>,
+}
+
+// Makes a puzzle in which every cell is unknown.
+pub fn Puzzle.new(row_totals: [Int], column_totals: [Int]) -> Puzzle fails InputError {
+  if row_totals.find_where(total => total < 0) is some(row) { fail :negative_row_total(row) }
+  if column_totals.find_where(total => total < 0) is some(column) {
+    fail :negative_column_total(column)
+  }
+
+  unknown_row = List.filled(column_totals.size, Range { low: 0, high: largest })
+  Puzzle { row_totals, column_totals, bounds: List.filled(row_totals.size, unknown_row) }
+}
+
+pub fn Puzzle.height(self) -> Size { @row_totals.size }
+
+pub fn Puzzle.width(self) -> Size { @column_totals.size }
+
+pub fn Puzzle.has_cell(self, row: Int, column: Int) -> Bool {
+  0 <= row < @height() and 0 <= column < @width()
+}
+
+// Says what's known about a cell, in place of any earlier clue for it.
+pub fn Puzzle.set(edit self, row: Int, column: Int, clue: Clue) fails InputError {
+  if not @has_cell(row, column) { fail :no_such_cell(row, column) }
+  (low, high) = match clue {
+    :unknown => (0, largest)
+    :known(value) => (value, value)
+    :at_least(least) => (least, largest)
+    :at_most(most) => (0, most)
+    :between(least, most) => (least, most)
+  }
+
+  if low < 0 or high < 0 { fail :negative_clue(row, column) }
+  if low > high { fail :reversed_bounds(row, column) }
+  @bounds[row][column] = Range { low, high }
+}

@@ -1,0 +1,36 @@
+test "a negative total is refused, and named" {
+  expect Puzzle.new([1, -1], [0]) fails :negative_row_total(1)
+  expect Puzzle.new([1], [2, 0, -1]) fails :negative_column_total(2)
+}
+
+test "each clue replaces the bounds of just its cell" {
+  (clue, low, high) = each(
+    (Clue.unknown, 0, largest),
+    (Clue.known(4), 4, 4),
+    (Clue.at_least(2), 2, largest),
+    (Clue.at_most(7), 0, 7),
+    (Clue.between(2, 7), 2, 7),
+  )
+
+  var puzzle = Puzzle.new([5, 5], [4, 6])
+  puzzle.set(1, 0, :known(3))
+  puzzle.set(1, 0, clue)
+  open = Range { low: 0, high: largest }
+  expect puzzle.bounds == [[open, open], [Range { low, high }, open]]
+}
+
+test "a clue that's refused changes nothing" {
+  var puzzle = Puzzle.new([5, 5], [10])
+  before = puzzle
+  expect puzzle.set(2, 0, :known(1)) fails :no_such_cell(2, 0)
+  expect puzzle.set(0, 1, :known(1)) fails :no_such_cell(0, 1)
+  expect puzzle.set(-1, 0, :known(1)) fails :no_such_cell(-1, 0)
+  expect puzzle.set(1, 0, :known(-1)) fails :negative_clue(1, 0)
+  expect puzzle.set(1, 0, :at_most(-1)) fails :negative_clue(1, 0)
+  expect puzzle.set(1, 0, :between(-1, 3)) fails :negative_clue(1, 0)
+  expect puzzle.set(1, 0, :between(3, 2)) fails :reversed_bounds(1, 0)
+  expect puzzle == before
+}
+
+expect "{Range { low: 2, high: 5 }}, {Range { low: 3, high: 3 }}" == "2 to 5, 3"
+expect "{InputError.no_such_cell(2, 0)}" == "there's no cell at row 2, column 0"
