@@ -3,6 +3,7 @@
 
 pub module
 
+import ./conflict
 import ./puzzle as puzzles
 
 pub type Puzzle = puzzles.Puzzle
@@ -10,3 +11,5 @@ pub type Clue = puzzles.Clue
 pub type InputError = puzzles.InputError
 pub type Range = puzzles.Range
 pub type Table = puzzles.Table
+pub type Conflict = conflict.Conflict
+pub type Side = conflict.Side
