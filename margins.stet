@@ -3,6 +3,7 @@
 
 pub module
 
+import ./balance { balanced_draft }
 import ./conflict
 import ./puzzle as puzzles
 
@@ -13,3 +14,6 @@ pub type Range = puzzles.Range
 pub type Table = puzzles.Table
 pub type Conflict = conflict.Conflict
 pub type Side = conflict.Side
+
+// Returns one table that matches all the totals and clues.
+pub fn fill(puzzle: Puzzle) -> Table fails Conflict { balanced_draft(puzzle).values }

@@ -1,0 +1,40 @@
+// Brings a draft's lines to their totals.
+
+import ./conflict { Conflict, Side, conflict_among, obvious_conflict }
+import ./draft { Draft }
+import ./puzzle { Puzzle }
+import ./search { Region, find_chain }
+
+// Returns a draft in which every line meets its total.
+pub fn balanced_draft(puzzle: Puzzle) -> Draft fails Conflict {
+  if obvious_conflict(puzzle) is some(conflict) { fail conflict }
+
+  var draft = Draft.new(puzzle)
+  shift_directly(edit draft)
+  while draft.surplus.find_where(amount => amount > 0) is some(giver) {
+    taker = draft.surplus.find_where(amount => amount < 0) else panic("the grand totals are equal")
+    match find_chain(draft, giver, taker) {
+      :chain(chain) => draft.shift(chain)
+      :cut_off(region) => fail conflict_in(puzzle, region)
+    }
+  }
+
+  draft
+}
+
+// Tries each cell as a chain by itself, which does most of the work with no search.
+fn shift_directly(edit draft: Draft) {
+  height = draft.puzzle.height()
+  for row in 0..height {
+    for column in height..draft.surplus.size {
+      if draft.surplus[row] > 0 and draft.surplus[column] < 0 { draft.shift([row, column]) }
+    }
+  }
+}
+
+fn conflict_in(puzzle: Puzzle, region: Region) -> Conflict {
+  height = puzzle.height()
+  side: Side = if region.direction is :forward { :rows } else { :columns }
+  conflict_among(puzzle, region.has_line[..height], region.has_line[height..], side)
+    else panic("a region that's cut off can't meet its totals")
+}

@@ -1,0 +1,92 @@
+import margins { Conflict, Puzzle }
+import random
+import ./model { Problem, allows, small_problem, solvable }
+
+test "a table is filled even where the first guess has to be undone" {
+  var puzzle = Puzzle.new([1, 1, 1], [1, 1, 1])
+  for (row, column) in [(0, 2), (1, 0), (2, 1), (2, 2)] { puzzle.set(row, column, :known(0)) }
+  expect margins.fill(puzzle) == [[0, 1, 0], [0, 0, 1], [1, 0, 0]]
+}
+
+test "a table with no cells is filled just when its totals are 0" {
+  expect margins.fill(Puzzle.new([], [])) == []
+  expect margins.fill(Puzzle.new([0, 0], [])) == [[], []]
+  expect margins.fill(Puzzle.new([], [0])) == []
+  expect margins.fill(Puzzle.new([], [1])) fails Conflict { too_large: :columns, gap: 1, .. }
+}
+
+test "totals can be as large as an Int" {
+  most = Int.max_value()
+  var puzzle = Puzzle.new([most, most], [most, most])
+  puzzle.set(1, 1, :at_most(1))
+  expect margins.fill(puzzle) == [[1, most - 1], [most - 1, 1]]
+}
+
+test "a conflict among a few lines names just those" {
+  // Rows 1 and 2 can only use column 0, and each of them would fit there alone.
+  var puzzle = Puzzle.new([9, 3, 3, 9, 9], [5, 9, 9, 10])
+  for row in 1..=2 {
+    for column in 1..=3 { puzzle.set(row, column, :known(0)) }
+  }
+
+  _ = margins.fill(puzzle) catch conflict {
+    expect "{conflict}"
+      == "rows 1 and 2 must add up to 6, but the cells there hold at most 5"
+        + " if column 0 must add up to 5"
+
+    return
+  }
+
+  expect false
+}
+
+// Says whether the named lines can all meet their totals, by trying every value in their cells.
+fn can_reconcile(problem: Problem, conflict: Conflict) -> Bool {
+  // The totals that are left to meet, for each way to fill the cells so far.
+  var states = Set.of([(problem.row_totals, problem.column_totals)])
+  largest = max(problem.row_totals.sum(), problem.column_totals.sum())
+  for row, clues in problem.clues {
+    for column, clue in clues {
+      in_row = conflict.rows.has(row)
+      in_column = conflict.columns.has(column)
+      if not in_row and not in_column { continue }
+      var next = Set<(List<Int>, List<Int>)>()
+      for state in states {
+        for value in 0..=largest {
+          var (rows, columns) = copy state
+          if in_row { rows[row] -= value }
+          if in_column { columns[column] -= value }
+          if rows[row] < 0 or columns[column] < 0 { break }
+          if allows(clue, value) { next.add((rows, columns)) }
+        }
+      }
+
+      states = next
+    }
+  }
+
+  states.any(((rows, columns)) => {
+    conflict.rows.all(row => rows[row] == 0) and conflict.columns.all(at => columns[at] == 0)
+  })
+}
+
+test "a small problem gets a valid filling, or else lines that can't be reconciled" (seed: u32) {
+  var rng = random.new(seed)
+  for _ in 0..10 {
+    problem = small_problem(edit rng)
+    puzzle = problem.puzzle()
+    table = margins.fill(puzzle) catch conflict {
+      expect problem.all_fillings().is_empty()
+      expect not can_reconcile(problem, conflict)
+      continue
+    }
+
+    expect problem.is_filled_by(table)
+  }
+}
+
+test "a larger problem that was made from a table is always filled" (seed: u32) {
+  var rng = random.new(seed)
+  problem = solvable(edit rng, rng.below(20), rng.below(20), each(1, 1 << 55))
+  expect problem.is_filled_by(margins.fill(problem.puzzle()))
+}
