@@ -22,6 +22,21 @@ pub fn balanced_draft(puzzle: Puzzle) -> Draft fails Conflict {
   draft
 }
 
+// Moves a held cell of a balanced draft as near to a goal within its bounds as the totals and the
+// other held cells allow. The draft ends up balanced again.
+pub fn push(edit draft: Draft, row: Size, column: Size, goal: Int) {
+  draft.put(row, column, goal)
+  column_line = draft.puzzle.height() + column
+  (giver, taker) = if draft.surplus[row] > 0 { (row, column_line) } else { (column_line, row) }
+  while draft.surplus[giver] > 0 {
+    :chain(chain) = find_chain(draft, giver, taker) else break
+    draft.shift(chain)
+  }
+
+  // The cell takes back whatever the chains couldn't carry.
+  draft.put(row, column, goal + draft.surplus[row])
+}
+
 // Tries each cell as a chain by itself, which does most of the work with no search.
 fn shift_directly(edit draft: Draft) {
   height = draft.puzzle.height()

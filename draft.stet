@@ -11,6 +11,9 @@ pub type Draft {
   pub readonly puzzle: Puzzle,
   pub readonly values: Table,
 
+  // Chains leave a cell alone while it's held.
+  pub readonly is_held: List<List<Bool>>,
+
   // What each line has to pass on before it meets its total. It's negative if the line is owed.
   pub readonly surplus: List<Int>,
 
@@ -31,7 +34,8 @@ pub fn Draft.new(puzzle: Puzzle) -> Draft {
   }
 
   values = puzzle.bounds.map(row => row.map(bounds => bounds.low))
-  Draft { puzzle, values, surplus, links: links_of(puzzle) }
+  is_held = List.filled(height, List.filled(puzzle.width(), false))
+  Draft { puzzle, values, is_held, surplus, links: links_of(puzzle) }
 }
 
 fn links_of(puzzle: Puzzle) -> List<List<Size>> {
@@ -51,11 +55,22 @@ fn links_of(puzzle: Puzzle) -> List<List<Size>> {
 // Returns the most that one line can pass to a line that crosses it.
 pub fn Draft.room(self, from: Size, to: Size) -> Int {
   height = @puzzle.height()
-  if from < height {
-    @puzzle.bounds[from][to - height].high - @values[from][to - height]
-  } else {
-    @values[to][from - height] - @puzzle.bounds[to][from - height].low
-  }
+  (row, column) = if from < height { (from, to - height) } else { (to, from - height) }
+  if @is_held[row][column] { return 0 }
+  bounds = @puzzle.bounds[row][column]
+  if from < height { bounds.high - @values[row][column] } else { @values[row][column] - bounds.low }
+}
+
+pub fn Draft.hold(edit self, row: Size, column: Size) { @is_held[row][column] = true }
+
+pub fn Draft.release(edit self, row: Size, column: Size) { @is_held[row][column] = false }
+
+// Gives a cell another value within its bounds, and leaves its row and column to make up for that.
+pub fn Draft.put(edit self, row: Size, column: Size, value: Int) {
+  rise = value - @values[row][column]
+  @values[row][column] = value
+  @surplus[row] -= rise
+  @surplus[@puzzle.height() + column] += rise
 }
 
 // Shifts as much as it can from the first line of a chain to the last, without giving away more

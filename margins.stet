@@ -6,6 +6,7 @@ pub module
 import ./balance { balanced_draft }
 import ./conflict
 import ./puzzle as puzzles
+import ./ranges { ranges_of }
 
 pub type Puzzle = puzzles.Puzzle
 pub type Clue = puzzles.Clue
@@ -17,3 +18,33 @@ pub type Side = conflict.Side
 
 // Returns one table that matches all the totals and clues.
 pub fn fill(puzzle: Puzzle) -> Table fails Conflict { balanced_draft(puzzle).values }
+
+// A cell that its clue left open, but that has the same value in every filling.
+pub data ForcedCell { row: Size, column: Size, value: Int }
+
+pub data Solution {
+  filling: Table,
+  ranges: List<List<Range>>,  // Every cell has one, and a known cell's is just its value.
+  forced: List<ForcedCell>,   // These are in reading order.
+}
+
+// Returns one filling, the tightest range for each cell, and the cells that are forced.
+pub fn solve(puzzle: Puzzle) -> Solution fails Conflict {
+  draft = balanced_draft(puzzle)
+  filling = draft.values
+  ranges = ranges_of(draft)
+  Solution { filling, forced: forced_cells(puzzle, ranges), ranges }
+}
+
+fn forced_cells(puzzle: Puzzle, ranges: [List<Range>]) -> List<ForcedCell> {
+  var forced = List<ForcedCell>()
+  for row, in_row in ranges {
+    for column, range in in_row {
+      if range.is_single() and not puzzle.bounds[row][column].is_single() {
+        forced.push(ForcedCell { row, column, value: range.low })
+      }
+    }
+  }
+
+  forced
+}
