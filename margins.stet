@@ -3,8 +3,9 @@
 
 pub module
 
-import ./balance { balanced_draft }
+import ./balance { balanced_draft, push }
 import ./conflict
+import ./fillings as listing
 import ./puzzle as puzzles
 import ./ranges { ranges_of }
 
@@ -15,6 +16,7 @@ pub type Range = puzzles.Range
 pub type Table = puzzles.Table
 pub type Conflict = conflict.Conflict
 pub type Side = conflict.Side
+pub type Fillings = listing.Fillings
 
 // Returns one table that matches all the totals and clues.
 pub fn fill(puzzle: Puzzle) -> Table fails Conflict { balanced_draft(puzzle).values }
@@ -48,3 +50,19 @@ fn forced_cells(puzzle: Puzzle, ranges: [List<Range>]) -> List<ForcedCell> {
 
   forced
 }
+
+// Returns a filling in which a cell has the given value, or none if that's outside the cell's
+// range.
+pub fn fill_with(puzzle: Puzzle, row: Size, column: Size, value: Int) -> Table? fails Conflict {
+  require puzzle.has_cell(row, column)
+
+  var draft = balanced_draft(puzzle)
+  if not puzzle.bounds[row][column].has(value) { return none }
+  draft.hold(row, column)
+  push(edit draft, row, column, value)
+  if draft.values[row][column] == value { draft.values } else { none }
+}
+
+// Returns an iterator over every filling, in dictionary order. There can be very many, and each is
+// only worked out when it's asked for.
+pub fn fillings(puzzle: Puzzle) -> Fillings fails Conflict { Fillings.new(balanced_draft(puzzle)) }
