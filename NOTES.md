@@ -13,3 +13,12 @@
 5. Both ends of each range are reached by some valid filling.
 6. An unknown cell is called forced exactly when every valid filling gives it the same value.
 7. If I keep asking for further fillings, I get every valid one, and none of them twice.
+
+## Other rules
+- A cell counts as given if its clue allows just one value, as `:between(3, 3)` and `:at_most(0)`
+  do. A given cell is never listed as forced.
+- If there are several conflicts, just one is reported. Grand totals that differ come first, and
+  then a row or a column that conflicts with its own cells. Any other conflict is real, but may not
+  be the smallest one.
+- A table may have no rows or no columns. It has one filling if all its totals are 0.
+- The same puzzle always gives the same filling, which isn't chosen to be typical or likely.
