@@ -19,6 +19,24 @@ Range is Shown {
 // What's known about one cell. A bound includes the number that it names.
 pub type Clue = unknown | known(Int) | at_least(Int) | at_most(Int) | between(Int, Int)
 
+pub spec fn Clue.is_valid(self) -> Bool {
+  match self {
+    :unknown => true
+    :known(number) | :at_least(number) | :at_most(number) => number >= 0
+    :between(least, most) => 0 <= least <= most
+  }
+}
+
+pub spec fn Clue.allows(self, value: Int) -> Bool {
+  match self {
+    :unknown => value >= 0
+    :known(known) => value == known
+    :at_least(least) => value >= least
+    :at_most(most) => 0 <= value <= most
+    :between(least, most) => least <= value <= most
+  }
+}
+
 pub type InputError =
   | negative_row_total(Int)
   | negative_column_total(Int)
@@ -45,9 +63,24 @@ pub type Puzzle {
   pub readonly column_totals: List<Int>,
   pub readonly bounds: List<List<Range>>,
 }
+  claim every total in @row_totals { total >= 0 }
+  claim every total in @column_totals { total >= 0 }
+  claim @bounds.size == @row_totals.size
+  claim every row in @bounds { row.size == @column_totals.size }
 
 // Makes a puzzle in which every cell is unknown.
 pub fn Puzzle.new(row_totals: [Int], column_totals: [Int]) -> Puzzle fails InputError {
+  claim fails == (row_totals.any(total => total < 0) or column_totals.any(total => total < 0))
+  claim if succeeds {
+    result.row_totals == row_totals and result.column_totals == column_totals
+  }
+
+  claim if succeeds {
+    every row in result.bounds {
+      every bounds in row { bounds.low == 0 and bounds.high == Int.max_value() }
+    }
+  }
+
   if row_totals.find_where(total => total < 0) is some(row) { fail :negative_row_total(row) }
   if column_totals.find_where(total => total < 0) is some(column) {
     fail :negative_column_total(column)
@@ -67,6 +100,19 @@ pub fn Puzzle.has_cell(self, row: Int, column: Int) -> Bool {
 
 // Says what's known about a cell, in place of any earlier clue for it.
 pub fn Puzzle.set(edit self, row: Int, column: Int, clue: Clue) fails InputError {
+  claim succeeds == (@has_cell(row, column) and clue.is_valid())
+  claim if fails { identical(self, old self) }
+  claim @row_totals == old @row_totals and @column_totals == old @column_totals
+  claim if succeeds {
+    every value: Int { @bounds[row][column].has(value) == clue.allows(value) }
+  }
+
+  claim every r in 0..@height() {
+    every c in 0..@width() {
+      (r == row and c == column) or @bounds[r][c] == (old @bounds)[r][c]
+    }
+  }
+
   if not @has_cell(row, column) { fail :no_such_cell(row, column) }
   (low, high) = match clue {
     :unknown => (0, largest)
@@ -79,4 +125,30 @@ pub fn Puzzle.set(edit self, row: Int, column: Int, clue: Clue) fails InputError
   if low < 0 or high < 0 { fail :negative_clue(row, column) }
   if low > high { fail :reversed_bounds(row, column) }
   @bounds[row][column] = Range { low, high }
+}
+
+// Says whether a table has the puzzle's shape, and keeps every cell within its bounds.
+pub spec fn Puzzle.allows(self, table: Table) -> Bool {
+  table.size == @height()
+    and (every values in table { values.size == @width() })
+    and every row in 0..@height() {
+      every column in 0..@width() {
+        @bounds[row][column].low <= table[row][column] <= @bounds[row][column].high
+      }
+    }
+}
+
+// Says whether a table is a valid answer to the puzzle.
+pub spec fn Puzzle.is_filling(self, table: Table) -> Bool {
+  @allows(table)
+    and (every row in 0..@height() { row_sum(table, row) == @row_totals[row] })
+    and every column in 0..@width() { column_sum(table, column) == @column_totals[column] }
+}
+
+pub spec fn row_sum(table: Table, row: Int) -> Int {
+  if 0 <= row < table.size { table[row].sum() } else { 0 }
+}
+
+pub spec fn column_sum(table: Table, column: Int) -> Int {
+  table.sum(values => values.get(column) else 0)
 }
