@@ -7,28 +7,50 @@ import ./search { Region, find_chain }
 
 // Returns a draft in which every line meets its total.
 pub fn balanced_draft(puzzle: Puzzle) -> Draft fails Conflict {
+  claim if succeeds {
+    identical(result.puzzle, puzzle) and result.is_balanced() and result.holds_nothing()
+  }
+
   if obvious_conflict(puzzle) is some(conflict) { fail conflict }
 
   var draft = Draft.new(puzzle)
   shift_directly(edit draft)
-  while draft.surplus.find_where(amount => amount > 0) is some(giver) {
-    taker = draft.surplus.find_where(amount => amount < 0) else panic("the grand totals are equal")
-    match find_chain(draft, giver, taker) {
+  loop {
+    invariant identical(draft.puzzle, puzzle) and draft.holds_nothing()
+
+    giver = draft.surplus.find_where(amount => amount > 0)
+    taker = draft.surplus.find_where(amount => amount < 0)
+    if giver is none and taker is none { return draft }
+    (some(from), some(to)) = (giver, taker) else panic("the grand totals are equal")
+    match find_chain(draft, from, to) {
       :chain(chain) => draft.shift(chain)
       :cut_off(region) => fail conflict_in(puzzle, region)
     }
   }
-
-  draft
 }
 
 // Moves a held cell of a balanced draft as near to a goal within its bounds as the totals and the
 // other held cells allow. The draft ends up balanced again.
 pub fn push(edit draft: Draft, row: Size, column: Size, goal: Int) {
+  proved require draft.is_balanced() and draft.puzzle.has_cell(row, column)
+  proved require draft.is_held[row][column] and draft.puzzle.bounds[row][column].has(goal)
+  claim identical(draft.puzzle, old draft.puzzle) and identical(draft.is_held, old draft.is_held)
+  claim draft.is_balanced()
+
+  spec start = draft.values[row][column]
   draft.put(row, column, goal)
   column_line = draft.puzzle.height() + column
   (giver, taker) = if draft.surplus[row] > 0 { (row, column_line) } else { (column_line, row) }
   while draft.surplus[giver] > 0 {
+    invariant identical(draft.puzzle, old draft.puzzle)
+      and identical(draft.is_held, old draft.is_held)
+    invariant draft.values[row][column] == goal
+    invariant 0 <= draft.surplus[giver] <= (goal - start).abs()
+      and draft.surplus[taker] == -draft.surplus[giver]
+    invariant every line in 0..draft.surplus.size {
+      line == giver or line == taker or draft.surplus[line] == 0
+    }
+
     :chain(chain) = find_chain(draft, giver, taker) else break
     draft.shift(chain)
   }
@@ -39,6 +61,8 @@ pub fn push(edit draft: Draft, row: Size, column: Size, goal: Int) {
 
 // Tries each cell as a chain by itself, which does most of the work with no search.
 fn shift_directly(edit draft: Draft) {
+  claim identical(draft.puzzle, old draft.puzzle) and identical(draft.is_held, old draft.is_held)
+
   height = draft.puzzle.height()
   for row in 0..height {
     for column in height..draft.surplus.size {

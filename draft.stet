@@ -5,7 +5,7 @@
 // passes an amount to a column by raising the cell where they cross, and a column passes it to a
 // row by lowering that cell.
 
-import ./puzzle { Puzzle, Table }
+import ./puzzle { Puzzle, Table, column_sum, row_sum }
 
 pub type Draft {
   pub readonly puzzle: Puzzle,
@@ -21,28 +21,150 @@ pub type Draft {
   // so they don't spend time on known cells.
   pub readonly links: List<List<Size>>,
 }
+  claim @puzzle.allows(@values)
+  claim @is_held.size == @puzzle.height()
+  claim every row in @is_held { row.size == @puzzle.width() }
+  claim @surplus.size == @puzzle.height() + @puzzle.width()
+  claim every line in 0..@surplus.size { @surplus[line] == surplus_of(@puzzle, @values, line) }
+  claim are_links_of(@links, @puzzle)
+
+pub spec fn surplus_of(puzzle: Puzzle, table: Table, line: Int) -> Int {
+  column = line - puzzle.height()
+  if column < 0 {
+    (puzzle.row_totals.get(line) else 0) - row_sum(table, line)
+  } else {
+    column_sum(table, column) - (puzzle.column_totals.get(column) else 0)
+  }
+}
+
+// Says whether one of two lines is a row, and the other is a column.
+pub spec fn do_cross(puzzle: Puzzle, a: Int, b: Int) -> Bool {
+  height = puzzle.height()
+  0 <= a < height <= b < height + puzzle.width() or 0 <= b < height <= a < height + puzzle.width()
+}
+
+pub spec fn are_links_of(links: List<List<Size>>, puzzle: Puzzle) -> Bool {
+  height = puzzle.height()
+  links.size == height + puzzle.width()
+    and (every line, others in links {
+      every other in others { do_cross(puzzle, line, other) }
+    })
+    and every row in 0..height {
+      every column in 0..puzzle.width() {
+        puzzle.bounds[row][column].is_single()
+          or (links[row].has(height + column) and links[height + column].has(row))
+      }
+    }
+}
+
+// Says whether one line can pass anything to another.
+pub spec fn Draft.is_open(self, from: Int, to: Int) -> Bool {
+  do_cross(@puzzle, from, to) and @room(from, to) > 0
+}
+
+// Says whether an amount can be shifted along these lines, from one that has it to one that's owed.
+pub spec fn Draft.is_chain(self, lines: [Size]) -> Bool {
+  lines.size >= 2
+    and (every line in lines { line < @surplus.size })
+    and are_distinct(lines)
+    and @surplus[lines[0]] > 0
+    and @surplus[lines[lines.size - 1]] < 0
+    and every at in 1..lines.size { do_cross(@puzzle, lines[at - 1], lines[at]) }
+}
+
+pub spec fn Draft.is_open_along(self, lines: [Size]) -> Bool {
+  every at in 1..lines.size { @is_open(lines[at - 1], lines[at]) }
+}
+
+pub spec fn are_distinct(lines: [Size]) -> Bool {
+  every later in 0..lines.size {
+    every earlier in 0..later { lines[earlier] != lines[later] }
+  }
+}
+
+pub spec fn Draft.is_balanced(self) -> Bool {
+  every amount in @surplus { amount == 0 }
+}
+
+pub spec fn Draft.holds_nothing(self) -> Bool {
+  every row in @is_held {
+    every is_held in row { not is_held }
+  }
+}
+
+// Says whether every cell that comes before the given one, in reading order, is held.
+pub spec fn Draft.holds_up_to(self, row: Int, column: Int) -> Bool {
+  every r in 0..@puzzle.height() {
+    every c in 0..@puzzle.width() {
+      if r < row or (r == row and c < column) { @is_held[r][c] }
+    }
+  }
+}
+
+pub spec fn Draft.holds_all(self) -> Bool { @holds_up_to(@puzzle.height(), 0) }
+
+// Says whether a table has the draft's value in every cell that's held.
+pub spec fn Draft.agrees_with(self, table: Table) -> Bool {
+  @puzzle.allows(table) and every row in 0..@puzzle.height() {
+    every column in 0..@puzzle.width() {
+      if @is_held[row][column] { table[row][column] == @values[row][column] }
+    }
+  }
+}
 
 // Starts each cell at its lower bound. Those mustn't add up to more than any line's total.
 pub fn Draft.new(puzzle: Puzzle) -> Draft {
-  height = puzzle.height()
-  var surplus = puzzle.row_totals + puzzle.column_totals.map(total => -total)
-  for row in 0..height {
-    for column in 0..puzzle.width() {
-      surplus[row] -= puzzle.bounds[row][column].low
-      surplus[height + column] += puzzle.bounds[row][column].low
-    }
-  }
+  claim identical(result.puzzle, puzzle) and result.holds_nothing()
 
+  height = puzzle.height()
   values = puzzle.bounds.map(row => row.map(bounds => bounds.low))
+  surplus = List.filled_by(height + puzzle.width(), line => {
+    column = line - height
+    if column < 0 {
+      puzzle.row_totals[line] - values[line].sum()
+    } else {
+      values.sum(row => row[column]) - puzzle.column_totals[column]
+    }
+  })
+
   is_held = List.filled(height, List.filled(puzzle.width(), false))
   Draft { puzzle, values, is_held, surplus, links: links_of(puzzle) }
 }
 
 fn links_of(puzzle: Puzzle) -> List<List<Size>> {
+  claim are_links_of(result, puzzle)
+
   height = puzzle.height()
   var links = List.filled(height + puzzle.width(), List<Size>())
   for row in 0..height {
+    invariant links.size == height + puzzle.width()
+    invariant every line, others in links {
+      every other in others { do_cross(puzzle, line, other) }
+    }
+
+    invariant every r in 0..row {
+      every c in 0..puzzle.width() {
+        puzzle.bounds[r][c].is_single() or (links[r].has(height + c) and links[height + c].has(r))
+      }
+    }
+
     for column in 0..puzzle.width() {
+      invariant links.size == height + puzzle.width()
+      invariant every line, others in links {
+        every other in others { do_cross(puzzle, line, other) }
+      }
+
+      invariant every r in 0..row {
+        every c in 0..puzzle.width() {
+          puzzle.bounds[r][c].is_single() or (links[r].has(height + c) and links[height + c].has(r))
+        }
+      }
+
+      invariant every c in 0..column {
+        puzzle.bounds[row][c].is_single()
+          or (links[row].has(height + c) and links[height + c].has(row))
+      }
+
       if puzzle.bounds[row][column].is_single() { continue }
       links[row].push(height + column)
       links[height + column].push(row)
@@ -54,6 +176,9 @@ fn links_of(puzzle: Puzzle) -> List<List<Size>> {
 
 // Returns the most that one line can pass to a line that crosses it.
 pub fn Draft.room(self, from: Size, to: Size) -> Int {
+  proved require do_cross(@puzzle, from, to)
+  claim result >= 0
+
   height = @puzzle.height()
   (row, column) = if from < height { (from, to - height) } else { (to, from - height) }
   if @is_held[row][column] { return 0 }
@@ -67,31 +192,127 @@ pub fn Draft.release(edit self, row: Size, column: Size) { @is_held[row][column]
 
 // Gives a cell another value within its bounds, and leaves its row and column to make up for that.
 pub fn Draft.put(edit self, row: Size, column: Size, value: Int) {
+  proved require @puzzle.has_cell(row, column) and @puzzle.bounds[row][column].has(value)
+  claim identical(@puzzle, old @puzzle) and identical(@is_held, old @is_held)
+  claim every r in 0..@puzzle.height() {
+    every c in 0..@puzzle.width() {
+      @values[r][c] == if r == row and c == column { value } else { (old @values)[r][c] }
+    }
+  }
+
+  claim every line in 0..@surplus.size {
+    @surplus[line] - (old @surplus)[line]
+      == if line == row {
+        (old @values)[row][column] - value
+      } else if line == @puzzle.height() + column {
+        value - (old @values)[row][column]
+      } else {
+        0
+      }
+  }
+
   rise = value - @values[row][column]
-  @values[row][column] = value
+  add_to_cell(edit @values, row, column, rise)
   @surplus[row] -= rise
   @surplus[@puzzle.height() + column] += rise
 }
 
-// Shifts as much as it can from the first line of a chain to the last, without giving away more
-// than the first has or the last is owed. Each line between them gains in one cell what it loses
-// in another, so its sum stays the same.
+// Shifts as much as it can from the first line of a chain to the last. Each line between them gains
+// in one cell what it loses in another, so its sum stays the same.
 pub fn Draft.shift(edit self, chain: [Size]) {
-  first = chain[0]
-  last = chain[chain.size - 1]
-  var amount = min(@surplus[first], -@surplus[last])
-  for at in 1..chain.size { amount = min(amount, @room(chain[at - 1], chain[at])) }
+  proved require @is_chain(chain)
+  claim identical(@puzzle, old @puzzle) and identical(@is_held, old @is_held)
+  claim (old self).agrees_with(@values)
+  claim is_transfer(old @surplus, @surplus, chain[0], chain[chain.size - 1])
+  claim if (old self).is_open_along(chain) { @surplus[chain[0]] < (old @surplus)[chain[0]] }
 
+  amount = @capacity_of(chain)
   height = @puzzle.height()
+  spec start = self
   for at in 1..chain.size {
+    invariant start.agrees_with(@values)
+    invariant every line in 0..@surplus.size {
+      surplus_of(@puzzle, @values, line)
+        == @surplus[line]
+          + (if line == chain[at - 1] { amount } else { 0 })
+          - (if line == chain[0] { amount } else { 0 })
+    }
+
+    // No line comes twice, so the cells that are still to come haven't changed.
+    invariant every later in at..chain.size {
+      crossing(@values, height, chain[later - 1], chain[later])
+        == crossing(start.values, height, chain[later - 1], chain[later])
+    }
+
     (from, to) = (chain[at - 1], chain[at])
+    prove amount <= start.room(from, to)
     if from < height {
-      @values[from][to - height] += amount
+      add_to_cell(edit @values, from, to - height, amount)
     } else {
-      @values[to][from - height] -= amount
+      add_to_cell(edit @values, to, from - height, -amount)
     }
   }
 
-  @surplus[first] -= amount
-  @surplus[last] += amount
+  @surplus[chain[0]] -= amount
+  @surplus[chain[chain.size - 1]] += amount
+}
+
+// Says whether all that changed is that one line gave some of its surplus to one that was owed it.
+pub spec fn is_transfer(before: [Int], after: [Int], giver: Int, taker: Int) -> Bool {
+  after.size == before.size
+    and 0 <= giver < before.size
+    and 0 <= taker < before.size
+    and 0 <= after[giver] <= before[giver]
+    and after[taker] <= 0
+    and after[giver] + after[taker] == before[giver] + before[taker]
+    and every line in 0..before.size {
+      line == giver or line == taker or after[line] == before[line]
+    }
+}
+
+// Returns the most that a chain can carry, without giving away more than its first line has or its
+// last line is owed.
+fn Draft.capacity_of(self, chain: [Size]) -> Int {
+  proved require @is_chain(chain)
+  claim 0 <= result <= min(@surplus[chain[0]], -@surplus[chain[chain.size - 1]])
+  claim every at in 1..chain.size { result <= @room(chain[at - 1], chain[at]) }
+  claim if @is_open_along(chain) { result > 0 }
+
+  var amount = min(@surplus[chain[0]], -@surplus[chain[chain.size - 1]])
+  for at in 1..chain.size {
+    invariant 0 <= amount <= min(@surplus[chain[0]], -@surplus[chain[chain.size - 1]])
+    invariant every done in 1..at { amount <= @room(chain[done - 1], chain[done]) }
+    invariant if @is_open_along(chain) { amount > 0 }
+
+    amount = min(amount, @room(chain[at - 1], chain[at]))
+  }
+
+  amount
+}
+
+// The value of the cell where two lines cross.
+spec fn crossing(table: Table, height: Int, a: Int, b: Int) -> Int {
+  values = table.get(min(a, b)) else return 0
+  values.get(max(a, b) - height) else 0
+}
+
+fn add_to_cell(edit table: Table, row: Size, column: Size, amount: Int) {
+  proved require row < table.size and column < table[row].size
+  claim table.size == old table.size
+  claim every r in 0..table.size { table[r].size == (old table)[r].size }
+  claim every r in 0..table.size {
+    every c in 0..table[r].size {
+      table[r][c] == (old table)[r][c] + if r == row and c == column { amount } else { 0 }
+    }
+  }
+
+  claim every r: Int {
+    row_sum(table, r) == row_sum(old table, r) + if r == row { amount } else { 0 }
+  }
+
+  claim every c: Int {
+    column_sum(table, c) == column_sum(old table, c) + if c == column { amount } else { 0 }
+  }
+
+  table[row][column] += amount
 }

@@ -5,18 +5,30 @@
 
 import ./balance { push }
 import ./draft { Draft }
-import ./puzzle { Table }
+import ./puzzle { Puzzle, Table }
 
 type Stage = fresh | listing | finished
 
 // While it's listing, the draft is the last filling that was returned, with every cell held.
 pub type Fillings { draft: Draft, stage: Stage }
+  claim @draft.is_balanced()
+  claim if @stage is :listing { @draft.holds_all() }
+
+pub spec fn Fillings.puzzle(self) -> Puzzle { @draft.puzzle }
 
 // The draft has to be balanced, with no cell held.
-internal fn Fillings.new(take draft: Draft) -> Fillings { Fillings { draft, stage: :fresh } }
+internal fn Fillings.new(take draft: Draft) -> Fillings {
+  proved require draft.is_balanced()
+  claim identical(result.puzzle(), draft.puzzle)
+
+  Fillings { draft, stage: :fresh }
+}
 
 pub Fillings is Iterator {
   fn next(edit self) -> Table? {
+    claim identical(@puzzle(), (old self).puzzle())
+    claim if result is some(table) { @puzzle().is_filling(table) }
+
     match @stage {
       :fresh => @stage = :listing
       :listing => if not raise_last(edit @draft) { @stage = :finished }
@@ -31,8 +43,17 @@ pub Fillings is Iterator {
 
 // Releases cells from the end, until one of them can rise by one. Returns false if none can.
 fn raise_last(edit draft: Draft) -> Bool {
+  proved require draft.is_balanced() and draft.holds_all()
+  claim draft.is_balanced() and identical(draft.puzzle, old draft.puzzle)
+
   for row in reverse 0..draft.puzzle.height() {
+    invariant draft.is_balanced() and identical(draft.puzzle, old draft.puzzle)
+    invariant draft.holds_up_to(row, 0)
+
     for column in reverse 0..draft.puzzle.width() {
+      invariant draft.is_balanced() and identical(draft.puzzle, old draft.puzzle)
+      invariant draft.holds_up_to(row, column)
+
       value = draft.values[row][column]
       if value < draft.puzzle.bounds[row][column].high {
         push(edit draft, row, column, value + 1)
@@ -48,8 +69,17 @@ fn raise_last(edit draft: Draft) -> Bool {
 
 // Holds each cell that isn't held yet, in reading order, at the least value that it can have.
 fn lower_the_rest(edit draft: Draft) {
+  proved require draft.is_balanced()
+  claim draft.is_balanced() and identical(draft.puzzle, old draft.puzzle) and draft.holds_all()
+
   for row in 0..draft.puzzle.height() {
+    invariant draft.is_balanced() and identical(draft.puzzle, old draft.puzzle)
+    invariant draft.holds_up_to(row, 0)
+
     for column in 0..draft.puzzle.width() {
+      invariant draft.is_balanced() and identical(draft.puzzle, old draft.puzzle)
+      invariant draft.holds_up_to(row, column)
+
       if draft.is_held[row][column] { continue }
       draft.hold(row, column)
       push(edit draft, row, column, draft.puzzle.bounds[row][column].low)

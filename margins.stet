@@ -19,7 +19,11 @@ pub type Side = conflict.Side
 pub type Fillings = listing.Fillings
 
 // Returns one table that matches all the totals and clues.
-pub fn fill(puzzle: Puzzle) -> Table fails Conflict { balanced_draft(puzzle).values }
+pub fn fill(puzzle: Puzzle) -> Table fails Conflict {
+  claim if succeeds { puzzle.is_filling(result) }
+
+  balanced_draft(puzzle).values
+}
 
 // A cell that its clue left open, but that has the same value in every filling.
 pub data ForcedCell { row: Size, column: Size, value: Int }
@@ -32,9 +36,11 @@ pub data Solution {
 
 // Returns one filling, the tightest range for each cell, and the cells that are forced.
 pub fn solve(puzzle: Puzzle) -> Solution fails Conflict {
-  draft = balanced_draft(puzzle)
+  claim if succeeds { puzzle.is_filling(result.filling) }
+
+  var draft = balanced_draft(puzzle)
   filling = draft.values
-  ranges = ranges_of(draft)
+  ranges = ranges_of(edit draft)
   Solution { filling, forced: forced_cells(puzzle, ranges), ranges }
 }
 
@@ -55,6 +61,9 @@ fn forced_cells(puzzle: Puzzle, ranges: [List<Range>]) -> List<ForcedCell> {
 // range.
 pub fn fill_with(puzzle: Puzzle, row: Size, column: Size, value: Int) -> Table? fails Conflict {
   require puzzle.has_cell(row, column)
+  claim if succeeds and result is some(table) {
+    puzzle.is_filling(table) and table[row][column] == value
+  }
 
   var draft = balanced_draft(puzzle)
   if not puzzle.bounds[row][column].has(value) { return none }
@@ -65,4 +74,8 @@ pub fn fill_with(puzzle: Puzzle, row: Size, column: Size, value: Int) -> Table? 
 
 // Returns an iterator over every filling, in dictionary order. There can be very many, and each is
 // only worked out when it's asked for.
-pub fn fillings(puzzle: Puzzle) -> Fillings fails Conflict { Fillings.new(balanced_draft(puzzle)) }
+pub fn fillings(puzzle: Puzzle) -> Fillings fails Conflict {
+  claim if succeeds { identical(result.puzzle(), puzzle) }
+
+  Fillings.new(balanced_draft(puzzle))
+}

@@ -3,7 +3,7 @@
 // The search is breadth first, so its chains are short, and it works from both ends. That finds a
 // chain after looking at few lines, and when there's none it soon runs out on the smaller side.
 
-import ./draft { Draft }
+import ./draft { Draft, are_distinct, do_cross }
 
 pub type Direction = forward | backward
 
@@ -17,9 +17,20 @@ pub type Outcome = chain(List<Size>) | cut_off(Region)
 
 // Looks for a chain that starts at `giver`, which has a surplus, or ends at `taker`, which is owed.
 pub fn find_chain(draft: Draft, giver: Size, taker: Size) -> Outcome {
+  proved require giver < draft.surplus.size and draft.surplus[giver] > 0
+  proved require taker < draft.surplus.size and draft.surplus[taker] < 0
+  claim if result is :chain(chain) { draft.is_chain(chain) and draft.is_open_along(chain) }
+
   var ahead = Tree.new(:forward, giver, draft.surplus.size)
   var behind = Tree.new(:backward, taker, draft.surplus.size)
   loop {
+    invariant ahead.is_sound(draft) and ahead.direction is :forward and ahead.has_line[giver]
+    invariant behind.is_sound(draft) and behind.direction is :backward and behind.has_line[taker]
+    invariant every line in 0..draft.surplus.size {
+      not (ahead.has_line[line] and (behind.has_line[line] or draft.surplus[line] < 0))
+        and not (behind.has_line[line] and draft.surplus[line] > 0)
+    }
+
     if ahead.waiting() == 0 { return :cut_off(ahead.into_region()) }
     if behind.waiting() == 0 { return :cut_off(behind.into_region()) }
     found = if ahead.waiting() <= behind.waiting() {
@@ -28,10 +39,32 @@ pub fn find_chain(draft: Draft, giver: Size, taker: Size) -> Outcome {
       behind.grow(draft, ahead)
     }
 
-    if found is some(line) {
-      return :chain(ahead.path_to_root(line).reversed() + [line] + behind.path_to_root(line))
-    }
+    if found is some(line) { return :chain(chain_through(draft, line, ahead, behind)) }
   }
+}
+
+// Joins the two halves of a search, at the only line that they may share.
+fn chain_through(draft: Draft, middle: Size, ahead: Tree, behind: Tree) -> List<Size> {
+  proved require ahead.is_sound(draft) and ahead.direction is :forward
+  proved require behind.is_sound(draft) and behind.direction is :backward
+  proved require middle < draft.surplus.size
+  proved require ahead.has_line[middle] or draft.surplus[middle] > 0
+  proved require behind.has_line[middle] or draft.surplus[middle] < 0
+  proved require every line in 0..draft.surplus.size {
+    line == middle or not (ahead.has_line[line] and behind.has_line[line])
+  }
+
+  claim draft.is_chain(result) and draft.is_open_along(result)
+
+  before = ahead.path_to_root(middle, proof_only(draft))
+  after = behind.path_to_root(middle, proof_only(draft))
+  chain = before.reversed() + after[1..]
+  prove chain.size == before.size + after.size - 1
+  prove every at in 0..before.size { chain[at] == before[before.size - 1 - at] }
+  prove every at in before.size - 1..chain.size { chain[at] == after[at - before.size + 1] }
+  prove are_distinct(chain)
+  prove draft.is_open_along(chain)
+  chain
 }
 
 // A line that the search has reached, and the position of the visit that it was reached from.
@@ -42,13 +75,57 @@ type Tree {
   direction: Direction,
   visits: List<Visit>,
   has_line: List<Bool>,
-  scanned: Size,  // How many of the visits have had their links followed.
+  scanned: Size,                     // How many of the visits have had their links followed.
+  positions: ProofOnly<List<Size>>,  // Where each line that's been reached is among the visits.
+}
+  claim 1 <= @visits.size and @scanned <= @visits.size and @positions.size == @has_line.size
+  claim every at, visit in @visits {
+    visit.line < @has_line.size
+      and @has_line[visit.line]
+      and @positions[visit.line] == at
+      and (at == 0 or visit.parent < at)
+  }
+  claim every line in 0..@has_line.size {
+    if @has_line[line] {
+      @positions[line] < @visits.size and @visits[@positions[line]].line == line
+    }
+  }
+
+// Says whether a search that has reached one line can go on to another.
+spec fn can_step(draft: Draft, direction: Direction, line: Int, next: Int) -> Bool {
+  if direction is :forward { draft.is_open(line, next) } else { draft.is_open(next, line) }
+}
+
+// Says whether the root can end a chain, and each other visit is one step from its parent.
+spec fn Tree.is_sound(self, draft: Draft) -> Bool {
+  @has_line.size == draft.surplus.size
+    and can_be_root(draft, @direction, @visits[0].line)
+    and every at in 1..@visits.size {
+      can_step(draft, @direction, @visits[@visits[at].parent].line, @visits[at].line)
+    }
 }
 
 fn Tree.new(direction: Direction, root: Size, line_count: Size) -> Tree {
+  proved require root < line_count
+
   var has_line = List.filled(line_count, false)
   has_line[root] = true
-  Tree { direction, visits: [Visit { line: root, parent: 0 }], has_line, scanned: 0 }
+  spec positions = List.filled(line_count, Size(0))
+  Tree {
+    direction,
+    visits: [Visit { line: root, parent: 0 }],
+    has_line,
+    scanned: 0,
+    positions: proof_only(positions),
+  }
+}
+
+fn Tree.add(edit self, line: Size, parent: Size) {
+  proved require line < @has_line.size and not @has_line[line] and parent < @visits.size
+
+  @positions = proof_only(@positions.with_item_at(line, @visits.size))
+  @has_line[line] = true
+  @visits.push(Visit { line, parent })
 }
 
 fn Tree.waiting(self) -> Size { @visits.size - @scanned }
@@ -57,30 +134,97 @@ fn Tree.into_region(take self) -> Region { Region { direction: @direction, has_l
 
 // Reaches one step further. It stops at a line that completes a chain, and returns that line.
 fn Tree.grow(edit self, draft: Draft, other: Tree) -> Size? {
-  is_forward = @direction is :forward
-  for parent in @scanned..@visits.size {
-    line = @visits[parent].line
-    for next in draft.links[line] {
-      if @has_line[next] { continue }
-      room = if is_forward { draft.room(line, next) } else { draft.room(next, line) }
-      if room == 0 { continue }
+  proved require @is_sound(draft) and other.has_line.size == @has_line.size
+  claim @is_sound(draft) and @has_grown(old self, draft, other, result)
 
-      @has_line[next] = true
-      @visits.push(Visit { line: next, parent })
-      can_end_here = if is_forward { draft.surplus[next] < 0 } else { draft.surplus[next] > 0 }
-      if can_end_here or other.has_line[next] { return next }
-    }
+  level_end = @visits.size
+  while @scanned < level_end {
+    invariant @is_sound(draft)
+      and @has_grown(old self, draft, other, none)
+      and level_end <= @visits.size
 
-    @scanned += 1
+    if @scan(draft, other) is some(line) { return line }
   }
 
   none
 }
 
-// Returns the lines that come after `line` on the way to the root, if this tree has reached it.
-fn Tree.path_to_root(self, line: Size) -> List<Size> {
-  var path = List<Size>(), at = @visits.find_where(visit => visit.line == line) else return []
+// Says whether a tree has kept its lines, and the only new one that completes a chain is `found`.
+spec fn Tree.has_grown(self, before: Tree, draft: Draft, other: Tree, found: Size?) -> Bool {
+  @direction == before.direction
+    and @has_line.size == before.has_line.size == other.has_line.size == draft.surplus.size
+    and @visits.size >= before.visits.size
+    and (if found is some(line) {
+      line < @has_line.size and @has_line[line] and other.completes_chain(draft, line)
+    })
+    and every line in 0..@has_line.size {
+      if before.has_line[line] {
+        @has_line[line]
+      } else {
+        not @has_line[line] or found == line or not other.completes_chain(draft, line)
+      }
+    }
+}
+
+// Follows the links of the next visit that's waiting.
+fn Tree.scan(edit self, draft: Draft, other: Tree) -> Size? {
+  proved require @is_sound(draft)
+    and other.has_line.size == @has_line.size
+    and @scanned < @visits.size
+  claim @is_sound(draft) and @has_grown(old self, draft, other, result)
+
+  line = @visits[@scanned].line
+  for next in draft.links[line] {
+    invariant @is_sound(draft) and @has_grown(old self, draft, other, none)
+    invariant @scanned == old @scanned and @visits[@scanned].line == line
+
+    if @has_line[next] { continue }
+    room = if @direction is :forward { draft.room(line, next) } else { draft.room(next, line) }
+    if room == 0 { continue }
+    @add(next, @scanned)
+    if other.completes_chain(draft, next) { return next }
+  }
+
+  @scanned += 1
+  none
+}
+
+// Says whether the other half of the search can stop at a line. That's so if this half has reached
+// it, or if it could take the place of this half's root.
+fn Tree.completes_chain(self, draft: Draft, line: Size) -> Bool {
+  @has_line[line] or can_be_root(draft, @direction, line)
+}
+
+fn can_be_root(draft: Draft, direction: Direction, line: Size) -> Bool {
+  if direction is :forward { draft.surplus[line] > 0 } else { draft.surplus[line] < 0 }
+}
+
+// Returns the lines from `line` to the root, or just that line if this tree hasn't reached it.
+fn Tree.path_to_root(self, line: Size, draft: ProofOnly<Draft>) -> List<Size> {
+  proved require @is_sound(draft) and line < @has_line.size
+  claim result.size >= 1 and result[0] == line and are_distinct(result)
+  claim result[result.size - 1] == if @has_line[line] { @visits[0].line } else { line }
+  claim every step in 1..result.size {
+    result[step] < @has_line.size
+      and @has_line[result[step]]
+      and can_step(draft, @direction, result[step], result[step - 1])
+  }
+
+  var path: List<Size> = [line]
+  var at = @visits.find_where(visit => visit.line == line) else return path
   while at > 0 {
+    decreases at
+    invariant at < @visits.size
+      and path.size >= 1
+      and path[0] == line
+      and path[path.size - 1] == @visits[at].line
+    invariant every passed in path {
+      passed < @has_line.size and @has_line[passed] and @positions[passed] >= at
+    }
+
+    invariant are_distinct(path)
+    invariant every step in 1..path.size { can_step(draft, @direction, path[step], path[step - 1]) }
+
     at = @visits[at].parent
     path.push(@visits[at].line)
   }
