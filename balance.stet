@@ -1,9 +1,9 @@
 // Brings a draft's lines to their totals.
 
-import ./conflict { Conflict, Side, conflict_among, obvious_conflict }
+import ./conflict { Conflict, conflict_in, obvious_conflict }
 import ./draft { Draft }
 import ./puzzle { Puzzle }
-import ./search { Region, find_chain }
+import ./search { find_chain }
 
 // Returns a draft in which every line meets its total.
 pub fn balanced_draft(puzzle: Puzzle) -> Draft fails Conflict {
@@ -24,7 +24,8 @@ pub fn balanced_draft(puzzle: Puzzle) -> Draft fails Conflict {
     (some(from), some(to)) = (giver, taker) else panic("the grand totals are equal")
     match find_chain(draft, from, to) {
       :chain(chain) => draft.shift(chain)
-      :cut_off(region) => fail conflict_in(puzzle, region)
+      :cut_off(region) =>
+        fail conflict_in(puzzle, region) else panic("a region that's cut off can't meet its totals")
     }
   }
 }
@@ -69,11 +70,4 @@ fn shift_directly(edit draft: Draft) {
       if draft.surplus[row] > 0 and draft.surplus[column] < 0 { draft.shift([row, column]) }
     }
   }
-}
-
-fn conflict_in(puzzle: Puzzle, region: Region) -> Conflict {
-  height = puzzle.height()
-  side: Side = if region.direction is :forward { :rows } else { :columns }
-  conflict_among(puzzle, region.has_line[..height], region.has_line[height..], side)
-    else panic("a region that's cut off can't meet its totals")
 }

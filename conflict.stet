@@ -1,8 +1,7 @@
 // Explains why a puzzle has no filling.
 
 import ./puzzle { Puzzle, Range }
-
-pub type Side = rows | columns
+import ./region { Region, Side }
 
 // Some rows and columns whose totals can't all be met, whatever the other totals are. The totals
 // on one side are larger, by `gap`, than those on the other side and the bounds leave room for.
@@ -15,70 +14,59 @@ pub data Conflict {
   gap: i128,
 }
 
-// Returns the conflict among the chosen rows and columns, if the totals on that side are too large.
-//
-// The cells that they share count toward both sums. So the sums can only differ by what's in the
-// rows' other cells, less what's in the columns' other cells, and the bounds limit both.
-pub fn conflict_among(puzzle: Puzzle, rows: [Bool], columns: [Bool], too_large: Side) -> Conflict? {
-  var allowed: i128 = 0
-  for row in 0..puzzle.height() {
-    for column in 0..puzzle.width() {
-      if rows[row] == columns[column] { continue }
-      bounds = puzzle.bounds[row][column]
-      if rows[row] == (too_large is :rows) { allowed += bounds.high } else { allowed -= bounds.low }
-    }
-  }
+// Returns the conflict in a region, if the totals on its side are too large.
+pub fn conflict_in(puzzle: Puzzle, region: Region) -> Conflict? {
+  row_sum = region.row_total(puzzle)
+  column_sum = region.column_total(puzzle)
+  excess = if region.side is :rows { row_sum - column_sum } else { column_sum - row_sum }
+  gap = excess - region.allowance(puzzle)
+  if gap <= 0 { return none }
 
-  row_sum = chosen_sum(puzzle.row_totals, rows)
-  column_sum = chosen_sum(puzzle.column_totals, columns)
-  difference = if too_large is :rows { row_sum - column_sum } else { column_sum - row_sum }
-  if difference <= allowed { return none }
-
-  gap = difference - allowed
-  Conflict { rows: chosen(rows), columns: chosen(columns), row_sum, column_sum, too_large, gap }
+  rows = chosen(region.has_line[..puzzle.height()])
+  columns = chosen(region.has_line[puzzle.height()..])
+  Conflict { rows, columns, row_sum, column_sum, too_large: region.side, gap }
 }
 
 // Looks for the conflicts that are easiest to read: in the grand totals, or in one row or column.
 pub fn obvious_conflict(puzzle: Puzzle) -> Conflict? {
-  height = puzzle.height()
-  width = puzzle.width()
   for side in Side.all {
-    found = conflict_among(puzzle, List.filled(height, true), List.filled(width, true), side)
+    found = conflict_in(puzzle, Region { side, has_line: List.filled(puzzle.line_count(), true) })
     if found is not none { return found }
   }
 
   for row, total in puzzle.row_totals {
-    if misfit(total, width, column => puzzle.bounds[row][column]) is some(way) {
-      side: Side = if way is :too_large { :rows } else { :columns }
-      return conflict_among(puzzle, only(row, height), List.filled(width, false), side)
+    if misfit(total, puzzle.bounds[row]) is some(way) {
+      return conflict_in_line(puzzle, row, if way is :too_large { :rows } else { :columns })
     }
   }
 
   for column, total in puzzle.column_totals {
-    if misfit(total, height, row => puzzle.bounds[row][column]) is some(way) {
-      side: Side = if way is :too_large { :columns } else { :rows }
-      return conflict_among(puzzle, List.filled(height, false), only(column, width), side)
+    if misfit(total, puzzle.bounds.map(row => row[column])) is some(way) {
+      line = puzzle.height() + column
+      return conflict_in_line(puzzle, line, if way is :too_large { :columns } else { :rows })
     }
   }
 
   none
 }
 
+fn conflict_in_line(puzzle: Puzzle, line: Size, side: Side) -> Conflict? {
+  has_line = List.filled_by(puzzle.line_count(), other => other == line)
+  conflict_in(puzzle, Region { side, has_line })
+}
+
 type Misfit = too_small | too_large
 
 // Says how a total misses what a line of cells can add up to, if it does.
-fn misfit(total: Int, size: Size, bounds_at: pure fn(Size) -> Range) -> Misfit? {
+fn misfit(total: Int, cells: [Range]) -> Misfit? {
   var least: i128 = 0, most: i128 = 0
-  for at in 0..size {
-    bounds = bounds_at(at)
+  for bounds in cells {
     least += bounds.low
     most += bounds.high
   }
 
   if total < least { :too_small } else if total > most { :too_large } else { none }
 }
-
-fn only(index: Size, size: Size) -> List<Bool> { List.filled_by(size, at => at == index) }
 
 fn chosen(flags: [Bool]) -> List<Size> {
   var indexes = List<Size>()
@@ -87,15 +75,6 @@ fn chosen(flags: [Bool]) -> List<Size> {
   }
 
   indexes
-}
-
-fn chosen_sum(totals: [Int], flags: [Bool]) -> i128 {
-  var sum: i128 = 0
-  for at, total in totals {
-    if flags[at] { sum += total }
-  }
-
-  sum
 }
 
 Conflict is Shown {

@@ -47,9 +47,11 @@ test "a conflict counts the bounds of the cells that its rows and columns don't 
   var puzzle = Puzzle.new([10, 4], [6, 8])
   puzzle.set(0, 1, :at_most(4))
   puzzle.set(1, 0, :at_least(1))
-  expect conflict_among(puzzle, [true, false], [true, false], :rows)?.gap == 1
-  expect conflict_among(puzzle, [false, true], [false, true], :columns)?.gap == 1
-  expect conflict_among(puzzle, [true, false], [true, false], :columns) is none
+  first: List<Bool> = [true, false, true, false]
+  second: List<Bool> = [false, true, false, true]
+  expect conflict_in(puzzle, Region { side: :rows, has_line: first })?.gap == 1
+  expect conflict_in(puzzle, Region { side: :columns, has_line: second })?.gap == 1
+  expect conflict_in(puzzle, Region { side: :columns, has_line: first }) is none
 }
 
 test "sums that don't fit in an Int are reported exactly" {

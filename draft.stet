@@ -24,7 +24,7 @@ pub type Draft {
   claim @puzzle.allows(@values)
   claim @is_held.size == @puzzle.height()
   claim every row in @is_held { row.size == @puzzle.width() }
-  claim @surplus.size == @puzzle.height() + @puzzle.width()
+  claim @surplus.size == @puzzle.line_count()
   claim every line in 0..@surplus.size { @surplus[line] == surplus_of(@puzzle, @values, line) }
   claim are_links_of(@links, @puzzle)
 
@@ -40,12 +40,12 @@ pub spec fn surplus_of(puzzle: Puzzle, table: Table, line: Int) -> Int {
 // Says whether one of two lines is a row, and the other is a column.
 pub spec fn do_cross(puzzle: Puzzle, a: Int, b: Int) -> Bool {
   height = puzzle.height()
-  0 <= a < height <= b < height + puzzle.width() or 0 <= b < height <= a < height + puzzle.width()
+  0 <= a < height <= b < puzzle.line_count() or 0 <= b < height <= a < puzzle.line_count()
 }
 
 pub spec fn are_links_of(links: List<List<Size>>, puzzle: Puzzle) -> Bool {
   height = puzzle.height()
-  links.size == height + puzzle.width()
+  links.size == puzzle.line_count()
     and (every line, others in links {
       every other in others { do_cross(puzzle, line, other) }
     })
@@ -118,7 +118,7 @@ pub fn Draft.new(puzzle: Puzzle) -> Draft {
 
   height = puzzle.height()
   values = puzzle.bounds.map(row => row.map(bounds => bounds.low))
-  surplus = List.filled_by(height + puzzle.width(), line => {
+  surplus = List.filled_by(puzzle.line_count(), line => {
     column = line - height
     if column < 0 {
       puzzle.row_totals[line] - values[line].sum()
@@ -135,9 +135,9 @@ fn links_of(puzzle: Puzzle) -> List<List<Size>> {
   claim are_links_of(result, puzzle)
 
   height = puzzle.height()
-  var links = List.filled(height + puzzle.width(), List<Size>())
+  var links = List.filled(puzzle.line_count(), List<Size>())
   for row in 0..height {
-    invariant links.size == height + puzzle.width()
+    invariant links.size == puzzle.line_count()
     invariant every line, others in links {
       every other in others { do_cross(puzzle, line, other) }
     }
@@ -149,7 +149,7 @@ fn links_of(puzzle: Puzzle) -> List<List<Size>> {
     }
 
     for column in 0..puzzle.width() {
-      invariant links.size == height + puzzle.width()
+      invariant links.size == puzzle.line_count()
       invariant every line, others in links {
         every other in others { do_cross(puzzle, line, other) }
       }

@@ -8,6 +8,7 @@ import ./conflict
 import ./fillings as listing
 import ./puzzle as puzzles
 import ./ranges { ranges_of }
+import ./region
 
 pub type Puzzle = puzzles.Puzzle
 pub type Clue = puzzles.Clue
@@ -15,7 +16,7 @@ pub type InputError = puzzles.InputError
 pub type Range = puzzles.Range
 pub type Table = puzzles.Table
 pub type Conflict = conflict.Conflict
-pub type Side = conflict.Side
+pub type Side = region.Side
 pub type Fillings = listing.Fillings
 
 // Returns one table that matches all the totals and clues.

@@ -94,6 +94,9 @@ pub fn Puzzle.height(self) -> Size { @row_totals.size }
 
 pub fn Puzzle.width(self) -> Size { @column_totals.size }
 
+// Rows and columns are both called lines, and are numbered together with the rows first.
+internal fn Puzzle.line_count(self) -> Size { @height() + @width() }
+
 pub fn Puzzle.has_cell(self, row: Int, column: Int) -> Bool {
   0 <= row < @height() and 0 <= column < @width()
 }

@@ -4,15 +4,14 @@
 // chain after looking at few lines, and when there's none it soon runs out on the smaller side.
 
 import ./draft { Draft, are_distinct, do_cross }
+import ./region { Region }
 
-pub type Direction = forward | backward
-
-// Some lines that are cut off from the rest. If it was found going forward, it has a surplus and
-// can't pass anything out. If it was found going backward, it's owed and can't take anything in.
-pub data Region { direction: Direction, has_line: List<Bool> }
+type Direction = forward | backward
 
 // A chain lists the lines that an amount passes through, from one with a surplus to one that's
 // owed.
+// A region is cut off if it has a surplus and can't pass anything out, so that its side is the
+// rows, or if it's owed and can't take anything in.
 pub type Outcome = chain(List<Size>) | cut_off(Region)
 
 // Looks for a chain that starts at `giver`, which has a surplus, or ends at `taker`, which is owed.
@@ -130,7 +129,9 @@ fn Tree.add(edit self, line: Size, parent: Size) {
 
 fn Tree.waiting(self) -> Size { @visits.size - @scanned }
 
-fn Tree.into_region(take self) -> Region { Region { direction: @direction, has_line: @has_line } }
+fn Tree.into_region(take self) -> Region {
+  Region { side: if @direction is :forward { :rows } else { :columns }, has_line: @has_line }
+}
 
 // Reaches one step further. It stops at a line that completes a chain, and returns that line.
 fn Tree.grow(edit self, draft: Draft, other: Tree) -> Size? {
