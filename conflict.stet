@@ -1,34 +1,71 @@
 // Explains why a puzzle has no filling.
 
-import ./puzzle { Puzzle, Range }
-import ./region { Region, Side }
+import ./puzzle { Puzzle, Range, Table, column_sum, row_sum }
+import ./region { Region, Side, overfull_is_never_met }
 
 // Some rows and columns whose totals can't all be met, whatever the other totals are. The totals
 // on one side are larger, by `gap`, than those on the other side and the bounds leave room for.
 pub data Conflict {
   rows: List<Size>,
   columns: List<Size>,
-  row_sum: i128,  // The sum of those rows' totals, which may not fit in an Int.
-  column_sum: i128,
+  row_total: i128,  // The sum of those rows' totals, which may not fit in an Int.
+  column_total: i128,
   too_large: Side,
   gap: i128,
 }
 
+// Says whether the conflict names lines of the puzzle, and no table within the bounds meets their
+// totals.
+pub spec fn Conflict.is_real(self, puzzle: Puzzle) -> Bool {
+  (every row in @rows { row < puzzle.height() })
+    and (every column in @columns { column < puzzle.width() })
+    and every table: Table { not @is_met_by(puzzle, table) }
+}
+
+pub spec fn Conflict.is_met_by(self, puzzle: Puzzle, table: Table) -> Bool {
+  puzzle.allows(table)
+    and (every row in @rows {
+      puzzle.row_totals.get(row) is some(total) and total == row_sum(table, row)
+    })
+    and every column in @columns {
+      puzzle.column_totals.get(column) is some(total) and total == column_sum(table, column)
+    }
+}
+
 // Returns the conflict in a region, if the totals on its side are too large.
 pub fn conflict_in(puzzle: Puzzle, region: Region) -> Conflict? {
-  row_sum = region.row_total(puzzle)
-  column_sum = region.column_total(puzzle)
-  excess = if region.side is :rows { row_sum - column_sum } else { column_sum - row_sum }
+  proved require region.fits(puzzle)
+  claim (result is not none) == region.is_overfull(puzzle)
+  claim if result is some(conflict) { conflict.is_real(puzzle) }
+
+  height = puzzle.height()
+  row_total = region.add_up(0, puzzle.row_totals)
+  column_total = region.add_up(height, puzzle.column_totals)
+  excess = if region.side is :rows { row_total - column_total } else { column_total - row_total }
   gap = excess - region.allowance(puzzle)
   if gap <= 0 { return none }
 
-  rows = chosen(region.has_line[..puzzle.height()])
-  columns = chosen(region.has_line[puzzle.height()..])
-  Conflict { rows, columns, row_sum, column_sum, too_large: region.side, gap }
+  rows = chosen(region.has_line[..height])
+  columns = chosen(region.has_line[height..])
+  conflict = Conflict { rows, columns, row_total, column_total, too_large: region.side, gap }
+  prove every table: Table { not conflict.is_met_by(puzzle, table) } by {
+    overfull_is_never_met(region, puzzle, table)
+    prove every row in 0..height {
+      if region.has(row) { conflict.rows.has(row) }
+    }
+
+    prove every column in 0..puzzle.width() {
+      if region.has(height + column) { conflict.columns.has(column) }
+    }
+  }
+
+  conflict
 }
 
 // Looks for the conflicts that are easiest to read: in the grand totals, or in one row or column.
 pub fn obvious_conflict(puzzle: Puzzle) -> Conflict? {
+  claim if result is some(conflict) { conflict.is_real(puzzle) }
+
   for side in Side.all {
     found = conflict_in(puzzle, Region { side, has_line: List.filled(puzzle.line_count(), true) })
     if found is not none { return found }
@@ -51,6 +88,8 @@ pub fn obvious_conflict(puzzle: Puzzle) -> Conflict? {
 }
 
 fn conflict_in_line(puzzle: Puzzle, line: Size, side: Side) -> Conflict? {
+  claim if result is some(conflict) { conflict.is_real(puzzle) }
+
   has_line = List.filled_by(puzzle.line_count(), other => other == line)
   conflict_in(puzzle, Region { side, has_line })
 }
@@ -69,8 +108,18 @@ fn misfit(total: Int, cells: [Range]) -> Misfit? {
 }
 
 fn chosen(flags: [Bool]) -> List<Size> {
+  claim every index in result { index < flags.size }
+  claim every index in 0..flags.size {
+    if flags[index] { result.has(index) }
+  }
+
   var indexes = List<Size>()
   for at, is_chosen in flags {
+    invariant every index in indexes { index < flags.size }
+    invariant every index in 0..at {
+      if flags[index] { indexes.has(index) }
+    }
+
     if is_chosen { indexes.push(at) }
   }
 
@@ -79,8 +128,8 @@ fn chosen(flags: [Bool]) -> List<Size> {
 
 Conflict is Shown {
   fn text(self) -> Text {
-    rows = Lines { noun: "row", indexes: @rows, sum: @row_sum }
-    columns = Lines { noun: "column", indexes: @columns, sum: @column_sum }
+    rows = Lines { noun: "row", indexes: @rows, sum: @row_total }
+    columns = Lines { noun: "column", indexes: @columns, sum: @column_total }
     (larger, other) = if @too_large is :rows { (rows, columns) } else { (columns, rows) }
     if larger.indexes.is_empty() {
       return "{other.demand()}, but the cells there hold at least {other.sum + @gap}"

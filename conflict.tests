@@ -3,8 +3,14 @@ import ./puzzle { Clue }
 fn obvious_message(puzzle: Puzzle) -> Text { "{obvious_conflict(puzzle) else return "none"}" }
 
 test "grand totals that differ name every row and column" {
-  expect obvious_conflict(Puzzle.new([4, 5], [6]))
-    == Conflict { rows: [0, 1], columns: [0], row_sum: 9, column_sum: 6, too_large: :rows, gap: 3 }
+  expect obvious_conflict(Puzzle.new([4, 5], [6])) == Conflict {
+    rows: [0, 1],
+    columns: [0],
+    row_total: 9,
+    column_total: 6,
+    too_large: :rows,
+    gap: 3,
+  }
 
   expect obvious_message(Puzzle.new([4], [1, 2, 3]))
     == "columns 0, 1 and 2 must add up to 6, but the cells there hold at most 4"

@@ -4,7 +4,7 @@
 pub module
 
 import ./balance { balanced_draft, push }
-import ./conflict
+import ./conflict as conflicts
 import ./fillings as listing
 import ./puzzle as puzzles
 import ./ranges { ranges_of }
@@ -15,12 +15,13 @@ pub type Clue = puzzles.Clue
 pub type InputError = puzzles.InputError
 pub type Range = puzzles.Range
 pub type Table = puzzles.Table
-pub type Conflict = conflict.Conflict
+pub type Conflict = conflicts.Conflict
 pub type Side = region.Side
 pub type Fillings = listing.Fillings
 
 // Returns one table that matches all the totals and clues.
 pub fn fill(puzzle: Puzzle) -> Table fails Conflict {
+  claim if fails Conflict(conflict) { conflict.is_real(puzzle) }
   claim if succeeds { puzzle.is_filling(result) }
 
   balanced_draft(puzzle).values
@@ -37,6 +38,7 @@ pub data Solution {
 
 // Returns one filling, the tightest range for each cell, and the cells that are forced.
 pub fn solve(puzzle: Puzzle) -> Solution fails Conflict {
+  claim if fails Conflict(conflict) { conflict.is_real(puzzle) }
   claim if succeeds { puzzle.is_filling(result.filling) }
 
   var draft = balanced_draft(puzzle)
@@ -62,6 +64,7 @@ fn forced_cells(puzzle: Puzzle, ranges: [List<Range>]) -> List<ForcedCell> {
 // range.
 pub fn fill_with(puzzle: Puzzle, row: Size, column: Size, value: Int) -> Table? fails Conflict {
   require puzzle.has_cell(row, column)
+  claim if fails Conflict(conflict) { conflict.is_real(puzzle) }
   claim if succeeds and result is some(table) {
     puzzle.is_filling(table) and table[row][column] == value
   }
@@ -76,7 +79,16 @@ pub fn fill_with(puzzle: Puzzle, row: Size, column: Size, value: Int) -> Table? 
 // Returns an iterator over every filling, in dictionary order. There can be very many, and each is
 // only worked out when it's asked for.
 pub fn fillings(puzzle: Puzzle) -> Fillings fails Conflict {
+  claim if fails Conflict(conflict) { conflict.is_real(puzzle) }
   claim if succeeds { identical(result.puzzle(), puzzle) }
 
   Fillings.new(balanced_draft(puzzle))
+}
+
+// A puzzle that has a filling never gets a conflict.
+pub proof fn conflict_rules_out_fillings(puzzle: Puzzle, conflict: Conflict, table: Table) {
+  require conflict.is_real(puzzle)
+  claim not puzzle.is_filling(table)
+
+  prove not conflict.is_met_by(puzzle, table)
 }

@@ -19,6 +19,7 @@ pub fn find_chain(draft: Draft, giver: Size, taker: Size) -> Outcome {
   proved require giver < draft.surplus.size and draft.surplus[giver] > 0
   proved require taker < draft.surplus.size and draft.surplus[taker] < 0
   claim if result is :chain(chain) { draft.is_chain(chain) and draft.is_open_along(chain) }
+  claim if result is :cut_off(region) { region.fits(draft.puzzle) }
 
   var ahead = Tree.new(:forward, giver, draft.surplus.size)
   var behind = Tree.new(:backward, taker, draft.surplus.size)

@@ -1,0 +1,148 @@
+// Why a region's totals limit what its cells can be.
+
+part of region
+
+pub spec fn cell_of(table: Table, row: Int, column: Int) -> Int {
+  values = table.get(row) else return 0
+  values.get(column) else 0
+}
+
+// What a cell adds to the excess.
+pub spec fn Region.share(self, puzzle: Puzzle, table: Table, row: Int, column: Int) -> Int {
+  weight = @weight(puzzle, row, column)
+  value = cell_of(table, row, column)
+  if weight == 0 { 0 } else if weight > 0 { value } else { -value }
+}
+
+spec fn Region.row_share(self, puzzle: Puzzle, table: Table, row: Int) -> Int {
+  range_list(0, puzzle.width()).sum(column => @share(puzzle, table, row, column))
+}
+
+spec fn Region.total_share(self, puzzle: Puzzle, table: Table) -> Int {
+  range_list(0, puzzle.height()).sum(row => @row_share(puzzle, table, row))
+}
+
+spec fn Region.row_part(self, table: Table, row: Int) -> Int {
+  if @has(row) { row_sum(table, row) } else { 0 }
+}
+
+spec fn Region.column_part(self, puzzle: Puzzle, table: Table, column: Int) -> Int {
+  if @has(puzzle.height() + column) { column_sum(table, column) } else { 0 }
+}
+
+// The sum of the region's rows in a table, less the sum of its columns.
+spec fn Region.difference(self, puzzle: Puzzle, table: Table) -> Int {
+  range_list(0, puzzle.height()).sum(row => @row_part(table, row))
+    - range_list(0, puzzle.width()).sum(column => @column_part(puzzle, table, column))
+}
+
+// A cell's value if it's in one of the region's columns.
+spec fn Region.in_columns(self, puzzle: Puzzle, table: Table, row: Int, column: Int) -> Int {
+  if @has(puzzle.height() + column) { cell_of(table, row, column) } else { 0 }
+}
+
+spec fn Region.row_in_columns(self, puzzle: Puzzle, table: Table, row: Int) -> Int {
+  range_list(0, puzzle.width()).sum(column => @in_columns(puzzle, table, row, column))
+}
+
+proof fn row_sum_by_index(table: Table, row: Int, width: Int) {
+  require 0 <= row < table.size and table[row].size == width
+  claim row_sum(table, row) == range_list(0, width).sum(column => cell_of(table, row, column))
+
+  prove every n in 0..=width {
+    table[row][..n].sum() == range_list(0, n).sum(column => cell_of(table, row, column))
+  }
+}
+
+proof fn column_sum_by_index(table: Table, column: Int) {
+  claim column_sum(table, column)
+    == range_list(0, table.size).sum(row => cell_of(table, row, column))
+
+  prove every n in 0..=table.size {
+    table[..n].sum(values => values.get(column) else 0)
+      == range_list(0, n).sum(row => cell_of(table, row, column))
+  }
+}
+
+proof fn row_share_is_difference(region: Region, puzzle: Puzzle, table: Table, row: Int) {
+  require puzzle.allows(table) and 0 <= row < puzzle.height()
+
+  spec difference = region.row_part(table, row) - region.row_in_columns(puzzle, table, row)
+  claim region.row_share(puzzle, table, row)
+    == if region.side is :rows { difference } else { -difference }
+
+  row_sum_by_index(table, row, puzzle.width())
+}
+
+// The cells that the region's rows and columns share cancel out.
+proof fn shared_cells_cancel(region: Region, puzzle: Puzzle, table: Table) {
+  require puzzle.allows(table)
+
+  spec difference = region.difference(puzzle, table)
+  claim region.total_share(puzzle, table)
+    == if region.side is :rows { difference } else { -difference }
+
+  spec rows = range_list(0, puzzle.height())
+  spec columns = range_list(0, puzzle.width())
+  prove every column in columns {
+    region.column_part(puzzle, table, column)
+      == rows.sum(row => region.in_columns(puzzle, table, row, column))
+  } by {
+    column_sum_by_index(table, column)
+  }
+
+  sum_by_rows_or_columns(
+    rows,
+    columns,
+    (row, column) => region.in_columns(puzzle, table, row, column),
+    row => region.row_in_columns(puzzle, table, row),
+    column => region.column_part(puzzle, table, column),
+  )
+
+  prove every row in rows {
+    region.row_share(puzzle, table, row)
+      == if region.side is :rows {
+        region.row_part(table, row) - region.row_in_columns(puzzle, table, row)
+      } else {
+        region.row_in_columns(puzzle, table, row) - region.row_part(table, row)
+      }
+  } by {
+    row_share_is_difference(region, puzzle, table, row)
+  }
+}
+
+// In a table that meets the region's totals, the cells' shares add up to the totals' excess.
+proof fn shares_make_excess(region: Region, puzzle: Puzzle, table: Table) {
+  require region.is_met_by(puzzle, table)
+  claim region.total_share(puzzle, table) == region.excess(puzzle.row_totals, puzzle.column_totals)
+
+  shared_cells_cancel(region, puzzle, table)
+  prove range_list(0, puzzle.height()).sum(row => region.row_part(table, row))
+    == region.sum_from(0, puzzle.row_totals)
+  prove range_list(0, puzzle.width()).sum(column => region.column_part(puzzle, table, column))
+    == region.sum_from(puzzle.height(), puzzle.column_totals)
+}
+
+pub proof fn overfull_is_never_met(region: Region, puzzle: Puzzle, table: Table) {
+  require region.is_overfull(puzzle)
+  claim not region.is_met_by(puzzle, table)
+
+  if region.is_met_by(puzzle, table) {
+    shares_make_excess(region, puzzle, table)
+    prove every row in 0..puzzle.height() {
+      region.row_share(puzzle, table, row) <= region.row_limit(puzzle, row)
+    } by {
+      sum_le(
+        range_list(0, puzzle.width()),
+        column => region.share(puzzle, table, row, column),
+        column => region.limit(puzzle, row, column),
+      )
+    }
+
+    sum_le(
+      range_list(0, puzzle.height()),
+      row => region.row_share(puzzle, table, row),
+      row => region.row_limit(puzzle, row),
+    )
+  }
+}
