@@ -3,6 +3,7 @@
 import ./conflict { Conflict, conflict_in, obvious_conflict }
 import ./draft { Draft }
 import ./puzzle { Puzzle }
+import ./region { Region, stuck_is_overfull }
 import ./search { find_chain }
 
 // Returns a draft in which every line meets its total.
@@ -23,11 +24,31 @@ pub fn balanced_draft(puzzle: Puzzle) -> Draft fails Conflict {
     giver = draft.surplus.find_where(amount => amount > 0)
     taker = draft.surplus.find_where(amount => amount < 0)
     if giver is none and taker is none { return draft }
-    (some(from), some(to)) = (giver, taker) else panic("the grand totals are equal")
+
+    // The grand totals are equal, so if one line has a surplus then another is owed.
+    proof if giver is some(line) and taker is none {
+      stuck_is_overfull(Region.whole(puzzle, :rows), puzzle, draft.values, line)
+    }
+
+    proof if taker is some(line) and giver is none {
+      stuck_is_overfull(Region.whole(puzzle, :columns), puzzle, draft.values, line)
+    }
+
+    prove giver is not none and taker is not none
+    (some(from), some(to)) = (giver, taker) else never
     match find_chain(draft, from, to) {
       :chain(chain) => draft.shift(chain)
-      :cut_off(region) =>
-        fail conflict_in(puzzle, region) else panic("a region that's cut off can't meet its totals")
+      :cut_off(region) => {
+        proof stuck_is_overfull(
+          region,
+          puzzle,
+          draft.values,
+          if region.side is :rows { from } else { to },
+        )
+        prove region.is_overfull(puzzle)
+        conflict = conflict_in(puzzle, region) else never
+        fail conflict
+      }
     }
   }
 }

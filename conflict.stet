@@ -64,12 +64,14 @@ pub fn conflict_in(puzzle: Puzzle, region: Region) -> Conflict? {
 
 // Looks for the conflicts that are easiest to read: in the grand totals, or in one row or column.
 pub fn obvious_conflict(puzzle: Puzzle) -> Conflict? {
+  claim if result is none {
+    every side: Side { not Region.whole(puzzle, side).is_overfull(puzzle) }
+  }
+
   claim if result is some(conflict) { conflict.is_real(puzzle) }
 
-  for side in Side.all {
-    found = conflict_in(puzzle, Region { side, has_line: List.filled(puzzle.line_count(), true) })
-    if found is not none { return found }
-  }
+  if conflict_in(puzzle, Region.whole(puzzle, :rows)) is some(conflict) { return conflict }
+  if conflict_in(puzzle, Region.whole(puzzle, :columns)) is some(conflict) { return conflict }
 
   for row, total in puzzle.row_totals {
     if misfit(total, puzzle.bounds[row]) is some(way) {

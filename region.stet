@@ -6,6 +6,7 @@
 
 part proofs/region
 
+import ./draft { surplus_of }
 import ./puzzle { Puzzle, Table, column_sum, row_sum }
 
 pub type Side = rows | columns
@@ -13,6 +14,10 @@ pub type Side = rows | columns
 // It has a flag for each row, and then one for each column. `side` says whose totals are to be
 // weighed against the other's.
 pub data Region { side: Side, has_line: List<Bool> }
+
+pub fn Region.whole(puzzle: Puzzle, side: Side) -> Region {
+  Region { side, has_line: List.filled(puzzle.line_count(), true) }
+}
 
 pub spec fn Region.fits(self, puzzle: Puzzle) -> Bool { @has_line.size == puzzle.line_count() }
 

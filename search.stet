@@ -8,31 +8,48 @@ import ./region { Region }
 
 type Direction = forward | backward
 
-// A chain lists the lines that an amount passes through, from one with a surplus to one that's
-// owed.
-// A region is cut off if it has a surplus and can't pass anything out, so that its side is the
-// rows, or if it's owed and can't take anything in.
+// A chain lists the lines that an amount passes through, in order.
 pub type Outcome = chain(List<Size>) | cut_off(Region)
+
+// Says whether a region has the giver, owes nothing and can't pass anything out, or else has the
+// taker, has no surplus and can't take anything in.
+pub spec fn is_cut_off(draft: Draft, region: Region, giver: Int, taker: Int) -> Bool {
+  puzzle = draft.puzzle
+  region.fits(puzzle)
+    and region.has(if region.side is :rows { giver } else { taker })
+    and (every line, amount in draft.surplus {
+      if region.has(line) {
+        if region.side is :rows { amount >= 0 } else { amount <= 0 }
+      }
+    })
+    and every row in 0..puzzle.height() {
+      every column in 0..puzzle.width() {
+        draft.is_held[row][column]
+          or region.share(puzzle, draft.values, row, column) == region.limit(puzzle, row, column)
+      }
+    }
+}
 
 // Looks for a chain that starts at `giver`, which has a surplus, or ends at `taker`, which is owed.
 pub fn find_chain(draft: Draft, giver: Size, taker: Size) -> Outcome {
   proved require giver < draft.surplus.size and draft.surplus[giver] > 0
   proved require taker < draft.surplus.size and draft.surplus[taker] < 0
   claim if result is :chain(chain) { draft.is_chain(chain) and draft.is_open_along(chain) }
-  claim if result is :cut_off(region) { region.fits(draft.puzzle) }
+  claim if result is :cut_off(region) { is_cut_off(draft, region, giver, taker) }
 
   var ahead = Tree.new(:forward, giver, draft.surplus.size)
   var behind = Tree.new(:backward, taker, draft.surplus.size)
   loop {
     invariant ahead.is_sound(draft) and ahead.direction is :forward and ahead.has_line[giver]
     invariant behind.is_sound(draft) and behind.direction is :backward and behind.has_line[taker]
+    invariant ahead.misses_nothing(draft) and behind.misses_nothing(draft)
     invariant every line in 0..draft.surplus.size {
       not (ahead.has_line[line] and (behind.has_line[line] or draft.surplus[line] < 0))
         and not (behind.has_line[line] and draft.surplus[line] > 0)
     }
 
-    if ahead.waiting() == 0 { return :cut_off(ahead.into_region()) }
-    if behind.waiting() == 0 { return :cut_off(behind.into_region()) }
+    if ahead.waiting() == 0 { return :cut_off(ahead.into_region(proof_only(draft))) }
+    if behind.waiting() == 0 { return :cut_off(behind.into_region(proof_only(draft))) }
     found = if ahead.waiting() <= behind.waiting() {
       ahead.grow(draft, behind)
     } else {
@@ -105,6 +122,15 @@ spec fn Tree.is_sound(self, draft: Draft) -> Bool {
     }
 }
 
+// Says whether the tree has every line that's one step from a visit that's been scanned.
+spec fn Tree.misses_nothing(self, draft: Draft) -> Bool {
+  every at in 0..@scanned {
+    every next in 0..@has_line.size {
+      if can_step(draft, @direction, @visits[at].line, next) { @has_line[next] }
+    }
+  }
+}
+
 fn Tree.new(direction: Direction, root: Size, line_count: Size) -> Tree {
   proved require root < line_count
 
@@ -130,14 +156,45 @@ fn Tree.add(edit self, line: Size, parent: Size) {
 
 fn Tree.waiting(self) -> Size { @visits.size - @scanned }
 
-fn Tree.into_region(take self) -> Region {
+fn Tree.into_region(take self, draft: ProofOnly<Draft>) -> Region {
+  proved require @is_sound(draft) and @misses_nothing(draft) and @scanned == @visits.size
+  claim result.has_line == old @has_line and (result.side is :rows) == (old @direction is :forward)
+  claim every row in 0..draft.puzzle.height() {
+    every column in 0..draft.puzzle.width() {
+      draft.is_held[row][column]
+        or result.share(draft.puzzle, draft.values, row, column)
+          == result.limit(draft.puzzle, row, column)
+    }
+  }
+
+  prove every line in 0..@has_line.size {
+    every next in 0..@has_line.size {
+      if @has_line[line] and can_step(draft, @direction, line, next) { @has_line[next] }
+    }
+  } by {
+    prove if @has_line[line] { @visits[@positions[line]].line == line }
+  }
+
+  spec height = draft.puzzle.height()
+  prove every row in 0..height {
+    every column in 0..draft.puzzle.width() {
+      (if @has_line[row] and not @has_line[height + column] {
+        not can_step(draft, @direction, row, height + column)
+      })
+        and (if not @has_line[row] and @has_line[height + column] {
+          not can_step(draft, @direction, height + column, row)
+        })
+    }
+  }
+
   Region { side: if @direction is :forward { :rows } else { :columns }, has_line: @has_line }
 }
 
 // Reaches one step further. It stops at a line that completes a chain, and returns that line.
 fn Tree.grow(edit self, draft: Draft, other: Tree) -> Size? {
   proved require @is_sound(draft) and other.has_line.size == @has_line.size
-  claim @is_sound(draft) and @has_grown(old self, draft, other, result)
+  proved require @misses_nothing(draft)
+  claim @is_sound(draft) and @misses_nothing(draft) and @has_grown(old self, draft, other, result)
 
   level_end = @visits.size
   while @scanned < level_end {
@@ -173,11 +230,20 @@ fn Tree.scan(edit self, draft: Draft, other: Tree) -> Size? {
   proved require @is_sound(draft)
     and other.has_line.size == @has_line.size
     and @scanned < @visits.size
-  claim @is_sound(draft) and @has_grown(old self, draft, other, result)
+  proved require @misses_nothing(draft)
+  claim @is_sound(draft) and @misses_nothing(draft) and @has_grown(old self, draft, other, result)
 
   line = @visits[@scanned].line
-  for next in draft.links[line] {
-    invariant @is_sound(draft) and @has_grown(old self, draft, other, none)
+  for done, next in draft.links[line] {
+    invariant every link in 0..done {
+      if can_step(draft, @direction, line, draft.links[line][link]) {
+        @has_line[draft.links[line][link]]
+      }
+    }
+
+    invariant @is_sound(draft)
+      and @misses_nothing(draft)
+      and @has_grown(old self, draft, other, none)
     invariant @scanned == old @scanned and @visits[@scanned].line == line
 
     if @has_line[next] { continue }
@@ -185,6 +251,12 @@ fn Tree.scan(edit self, draft: Draft, other: Tree) -> Size? {
     if room == 0 { continue }
     @add(next, @scanned)
     if other.completes_chain(draft, next) { return next }
+  }
+
+  prove every next in 0..@has_line.size {
+    if can_step(draft, @direction, line, next) { @has_line[next] }
+  } by {
+    prove draft.links[line].has(next)
   }
 
   @scanned += 1

@@ -146,3 +146,66 @@ pub proof fn overfull_is_never_met(region: Region, puzzle: Puzzle, table: Table)
     )
   }
 }
+
+// How much of the region's excess one of its lines has yet to make up, in a table.
+pub spec fn Region.shortfall(self, puzzle: Puzzle, table: Table, line: Int) -> Int {
+  if not @has(line) {
+    0
+  } else if @side is :rows {
+    surplus_of(puzzle, table, line)
+  } else {
+    -surplus_of(puzzle, table, line)
+  }
+}
+
+proof fn sum_has_term(count: Int, at: Int, term: fn(Int) -> Int) {
+  require every i in 0..count { term(i) >= 0 }
+  claim range_list(0, count).sum(term) >= if 0 <= at < count { term(at) } else { 0 }
+}
+
+// If every cell adds all that it can, and the region's lines still fall short, they always will.
+pub proof fn stuck_is_overfull(region: Region, puzzle: Puzzle, table: Table, short_line: Int) {
+  require region.fits(puzzle) and puzzle.allows(table)
+  require every row in 0..puzzle.height() {
+    every column in 0..puzzle.width() {
+      region.share(puzzle, table, row, column) == region.limit(puzzle, row, column)
+    }
+  }
+
+  require every line in 0..puzzle.line_count() { region.shortfall(puzzle, table, line) >= 0 }
+  require region.shortfall(puzzle, table, short_line) > 0
+  claim region.is_overfull(puzzle)
+
+  spec height = puzzle.height()
+  prove every row in 0..height {
+    region.row_share(puzzle, table, row) == region.row_limit(puzzle, row)
+  }
+
+  prove region.total_share(puzzle, table) == region.total_limit(puzzle)
+  shortfalls_make_up_excess(region, puzzle, table)
+  sum_has_term(height, short_line, row => region.shortfall(puzzle, table, row))
+  sum_has_term(
+    puzzle.width(),
+    short_line - height,
+    column => region.shortfall(puzzle, table, height + column),
+  )
+}
+
+proof fn shortfalls_make_up_excess(region: Region, puzzle: Puzzle, table: Table) {
+  require puzzle.allows(table)
+
+  spec in_rows = range_list(0, puzzle.height()).sum(row => region.shortfall(puzzle, table, row))
+  spec in_columns = range_list(0, puzzle.width())
+    .sum(column => region.shortfall(puzzle, table, puzzle.height() + column))
+  claim region.total_share(puzzle, table) + in_rows + in_columns
+    == region.excess(puzzle.row_totals, puzzle.column_totals)
+
+  shared_cells_cancel(region, puzzle, table)
+  spec rows = region.sum_from(0, puzzle.row_totals)
+    - range_list(0, puzzle.height()).sum(row => region.row_part(table, row))
+  spec columns = range_list(0, puzzle.width())
+      .sum(column => region.column_part(puzzle, table, column))
+    - region.sum_from(puzzle.height(), puzzle.column_totals)
+  prove if region.side is :rows { in_rows == rows } else { in_rows == -rows }
+  prove if region.side is :rows { in_columns == columns } else { in_columns == -columns }
+}
