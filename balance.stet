@@ -2,8 +2,8 @@
 
 import ./conflict { Conflict, conflict_in, obvious_conflict }
 import ./draft { Draft }
-import ./puzzle { Puzzle }
-import ./region { Region, stuck_is_overfull }
+import ./puzzle { Puzzle, Table }
+import ./region { Region, last_cell_makes_up, stuck_is_overfull }
 import ./search { find_chain }
 
 // Returns a draft in which every line meets its total.
@@ -59,9 +59,21 @@ pub fn push(edit draft: Draft, row: Size, column: Size, goal: Int) {
   proved require draft.is_balanced() and draft.puzzle.has_cell(row, column)
   proved require draft.is_held[row][column] and draft.puzzle.bounds[row][column].has(goal)
   claim identical(draft.puzzle, old draft.puzzle) and identical(draft.is_held, old draft.is_held)
-  claim draft.is_balanced()
+  spec start = (old draft).values[row][column]
+  claim draft.is_balanced() and (old draft).agrees_except(draft.values, row, column)
+  claim min(start, goal) <= draft.values[row][column] <= max(start, goal)
 
-  spec start = draft.values[row][column]
+  // If it stops short, no filling that keeps the other held cells gets any further.
+  claim draft.values[row][column] == goal or every table: Table {
+    if draft.puzzle.is_filling(table) and (old draft).agrees_except(table, row, column) {
+      if goal > start {
+        table[row][column] <= draft.values[row][column]
+      } else {
+        table[row][column] >= draft.values[row][column]
+      }
+    }
+  }
+
   draft.put(row, column, goal)
   column_line = draft.puzzle.height() + column
   (giver, taker) = if draft.surplus[row] > 0 { (row, column_line) } else { (column_line, row) }
@@ -69,18 +81,41 @@ pub fn push(edit draft: Draft, row: Size, column: Size, goal: Int) {
     invariant identical(draft.puzzle, old draft.puzzle)
       and identical(draft.is_held, old draft.is_held)
     invariant draft.values[row][column] == goal
+      and (old draft).agrees_except(draft.values, row, column)
     invariant 0 <= draft.surplus[giver] <= (goal - start).abs()
       and draft.surplus[taker] == -draft.surplus[giver]
     invariant every line in 0..draft.surplus.size {
       line == giver or line == taker or draft.surplus[line] == 0
     }
 
-    :chain(chain) = find_chain(draft, giver, taker) else break
-    draft.shift(chain)
-  }
+    match find_chain(draft, giver, taker) {
+      :chain(chain) => draft.shift(chain)
+      :cut_off(_region) => {
+        // The cell takes back whatever the chains couldn't carry.
+        draft.put(row, column, goal + draft.surplus[row])
+        spec puzzle = draft.puzzle
+        prove puzzle.is_filling(draft.values)
+        prove _region.weight(puzzle, row, column) == if goal > start { -1 } else { 1 }
+        prove every r in 0..puzzle.height() {
+          every c in 0..puzzle.width() {
+            draft.is_held[r][c]
+              or _region.share(puzzle, draft.values, r, c) == _region.limit(puzzle, r, c)
+          }
+        }
 
-  // The cell takes back whatever the chains couldn't carry.
-  draft.put(row, column, goal + draft.surplus[row])
+        prove every table: Table {
+          if puzzle.is_filling(table) and (old draft).agrees_except(table, row, column) {
+            _region.share(puzzle, table, row, column)
+              >= _region.share(puzzle, draft.values, row, column)
+          }
+        } by {
+          last_cell_makes_up(_region, puzzle, draft.values, table, row, column)
+        }
+
+        return
+      }
+    }
+  }
 }
 
 // Tries each cell as a chain by itself, which does most of the work with no search.

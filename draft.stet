@@ -112,6 +112,15 @@ pub spec fn Draft.agrees_with(self, table: Table) -> Bool {
   }
 }
 
+// The same, apart from one cell.
+pub spec fn Draft.agrees_except(self, table: Table, row: Int, column: Int) -> Bool {
+  @puzzle.allows(table) and every r in 0..@puzzle.height() {
+    every c in 0..@puzzle.width() {
+      if @is_held[r][c] and not (r == row and c == column) { table[r][c] == @values[r][c] }
+    }
+  }
+}
+
 // Starts each cell at its lower bound. Those mustn't add up to more than any line's total.
 pub fn Draft.new(puzzle: Puzzle) -> Draft {
   claim identical(result.puzzle, puzzle) and result.holds_nothing()

@@ -7,7 +7,7 @@ import ./balance { balanced_draft, push }
 import ./conflict as conflicts
 import ./fillings as listing
 import ./puzzle as puzzles
-import ./ranges { ranges_of }
+import ./ranges { are_ranges_of, ranges_of }
 import ./region
 
 pub type Puzzle = puzzles.Puzzle
@@ -40,6 +40,11 @@ pub data Solution {
 pub fn solve(puzzle: Puzzle) -> Solution fails Conflict {
   claim if fails Conflict(conflict) { conflict.is_real(puzzle) }
   claim if succeeds { puzzle.is_filling(result.filling) }
+  claim if succeeds {
+    result.ranges.size == puzzle.height() and are_ranges_of(result.ranges, puzzle)
+  }
+
+  claim if succeeds { are_forced_cells(result.forced, puzzle, result.ranges) }
 
   var draft = balanced_draft(puzzle)
   filling = draft.values
@@ -47,10 +52,37 @@ pub fn solve(puzzle: Puzzle) -> Solution fails Conflict {
   Solution { filling, forced: forced_cells(puzzle, ranges), ranges }
 }
 
+// Says whether the cells are just those whose range has one value, though their bounds have more.
+pub spec fn are_forced_cells(cells: [ForcedCell], puzzle: Puzzle, ranges: [List<Range>]) -> Bool {
+  every cell: ForcedCell { cells.has(cell) == is_forced(cell, puzzle, ranges) }
+}
+
+pub spec fn is_forced(cell: ForcedCell, puzzle: Puzzle, ranges: [List<Range>]) -> Bool {
+  puzzle.has_cell(cell.row, cell.column)
+    and puzzle.bounds[cell.row][cell.column].low < puzzle.bounds[cell.row][cell.column].high
+    and ranges.get(cell.row) is some(in_row)
+    and in_row.get(cell.column) is some(range)
+    and range.low == cell.value == range.high
+}
+
 fn forced_cells(puzzle: Puzzle, ranges: [List<Range>]) -> List<ForcedCell> {
+  proved require ranges.size == puzzle.height(),
+    every in_row in ranges { in_row.size == puzzle.width() }
+  claim are_forced_cells(result, puzzle, ranges)
+
   var forced = List<ForcedCell>()
   for row, in_row in ranges {
+    invariant every cell: ForcedCell {
+      forced.has(cell) == (cell.row < row and is_forced(cell, puzzle, ranges))
+    }
+
     for column, range in in_row {
+      invariant every cell: ForcedCell {
+        forced.has(cell)
+          == ((cell.row < row or (cell.row == row and cell.column < column))
+            and is_forced(cell, puzzle, ranges))
+      }
+
       if range.is_single() and not puzzle.bounds[row][column].is_single() {
         forced.push(ForcedCell { row, column, value: range.low })
       }
@@ -67,6 +99,12 @@ pub fn fill_with(puzzle: Puzzle, row: Size, column: Size, value: Int) -> Table? 
   claim if fails Conflict(conflict) { conflict.is_real(puzzle) }
   claim if succeeds and result is some(table) {
     puzzle.is_filling(table) and table[row][column] == value
+  }
+
+  claim if succeeds and result is none {
+    every table: Table {
+      if puzzle.is_filling(table) { table[row][column] != value }
+    }
   }
 
   var draft = balanced_draft(puzzle)

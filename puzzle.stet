@@ -155,3 +155,14 @@ pub spec fn row_sum(table: Table, row: Int) -> Int {
 pub spec fn column_sum(table: Table, column: Int) -> Int {
   table.sum(values => values.get(column) else 0)
 }
+
+// Says whether a range is the tightest one that holds a cell's value in every filling.
+pub spec fn Puzzle.is_range_of(self, row: Int, column: Int, range: Range) -> Bool {
+  0 <= row < @height()
+    and 0 <= column < @width()
+    and (every table: Table {
+      if @is_filling(table) { range.low <= table[row][column] <= range.high }
+    })
+    and (any table: Table { @is_filling(table) and table[row][column] == range.low })
+    and (any table: Table { @is_filling(table) and table[row][column] == range.high })
+}

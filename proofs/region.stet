@@ -209,3 +209,57 @@ proof fn shortfalls_make_up_excess(region: Region, puzzle: Puzzle, table: Table)
   prove if region.side is :rows { in_rows == rows } else { in_rows == -rows }
   prove if region.side is :rows { in_columns == columns } else { in_columns == -columns }
 }
+
+// Two fillings have the same total share. So if no other cell's share is larger in the second, the
+// one that's left can't be smaller.
+pub proof fn last_cell_makes_up(
+  region: Region,
+  puzzle: Puzzle,
+  first: Table,
+  second: Table,
+  row: Int,
+  column: Int,
+) {
+  require puzzle.is_filling(first) and puzzle.is_filling(second)
+  require 0 <= row < puzzle.height() and 0 <= column < puzzle.width()
+  require every r in 0..puzzle.height() {
+    every c in 0..puzzle.width() {
+      (r == row and c == column)
+        or region.share(puzzle, second, r, c) <= region.share(puzzle, first, r, c)
+    }
+  }
+
+  claim region.share(puzzle, second, row, column) >= region.share(puzzle, first, row, column)
+
+  if region.share(puzzle, second, row, column) < region.share(puzzle, first, row, column) {
+    prove every r in 0..puzzle.height() {
+      region.row_share(puzzle, second, r) + (if r == row { 1 } else { 0 })
+        <= region.row_share(puzzle, first, r)
+    } by {
+      sum_is_less(
+        puzzle.width(),
+        if r == row { column } else { -1 },
+        c => region.share(puzzle, second, r, c),
+        c => region.share(puzzle, first, r, c),
+      )
+    }
+
+    sum_is_less(
+      puzzle.height(),
+      row,
+      r => region.row_share(puzzle, second, r),
+      r => region.row_share(puzzle, first, r),
+    )
+    shares_make_excess(region, puzzle, first)
+    shares_make_excess(region, puzzle, second)
+  }
+}
+
+proof fn sum_is_less(count: Int, at: Int, small: fn(Int) -> Int, large: fn(Int) -> Int) {
+  require every i in 0..count {
+    small(i) + (if i == at { 1 } else { 0 }) <= large(i)
+  }
+
+  claim range_list(0, count).sum(small) + (if 0 <= at < count { 1 } else { 0 })
+    <= range_list(0, count).sum(large)
+}
