@@ -5,7 +5,7 @@
 // passes an amount to a column by raising the cell where they cross, and a column passes it to a
 // row by lowering that cell.
 
-import ./puzzle { Puzzle, Table, column_sum, row_sum }
+import ./puzzle { Puzzle, Table, cell_of, column_sum, row_sum }
 
 pub type Draft {
   pub readonly puzzle: Puzzle,
@@ -91,17 +91,6 @@ pub spec fn Draft.holds_nothing(self) -> Bool {
     every is_held in row { not is_held }
   }
 }
-
-// Says whether every cell that comes before the given one, in reading order, is held.
-pub spec fn Draft.holds_up_to(self, row: Int, column: Int) -> Bool {
-  every r in 0..@puzzle.height() {
-    every c in 0..@puzzle.width() {
-      if r < row or (r == row and c < column) { @is_held[r][c] }
-    }
-  }
-}
-
-pub spec fn Draft.holds_all(self) -> Bool { @holds_up_to(@puzzle.height(), 0) }
 
 // Says whether a table has the draft's value in every cell that's held.
 pub spec fn Draft.agrees_with(self, table: Table) -> Bool {
@@ -301,8 +290,7 @@ fn Draft.capacity_of(self, chain: [Size]) -> Int {
 
 // The value of the cell where two lines cross.
 spec fn crossing(table: Table, height: Int, a: Int, b: Int) -> Int {
-  values = table.get(min(a, b)) else return 0
-  values.get(max(a, b) - height) else 0
+  cell_of(table, min(a, b), max(a, b) - height)
 }
 
 fn add_to_cell(edit table: Table, row: Size, column: Size, amount: Int) {

@@ -5,6 +5,7 @@
 
 import ./balance { push }
 import ./draft { Draft }
+import ./order { agree_before, comes_before, compare, later_cells_are_ignored, ties_agree }
 import ./puzzle { Puzzle, Table }
 
 type Stage = fresh | listing | finished
@@ -12,77 +13,235 @@ type Stage = fresh | listing | finished
 // While it's listing, the draft is the last filling that was returned, with every cell held.
 pub type Fillings { draft: Draft, stage: Stage }
   claim @draft.is_balanced()
-  claim if @stage is :listing { @draft.holds_all() }
+  claim if @stage is :fresh { @draft.holds_nothing() }
+  claim if @stage is :listing { holds_before(@draft, @draft.puzzle.height(), 0) }
 
-pub spec fn Fillings.puzzle(self) -> Puzzle { @draft.puzzle }
+// Says whether a table is one of the fillings that `next` has yet to return.
+pub spec fn Fillings.is_to_come(self, table: Table) -> Bool {
+  @draft.puzzle.is_filling(table) and match @stage {
+    :fresh => true
+    :listing => order_of(table, @draft, @draft.puzzle.height(), 0) > 0
+    :finished => false
+  }
+}
 
-// The draft has to be balanced, with no cell held.
+// Says whether the cells that are held are just those that come before the given one.
+spec fn holds_before(draft: Draft, row: Int, column: Int) -> Bool {
+  every r in 0..draft.puzzle.height() {
+    every c in 0..draft.puzzle.width() { draft.is_held[r][c] == comes_before(r, c, row, column) }
+  }
+}
+
+// Compares a table with the draft, by the cells that come before the given one.
+spec fn order_of(table: Table, draft: Draft, row: Int, column: Int) -> Int {
+  compare(table, draft.values, draft.puzzle.width(), row, column)
+}
+
 internal fn Fillings.new(take draft: Draft) -> Fillings {
-  proved require draft.is_balanced()
-  claim identical(result.puzzle(), draft.puzzle)
+  proved require draft.is_balanced() and draft.holds_nothing()
+  claim every table: Table { result.is_to_come(table) == draft.puzzle.is_filling(table) }
 
   Fillings { draft, stage: :fresh }
 }
 
 pub Fillings is Iterator {
   fn next(edit self) -> Table? {
-    claim identical(@puzzle(), (old self).puzzle())
-    claim if result is some(table) { @puzzle().is_filling(table) }
+    // It takes one filling out of those that are to come, and only returns none if there are none.
+    claim if result is some(table) { (old self).is_to_come(table) and not @is_to_come(table) }
+    claim every table: Table {
+      (old self).is_to_come(table) == (result == table or @is_to_come(table))
+    }
 
-    match @stage {
-      :fresh => @stage = :listing
-      :listing => if not raise_last(edit @draft) { @stage = :finished }
-      :finished => {}
+    claim if result is none {
+      every table: Table { not @is_to_come(table) }
     }
 
     if @stage is :finished { return none }
-    lower_the_rest(edit @draft)
+    start = if @stage is :fresh { Place { row: 0, column: 0 } } else { raise_last(edit @draft) }
+    place = start else {
+      @stage = :finished
+      return none
+    }
+
+    lower_from(edit @draft, place)
+    @stage = :listing
+    spec puzzle = @draft.puzzle
+    prove puzzle.is_filling(@draft.values)
+    proof ties_agree(@draft.values, @draft.values, puzzle.width(), puzzle.height(), 0)
+    prove every table: Table {
+      if puzzle.allows(table) and order_of(table, @draft, puzzle.height(), 0) == 0 {
+        table == @draft.values
+      }
+    } by {
+      ties_agree(table, @draft.values, puzzle.width(), puzzle.height(), 0)
+      prove every row in 0..puzzle.height() { table[row] == @draft.values[row] }
+    }
+
     @draft.values
   }
 }
 
-// Releases cells from the end, until one of them can rise by one. Returns false if none can.
-fn raise_last(edit draft: Draft) -> Bool {
-  proved require draft.is_balanced() and draft.holds_all()
-  claim draft.is_balanced() and identical(draft.puzzle, old draft.puzzle)
+// Where a cell is, or where a row ends.
+type Place { row: Size, column: Size }
 
-  for row in reverse 0..draft.puzzle.height() {
-    invariant draft.is_balanced() and identical(draft.puzzle, old draft.puzzle)
-    invariant draft.holds_up_to(row, 0)
+// Releases cells from the end, until one of them can rise by one. Returns the place after that
+// cell, or none if no cell can rise.
+fn raise_last(edit draft: Draft) -> Place? {
+  spec puzzle = (old draft).puzzle
+  proved require draft.is_balanced() and holds_before(draft, draft.puzzle.height(), 0)
+  claim draft.is_balanced() and identical(draft.puzzle, puzzle)
+  claim if result is some(place) {
+    place.row < puzzle.height()
+      and place.column <= puzzle.width()
+      and holds_before(draft, place.row, place.column)
+  }
 
-    for column in reverse 0..draft.puzzle.width() {
-      invariant draft.is_balanced() and identical(draft.puzzle, old draft.puzzle)
-      invariant draft.holds_up_to(row, column)
-
-      value = draft.values[row][column]
-      if value < draft.puzzle.bounds[row][column].high {
-        push(edit draft, row, column, value + 1)
-        if draft.values[row][column] > value { return true }
-      }
-
-      draft.release(row, column)
+  claim every table: Table {
+    if puzzle.is_filling(table) {
+      (order_of(table, old draft, puzzle.height(), 0) > 0)
+        == (result is some(place) and order_of(table, draft, place.row, place.column) >= 0)
     }
   }
 
+  for row in reverse 0..draft.puzzle.height() {
+    invariant draft.is_balanced()
+      and identical(draft.puzzle, puzzle)
+      and holds_before(draft, row, 0)
+    invariant every table: Table {
+      if puzzle.is_filling(table) {
+        (order_of(table, old draft, puzzle.height(), 0) > 0) == (order_of(table, draft, row, 0) > 0)
+      }
+    }
+
+    for column in reverse 0..draft.puzzle.width() {
+      invariant draft.is_balanced()
+        and identical(draft.puzzle, puzzle)
+        and holds_before(draft, row, column)
+      invariant every table: Table {
+        if puzzle.is_filling(table) {
+          (order_of(table, old draft, puzzle.height(), 0) > 0)
+            == (order_of(table, draft, row, column) > 0)
+        }
+      }
+
+      if raise_or_release(edit draft, row, column) { return Place { row, column: column + 1 } }
+    }
+  }
+
+  none
+}
+
+// Raises the last cell that's held by one and returns true, or else releases it.
+fn raise_or_release(edit draft: Draft, row: Size, column: Size) -> Bool {
+  spec puzzle = (old draft).puzzle
+  proved require draft.is_balanced()
+    and draft.puzzle.has_cell(row, column)
+    and holds_before(draft, row, column + 1)
+  claim draft.is_balanced() and identical(draft.puzzle, puzzle)
+  claim holds_before(draft, row, if result { column + 1 } else { column })
+  claim every table: Table {
+    if puzzle.is_filling(table) {
+      (order_of(table, old draft, row, column + 1) > 0)
+        == if result {
+          order_of(table, draft, row, column + 1) >= 0
+        } else {
+          order_of(table, draft, row, column) > 0
+        }
+    }
+  }
+
+  value = draft.values[row][column]
+  if value < draft.puzzle.bounds[row][column].high { push(edit draft, row, column, value + 1) }
+  prove agree_before(draft.values, (old draft).values, puzzle.width(), row, column)
+  prove every table: Table {
+    order_of(table, draft, row, column) == order_of(table, old draft, row, column)
+      and if puzzle.allows(table) and order_of(table, draft, row, column) == 0 {
+        (old draft).agrees_except(table, row, column)
+      }
+  } by {
+    later_cells_are_ignored(table, draft.values, (old draft).values, puzzle.width(), row, column)
+    ties_agree(table, (old draft).values, puzzle.width(), row, column)
+  }
+
+  if draft.values[row][column] > value { return true }
+  draft.release(row, column)
   false
 }
 
-// Holds each cell that isn't held yet, in reading order, at the least value that it can have.
-fn lower_the_rest(edit draft: Draft) {
-  proved require draft.is_balanced()
-  claim draft.is_balanced() and identical(draft.puzzle, old draft.puzzle) and draft.holds_all()
-
-  for row in 0..draft.puzzle.height() {
-    invariant draft.is_balanced() and identical(draft.puzzle, old draft.puzzle)
-    invariant draft.holds_up_to(row, 0)
-
-    for column in 0..draft.puzzle.width() {
-      invariant draft.is_balanced() and identical(draft.puzzle, old draft.puzzle)
-      invariant draft.holds_up_to(row, column)
-
-      if draft.is_held[row][column] { continue }
-      draft.hold(row, column)
-      push(edit draft, row, column, draft.puzzle.bounds[row][column].low)
+// Holds each cell from a place onward, in reading order, at the least value that it can have.
+fn lower_from(edit draft: Draft, start: Place) {
+  spec puzzle = (old draft).puzzle
+  proved require draft.is_balanced() and holds_before(draft, start.row, start.column)
+  proved require start.column <= draft.puzzle.width()
+  proved require start.row < draft.puzzle.height() or (start.row == 0 and start.column == 0)
+  claim draft.is_balanced()
+    and identical(draft.puzzle, puzzle)
+    and holds_before(draft, puzzle.height(), 0)
+  claim every table: Table {
+    if puzzle.is_filling(table) {
+      (order_of(table, old draft, start.row, start.column) >= 0)
+        == (order_of(table, draft, puzzle.height(), 0) >= 0)
     }
+  }
+
+  var first_column = start.column
+  for row in start.row..draft.puzzle.height() {
+    invariant first_column == if row == start.row { start.column } else { 0 }
+    invariant draft.is_balanced()
+      and identical(draft.puzzle, puzzle)
+      and holds_before(draft, row, first_column)
+    invariant every table: Table {
+      if puzzle.is_filling(table) {
+        (order_of(table, old draft, start.row, start.column) >= 0)
+          == (order_of(table, draft, row, first_column) >= 0)
+      }
+    }
+
+    for column in first_column..draft.puzzle.width() {
+      invariant draft.is_balanced()
+        and identical(draft.puzzle, puzzle)
+        and holds_before(draft, row, column)
+      invariant every table: Table {
+        if puzzle.is_filling(table) {
+          (order_of(table, old draft, start.row, start.column) >= 0)
+            == (order_of(table, draft, row, column) >= 0)
+        }
+      }
+
+      hold_lowest(edit draft, row, column)
+    }
+
+    first_column = 0
+  }
+}
+
+// Holds the first cell that isn't held, and pushes it as low as it goes.
+fn hold_lowest(edit draft: Draft, row: Size, column: Size) {
+  spec puzzle = (old draft).puzzle
+  proved require draft.is_balanced()
+    and draft.puzzle.has_cell(row, column)
+    and holds_before(draft, row, column)
+  claim draft.is_balanced()
+    and identical(draft.puzzle, puzzle)
+    and holds_before(draft, row, column + 1)
+  claim every table: Table {
+    if puzzle.is_filling(table) {
+      (order_of(table, old draft, row, column) >= 0)
+        == (order_of(table, draft, row, column + 1) >= 0)
+    }
+  }
+
+  draft.hold(row, column)
+  spec held = draft
+  push(edit draft, row, column, draft.puzzle.bounds[row][column].low)
+  prove agree_before(draft.values, held.values, puzzle.width(), row, column)
+  prove every table: Table {
+    order_of(table, draft, row, column) == order_of(table, held, row, column)
+      and if puzzle.allows(table) and order_of(table, draft, row, column) == 0 {
+        held.agrees_except(table, row, column)
+      }
+  } by {
+    later_cells_are_ignored(table, draft.values, held.values, puzzle.width(), row, column)
+    ties_agree(table, held.values, puzzle.width(), row, column)
   }
 }

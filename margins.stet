@@ -118,7 +118,9 @@ pub fn fill_with(puzzle: Puzzle, row: Size, column: Size, value: Int) -> Table? 
 // only worked out when it's asked for.
 pub fn fillings(puzzle: Puzzle) -> Fillings fails Conflict {
   claim if fails Conflict(conflict) { conflict.is_real(puzzle) }
-  claim if succeeds { identical(result.puzzle(), puzzle) }
+  claim if succeeds {
+    every table: Table { result.is_to_come(table) == puzzle.is_filling(table) }
+  }
 
   Fillings.new(balanced_draft(puzzle))
 }

@@ -148,6 +148,11 @@ pub spec fn Puzzle.is_filling(self, table: Table) -> Bool {
     and every column in 0..@width() { column_sum(table, column) == @column_totals[column] }
 }
 
+pub spec fn cell_of(table: Table, row: Int, column: Int) -> Int {
+  values = table.get(row) else return 0
+  values.get(column) else 0
+}
+
 pub spec fn row_sum(table: Table, row: Int) -> Int {
   if 0 <= row < table.size { table[row].sum() } else { 0 }
 }

@@ -7,7 +7,7 @@
 part proofs/region
 
 import ./draft { surplus_of }
-import ./puzzle { Puzzle, Table, column_sum, row_sum }
+import ./puzzle { Puzzle, Table, cell_of, column_sum, row_sum }
 
 pub type Side = rows | columns
 

@@ -2,11 +2,6 @@
 
 part of region
 
-pub spec fn cell_of(table: Table, row: Int, column: Int) -> Int {
-  values = table.get(row) else return 0
-  values.get(column) else 0
-}
-
 // What a cell adds to the excess.
 pub spec fn Region.share(self, puzzle: Puzzle, table: Table, row: Int, column: Int) -> Int {
   weight = @weight(puzzle, row, column)
