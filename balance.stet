@@ -19,6 +19,7 @@ pub fn balanced_draft(puzzle: Puzzle) -> Draft fails Conflict {
   var draft = Draft.new(puzzle)
   shift_directly(edit draft)
   loop {
+    decreases draft.surplus.sum(amount => max(amount, 0))
     invariant identical(draft.puzzle, puzzle) and draft.holds_nothing()
 
     giver = draft.surplus.find_where(amount => amount > 0)
@@ -37,7 +38,15 @@ pub fn balanced_draft(puzzle: Puzzle) -> Draft fails Conflict {
     prove giver is not none and taker is not none
     (some(from), some(to)) = (giver, taker) else never
     match find_chain(draft, from, to) {
-      :chain(chain) => draft.shift(chain)
+      :chain(chain) => {
+        spec before = draft.surplus
+        draft.shift(chain)
+        spec first = chain[0]
+        spec last = chain[chain.size - 1]
+        prove draft.surplus == before
+          .with_item_at(first, draft.surplus[first])
+          .with_item_at(last, draft.surplus[last])
+      }
       :cut_off(region) => {
         proof stuck_is_overfull(
           region,
@@ -78,6 +87,7 @@ pub fn push(edit draft: Draft, row: Size, column: Size, goal: Int) {
   column_line = draft.puzzle.height() + column
   (giver, taker) = if draft.surplus[row] > 0 { (row, column_line) } else { (column_line, row) }
   while draft.surplus[giver] > 0 {
+    decreases draft.surplus[giver]
     invariant identical(draft.puzzle, old draft.puzzle)
       and identical(draft.is_held, old draft.is_held)
     invariant draft.values[row][column] == goal

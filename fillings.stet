@@ -46,6 +46,8 @@ internal fn Fillings.new(take draft: Draft) -> Fillings {
 
 pub Fillings is Iterator {
   fn next(edit self) -> Table? {
+    claim terminates
+
     // It takes one filling out of those that are to come, and only returns none if there are none.
     claim if result is some(table) { (old self).is_to_come(table) and not @is_to_come(table) }
     claim every table: Table {

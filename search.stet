@@ -40,6 +40,7 @@ pub fn find_chain(draft: Draft, giver: Size, taker: Size) -> Outcome {
   var ahead = Tree.new(:forward, giver, draft.surplus.size)
   var behind = Tree.new(:backward, taker, draft.surplus.size)
   loop {
+    decreases 2 * draft.surplus.size - ahead.scanned - behind.scanned
     invariant ahead.is_sound(draft) and ahead.direction is :forward and ahead.has_line[giver]
     invariant behind.is_sound(draft) and behind.direction is :backward and behind.has_line[taker]
     invariant ahead.misses_nothing(draft) and behind.misses_nothing(draft)
@@ -96,6 +97,7 @@ type Tree {
   positions: ProofOnly<List<Size>>,  // Where each line that's been reached is among the visits.
 }
   claim 1 <= @visits.size and @scanned <= @visits.size and @positions.size == @has_line.size
+  claim @visits.size == @has_line.count(is_reached => is_reached)
   claim every at, visit in @visits {
     visit.line < @has_line.size
       and @has_line[visit.line]
@@ -195,9 +197,11 @@ fn Tree.grow(edit self, draft: Draft, other: Tree) -> Size? {
   proved require @is_sound(draft) and other.has_line.size == @has_line.size
   proved require @misses_nothing(draft)
   claim @is_sound(draft) and @misses_nothing(draft) and @has_grown(old self, draft, other, result)
+  claim if result is none { @scanned >= old @visits.size }
 
   level_end = @visits.size
   while @scanned < level_end {
+    decreases level_end - @scanned
     invariant @is_sound(draft)
       and @has_grown(old self, draft, other, none)
       and level_end <= @visits.size
@@ -232,6 +236,7 @@ fn Tree.scan(edit self, draft: Draft, other: Tree) -> Size? {
     and @scanned < @visits.size
   proved require @misses_nothing(draft)
   claim @is_sound(draft) and @misses_nothing(draft) and @has_grown(old self, draft, other, result)
+  claim if result is none { @scanned == old @scanned + 1 }
 
   line = @visits[@scanned].line
   for done, next in draft.links[line] {
