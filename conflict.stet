@@ -1,18 +1,23 @@
 // Explains why a puzzle has no filling.
 
+import ./draft { lows_fit }
 import ./puzzle { Puzzle, Range, Table, column_sum, row_sum }
-import ./region { Region, Side, overfull_is_never_met }
+import ./region { Region, Side, Sum, overfull_is_never_met, stuck_is_overfull }
 
 // Some rows and columns whose totals can't all be met, whatever the other totals are. The totals
 // on one side are larger, by `gap`, than those on the other side and the bounds leave room for.
-pub data Conflict {
-  rows: List<Size>,
-  columns: List<Size>,
-  row_total: i128,  // The sum of those rows' totals, which may not fit in an Int.
-  column_total: i128,
-  too_large: Side,
-  gap: i128,
+pub type Conflict {
+  pub readonly rows: List<Size>,
+  pub readonly columns: List<Size>,
+  pub readonly row_total: Sum,  // The sum of those rows' totals, which may not fit in an Int.
+  pub readonly column_total: Sum,
+  pub readonly too_large: Side,
+  pub readonly gap: Gap,
 }
+
+pub type Gap = i128 where 0 < it <= 1 << 126
+
+pub Conflict is Equal
 
 // Says whether the conflict names lines of the puzzle, and no table within the bounds meets their
 // totals.
@@ -68,40 +73,62 @@ pub fn obvious_conflict(puzzle: Puzzle) -> Conflict? {
     every side: Side { not Region.whole(puzzle, side).is_overfull(puzzle) }
   }
 
+  claim if result is none {
+    every line in 0..puzzle.line_count() { lows_fit(puzzle, line) }
+  }
+
   claim if result is some(conflict) { conflict.is_real(puzzle) }
 
   if conflict_in(puzzle, Region.whole(puzzle, :rows)) is some(conflict) { return conflict }
   if conflict_in(puzzle, Region.whole(puzzle, :columns)) is some(conflict) { return conflict }
 
-  for row, total in puzzle.row_totals {
-    if misfit(total, puzzle.bounds[row]) is some(way) {
-      return conflict_in_line(puzzle, row, if way is :too_large { :rows } else { :columns })
-    }
-  }
+  for line in 0..puzzle.line_count() {
+    invariant every earlier in 0..line { lows_fit(puzzle, earlier) }
 
-  for column, total in puzzle.column_totals {
-    if misfit(total, puzzle.bounds.map(row => row[column])) is some(way) {
-      line = puzzle.height() + column
-      return conflict_in_line(puzzle, line, if way is :too_large { :columns } else { :rows })
-    }
+    if conflict_in_line(puzzle, line) is some(conflict) { return conflict }
   }
 
   none
 }
 
-fn conflict_in_line(puzzle: Puzzle, line: Size, side: Side) -> Conflict? {
-  claim if result is some(conflict) { conflict.is_real(puzzle) }
+// Returns the conflict between a line's total and the bounds of its own cells, if there is one.
+fn conflict_in_line(puzzle: Puzzle, line: Size) -> Conflict? {
+  proved require line < puzzle.line_count()
+  claim if result is some(conflict) { conflict.is_real(puzzle) } else { lows_fit(puzzle, line) }
 
-  has_line = List.filled_by(puzzle.line_count(), other => other == line)
-  conflict_in(puzzle, Region { side, has_line })
+  column = line - puzzle.height()
+  spec lowest = puzzle.lowest_table()
+  found = if column < 0 {
+    prove lowest[line] == puzzle.bounds[line].map(bounds => bounds.low)
+    prove row_sum(lowest, line) == puzzle.bounds[line].sum(bounds => bounds.low)
+    misfit(puzzle.row_totals[line], puzzle.bounds[line])
+  } else {
+    cells = puzzle.bounds.map(row => row[column])
+    prove every n in 0..=cells.size {
+      lowest[..n].sum(values => values.get(column) else 0) == cells[..n].sum(bounds => bounds.low)
+    }
+
+    prove column_sum(lowest, column) == cells.sum(bounds => bounds.low)
+    misfit(puzzle.column_totals[column], cells)
+  }
+
+  way = try found
+  side: Side = if (column < 0) == (way is :too_large) { :rows } else { :columns }
+  region = Region { side, has_line: List.filled_by(puzzle.line_count(), other => other == line) }
+  proof if way is :too_small { stuck_is_overfull(region, puzzle, lowest, line) }
+  conflict_in(puzzle, region)
 }
 
 type Misfit = too_small | too_large
 
 // Says how a total misses what a line of cells can add up to, if it does.
 fn misfit(total: Int, cells: [Range]) -> Misfit? {
+  claim (result == :too_small) == (total < cells.sum(bounds => bounds.low))
+
   var least: i128 = 0, most: i128 = 0
-  for bounds in cells {
+  for at, bounds in cells {
+    invariant least == cells[..at].sum(cell => cell.low)
+
     least += bounds.low
     most += bounds.high
   }
@@ -143,7 +170,7 @@ Conflict is Shown {
 }
 
 // One side of a conflict, as a message names it.
-type Lines { noun: Str, indexes: [Size], sum: i128 }
+type Lines { noun: Str, indexes: [Size], sum: Sum }
 
 // Returns a phrase such as "rows 0, 2 and 5 must add up to 30".
 fn Lines.demand(self) -> Text {

@@ -110,23 +110,52 @@ pub spec fn Draft.agrees_except(self, table: Table, row: Int, column: Int) -> Bo
   }
 }
 
-// Starts each cell at its lower bound. Those mustn't add up to more than any line's total.
+// Says whether the lower bounds of a line's cells add up to no more than its total.
+pub spec fn lows_fit(puzzle: Puzzle, line: Int) -> Bool {
+  surplus = surplus_of(puzzle, puzzle.lowest_table(), line)
+  if line < puzzle.height() { surplus >= 0 } else { surplus <= 0 }
+}
+
+// Starts each cell at its lower bound.
 pub fn Draft.new(puzzle: Puzzle) -> Draft {
+  proved require every line in 0..puzzle.line_count() { lows_fit(puzzle, line) }
   claim identical(result.puzzle, puzzle) and result.holds_nothing()
 
   height = puzzle.height()
-  values = puzzle.bounds.map(row => row.map(bounds => bounds.low))
+  values = puzzle.lowest_table()
   surplus = List.filled_by(puzzle.line_count(), line => {
+    prove lows_fit(puzzle, line)
     column = line - height
     if column < 0 {
-      puzzle.row_totals[line] - values[line].sum()
+      puzzle.row_totals[line] - add_up(values[line])
     } else {
-      values.sum(row => row[column]) - puzzle.column_totals[column]
+      cells = values.map(row => row[column])
+      prove every n in 0..=height {
+        cells[..n].sum() == values[..n].sum(row => row.get(column) else 0)
+      }
+
+      add_up(cells) - puzzle.column_totals[column]
     }
   })
 
   is_held = List.filled(height, List.filled(puzzle.width(), false))
   Draft { puzzle, values, is_held, surplus, links: links_of(puzzle) }
+}
+
+fn add_up(cells: [Int]) -> Int {
+  proved require cells.sum() <= Int.max_value(), every cell in cells { cell >= 0 }
+  claim result == cells.sum() and result >= 0
+
+  var sum = 0
+  for at, cell in cells {
+    invariant sum == cells[..at].sum() and sum >= 0
+
+    prove cells[..at + 1].sum() + cells[at + 1..].sum() == cells.sum()
+      and cells[at + 1..].sum() >= 0
+    sum += cell
+  }
+
+  sum
 }
 
 fn links_of(puzzle: Puzzle) -> List<List<Size>> {
@@ -184,13 +213,23 @@ pub fn Draft.room(self, from: Size, to: Size) -> Int {
   if from < height { bounds.high - @values[row][column] } else { @values[row][column] - bounds.low }
 }
 
-pub fn Draft.hold(edit self, row: Size, column: Size) { @is_held[row][column] = true }
+pub fn Draft.hold(edit self, row: Size, column: Size) {
+  proved require @puzzle.has_cell(row, column)
 
-pub fn Draft.release(edit self, row: Size, column: Size) { @is_held[row][column] = false }
+  @is_held[row][column] = true
+}
+
+pub fn Draft.release(edit self, row: Size, column: Size) {
+  proved require @puzzle.has_cell(row, column)
+
+  @is_held[row][column] = false
+}
 
 // Gives a cell another value within its bounds, and leaves its row and column to make up for that.
 pub fn Draft.put(edit self, row: Size, column: Size, value: Int) {
   proved require @puzzle.has_cell(row, column) and @puzzle.bounds[row][column].has(value)
+  proved require @surplus[row] + @surplus[@puzzle.height() + column] == 0
+  proved require 0 <= @values[row][column] + @surplus[row] <= Int.max_value()
   claim identical(@puzzle, old @puzzle) and identical(@is_held, old @is_held)
   claim every r in 0..@puzzle.height() {
     every c in 0..@puzzle.width() {
@@ -276,7 +315,7 @@ fn Draft.capacity_of(self, chain: [Size]) -> Int {
   claim every at in 1..chain.size { result <= @room(chain[at - 1], chain[at]) }
   claim if @is_open_along(chain) { result > 0 }
 
-  var amount = min(@surplus[chain[0]], -@surplus[chain[chain.size - 1]])
+  var amount = -max(-@surplus[chain[0]], @surplus[chain[chain.size - 1]])
   for at in 1..chain.size {
     invariant 0 <= amount <= min(@surplus[chain[0]], -@surplus[chain[chain.size - 1]])
     invariant every done in 1..at { amount <= @room(chain[done - 1], chain[done]) }
@@ -295,6 +334,7 @@ spec fn crossing(table: Table, height: Int, a: Int, b: Int) -> Int {
 
 fn add_to_cell(edit table: Table, row: Size, column: Size, amount: Int) {
   proved require row < table.size and column < table[row].size
+  proved require 0 <= table[row][column] + amount <= Int.max_value()
   claim table.size == old table.size
   claim every r in 0..table.size { table[r].size == (old table)[r].size }
   claim every r in 0..table.size {

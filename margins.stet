@@ -3,12 +3,18 @@
 
 pub module
 
+must only panic explicitly
+
 import ./balance { balanced_draft, push }
 import ./conflict as conflicts
 import ./fillings as listing
 import ./puzzle as puzzles
 import ./ranges { are_ranges_of, ranges_of }
 import ./region
+
+pub type Gap = conflicts.Gap
+
+pub type Sum = region.Sum
 
 pub type Puzzle = puzzles.Puzzle
 pub type Clue = puzzles.Clue

@@ -130,6 +130,16 @@ pub fn Puzzle.set(edit self, row: Int, column: Int, clue: Clue) fails InputError
   @bounds[row][column] = Range { low, high }
 }
 
+// Returns the table in which every cell is at its lower bound.
+internal fn Puzzle.lowest_table(self) -> Table {
+  claim @allows(result)
+  claim every row in 0..@height() {
+    every column in 0..@width() { result[row][column] == @bounds[row][column].low }
+  }
+
+  @bounds.map(row => row.map(bounds => bounds.low))
+}
+
 // Says whether a table has the puzzle's shape, and keeps every cell within its bounds.
 pub spec fn Puzzle.allows(self, table: Table) -> Bool {
   table.size == @height()

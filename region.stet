@@ -11,6 +11,9 @@ import ./puzzle { Puzzle, Table, cell_of, column_sum, row_sum }
 
 pub type Side = rows | columns
 
+// A sum of Ints. It has room for 2^62 of them, which is more than fit in memory.
+pub type Sum = i128 where -(1 << 125) <= it <= 1 << 125
+
 // It has a flag for each row, and then one for each column. `side` says whose totals are to be
 // weighed against the other's.
 pub data Region { side: Side, has_line: List<Bool> }
@@ -80,7 +83,7 @@ pub spec fn Region.total_limit(self, puzzle: Puzzle) -> Int {
 }
 
 // Returns the sum of the totals that belong to the region's lines, where the first is `first`'s.
-pub fn Region.add_up(self, first: Size, totals: [Int]) -> i128 {
+pub fn Region.add_up(self, first: Size, totals: [Int]) -> Sum {
   proved require first + totals.size <= @has_line.size
   claim result == @sum_from(first, totals)
 
@@ -96,21 +99,22 @@ pub fn Region.add_up(self, first: Size, totals: [Int]) -> i128 {
 }
 
 // Returns the most by which the bounds let the sum on the region's side exceed the other's.
-pub fn Region.allowance(self, puzzle: Puzzle) -> i128 {
+pub fn Region.allowance(self, puzzle: Puzzle) -> Sum {
   proved require @fits(puzzle)
   claim result == @total_limit(puzzle)
 
-  var allowed: i128 = 0
+  var allowed: Sum = 0
   for row in 0..puzzle.height() {
     invariant allowed == range_list(0, row).sum(r => @row_limit(puzzle, r))
 
-    allowed += @row_allowance(puzzle, row)
+    allowed =
+      Sum.of(allowed + @row_allowance(puzzle, row)) else panic("a table has at most 2^62 cells")
   }
 
   allowed
 }
 
-fn Region.row_allowance(self, puzzle: Puzzle, row: Size) -> i128 {
+fn Region.row_allowance(self, puzzle: Puzzle, row: Size) -> Sum {
   proved require @fits(puzzle) and row < puzzle.height()
   claim result == @row_limit(puzzle, row)
 

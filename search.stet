@@ -271,10 +271,14 @@ fn Tree.scan(edit self, draft: Draft, other: Tree) -> Size? {
 // Says whether the other half of the search can stop at a line. That's so if this half has reached
 // it, or if it could take the place of this half's root.
 fn Tree.completes_chain(self, draft: Draft, line: Size) -> Bool {
+  proved require line < @has_line.size and line < draft.surplus.size
+
   @has_line[line] or can_be_root(draft, @direction, line)
 }
 
 fn can_be_root(draft: Draft, direction: Direction, line: Size) -> Bool {
+  proved require line < draft.surplus.size
+
   if direction is :forward { draft.surplus[line] > 0 } else { draft.surplus[line] < 0 }
 }
 
