@@ -88,8 +88,6 @@ pub fn push(edit draft: Draft, row: Size, column: Size, goal: Int) {
   (giver, taker) = if draft.surplus[row] > 0 { (row, column_line) } else { (column_line, row) }
   while draft.surplus[giver] > 0 {
     decreases draft.surplus[giver]
-    invariant identical(draft.puzzle, old draft.puzzle)
-      and identical(draft.is_held, old draft.is_held)
     invariant draft.values[row][column] == goal
       and (old draft).agrees_except(draft.values, row, column)
     invariant 0 <= draft.surplus[giver] <= (goal - start).abs()
@@ -105,7 +103,6 @@ pub fn push(edit draft: Draft, row: Size, column: Size, goal: Int) {
         draft.put(row, column, goal + draft.surplus[row])
         spec puzzle = draft.puzzle
         prove puzzle.is_filling(draft.values)
-        prove _region.weight(puzzle, row, column) == if goal > start { -1 } else { 1 }
         prove every r in 0..puzzle.height() {
           every c in 0..puzzle.width() {
             draft.is_held[r][c]

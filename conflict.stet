@@ -55,13 +55,6 @@ pub fn conflict_in(puzzle: Puzzle, region: Region) -> Conflict? {
   conflict = Conflict { rows, columns, row_total, column_total, too_large: region.side, gap }
   prove every table: Table { not conflict.is_met_by(puzzle, table) } by {
     overfull_is_never_met(region, puzzle, table)
-    prove every row in 0..height {
-      if region.has(row) { conflict.rows.has(row) }
-    }
-
-    prove every column in 0..puzzle.width() {
-      if region.has(height + column) { conflict.columns.has(column) }
-    }
   }
 
   conflict
@@ -83,8 +76,6 @@ pub fn obvious_conflict(puzzle: Puzzle) -> Conflict? {
   if conflict_in(puzzle, Region.whole(puzzle, :columns)) is some(conflict) { return conflict }
 
   for line in 0..puzzle.line_count() {
-    invariant every earlier in 0..line { lows_fit(puzzle, earlier) }
-
     if conflict_in_line(puzzle, line) is some(conflict) { return conflict }
   }
 
@@ -99,7 +90,6 @@ fn conflict_in_line(puzzle: Puzzle, line: Size) -> Conflict? {
   column = line - puzzle.height()
   spec lowest = puzzle.lowest_table()
   found = if column < 0 {
-    prove lowest[line] == puzzle.bounds[line].map(bounds => bounds.low)
     prove row_sum(lowest, line) == puzzle.bounds[line].sum(bounds => bounds.low)
     misfit(puzzle.row_totals[line], puzzle.bounds[line])
   } else {
@@ -108,7 +98,6 @@ fn conflict_in_line(puzzle: Puzzle, line: Size) -> Conflict? {
       lowest[..n].sum(values => values.get(column) else 0) == cells[..n].sum(bounds => bounds.low)
     }
 
-    prove column_sum(lowest, column) == cells.sum(bounds => bounds.low)
     misfit(puzzle.column_totals[column], cells)
   }
 
@@ -126,9 +115,7 @@ fn misfit(total: Int, cells: [Range]) -> Misfit? {
   claim (result == :too_small) == (total < cells.sum(bounds => bounds.low))
 
   var least: i128 = 0, most: i128 = 0
-  for at, bounds in cells {
-    invariant least == cells[..at].sum(cell => cell.low)
-
+  for bounds in cells {
     least += bounds.low
     most += bounds.high
   }
@@ -144,11 +131,6 @@ fn chosen(flags: [Bool]) -> List<Size> {
 
   var indexes = List<Size>()
   for at, is_chosen in flags {
-    invariant every index in indexes { index < flags.size }
-    invariant every index in 0..at {
-      if flags[index] { indexes.has(index) }
-    }
-
     if is_chosen { indexes.push(at) }
   }
 

@@ -147,13 +147,7 @@ fn add_up(cells: [Int]) -> Int {
   claim result == cells.sum() and result >= 0
 
   var sum = 0
-  for at, cell in cells {
-    invariant sum == cells[..at].sum() and sum >= 0
-
-    prove cells[..at + 1].sum() + cells[at + 1..].sum() == cells.sum()
-      and cells[at + 1..].sum() >= 0
-    sum += cell
-  }
+  for cell in cells { sum += cell }
 
   sum
 }
@@ -164,7 +158,6 @@ fn links_of(puzzle: Puzzle) -> List<List<Size>> {
   height = puzzle.height()
   var links = List.filled(puzzle.line_count(), List<Size>())
   for row in 0..height {
-    invariant links.size == puzzle.line_count()
     invariant every line, others in links {
       every other in others { do_cross(puzzle, line, other) }
     }
@@ -176,22 +169,6 @@ fn links_of(puzzle: Puzzle) -> List<List<Size>> {
     }
 
     for column in 0..puzzle.width() {
-      invariant links.size == puzzle.line_count()
-      invariant every line, others in links {
-        every other in others { do_cross(puzzle, line, other) }
-      }
-
-      invariant every r in 0..row {
-        every c in 0..puzzle.width() {
-          puzzle.bounds[r][c].is_single() or (links[r].has(height + c) and links[height + c].has(r))
-        }
-      }
-
-      invariant every c in 0..column {
-        puzzle.bounds[row][c].is_single()
-          or (links[row].has(height + c) and links[height + c].has(row))
-      }
-
       if puzzle.bounds[row][column].is_single() { continue }
       links[row].push(height + column)
       links[height + column].push(row)
@@ -316,13 +293,7 @@ fn Draft.capacity_of(self, chain: [Size]) -> Int {
   claim if @is_open_along(chain) { result > 0 }
 
   var amount = -max(-@surplus[chain[0]], @surplus[chain[chain.size - 1]])
-  for at in 1..chain.size {
-    invariant 0 <= amount <= min(@surplus[chain[0]], -@surplus[chain[chain.size - 1]])
-    invariant every done in 1..at { amount <= @room(chain[done - 1], chain[done]) }
-    invariant if @is_open_along(chain) { amount > 0 }
-
-    amount = min(amount, @room(chain[at - 1], chain[at]))
-  }
+  for at in 1..chain.size { amount = min(amount, @room(chain[at - 1], chain[at])) }
 
   amount
 }

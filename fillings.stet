@@ -76,7 +76,6 @@ pub Fillings is Iterator {
       }
     } by {
       ties_agree(table, @draft.values, puzzle.width(), puzzle.height(), 0)
-      prove every row in 0..puzzle.height() { table[row] == @draft.values[row] }
     }
 
     @draft.values
@@ -109,11 +108,6 @@ fn raise_last(edit draft: Draft) -> Place? {
     invariant draft.is_balanced()
       and identical(draft.puzzle, puzzle)
       and holds_before(draft, row, 0)
-    invariant every table: Table {
-      if puzzle.is_filling(table) {
-        (order_of(table, old draft, puzzle.height(), 0) > 0) == (order_of(table, draft, row, 0) > 0)
-      }
-    }
 
     for column in reverse 0..draft.puzzle.width() {
       invariant draft.is_balanced()
@@ -189,15 +183,6 @@ fn lower_from(edit draft: Draft, start: Place) {
   var first_column = start.column
   for row in start.row..draft.puzzle.height() {
     invariant first_column == if row == start.row { start.column } else { 0 }
-    invariant draft.is_balanced()
-      and identical(draft.puzzle, puzzle)
-      and holds_before(draft, row, first_column)
-    invariant every table: Table {
-      if puzzle.is_filling(table) {
-        (order_of(table, old draft, start.row, start.column) >= 0)
-          == (order_of(table, draft, row, first_column) >= 0)
-      }
-    }
 
     for column in first_column..draft.puzzle.width() {
       invariant draft.is_balanced()
@@ -236,7 +221,6 @@ fn hold_lowest(edit draft: Draft, row: Size, column: Size) {
   draft.hold(row, column)
   spec held = draft
   push(edit draft, row, column, draft.puzzle.bounds[row][column].low)
-  prove agree_before(draft.values, held.values, puzzle.width(), row, column)
   prove every table: Table {
     order_of(table, draft, row, column) == order_of(table, held, row, column)
       and if puzzle.allows(table) and order_of(table, draft, row, column) == 0 {

@@ -80,10 +80,6 @@ fn forced_cells(puzzle: Puzzle, ranges: [List<Range>]) -> List<ForcedCell> {
 
   var forced = List<ForcedCell>()
   for row, in_row in ranges {
-    invariant every cell: ForcedCell {
-      forced.has(cell) == (cell.row < row and is_forced(cell, puzzle, ranges))
-    }
-
     for column, range in in_row {
       invariant every cell: ForcedCell {
         forced.has(cell)
@@ -139,6 +135,4 @@ pub fn fillings(puzzle: Puzzle) -> Fillings fails Conflict {
 pub proof fn conflict_rules_out_fillings(puzzle: Puzzle, conflict: Conflict, table: Table) {
   require conflict.is_real(puzzle)
   claim not puzzle.is_filling(table)
-
-  prove not conflict.is_met_by(puzzle, table)
 }

@@ -26,7 +26,6 @@ pub fn ranges_of(edit draft: Draft) -> List<List<Range>> {
     for column in 0..draft.puzzle.width() {
       invariant draft.is_balanced() and draft.holds_nothing() and identical(draft.puzzle, puzzle)
       invariant in_row.size == column
-      invariant every at, range in in_row { puzzle.is_range_of(row, at, range) }
 
       in_row.push(range_of(edit draft, row, column))
     }

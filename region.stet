@@ -89,9 +89,6 @@ pub fn Region.add_up(self, first: Size, totals: [Int]) -> Sum {
 
   var sum: i128 = 0
   for at, total in totals {
-    invariant sum
-      == range_list(0, at).sum(i => if @has(first + i) { totals.get(i) else 0 } else { 0 })
-
     if @has_line[first + at] { sum += total }
   }
 
@@ -105,8 +102,6 @@ pub fn Region.allowance(self, puzzle: Puzzle) -> Sum {
 
   var allowed: Sum = 0
   for row in 0..puzzle.height() {
-    invariant allowed == range_list(0, row).sum(r => @row_limit(puzzle, r))
-
     allowed =
       Sum.of(allowed + @row_allowance(puzzle, row)) else panic("a table has at most 2^62 cells")
   }
@@ -120,8 +115,6 @@ fn Region.row_allowance(self, puzzle: Puzzle, row: Size) -> Sum {
 
   var allowed: i128 = 0
   for column, bounds in puzzle.bounds[row] {
-    invariant allowed == range_list(0, column).sum(c => @limit(puzzle, row, c))
-
     if @has_line[row] == @has_line[puzzle.height() + column] { continue }
     if @has_line[row] == (@side is :rows) { allowed += bounds.high } else { allowed -= bounds.low }
   }

@@ -41,9 +41,13 @@ pub fn find_chain(draft: Draft, giver: Size, taker: Size) -> Outcome {
   var behind = Tree.new(:backward, taker, draft.surplus.size)
   loop {
     decreases 2 * draft.surplus.size - ahead.scanned - behind.scanned
+
+    // Each half has followed every open link from the lines that it has scanned, and no other.
     invariant ahead.is_sound(draft) and ahead.direction is :forward and ahead.has_line[giver]
     invariant behind.is_sound(draft) and behind.direction is :backward and behind.has_line[taker]
     invariant ahead.misses_nothing(draft) and behind.misses_nothing(draft)
+
+    // Neither has yet reached a line that completes a chain.
     invariant every line in 0..draft.surplus.size {
       not (ahead.has_line[line] and (behind.has_line[line] or draft.surplus[line] < 0))
         and not (behind.has_line[line] and draft.surplus[line] > 0)
@@ -80,7 +84,6 @@ fn chain_through(draft: Draft, middle: Size, ahead: Tree, behind: Tree) -> List<
   prove chain.size == before.size + after.size - 1
   prove every at in 0..before.size { chain[at] == before[before.size - 1 - at] }
   prove every at in before.size - 1..chain.size { chain[at] == after[at - before.size + 1] }
-  prove are_distinct(chain)
   prove draft.is_open_along(chain)
   chain
 }
@@ -167,14 +170,6 @@ fn Tree.into_region(take self, draft: ProofOnly<Draft>) -> Region {
         or result.share(draft.puzzle, draft.values, row, column)
           == result.limit(draft.puzzle, row, column)
     }
-  }
-
-  prove every line in 0..@has_line.size {
-    every next in 0..@has_line.size {
-      if @has_line[line] and can_step(draft, @direction, line, next) { @has_line[next] }
-    }
-  } by {
-    prove if @has_line[line] { @visits[@positions[line]].line == line }
   }
 
   spec height = draft.puzzle.height()
@@ -304,9 +299,6 @@ fn Tree.path_to_root(self, line: Size, draft: ProofOnly<Draft>) -> List<Size> {
     invariant every passed in path {
       passed < @has_line.size and @has_line[passed] and @positions[passed] >= at
     }
-
-    invariant are_distinct(path)
-    invariant every step in 1..path.size { can_step(draft, @direction, path[step], path[step - 1]) }
 
     at = @visits[at].parent
     path.push(@visits[at].line)

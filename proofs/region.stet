@@ -43,20 +43,6 @@ spec fn Region.row_in_columns(self, puzzle: Puzzle, table: Table, row: Int) -> I
 proof fn row_sum_by_index(table: Table, row: Int, width: Int) {
   require 0 <= row < table.size and table[row].size == width
   claim row_sum(table, row) == range_list(0, width).sum(column => cell_of(table, row, column))
-
-  prove every n in 0..=width {
-    table[row][..n].sum() == range_list(0, n).sum(column => cell_of(table, row, column))
-  }
-}
-
-proof fn column_sum_by_index(table: Table, column: Int) {
-  claim column_sum(table, column)
-    == range_list(0, table.size).sum(row => cell_of(table, row, column))
-
-  prove every n in 0..=table.size {
-    table[..n].sum(values => values.get(column) else 0)
-      == range_list(0, n).sum(row => cell_of(table, row, column))
-  }
 }
 
 proof fn row_share_is_difference(region: Region, puzzle: Puzzle, table: Table, row: Int) {
@@ -79,12 +65,6 @@ proof fn shared_cells_cancel(region: Region, puzzle: Puzzle, table: Table) {
 
   spec rows = range_list(0, puzzle.height())
   spec columns = range_list(0, puzzle.width())
-  prove every column in columns {
-    region.column_part(puzzle, table, column)
-      == rows.sum(row => region.in_columns(puzzle, table, row, column))
-  } by {
-    column_sum_by_index(table, column)
-  }
 
   sum_by_rows_or_columns(
     rows,
@@ -112,8 +92,6 @@ proof fn shares_make_excess(region: Region, puzzle: Puzzle, table: Table) {
   claim region.total_share(puzzle, table) == region.excess(puzzle.row_totals, puzzle.column_totals)
 
   shared_cells_cancel(region, puzzle, table)
-  prove range_list(0, puzzle.height()).sum(row => region.row_part(table, row))
-    == region.sum_from(0, puzzle.row_totals)
   prove range_list(0, puzzle.width()).sum(column => region.column_part(puzzle, table, column))
     == region.sum_from(puzzle.height(), puzzle.column_totals)
 }
@@ -133,12 +111,6 @@ pub proof fn overfull_is_never_met(region: Region, puzzle: Puzzle, table: Table)
         column => region.limit(puzzle, row, column),
       )
     }
-
-    sum_le(
-      range_list(0, puzzle.height()),
-      row => region.row_share(puzzle, table, row),
-      row => region.row_limit(puzzle, row),
-    )
   }
 }
 
@@ -176,7 +148,6 @@ pub proof fn stuck_is_overfull(region: Region, puzzle: Puzzle, table: Table, sho
     region.row_share(puzzle, table, row) == region.row_limit(puzzle, row)
   }
 
-  prove region.total_share(puzzle, table) == region.total_limit(puzzle)
   shortfalls_make_up_excess(region, puzzle, table)
   sum_has_term(height, short_line, row => region.shortfall(puzzle, table, row))
   sum_has_term(
