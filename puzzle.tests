@@ -33,4 +33,13 @@ test "a clue that's refused changes nothing" {
 }
 
 expect "{Range { low: 2, high: 5 }}, {Range { low: 3, high: 3 }}" == "2 to 5, 3"
-expect "{InputError.no_such_cell(2, 0)}" == "there's no cell at row 2, column 0"
+
+fn message(error: InputError) -> Text { "{error}" }
+
+test message {
+  :negative_row_total(1)    => "the total of row 1 is negative"
+  :negative_column_total(2) => "the total of column 2 is negative"
+  :no_such_cell(2, 0)       => "there's no cell at row 2, column 0"
+  :negative_clue(1, 3)      => "the clue for row 1, column 3 is negative"
+  :reversed_bounds(0, 4)    => "the bounds for row 0, column 4 are reversed"
+}

@@ -78,6 +78,9 @@ test "a small problem gets a valid filling, or else lines that can't be reconcil
     table = margins.fill(puzzle) catch conflict {
       expect problem.all_fillings().is_empty()
       expect not can_reconcile(problem, conflict)
+      expect conflict.row_total == conflict.rows.sum(row => problem.row_totals[row])
+      expect conflict.column_total == conflict.columns.sum(at => problem.column_totals[at])
+      expect conflict.rows.is_sorted() and conflict.columns.is_sorted()
       continue
     }
 
@@ -89,4 +92,13 @@ test "a larger problem that was made from a table is always filled" (seed: u32) 
   var rng = random.new(seed)
   problem = solvable(edit rng, rng.below(20), rng.below(20), each(1, 1 << 55))
   expect problem.is_filled_by(margins.fill(problem.puzzle()))
+}
+
+test "the same conflict is named by its small side when rows and columns are swapped" {
+  var puzzle = Puzzle.new([5, 9, 9, 10], [9, 3, 3, 9, 9])
+  for column in 1..=2 {
+    for row in 1..=3 { puzzle.set(row, column, :known(0)) }
+  }
+
+  expect margins.fill(puzzle) fails Conflict { rows: [0], columns: [1, 2], gap: 1, .. }
 }
