@@ -41,6 +41,8 @@ pub fn balanced_draft(puzzle: Puzzle) -> Draft fails Conflict {
       :chain(chain) => {
         spec before = draft.surplus
         draft.shift(chain)
+
+        // Only the chain's ends have changed, so less surplus is left.
         spec first = chain[0]
         spec last = chain[chain.size - 1]
         prove draft.surplus == before
@@ -101,6 +103,8 @@ pub fn push(edit draft: Draft, row: Size, column: Size, goal: Int) {
       :cut_off(_region) => {
         // The cell takes back whatever the chains couldn't carry.
         draft.put(row, column, goal + draft.surplus[row])
+
+        // Every other free cell on the region's border is at its limit, so this one is too.
         spec puzzle = draft.puzzle
         prove puzzle.is_filling(draft.values)
         prove every r in 0..puzzle.height() {

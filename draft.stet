@@ -292,6 +292,7 @@ fn Draft.capacity_of(self, chain: [Size]) -> Int {
   claim every at in 1..chain.size { result <= @room(chain[at - 1], chain[at]) }
   claim if @is_open_along(chain) { result > 0 }
 
+  // Negating what's owed could overflow, but negating a surplus can't.
   var amount = -max(-@surplus[chain[0]], @surplus[chain[chain.size - 1]])
   for at in 1..chain.size { amount = min(amount, @room(chain[at - 1], chain[at])) }
 

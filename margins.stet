@@ -12,10 +12,6 @@ import ./puzzle as puzzles
 import ./ranges { are_ranges_of, ranges_of }
 import ./region
 
-pub type Gap = conflicts.Gap
-
-pub type Sum = region.Sum
-
 pub type Puzzle = puzzles.Puzzle
 pub type Clue = puzzles.Clue
 pub type InputError = puzzles.InputError
@@ -23,6 +19,8 @@ pub type Range = puzzles.Range
 pub type Table = puzzles.Table
 pub type Conflict = conflicts.Conflict
 pub type Side = region.Side
+pub type Sum = region.Sum
+pub type Gap = conflicts.Gap
 pub type Fillings = listing.Fillings
 
 // Returns one table that matches all the totals and clues.
