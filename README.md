@@ -43,3 +43,34 @@ Totals and cells can be any Int from 0 up. The first two calls fail with an `Inp
 If no filling exists, the other four fail with a `Conflict`. It lists some `rows` and `columns` whose totals can't all be met, whatever the other totals are, and the `gap` by which they miss. It prints as a sentence:
 
 > rows 1 and 2 must add up to 6, but the cells there hold at most 5 if column 0 must add up to 5
+
+## How it works
+Every cell starts at its lower bound. Amounts are then shifted along chains of cells, which go up and down in turn so that only the totals at a chain's two ends change. If no chain is left while a total is unmet, the rows and columns that the search reached are the conflict. A cell's range comes from pushing it down and then up, until no chain can make up for it.
+
+These times are from test/large.stet, on one core:
+
+| A 300 by 300 table | `fill` | `solve` | The first two of `fillings` |
+|-|-|-|-|
+| About ten unknown cells in each row | 3 ms | 0.1 s | 0.02 s |
+| Every cell unknown, with or without bounds | 5 to 20 ms | 1 to 3 s | 1 to 7 s |
+| A block of 22,500 cells that the totals force | 3 ms | 7 s | 2 s |
+
+`solve` usually takes time in proportion to the number of unknown cells, times the number of rows and columns. So doubling both sides of a table makes it about 8 times slower, or 16 if a large block is forced. A long, narrow table of 3,000 by 20 took 4 to 25 s.
+
+## What's proved
+These hold for every puzzle:
+- Each filling that any call returns meets all the totals, and keeps every cell within its clue.
+- A call only fails with a conflict if no filling exists. No table that keeps to the clues meets the totals of the rows and columns that it names.
+- No filling has a cell outside its range, and both ends of each range are reached by some filling.
+- The forced cells are just those whose range has one value, though their clue allows more.
+- `fill_with` returns a filling with the value that you asked for whenever there is one.
+- `fillings` gives every filling, and none twice.
+- `fill`, `solve`, `fill_with`, `fillings` and each step of the iterator come to an end. No index or sum in them can fail, in a table of up to 2^62 cells.
+- `set` changes just its own cell, to allow just what the clue says, and changes nothing if it fails.
+
+These are only tested:
+- A conflict's sums, gap and wording, and which conflict is reported when there are several.
+- The order of the fillings and of the forced cells.
+- Which `InputError` a bad input gets.
+
+The tests also compare all the answers with a brute-force search of small tables. That `fill_with` is given a cell that exists is checked at run time.
