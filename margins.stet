@@ -8,6 +8,7 @@ must only panic explicitly
 import ./balance { balanced_draft, push }
 import ./conflict as conflicts
 import ./fillings as listing
+import ./order { comes_before }
 import ./puzzle as puzzles
 import ./ranges { are_ranges_of, ranges_of }
 import ./region
@@ -51,6 +52,7 @@ pub fn solve(puzzle: Puzzle) -> Solution fails Conflict {
   }
 
   claim if succeeds { are_forced_cells(result.forced, puzzle, result.ranges) }
+  claim if succeeds { are_in_reading_order(result.forced) }
 
   var draft = balanced_draft(puzzle)
   filling = draft.values
@@ -71,10 +73,19 @@ pub spec fn is_forced(cell: ForcedCell, puzzle: Puzzle, ranges: [List<Range>]) -
     and range.low == cell.value == range.high
 }
 
+// Says whether each cell comes strictly before all that follow it, so that none is listed twice.
+pub spec fn are_in_reading_order(cells: [ForcedCell]) -> Bool {
+  every at, later in cells {
+    every earlier in cells[..at] {
+      comes_before(earlier.row, earlier.column, later.row, later.column)
+    }
+  }
+}
+
 fn forced_cells(puzzle: Puzzle, ranges: [List<Range>]) -> List<ForcedCell> {
   proved require ranges.size == puzzle.height(),
     every in_row in ranges { in_row.size == puzzle.width() }
-  claim are_forced_cells(result, puzzle, ranges)
+  claim are_forced_cells(result, puzzle, ranges) and are_in_reading_order(result)
 
   var forced = List<ForcedCell>()
   for row, in_row in ranges {
@@ -84,6 +95,9 @@ fn forced_cells(puzzle: Puzzle, ranges: [List<Range>]) -> List<ForcedCell> {
           == ((cell.row < row or (cell.row == row and cell.column < column))
             and is_forced(cell, puzzle, ranges))
       }
+
+      invariant are_in_reading_order(forced)
+      invariant every cell in forced { comes_before(cell.row, cell.column, row, column) }
 
       if range.is_single() and not puzzle.bounds[row][column].is_single() {
         forced.push(ForcedCell { row, column, value: range.low })
@@ -133,4 +147,15 @@ pub fn fillings(puzzle: Puzzle) -> Fillings fails Conflict {
 pub proof fn conflict_rules_out_fillings(puzzle: Puzzle, conflict: Conflict, table: Table) {
   require conflict.is_real(puzzle)
   claim not puzzle.is_filling(table)
+}
+
+// A cell that its clue left open is listed as forced just when every filling gives it that value.
+pub proof fn forced_means_every_filling_agrees(puzzle: Puzzle, cell: ForcedCell) {
+  require puzzle.has_cell(cell.row, cell.column)
+  require puzzle.bounds[cell.row][cell.column].low < puzzle.bounds[cell.row][cell.column].high
+  claim if solve(puzzle) returns solution {
+    solution.forced.has(cell) == every table: Table {
+      if puzzle.is_filling(table) { table[cell.row][cell.column] == cell.value }
+    }
+  }
 }
