@@ -5,7 +5,10 @@
 
 import ./balance { push }
 import ./draft { Draft }
-import ./order { agree_before, comes_before, compare, later_cells_are_ignored, ties_agree }
+import ./order {
+  agree_before, comes_before, compare, is_earlier, later_cells_are_ignored, positive_means_later,
+  ties_agree,
+}
 import ./puzzle { Puzzle, Table }
 
 type Stage = fresh | listing | finished
@@ -58,6 +61,13 @@ pub Fillings is Iterator {
       every table: Table { not @is_to_come(table) }
     }
 
+    // The one that it takes is the first of them in dictionary order.
+    claim if result is some(table) {
+      every later: Table {
+        if @is_to_come(later) { is_earlier(table, later) }
+      }
+    }
+
     if @stage is :finished { return none }
     start = if @stage is :fresh { Place { row: 0, column: 0 } } else { raise_last(edit @draft) }
     place = start else {
@@ -76,6 +86,12 @@ pub Fillings is Iterator {
       }
     } by {
       ties_agree(table, @draft.values, puzzle.width(), puzzle.height(), 0)
+    }
+
+    prove every later: Table {
+      if @is_to_come(later) { is_earlier(@draft.values, later) }
+    } by {
+      positive_means_later(later, @draft.values, puzzle.width(), puzzle.height(), 0)
     }
 
     @draft.values

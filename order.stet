@@ -31,6 +31,17 @@ pub spec fn agree_before(a: Table, b: Table, width: Int, row: Int, column: Int) 
   }
 }
 
+// Says whether a table comes before another of the same shape, which is when it has the smaller
+// value in the first cell where they differ.
+pub spec fn is_earlier(table: Table, other: Table) -> Bool {
+  any row in 0..table.size {
+    any column in 0..table[row].size {
+      cell_of(table, row, column) < cell_of(other, row, column)
+        and agree_before(table, other, table[row].size, row, column)
+    }
+  }
+}
+
 pub proof fn ties_agree(table: Table, base: Table, width: Int, row: Int, column: Int) {
   require row >= 0 and 0 <= column <= width
   decreases (row, column)
@@ -60,5 +71,23 @@ pub proof fn later_cells_are_ignored(
     later_cells_are_ignored(table, a, b, width, row, column - 1)
   } else if row > 0 {
     later_cells_are_ignored(table, a, b, width, row - 1, width)
+  }
+}
+
+pub proof fn positive_means_later(table: Table, base: Table, width: Int, row: Int, column: Int) {
+  require every values in base { values.size == width }
+  require 0 <= column <= width and (0 <= row < base.size or (row == base.size and column == 0))
+  require compare(table, base, width, row, column) > 0
+  decreases (row, column)
+  claim is_earlier(base, table)
+
+  if column == 0 {
+    positive_means_later(table, base, width, row - 1, width)
+  } else if compare(table, base, width, row, column - 1) > 0 {
+    positive_means_later(table, base, width, row, column - 1)
+  } else {
+    ties_agree(table, base, width, row, column - 1)
+    prove cell_of(base, row, column - 1) < cell_of(table, row, column - 1)
+    prove agree_before(base, table, base[row].size, row, column - 1)
   }
 }

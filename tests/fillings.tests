@@ -1,4 +1,4 @@
-import margins { Conflict, Puzzle }
+import margins { Conflict, Puzzle, Table }
 import random
 import ./model { small_problem, solvable }
 
@@ -41,6 +41,22 @@ test "every filling is listed, and none twice" (seed: u32) {
     expected = problem.all_fillings()
     if not expected.is_empty() { expect margins.fillings(problem.puzzle()).list() == expected }
   }
+}
+
+test "the first fillings of a larger problem are valid, and each is later than the last" (
+  seed: u32,
+) {
+  var rng = random.new(seed)
+  problem = solvable(edit rng, 1 + rng.below(8), 1 + rng.below(8), each(1, 1 << 55))
+  var fillings = margins.fillings(problem.puzzle())
+  var last: Table = []
+  for _ in 0..20 {
+    table = fillings.next() else break
+    expect problem.is_filled_by(table) and last < table
+    last = table
+  }
+
+  expect not last.is_empty()
 }
 
 test "a cell can be given just the values in its range" (seed: u32) {
