@@ -14,6 +14,12 @@ pub fn Problem.puzzle(self) -> Puzzle {
   puzzle
 }
 
+// Returns the same problem with its rows and columns swapped.
+pub fn Problem.transposed(self) -> Problem {
+  clues = List.filled_by(@column_totals.size, column => @clues.map(in_row => in_row[column]))
+  Problem { row_totals: @column_totals, column_totals: @row_totals, clues }
+}
+
 pub fn allows(clue: Clue, value: Int) -> Bool {
   value >= 0 and match clue {
     :unknown => true
@@ -51,7 +57,8 @@ pub fn Problem.all_fillings(self) -> List<Table> {
   tables.filter(table => @is_filled_by(table))
 }
 
-fn splits(total: Int, clues: [Clue]) -> List<List<Int>> {
+// Returns every way to fill one line, given its total and its clues.
+pub fn splits(total: Int, clues: [Clue]) -> List<List<Int>> {
   if clues.is_empty() {
     return if total == 0 { [[]] } else { [] }
   }
@@ -102,6 +109,35 @@ pub fn small_problem(edit rng: random.Rng) -> Problem {
   }
 
   problem
+}
+
+// Returns a problem with narrow bounds, which often has no filling. Each line's total is drawn to
+// suit its own cells, and is drawn again while the grand totals differ, so that it can take several
+// lines to make a conflict. Some problems are left with the simpler kinds of conflict.
+pub fn cramped_problem(edit rng: random.Rng) -> Problem {
+  (height, width) = (2 + rng.below(4), 2 + rng.below(4))
+  choices = [Clue.known(0), :known(0), :known(1), :known(2), :at_most(1), :between(1, 3), :unknown]
+  clues = List.filled_by(height, _ => List.filled_by(width, _ => choices[rng.below(choices.size)]))
+  var problem = Problem { row_totals: [], column_totals: [], clues }
+  for _ in 0..20 {
+    problem.row_totals = clues.map(in_row => in_row.sum(clue => value_for(edit rng, clue)))
+    problem.column_totals =
+      List.filled_by(width, column => { clues.sum(in_row => value_for(edit rng, in_row[column])) })
+
+    if problem.row_totals.sum() == problem.column_totals.sum() { break }
+  }
+
+  if rng.below(3) == 0 {
+    move_one(edit rng, edit problem.row_totals)
+    move_one(edit rng, edit problem.column_totals)
+  }
+
+  problem
+}
+
+fn value_for(edit rng: random.Rng, clue: Clue) -> Int {
+  values = [0, 1, 2, 3].filter(value => allows(clue, value))
+  values[rng.below(values.size)]
 }
 
 fn move_one(edit rng: random.Rng, edit totals: List<Int>) {

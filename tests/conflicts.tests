@@ -1,0 +1,136 @@
+// Checks all that a conflict says against a brute-force search.
+
+import margins { Clue, Conflict, Side }
+import random
+import ./model { Problem, allows, cramped_problem, small_problem, splits }
+
+type Kind = grand_totals | one_line | several_lines
+
+// Returns the kind of conflict that's to be reported, for a problem that has no filling.
+fn simplest_kind(problem: Problem) -> Kind {
+  if problem.row_totals.sum() != problem.column_totals.sum() { return :grand_totals }
+  for view in [problem, problem.transposed()] {
+    for row, total in view.row_totals {
+      if splits(total, view.clues[row]).is_empty() { return :one_line }
+    }
+  }
+
+  :several_lines
+}
+
+// No total in these problems comes near 100, so that stands for a cell with no upper bound.
+fn values_of(clue: Clue) -> List<Int> {
+  List.filled_by(101, value => Int(value)).filter(value => allows(clue, value))
+}
+
+fn least_held(problem: Problem, columns: [Size]) -> Int {
+  problem.clues.sum(clues => columns.sum(column => values_of(clues[column])[0]))
+}
+
+// Returns the most that some columns can hold while some rows meet their totals, or none if those
+// rows can't.
+fn most_held(problem: Problem, columns: [Size], rows: [Size]) -> Int? {
+  var most = 0
+  for row, clues in problem.clues {
+    if rows.has(row) {
+      ways = splits(problem.row_totals[row], clues)
+      most += try ways.map(way => columns.sum(column => way[column])).max()
+    } else {
+      for column in columns { most += try values_of(clues[column]).max() }
+    }
+  }
+
+  most
+}
+
+// One side of a conflict. In `view`, its lines are the columns.
+type Party { noun: Text, lines: List<Size>, view: Problem }
+
+fn Party.total(self) -> Int { @lines.sum(line => @view.column_totals[line]) }
+
+fn Party.demand(self) -> Text {
+  var names = @lines.map(line => "{line}")
+  last = names.pop() else panic("a sentence doesn't mention a side with no lines")
+  subject = if names.is_empty() {
+    "{@noun} {last}"
+  } else {
+    "{@noun}s {names.join(", ")} and {last}"
+  }
+
+  "{subject} must add up to {@total()}"
+}
+
+fn expect_true_report(problem: Problem, conflict: Conflict) {
+  rows = Party { noun: "row", lines: conflict.rows, view: problem.transposed() }
+  columns = Party { noun: "column", lines: conflict.columns, view: problem }
+  expect conflict.row_total == rows.total() and conflict.column_total == columns.total()
+  for party in [rows, columns] { expect party.lines == Set.of(party.lines).keys().sorted() }
+
+  kind = simplest_kind(problem)
+  line_count = rows.lines.size + columns.lines.size
+  match kind {
+    :grand_totals => expect line_count == problem.row_totals.size + problem.column_totals.size
+    :one_line => expect line_count == 1
+    :several_lines => expect line_count > 1
+  }
+
+  (larger, other) = if conflict.too_large is :rows { (rows, columns) } else { (columns, rows) }
+  if larger.lines.is_empty() {
+    least = least_held(other.view, other.lines)
+    expect conflict.gap == least - other.total()
+    expect "{conflict}" == "{other.demand()}, but the cells there hold at least {least}"
+    return
+  }
+
+  // If the grand totals differ, both sides cover every cell, and the clues don't matter.
+  most = if kind is :grand_totals {
+    other.total()
+  } else {
+    most_held(larger.view, larger.lines, other.lines) else panic("each line can be met by itself")
+  }
+
+  condition = if other.lines.is_empty() { "" } else { " if {other.demand()}" }
+  expect conflict.gap == larger.total() - most
+  expect "{conflict}" == "{larger.demand()}, but the cells there hold at most {most}{condition}"
+}
+
+fn conflict_of(problem: Problem) -> Conflict? {
+  table = margins.fill(problem.puzzle()) catch Conflict(conflict) { return conflict }
+  expect problem.is_filled_by(table)
+  none
+}
+
+test "a conflict is of the simplest kind, and its figures and sentence are exact" (seed: u32) {
+  var rng = random.new(seed)
+  for _ in 0..5 {
+    for problem in [small_problem(edit rng), cramped_problem(edit rng)] {
+      if conflict_of(problem) is some(conflict) { expect_true_report(problem, conflict) }
+    }
+  }
+}
+
+test "the drawn problems have every kind of conflict, on both sides" {
+  var rng = random.new(1), counts = Map<(Kind, Side), Int>()
+  for _ in 0..500 {
+    problem = cramped_problem(edit rng)
+    conflict = conflict_of(problem) else continue
+    expect_true_report(problem, conflict)
+    counts.increment((simplest_kind(problem), conflict.too_large))
+  }
+
+  expect counts.size == 6 and counts.values().all(count => count >= 10)
+}
+
+test "every call reports the same conflict" (seed: u32) {
+  var rng = random.new(seed)
+  for _ in 0..5 {
+    problem = cramped_problem(edit rng)
+    expected = conflict_of(problem) else continue
+    puzzle = problem.puzzle()
+    var reported = List<Conflict>()
+    _ = margins.solve(puzzle) catch conflict { reported.push(conflict) }
+    _ = margins.fill_with(puzzle, 0, 0, 0) catch conflict { reported.push(conflict) }
+    _ = margins.fillings(puzzle) catch conflict { reported.push(conflict) }
+    expect reported == [expected, expected, expected]
+  }
+}
