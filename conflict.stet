@@ -14,10 +14,18 @@ pub type Conflict {
   pub readonly too_large: Side,
   pub readonly gap: Gap,
 }
+  // No line is named twice.
+  claim is_increasing(@rows) and is_increasing(@columns)
 
 pub type Gap = i128 where 0 < it <= 1 << 126
 
 pub Conflict is Equal
+
+pub spec fn is_increasing(indexes: [Size]) -> Bool {
+  every later in 0..indexes.size {
+    every earlier in 0..later { indexes[earlier] < indexes[later] }
+  }
+}
 
 // Says whether the conflict names lines of the puzzle, and no table within the bounds meets their
 // totals.
@@ -124,7 +132,8 @@ fn misfit(total: Int, cells: [Range]) -> Misfit? {
 }
 
 fn chosen(flags: [Bool]) -> List<Size> {
-  claim every index in result { index < flags.size }
+  claim is_increasing(result)
+  claim every index in result { index < flags.size and flags[index] }
   claim every index in 0..flags.size {
     if flags[index] { result.has(index) }
   }
