@@ -12,7 +12,7 @@ pub fn balanced_draft(puzzle: Puzzle) -> Draft fails Conflict {
     identical(result.puzzle, puzzle) and result.is_balanced() and result.holds_nothing()
   }
 
-  claim if fails Conflict(conflict) { conflict.is_real(puzzle) }
+  claim if fails Conflict(conflict) { conflict.explains(puzzle) }
 
   if obvious_conflict(puzzle) is some(conflict) { fail conflict }
 

@@ -1,5 +1,7 @@
 // Explains why a puzzle has no filling.
 
+part proofs/conflict
+
 import ./draft { lows_fit }
 import ./puzzle { Puzzle, Range, Table, column_sum, row_sum }
 import ./region { Region, Side, Sum, overfull_is_never_met, stuck_is_overfull }
@@ -27,6 +29,11 @@ pub spec fn is_increasing(indexes: [Size]) -> Bool {
   }
 }
 
+// Says whether all that the conflict reports is true of the puzzle.
+pub spec fn Conflict.explains(self, puzzle: Puzzle) -> Bool {
+  @is_real(puzzle) and @has_exact_totals(puzzle) and @has_exact_gap(puzzle)
+}
+
 // Says whether the conflict names lines of the puzzle, and no table within the bounds meets their
 // totals.
 pub spec fn Conflict.is_real(self, puzzle: Puzzle) -> Bool {
@@ -45,11 +52,38 @@ pub spec fn Conflict.is_met_by(self, puzzle: Puzzle, table: Table) -> Bool {
     }
 }
 
+pub spec fn Conflict.has_exact_totals(self, puzzle: Puzzle) -> Bool {
+  @row_total == @rows.sum(row => puzzle.row_totals.get(row) else 0)
+    and @column_total == @columns.sum(column => puzzle.column_totals.get(column) else 0)
+}
+
+// Says whether the gap is what's left of one side's excess, once each cell has done all that its
+// bounds allow.
+pub spec fn Conflict.has_exact_gap(self, puzzle: Puzzle) -> Bool {
+  excess = if @too_large is :rows { @row_total - @column_total } else { @column_total - @row_total }
+  @gap == excess - range_list(0, puzzle.height()).sum(row => @row_leeway(puzzle, row))
+}
+
+pub spec fn Conflict.row_leeway(self, puzzle: Puzzle, row: Int) -> Int {
+  range_list(0, puzzle.width()).sum(column => @leeway(puzzle, row, column))
+}
+
+// The most that a cell can add to the side that's too large, less what it adds to the other side.
+pub spec fn Conflict.leeway(self, puzzle: Puzzle, row: Int, column: Int) -> Int {
+  if not (0 <= row < puzzle.height() and 0 <= column < puzzle.width()) { return 0 }
+  bounds = puzzle.bounds[row][column]
+  match (@too_large, @rows.has(row), @columns.has(column)) {
+    (:rows, true, false) | (:columns, false, true) => bounds.high
+    (:rows, false, true) | (:columns, true, false) => -bounds.low
+    else => 0
+  }
+}
+
 // Returns the conflict in a region, if the totals on its side are too large.
 pub fn conflict_in(puzzle: Puzzle, region: Region) -> Conflict? {
   proved require region.fits(puzzle)
   claim (result is not none) == region.is_overfull(puzzle)
-  claim if result is some(conflict) { conflict.is_real(puzzle) }
+  claim if result is some(conflict) { conflict.explains(puzzle) }
 
   height = puzzle.height()
   row_total = region.add_up(0, puzzle.row_totals)
@@ -65,6 +99,7 @@ pub fn conflict_in(puzzle: Puzzle, region: Region) -> Conflict? {
     overfull_is_never_met(region, puzzle, table)
   }
 
+  proof figures_are_exact(conflict, region, puzzle)
   conflict
 }
 
@@ -78,7 +113,7 @@ pub fn obvious_conflict(puzzle: Puzzle) -> Conflict? {
     every line in 0..puzzle.line_count() { lows_fit(puzzle, line) }
   }
 
-  claim if result is some(conflict) { conflict.is_real(puzzle) }
+  claim if result is some(conflict) { conflict.explains(puzzle) }
 
   if conflict_in(puzzle, Region.whole(puzzle, :rows)) is some(conflict) { return conflict }
   if conflict_in(puzzle, Region.whole(puzzle, :columns)) is some(conflict) { return conflict }
@@ -93,7 +128,7 @@ pub fn obvious_conflict(puzzle: Puzzle) -> Conflict? {
 // Returns the conflict between a line's total and the bounds of its own cells, if there is one.
 fn conflict_in_line(puzzle: Puzzle, line: Size) -> Conflict? {
   proved require line < puzzle.line_count()
-  claim if result is some(conflict) { conflict.is_real(puzzle) } else { lows_fit(puzzle, line) }
+  claim if result is some(conflict) { conflict.explains(puzzle) } else { lows_fit(puzzle, line) }
 
   column = line - puzzle.height()
   spec lowest = puzzle.lowest_table()

@@ -27,7 +27,7 @@ pub type Fillings = listing.Fillings
 // Returns one table that matches all the totals and clues.
 pub fn fill(puzzle: Puzzle) -> Table fails Conflict {
   claim terminates
-  claim if fails Conflict(conflict) { conflict.is_real(puzzle) }
+  claim if fails Conflict(conflict) { conflict.explains(puzzle) }
   claim if succeeds { puzzle.is_filling(result) }
 
   balanced_draft(puzzle).values
@@ -45,7 +45,7 @@ pub data Solution {
 // Returns one filling, the tightest range for each cell, and the cells that are forced.
 pub fn solve(puzzle: Puzzle) -> Solution fails Conflict {
   claim terminates
-  claim if fails Conflict(conflict) { conflict.is_real(puzzle) }
+  claim if fails Conflict(conflict) { conflict.explains(puzzle) }
   claim if succeeds { puzzle.is_filling(result.filling) }
   claim if succeeds {
     result.ranges.size == puzzle.height() and are_ranges_of(result.ranges, puzzle)
@@ -113,7 +113,7 @@ fn forced_cells(puzzle: Puzzle, ranges: [List<Range>]) -> List<ForcedCell> {
 pub fn fill_with(puzzle: Puzzle, row: Size, column: Size, value: Int) -> Table? fails Conflict {
   require puzzle.has_cell(row, column)
   claim terminates
-  claim if fails Conflict(conflict) { conflict.is_real(puzzle) }
+  claim if fails Conflict(conflict) { conflict.explains(puzzle) }
   claim if succeeds and result is some(table) {
     puzzle.is_filling(table) and table[row][column] == value
   }
@@ -135,7 +135,7 @@ pub fn fill_with(puzzle: Puzzle, row: Size, column: Size, value: Int) -> Table? 
 // only worked out when it's asked for.
 pub fn fillings(puzzle: Puzzle) -> Fillings fails Conflict {
   claim terminates
-  claim if fails Conflict(conflict) { conflict.is_real(puzzle) }
+  claim if fails Conflict(conflict) { conflict.explains(puzzle) }
   claim if succeeds {
     every table: Table { result.is_to_come(table) == puzzle.is_filling(table) }
   }
