@@ -4,7 +4,9 @@ part proofs/conflict
 
 import ./draft { lows_fit }
 import ./puzzle { Puzzle, Range, Table, column_sum, row_sum }
-import ./region { Region, Side, Sum, overfull_is_never_met, stuck_is_overfull }
+import ./region {
+  Region, Side, Sum, difference_is_limited, overfull_is_never_met, stuck_is_overfull,
+}
 
 // Some rows and columns whose totals can't all be met, whatever the other totals are. The totals
 // on one side are larger, by `gap`, than those on the other side and the bounds leave room for.
@@ -31,7 +33,9 @@ pub spec fn is_increasing(indexes: [Size]) -> Bool {
 
 // Says whether all that the conflict reports is true of the puzzle.
 pub spec fn Conflict.explains(self, puzzle: Puzzle) -> Bool {
-  @is_real(puzzle) and @has_exact_totals(puzzle) and @has_exact_gap(puzzle)
+  @is_real(puzzle) and @has_exact_totals(puzzle) and @has_exact_gap(puzzle) and every table: Table {
+    if puzzle.allows(table) { @limit_holds_in(table) }
+  }
 }
 
 // Says whether the conflict names lines of the puzzle, and no table within the bounds meets their
@@ -79,6 +83,18 @@ pub spec fn Conflict.leeway(self, puzzle: Puzzle, row: Int, column: Int) -> Int 
   }
 }
 
+// Says whether a table bears out the limit that the conflict's sentence states.
+pub spec fn Conflict.limit_holds_in(self, table: Table) -> Bool {
+  in_rows = @rows.sum(row => row_sum(table, row))
+  in_columns = @columns.sum(column => column_sum(table, column))
+  match @limit() {
+    :at_least(:rows, least) => in_rows >= least
+    :at_least(:columns, least) => in_columns >= least
+    :at_most(:rows, most) => in_rows <= most or in_columns != @column_total
+    :at_most(:columns, most) => in_columns <= most or in_rows != @row_total
+  }
+}
+
 // Returns the conflict in a region, if the totals on its side are too large.
 pub fn conflict_in(puzzle: Puzzle, region: Region) -> Conflict? {
   proved require region.fits(puzzle)
@@ -97,6 +113,12 @@ pub fn conflict_in(puzzle: Puzzle, region: Region) -> Conflict? {
   conflict = Conflict { rows, columns, row_total, column_total, too_large: region.side, gap }
   prove every table: Table { not conflict.is_met_by(puzzle, table) } by {
     overfull_is_never_met(region, puzzle, table)
+  }
+
+  prove every table: Table {
+    if puzzle.allows(table) { conflict.limit_holds_in(table) }
+  } by {
+    limit_holds(conflict, region, puzzle, table)
   }
 
   proof figures_are_exact(conflict, region, puzzle)
@@ -181,22 +203,48 @@ fn chosen(flags: [Bool]) -> List<Size> {
   indexes
 }
 
+// What the cells in one side's lines can hold between them. An upper limit supposes that the other
+// side's lines meet their totals.
+type Limit = at_least(Side, i128) | at_most(Side, i128)
+
+// Returns the limit that the conflict's sentence states.
+fn Conflict.limit(self) -> Limit {
+  // The limit rules out that side's total, and misses it by the gap.
+  claim match result {
+    :at_least(:rows, least) => least - @row_total == @gap
+    :at_least(:columns, least) => least - @column_total == @gap
+    :at_most(:rows, most) => @row_total - most == @gap
+    :at_most(:columns, most) => @column_total - most == @gap
+  }
+
+  larger = @lines(@too_large)
+  if not larger.indexes.is_empty() { return :at_most(@too_large, larger.sum - @gap) }
+  other = @too_large.opposite()
+  :at_least(other, @lines(other).sum + @gap)
+}
+
 Conflict is Shown {
   fn text(self) -> Text {
-    rows = Lines { noun: "row", indexes: @rows, sum: @row_total }
-    columns = Lines { noun: "column", indexes: @columns, sum: @column_total }
-    (larger, other) = if @too_large is :rows { (rows, columns) } else { (columns, rows) }
-    if larger.indexes.is_empty() {
-      return "{other.demand()}, but the cells there hold at least {other.sum + @gap}"
+    match @limit() {
+      :at_least(side, least) => "{@lines(side).demand()}, but the cells there hold at least {least}"
+      :at_most(side, most) => {
+        shortage = "{@lines(side).demand()}, but the cells there hold at most {most}"
+        other = @lines(side.opposite())
+        if other.indexes.is_empty() { shortage } else { "{shortage} if {other.demand()}" }
+      }
     }
-
-    shortage = "{larger.demand()}, but the cells there hold at most {larger.sum - @gap}"
-    if other.indexes.is_empty() { shortage } else { "{shortage} if {other.demand()}" }
   }
 }
 
 // One side of a conflict, as a message names it.
 type Lines { noun: Str, indexes: [Size], sum: Sum }
+
+fn Conflict.lines(self, side: Side) -> Lines {
+  match side {
+    :rows => Lines { noun: "row", indexes: @rows, sum: @row_total }
+    :columns => Lines { noun: "column", indexes: @columns, sum: @column_total }
+  }
+}
 
 // Returns a phrase such as "rows 0, 2 and 5 must add up to 30".
 fn Lines.demand(self) -> Text {

@@ -11,6 +11,10 @@ import ./puzzle { Puzzle, Table, cell_of, column_sum, row_sum }
 
 pub type Side = rows | columns
 
+internal fn Side.opposite(self) -> Side {
+  if self is :rows { :columns } else { :rows }
+}
+
 // A sum of Ints. It has room for 2^62 of them, which is more than fit in memory.
 pub type Sum = i128 where -(1 << 125) <= it <= 1 << 125
 

@@ -72,3 +72,22 @@ proof fn figures_are_exact(conflict: Conflict, region: Region, puzzle: Puzzle) {
     )
   }
 }
+
+proof fn limit_holds(conflict: Conflict, region: Region, puzzle: Puzzle, table: Table) {
+  require conflict.is_made_from(region, puzzle) and puzzle.allows(table)
+  claim conflict.limit_holds_in(table)
+
+  difference_is_limited(region, puzzle, table)
+  sum_over_listed(
+    conflict.rows,
+    puzzle.height(),
+    row => row_sum(table, row),
+    row => region.row_part(table, row),
+  )
+  sum_over_listed(
+    conflict.columns,
+    puzzle.width(),
+    column => column_sum(table, column),
+    column => region.column_part(puzzle, table, column),
+  )
+}

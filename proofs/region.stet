@@ -17,16 +17,16 @@ spec fn Region.total_share(self, puzzle: Puzzle, table: Table) -> Int {
   range_list(0, puzzle.height()).sum(row => @row_share(puzzle, table, row))
 }
 
-spec fn Region.row_part(self, table: Table, row: Int) -> Int {
+pub spec fn Region.row_part(self, table: Table, row: Int) -> Int {
   if @has(row) { row_sum(table, row) } else { 0 }
 }
 
-spec fn Region.column_part(self, puzzle: Puzzle, table: Table, column: Int) -> Int {
+pub spec fn Region.column_part(self, puzzle: Puzzle, table: Table, column: Int) -> Int {
   if @has(puzzle.height() + column) { column_sum(table, column) } else { 0 }
 }
 
 // The sum of the region's rows in a table, less the sum of its columns.
-spec fn Region.difference(self, puzzle: Puzzle, table: Table) -> Int {
+pub spec fn Region.difference(self, puzzle: Puzzle, table: Table) -> Int {
   range_list(0, puzzle.height()).sum(row => @row_part(table, row))
     - range_list(0, puzzle.width()).sum(column => @column_part(puzzle, table, column))
 }
@@ -96,21 +96,33 @@ proof fn shares_make_excess(region: Region, puzzle: Puzzle, table: Table) {
     == region.sum_from(puzzle.height(), puzzle.column_totals)
 }
 
+// In any table within the bounds, the region's side exceeds the other by no more than its limit.
+pub proof fn difference_is_limited(region: Region, puzzle: Puzzle, table: Table) {
+  require puzzle.allows(table)
+
+  spec difference = region.difference(puzzle, table)
+  claim (if region.side is :rows { difference } else { -difference }) <= region.total_limit(puzzle)
+
+  shared_cells_cancel(region, puzzle, table)
+  prove every row in 0..puzzle.height() {
+    region.row_share(puzzle, table, row) <= region.row_limit(puzzle, row)
+  } by {
+    sum_le(
+      range_list(0, puzzle.width()),
+      column => region.share(puzzle, table, row, column),
+      column => region.limit(puzzle, row, column),
+    )
+  }
+}
+
 pub proof fn overfull_is_never_met(region: Region, puzzle: Puzzle, table: Table) {
   require region.is_overfull(puzzle)
   claim not region.is_met_by(puzzle, table)
 
   if region.is_met_by(puzzle, table) {
     shares_make_excess(region, puzzle, table)
-    prove every row in 0..puzzle.height() {
-      region.row_share(puzzle, table, row) <= region.row_limit(puzzle, row)
-    } by {
-      sum_le(
-        range_list(0, puzzle.width()),
-        column => region.share(puzzle, table, row, column),
-        column => region.limit(puzzle, row, column),
-      )
-    }
+    shared_cells_cancel(region, puzzle, table)
+    difference_is_limited(region, puzzle, table)
   }
 }
 

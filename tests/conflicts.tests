@@ -1,6 +1,6 @@
 // Checks all that a conflict says against a brute-force search.
 
-import margins { Clue, Conflict, Side }
+import margins { Clue, Conflict, Puzzle, Side }
 import random
 import ./model { Problem, allows, cramped_problem, small_problem, splits }
 
@@ -133,4 +133,29 @@ test "every call reports the same conflict" (seed: u32) {
     _ = margins.fillings(puzzle) catch conflict { reported.push(conflict) }
     expect reported == [expected, expected, expected]
   }
+}
+
+fn sentence(puzzle: Puzzle) -> Text {
+  _ = margins.fill(puzzle) catch conflict { return "{conflict}" }
+  "no conflict"
+}
+
+test "a sentence is right for a table with no cells" {
+  expect sentence(Puzzle.new([0, 2], []))
+    == "rows 0 and 1 must add up to 2, but the cells there hold at most 0"
+  expect sentence(Puzzle.new([], [1]))
+    == "column 0 must add up to 1, but the cells there hold at most 0"
+}
+
+test "a sentence states figures that don't fit in an Int" {
+  most = Int.max_value()
+  (twice, thrice) = (2 * i128(most), 3 * i128(most))
+  expect sentence(Puzzle.new([most, most, most], [most, most]))
+    == "rows 0, 1 and 2 must add up to {thrice}, but the cells there hold at most {twice}"
+      + " if columns 0 and 1 must add up to {twice}"
+
+  var puzzle = Puzzle.new([most, most], [most, most])
+  for column in 0..2 { puzzle.set(1, column, :known(most)) }
+  expect sentence(puzzle)
+    == "row 1 must add up to {most}, but the cells there hold at least {twice}"
 }
