@@ -22,3 +22,5 @@
   be the smallest one.
 - A table may have no rows or no columns. It has one filling if all its totals are 0.
 - The same puzzle always gives the same filling, which isn't chosen to be typical or likely.
+- If a clue has several faults, a cell that doesn't exist is reported first, then a negative number,
+  and then reversed bounds.

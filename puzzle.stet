@@ -81,6 +81,14 @@ pub fn Puzzle.new(row_totals: [Int], column_totals: [Int]) -> Puzzle fails Input
     }
   }
 
+  claim if fails InputError(error) {
+    match error {
+      :negative_row_total(row) => row_totals.get(row) is some(total) and total < 0
+      :negative_column_total(column) => column_totals.get(column) is some(total) and total < 0
+      else => false
+    }
+  }
+
   if row_totals.find_where(total => total < 0) is some(row) { fail :negative_row_total(row) }
   if column_totals.find_where(total => total < 0) is some(column) {
     fail :negative_column_total(column)
@@ -114,6 +122,17 @@ pub fn Puzzle.set(edit self, row: Int, column: Int, clue: Clue) fails InputError
     every c in 0..@width() {
       (r == row and c == column) or @bounds[r][c] == (old @bounds)[r][c]
     }
+  }
+
+  claim if fails InputError(error) {
+    error
+      == if not @has_cell(row, column) {
+        :no_such_cell(row, column)
+      } else if clue is :between(least, most) and 0 <= most < least {
+        :reversed_bounds(row, column)
+      } else {
+        :negative_clue(row, column)
+      }
   }
 
   if not @has_cell(row, column) { fail :no_such_cell(row, column) }

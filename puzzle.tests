@@ -32,6 +32,12 @@ test "a clue that's refused changes nothing" {
   expect puzzle == before
 }
 
+test "a clue with several faults is refused for its cell first, and then for its sign" {
+  var puzzle = Puzzle.new([5], [5])
+  expect puzzle.set(0, -1, :known(-1)) fails :no_such_cell(0, -1)
+  expect puzzle.set(0, 0, :between(3, -1)) fails :negative_clue(0, 0)
+}
+
 expect "{Range { low: 2, high: 5 }}, {Range { low: 3, high: 3 }}" == "2 to 5, 3"
 
 fn message(error: InputError) -> Text { "{error}" }
