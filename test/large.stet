@@ -1,7 +1,7 @@
 // Solves large tables of several kinds in a built program, checks the answers, and prints the
 // times.
 
-import margins { Clue, Puzzle, Solution, Table }
+import margins { Clue, ForcedCell, Puzzle, Solution, Table }
 import random
 
 type Kind = no_clues | zero_or_one | rounded | suppressed | banded | tight_blocks
@@ -45,6 +45,20 @@ fn fits(table: Table, puzzle: Puzzle, solution: Solution) -> Bool {
     and column_sums(table, puzzle.width()) == puzzle.column_totals
 }
 
+// Returns the cells whose range has one value though their bounds have more, in reading order.
+fn expected_forced(puzzle: Puzzle, solution: Solution) -> List<ForcedCell> {
+  var cells = List<ForcedCell>()
+  for row, ranges in solution.ranges {
+    for column, range in ranges {
+      if range.low == range.high and range != puzzle.bounds[row][column] {
+        cells.push(ForcedCell { row, column, value: solution.filling[row][column] })
+      }
+    }
+  }
+
+  cells
+}
+
 fn run(kind: Kind, size: Size) -> Bool {
   var rng = random.new(1)
   cells = List.filled_by(size, row => {
@@ -69,11 +83,34 @@ fn run(kind: Kind, size: Size) -> Bool {
 
   forced_count = if kind is :tight_blocks { size / 2 * (size - size / 2) } else { 0 }
   solution.forced.size >= forced_count
+    and solution.forced == expected_forced(puzzle, solution)
     and [hidden, filling, solution.filling, second].all(table => fits(table, puzzle, solution))
+}
+
+// The first third of the rows can only use the first third of the columns, and have 7 too many.
+fn finds_large_conflict(size: Size) -> Bool {
+  block = size / 3
+  column_totals = List.filled(size, 1000)
+  var row_totals = copy column_totals
+  row_totals[0] += 7
+  row_totals[size - 1] -= 7
+  var puzzle = Puzzle.new(row_totals, column_totals)
+  for row in 0..block {
+    for column in block..size { puzzle.set(row, column, :known(0)) }
+  }
+
+  _ = margins.fill(puzzle) catch conflict {
+    // Seen from the other side, the rest of the columns have 7 too many for the rest of the rows.
+    (first, count) = if conflict.too_large is :rows { (0, block) } else { (block, size - block) }
+    lines = List.filled_by(count, at => Size(first + at))
+    return conflict.rows == lines and conflict.columns == lines and conflict.gap == 7
+  }
+
+  false
 }
 
 // The argument, if there is one, is the number of rows and of columns.
 fn main() -> u8 {
   size = Size(Env.args().first()?.to_int() else 200)
-  if Kind.all.all(kind => run(kind, size)) { 0 } else { 1 }
+  if Kind.all.all(kind => run(kind, size)) and finds_large_conflict(size) { 0 } else { 1 }
 }
