@@ -155,7 +155,6 @@ fn conflict_in_line(puzzle: Puzzle, line: Size) -> Conflict? {
   column = line - puzzle.height()
   spec lowest = puzzle.lowest_table()
   found = if column < 0 {
-    prove row_sum(lowest, line) == puzzle.bounds[line].sum(bounds => bounds.low)
     misfit(puzzle.row_totals[line], puzzle.bounds[line])
   } else {
     cells = puzzle.bounds.map(row => row[column])

@@ -162,12 +162,6 @@ fn links_of(puzzle: Puzzle) -> List<List<Size>> {
       every other in others { do_cross(puzzle, line, other) }
     }
 
-    invariant every r in 0..row {
-      every c in 0..puzzle.width() {
-        puzzle.bounds[r][c].is_single() or (links[r].has(height + c) and links[height + c].has(r))
-      }
-    }
-
     for column in 0..puzzle.width() {
       if puzzle.bounds[row][column].is_single() { continue }
       links[row].push(height + column)

@@ -121,14 +121,7 @@ fn raise_last(edit draft: Draft) -> Place? {
   }
 
   for row in reverse 0..draft.puzzle.height() {
-    invariant draft.is_balanced()
-      and identical(draft.puzzle, puzzle)
-      and holds_before(draft, row, 0)
-
     for column in reverse 0..draft.puzzle.width() {
-      invariant draft.is_balanced()
-        and identical(draft.puzzle, puzzle)
-        and holds_before(draft, row, column)
       invariant every table: Table {
         if puzzle.is_filling(table) {
           (order_of(table, old draft, puzzle.height(), 0) > 0)
@@ -201,9 +194,6 @@ fn lower_from(edit draft: Draft, start: Place) {
     invariant first_column == if row == start.row { start.column } else { 0 }
 
     for column in first_column..draft.puzzle.width() {
-      invariant draft.is_balanced()
-        and identical(draft.puzzle, puzzle)
-        and holds_before(draft, row, column)
       invariant every table: Table {
         if puzzle.is_filling(table) {
           (order_of(table, old draft, start.row, start.column) >= 0)

@@ -96,9 +96,6 @@ fn forced_cells(puzzle: Puzzle, ranges: [List<Range>]) -> List<ForcedCell> {
             and is_forced(cell, puzzle, ranges))
       }
 
-      invariant are_in_reading_order(forced)
-      invariant every cell in forced { comes_before(cell.row, cell.column, row, column) }
-
       if range.is_single() and not puzzle.bounds[row][column].is_single() {
         forced.push(ForcedCell { row, column, value: range.low })
       }

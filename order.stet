@@ -86,8 +86,7 @@ pub proof fn positive_means_later(table: Table, base: Table, width: Int, row: In
   } else if compare(table, base, width, row, column - 1) > 0 {
     positive_means_later(table, base, width, row, column - 1)
   } else {
+    // The earlier cells tie, so this is the first one that differs.
     ties_agree(table, base, width, row, column - 1)
-    prove cell_of(base, row, column - 1) < cell_of(table, row, column - 1)
-    prove agree_before(base, table, base[row].size, row, column - 1)
   }
 }

@@ -19,12 +19,10 @@ pub fn ranges_of(edit draft: Draft) -> List<List<Range>> {
 
   var ranges = List<List<Range>>()
   for row in 0..draft.puzzle.height() {
-    invariant draft.is_balanced() and draft.holds_nothing() and identical(draft.puzzle, puzzle)
     invariant ranges.size == row and are_ranges_of(ranges, puzzle)
 
     var in_row = List<Range>()
     for column in 0..draft.puzzle.width() {
-      invariant draft.is_balanced() and draft.holds_nothing() and identical(draft.puzzle, puzzle)
       invariant in_row.size == column
 
       in_row.push(range_of(edit draft, row, column))

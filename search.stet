@@ -42,9 +42,13 @@ pub fn find_chain(draft: Draft, giver: Size, taker: Size) -> Outcome {
   loop {
     decreases 2 * draft.surplus.size - ahead.scanned - behind.scanned
 
-    // Each half has followed every open link from the lines that it has scanned, and no other.
+    // One half has followed only open links, out from the giver.
     invariant ahead.is_sound(draft) and ahead.direction is :forward and ahead.has_line[giver]
+
+    // The other has done the same, back from the taker.
     invariant behind.is_sound(draft) and behind.direction is :backward and behind.has_line[taker]
+
+    // Each has followed every open link from the lines that it has scanned.
     invariant ahead.misses_nothing(draft) and behind.misses_nothing(draft)
 
     // Neither has yet reached a line that completes a chain.

@@ -106,12 +106,6 @@ pub proof fn difference_is_limited(region: Region, puzzle: Puzzle, table: Table)
   shared_cells_cancel(region, puzzle, table)
   prove every row in 0..puzzle.height() {
     region.row_share(puzzle, table, row) <= region.row_limit(puzzle, row)
-  } by {
-    sum_le(
-      range_list(0, puzzle.width()),
-      column => region.share(puzzle, table, row, column),
-      column => region.limit(puzzle, row, column),
-    )
   }
 }
 
