@@ -12,7 +12,10 @@
 4. No valid filling has a cell outside the range that I was given for it.
 5. Both ends of each range are reached by some valid filling.
 6. An unknown cell is called forced exactly when every valid filling gives it the same value.
-7. If I keep asking for further fillings, I get every valid one, and none of them twice.
+7. If I keep asking for further fillings, I get every valid one, and none of them twice. They come
+   in dictionary order.
+8. Every figure that a conflict gives me, in its fields or its sentence, is true of my table.
+9. No forced cell is listed twice, and nor is a conflict's row or column.
 
 ## Other rules
 - A cell counts as given if its clue allows just one value, as `:between(3, 3)` and `:at_most(0)`

@@ -40,7 +40,7 @@ demo/main.stet is a longer example, which recovers a harvest ledger.
 
 Totals and cells can be any Int from 0 up. The first two calls fail with an `InputError` for a negative number, reversed bounds or a cell that doesn't exist.
 
-If no filling exists, the other four fail with a `Conflict`. It lists some `rows` and `columns` whose totals can't all be met, whatever the other totals are, and the `gap` by which they miss. It prints as a sentence:
+If no filling exists, the other four fail with a `Conflict`. It lists some `rows` and `columns` whose totals can't all be met, whatever the other totals are, and the `gap` by which they miss. `row_total` and `column_total` are the sums of those totals, and `too_large` says which side has more than the other side and the clues leave room for. It prints as a sentence:
 
 > rows 1 and 2 must add up to 6, but the cells there hold at most 5 if column 0 must add up to 5
 
@@ -61,16 +61,22 @@ These times are from test/large.stet, on one core:
 These hold for every puzzle:
 - Each filling that any call returns meets all the totals, and keeps every cell within its clue.
 - A call only fails with a conflict if no filling exists. No table that keeps to the clues meets the totals of the rows and columns that it names.
+- A conflict's `rows` and `columns` exist, and are in increasing order, with none twice. `row_total` and `column_total` are the sums of their totals.
+- A conflict's `gap` is exact. It's the sum on the `too_large` side, less the other side's sum, less the most that the clues let the first side's cells exceed the other's.
+- The limit that's worked out for a conflict's sentence, as in "hold at most 5", is true of every table that keeps to the clues, and misses that side's total by just the `gap`. An upper limit supposes that the other side adds up to its total, as the sentence says.
 - No filling has a cell outside its range, and both ends of each range are reached by some filling.
-- The forced cells are just those whose range has one value, though their clue allows more.
+- A cell is listed as forced just when its clue allows several values and every filling gives it the listed one. The list is in reading order, with no cell twice.
 - `fill_with` returns a filling with the value that you asked for whenever there is one.
-- `fillings` gives every filling, and none twice.
+- `fillings` gives every filling, and none twice. They come in dictionary order: of any two, the earlier has the smaller value in the first cell where they differ, reading row by row.
 - `fill`, `solve`, `fill_with`, `fillings` and each step of the iterator come to an end. No index or sum in them can fail, in a table of up to 2^62 cells.
 - `set` changes just its own cell, to allow just what the clue says, and changes nothing if it fails.
+- `Puzzle.new` and `set` accept every valid input, and an `InputError` names a fault that the input really has.
 
 These are only tested:
-- A conflict's sums, gap and wording, and which conflict is reported when there are several.
-- The order of the fillings and of the forced cells.
-- Which `InputError` a bad input gets.
+- Putting a conflict into words, from its lines, its totals and that limit. The same goes for printing an `InputError` or a range.
+- That a conflict's limit can be reached, when the grand totals agree. When they differ, the limit is just the smaller one, and the clues may allow less.
+- Which conflict is reported when there are several, and that all four calls report the same one.
 
-The tests also compare all the answers with a brute-force search of small tables. That `fill_with` is given a cell that exists is checked at run time.
+The tests also compare all the answers with a brute-force search of small tables, including each conflict's whole sentence.
+
+Two things are checked at run time, and panic if they're false: that `fill_with` is given a cell that exists, and that a sum of bounds stays within what 2^62 cells can hold.
