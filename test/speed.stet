@@ -28,17 +28,51 @@ fn seconds_to_solve(puzzle: Puzzle) -> F64 {
 fn keeps_pace(name: Str, puzzle: Puzzle, limit: F64) -> Bool {
   var rng = random.new(1)
   plain = puzzle_of(puzzle.height(), (_, _) => (Int(rng.below(1_000_000)), :unknown))
-  ratio = seconds_to_solve(puzzle) / seconds_to_solve(plain)
-  Console.print("{name}: {ratio.to_fixed(1)} times as long, of at most {limit}")
-  ratio <= limit
+
+  // Other work on the machine can spoil a timing, so a slow one is taken again.
+  for _ in 0..3 {
+    ratio = seconds_to_solve(puzzle) / seconds_to_solve(plain)
+    Console.print("{name}: {ratio.to_fixed(1)} times as long, of at most {limit}")
+    if ratio <= limit { return true }
+  }
+
+  false
+}
+
+type Sort = open | known | zero_or_one | rounded | any_scale | scaled_by_place
+
+fn cell_of_sort(edit rng: random.Rng, sort: Sort, row: Size, column: Size) -> (Int, Clue) {
+  value = Int(rng.below(1_000_000))
+  most = match sort {
+    :open => return (value, :unknown)
+    :known => return (value, :known(value))
+    :rounded => return (value, :between(value - value % 100, value - value % 100 + 99))
+    :zero_or_one => 1
+    :any_scale => 1 << rng.below(20)
+    :scaled_by_place => (row + 1) * (column + 1)
+  }
+
+  (value % (most + 1), :at_most(most))
+}
+
+// Tries each sort of cell by itself, and mixed half and half with each other sort.
+fn slow_mixtures(edit rng: random.Rng) -> Int {
+  var slow = 0
+  for at, first in Sort.all {
+    for second in Sort.all[at..] {
+      puzzle = puzzle_of(200, (row, column) => {
+        sort = if rng.below(2) == 0 { first } else { second }
+        cell_of_sort(edit rng, sort, row, column)
+      })
+
+      if not keeps_pace("{first.name} with {second.name}", puzzle, 20.0) { slow += 1 }
+    }
+  }
+
+  slow
 }
 
 fn main() -> u8 {
   var rng = random.new(1)
-  puzzle = puzzle_of(200, (_, _) => {
-    value = Int(rng.below(1_000_000))
-    if rng.below(2) == 0 { (value, :unknown) } else { (value % 2, :at_most(1)) }
-  })
-
-  if keeps_pace("half of the cells are 0 or 1", puzzle, 20.0) { 0 } else { 1 }
+  if slow_mixtures(edit rng) == 0 { 0 } else { 1 }
 }
