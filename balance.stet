@@ -1,6 +1,7 @@
 // Brings a draft's lines to their totals.
 
 import ./conflict { Conflict, conflict_in, obvious_conflict }
+import ./detours { shift_with_detours }
 import ./draft { Draft }
 import ./puzzle { Puzzle, Table }
 import ./region { Region, last_cell_makes_up, stuck_is_overfull }
@@ -40,7 +41,7 @@ pub fn balanced_draft(puzzle: Puzzle) -> Draft fails Conflict {
     match find_chain(draft, from, to) {
       :chain(chain) => {
         spec before = draft.surplus
-        draft.shift(chain)
+        shift_with_detours(edit draft, chain)
 
         // Only the chain's ends have changed, so less surplus is left.
         spec first = chain[0]
@@ -99,7 +100,7 @@ pub fn push(edit draft: Draft, row: Size, column: Size, goal: Int) {
     }
 
     match find_chain(draft, giver, taker) {
-      :chain(chain) => draft.shift(chain)
+      :chain(chain) => shift_with_detours(edit draft, chain)
       :cut_off(_region) => {
         // The cell takes back whatever the chains couldn't carry.
         draft.put(row, column, goal + draft.surplus[row])

@@ -62,14 +62,17 @@ pub spec fn Draft.is_open(self, from: Int, to: Int) -> Bool {
   do_cross(@puzzle, from, to) and @room(from, to) > 0
 }
 
-// Says whether an amount can be shifted along these lines, from one that has it to one that's owed.
-pub spec fn Draft.is_chain(self, lines: [Size]) -> Bool {
+// Says whether each of these lines crosses the next, and none comes twice.
+pub spec fn Draft.is_path(self, lines: [Size]) -> Bool {
   lines.size >= 2
     and (every line in lines { line < @surplus.size })
     and are_distinct(lines)
-    and @surplus[lines[0]] > 0
-    and @surplus[lines[lines.size - 1]] < 0
     and every at in 1..lines.size { do_cross(@puzzle, lines[at - 1], lines[at]) }
+}
+
+// Says whether an amount can be shifted along these lines, from one that has it to one that's owed.
+pub spec fn Draft.is_chain(self, lines: [Size]) -> Bool {
+  @is_path(lines) and @surplus[lines[0]] > 0 and @surplus[lines[lines.size - 1]] < 0
 }
 
 pub spec fn Draft.is_open_along(self, lines: [Size]) -> Bool {
