@@ -72,7 +72,13 @@ fn slow_mixtures(edit rng: random.Rng) -> Int {
   slow
 }
 
+// The cells are 0 or 1, and the totals force every one of them.
+fn staircase_keeps_pace() -> Bool {
+  puzzle = puzzle_of(300, (row, column) => (Int(column <= row), :at_most(1)))
+  keeps_pace("a forced staircase", puzzle, 2.0)
+}
+
 fn main() -> u8 {
   var rng = random.new(1)
-  if slow_mixtures(edit rng) == 0 { 0 } else { 1 }
+  if staircase_keeps_pace() and slow_mixtures(edit rng) == 0 { 0 } else { 1 }
 }
