@@ -72,13 +72,26 @@ fn slow_mixtures(edit rng: random.Rng) -> Int {
   slow
 }
 
-// The cells are 0 or 1, and the totals force every one of them.
-fn staircase_keeps_pace() -> Bool {
-  puzzle = puzzle_of(300, (row, column) => (Int(column <= row), :at_most(1)))
-  keeps_pace("a forced staircase", puzzle, 2.0)
+// Each line is put in a tier. A cell is at its upper bound if its row's tier is above its column's,
+// and at its lower bound if it's below, so the totals force every cell that's between two tiers.
+fn slow_forced_tables(edit rng: random.Rng) -> Int {
+  var slow = 0
+  for tier_count in [2, 3, 10, 300] {
+    row_tiers = List.filled_by(300, _ => rng.below(tier_count))
+    column_tiers = List.filled_by(300, _ => rng.below(tier_count))
+    puzzle = puzzle_of(300, (row, column) => {
+      side = (row_tiers[row] - column_tiers[column]).sign()
+      value = if side > 0 { 9 } else if side < 0 { 2 } else { 2 + rng.below(8) }
+      (value, :between(2, 9))
+    })
+
+    if not keeps_pace("forced by {tier_count} tiers", puzzle, 2.0) { slow += 1 }
+  }
+
+  slow
 }
 
 fn main() -> u8 {
   var rng = random.new(1)
-  if staircase_keeps_pace() and slow_mixtures(edit rng) == 0 { 0 } else { 1 }
+  if slow_mixtures(edit rng) + slow_forced_tables(edit rng) == 0 { 0 } else { 1 }
 }
