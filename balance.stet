@@ -66,8 +66,9 @@ pub fn balanced_draft(puzzle: Puzzle) -> Draft fails Conflict {
 }
 
 // Moves a held cell of a balanced draft as near to a goal within its bounds as the totals and the
-// other held cells allow. The draft ends up balanced again.
-pub fn push(edit draft: Draft, row: Size, column: Size, goal: Int) {
+// other held cells allow. The draft ends up balanced again. If the cell can't leave the bound that
+// it's at, this returns the region that keeps it there.
+pub fn push(edit draft: Draft, row: Size, column: Size, goal: Int) -> Region? {
   proved require draft.is_balanced() and draft.puzzle.has_cell(row, column)
   proved require draft.is_held[row][column] and draft.puzzle.bounds[row][column].has(goal)
   claim identical(draft.puzzle, old draft.puzzle) and identical(draft.is_held, old draft.is_held)
@@ -86,6 +87,10 @@ pub fn push(edit draft: Draft, row: Size, column: Size, goal: Int) {
     }
   }
 
+  claim if result is some(region) and draft.holds_only(row, column) {
+    region.is_tight(draft.puzzle, draft.values)
+  }
+
   draft.put(row, column, goal)
   column_line = draft.puzzle.height() + column
   (giver, taker) = if draft.surplus[row] > 0 { (row, column_line) } else { (column_line, row) }
@@ -101,7 +106,7 @@ pub fn push(edit draft: Draft, row: Size, column: Size, goal: Int) {
 
     match find_chain(draft, giver, taker) {
       :chain(chain) => shift_with_detours(edit draft, chain)
-      :cut_off(_region) => {
+      :cut_off(region) => {
         // The cell takes back whatever the chains couldn't carry.
         draft.put(row, column, goal + draft.surplus[row])
 
@@ -111,23 +116,27 @@ pub fn push(edit draft: Draft, row: Size, column: Size, goal: Int) {
         prove every r in 0..puzzle.height() {
           every c in 0..puzzle.width() {
             draft.is_held[r][c]
-              or _region.share(puzzle, draft.values, r, c) == _region.limit(puzzle, r, c)
+              or region.share(puzzle, draft.values, r, c) == region.limit(puzzle, r, c)
           }
         }
 
         prove every table: Table {
           if puzzle.is_filling(table) and (old draft).agrees_except(table, row, column) {
-            _region.share(puzzle, table, row, column)
-              >= _region.share(puzzle, draft.values, row, column)
+            region.share(puzzle, table, row, column)
+              >= region.share(puzzle, draft.values, row, column)
           }
         } by {
-          last_cell_makes_up(_region, puzzle, draft.values, table, row, column)
+          last_cell_makes_up(region, puzzle, draft.values, table, row, column)
         }
 
-        return
+        bounds = draft.puzzle.bounds[row][column]
+        far_bound = if giver == row { bounds.high } else { bounds.low }
+        return if draft.values[row][column] == far_bound { region } else { none }
       }
     }
   }
+
+  none
 }
 
 // Tries each cell as a chain by itself, which does most of the work with no search.

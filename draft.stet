@@ -95,6 +95,12 @@ pub spec fn Draft.holds_nothing(self) -> Bool {
   }
 }
 
+pub spec fn Draft.holds_only(self, row: Int, column: Int) -> Bool {
+  every r in 0..@puzzle.height() {
+    every c in 0..@puzzle.width() { @is_held[r][c] == (r == row and c == column) }
+  }
+}
+
 // Says whether a table has the draft's value in every cell that's held.
 pub spec fn Draft.agrees_with(self, table: Table) -> Bool {
   @puzzle.allows(table) and every row in 0..@puzzle.height() {

@@ -156,7 +156,7 @@ fn raise_or_release(edit draft: Draft, row: Size, column: Size) -> Bool {
   }
 
   value = draft.values[row][column]
-  if value < draft.puzzle.bounds[row][column].high { push(edit draft, row, column, value + 1) }
+  if value < draft.puzzle.bounds[row][column].high { _ = push(edit draft, row, column, value + 1) }
   prove agree_before(draft.values, (old draft).values, puzzle.width(), row, column)
   prove every table: Table {
     order_of(table, draft, row, column) == order_of(table, old draft, row, column)
@@ -226,7 +226,7 @@ fn hold_lowest(edit draft: Draft, row: Size, column: Size) {
 
   draft.hold(row, column)
   spec held = draft
-  push(edit draft, row, column, draft.puzzle.bounds[row][column].low)
+  _ = push(edit draft, row, column, draft.puzzle.bounds[row][column].low)
   prove every table: Table {
     order_of(table, draft, row, column) == order_of(table, held, row, column)
       and if puzzle.allows(table) and order_of(table, draft, row, column) == 0 {

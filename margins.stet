@@ -124,7 +124,7 @@ pub fn fill_with(puzzle: Puzzle, row: Size, column: Size, value: Int) -> Table? 
   var draft = balanced_draft(puzzle)
   if not puzzle.bounds[row][column].has(value) { return none }
   draft.hold(row, column)
-  push(edit draft, row, column, value)
+  _ = push(edit draft, row, column, value)
   if draft.values[row][column] == value { draft.values } else { none }
 }
 

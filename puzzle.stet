@@ -200,3 +200,12 @@ pub spec fn Puzzle.is_range_of(self, row: Int, column: Int, range: Range) -> Boo
     and (any table: Table { @is_filling(table) and table[row][column] == range.low })
     and (any table: Table { @is_filling(table) and table[row][column] == range.high })
 }
+
+// Says whether a cell has the same value in every filling.
+internal spec fn Puzzle.is_fixed(self, row: Int, column: Int) -> Bool {
+  every a: Table {
+    every b: Table {
+      if @is_filling(a) and @is_filling(b) { cell_of(a, row, column) == cell_of(b, row, column) }
+    }
+  }
+}

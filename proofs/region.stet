@@ -227,6 +227,37 @@ pub proof fn last_cell_makes_up(
   }
 }
 
+// Says whether every cell of a table adds all that it can to the region's excess.
+pub spec fn Region.is_tight(self, puzzle: Puzzle, table: Table) -> Bool {
+  @fits(puzzle) and every row in 0..puzzle.height() {
+    every column in 0..puzzle.width() {
+      @share(puzzle, table, row, column) == @limit(puzzle, row, column)
+    }
+  }
+}
+
+// If one filling needs all that the cells on a region's border can add, then so does every other.
+pub proof fn tight_border_is_fixed(
+  region: Region,
+  puzzle: Puzzle,
+  filling: Table,
+  row: Int,
+  column: Int,
+) {
+  require puzzle.is_filling(filling) and region.is_tight(puzzle, filling)
+  require 0 <= row < puzzle.height() and 0 <= column < puzzle.width()
+  require region.has(row) != region.has(puzzle.height() + column)
+  claim puzzle.is_fixed(row, column)
+
+  prove every table: Table {
+    if puzzle.is_filling(table) { table[row][column] == filling[row][column] }
+  } by {
+    if puzzle.is_filling(table) {
+      last_cell_makes_up(region, puzzle, filling, table, row, column)
+    }
+  }
+}
+
 proof fn sum_is_less(count: Int, at: Int, small: fn(Int) -> Int, large: fn(Int) -> Int) {
   require every i in 0..count {
     small(i) + (if i == at { 1 } else { 0 }) <= large(i)
