@@ -97,8 +97,18 @@ fn slow_forced_tables(edit rng: random.Rng) -> Int {
   slow
 }
 
+// Tries tables of each shape whose cells have narrow bounds. With one tier, no cell is forced.
 fn slow_fills(edit rng: random.Rng) -> Int {
-  Int(not keeps_pace("50000 by 2", :fill, tiered(edit rng, 50_000, 2, 1), 20.0))
+  var slow = 0
+  for (height, width) in [(300, 300), (3000, 20), (20, 3000), (50_000, 2), (2, 50_000)] {
+    for tier_count in [1, 2, 10, 300] {
+      puzzle = tiered(edit rng, height, width, tier_count)
+      name = "{height} by {width} in {tier_count.with_noun("tier", "tiers")}"
+      if not keeps_pace(name, :fill, puzzle, 20.0) { slow += 1 }
+    }
+  }
+
+  slow
 }
 
 fn main() -> u8 {
