@@ -2,7 +2,7 @@
 
 import ./conflict { Conflict, conflict_in, obvious_conflict }
 import ./detours { shift_with_detours }
-import ./draft { Draft }
+import ./draft { Draft, do_cross }
 import ./puzzle { Puzzle, Table }
 import ./region { Region, last_cell_makes_up, stuck_is_overfull }
 import ./search { find_chain }
@@ -139,14 +139,28 @@ pub fn push(edit draft: Draft, row: Size, column: Size, goal: Int) -> Region? {
   none
 }
 
-// Tries each cell as a chain by itself, which does most of the work with no search.
+// Tries each cell as a chain by itself, which does most of the work with no search. Each of the
+// shorter lines is met in turn, and starts with the lines across it that have the most to make up.
+// If those were left until last, their cells might not have room.
 fn shift_directly(edit draft: Draft) {
   claim identical(draft.puzzle, old draft.puzzle) and identical(draft.is_held, old draft.is_held)
 
-  height = draft.puzzle.height()
-  for row in 0..height {
-    for column in height..draft.surplus.size {
+  (height, width) = (draft.puzzle.height(), draft.puzzle.width())
+  (first, end) = if width <= height { (0, height) } else { (height, height + width) }
+  for line in first..end {
+    for other in neediest_across(draft, line) {
+      (row, column) = (min(line, other), max(line, other))
       if draft.surplus[row] > 0 and draft.surplus[column] < 0 { draft.shift([row, column]) }
     }
   }
+}
+
+// Returns the lines that cross one at a free cell, with the furthest from its total first.
+fn neediest_across(draft: Draft, line: Size) -> List<Size> {
+  proved require line < draft.surplus.size
+  claim every other in result { do_cross(draft.puzzle, line, other) }
+
+  // This doesn't use `sorted_by`, since every proof would then rest on its `assumed claim`.
+  ranked = draft.links[line].map(other => (-i128(draft.surplus[other]).abs(), other))
+  ranked.sorted().map(((_, other)) => other)
 }
