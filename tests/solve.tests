@@ -31,8 +31,41 @@ fn is_given(clue: Clue) -> Bool {
     :known(_) => true
     :at_most(most) => most == 0
     :between(least, most) => least == most
-    :unknown | :at_least(_) => false
+    :at_least(least) => least == Int.max_value()
+    :unknown => false
   }
+}
+
+test "a cell whose clue allows one Int counts as given, and any other can be forced" {
+  most = Int.max_value()
+  (clue, value) = each(
+    (Clue.between(3, 3), 3),
+    (Clue.between(3, 4), 3),
+    (Clue.at_most(0), 0),
+    (Clue.at_least(most), most),
+    (Clue.at_least(most - 1), most),
+  )
+
+  var puzzle = Puzzle.new([value], [value])
+  puzzle.set(0, 0, clue)
+  expect margins.solve(puzzle).forced.is_empty() == is_given(clue)
+}
+
+test "the README's example gives the answers that it shows" {
+  var puzzle = Puzzle.new([10, 6], [7, 5, 4])
+  puzzle.set(0, 0, :known(4))
+  puzzle.set(1, 1, :at_most(2))
+  solution = margins.solve(puzzle)
+  expect solution.filling == [[4, 5, 1], [3, 0, 3]]
+  expect "{solution.ranges}" == "[[4, 3 to 5, 1 to 3], [3, 0 to 2, 1 to 3]]"
+  expect solution.forced == [ForcedCell { row: 1, column: 0, value: 3 }]
+  expect margins.fillings(puzzle).count() == 3
+}
+
+test "the same puzzle always gives the same filling" (seed: u32) {
+  var rng = random.new(seed)
+  problem = solvable(edit rng, rng.below(8), rng.below(8), 9)
+  expect margins.solve(problem.puzzle()).filling == margins.fill(problem.puzzle())
 }
 
 test "ranges and forced cells agree with a list of every filling" (seed: u32) {
