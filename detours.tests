@@ -1,9 +1,9 @@
-import ./puzzle { Clue, Puzzle }
+import ./puzzle { Puzzle }
 
 // Rows 1 to 3 have filled column 0, which is line 4, and row 0 can't use any other column.
-fn crowded(corner: Clue) -> Draft {
+fn crowded(corner_limit: u8) -> Draft {
   var puzzle = Puzzle.new([3, 1, 1, 1], [3, 3])
-  puzzle.set(0, 0, corner)
+  puzzle.set(0, 0, :at_most(corner_limit))
   puzzle.set(0, 1, :known(0))
   var draft = Draft.new(puzzle)
   for row in 1..=3 { draft.shift([row, 4]) }
@@ -11,19 +11,19 @@ fn crowded(corner: Clue) -> Draft {
 }
 
 test "detours carry what a chain's narrow cell can't" {
-  var draft = crowded(:unknown)
+  var draft = crowded(9)
   shift_with_detours(edit draft, [0, 4, 1, 5])
   expect draft.values == [[3, 0], [0, 1], [0, 1], [0, 1]]
 }
 
 test "detours keep to the bounds of the cells that they share with the chain" {
-  var draft = crowded(:at_most(2))
+  var draft = crowded(2)
   shift_with_detours(edit draft, [0, 4, 1, 5])
   expect draft.values == [[2, 0], [0, 1], [0, 1], [1, 0]]
 }
 
 test "detours leave a held cell alone" {
-  var draft = crowded(:unknown)
+  var draft = crowded(9)
   draft.hold(2, 1)
   shift_with_detours(edit draft, [0, 4, 1, 5])
   expect draft.values == [[2, 0], [0, 1], [1, 0], [0, 1]]
