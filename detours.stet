@@ -51,7 +51,6 @@ fn shift_around(edit draft: Draft, chain: [Size], at: Size) {
   var detour = copy chain
   for link in 0..draft.links[before].size {
     invariant has_shifted(old draft, draft, chain) and identical(draft.links, (old draft).links)
-    invariant detour.size == chain.size
     invariant every other in 0..chain.size { other == at or detour[other] == chain[other] }
 
     if draft.surplus[chain[0]] == 0 or draft.surplus[chain[chain.size - 1]] == 0 { return }

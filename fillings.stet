@@ -157,7 +157,6 @@ fn raise_or_release(edit draft: Draft, row: Size, column: Size) -> Bool {
 
   value = draft.values[row][column]
   if value < draft.puzzle.bounds[row][column].high { _ = push(edit draft, row, column, value + 1) }
-  prove agree_before(draft.values, (old draft).values, puzzle.width(), row, column)
   prove every table: Table {
     order_of(table, draft, row, column) == order_of(table, old draft, row, column)
       and if puzzle.allows(table) and order_of(table, draft, row, column) == 0 {
