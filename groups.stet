@@ -5,7 +5,10 @@ import ./draft { Draft }
 import ./puzzle { Puzzle }
 import ./region { Region, tight_border_is_fixed }
 
-pub type Groups { pub readonly of_line: List<Int>, count: Int }
+// A group is named after the cell whose search split it off.
+pub type Group = original | split_at(Size, Size)
+
+pub type Groups { pub readonly of_line: List<Group> }
 
 pub spec fn Groups.is_true_of(self, puzzle: Puzzle) -> Bool {
   @of_line.size == puzzle.line_count() and every row in 0..puzzle.height() {
@@ -16,7 +19,7 @@ pub spec fn Groups.is_true_of(self, puzzle: Puzzle) -> Bool {
 }
 
 pub fn Groups.new(puzzle: Puzzle) -> Groups {
-  Groups { of_line: List.filled(puzzle.line_count(), 0), count: 1 }
+  Groups { of_line: List.filled(puzzle.line_count(), Group.original) }
 }
 
 pub fn Groups.are_apart(self, a: Size, b: Size) -> Bool {
@@ -25,28 +28,26 @@ pub fn Groups.are_apart(self, a: Size, b: Size) -> Bool {
   @of_line[a] != @of_line[b]
 }
 
-// Divides a line's group into the lines that are in a region and those that aren't.
-pub fn Groups.split(edit self, line: Size, region: Region, draft: ProofOnly<Draft>) {
-  proved require @is_true_of(draft.puzzle) and line < @of_line.size
+// Divides a cell's group into the lines that are in a region and those that aren't.
+pub fn Groups.split(edit self, row: Size, column: Size, region: Region, draft: ProofOnly<Draft>) {
+  proved require @is_true_of(draft.puzzle) and row < @of_line.size
   proved require draft.is_balanced() and region.is_tight(draft.puzzle, draft.values)
   claim @is_true_of(draft.puzzle)
 
   spec puzzle = draft.puzzle
   prove puzzle.is_filling(draft.values)
-  prove every row in 0..puzzle.height() {
-    every column in 0..puzzle.width() {
-      if region.has(row) != region.has(puzzle.height() + column) { puzzle.is_fixed(row, column) }
+  prove every r in 0..puzzle.height() {
+    every c in 0..puzzle.width() {
+      if region.has(r) != region.has(puzzle.height() + c) { puzzle.is_fixed(r, c) }
     }
   } by {
-    if region.has(row) != region.has(puzzle.height() + column) {
-      tight_border_is_fixed(region, puzzle, draft.values, row, column)
+    if region.has(r) != region.has(puzzle.height() + c) {
+      tight_border_is_fixed(region, puzzle, draft.values, r, c)
     }
   }
 
-  group = @of_line[line]
-  for other, is_inside in region.has_line {
-    if is_inside and @of_line[other] == group { @of_line[other] = @count }
+  group = @of_line[row]
+  for line, is_inside in region.has_line {
+    if is_inside and @of_line[line] == group { @of_line[line] = :split_at(row, column) }
   }
-
-  @count += 1
 }

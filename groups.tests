@@ -10,7 +10,7 @@ test "the search that finds one cell stuck sets apart the others that are stuck 
   var draft = balanced_draft(puzzle), groups = Groups.new(puzzle)
   draft.hold(0, 0)
   region = push(edit draft, 0, 0, 0) else panic("the cell can't leave its upper bound")
-  groups.split(0, region, proof_only(draft))
+  groups.split(0, 0, region, proof_only(draft))
   for row in 0..3 {
     for column_line in 3..5 { expect groups.are_apart(row, column_line) == (row == 0) }
   }

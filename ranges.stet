@@ -53,13 +53,13 @@ fn range_of(edit draft: Draft, edit groups: Groups, row: Size, column: Size) -> 
   bounds = draft.puzzle.bounds[row][column]
   draft.hold(row, column)
   if push(edit draft, row, column, bounds.low) is some(region) {
-    groups.split(row, region, proof_only(draft))
+    groups.split(row, column, region, proof_only(draft))
   }
 
   low = draft.values[row][column]
   prove draft.puzzle.is_filling(draft.values)
   if push(edit draft, row, column, bounds.high) is some(region) {
-    groups.split(row, region, proof_only(draft))
+    groups.split(row, column, region, proof_only(draft))
   }
 
   prove draft.puzzle.is_filling(draft.values)
