@@ -3,6 +3,12 @@
 ## Open questions about the spec
 - Can a "whole number" be negative? We take it to be 0 or more, so a cell with no bounds can't go
   below 0, and a negative total, entry or bound is refused.
+- Must a conflict name as few lines as it can? We only require that its lines can't all be met.
+  About 1 in 50 small conflicts among several lines has one that could be left out. Trimming them
+  would give shorter reports, for some more work when a puzzle fails.
+- How large a table has to be quick? The spec gives no size. We aim for seconds at 300 by 300, and
+  README.md says which tables are slower.
+- Are the "other programs" all in Stet? We take it that they are, so nothing is marked `export`.
 
 ## Rules that must always hold
 1. Every filling that I'm given adds up to each row total and column total, and keeps each cell

@@ -40,22 +40,23 @@ demo/main.stet is a longer example, which recovers a harvest ledger.
 
 Totals and cells can be any Int from 0 up. The first two calls fail with an `InputError` for a negative number, reversed bounds or a cell that doesn't exist.
 
-If no filling exists, the other four fail with a `Conflict`. It lists some `rows` and `columns` whose totals can't all be met, whatever the other totals are, and the `gap` by which they miss. `row_total` and `column_total` are the sums of those totals, and `too_large` says which side has more than the other side and the clues leave room for. It prints as a sentence:
+If no filling exists, the other four fail with a `Conflict`. It lists some `rows` and `columns` whose totals can't all be met, whatever the other totals are, and the `gap` by which they miss. `row_total` and `column_total` are the sums of those totals, and `too_large` says which side has more than the other side and the clues leave room for. That side may have no lines: a row whose known cells already exceed its total is reported with `:columns`, and an empty list of them. It prints as a sentence:
 
 > rows 1 and 2 must add up to 6, but the cells there hold at most 5 if column 0 must add up to 5
 
 ## How it works
-Every cell starts at its lower bound. Amounts are then shifted along chains of cells, which go up and down in turn so that only the totals at a chain's two ends change. If no chain is left while a total is unmet, the rows and columns that the search reached are the conflict. A cell's range comes from pushing it down and then up, until no chain can make up for it.
+Every cell starts at its lower bound. Amounts are then shifted along chains of cells, which go up and down in turn so that only the totals at a chain's two ends change. If no chain is left while a total is unmet, the rows and columns that the search reached are the conflict. A cell's range comes from pushing it down and then up, until no chain can make up for it. If it can't leave its bound, the same search shows which other cells can't, and those aren't pushed.
 
-These times are from test/large.stet, on one core:
+These times are on one core:
 
 | A 300 by 300 table | `fill` | `solve` | The first two of `fillings` |
 |-|-|-|-|
-| About ten unknown cells in each row | 3 ms | 0.1 s | 0.02 s |
-| Every cell unknown, with or without bounds | 5 to 20 ms | 1 to 3 s | 1 to 7 s |
-| A block of 22,500 cells that the totals force | 3 ms | 7 s | 2 s |
+| About ten unknown cells in each row | 1 ms | 0.05 s | 0.01 s |
+| Every cell unknown, with no bounds or equally wide ones | 2 to 6 ms | 0.3 to 0.7 s | 0.2 to 0.8 s |
+| Every cell unknown, with some bounds far narrower than others | 5 ms to 0.7 s | 1 to 7 s | 0.2 to 4 s |
+| Large parts that the totals force | 3 ms to 0.1 s | 0.1 to 0.3 s | 0.1 to 5 s |
 
-`solve` usually takes time in proportion to the number of unknown cells, times the number of rows and columns. So doubling both sides of a table makes it about 8 times slower, or 16 if a large block is forced. A long, narrow table of 3,000 by 20 took 4 to 25 s.
+`solve` usually takes time in proportion to the number of unknown cells, times the number of rows and columns. So doubling both sides of a table makes it about 8 times slower, and a long, narrow table is slow for its size: 3,000 by 20 takes 1 to 2 s, and 1 by 50,000 takes 7 s. Doubling both sides can cost up to 16 times as much for `fillings`, and for any call if wide and narrow bounds are mixed or a large part is forced.
 
 ## What's proved
 These hold for every puzzle:
@@ -76,6 +77,8 @@ These are only tested:
 - Putting a conflict into words, from its lines, its totals and that limit. The same goes for printing an `InputError` or a range.
 - That a conflict's limit can be reached, when the grand totals agree. When they differ, the limit is just the smaller one, and the clues may allow less.
 - Which conflict is reported when there are several, and that all four calls report the same one.
+- That `fill` and `solve` give the same filling.
+- Speed. test/speed.stet times `fill` and `solve` on tables with many kinds of clue, against tables with none.
 
 The tests also compare all the answers with a brute-force search of small tables, including each conflict's whole sentence.
 
