@@ -1,4 +1,4 @@
-import ./puzzle { Clue }
+import ./clue { Clue }
 
 fn obvious_message(puzzle: Puzzle) -> Text { "{obvious_conflict(puzzle) else return "none"}" }
 

@@ -6,6 +6,7 @@ pub module
 must only panic explicitly
 
 import ./balance { balanced_draft, push }
+import ./clue as clues
 import ./conflict as conflicts
 import ./fillings as listing
 import ./order { comes_before }
@@ -14,7 +15,7 @@ import ./ranges { are_ranges_of, ranges_of }
 import ./region
 
 pub type Puzzle = puzzles.Puzzle
-pub type Clue = puzzles.Clue
+pub type Clue = clues.Clue
 pub type InputError = puzzles.InputError
 pub type Range = puzzles.Range
 pub type Table = puzzles.Table

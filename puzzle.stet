@@ -1,5 +1,7 @@
 // What survives of a table: its totals, and what's known about each cell.
 
+import ./clue { Clue, Fault }
+
 // A table's cells, as a list of rows.
 pub type Table = List<List<Int>>
 
@@ -16,33 +18,14 @@ Range is Shown {
   }
 }
 
-// What's known about one cell. A bound includes the number that it names.
-pub type Clue = unknown | known(Int) | at_least(Int) | at_most(Int) | between(Int, Int)
-
-pub spec fn Clue.is_valid(self) -> Bool {
-  match self {
-    :unknown => true
-    :known(number) | :at_least(number) | :at_most(number) => number >= 0
-    :between(least, most) => 0 <= least <= most
-  }
-}
-
-pub spec fn Clue.allows(self, value: Int) -> Bool {
-  match self {
-    :unknown => value >= 0
-    :known(known) => value == known
-    :at_least(least) => value >= least
-    :at_most(most) => 0 <= value <= most
-    :between(least, most) => least <= value <= most
-  }
-}
-
 pub type InputError =
   | negative_row_total(Int)
   | negative_column_total(Int)
   | no_such_cell(Int, Int)
   | negative_clue(Int, Int)
   | reversed_bounds(Int, Int)
+  | step_below_one(Int, Int)
+  | not_a_multiple(Int, Int)
 
 InputError is Shown {
   fn text(self) -> Text {
@@ -52,7 +35,19 @@ InputError is Shown {
       :no_such_cell(row, column) => "there's no cell at row {row}, column {column}"
       :negative_clue(row, column) => "the clue for row {row}, column {column} is negative"
       :reversed_bounds(row, column) => "the bounds for row {row}, column {column} are reversed"
+      :step_below_one(row, column) => "the step for row {row}, column {column} is below 1"
+      :not_a_multiple(row, column) =>
+        "the figure for row {row}, column {column} isn't a multiple of its step"
     }
+  }
+}
+
+fn cell_error(row: Int, column: Int, fault: Fault) -> InputError {
+  match fault {
+    :negative => :negative_clue(row, column)
+    :reversed => :reversed_bounds(row, column)
+    :step_below_one => :step_below_one(row, column)
+    :not_a_multiple => :not_a_multiple(row, column)
   }
 }
 
@@ -130,23 +125,16 @@ pub fn Puzzle.set(edit self, row: Int, column: Int, clue: Clue) fails InputError
         :no_such_cell(row, column)
       } else if clue is :between(least, most) and 0 <= most < least {
         :reversed_bounds(row, column)
+      } else if clue is :rounded(figure, step) and figure >= 0 {
+        if step < 1 { :step_below_one(row, column) } else { :not_a_multiple(row, column) }
       } else {
         :negative_clue(row, column)
       }
   }
 
   if not @has_cell(row, column) { fail :no_such_cell(row, column) }
-  (low, high) = match clue {
-    :unknown => (0, largest)
-    :known(value) => (value, value)
-    :at_least(least) => (least, largest)
-    :at_most(most) => (0, most)
-    :between(least, most) => (least, most)
-  }
-
-  if low < 0 or high < 0 { fail :negative_clue(row, column) }
-  if low > high { fail :reversed_bounds(row, column) }
-  @bounds[row][column] = Range { low, high }
+  if clue.fault() is some(fault) { fail cell_error(row, column, fault) }
+  @bounds[row][column] = Range { low: Int(clue.low()), high: Int(min(clue.high(), largest)) }
 }
 
 // Returns the table in which every cell is at its lower bound.

@@ -10,6 +10,12 @@ test "each clue replaces the bounds of just its cell" {
     (Clue.at_least(2), 2, largest),
     (Clue.at_most(7), 0, 7),
     (Clue.between(2, 7), 2, 7),
+    (Clue.rounded(20, 10), 15, 24),
+    (Clue.rounded(0, 10), 0, 4),
+    (Clue.rounded(10, 5), 8, 12),
+    (Clue.rounded(7, 1), 7, 7),
+    (Clue.rounded(largest, 7), largest - 3, largest),
+    (Clue.rounded(largest, largest), largest / 2 + 1, largest),
   )
 
   var puzzle = Puzzle.new([5, 5], [4, 6])
@@ -29,6 +35,10 @@ test "a clue that's refused changes nothing" {
   expect puzzle.set(1, 0, :at_most(-1)) fails :negative_clue(1, 0)
   expect puzzle.set(1, 0, :between(-1, 3)) fails :negative_clue(1, 0)
   expect puzzle.set(1, 0, :between(3, 2)) fails :reversed_bounds(1, 0)
+  expect puzzle.set(1, 0, :rounded(12, 5)) fails :not_a_multiple(1, 0)
+  expect puzzle.set(1, 0, :rounded(10, 0)) fails :step_below_one(1, 0)
+  expect puzzle.set(1, 0, :rounded(10, -5)) fails :step_below_one(1, 0)
+  expect puzzle.set(1, 0, :rounded(-5, 5)) fails :negative_clue(1, 0)
   expect puzzle == before
 }
 
@@ -36,6 +46,8 @@ test "a clue with several faults is refused for its cell first, and then for its
   var puzzle = Puzzle.new([5], [5])
   expect puzzle.set(0, -1, :known(-1)) fails :no_such_cell(0, -1)
   expect puzzle.set(0, 0, :between(3, -1)) fails :negative_clue(0, 0)
+  expect puzzle.set(1, 0, :rounded(12, 5)) fails :no_such_cell(1, 0)
+  expect puzzle.set(0, 0, :rounded(-3, each(0, 5))) fails :negative_clue(0, 0)
 }
 
 expect "{Range { low: 2, high: 5 }}, {Range { low: 3, high: 3 }}" == "2 to 5, 3"
@@ -48,4 +60,6 @@ test message {
   :no_such_cell(2, 0)       => "there's no cell at row 2, column 0"
   :negative_clue(1, 3)      => "the clue for row 1, column 3 is negative"
   :reversed_bounds(0, 4)    => "the bounds for row 0, column 4 are reversed"
+  :step_below_one(1, 0)     => "the step for row 1, column 0 is below 1"
+  :not_a_multiple(1, 0)     => "the figure for row 1, column 0 isn't a multiple of its step"
 }

@@ -27,7 +27,14 @@ pub fn allows(clue: Clue, value: Int) -> Bool {
     :at_least(least) => value >= least
     :at_most(most) => value <= most
     :between(least, most) => least <= value <= most
+    :rounded(figure, step) => round(value, step) == figure
   }
+}
+
+// Rounds to the nearest multiple of a step, with halves going up.
+pub fn round(value: Int, step: Int) -> Int {
+  below = value - value % step
+  if value - below < below + step - value { below } else { below + step }
 }
 
 pub fn Problem.is_filled_by(self, table: Table) -> Bool {
@@ -89,11 +96,13 @@ pub fn solvable(edit rng: random.Rng, height: Size, width: Size, largest_cell: I
 fn clue_for(edit rng: random.Rng, value: Int, largest_slack: Int) -> Clue {
   least = value - rng.below(value + 1)
   most = value + rng.below(largest_slack + 1)
-  match rng.below(6) {
+  step = 1 + rng.below(largest_slack + 2)
+  match rng.below(7) {
     0 => :known(value)
     1 => :at_least(least)
     2 => :at_most(most)
     3 => :between(least, most)
+    4 => :rounded(round(value, step), step)
     else => :unknown
   }
 }

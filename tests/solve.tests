@@ -32,6 +32,7 @@ fn is_given(clue: Clue) -> Bool {
     :at_most(most) => most == 0
     :between(least, most) => least == most
     :at_least(least) => least == Int.max_value()
+    :rounded(figure, step) => step == 1 or (figure == 0 and step == 2)
     :unknown => false
   }
 }
@@ -42,6 +43,8 @@ test "a cell whose clue allows one Int counts as given, and any other can be for
     (Clue.between(3, 3), 3),
     (Clue.between(3, 4), 3),
     (Clue.at_most(0), 0),
+    (Clue.rounded(7, 1), 7),
+    (Clue.rounded(6, 2), 6),
     (Clue.at_least(most), most),
     (Clue.at_least(most - 1), most),
   )
