@@ -1,39 +1,39 @@
-// Brings a draft's lines to their totals.
+// Makes a draft's lines add up to 0.
 
 import ./conflict { Conflict, conflict_in, obvious_conflict }
 import ./detours { shift_with_detours }
 import ./draft { Draft, do_cross }
-import ./puzzle { Puzzle, Table }
+import ./grid { Amount, Cells, Grid }
+import ./puzzle { Puzzle }
 import ./region { Region, last_cell_makes_up, stuck_is_overfull }
 import ./search { find_chain }
 
-// Returns a draft in which every line meets its total.
+// Returns a draft in which every line adds up to 0.
 pub fn balanced_draft(puzzle: Puzzle) -> Draft fails Conflict {
-  claim if succeeds {
-    identical(result.puzzle, puzzle) and result.is_balanced() and result.holds_nothing()
-  }
-
+  claim if succeeds { result.is_balanced() and result.holds_nothing() }
   claim if fails Conflict(conflict) { conflict.explains(puzzle) }
 
-  if obvious_conflict(puzzle) is some(conflict) { fail conflict }
+  var draft = Draft.new(Grid.new(puzzle))
+  if obvious_conflict(puzzle, draft.grid) is some(conflict) { fail conflict }
 
-  var draft = Draft.new(puzzle)
+  spec grid = draft.grid
   shift_directly(edit draft)
   loop {
     decreases draft.surplus.sum(amount => max(amount, 0))
-    invariant identical(draft.puzzle, puzzle) and draft.holds_nothing()
+    invariant identical(draft.grid, grid) and draft.holds_nothing()
 
     giver = draft.surplus.find_where(amount => amount > 0)
     taker = draft.surplus.find_where(amount => amount < 0)
     if giver is none and taker is none { return draft }
 
-    // The grand totals are equal, so if one line has a surplus then another is owed.
+    // The rows and the columns have the same cells, so if one line has a surplus then another is
+    // owed.
     proof if giver is some(line) and taker is none {
-      stuck_is_overfull(Region.whole(puzzle, :rows), puzzle, draft.values, line)
+      stuck_is_overfull(Region.whole(grid, :rows), grid, draft.values, line)
     }
 
     proof if taker is some(line) and giver is none {
-      stuck_is_overfull(Region.whole(puzzle, :columns), puzzle, draft.values, line)
+      stuck_is_overfull(Region.whole(grid, :columns), grid, draft.values, line)
     }
 
     prove giver is not none and taker is not none
@@ -53,12 +53,12 @@ pub fn balanced_draft(puzzle: Puzzle) -> Draft fails Conflict {
       :cut_off(region) => {
         proof stuck_is_overfull(
           region,
-          puzzle,
+          grid,
           draft.values,
           if region.side is :rows { from } else { to },
         )
-        prove region.is_overfull(puzzle)
-        conflict = conflict_in(puzzle, region) else never
+        prove region.is_overfull(grid)
+        conflict = conflict_in(draft.grid, region) else never
         fail conflict
       }
     }
@@ -68,17 +68,17 @@ pub fn balanced_draft(puzzle: Puzzle) -> Draft fails Conflict {
 // Moves a held cell of a balanced draft as near to a goal within its bounds as the totals and the
 // other held cells allow. The draft ends up balanced again. If the cell can't leave the bound that
 // it's at, this returns the region that keeps it there.
-pub fn push(edit draft: Draft, row: Size, column: Size, goal: Int) -> Region? {
-  proved require draft.is_balanced() and draft.puzzle.has_cell(row, column)
-  proved require draft.is_held[row][column] and draft.puzzle.bounds[row][column].has(goal)
-  claim identical(draft.puzzle, old draft.puzzle) and identical(draft.is_held, old draft.is_held)
+pub fn push(edit draft: Draft, row: Size, column: Size, goal: Amount) -> Region? {
+  proved require draft.is_balanced() and draft.grid.has_cell(row, column)
+  proved require draft.is_held[row][column] and draft.grid.bounds[row][column].has(goal)
+  claim identical(draft.grid, old draft.grid) and identical(draft.is_held, old draft.is_held)
   spec start = (old draft).values[row][column]
   claim draft.is_balanced() and (old draft).agrees_except(draft.values, row, column)
   claim min(start, goal) <= draft.values[row][column] <= max(start, goal)
 
   // If it stops short, no filling that keeps the other held cells gets any further.
-  claim draft.values[row][column] == goal or every table: Table {
-    if draft.puzzle.is_filling(table) and (old draft).agrees_except(table, row, column) {
+  claim draft.values[row][column] == goal or every table: Cells {
+    if draft.grid.is_filling(table) and (old draft).agrees_except(table, row, column) {
       if goal > start {
         table[row][column] <= draft.values[row][column]
       } else {
@@ -88,11 +88,11 @@ pub fn push(edit draft: Draft, row: Size, column: Size, goal: Int) -> Region? {
   }
 
   claim if result is some(region) and draft.holds_only(row, column) {
-    region.is_tight(draft.puzzle, draft.values)
+    region.is_tight(draft.grid, draft.values)
   }
 
   draft.put(row, column, goal)
-  column_line = draft.puzzle.height() + column
+  column_line = draft.grid.height() + column
   (giver, taker) = if draft.surplus[row] > 0 { (row, column_line) } else { (column_line, row) }
   while draft.surplus[giver] > 0 {
     decreases draft.surplus[giver]
@@ -111,25 +111,24 @@ pub fn push(edit draft: Draft, row: Size, column: Size, goal: Int) -> Region? {
         draft.put(row, column, goal + draft.surplus[row])
 
         // Every other free cell on the region's border is at its limit, so this one is too.
-        spec puzzle = draft.puzzle
-        prove puzzle.is_filling(draft.values)
-        prove every r in 0..puzzle.height() {
-          every c in 0..puzzle.width() {
+        spec grid = draft.grid
+        prove grid.is_filling(draft.values)
+        prove every r in 0..grid.height() {
+          every c in 0..grid.width() {
             draft.is_held[r][c]
-              or region.share(puzzle, draft.values, r, c) == region.limit(puzzle, r, c)
+              or region.share(grid, draft.values, r, c) == region.limit(grid, r, c)
           }
         }
 
-        prove every table: Table {
-          if puzzle.is_filling(table) and (old draft).agrees_except(table, row, column) {
-            region.share(puzzle, table, row, column)
-              >= region.share(puzzle, draft.values, row, column)
+        prove every table: Cells {
+          if grid.is_filling(table) and (old draft).agrees_except(table, row, column) {
+            region.share(grid, table, row, column) >= region.share(grid, draft.values, row, column)
           }
         } by {
-          last_cell_makes_up(region, puzzle, draft.values, table, row, column)
+          last_cell_makes_up(region, grid, draft.values, table, row, column)
         }
 
-        bounds = draft.puzzle.bounds[row][column]
+        bounds = draft.grid.bounds[row][column]
         far_bound = if giver == row { bounds.high } else { bounds.low }
         return if draft.values[row][column] == far_bound { region } else { none }
       }
@@ -143,9 +142,9 @@ pub fn push(edit draft: Draft, row: Size, column: Size, goal: Int) -> Region? {
 // shorter lines is met in turn, and starts with the lines across it that have the most to make up.
 // If those were left until last, their cells might not have room.
 fn shift_directly(edit draft: Draft) {
-  claim identical(draft.puzzle, old draft.puzzle) and identical(draft.is_held, old draft.is_held)
+  claim identical(draft.grid, old draft.grid) and identical(draft.is_held, old draft.is_held)
 
-  (height, width) = (draft.puzzle.height(), draft.puzzle.width())
+  (height, width) = (draft.grid.height(), draft.grid.width())
   (first, end) = if width <= height { (0, height) } else { (height, height + width) }
   for line in first..end {
     for other in neediest_across(draft, line) {
@@ -158,9 +157,9 @@ fn shift_directly(edit draft: Draft) {
 // Returns the lines that cross one at a free cell, with the furthest from its total first.
 fn neediest_across(draft: Draft, line: Size) -> List<Size> {
   proved require line < draft.surplus.size
-  claim every other in result { do_cross(draft.puzzle, line, other) }
+  claim every other in result { do_cross(draft.grid, line, other) }
 
   // This doesn't use `sorted_by`, since every proof would then rest on its `assumed claim`.
-  ranked = draft.links[line].map(other => (-i128(draft.surplus[other]).abs(), other))
+  ranked = draft.links[line].map(other => (-draft.surplus[other].abs(), other))
   ranked.sorted().map(((_, other)) => other)
 }

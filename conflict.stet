@@ -2,11 +2,9 @@
 
 part proofs/conflict
 
-import ./draft { lows_fit }
+import ./grid { Grid, Span }
 import ./puzzle { Puzzle, Range, Table, column_sum, row_sum }
-import ./region {
-  Region, Side, Sum, difference_is_limited, overfull_is_never_met, stuck_is_overfull,
-}
+import ./region { Region, Side, Sum }
 
 // Some rows and columns whose totals can't all be met, whatever the other totals are. The totals
 // on one side are larger, by `gap`, than those on the other side and the bounds leave room for.
@@ -95,96 +93,76 @@ pub spec fn Conflict.limit_holds_in(self, table: Table) -> Bool {
   }
 }
 
-// Returns the conflict in a region, if the totals on its side are too large.
-pub fn conflict_in(puzzle: Puzzle, region: Region) -> Conflict? {
-  proved require region.fits(puzzle)
-  claim (result is not none) == region.is_overfull(puzzle)
-  claim if result is some(conflict) { conflict.explains(puzzle) }
+// Returns the conflict among the totals on a region's border, if they keep it from being filled.
+pub fn conflict_in(grid: Grid, region: Region) -> Conflict? {
+  proved require region.fits(grid)
+  claim (result is not none) == region.is_overfull(grid)
 
-  height = puzzle.height()
-  row_total = region.add_up(0, puzzle.row_totals)
-  column_total = region.add_up(height, puzzle.column_totals)
-  excess = if region.side is :rows { row_total - column_total } else { column_total - row_total }
-  gap = excess - region.allowance(puzzle)
+  gap = -region.allowance(grid)
   if gap <= 0 { return none }
 
-  rows = chosen(region.has_line[..height])
-  columns = chosen(region.has_line[height..])
-  conflict = Conflict { rows, columns, row_total, column_total, too_large: region.side, gap }
-  prove every table: Table { not conflict.is_met_by(puzzle, table) } by {
-    overfull_is_never_met(region, puzzle, table)
+  // These are the row of the columns' totals, and the column of the rows' totals.
+  (last_row, last_column) = (grid.height() - 1, grid.width() - 1)
+  has_last_row = region.has_line[last_row]
+  has_last_column = region.has_line[grid.height() + last_column]
+  rows = chosen(region.has_line[..last_row].map(has => has != has_last_column))
+  columns = chosen(region.has_line[grid.height()..][..last_column].map(has => has != has_last_row))
+  Conflict {
+    row_total: rows.sum(row => -grid.bounds[row][last_column].low),
+    column_total: columns.sum(column => -grid.bounds[last_row][column].low),
+    rows,
+    columns,
+    too_large: if has_last_row { region.side.opposite() } else { region.side },
+    gap,
   }
-
-  prove every table: Table {
-    if puzzle.allows(table) { conflict.limit_holds_in(table) }
-  } by {
-    limit_holds(conflict, region, puzzle, table)
-  }
-
-  proof figures_are_exact(conflict, region, puzzle)
-  conflict
 }
 
 // Looks for the conflicts that are easiest to read: in the grand totals, or in one row or column.
-pub fn obvious_conflict(puzzle: Puzzle) -> Conflict? {
-  claim if result is none {
-    every side: Side { not Region.whole(puzzle, side).is_overfull(puzzle) }
-  }
-
-  claim if result is none {
-    every line in 0..puzzle.line_count() { lows_fit(puzzle, line) }
-  }
-
+pub fn obvious_conflict(puzzle: Puzzle, grid: Grid) -> Conflict? {
   claim if result is some(conflict) { conflict.explains(puzzle) }
 
-  if conflict_in(puzzle, Region.whole(puzzle, :rows)) is some(conflict) { return conflict }
-  if conflict_in(puzzle, Region.whole(puzzle, :columns)) is some(conflict) { return conflict }
+  (last_row, last_line) = (grid.height() - 1, grid.line_count() - 1)
+  for side in Side.all {
+    has_line = List.filled_by(grid.line_count(), line => line != last_row and line != last_line)
+    if conflict_in(grid, Region { side, has_line }) is some(conflict) { return conflict }
+  }
 
-  for line in 0..puzzle.line_count() {
-    if conflict_in_line(puzzle, line) is some(conflict) { return conflict }
+  for line in 0..last_line {
+    if line != last_row and conflict_in_line(grid, line) is some(conflict) { return conflict }
   }
 
   none
 }
 
 // Returns the conflict between a line's total and the bounds of its own cells, if there is one.
-fn conflict_in_line(puzzle: Puzzle, line: Size) -> Conflict? {
-  proved require line < puzzle.line_count()
-  claim if result is some(conflict) { conflict.explains(puzzle) } else { lows_fit(puzzle, line) }
+fn conflict_in_line(grid: Grid, line: Size) -> Conflict? {
+  proved require line < grid.line_count()
 
-  column = line - puzzle.height()
-  spec lowest = puzzle.lowest_table()
-  found = if column < 0 {
-    misfit(puzzle.row_totals[line], puzzle.bounds[line])
+  column = line - grid.height()
+  way = try if column < 0 {
+    misfit(grid.bounds[line])
   } else {
-    cells = puzzle.bounds.map(row => row[column])
-    prove every n in 0..=cells.size {
-      lowest[..n].sum(values => values.get(column) else 0) == cells[..n].sum(bounds => bounds.low)
-    }
-
-    misfit(puzzle.column_totals[column], cells)
+    misfit(grid.bounds.map(row => row[column]))
   }
 
-  way = try found
   side: Side = if (column < 0) == (way is :too_large) { :rows } else { :columns }
-  region = Region { side, has_line: List.filled_by(puzzle.line_count(), other => other == line) }
-  proof if way is :too_small { stuck_is_overfull(region, puzzle, lowest, line) }
-  conflict_in(puzzle, region)
+  conflict_in(grid, Region {
+    side,
+    has_line: List.filled_by(grid.line_count(), other => other == line),
+  })
 }
 
 type Misfit = too_small | too_large
 
-// Says how a total misses what a line of cells can add up to, if it does.
-fn misfit(total: Int, cells: [Range]) -> Misfit? {
-  claim (result == :too_small) == (total < cells.sum(bounds => bounds.low))
-
+// Says how a line's total misses what its other cells can add up to, if it does.
+fn misfit(cells: [Span]) -> Misfit? {
   var least: i128 = 0, most: i128 = 0
   for bounds in cells {
     least += bounds.low
     most += bounds.high
   }
 
-  if total < least { :too_small } else if total > most { :too_large } else { none }
+  if least > 0 { :too_small } else if most < 0 { :too_large } else { none }
 }
 
 fn chosen(flags: [Bool]) -> List<Size> {

@@ -22,7 +22,7 @@ pub fn shift_with_detours(edit draft: Draft, chain: [Size]) {
 // Says whether all that happened is that an amount went from a chain's first line to its last,
 // through cells that aren't held.
 pub spec fn has_shifted(before: Draft, after: Draft, chain: [Size]) -> Bool {
-  identical(after.puzzle, before.puzzle)
+  identical(after.grid, before.grid)
     and identical(after.is_held, before.is_held)
     and before.agrees_with(after.values)
     and chain.size >= 2

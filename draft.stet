@@ -1,57 +1,55 @@
-// A table that's being worked on. Its cells are always within their bounds, but its rows and
-// columns may not meet their totals yet.
+// A grid that's being worked on. Its cells are always within their bounds, but its rows and
+// columns may not add up to 0 yet.
 //
 // Rows and columns are both called lines, and are numbered together with the rows first. A row
 // passes an amount to a column by raising the cell where they cross, and a column passes it to a
 // row by lowering that cell.
 
-import ./puzzle { Puzzle, Table, cell_of, column_sum, row_sum }
+import ./clue { ceiling }
+import ./grid { Amount, Cells, Grid }
+import ./puzzle { cell_of, column_sum, row_sum }
 
 pub type Draft {
-  pub readonly puzzle: Puzzle,
-  pub readonly values: Table,
+  pub readonly grid: Grid,
+  pub readonly values: Cells,
 
   // Chains leave a cell alone while it's held.
   pub readonly is_held: List<List<Bool>>,
 
-  // What each line has to pass on before it meets its total. It's negative if the line is owed.
-  pub readonly surplus: List<Int>,
+  // What each line has to pass on before it adds up to 0. It's negative if the line is owed.
+  pub readonly surplus: List<i128>,
 
   // For each line, the lines that cross it at a cell that's free to change. Searches follow these,
   // so they don't spend time on known cells.
   pub readonly links: List<List<Size>>,
 }
-  claim @puzzle.allows(@values)
-  claim @is_held.size == @puzzle.height()
-  claim every row in @is_held { row.size == @puzzle.width() }
-  claim @surplus.size == @puzzle.line_count()
-  claim every line in 0..@surplus.size { @surplus[line] == surplus_of(@puzzle, @values, line) }
-  claim are_links_of(@links, @puzzle)
+  claim @grid.allows(@values)
+  claim @is_held.size == @grid.height()
+  claim every row in @is_held { row.size == @grid.width() }
+  claim @surplus.size == @grid.line_count()
+  claim every line in 0..@surplus.size { @surplus[line] == surplus_of(@grid, @values, line) }
+  claim are_links_of(@links, @grid)
 
-pub spec fn surplus_of(puzzle: Puzzle, table: Table, line: Int) -> Int {
-  column = line - puzzle.height()
-  if column < 0 {
-    (puzzle.row_totals.get(line) else 0) - row_sum(table, line)
-  } else {
-    column_sum(table, column) - (puzzle.column_totals.get(column) else 0)
-  }
+pub spec fn surplus_of(grid: Grid, table: Cells, line: Int) -> Int {
+  column = line - grid.height()
+  if column < 0 { -row_sum(table, line) } else { column_sum(table, column) }
 }
 
 // Says whether one of two lines is a row, and the other is a column.
-pub spec fn do_cross(puzzle: Puzzle, a: Int, b: Int) -> Bool {
-  height = puzzle.height()
-  0 <= a < height <= b < puzzle.line_count() or 0 <= b < height <= a < puzzle.line_count()
+pub spec fn do_cross(grid: Grid, a: Int, b: Int) -> Bool {
+  height = grid.height()
+  0 <= a < height <= b < grid.line_count() or 0 <= b < height <= a < grid.line_count()
 }
 
-pub spec fn are_links_of(links: List<List<Size>>, puzzle: Puzzle) -> Bool {
-  height = puzzle.height()
-  links.size == puzzle.line_count()
+pub spec fn are_links_of(links: List<List<Size>>, grid: Grid) -> Bool {
+  height = grid.height()
+  links.size == grid.line_count()
     and (every line, others in links {
-      every other in others { do_cross(puzzle, line, other) }
+      every other in others { do_cross(grid, line, other) }
     })
     and every row in 0..height {
-      every column in 0..puzzle.width() {
-        puzzle.bounds[row][column].is_single()
+      every column in 0..grid.width() {
+        grid.bounds[row][column].is_single()
           or (links[row].has(height + column) and links[height + column].has(row))
       }
     }
@@ -59,7 +57,7 @@ pub spec fn are_links_of(links: List<List<Size>>, puzzle: Puzzle) -> Bool {
 
 // Says whether one line can pass anything to another.
 pub spec fn Draft.is_open(self, from: Int, to: Int) -> Bool {
-  do_cross(@puzzle, from, to) and @room(from, to) > 0
+  do_cross(@grid, from, to) and @room(from, to) > 0
 }
 
 // Says whether each of these lines crosses the next, and none comes twice.
@@ -67,7 +65,7 @@ pub spec fn Draft.is_path(self, lines: [Size]) -> Bool {
   lines.size >= 2
     and (every line in lines { line < @surplus.size })
     and are_distinct(lines)
-    and every at in 1..lines.size { do_cross(@puzzle, lines[at - 1], lines[at]) }
+    and every at in 1..lines.size { do_cross(@grid, lines[at - 1], lines[at]) }
 }
 
 // Says whether an amount can be shifted along these lines, from one that has it to one that's owed.
@@ -96,83 +94,60 @@ pub spec fn Draft.holds_nothing(self) -> Bool {
 }
 
 pub spec fn Draft.holds_only(self, row: Int, column: Int) -> Bool {
-  every r in 0..@puzzle.height() {
-    every c in 0..@puzzle.width() { @is_held[r][c] == (r == row and c == column) }
+  every r in 0..@grid.height() {
+    every c in 0..@grid.width() { @is_held[r][c] == (r == row and c == column) }
   }
 }
 
 // Says whether a table has the draft's value in every cell that's held.
-pub spec fn Draft.agrees_with(self, table: Table) -> Bool {
-  @puzzle.allows(table) and every row in 0..@puzzle.height() {
-    every column in 0..@puzzle.width() {
+pub spec fn Draft.agrees_with(self, table: Cells) -> Bool {
+  @grid.allows(table) and every row in 0..@grid.height() {
+    every column in 0..@grid.width() {
       if @is_held[row][column] { table[row][column] == @values[row][column] }
     }
   }
 }
 
 // The same, apart from one cell.
-pub spec fn Draft.agrees_except(self, table: Table, row: Int, column: Int) -> Bool {
-  @puzzle.allows(table) and every r in 0..@puzzle.height() {
-    every c in 0..@puzzle.width() {
+pub spec fn Draft.agrees_except(self, table: Cells, row: Int, column: Int) -> Bool {
+  @grid.allows(table) and every r in 0..@grid.height() {
+    every c in 0..@grid.width() {
       if @is_held[r][c] and not (r == row and c == column) { table[r][c] == @values[r][c] }
     }
   }
 }
 
-// Says whether the lower bounds of a line's cells add up to no more than its total.
-pub spec fn lows_fit(puzzle: Puzzle, line: Int) -> Bool {
-  surplus = surplus_of(puzzle, puzzle.lowest_table(), line)
-  if line < puzzle.height() { surplus >= 0 } else { surplus <= 0 }
-}
-
 // Starts each cell at its lower bound.
-pub fn Draft.new(puzzle: Puzzle) -> Draft {
-  proved require every line in 0..puzzle.line_count() { lows_fit(puzzle, line) }
-  claim identical(result.puzzle, puzzle) and result.holds_nothing()
+pub fn Draft.new(take grid: Grid) -> Draft {
+  claim identical(result.grid, old grid) and result.holds_nothing()
 
-  height = puzzle.height()
-  values = puzzle.lowest_table()
-  surplus = List.filled_by(puzzle.line_count(), line => {
-    prove lows_fit(puzzle, line)
+  height = grid.height()
+  values: Cells = grid.bounds.map(row => row.map(bounds => bounds.low))
+  surplus = List.filled_by(grid.line_count(), line => {
     column = line - height
     if column < 0 {
-      puzzle.row_totals[line] - add_up(values[line])
+      -values[line].sum(value => i128(value))
     } else {
-      cells = values.map(row => row[column])
-      prove every n in 0..=height {
-        cells[..n].sum() == values[..n].sum(row => row.get(column) else 0)
-      }
-
-      add_up(cells) - puzzle.column_totals[column]
+      values.sum(row => i128(row[column]))
     }
   })
 
-  is_held = List.filled(height, List.filled(puzzle.width(), false))
-  Draft { puzzle, values, is_held, surplus, links: links_of(puzzle) }
+  is_held = List.filled(height, List.filled(grid.width(), false))
+  Draft { links: links_of(grid), grid, values, is_held, surplus }
 }
 
-fn add_up(cells: [Int]) -> Int {
-  proved require cells.sum() <= Int.max_value(), every cell in cells { cell >= 0 }
-  claim result == cells.sum() and result >= 0
+fn links_of(grid: Grid) -> List<List<Size>> {
+  claim are_links_of(result, grid)
 
-  var sum = 0
-  for cell in cells { sum += cell }
-
-  sum
-}
-
-fn links_of(puzzle: Puzzle) -> List<List<Size>> {
-  claim are_links_of(result, puzzle)
-
-  height = puzzle.height()
-  var links = List.filled(puzzle.line_count(), List<Size>())
+  height = grid.height()
+  var links = List.filled(grid.line_count(), List<Size>())
   for row in 0..height {
     invariant every line, others in links {
-      every other in others { do_cross(puzzle, line, other) }
+      every other in others { do_cross(grid, line, other) }
     }
 
-    for column in 0..puzzle.width() {
-      if puzzle.bounds[row][column].is_single() { continue }
+    for column in 0..grid.width() {
+      if grid.bounds[row][column].is_single() { continue }
       links[row].push(height + column)
       links[height + column].push(row)
     }
@@ -182,37 +157,37 @@ fn links_of(puzzle: Puzzle) -> List<List<Size>> {
 }
 
 // Returns the most that one line can pass to a line that crosses it.
-pub fn Draft.room(self, from: Size, to: Size) -> Int {
-  proved require do_cross(@puzzle, from, to)
+pub fn Draft.room(self, from: Size, to: Size) -> i128 {
+  proved require do_cross(@grid, from, to)
   claim result >= 0
 
-  height = @puzzle.height()
+  height = @grid.height()
   (row, column) = if from < height { (from, to - height) } else { (to, from - height) }
   if @is_held[row][column] { return 0 }
-  bounds = @puzzle.bounds[row][column]
+  bounds = @grid.bounds[row][column]
   if from < height { bounds.high - @values[row][column] } else { @values[row][column] - bounds.low }
 }
 
 pub fn Draft.hold(edit self, row: Size, column: Size) {
-  proved require @puzzle.has_cell(row, column)
+  proved require @grid.has_cell(row, column)
 
   @is_held[row][column] = true
 }
 
 pub fn Draft.release(edit self, row: Size, column: Size) {
-  proved require @puzzle.has_cell(row, column)
+  proved require @grid.has_cell(row, column)
 
   @is_held[row][column] = false
 }
 
 // Gives a cell another value within its bounds, and leaves its row and column to make up for that.
-pub fn Draft.put(edit self, row: Size, column: Size, value: Int) {
-  proved require @puzzle.has_cell(row, column) and @puzzle.bounds[row][column].has(value)
-  proved require @surplus[row] + @surplus[@puzzle.height() + column] == 0
-  proved require 0 <= @values[row][column] + @surplus[row] <= Int.max_value()
-  claim identical(@puzzle, old @puzzle) and identical(@is_held, old @is_held)
-  claim every r in 0..@puzzle.height() {
-    every c in 0..@puzzle.width() {
+pub fn Draft.put(edit self, row: Size, column: Size, value: Amount) {
+  proved require @grid.has_cell(row, column) and @grid.bounds[row][column].has(value)
+  proved require @surplus[row] + @surplus[@grid.height() + column] == 0
+  proved require -ceiling <= @values[row][column] + @surplus[row] <= ceiling
+  claim identical(@grid, old @grid) and identical(@is_held, old @is_held)
+  claim every r in 0..@grid.height() {
+    every c in 0..@grid.width() {
       @values[r][c] == if r == row and c == column { value } else { (old @values)[r][c] }
     }
   }
@@ -221,7 +196,7 @@ pub fn Draft.put(edit self, row: Size, column: Size, value: Int) {
     @surplus[line] - (old @surplus)[line]
       == if line == row {
         (old @values)[row][column] - value
-      } else if line == @puzzle.height() + column {
+      } else if line == @grid.height() + column {
         value - (old @values)[row][column]
       } else {
         0
@@ -231,25 +206,25 @@ pub fn Draft.put(edit self, row: Size, column: Size, value: Int) {
   rise = value - @values[row][column]
   add_to_cell(edit @values, row, column, rise)
   @surplus[row] -= rise
-  @surplus[@puzzle.height() + column] += rise
+  @surplus[@grid.height() + column] += rise
 }
 
 // Shifts as much as it can from the first line of a chain to the last. Each line between them gains
 // in one cell what it loses in another, so its sum stays the same.
 pub fn Draft.shift(edit self, chain: [Size]) {
   proved require @is_chain(chain)
-  claim identical(@puzzle, old @puzzle) and identical(@is_held, old @is_held)
+  claim identical(@grid, old @grid) and identical(@is_held, old @is_held)
   claim (old self).agrees_with(@values)
   claim is_transfer(old @surplus, @surplus, chain[0], chain[chain.size - 1])
   claim if (old self).is_open_along(chain) { @surplus[chain[0]] < (old @surplus)[chain[0]] }
 
   amount = @capacity_of(chain)
-  height = @puzzle.height()
+  height = @grid.height()
   spec start = self
   for at in 1..chain.size {
     invariant start.agrees_with(@values)
     invariant every line in 0..@surplus.size {
-      surplus_of(@puzzle, @values, line)
+      surplus_of(@grid, @values, line)
         == @surplus[line]
           + (if line == chain[at - 1] { amount } else { 0 })
           - (if line == chain[0] { amount } else { 0 })
@@ -289,7 +264,7 @@ pub spec fn is_transfer(before: [Int], after: [Int], giver: Int, taker: Int) -> 
 
 // Returns the most that a chain can carry, without giving away more than its first line has or its
 // last line is owed.
-fn Draft.capacity_of(self, chain: [Size]) -> Int {
+fn Draft.capacity_of(self, chain: [Size]) -> i128 {
   proved require @is_chain(chain)
   claim 0 <= result <= min(@surplus[chain[0]], -@surplus[chain[chain.size - 1]])
   claim every at in 1..chain.size { result <= @room(chain[at - 1], chain[at]) }
@@ -303,13 +278,13 @@ fn Draft.capacity_of(self, chain: [Size]) -> Int {
 }
 
 // The value of the cell where two lines cross.
-spec fn crossing(table: Table, height: Int, a: Int, b: Int) -> Int {
+spec fn crossing(table: Cells, height: Int, a: Int, b: Int) -> Int {
   cell_of(table, min(a, b), max(a, b) - height)
 }
 
-fn add_to_cell(edit table: Table, row: Size, column: Size, amount: Int) {
+fn add_to_cell(edit table: Cells, row: Size, column: Size, amount: i128) {
   proved require row < table.size and column < table[row].size
-  proved require 0 <= table[row][column] + amount <= Int.max_value()
+  proved require -ceiling <= table[row][column] + amount <= ceiling
   claim table.size == old table.size
   claim every r in 0..table.size { table[r].size == (old table)[r].size }
   claim every r in 0..table.size {

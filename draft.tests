@@ -1,23 +1,25 @@
+import ./puzzle { Puzzle }
+
 fn sample() -> Draft {
   var puzzle = Puzzle.new([9, 6], [8, 7])
   puzzle.set(0, 0, :between(2, 6))
   puzzle.set(1, 1, :known(3))
-  Draft.new(puzzle)
+  Draft.new(Grid.new(puzzle))
 }
 
 test "a draft starts at the lower bounds, and only links free cells" {
   draft = sample()
-  expect draft.values == [[2, 0], [0, 3]]
-  expect draft.surplus == [7, 3, -6, -4]
-  expect draft.links == [[2, 3], [2], [0, 1], [0]]
+  expect draft.values == [[2, 0, -9], [0, 3, -6], [-8, -7, -1]]
+  expect draft.surplus == [7, 3, 16, -6, -4, -16]
+  expect draft.links == [[3, 4], [3], [5], [0, 1], [0], [2]]
 }
 
 test "a shift stops at a bound, or at what a line has or is owed" {
   var draft = sample()
-  draft.shift([0, 2])
-  expect draft.values == [[6, 0], [0, 3]] and draft.surplus == [3, 3, -2, -4]
-  draft.shift([1, 2])
-  expect draft.values == [[6, 0], [2, 3]] and draft.surplus == [3, 1, 0, -4]
-  draft.shift([1, 2, 0, 3])
-  expect draft.values == [[5, 1], [3, 3]] and draft.surplus == [3, 0, 0, -3]
+  draft.shift([0, 3])
+  expect draft.values[..2] == [[6, 0, -9], [0, 3, -6]] and draft.surplus == [3, 3, 16, -2, -4, -16]
+  draft.shift([1, 3])
+  expect draft.values[..2] == [[6, 0, -9], [2, 3, -6]] and draft.surplus == [3, 1, 16, 0, -4, -16]
+  draft.shift([1, 3, 0, 4])
+  expect draft.values[..2] == [[5, 1, -9], [3, 3, -6]] and draft.surplus == [3, 0, 16, 0, -3, -16]
 }

@@ -5,11 +5,12 @@
 
 import ./balance { push }
 import ./draft { Draft }
+import ./grid { Cells, table_in }
 import ./order {
   agree_before, comes_before, compare, is_earlier, later_cells_are_ignored, positive_means_later,
   ties_agree,
 }
-import ./puzzle { Puzzle, Table }
+import ./puzzle { Table }
 
 type Stage = fresh | listing | finished
 
@@ -17,32 +18,32 @@ type Stage = fresh | listing | finished
 pub type Fillings { draft: Draft, stage: Stage }
   claim @draft.is_balanced()
   claim if @stage is :fresh { @draft.holds_nothing() }
-  claim if @stage is :listing { holds_before(@draft, @draft.puzzle.height(), 0) }
+  claim if @stage is :listing { holds_before(@draft, @draft.grid.height(), 0) }
 
 // Says whether a table is one of the fillings that `next` has yet to return.
 pub spec fn Fillings.is_to_come(self, table: Table) -> Bool {
-  @draft.puzzle.is_filling(table) and match @stage {
+  @draft.grid.is_filling(table) and match @stage {
     :fresh => true
-    :listing => order_of(table, @draft, @draft.puzzle.height(), 0) > 0
+    :listing => order_of(table, @draft, @draft.grid.height(), 0) > 0
     :finished => false
   }
 }
 
 // Says whether the cells that are held are just those that come before the given one.
 spec fn holds_before(draft: Draft, row: Int, column: Int) -> Bool {
-  every r in 0..draft.puzzle.height() {
-    every c in 0..draft.puzzle.width() { draft.is_held[r][c] == comes_before(r, c, row, column) }
+  every r in 0..draft.grid.height() {
+    every c in 0..draft.grid.width() { draft.is_held[r][c] == comes_before(r, c, row, column) }
   }
 }
 
 // Compares a table with the draft, by the cells that come before the given one.
-spec fn order_of(table: Table, draft: Draft, row: Int, column: Int) -> Int {
-  compare(table, draft.values, draft.puzzle.width(), row, column)
+spec fn order_of(table: Cells, draft: Draft, row: Int, column: Int) -> Int {
+  compare(table, draft.values, draft.grid.width(), row, column)
 }
 
 internal fn Fillings.new(take draft: Draft) -> Fillings {
   proved require draft.is_balanced() and draft.holds_nothing()
-  claim every table: Table { result.is_to_come(table) == draft.puzzle.is_filling(table) }
+  claim every table: Cells { result.is_to_come(table) == draft.grid.is_filling(table) }
 
   Fillings { draft, stage: :fresh }
 }
@@ -53,17 +54,17 @@ pub Fillings is Iterator {
 
     // It takes one filling out of those that are to come, and only returns none if there are none.
     claim if result is some(table) { (old self).is_to_come(table) and not @is_to_come(table) }
-    claim every table: Table {
+    claim every table: Cells {
       (old self).is_to_come(table) == (result == table or @is_to_come(table))
     }
 
     claim if result is none {
-      every table: Table { not @is_to_come(table) }
+      every table: Cells { not @is_to_come(table) }
     }
 
     // The one that it takes is the first of them in dictionary order.
     claim if result is some(table) {
-      every later: Table {
+      every later: Cells {
         if @is_to_come(later) { is_earlier(table, later) }
       }
     }
@@ -77,24 +78,24 @@ pub Fillings is Iterator {
 
     lower_from(edit @draft, place)
     @stage = :listing
-    spec puzzle = @draft.puzzle
-    prove puzzle.is_filling(@draft.values)
-    proof ties_agree(@draft.values, @draft.values, puzzle.width(), puzzle.height(), 0)
-    prove every table: Table {
-      if puzzle.allows(table) and order_of(table, @draft, puzzle.height(), 0) == 0 {
+    spec grid = @draft.grid
+    prove grid.is_filling(@draft.values)
+    proof ties_agree(@draft.values, @draft.values, grid.width(), grid.height(), 0)
+    prove every table: Cells {
+      if grid.allows(table) and order_of(table, @draft, grid.height(), 0) == 0 {
         table == @draft.values
       }
     } by {
-      ties_agree(table, @draft.values, puzzle.width(), puzzle.height(), 0)
+      ties_agree(table, @draft.values, grid.width(), grid.height(), 0)
     }
 
-    prove every later: Table {
+    prove every later: Cells {
       if @is_to_come(later) { is_earlier(@draft.values, later) }
     } by {
-      positive_means_later(later, @draft.values, puzzle.width(), puzzle.height(), 0)
+      positive_means_later(later, @draft.values, grid.width(), grid.height(), 0)
     }
 
-    @draft.values
+    table_in(@draft.values)
   }
 }
 
@@ -104,27 +105,27 @@ type Place { row: Size, column: Size }
 // Releases cells from the end, until one of them can rise by one. Returns the place after that
 // cell, or none if no cell can rise.
 fn raise_last(edit draft: Draft) -> Place? {
-  spec puzzle = (old draft).puzzle
-  proved require draft.is_balanced() and holds_before(draft, draft.puzzle.height(), 0)
-  claim draft.is_balanced() and identical(draft.puzzle, puzzle)
+  spec grid = (old draft).grid
+  proved require draft.is_balanced() and holds_before(draft, draft.grid.height(), 0)
+  claim draft.is_balanced() and identical(draft.grid, grid)
   claim if result is some(place) {
-    place.row < puzzle.height()
-      and place.column <= puzzle.width()
+    place.row < grid.height()
+      and place.column <= grid.width()
       and holds_before(draft, place.row, place.column)
   }
 
-  claim every table: Table {
-    if puzzle.is_filling(table) {
-      (order_of(table, old draft, puzzle.height(), 0) > 0)
+  claim every table: Cells {
+    if grid.is_filling(table) {
+      (order_of(table, old draft, grid.height(), 0) > 0)
         == (result is some(place) and order_of(table, draft, place.row, place.column) >= 0)
     }
   }
 
-  for row in reverse 0..draft.puzzle.height() {
-    for column in reverse 0..draft.puzzle.width() {
-      invariant every table: Table {
-        if puzzle.is_filling(table) {
-          (order_of(table, old draft, puzzle.height(), 0) > 0)
+  for row in reverse 0..draft.grid.height() {
+    for column in reverse 0..draft.grid.width() {
+      invariant every table: Cells {
+        if grid.is_filling(table) {
+          (order_of(table, old draft, grid.height(), 0) > 0)
             == (order_of(table, draft, row, column) > 0)
         }
       }
@@ -138,14 +139,14 @@ fn raise_last(edit draft: Draft) -> Place? {
 
 // Raises the last cell that's held by one and returns true, or else releases it.
 fn raise_or_release(edit draft: Draft, row: Size, column: Size) -> Bool {
-  spec puzzle = (old draft).puzzle
+  spec grid = (old draft).grid
   proved require draft.is_balanced()
-    and draft.puzzle.has_cell(row, column)
+    and draft.grid.has_cell(row, column)
     and holds_before(draft, row, column + 1)
-  claim draft.is_balanced() and identical(draft.puzzle, puzzle)
+  claim draft.is_balanced() and identical(draft.grid, grid)
   claim holds_before(draft, row, if result { column + 1 } else { column })
-  claim every table: Table {
-    if puzzle.is_filling(table) {
+  claim every table: Cells {
+    if grid.is_filling(table) {
       (order_of(table, old draft, row, column + 1) > 0)
         == if result {
           order_of(table, draft, row, column + 1) >= 0
@@ -156,15 +157,15 @@ fn raise_or_release(edit draft: Draft, row: Size, column: Size) -> Bool {
   }
 
   value = draft.values[row][column]
-  if value < draft.puzzle.bounds[row][column].high { _ = push(edit draft, row, column, value + 1) }
-  prove every table: Table {
+  if value < draft.grid.bounds[row][column].high { _ = push(edit draft, row, column, value + 1) }
+  prove every table: Cells {
     order_of(table, draft, row, column) == order_of(table, old draft, row, column)
-      and if puzzle.allows(table) and order_of(table, draft, row, column) == 0 {
+      and if grid.allows(table) and order_of(table, draft, row, column) == 0 {
         (old draft).agrees_except(table, row, column)
       }
   } by {
-    later_cells_are_ignored(table, draft.values, (old draft).values, puzzle.width(), row, column)
-    ties_agree(table, (old draft).values, puzzle.width(), row, column)
+    later_cells_are_ignored(table, draft.values, (old draft).values, grid.width(), row, column)
+    ties_agree(table, (old draft).values, grid.width(), row, column)
   }
 
   if draft.values[row][column] > value { return true }
@@ -174,27 +175,27 @@ fn raise_or_release(edit draft: Draft, row: Size, column: Size) -> Bool {
 
 // Holds each cell from a place onward, in reading order, at the least value that it can have.
 fn lower_from(edit draft: Draft, start: Place) {
-  spec puzzle = (old draft).puzzle
+  spec grid = (old draft).grid
   proved require draft.is_balanced() and holds_before(draft, start.row, start.column)
-  proved require start.column <= draft.puzzle.width()
-  proved require start.row < draft.puzzle.height() or (start.row == 0 and start.column == 0)
+  proved require start.column <= draft.grid.width()
+  proved require start.row < draft.grid.height() or (start.row == 0 and start.column == 0)
   claim draft.is_balanced()
-    and identical(draft.puzzle, puzzle)
-    and holds_before(draft, puzzle.height(), 0)
-  claim every table: Table {
-    if puzzle.is_filling(table) {
+    and identical(draft.grid, grid)
+    and holds_before(draft, grid.height(), 0)
+  claim every table: Cells {
+    if grid.is_filling(table) {
       (order_of(table, old draft, start.row, start.column) >= 0)
-        == (order_of(table, draft, puzzle.height(), 0) >= 0)
+        == (order_of(table, draft, grid.height(), 0) >= 0)
     }
   }
 
   var first_column = start.column
-  for row in start.row..draft.puzzle.height() {
+  for row in start.row..draft.grid.height() {
     invariant first_column == if row == start.row { start.column } else { 0 }
 
-    for column in first_column..draft.puzzle.width() {
-      invariant every table: Table {
-        if puzzle.is_filling(table) {
+    for column in first_column..draft.grid.width() {
+      invariant every table: Cells {
+        if grid.is_filling(table) {
           (order_of(table, old draft, start.row, start.column) >= 0)
             == (order_of(table, draft, row, column) >= 0)
         }
@@ -209,15 +210,13 @@ fn lower_from(edit draft: Draft, start: Place) {
 
 // Holds the first cell that isn't held, and pushes it as low as it goes.
 fn hold_lowest(edit draft: Draft, row: Size, column: Size) {
-  spec puzzle = (old draft).puzzle
+  spec grid = (old draft).grid
   proved require draft.is_balanced()
-    and draft.puzzle.has_cell(row, column)
+    and draft.grid.has_cell(row, column)
     and holds_before(draft, row, column)
-  claim draft.is_balanced()
-    and identical(draft.puzzle, puzzle)
-    and holds_before(draft, row, column + 1)
-  claim every table: Table {
-    if puzzle.is_filling(table) {
+  claim draft.is_balanced() and identical(draft.grid, grid) and holds_before(draft, row, column + 1)
+  claim every table: Cells {
+    if grid.is_filling(table) {
       (order_of(table, old draft, row, column) >= 0)
         == (order_of(table, draft, row, column + 1) >= 0)
     }
@@ -225,14 +224,14 @@ fn hold_lowest(edit draft: Draft, row: Size, column: Size) {
 
   draft.hold(row, column)
   spec held = draft
-  _ = push(edit draft, row, column, draft.puzzle.bounds[row][column].low)
-  prove every table: Table {
+  _ = push(edit draft, row, column, draft.grid.bounds[row][column].low)
+  prove every table: Cells {
     order_of(table, draft, row, column) == order_of(table, held, row, column)
-      and if puzzle.allows(table) and order_of(table, draft, row, column) == 0 {
+      and if grid.allows(table) and order_of(table, draft, row, column) == 0 {
         held.agrees_except(table, row, column)
       }
   } by {
-    later_cells_are_ignored(table, draft.values, held.values, puzzle.width(), row, column)
-    ties_agree(table, held.values, puzzle.width(), row, column)
+    later_cells_are_ignored(table, draft.values, held.values, grid.width(), row, column)
+    ties_agree(table, held.values, grid.width(), row, column)
   }
 }

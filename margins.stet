@@ -9,9 +9,10 @@ import ./balance { balanced_draft, push }
 import ./clue as clues
 import ./conflict as conflicts
 import ./fillings as listing
+import ./grid { Span, table_in }
 import ./order { comes_before }
 import ./puzzle as puzzles
-import ./ranges { are_ranges_of, ranges_of }
+import ./ranges { ranges_of }
 import ./region
 
 pub type Puzzle = puzzles.Puzzle
@@ -31,7 +32,7 @@ pub fn fill(puzzle: Puzzle) -> Table fails Conflict {
   claim if fails Conflict(conflict) { conflict.explains(puzzle) }
   claim if succeeds { puzzle.is_filling(result) }
 
-  balanced_draft(puzzle).values
+  table_in(balanced_draft(puzzle).values)
 }
 
 // A cell that its clue left open, but that has the same value in every filling.
@@ -56,9 +57,20 @@ pub fn solve(puzzle: Puzzle) -> Solution fails Conflict {
   claim if succeeds { are_in_reading_order(result.forced) }
 
   var draft = balanced_draft(puzzle)
-  filling = draft.values
-  ranges = ranges_of(edit draft)
+  filling = table_in(draft.values)
+  spans = ranges_of(edit draft)
+  ranges =
+    spans[..puzzle.height()].map(in_row => in_row[..puzzle.width()].map(span => range_of(span)))
   Solution { filling, forced: forced_cells(puzzle, ranges), ranges }
+}
+
+fn range_of(span: Span) -> Range { Range { low: Int(span.low), high: Int(span.high) } }
+
+pub spec fn are_ranges_of(ranges: [List<Range>], puzzle: Puzzle) -> Bool {
+  every row, in_row in ranges {
+    in_row.size == puzzle.width()
+      and every column, range in in_row { puzzle.is_range_of(row, column, range) }
+  }
 }
 
 // Says whether the cells are just those whose range has one value, though their bounds have more.
@@ -126,7 +138,7 @@ pub fn fill_with(puzzle: Puzzle, row: Size, column: Size, value: Int) -> Table? 
   if not puzzle.bounds[row][column].has(value) { return none }
   draft.hold(row, column)
   _ = push(edit draft, row, column, value)
-  if draft.values[row][column] == value { draft.values } else { none }
+  if draft.values[row][column] == value { table_in(draft.values) } else { none }
 }
 
 // Returns an iterator over every filling, in dictionary order. There can be very many, and each is

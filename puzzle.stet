@@ -51,7 +51,7 @@ fn cell_error(row: Int, column: Int, fault: Fault) -> InputError {
   }
 }
 
-const largest = Int.max_value()
+internal const largest = Int.max_value()
 
 pub type Puzzle {
   pub readonly row_totals: List<Int>,
@@ -97,9 +97,6 @@ pub fn Puzzle.height(self) -> Size { @row_totals.size }
 
 pub fn Puzzle.width(self) -> Size { @column_totals.size }
 
-// Rows and columns are both called lines, and are numbered together with the rows first.
-internal fn Puzzle.line_count(self) -> Size { @height() + @width() }
-
 pub fn Puzzle.has_cell(self, row: Int, column: Int) -> Bool {
   0 <= row < @height() and 0 <= column < @width()
 }
@@ -135,16 +132,6 @@ pub fn Puzzle.set(edit self, row: Int, column: Int, clue: Clue) fails InputError
   if not @has_cell(row, column) { fail :no_such_cell(row, column) }
   if clue.fault() is some(fault) { fail cell_error(row, column, fault) }
   @bounds[row][column] = Range { low: Int(clue.low()), high: Int(min(clue.high(), largest)) }
-}
-
-// Returns the table in which every cell is at its lower bound.
-internal fn Puzzle.lowest_table(self) -> Table {
-  claim @allows(result)
-  claim every row in 0..@height() {
-    every column in 0..@width() { result[row][column] == @bounds[row][column].low }
-  }
-
-  @bounds.map(row => row.map(bounds => bounds.low))
 }
 
 // Says whether a table has the puzzle's shape, and keeps every cell within its bounds.
@@ -187,13 +174,4 @@ pub spec fn Puzzle.is_range_of(self, row: Int, column: Int, range: Range) -> Boo
     })
     and (any table: Table { @is_filling(table) and table[row][column] == range.low })
     and (any table: Table { @is_filling(table) and table[row][column] == range.high })
-}
-
-// Says whether a cell has the same value in every filling.
-internal spec fn Puzzle.is_fixed(self, row: Int, column: Int) -> Bool {
-  every a: Table {
-    every b: Table {
-      if @is_filling(a) and @is_filling(b) { cell_of(a, row, column) == cell_of(b, row, column) }
-    }
-  }
 }

@@ -14,18 +14,18 @@ pub type Outcome = chain(List<Size>) | cut_off(Region)
 // Says whether a region has the giver, owes nothing and can't pass anything out, or else has the
 // taker, has no surplus and can't take anything in.
 pub spec fn is_cut_off(draft: Draft, region: Region, giver: Int, taker: Int) -> Bool {
-  puzzle = draft.puzzle
-  region.fits(puzzle)
+  grid = draft.grid
+  region.fits(grid)
     and region.has(if region.side is :rows { giver } else { taker })
     and (every line, amount in draft.surplus {
       if region.has(line) {
         if region.side is :rows { amount >= 0 } else { amount <= 0 }
       }
     })
-    and every row in 0..puzzle.height() {
-      every column in 0..puzzle.width() {
+    and every row in 0..grid.height() {
+      every column in 0..grid.width() {
         draft.is_held[row][column]
-          or region.share(puzzle, draft.values, row, column) == region.limit(puzzle, row, column)
+          or region.share(grid, draft.values, row, column) == region.limit(grid, row, column)
       }
     }
 }
@@ -168,17 +168,17 @@ fn Tree.waiting(self) -> Size { @visits.size - @scanned }
 fn Tree.into_region(take self, draft: ProofOnly<Draft>) -> Region {
   proved require @is_sound(draft) and @misses_nothing(draft) and @scanned == @visits.size
   claim result.has_line == old @has_line and (result.side is :rows) == (old @direction is :forward)
-  claim every row in 0..draft.puzzle.height() {
-    every column in 0..draft.puzzle.width() {
+  claim every row in 0..draft.grid.height() {
+    every column in 0..draft.grid.width() {
       draft.is_held[row][column]
-        or result.share(draft.puzzle, draft.values, row, column)
-          == result.limit(draft.puzzle, row, column)
+        or result.share(draft.grid, draft.values, row, column)
+          == result.limit(draft.grid, row, column)
     }
   }
 
-  spec height = draft.puzzle.height()
+  spec height = draft.grid.height()
   prove every row in 0..height {
-    every column in 0..draft.puzzle.width() {
+    every column in 0..draft.grid.width() {
       (if @has_line[row] and not @has_line[height + column] {
         not can_step(draft, @direction, row, height + column)
       })
