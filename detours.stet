@@ -35,7 +35,7 @@ fn first_blocked(draft: Draft, chain: [Size]) -> Size? {
   claim if result is some(at) { 1 <= at < chain.size }
 
   for at in 1..chain.size {
-    if draft.room(chain[at - 1], chain[at]) == 0 { return at }
+    if not draft.has_room(chain[at - 1], chain[at]) { return at }
   }
 
   none
@@ -55,11 +55,14 @@ fn shift_around(edit draft: Draft, chain: [Size], at: Size) {
 
     if draft.surplus[chain[0]] == 0 or draft.surplus[chain[chain.size - 1]] == 0 { return }
     line = draft.links[before][link]
-    if draft.room(before, line) == 0 or draft.room(line, after) == 0 or chain.has(line) { continue }
+    if not (draft.has_room(before, line) and draft.has_room(line, after)) or chain.has(line) {
+      continue
+    }
+
     detour[at] = line
     draft.shift(detour)
 
     // If neither of the new cells stopped it, then whatever did will stop every other detour too.
-    if draft.room(before, line) > 0 and draft.room(line, after) > 0 { return }
+    if draft.has_room(before, line) and draft.has_room(line, after) { return }
   }
 }

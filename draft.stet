@@ -6,7 +6,7 @@
 // row by lowering that cell.
 
 import ./clue { ceiling }
-import ./grid { Amount, Cells, Grid }
+import ./grid { Amount, Cells, Grid, Span }
 import ./puzzle { cell_of, column_sum, row_sum }
 
 pub type Draft {
@@ -22,6 +22,10 @@ pub type Draft {
   // For each line, the lines that cross it at a cell that's free to change. Searches follow these,
   // so they don't spend time on known cells.
   pub readonly links: List<List<Size>>,
+
+  // Searches read these in place of the values and bounds, which are too large to stay in the
+  // cache.
+  slack: List<List<Slack>>,
 }
   claim @grid.allows(@values)
   claim @is_held.size == @grid.height()
@@ -29,6 +33,26 @@ pub type Draft {
   claim @surplus.size == @grid.line_count()
   claim every line in 0..@surplus.size { @surplus[line] == surplus_of(@grid, @values, line) }
   claim are_links_of(@links, @grid)
+  claim is_slack_of(@slack, @grid, @values)
+
+// The ways in which a cell's bounds let it move.
+type Slack { can_rise: Bool, can_fall: Bool }
+
+fn Slack.new(bounds: Span, value: Amount) -> Slack {
+  Slack { can_rise: value < bounds.high, can_fall: value > bounds.low }
+}
+
+spec fn is_slack_of(slack: List<List<Slack>>, grid: Grid, values: Cells) -> Bool {
+  grid.allows(values)
+    and slack.size == grid.height()
+    and (every row in slack { row.size == grid.width() })
+    and every row in 0..grid.height() {
+      every column in 0..grid.width() {
+        slack[row][column].can_rise == (values[row][column] < grid.bounds[row][column].high)
+          and slack[row][column].can_fall == (values[row][column] > grid.bounds[row][column].low)
+      }
+    }
+}
 
 pub spec fn surplus_of(grid: Grid, table: Cells, line: Int) -> Int {
   column = line - grid.height()
@@ -133,7 +157,8 @@ pub fn Draft.new(take grid: Grid) -> Draft {
   })
 
   is_held = List.filled(height, List.filled(grid.width(), false))
-  Draft { links: links_of(grid), grid, values, is_held, surplus }
+  slack = grid.bounds.map(row => row.map(bounds => Slack.new(bounds, bounds.low)))
+  Draft { links: links_of(grid), grid, values, is_held, surplus, slack }
 }
 
 fn links_of(grid: Grid) -> List<List<Size>> {
@@ -166,6 +191,17 @@ pub fn Draft.room(self, from: Size, to: Size) -> i128 {
   if @is_held[row][column] { return 0 }
   bounds = @grid.bounds[row][column]
   if from < height { bounds.high - @values[row][column] } else { @values[row][column] - bounds.low }
+}
+
+// Says whether one line has any room to pass an amount to a line that crosses it.
+pub fn Draft.has_room(self, from: Size, to: Size) -> Bool {
+  proved require do_cross(@grid, from, to)
+  claim result == (@room(from, to) > 0)
+
+  height = @grid.height()
+  (row, column) = if from < height { (from, to - height) } else { (to, from - height) }
+  if @is_held[row][column] { return false }
+  if from < height { @slack[row][column].can_rise } else { @slack[row][column].can_fall }
 }
 
 pub fn Draft.hold(edit self, row: Size, column: Size) {
@@ -205,6 +241,7 @@ pub fn Draft.put(edit self, row: Size, column: Size, value: Amount) {
 
   rise = value - @values[row][column]
   add_to_cell(edit @values, row, column, rise)
+  @slack[row][column] = Slack.new(@grid.bounds[row][column], value)
   @surplus[row] -= rise
   @surplus[@grid.height() + column] += rise
 }
@@ -222,7 +259,7 @@ pub fn Draft.shift(edit self, chain: [Size]) {
   height = @grid.height()
   spec start = self
   for at in 1..chain.size {
-    invariant start.agrees_with(@values)
+    invariant start.agrees_with(@values) and is_slack_of(@slack, @grid, @values)
     invariant every line in 0..@surplus.size {
       surplus_of(@grid, @values, line)
         == @surplus[line]
@@ -238,11 +275,9 @@ pub fn Draft.shift(edit self, chain: [Size]) {
 
     (from, to) = (chain[at - 1], chain[at])
     prove amount <= start.room(from, to)
-    if from < height {
-      add_to_cell(edit @values, from, to - height, amount)
-    } else {
-      add_to_cell(edit @values, to, from - height, -amount)
-    }
+    (row, column) = if from < height { (from, to - height) } else { (to, from - height) }
+    add_to_cell(edit @values, row, column, if from < height { amount } else { -amount })
+    @slack[row][column] = Slack.new(@grid.bounds[row][column], @values[row][column])
   }
 
   @surplus[chain[0]] -= amount

@@ -251,8 +251,13 @@ fn Tree.scan(edit self, draft: Draft, other: Tree) -> Size? {
     invariant @scanned == old @scanned and @visits[@scanned].line == line
 
     if @has_line[next] { continue }
-    room = if @direction is :forward { draft.room(line, next) } else { draft.room(next, line) }
-    if room == 0 { continue }
+    is_open = if @direction is :forward {
+      draft.has_room(line, next)
+    } else {
+      draft.has_room(next, line)
+    }
+
+    if not is_open { continue }
     @add(next, @scanned)
     if other.completes_chain(draft, next) { return next }
   }
