@@ -1,5 +1,6 @@
 // Makes a draft's lines add up to 0.
 
+import ./comparison { Comparison }
 import ./conflict { Conflict, conflict_in, obvious_conflict }
 import ./detours { shift_with_detours }
 import ./draft { Draft, do_cross }
@@ -13,9 +14,9 @@ pub fn balanced_draft(puzzle: Puzzle) -> Draft fails Conflict {
   claim if succeeds { result.is_balanced() and result.holds_nothing() }
   claim if fails Conflict(conflict) { conflict.explains(puzzle) }
 
-  var draft = Draft.new(Grid.new(puzzle))
-  if obvious_conflict(puzzle, draft.grid) is some(conflict) { fail conflict }
+  if obvious_conflict(puzzle) is some(conflict) { fail conflict }
 
+  var draft = Draft.new(Grid.new(puzzle))
   spec grid = draft.grid
   shift_directly(edit draft)
   loop {
@@ -58,7 +59,7 @@ pub fn balanced_draft(puzzle: Puzzle) -> Draft fails Conflict {
           if region.side is :rows { from } else { to },
         )
         prove region.is_overfull(grid)
-        conflict = conflict_in(draft.grid, region) else never
+        conflict = conflict_in(puzzle, Comparison.on_border(puzzle, region)) else never
         fail conflict
       }
     }

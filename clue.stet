@@ -1,5 +1,8 @@
 // What's known about one number, and which values that leaves it.
 
+// No cell, row total or column total is larger than this.
+pub const largest = Int.max_value()
+
 // No table's cells add up to this, so it stands for the upper end of a clue that has none.
 pub const ceiling: i128 = 1 << 120
 
@@ -78,6 +81,12 @@ internal fn Clue.high(self) -> i128 {
     :rounded(figure, step) => figure + (i128(step) - 1) / 2
   }
 }
+
+// Returns the greatest value that a valid clue leaves a cell, a row or a column.
+internal fn Clue.int_high(self) -> i128 { min(@high(), largest) }
+
+// Says whether a valid clue gives a row's or a column's total exactly.
+internal fn Clue.allows_one_int(self) -> Bool { @low() == @int_high() }
 
 // A rounded figure allows just the numbers that round to it.
 pub proof fn rounded_allows_what_rounds_to_it(figure: Int, step: Int, value: Int) {

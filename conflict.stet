@@ -2,17 +2,24 @@
 
 part proofs/conflict
 
-import ./grid { Grid, Span }
-import ./puzzle { Puzzle, Range, Table, column_sum, row_sum }
-import ./region { Region, Side, Sum }
+import ./clue { Clue }
+import ./comparison { Comparison, Larger, nearest_end }
+import ./puzzle { Puzzle, Range, Sum, Table, column_sum, row_sum }
+import ./region { Side }
 
 // Some rows and columns whose totals can't all be met, whatever the other totals are. The totals
 // on one side are larger, by `gap`, than those on the other side and the bounds leave room for.
 pub type Conflict {
   pub readonly rows: List<Size>,
   pub readonly columns: List<Size>,
-  pub readonly row_total: Sum,  // The sum of those rows' totals, which may not fit in an Int.
+
+  // The sums of those lines' totals, which may not fit in an Int. They take the lower ends of the
+  // clues on the side that's too large, and the upper ends on the other.
+  pub readonly row_total: Sum,
   pub readonly column_total: Sum,
+  pub readonly are_rows_exact: Bool = true,
+  pub readonly are_columns_exact: Bool = true,
+
   pub readonly too_large: Side,
   pub readonly gap: Gap,
 }
@@ -46,17 +53,25 @@ pub spec fn Conflict.is_real(self, puzzle: Puzzle) -> Bool {
 
 pub spec fn Conflict.is_met_by(self, puzzle: Puzzle, table: Table) -> Bool {
   puzzle.allows(table)
-    and (every row in @rows {
-      puzzle.row_totals.get(row) is some(total) and total == row_sum(table, row)
-    })
-    and every column in @columns {
-      puzzle.column_totals.get(column) is some(total) and total == column_sum(table, column)
-    }
+    and (every row in @rows { puzzle.meets_row(table, row) })
+    and every column in @columns { puzzle.meets_column(table, column) }
 }
 
 pub spec fn Conflict.has_exact_totals(self, puzzle: Puzzle) -> Bool {
-  @row_total == @rows.sum(row => puzzle.row_totals.get(row) else 0)
-    and @column_total == @columns.sum(column => puzzle.column_totals.get(column) else 0)
+  @row_total == @rows.sum(row => end_at(puzzle.row_clues, row, @too_large is :rows))
+    and @column_total
+      == @columns.sum(column => end_at(puzzle.column_clues, column, @too_large is :columns))
+    and @are_rows_exact == (every row in @rows { is_exact_at(puzzle.row_clues, row) })
+    and @are_columns_exact == every column in @columns { is_exact_at(puzzle.column_clues, column) }
+}
+
+pub spec fn end_at(clues: [Clue], at: Int, is_lower: Bool) -> Int {
+  clue = clues.get(at) else return 0
+  if is_lower { clue.low() } else { clue.int_high() }
+}
+
+pub spec fn is_exact_at(clues: [Clue], at: Int) -> Bool {
+  end_at(clues, at, true) == end_at(clues, at, false)
 }
 
 // Says whether the gap is what's left of one side's excess, once each cell has done all that its
@@ -88,81 +103,81 @@ pub spec fn Conflict.limit_holds_in(self, table: Table) -> Bool {
   match @limit() {
     :at_least(:rows, least) => in_rows >= least
     :at_least(:columns, least) => in_columns >= least
-    :at_most(:rows, most) => in_rows <= most or in_columns != @column_total
-    :at_most(:columns, most) => in_columns <= most or in_rows != @row_total
+    :at_most(:rows, most) => in_rows <= most or in_columns > @column_total
+    :at_most(:columns, most) => in_columns <= most or in_rows > @row_total
   }
 }
 
-// Returns the conflict among the totals on a region's border, if they keep it from being filled.
-pub fn conflict_in(grid: Grid, region: Region) -> Conflict? {
-  proved require region.fits(grid)
-  claim (result is not none) == region.is_overfull(grid)
+// Returns the conflict among some totals, if those on the larger side are too large.
+pub fn conflict_in(puzzle: Puzzle, take comparison: Comparison) -> Conflict? {
+  proved require comparison.fits(puzzle)
+  claim if result is some(conflict) { conflict.explains(puzzle) }
 
-  gap = -region.allowance(grid)
-  if gap <= 0 { return none }
+  if comparison.gap(puzzle) <= 0 { return none }
 
-  // These are the row of the columns' totals, and the column of the rows' totals.
-  (last_row, last_column) = (grid.height() - 1, grid.width() - 1)
-  has_last_row = region.has_line[last_row]
-  has_last_column = region.has_line[grid.height() + last_column]
-  rows = chosen(region.has_line[..last_row].map(has => has != has_last_column))
-  columns = chosen(region.has_line[grid.height()..][..last_column].map(has => has != has_last_row))
+  comparison.drop_missing(puzzle)
+  rows = chosen(comparison.has_line[..puzzle.height()])
+  columns = chosen(comparison.has_line[puzzle.height()..])
   Conflict {
-    row_total: rows.sum(row => -grid.bounds[row][last_column].low),
-    column_total: columns.sum(column => -grid.bounds[last_row][column].low),
+    row_total: comparison.row_total(puzzle),
+    column_total: comparison.column_total(puzzle),
+    are_rows_exact: rows.all(row => puzzle.row_clues[row].allows_one_int()),
+    are_columns_exact: columns.all(column => puzzle.column_clues[column].allows_one_int()),
     rows,
     columns,
-    too_large: if has_last_row { region.side.opposite() } else { region.side },
-    gap,
+    too_large: if comparison.larger.has_rows { :rows } else { :columns },
+    gap: comparison.gap(puzzle),
   }
 }
 
 // Looks for the conflicts that are easiest to read: in the grand totals, or in one row or column.
-pub fn obvious_conflict(puzzle: Puzzle, grid: Grid) -> Conflict? {
+pub fn obvious_conflict(puzzle: Puzzle) -> Conflict? {
   claim if result is some(conflict) { conflict.explains(puzzle) }
 
-  (last_row, last_line) = (grid.height() - 1, grid.line_count() - 1)
-  for side in Side.all {
-    has_line = List.filled_by(grid.line_count(), line => line != last_row and line != last_line)
-    if conflict_in(grid, Region { side, has_line }) is some(conflict) { return conflict }
-  }
+  if conflict_in(puzzle, Comparison.whole(puzzle, :rows)) is some(conflict) { return conflict }
+  if conflict_in(puzzle, Comparison.whole(puzzle, :columns)) is some(conflict) { return conflict }
 
-  for line in 0..last_line {
-    if line != last_row and conflict_in_line(grid, line) is some(conflict) { return conflict }
+  for line in 0..puzzle.line_count() {
+    if conflict_in_line(puzzle, line) is some(conflict) { return conflict }
   }
 
   none
 }
 
 // Returns the conflict between a line's total and the bounds of its own cells, if there is one.
-fn conflict_in_line(grid: Grid, line: Size) -> Conflict? {
-  proved require line < grid.line_count()
+fn conflict_in_line(puzzle: Puzzle, line: Size) -> Conflict? {
+  proved require line < puzzle.line_count()
+  claim if result is some(conflict) { conflict.explains(puzzle) }
 
-  column = line - grid.height()
+  column = line - puzzle.height()
   way = try if column < 0 {
-    misfit(grid.bounds[line])
+    misfit(puzzle.row_clues[line], puzzle.bounds[line])
   } else {
-    misfit(grid.bounds.map(row => row[column]))
+    misfit(puzzle.column_clues[column], puzzle.bounds.map(row => row[column]))
   }
 
-  side: Side = if (column < 0) == (way is :too_large) { :rows } else { :columns }
-  conflict_in(grid, Region {
-    side,
-    has_line: List.filled_by(grid.line_count(), other => other == line),
-  })
+  larger: Larger = if (column < 0) == (way is :too_large) { :rows } else { :columns }
+  alone = Comparison {
+    larger,
+    has_line: List.filled_by(puzzle.line_count(), other => other == line),
+  }
+
+  conflict_in(puzzle, alone)
 }
 
 type Misfit = too_small | too_large
 
-// Says how a line's total misses what its other cells can add up to, if it does.
-fn misfit(cells: [Span]) -> Misfit? {
+// Says how a total misses what a line of cells can add up to, if it does.
+fn misfit(total: Clue, cells: [Range]) -> Misfit? {
+  claim (result == :too_small) == (total.int_high() < cells.sum(bounds => bounds.low))
+
   var least: i128 = 0, most: i128 = 0
   for bounds in cells {
     least += bounds.low
     most += bounds.high
   }
 
-  if least > 0 { :too_small } else if most < 0 { :too_large } else { none }
+  if total.int_high() < least { :too_small } else if total.low() > most { :too_large } else { none }
 }
 
 fn chosen(flags: [Bool]) -> List<Size> {
@@ -214,12 +229,25 @@ Conflict is Shown {
 }
 
 // One side of a conflict, as a message names it.
-type Lines { noun: Str, indexes: [Size], sum: Sum }
+type Lines { noun: Str, indexes: [Size], sum: Sum, is_exact: Bool, is_too_large: Bool }
 
 fn Conflict.lines(self, side: Side) -> Lines {
+  is_too_large = side == @too_large
   match side {
-    :rows => Lines { noun: "row", indexes: @rows, sum: @row_total }
-    :columns => Lines { noun: "column", indexes: @columns, sum: @column_total }
+    :rows => Lines {
+      noun: "row",
+      indexes: @rows,
+      sum: @row_total,
+      is_exact: @are_rows_exact,
+      is_too_large,
+    }
+    :columns => Lines {
+      noun: "column",
+      indexes: @columns,
+      sum: @column_total,
+      is_exact: @are_columns_exact,
+      is_too_large,
+    }
   }
 }
 
@@ -231,5 +259,11 @@ fn Lines.demand(self) -> Text {
     names.add("{separator}{index}")
   }
 
-  "{names} must add up to {@sum}"
+  "{names} must add up to {qualifier(@is_exact, @is_too_large)}{@sum}"
+}
+
+table qualifier(is_exact: Bool, is_too_large: Bool) -> Str {
+  true  | _     => ""
+  false | true  => "at least "
+  false | false => "at most "
 }

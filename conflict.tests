@@ -1,11 +1,7 @@
-import ./clue { Clue }
-
-fn obvious(puzzle: Puzzle) -> Conflict? { obvious_conflict(puzzle, Grid.new(puzzle)) }
-
-fn obvious_message(puzzle: Puzzle) -> Text { "{obvious(puzzle) else return "none"}" }
+fn obvious_message(puzzle: Puzzle) -> Text { "{obvious_conflict(puzzle) else return "none"}" }
 
 test "grand totals that differ name every row and column" {
-  expect obvious(Puzzle.new([4, 5], [6])) == Conflict {
+  expect obvious_conflict(Puzzle.new([4, 5], [6])) == Conflict {
     rows: [0, 1],
     columns: [0],
     row_total: 9,
@@ -48,22 +44,21 @@ test "totals that just fit are no conflict" {
   var puzzle = Puzzle.new([5, 0], [2, 3])
   puzzle.set(0, 0, :known(2))
   puzzle.set(0, 1, :known(3))
-  expect obvious(puzzle) is none
+  expect obvious_conflict(puzzle) is none
 }
 
 test "a conflict counts the bounds of the cells that its rows and columns don't share" {
   var puzzle = Puzzle.new([10, 4], [6, 8])
   puzzle.set(0, 1, :at_most(4))
   puzzle.set(1, 0, :at_least(1))
-  grid = Grid.new(puzzle)
-  first: List<Bool> = [true, false, false, true, false, false]
-  second: List<Bool> = [false, true, false, false, true, false]
-  expect conflict_in(grid, Region { side: :rows, has_line: first })?.gap == 1
-  expect conflict_in(grid, Region { side: :columns, has_line: second })?.gap == 1
-  expect conflict_in(grid, Region { side: :columns, has_line: first }) is none
+  first: List<Bool> = [true, false, true, false]
+  second: List<Bool> = [false, true, false, true]
+  expect conflict_in(puzzle, Comparison { larger: :rows, has_line: first })?.gap == 1
+  expect conflict_in(puzzle, Comparison { larger: :columns, has_line: second })?.gap == 1
+  expect conflict_in(puzzle, Comparison { larger: :columns, has_line: first }) is none
 }
 
 test "sums that don't fit in an Int are reported exactly" {
   most = Int.max_value()
-  expect obvious(Puzzle.new([most, most, most], [most]))?.gap == 2 * i128(most)
+  expect obvious_conflict(Puzzle.new([most, most, most], [most]))?.gap == 2 * i128(most)
 }

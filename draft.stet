@@ -141,12 +141,12 @@ pub spec fn Draft.agrees_except(self, table: Cells, row: Int, column: Int) -> Bo
   }
 }
 
-// Starts each cell at its lower bound.
+// Starts each cell and each total at its lower bound.
 pub fn Draft.new(take grid: Grid) -> Draft {
   claim identical(result.grid, old grid) and result.holds_nothing()
 
   height = grid.height()
-  values: Cells = grid.bounds.map(row => row.map(bounds => bounds.low))
+  values: Cells = grid.bounds.map(row => row.map(bounds => bounds.nearest_zero()))
   surplus = List.filled_by(grid.line_count(), line => {
     column = line - height
     if column < 0 {
@@ -157,7 +157,7 @@ pub fn Draft.new(take grid: Grid) -> Draft {
   })
 
   is_held = List.filled(height, List.filled(grid.width(), false))
-  slack = grid.bounds.map(row => row.map(bounds => Slack.new(bounds, bounds.low)))
+  slack = grid.bounds.map(row => row.map(bounds => Slack.new(bounds, bounds.nearest_zero())))
   Draft { links: links_of(grid), grid, values, is_held, surplus, slack }
 }
 

@@ -4,8 +4,8 @@
 // table's lines holds that line's total, negated, and the corner holds the grand total. So every
 // line of a filled grid adds up to 0, and whatever can be done to a cell can be done to a total.
 
-import ./clue { ceiling }
-import ./puzzle { Puzzle, Range, Table, cell_of, column_sum, largest, row_sum }
+import ./clue { Clue, ceiling, largest }
+import ./puzzle { Puzzle, Range, Table, cell_of, column_sum, row_sum }
 
 // It's wider than an Int, since the grand total may not fit in one.
 pub type Amount = i128 where -ceiling <= it <= ceiling
@@ -17,6 +17,11 @@ pub data Span { low: Amount, high: Amount } where low <= high
 pub fn Span.has(self, value: i128) -> Bool { @low <= value <= @high }
 
 pub fn Span.is_single(self) -> Bool { @low == @high }
+
+// Returns the value that makes a cell or a total as small as it can be.
+pub fn Span.nearest_zero(self) -> Amount {
+  if @low >= 0 { @low } else { @high }
+}
 
 pub type Grid { pub readonly bounds: List<List<Span>>, column_count: Size }
   claim @bounds.size >= 1 and @column_count >= 1
@@ -36,8 +41,8 @@ pub fn Grid.has_cell(self, row: Int, column: Int) -> Bool {
   0 <= row < @height() and 0 <= column < @width()
 }
 
-// No grand total reaches either end of this, so it never takes part in a conflict.
-const any_grand_total = Span { low: -1, high: ceiling }
+// No grand total passes either end of this, so it never takes part in a conflict.
+const any_grand_total = Span { low: 0, high: ceiling }
 
 pub fn Grid.new(puzzle: Puzzle) -> Grid {
   var bounds = List<List<Span>>()
@@ -46,17 +51,21 @@ pub fn Grid.new(puzzle: Puzzle) -> Grid {
       if in_row.get(column) is some(range) {
         Span { low: range.low, high: range.high }
       } else {
-        total_span(puzzle.row_totals[row])
+        total_span(puzzle.row_clues[row])
       }
     }))
   }
 
-  bounds.push(puzzle.column_totals.map(total => total_span(total)) + [any_grand_total])
+  bounds.push(puzzle.column_clues.map(clue => total_span(clue)) + [any_grand_total])
   Grid { bounds, column_count: puzzle.width() + 1 }
 }
 
 // Returns the bounds of the cell that holds a row's or a column's total.
-fn total_span(total: Int) -> Span { Span { low: -i128(total), high: -i128(total) } }
+fn total_span(clue: Clue) -> Span {
+  proved require clue.is_valid()
+
+  Span { low: -clue.int_high(), high: -clue.low() }
+}
 
 // Returns the cells of the table itself, without its totals.
 pub fn table_in(cells: Cells) -> Table {

@@ -17,12 +17,14 @@ import ./region
 
 pub type Puzzle = puzzles.Puzzle
 pub type Clue = clues.Clue
+pub type Total = puzzles.Total
+pub type Fault = clues.Fault
 pub type InputError = puzzles.InputError
 pub type Range = puzzles.Range
 pub type Table = puzzles.Table
 pub type Conflict = conflicts.Conflict
 pub type Side = region.Side
-pub type Sum = region.Sum
+pub type Sum = puzzles.Sum
 pub type Gap = conflicts.Gap
 pub type Fillings = listing.Fillings
 

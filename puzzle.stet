@@ -1,9 +1,12 @@
-// What survives of a table: its totals, and what's known about each cell.
+// What survives of a table: what's known about each total and each cell.
 
-import ./clue { Clue, Fault }
+import ./clue { Clue, Fault, largest }
 
 // A table's cells, as a list of rows.
 pub type Table = List<List<Int>>
+
+// A sum of Ints. It has room for 2^62 of them, which is more than fit in memory.
+pub type Sum = i128 where -(1 << 125) <= it <= 1 << 125
 
 // The whole numbers from low to high, with both ends included.
 pub data Range { low: Int, high: Int } where 0 <= low <= high
@@ -18,6 +21,17 @@ Range is Shown {
   }
 }
 
+pub type Total = row(Int) | column(Int)
+
+Total is Shown {
+  fn text(self) -> Text {
+    match self {
+      :row(row) => "the total of row {row}"
+      :column(column) => "the total of column {column}"
+    }
+  }
+}
+
 pub type InputError =
   | negative_row_total(Int)
   | negative_column_total(Int)
@@ -26,6 +40,8 @@ pub type InputError =
   | reversed_bounds(Int, Int)
   | step_below_one(Int, Int)
   | not_a_multiple(Int, Int)
+  | no_such_total(Total)
+  | bad_total_clue(Total, Fault)
 
 InputError is Shown {
   fn text(self) -> Text {
@@ -38,6 +54,12 @@ InputError is Shown {
       :step_below_one(row, column) => "the step for row {row}, column {column} is below 1"
       :not_a_multiple(row, column) =>
         "the figure for row {row}, column {column} isn't a multiple of its step"
+      :no_such_total(total) => "{total} doesn't exist"
+      :bad_total_clue(total, :negative) => "the clue for {total} is negative"
+      :bad_total_clue(total, :reversed) => "the bounds for {total} are reversed"
+      :bad_total_clue(total, :step_below_one) => "the step for {total} is below 1"
+      :bad_total_clue(total, :not_a_multiple) =>
+        "the figure for {total} isn't a multiple of its step"
     }
   }
 }
@@ -51,19 +73,48 @@ fn cell_error(row: Int, column: Int, fault: Fault) -> InputError {
   }
 }
 
-internal const largest = Int.max_value()
-
 pub type Puzzle {
+  pub readonly row_clues: List<Clue>,
+  pub readonly column_clues: List<Clue>,
+
+  // The least that each of those clues allows, which is the total itself if it's exact.
   pub readonly row_totals: List<Int>,
   pub readonly column_totals: List<Int>,
+
   pub readonly bounds: List<List<Range>>,
 }
-  claim every total in @row_totals { total >= 0 }
-  claim every total in @column_totals { total >= 0 }
+  claim are_lower_ends(@row_totals, @row_clues) and are_lower_ends(@column_totals, @column_clues)
   claim @bounds.size == @row_totals.size
   claim every row in @bounds { row.size == @column_totals.size }
 
-// Makes a puzzle in which every cell is unknown.
+pub spec fn are_lower_ends(totals: [Int], clues: [Clue]) -> Bool {
+  totals.size == clues.size
+    and every at, clue in clues { clue.is_valid() and clue.low() == totals[at] }
+}
+
+// Makes a puzzle in which every cell is unknown, and every total is missing.
+pub fn Puzzle.of_size(height: Size, width: Size) -> Puzzle {
+  claim result.height() == height and result.width() == width and result.has_only_line_clues()
+  claim every clue in result.row_clues { clue is :unknown }
+  claim every clue in result.column_clues { clue is :unknown }
+
+  Puzzle {
+    row_clues: List.filled(height, Clue.unknown),
+    column_clues: List.filled(width, Clue.unknown),
+    row_totals: List.filled(height, 0),
+    column_totals: List.filled(width, 0),
+    bounds: List.filled(height, List.filled(width, Range { low: 0, high: largest })),
+  }
+}
+
+// Says whether nothing is known, except perhaps about the rows' and the columns' totals.
+pub spec fn Puzzle.has_only_line_clues(self) -> Bool {
+  every row in @bounds {
+    every bounds in row { bounds.low == 0 and bounds.high == Int.max_value() }
+  }
+}
+
+// Makes a puzzle with exact row and column totals, in which every cell is unknown.
 pub fn Puzzle.new(row_totals: [Int], column_totals: [Int]) -> Puzzle fails InputError {
   claim fails == (row_totals.any(total => total < 0) or column_totals.any(total => total < 0))
   claim if succeeds {
@@ -71,9 +122,9 @@ pub fn Puzzle.new(row_totals: [Int], column_totals: [Int]) -> Puzzle fails Input
   }
 
   claim if succeeds {
-    every row in result.bounds {
-      every bounds in row { bounds.low == 0 and bounds.high == Int.max_value() }
-    }
+    (every row, total in row_totals { result.row_clues[row] == :known(total) })
+      and (every column, total in column_totals { result.column_clues[column] == :known(total) })
+      and result.has_only_line_clues()
   }
 
   claim if fails InputError(error) {
@@ -89,13 +140,26 @@ pub fn Puzzle.new(row_totals: [Int], column_totals: [Int]) -> Puzzle fails Input
     fail :negative_column_total(column)
   }
 
-  unknown_row = List.filled(column_totals.size, Range { low: 0, high: largest })
-  Puzzle { row_totals, column_totals, bounds: List.filled(row_totals.size, unknown_row) }
+  Puzzle {
+    ..Puzzle.of_size(row_totals.size, column_totals.size),
+    row_clues: row_totals.map(total => Clue.known(total)),
+    column_clues: column_totals.map(total => Clue.known(total)),
+    row_totals,
+    column_totals,
+  }
 }
 
 pub fn Puzzle.height(self) -> Size { @row_totals.size }
 
 pub fn Puzzle.width(self) -> Size { @column_totals.size }
+
+// Rows and columns are both called lines, and are numbered together with the rows first.
+internal fn Puzzle.line_count(self) -> Size { @height() + @width() }
+
+internal fn Puzzle.is_missing(self, line: Size) -> Bool {
+  clue = if line < @height() { @row_clues.get(line) } else { @column_clues.get(line - @height()) }
+  clue is some(:unknown)
+}
 
 pub fn Puzzle.has_cell(self, row: Int, column: Int) -> Bool {
   0 <= row < @height() and 0 <= column < @width()
@@ -106,6 +170,7 @@ pub fn Puzzle.set(edit self, row: Int, column: Int, clue: Clue) fails InputError
   claim succeeds == (@has_cell(row, column) and clue.is_valid())
   claim if fails { identical(self, old self) }
   claim @row_totals == old @row_totals and @column_totals == old @column_totals
+  claim every total: Total { @clue_for(total) == (old self).clue_for(total) }
   claim if succeeds {
     every value: Int { @bounds[row][column].has(value) == clue.allows(value) }
   }
@@ -131,7 +196,48 @@ pub fn Puzzle.set(edit self, row: Int, column: Int, clue: Clue) fails InputError
 
   if not @has_cell(row, column) { fail :no_such_cell(row, column) }
   if clue.fault() is some(fault) { fail cell_error(row, column, fault) }
-  @bounds[row][column] = Range { low: Int(clue.low()), high: Int(min(clue.high(), largest)) }
+  @bounds[row][column] = Range { low: Int(clue.low()), high: Int(clue.int_high()) }
+}
+
+// Returns what's known about a total, or none if the table has no such total.
+pub fn Puzzle.clue_for(self, total: Total) -> Clue? {
+  match total {
+    :row(row) => @row_clues.get(row)
+    :column(column) => @column_clues.get(column)
+  }
+}
+
+// Says what's known about a total, in place of any earlier clue for it.
+pub fn Puzzle.set_total(edit self, total: Total, clue: Clue) fails InputError {
+  spec exists = (old self).clue_for(total) is not none
+  claim succeeds == (exists and clue.is_valid())
+  claim if fails { identical(self, old self) }
+  claim if succeeds { @clue_for(total) == clue }
+  claim every other: Total {
+    other == total or @clue_for(other) == (old self).clue_for(other)
+  }
+
+  claim @bounds == old @bounds
+  claim if fails InputError(error) {
+    match error {
+      :no_such_total(named) => named == total and not exists
+      :bad_total_clue(named, fault) => named == total and exists and clue.fault() == fault
+      else => false
+    }
+  }
+
+  if @clue_for(total) is none { fail :no_such_total(total) }
+  if clue.fault() is some(fault) { fail :bad_total_clue(total, fault) }
+  match total {
+    :row(row) => {
+      @row_clues[row] = clue
+      @row_totals[row] = Int(clue.low())
+    }
+    :column(column) => {
+      @column_clues[column] = clue
+      @column_totals[column] = Int(clue.low())
+    }
+  }
 }
 
 // Says whether a table has the puzzle's shape, and keeps every cell within its bounds.
@@ -148,8 +254,18 @@ pub spec fn Puzzle.allows(self, table: Table) -> Bool {
 // Says whether a table is a valid answer to the puzzle.
 pub spec fn Puzzle.is_filling(self, table: Table) -> Bool {
   @allows(table)
-    and (every row in 0..@height() { row_sum(table, row) == @row_totals[row] })
-    and every column in 0..@width() { column_sum(table, column) == @column_totals[column] }
+    and (every row in 0..@height() { @meets_row(table, row) })
+    and every column in 0..@width() { @meets_column(table, column) }
+}
+
+pub spec fn Puzzle.meets_row(self, table: Table, row: Int) -> Bool {
+  sum = row_sum(table, row)
+  0 <= row < @height() and @row_clues[row].allows(sum) and sum <= Int.max_value()
+}
+
+pub spec fn Puzzle.meets_column(self, table: Table, column: Int) -> Bool {
+  sum = column_sum(table, column)
+  0 <= column < @width() and @column_clues[column].allows(sum) and sum <= Int.max_value()
 }
 
 pub spec fn cell_of(table: Table, row: Int, column: Int) -> Int {

@@ -50,6 +50,36 @@ test "a clue with several faults is refused for its cell first, and then for its
   expect puzzle.set(0, 0, :rounded(-3, each(0, 5))) fails :negative_clue(0, 0)
 }
 
+test "a total's clue takes the place of its earlier one" {
+  var puzzle = Puzzle.new([5, 5], [4, 6])
+  puzzle.set_total(:row(1), :rounded(10, 5))
+  puzzle.set_total(:column(0), :unknown)
+  expect puzzle.row_clues == [:known(5), :rounded(10, 5)] and puzzle.row_totals == [5, 8]
+  expect puzzle.column_clues == [:unknown, :known(6)] and puzzle.column_totals == [0, 6]
+}
+
+test "a total's clue that's refused names the total, and changes nothing" {
+  var puzzle = Puzzle.new([5, 5], [10])
+  before = puzzle
+  total = each(Total.row(1), Total.column(0))
+  (clue, fault) = each(
+    (Clue.rounded(12, 5), Fault.not_a_multiple),
+    (Clue.rounded(10, 0), Fault.step_below_one),
+    (Clue.rounded(-5, 5), Fault.negative),
+    (Clue.between(6, 4), Fault.reversed),
+  )
+
+  expect refusal(edit puzzle, total, clue) == :bad_total_clue(total, fault)
+  expect puzzle.set_total(:row(2), each(clue, :unknown)) fails :no_such_total(:row(2))
+  expect puzzle.set_total(:column(-1), clue) fails :no_such_total(:column(-1))
+  expect puzzle == before
+}
+
+fn refusal(edit puzzle: Puzzle, total: Total, clue: Clue) -> InputError? {
+  puzzle.set_total(total, clue) catch error { return error }
+  none
+}
+
 expect "{Range { low: 2, high: 5 }}, {Range { low: 3, high: 3 }}" == "2 to 5, 3"
 
 fn message(error: InputError) -> Text { "{error}" }
@@ -63,3 +93,14 @@ test message {
   :step_below_one(1, 0)     => "the step for row 1, column 0 is below 1"
   :not_a_multiple(1, 0)     => "the figure for row 1, column 0 isn't a multiple of its step"
 }
+
+fn total_message(fault: Fault) -> Text { message(:bad_total_clue(:column(1), fault)) }
+
+test total_message {
+  :negative       => "the clue for the total of column 1 is negative"
+  :reversed       => "the bounds for the total of column 1 are reversed"
+  :step_below_one => "the step for the total of column 1 is below 1"
+  :not_a_multiple => "the figure for the total of column 1 isn't a multiple of its step"
+}
+
+expect message(:no_such_total(:row(2))) == "the total of row 2 doesn't exist"

@@ -16,9 +16,6 @@ internal fn Side.opposite(self) -> Side {
   if self is :rows { :columns } else { :rows }
 }
 
-// A sum of Ints. It has room for 2^61 of them and a grand total, which is more than fit in memory.
-pub type Sum = i128 where -(1 << 125) <= it <= 1 << 125
-
 // It has a flag for each row, and then one for each column. Its excess is the sum of the lines on
 // `side`, less the sum of the others.
 pub data Region { side: Side, has_line: List<Bool> }
@@ -60,30 +57,3 @@ pub spec fn Region.row_limit(self, grid: Grid, row: Int) -> Int {
 pub spec fn Region.total_limit(self, grid: Grid) -> Int {
   range_list(0, grid.height()).sum(row => @row_limit(grid, row))
 }
-
-// Returns the greatest excess that the bounds allow.
-pub fn Region.allowance(self, grid: Grid) -> Sum {
-  proved require @fits(grid)
-  claim result == @total_limit(grid)
-
-  var allowed: Sum = 0
-  for row in 0..grid.height() { allowed = add(allowed, @row_allowance(grid, row)) }
-
-  allowed
-}
-
-fn Region.row_allowance(self, grid: Grid, row: Size) -> Sum {
-  proved require @fits(grid) and row < grid.height()
-  claim result == @row_limit(grid, row)
-
-  var allowed: Sum = 0
-  for column, bounds in grid.bounds[row] {
-    if @has_line[row] == @has_line[grid.height() + column] { continue }
-    allowed =
-      add(allowed, if @has_line[row] == (@side is :rows) { bounds.high } else { -bounds.low })
-  }
-
-  allowed
-}
-
-fn add(a: Sum, b: Sum) -> Sum { Sum.of(a + b) else panic("a table has at most 2^61 cells") }

@@ -93,7 +93,7 @@ pub fn solvable(edit rng: random.Rng, height: Size, width: Size, largest_cell: I
   Problem { row_totals, column_totals, clues }
 }
 
-fn clue_for(edit rng: random.Rng, value: Int, largest_slack: Int) -> Clue {
+pub fn clue_for(edit rng: random.Rng, value: Int, largest_slack: Int) -> Clue {
   least = value - rng.below(value + 1)
   most = value + rng.below(largest_slack + 1)
   step = 1 + rng.below(largest_slack + 2)
