@@ -139,6 +139,16 @@ pub fn push(edit draft: Draft, row: Size, column: Size, goal: Amount) -> Region?
   none
 }
 
+// Makes a balanced draft's grand total as small as the clues and the held cells allow.
+pub fn lower_grand_total(edit draft: Draft) {
+  proved require draft.is_balanced()
+
+  (row, column) = (draft.grid.height() - 1, draft.grid.width() - 1)
+  draft.hold(row, column)
+  _ = push(edit draft, row, column, draft.grid.bounds[row][column].low)
+  draft.release(row, column)
+}
+
 // Tries each cell as a chain by itself, which does most of the work with no search. Each of the
 // shorter lines is met in turn, and starts with the lines across it that have the most to make up.
 // If those were left until last, their cells might not have room.

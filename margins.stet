@@ -5,13 +5,13 @@ pub module
 
 must only panic explicitly
 
-import ./balance { balanced_draft, push }
+import ./balance { balanced_draft, lower_grand_total, push }
 import ./clue as clues
 import ./conflict as conflicts
 import ./fillings as listing
 import ./grid { Span, table_in }
 import ./order { comes_before }
-import ./puzzle as puzzles
+import ./puzzle as puzzles { grand_sum }
 import ./ranges { ranges_of }
 import ./region
 
@@ -28,13 +28,15 @@ pub type Sum = puzzles.Sum
 pub type Gap = conflicts.Gap
 pub type Fillings = listing.Fillings
 
-// Returns one table that matches all the totals and clues.
+// Returns one table that keeps to all the clues, with the smallest grand total possible.
 pub fn fill(puzzle: Puzzle) -> Table fails Conflict {
   claim terminates
   claim if fails Conflict(conflict) { conflict.explains(puzzle) }
-  claim if succeeds { puzzle.is_filling(result) }
+  claim if succeeds { puzzle.is_smallest_filling(result) }
 
-  table_in(balanced_draft(puzzle).values)
+  var draft = balanced_draft(puzzle)
+  lower_grand_total(edit draft)
+  table_in(draft.values)
 }
 
 // A cell that its clue left open, but that has the same value in every filling.
@@ -50,7 +52,7 @@ pub data Solution {
 pub fn solve(puzzle: Puzzle) -> Solution fails Conflict {
   claim terminates
   claim if fails Conflict(conflict) { conflict.explains(puzzle) }
-  claim if succeeds { puzzle.is_filling(result.filling) }
+  claim if succeeds { puzzle.is_smallest_filling(result.filling) }
   claim if succeeds {
     result.ranges.size == puzzle.height() and are_ranges_of(result.ranges, puzzle)
   }
@@ -59,6 +61,7 @@ pub fn solve(puzzle: Puzzle) -> Solution fails Conflict {
   claim if succeeds { are_in_reading_order(result.forced) }
 
   var draft = balanced_draft(puzzle)
+  lower_grand_total(edit draft)
   filling = table_in(draft.values)
   spans = ranges_of(edit draft)
   ranges =
@@ -121,13 +124,17 @@ fn forced_cells(puzzle: Puzzle, ranges: [List<Range>]) -> List<ForcedCell> {
 }
 
 // Returns a filling in which a cell has the given value, or none if that's outside the cell's
-// range.
+// range. No other such filling has a smaller grand total.
 pub fn fill_with(puzzle: Puzzle, row: Size, column: Size, value: Int) -> Table? fails Conflict {
   require puzzle.has_cell(row, column)
   claim terminates
   claim if fails Conflict(conflict) { conflict.explains(puzzle) }
   claim if succeeds and result is some(table) {
-    puzzle.is_filling(table) and table[row][column] == value
+    puzzle.is_filling(table) and table[row][column] == value and every other: Table {
+      if puzzle.is_filling(other) and other[row][column] == value {
+        grand_sum(table) <= grand_sum(other)
+      }
+    }
   }
 
   claim if succeeds and result is none {
@@ -140,7 +147,9 @@ pub fn fill_with(puzzle: Puzzle, row: Size, column: Size, value: Int) -> Table? 
   if not puzzle.bounds[row][column].has(value) { return none }
   draft.hold(row, column)
   _ = push(edit draft, row, column, value)
-  if draft.values[row][column] == value { table_in(draft.values) } else { none }
+  if draft.values[row][column] != value { return none }
+  lower_grand_total(edit draft)
+  table_in(draft.values)
 }
 
 // Returns an iterator over every filling, in dictionary order. There can be very many, and each is

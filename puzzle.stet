@@ -258,6 +258,13 @@ pub spec fn Puzzle.is_filling(self, table: Table) -> Bool {
     and every column in 0..@width() { @meets_column(table, column) }
 }
 
+// Says whether a table is a filling, and no other has a smaller grand total.
+pub spec fn Puzzle.is_smallest_filling(self, table: Table) -> Bool {
+  @is_filling(table) and every other: Table {
+    if @is_filling(other) { grand_sum(table) <= grand_sum(other) }
+  }
+}
+
 pub spec fn Puzzle.meets_row(self, table: Table, row: Int) -> Bool {
   sum = row_sum(table, row)
   0 <= row < @height() and @row_clues[row].allows(sum) and sum <= Int.max_value()
@@ -280,6 +287,8 @@ pub spec fn row_sum(table: Table, row: Int) -> Int {
 pub spec fn column_sum(table: Table, column: Int) -> Int {
   table.sum(values => values.get(column) else 0)
 }
+
+pub spec fn grand_sum(table: Table) -> Int { table.sum(values => values.sum()) }
 
 // Says whether a range is the tightest one that holds a cell's value in every filling.
 pub spec fn Puzzle.is_range_of(self, row: Int, column: Int, range: Range) -> Bool {

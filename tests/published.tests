@@ -32,6 +32,8 @@ pub fn Published.puzzle(self) -> Puzzle {
   puzzle
 }
 
+pub fn grand_sum(table: Table) -> Int { table.sum(values => values.sum()) }
+
 pub fn sum_of(table: Table, total: Total) -> Int {
   match total {
     :row(row) => table[row].sum()
