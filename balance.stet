@@ -4,13 +4,34 @@ import ./comparison { Comparison }
 import ./conflict { Conflict, conflict_in, obvious_conflict }
 import ./detours { shift_with_detours }
 import ./draft { Draft, do_cross }
-import ./grid { Amount, Cells, Grid }
+import ./grid { Amount, Cells, Grid, Span }
 import ./puzzle { Puzzle }
 import ./region { Region, last_cell_makes_up, stuck_is_overfull }
 import ./search { find_chain }
 
-// Returns a draft in which every line adds up to 0.
+// Returns a draft that keeps to all of a puzzle's clues, and in which every line adds up to 0. The
+// grand total's clue comes last, so that it's only blamed if all the others can be met.
 pub fn balanced_draft(puzzle: Puzzle) -> Draft fails Conflict {
+  claim if succeeds { result.is_balanced() and result.holds_nothing() }
+  claim if fails Conflict(conflict) { conflict.explains(puzzle) }
+
+  var draft = balance_lines(puzzle)
+  (row, column) = draft.grid.corner()
+  bounds = Span { low: puzzle.grand_clue.low(), high: puzzle.grand_clue.high() }
+  nearest = min(max(draft.values[row][column], bounds.low), bounds.high)
+  draft.hold(row, column)
+  if push(edit draft, row, column, nearest) is some(region) {
+    conflict = conflict_in(puzzle, Comparison.on_border(puzzle, region)) else never
+    fail conflict
+  }
+
+  draft.release(row, column)
+  draft.limit_grand_total(bounds)
+  draft
+}
+
+// The same, but for the grand total's clue.
+fn balance_lines(puzzle: Puzzle) -> Draft fails Conflict {
   claim if succeeds { result.is_balanced() and result.holds_nothing() }
   claim if fails Conflict(conflict) { conflict.explains(puzzle) }
 
@@ -67,8 +88,8 @@ pub fn balanced_draft(puzzle: Puzzle) -> Draft fails Conflict {
 }
 
 // Moves a held cell of a balanced draft as near to a goal within its bounds as the totals and the
-// other held cells allow. The draft ends up balanced again. If the cell can't leave the bound that
-// it's at, this returns the region that keeps it there.
+// other held cells allow. The draft ends up balanced again. If the cell stops short, this returns
+// the region that stopped it.
 pub fn push(edit draft: Draft, row: Size, column: Size, goal: Amount) -> Region? {
   proved require draft.is_balanced() and draft.grid.has_cell(row, column)
   proved require draft.is_held[row][column] and draft.grid.bounds[row][column].has(goal)
@@ -129,9 +150,7 @@ pub fn push(edit draft: Draft, row: Size, column: Size, goal: Amount) -> Region?
           last_cell_makes_up(region, grid, draft.values, table, row, column)
         }
 
-        bounds = draft.grid.bounds[row][column]
-        far_bound = if giver == row { bounds.high } else { bounds.low }
-        return if draft.values[row][column] == far_bound { region } else { none }
+        return region
       }
     }
   }
@@ -143,7 +162,7 @@ pub fn push(edit draft: Draft, row: Size, column: Size, goal: Amount) -> Region?
 pub fn lower_grand_total(edit draft: Draft) {
   proved require draft.is_balanced()
 
-  (row, column) = (draft.grid.height() - 1, draft.grid.width() - 1)
+  (row, column) = draft.grid.corner()
   draft.hold(row, column)
   _ = push(edit draft, row, column, draft.grid.bounds[row][column].low)
   draft.release(row, column)

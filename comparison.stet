@@ -8,11 +8,16 @@ import ./grid { Grid }
 import ./puzzle { Puzzle, Sum }
 import ./region { Region }
 
-// Which totals are suspected of being too large.
+// Which totals are suspected of being too large. Either rows are weighed against columns, or lines
+// of both sorts are weighed against the grand total.
 pub table Larger | has_rows: Bool | has_columns: Bool {
   rows           | true           | false
   columns        | false          | true
+  lines          | true           | true
+  grand_total    | false          | false
 }
+
+pub fn Larger.weighs_grand_total(self) -> Bool { self is :lines | :grand_total }
 
 // It has a flag for each of the puzzle's rows, and then one for each column.
 pub data Comparison { larger: Larger, has_line: List<Bool> }
@@ -35,7 +40,14 @@ pub fn Comparison.on_border(puzzle: Puzzle, region: Region) -> Comparison {
     }
   })
 
-  larger: Larger = if (region.side is :rows) != has_last_column { :rows } else { :columns }
+  is_outward = region.side is :rows
+  larger: Larger = match (has_last_column != is_outward, has_last_row == is_outward) {
+    (true, false) => :rows
+    (false, true) => :columns
+    (true, true) => :lines
+    (false, false) => :grand_total
+  }
+
   Comparison { larger, has_line }
 }
 
@@ -82,7 +94,13 @@ pub fn Comparison.gap(self, puzzle: Puzzle) -> i128 {
 
   excess = signed(@row_total(puzzle), @larger.has_rows)
     + signed(@column_total(puzzle), @larger.has_columns)
-  excess - @allowance(puzzle)
+  grand_total = match @larger {
+    :rows | :columns => i128(0)
+    :lines => -puzzle.grand_clue.high()
+    :grand_total => puzzle.grand_clue.low()
+  }
+
+  excess + grand_total - @allowance(puzzle)
 }
 
 fn signed(sum: Sum, is_larger: Bool) -> Sum {
@@ -120,6 +138,8 @@ fn Larger.weight(self, has_row: Bool, has_column: Bool) -> Int {
   match (self, has_row, has_column) {
     (:rows, true, false) | (:columns, false, true) => 1
     (:rows, false, true) | (:columns, true, false) => -1
+    (:lines, true, true) | (:grand_total, false, false) => 1
+    (:lines, false, false) | (:grand_total, true, true) => -1
     else => 0
   }
 }
@@ -134,6 +154,8 @@ pub fn Comparison.drop_missing(edit self, puzzle: Puzzle) {
     @has_line[line] and not (puzzle.is_missing(line) and @is_larger(puzzle, line))
   })
 
+  // No clue needs a grand total above the largest Int, so then the smaller side has none either.
+  if @larger.weighs_grand_total() { return }
   while @drop_needless(puzzle) {}
 }
 

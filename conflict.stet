@@ -4,7 +4,7 @@ part proofs/conflict
 
 import ./clue { Clue }
 import ./comparison { Comparison, Larger, nearest_end }
-import ./puzzle { Puzzle, Range, Sum, Table, column_sum, row_sum }
+import ./puzzle { Puzzle, Range, Sum, Table, column_sum, grand_sum, row_sum }
 import ./region { Side }
 
 // Some rows and columns whose totals can't all be met, whatever the other totals are. The totals
@@ -20,11 +20,19 @@ pub type Conflict {
   pub readonly are_rows_exact: Bool = true,
   pub readonly are_columns_exact: Bool = true,
 
+  // If the grand total takes part, it's weighed against all the lines that are named. In
+  // `too_large` it then stands in for the columns, or for the rows if no row is named.
+  pub readonly grand_total: GrandTotal? = none,
+
   pub readonly too_large: Side,
   pub readonly gap: Gap,
 }
   // No line is named twice.
   claim is_increasing(@rows) and is_increasing(@columns)
+
+// The grand total's part in a conflict. `sum` is the lower end of its clue if it's too large, and
+// otherwise the upper end.
+pub data GrandTotal { sum: Sum, is_exact: Bool, is_too_large: Bool }
 
 pub type Gap = i128 where 0 < it <= 1 << 126
 
@@ -38,13 +46,37 @@ pub spec fn is_increasing(indexes: [Size]) -> Bool {
 
 // Says whether all that the conflict reports is true of the puzzle.
 pub spec fn Conflict.explains(self, puzzle: Puzzle) -> Bool {
-  @is_real(puzzle) and @has_exact_totals(puzzle) and @has_exact_gap(puzzle) and every table: Table {
-    if puzzle.allows(table) { @limit_holds_in(table) }
-  }
+  @is_true_of(puzzle)
+    and if @grand_total is some(total) {
+      // The other clues can all be met, with a grand total that misses its own by just the gap.
+      any table: Table {
+        puzzle.allows(table) and puzzle.meets_lines(table) and grand_sum(table) == total.limit(@gap)
+      }
+    }
 }
 
-// Says whether the conflict names lines of the puzzle, and no table within the bounds meets their
-// totals.
+pub spec fn Conflict.is_true_of(self, puzzle: Puzzle) -> Bool {
+  @is_real(puzzle)
+    and @has_exact_totals(puzzle)
+    and @has_exact_gap(puzzle)
+    and @spares_missing_totals(puzzle)
+    and every table: Table {
+      if puzzle.allows(table) { @limit_holds_in(table) }
+    }
+}
+
+// Says whether every missing total that's named is too small, even as the largest Int.
+pub spec fn Conflict.spares_missing_totals(self, puzzle: Puzzle) -> Bool {
+  (if @are_too_large(:rows) {
+    every row in @rows { puzzle.row_clues.get(row) != Clue.unknown }
+  })
+    and if @are_too_large(:columns) {
+      every column in @columns { puzzle.column_clues.get(column) != Clue.unknown }
+    }
+}
+
+// Says whether the conflict names lines of the puzzle, and no table within the bounds meets the
+// totals that it names.
 pub spec fn Conflict.is_real(self, puzzle: Puzzle) -> Bool {
   (every row in @rows { row < puzzle.height() })
     and (every column in @columns { column < puzzle.width() })
@@ -53,14 +85,20 @@ pub spec fn Conflict.is_real(self, puzzle: Puzzle) -> Bool {
 
 pub spec fn Conflict.is_met_by(self, puzzle: Puzzle, table: Table) -> Bool {
   puzzle.allows(table)
+    and (@grand_total is none or puzzle.grand_clue.allows(grand_sum(table)))
     and (every row in @rows { puzzle.meets_row(table, row) })
     and every column in @columns { puzzle.meets_column(table, column) }
 }
 
 pub spec fn Conflict.has_exact_totals(self, puzzle: Puzzle) -> Bool {
-  @row_total == @rows.sum(row => end_at(puzzle.row_clues, row, @too_large is :rows))
+  @row_total == @rows.sum(row => end_at(puzzle.row_clues, row, @are_too_large(:rows)))
     and @column_total
-      == @columns.sum(column => end_at(puzzle.column_clues, column, @too_large is :columns))
+      == @columns.sum(column => end_at(puzzle.column_clues, column, @are_too_large(:columns)))
+    and (if @grand_total is some(total) {
+      clue = puzzle.grand_clue
+      total.sum == (if total.is_too_large { clue.low() } else { clue.high() })
+        and total.is_exact == (clue.low() == clue.high())
+    })
     and @are_rows_exact == (every row in @rows { is_exact_at(puzzle.row_clues, row) })
     and @are_columns_exact == every column in @columns { is_exact_at(puzzle.column_clues, column) }
 }
@@ -77,8 +115,21 @@ pub spec fn is_exact_at(clues: [Clue], at: Int) -> Bool {
 // Says whether the gap is what's left of one side's excess, once each cell has done all that its
 // bounds allow.
 pub spec fn Conflict.has_exact_gap(self, puzzle: Puzzle) -> Bool {
-  excess = if @too_large is :rows { @row_total - @column_total } else { @column_total - @row_total }
-  @gap == excess - range_list(0, puzzle.height()).sum(row => @row_leeway(puzzle, row))
+  grand_total = @grand_total?.sum else 0
+  @gap
+    == @excess(@row_total, @column_total, grand_total)
+      - range_list(0, puzzle.height()).sum(row => @row_leeway(puzzle, row))
+}
+
+// How far the side that's too large exceeds the other, given an amount for each sort of total.
+pub spec fn Conflict.excess(self, in_rows: Int, in_columns: Int, in_all: Int) -> Int {
+  if @grand_total is some(total) {
+    if total.is_too_large { in_all - in_rows - in_columns } else { in_rows + in_columns - in_all }
+  } else if @too_large is :rows {
+    in_rows - in_columns
+  } else {
+    in_columns - in_rows
+  }
 }
 
 pub spec fn Conflict.row_leeway(self, puzzle: Puzzle, row: Int) -> Int {
@@ -89,17 +140,22 @@ pub spec fn Conflict.row_leeway(self, puzzle: Puzzle, row: Int) -> Int {
 pub spec fn Conflict.leeway(self, puzzle: Puzzle, row: Int, column: Int) -> Int {
   if not (0 <= row < puzzle.height() and 0 <= column < puzzle.width()) { return 0 }
   bounds = puzzle.bounds[row][column]
-  match (@too_large, @rows.has(row), @columns.has(column)) {
-    (:rows, true, false) | (:columns, false, true) => bounds.high
-    (:rows, false, true) | (:columns, true, false) => -bounds.low
-    else => 0
-  }
+  count = @excess(if @rows.has(row) { 1 } else { 0 }, if @columns.has(column) { 1 } else { 0 }, 1)
+  if count > 0 { bounds.high } else if count < 0 { -bounds.low } else { 0 }
 }
 
 // Says whether a table bears out the limit that the conflict's sentence states.
 pub spec fn Conflict.limit_holds_in(self, table: Table) -> Bool {
   in_rows = @rows.sum(row => row_sum(table, row))
   in_columns = @columns.sum(column => column_sum(table, column))
+  if @grand_total is some(total) {
+    return if total.is_too_large {
+      grand_sum(table) <= total.limit(@gap) or in_rows > @row_total or in_columns > @column_total
+    } else {
+      grand_sum(table) >= total.limit(@gap) or in_rows < @row_total or in_columns < @column_total
+    }
+  }
+
   match @limit() {
     :at_least(:rows, least) => in_rows >= least
     :at_least(:columns, least) => in_columns >= least
@@ -118,6 +174,8 @@ pub fn conflict_in(puzzle: Puzzle, take comparison: Comparison) -> Conflict? {
   comparison.drop_missing(puzzle)
   rows = chosen(comparison.has_line[..puzzle.height()])
   columns = chosen(comparison.has_line[puzzle.height()..])
+  larger = comparison.larger
+  are_rows_larger = if rows.is_empty() { not larger.has_columns } else { larger.has_rows }
   Conflict {
     row_total: comparison.row_total(puzzle),
     column_total: comparison.column_total(puzzle),
@@ -125,8 +183,18 @@ pub fn conflict_in(puzzle: Puzzle, take comparison: Comparison) -> Conflict? {
     are_columns_exact: columns.all(column => puzzle.column_clues[column].allows_one_int()),
     rows,
     columns,
-    too_large: if comparison.larger.has_rows { :rows } else { :columns },
+    grand_total: grand_total_in(larger, puzzle.grand_clue),
+    too_large: if are_rows_larger { :rows } else { :columns },
     gap: comparison.gap(puzzle),
+  }
+}
+
+fn grand_total_in(larger: Larger, clue: Clue) -> GrandTotal? {
+  is_exact = clue.low() == clue.high()
+  match larger {
+    :rows | :columns => none
+    :lines => GrandTotal { sum: clue.high(), is_exact, is_too_large: false }
+    :grand_total => GrandTotal { sum: clue.low(), is_exact, is_too_large: true }
   }
 }
 
@@ -199,7 +267,7 @@ fn chosen(flags: [Bool]) -> List<Size> {
 // side's lines meet their totals.
 type Limit = at_least(Side, i128) | at_most(Side, i128)
 
-// Returns the limit that the conflict's sentence states.
+// Returns the limit that the sentence states, for a conflict between rows and columns.
 fn Conflict.limit(self) -> Limit {
   // The limit rules out that side's total, and misses it by the gap.
   claim match result {
@@ -215,8 +283,17 @@ fn Conflict.limit(self) -> Limit {
   :at_least(other, @lines(other).sum + @gap)
 }
 
+// Returns the nearest to its clue that the grand total can come.
+pub fn GrandTotal.limit(self, gap: Gap) -> i128 {
+  claim if @is_too_large { @sum - result == gap } else { result - @sum == gap }
+
+  if @is_too_large { @sum - gap } else { @sum + gap }
+}
+
 Conflict is Shown {
   fn text(self) -> Text {
+    if @grand_total is some(total) { return @sentence_about(total) }
+
     match @limit() {
       :at_least(side, least) => "{@lines(side).demand()}, but the cells there hold at least {least}"
       :at_most(side, most) => {
@@ -228,11 +305,28 @@ Conflict is Shown {
   }
 }
 
+fn Conflict.sentence_about(self, total: GrandTotal) -> Text {
+  demand = "the grand total must be {qualifier(total.is_exact, total.is_too_large)}{total.sum}"
+  bound = if total.is_too_large { "at most" } else { "at least" }
+  var sentence = "{demand}, but the cells hold {bound} {total.limit(@gap)}"
+  if not @rows.is_empty() { sentence.add(" if {@lines(:rows).demand()}") }
+  if not @columns.is_empty() {
+    sentence.add(" {if @rows.is_empty() { "if" } else { "and" }} {@lines(:columns).demand()}")
+  }
+
+  sentence
+}
+
+// Says whether the rows, or else the columns, are on the side that's too large.
+pub fn Conflict.are_too_large(self, lines: Side) -> Bool {
+  if @grand_total is some(total) { not total.is_too_large } else { lines == @too_large }
+}
+
 // One side of a conflict, as a message names it.
 type Lines { noun: Str, indexes: [Size], sum: Sum, is_exact: Bool, is_too_large: Bool }
 
 fn Conflict.lines(self, side: Side) -> Lines {
-  is_too_large = side == @too_large
+  is_too_large = @are_too_large(side)
   match side {
     :rows => Lines {
       noun: "row",

@@ -5,7 +5,7 @@
 // passes an amount to a column by raising the cell where they cross, and a column passes it to a
 // row by lowering that cell.
 
-import ./clue { ceiling }
+import ./clue { ceiling, largest }
 import ./grid { Amount, Cells, Grid, Span }
 import ./puzzle { cell_of, column_sum, row_sum }
 
@@ -214,6 +214,17 @@ pub fn Draft.release(edit self, row: Size, column: Size) {
   proved require @grid.has_cell(row, column)
 
   @is_held[row][column] = false
+}
+
+// Gives the grand total narrower bounds, which it's already within.
+pub fn Draft.limit_grand_total(edit self, bounds: Span) {
+  spec corner = (old @grid).corner()
+  proved require bounds.has(@values[corner.0][corner.1]) and 0 <= bounds.low <= largest
+  proved require not @grid.bounds[corner.0][corner.1].is_single()
+
+  (row, column) = @grid.corner()
+  @grid.limit_grand_total(bounds)
+  @slack[row][column] = Slack.new(bounds, @values[row][column])
 }
 
 // Gives a cell another value within its bounds, and leaves its row and column to make up for that.

@@ -44,6 +44,7 @@ pub fn Grid.has_cell(self, row: Int, column: Int) -> Bool {
 // No grand total passes either end of this, so it never takes part in a conflict.
 const any_grand_total = Span { low: 0, high: ceiling }
 
+// Makes the grid for all of a puzzle's clues except the grand total's.
 pub fn Grid.new(puzzle: Puzzle) -> Grid {
   var bounds = List<List<Span>>()
   for row, in_row in puzzle.bounds {
@@ -58,6 +59,16 @@ pub fn Grid.new(puzzle: Puzzle) -> Grid {
 
   bounds.push(puzzle.column_clues.map(clue => total_span(clue)) + [any_grand_total])
   Grid { bounds, column_count: puzzle.width() + 1 }
+}
+
+// Returns the row and the column of the cell that holds the grand total.
+pub fn Grid.corner(self) -> (Size, Size) { (@height() - 1, @width() - 1) }
+
+pub fn Grid.limit_grand_total(edit self, bounds: Span) {
+  proved require 0 <= bounds.low <= largest
+
+  (row, column) = @corner()
+  @bounds[row][column] = bounds
 }
 
 // Returns the bounds of the cell that holds a row's or a column's total.

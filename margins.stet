@@ -23,6 +23,7 @@ pub type InputError = puzzles.InputError
 pub type Range = puzzles.Range
 pub type Table = puzzles.Table
 pub type Conflict = conflicts.Conflict
+pub type GrandTotal = conflicts.GrandTotal
 pub type Side = region.Side
 pub type Sum = puzzles.Sum
 pub type Gap = conflicts.Gap

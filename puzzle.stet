@@ -21,13 +21,15 @@ Range is Shown {
   }
 }
 
-pub type Total = row(Int) | column(Int)
+// The grand total is the sum of all the cells.
+pub type Total = row(Int) | column(Int) | grand
 
 Total is Shown {
   fn text(self) -> Text {
     match self {
       :row(row) => "the total of row {row}"
       :column(column) => "the total of column {column}"
+      :grand => "the grand total"
     }
   }
 }
@@ -81,6 +83,7 @@ pub type Puzzle {
   pub readonly row_totals: List<Int>,
   pub readonly column_totals: List<Int>,
 
+  pub readonly grand_clue: Clue,
   pub readonly bounds: List<List<Range>>,
 }
   claim are_lower_ends(@row_totals, @row_clues) and are_lower_ends(@column_totals, @column_clues)
@@ -103,13 +106,14 @@ pub fn Puzzle.of_size(height: Size, width: Size) -> Puzzle {
     column_clues: List.filled(width, Clue.unknown),
     row_totals: List.filled(height, 0),
     column_totals: List.filled(width, 0),
+    grand_clue: :unknown,
     bounds: List.filled(height, List.filled(width, Range { low: 0, high: largest })),
   }
 }
 
 // Says whether nothing is known, except perhaps about the rows' and the columns' totals.
 pub spec fn Puzzle.has_only_line_clues(self) -> Bool {
-  every row in @bounds {
+  @grand_clue is :unknown and every row in @bounds {
     every bounds in row { bounds.low == 0 and bounds.high == Int.max_value() }
   }
 }
@@ -204,6 +208,7 @@ pub fn Puzzle.clue_for(self, total: Total) -> Clue? {
   match total {
     :row(row) => @row_clues.get(row)
     :column(column) => @column_clues.get(column)
+    :grand => @grand_clue
   }
 }
 
@@ -237,6 +242,7 @@ pub fn Puzzle.set_total(edit self, total: Total, clue: Clue) fails InputError {
       @column_clues[column] = clue
       @column_totals[column] = Int(clue.low())
     }
+    :grand => @grand_clue = clue
   }
 }
 
@@ -253,8 +259,12 @@ pub spec fn Puzzle.allows(self, table: Table) -> Bool {
 
 // Says whether a table is a valid answer to the puzzle.
 pub spec fn Puzzle.is_filling(self, table: Table) -> Bool {
-  @allows(table)
-    and (every row in 0..@height() { @meets_row(table, row) })
+  @allows(table) and @meets_lines(table) and @grand_clue.allows(grand_sum(table))
+}
+
+// Says whether a table keeps the total of each row and each column within its clue.
+pub spec fn Puzzle.meets_lines(self, table: Table) -> Bool {
+  (every row in 0..@height() { @meets_row(table, row) })
     and every column in 0..@width() { @meets_column(table, column) }
 }
 

@@ -36,7 +36,7 @@ pub fn ranges_of(edit draft: Draft) -> List<List<Span>> {
 }
 
 // Pushes a cell down and then up, as far as it goes. The next cell starts from the filling that
-// this leaves, since any filling will do.
+// this leaves, since any filling will do. If the cell can't leave a bound, its group is split.
 fn range_of(edit draft: Draft, edit groups: Groups, row: Size, column: Size) -> Span {
   proved require draft.is_balanced() and draft.holds_nothing() and draft.grid.has_cell(row, column)
   proved require groups.is_true_of(draft.grid)
@@ -50,13 +50,15 @@ fn range_of(edit draft: Draft, edit groups: Groups, row: Size, column: Size) -> 
 
   bounds = draft.grid.bounds[row][column]
   draft.hold(row, column)
-  if push(edit draft, row, column, bounds.low) is some(region) {
+  if push(edit draft, row, column, bounds.low) is some(region)
+      and draft.values[row][column] == bounds.high {
     groups.split(row, column, region, proof_only(draft))
   }
 
   low = draft.values[row][column]
   prove draft.grid.is_filling(draft.values)
-  if push(edit draft, row, column, bounds.high) is some(region) {
+  if push(edit draft, row, column, bounds.high) is some(region)
+      and draft.values[row][column] == bounds.low {
     groups.split(row, column, region, proof_only(draft))
   }
 

@@ -5,21 +5,28 @@ import margins { Clue, Puzzle, Table, Total }
 import random
 import ./model { allows, clue_for }
 
-pub data Published { rows: List<Clue>, columns: List<Clue>, cells: List<List<Clue>> }
+pub data Published {
+  rows: List<Clue>,
+  columns: List<Clue>,
+  cells: List<List<Clue>>,
+  grand: Clue = :unknown,
+}
 
 // Returns a table whose cells are all unknown.
-pub fn Published.new(rows: [Clue], columns: [Clue]) -> Published {
+pub fn Published.new(rows: [Clue], columns: [Clue], grand: Clue = :unknown) -> Published {
   Published {
+    grand,
     rows,
     columns,
     cells: List.filled(rows.size, List.filled(columns.size, Clue.unknown)),
   }
 }
 
-// Returns every total and its clue, with the rows first.
+// Returns every total and its clue, with the rows first and the grand total last.
 pub fn Published.totals(self) -> List<(Total, Clue)> {
   List.filled_by(@rows.size, row => (Total.row(row), @rows[row]))
     + List.filled_by(@columns.size, column => (Total.column(column), @columns[column]))
+    + [(Total.grand, @grand)]
 }
 
 pub fn Published.puzzle(self) -> Puzzle {
@@ -38,6 +45,7 @@ pub fn sum_of(table: Table, total: Total) -> Int {
   match total {
     :row(row) => table[row].sum()
     :column(column) => table.sum(values => values[column])
+    :grand => grand_sum(table)
   }
 }
 
@@ -66,7 +74,7 @@ pub fn most(clue: Clue) -> Int? {
 }
 
 fn Published.clues_over(self, row: Size, column: Size) -> List<Clue> {
-  [@cells[row][column], @rows[row], @columns[column]]
+  [@cells[row][column], @rows[row], @columns[column], @grand]
 }
 
 // Returns the row and the column of each cell that has no upper limit.
@@ -117,6 +125,7 @@ pub fn publish(table: Table, width: Size, blur: fn(Int) -> Clue) -> Published {
     rows: table.map(values => blur(values.sum())),
     columns: List.filled_by(width, column => blur(sum_of(table, :column(column)))),
     cells: table.map(values => values.map(value => blur(value))),
+    grand: blur(grand_sum(table)),
   }
 }
 
@@ -130,10 +139,11 @@ pub fn misprinted(edit rng: random.Rng, height: Size, width: Size) -> Published 
 }
 
 // Returns such a table that's small enough to search.
-pub fn small_published(edit rng: random.Rng) -> Published {
+pub fn small_published(edit rng: random.Rng, has_grand_total: Bool = true) -> Published {
   sizes = [0, 1, 1, 2, 2, 2, 2, 3, 3, 3, 3, 4]
   loop {
-    published = misprinted(edit rng, sizes[rng.below(sizes.size)], sizes[rng.below(sizes.size)])
+    var published = misprinted(edit rng, sizes[rng.below(sizes.size)], sizes[rng.below(sizes.size)])
+    if not has_grand_total { published.grand = :unknown }
     var mixes: i128 = 1
     for row in 0..published.rows.size {
       for column in 0..published.columns.size {

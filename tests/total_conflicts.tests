@@ -3,7 +3,7 @@
 import margins { Clue, Conflict, Puzzle }
 import random
 import ./model { clue_for, cramped_problem }
-import ./published { Published, least, misprinted, most }
+import ./published { Published, grand_sum, least, misprinted, most, small_published }
 
 fn conflict_of(puzzle: Puzzle) -> Conflict? {
   _ = margins.fill(puzzle) catch conflict { return conflict }
@@ -14,12 +14,14 @@ fn sentence(puzzle: Puzzle) -> Text { "{conflict_of(puzzle) else return "no conf
 
 test "a conflict takes the nearest ends of rounded totals, and leaves out a missing one" {
   (ten, five) = (Clue.rounded(10, 5), Clue.rounded(5, 5))
-  puzzle = Published.new([ten, ten, :unknown], [five, five]).puzzle()
+  puzzle =
+    Published.new([ten, ten, :unknown], [five, five], each(Clue.unknown, Clue.known(100))).puzzle()
   expect margins.fill(puzzle) fails Conflict {
     rows: [0, 1],
     columns: [0, 1],
     row_total: 16,
     column_total: 14,
+    grand_total: none,
     too_large: :rows,
     gap: 2,
     ..,
@@ -34,6 +36,43 @@ test "a bounded total conflicts with its own cells" {
   var puzzle = Published.new([:at_most(3)], [:unknown]).puzzle()
   puzzle.set(0, 0, :known(5))
   expect sentence(puzzle) == "row 0 must add up to at most 3, but the cells there hold at least 5"
+}
+
+test "the grand total is weighed against the rows that limit it" {
+  (clue, gap, expected) = each(
+    (
+      Clue.rounded(15, 5),
+      3,
+      "at least 13, but the cells hold at most 10 if rows 0 and 1 must add up to at most 10",
+    ),
+    (
+      Clue.at_most(7),
+      2,
+      "at most 7, but the cells hold at least 9 if rows 0 and 1 must add up to at least 9",
+    ),
+  )
+
+  puzzle = Published.new([:known(4), :between(5, 6)], [:unknown, :unknown], clue).puzzle()
+  conflict = conflict_of(puzzle) else panic("the rows add up to 9 or 10")
+  expect conflict.grand_total is not none and conflict.gap == gap
+  expect conflict.rows == [0, 1] and conflict.columns.is_empty()
+  expect (conflict.too_large is :rows) == (gap == 2)
+  expect "{conflict}" == "the grand total must be {expected}"
+}
+
+test "the grand total can conflict with rows and columns together, with columns, or with no line" {
+  var puzzle = Published.new([:known(2), :unknown], [:at_most(3), :unknown], :known(9)).puzzle()
+  puzzle.set(1, 1, :known(1))
+  expect sentence(puzzle)
+    == "the grand total must be 9, but the cells hold at most 6"
+      + " if row 0 must add up to 2 and column 0 must add up to at most 3"
+
+  puzzle = Published.new([:unknown], [:known(3)], :known(2)).puzzle()
+  expect conflict_of(puzzle)?.too_large == :columns
+  expect sentence(puzzle)
+    == "the grand total must be 2, but the cells hold at least 3 if column 0 must add up to 3"
+  expect sentence(Published.new([], [], :known(5)).puzzle())
+    == "the grand total must be 5, but the cells hold at most 0"
 }
 
 const largest = Int.max_value()
@@ -57,6 +96,14 @@ test "a missing total isn't named if its own cells keep it small" {
   expect conflict_of(puzzle)?.columns == [Size(1 - small)]
   for row in 0..3 { puzzle.set(row, 1 - small, :at_most(largest - 2)) }
   expect margins.fill(puzzle) fails Conflict { rows: [0, 1, 2], columns: [], gap: 3, .. }
+}
+
+test "the grand total's clue isn't cut off at the largest Int" {
+  var puzzle = Puzzle.new([largest, 3], [3, largest])
+  puzzle.set_total(:grand, each(Clue.at_least(largest), Clue.rounded(largest, 7)))
+  expect conflict_of(puzzle) is none
+  puzzle.set_total(:grand, :at_most(largest))
+  expect conflict_of(puzzle)?.gap == 3
 }
 
 // No sum in the drawn tables comes near this, so it stands for an upper end that isn't given.
@@ -121,10 +168,13 @@ fn figure(clues: [Clue], is_lower: Bool) -> Text {
 
 // Works out a conflict's gap afresh, from the totals that it names.
 fn gap_between(published: Published, rows: Party, columns: Party) -> Int {
+  // The grand total is the other side if the rows and the columns are on the same one.
+  grand_sign = -(rows.sign() + columns.sign()) / 2
   var gap = rows.sign() * rows.sum() + columns.sign() * columns.sum()
+  gap += grand_sign * end_of(published.grand, grand_sign > 0)
   for row, clues in published.cells {
     for column, clue in clues {
-      var count = 0
+      var count = grand_sign
       if rows.lines.has(row) { count += rows.sign() }
       if columns.lines.has(column) { count += columns.sign() }
       gap -= count * end_of(clue, count < 0)
@@ -134,14 +184,39 @@ fn gap_between(published: Published, rows: Party, columns: Party) -> Int {
   gap
 }
 
+fn grand_sentence(clue: Clue, rows: Party, columns: Party, gap: Int) -> Text {
+  held = if rows.is_too_large {
+    "at least {end_of(clue, false) + gap}"
+  } else {
+    "at most {least(clue) - gap}"
+  }
+
+  demands = [rows, columns].filter(party => not party.lines.is_empty()).map(party => party.demand())
+  condition = if demands.is_empty() { "" } else { " if {demands.join(" and ")}" }
+  "the grand total must be {figure([clue], not rows.is_too_large)}, but the cells hold {held}{condition}"
+}
+
 fn expect_true_report(published: Published, conflict: Conflict) {
-  rows = Party.new("row", conflict.rows, published.rows, conflict.too_large is :rows)
-  columns = Party.new("column", conflict.columns, published.columns, conflict.too_large is :columns)
+  (are_rows_large, are_columns_large) = match conflict.grand_total {
+    some(total) => (not total.is_too_large, not total.is_too_large)
+    none => (conflict.too_large is :rows, conflict.too_large is :columns)
+  }
+
+  rows = Party.new("row", conflict.rows, published.rows, are_rows_large)
+  columns = Party.new("column", conflict.columns, published.columns, are_columns_large)
   expect conflict.row_total == rows.sum() and conflict.column_total == columns.sum()
   expect conflict.gap == gap_between(published, rows, columns)
 
   named = rows.clues + columns.clues
   expect not named.has(:unknown)
+  otherwise = conflict_of(Published { ..published, grand: :unknown }.puzzle())
+  if conflict.grand_total is not none {
+    expect otherwise is none
+    expect "{conflict}" == grand_sentence(published.grand, rows, columns, Int(conflict.gap))
+    return
+  }
+
+  expect otherwise == conflict
   match simplest_kind(published) {
     :all_lines =>
       expect named == (published.rows + published.columns).filter(clue => clue != :unknown)
@@ -207,4 +282,20 @@ test "the drawn tables have every kind of conflict, with totals that aren't exac
   }
 
   expect counts.size == 3 and counts.values().all(count => count >= 10)
+}
+
+test "the grand total's gap is the distance to the nearest one that's possible" (seed: u32) {
+  var rng = random.new(seed)
+  for _ in 0..5 {
+    var published = small_published(edit rng, has_grand_total: false)
+    sums = published.fillings().map(table => grand_sum(table))
+    (some(smallest), some(greatest)) = (sums.min(), sums.max()) else continue
+
+    published.grand = clue_for(edit rng, rng.below(greatest + 5), 2)
+    over = smallest - end_of(published.grand, false)
+    is_limited = Published { ..published, grand: :unknown }.unlimited_cells().is_empty()
+    under = if is_limited { least(published.grand) - greatest } else { 0 }
+    expect (checked_conflict(published).map(conflict => Int(conflict.gap)) else 0)
+      == max(max(over, under), 0)
+  }
 }
