@@ -1,5 +1,5 @@
 // Fills a table of whole numbers to match its row and column totals, and finds the tightest range
-// for each cell.
+// for each cell and each total.
 
 pub module
 
@@ -11,9 +11,10 @@ import ./conflict as conflicts
 import ./fillings as listing
 import ./grid { Span, table_in }
 import ./order { comes_before }
-import ./puzzle as puzzles { grand_sum }
+import ./puzzle as puzzles { grand_sum, sum_of }
 import ./ranges { ranges_of }
 import ./region
+import ./totals as sums { are_in_order }
 
 pub type Puzzle = puzzles.Puzzle
 pub type Clue = clues.Clue
@@ -21,6 +22,9 @@ pub type Total = puzzles.Total
 pub type Fault = clues.Fault
 pub type InputError = puzzles.InputError
 pub type Range = puzzles.Range
+pub type SumRange = puzzles.SumRange
+pub type TotalRanges = sums.TotalRanges
+pub type ForcedTotal = sums.ForcedTotal
 pub type Table = puzzles.Table
 pub type Conflict = conflicts.Conflict
 pub type GrandTotal = conflicts.GrandTotal
@@ -47,9 +51,11 @@ pub data Solution {
   filling: Table,
   ranges: List<List<Range>>,  // Every cell has one, and a known cell's is just its value.
   forced: List<ForcedCell>,   // These are in reading order.
+  totals: TotalRanges,
+  forced_totals: List<ForcedTotal>,  // Rows come first, then columns, then the grand total.
 }
 
-// Returns one filling, the tightest range for each cell, and the cells that are forced.
+// Returns one filling, the tightest range for each cell and total, and those that are forced.
 pub fn solve(puzzle: Puzzle) -> Solution fails Conflict {
   claim terminates
   claim if fails Conflict(conflict) { conflict.explains(puzzle) }
@@ -60,6 +66,12 @@ pub fn solve(puzzle: Puzzle) -> Solution fails Conflict {
 
   claim if succeeds { are_forced_cells(result.forced, puzzle, result.ranges) }
   claim if succeeds { are_in_reading_order(result.forced) }
+  claim if succeeds { result.totals.are_tightest(puzzle) }
+  claim if succeeds {
+    are_in_order(result.forced_totals) and every total: ForcedTotal {
+      result.forced_totals.has(total) == result.totals.force(total, puzzle)
+    }
+  }
 
   var draft = balanced_draft(puzzle)
   lower_grand_total(edit draft)
@@ -67,7 +79,14 @@ pub fn solve(puzzle: Puzzle) -> Solution fails Conflict {
   spans = ranges_of(edit draft)
   ranges =
     spans[..puzzle.height()].map(in_row => in_row[..puzzle.width()].map(span => range_of(span)))
-  Solution { filling, forced: forced_cells(puzzle, ranges), ranges }
+  totals = TotalRanges.new(puzzle, spans)
+  Solution {
+    filling,
+    forced: forced_cells(puzzle, ranges),
+    ranges,
+    forced_totals: totals.forced(puzzle),
+    totals,
+  }
 }
 
 fn range_of(span: Span) -> Range { Range { low: Int(span.low), high: Int(span.high) } }
@@ -178,6 +197,16 @@ pub proof fn forced_means_every_filling_agrees(puzzle: Puzzle, cell: ForcedCell)
   claim if solve(puzzle) returns solution {
     solution.forced.has(cell) == every table: Table {
       if puzzle.is_filling(table) { table[cell.row][cell.column] == cell.value }
+    }
+  }
+}
+
+// So is a total.
+pub proof fn forced_total_means_every_filling_agrees(puzzle: Puzzle, forced: ForcedTotal) {
+  require puzzle.clue_for(forced.total) is not none and not puzzle.is_given(forced.total)
+  claim if solve(puzzle) returns solution {
+    solution.forced_totals.has(forced) == every table: Table {
+      if puzzle.is_filling(table) { sum_of(table, forced.total) == forced.value }
     }
   }
 }

@@ -16,6 +16,17 @@ pub fn Range.has(self, value: Int) -> Bool { @low <= value <= @high }
 pub fn Range.is_single(self) -> Bool { @low == @high }
 
 Range is Shown {
+  fn text(self) -> Text { "{SumRange { low: @low, high: @high }}" }
+}
+
+// The same for the grand total, whose ends may not fit in an Int.
+pub data SumRange { low: Sum, high: Sum } where 0 <= low <= high
+
+pub fn SumRange.has(self, value: i128) -> Bool { @low <= value <= @high }
+
+pub fn SumRange.is_single(self) -> Bool { @low == @high }
+
+SumRange is Shown {
   fn text(self) -> Text {
     if @is_single() { "{@low}" } else { "{@low} to {@high}" }
   }
@@ -212,6 +223,12 @@ pub fn Puzzle.clue_for(self, total: Total) -> Clue? {
   }
 }
 
+// Says whether a total's clue allows just one value.
+pub fn Puzzle.is_given(self, total: Total) -> Bool {
+  clue = @clue_for(total) else return false
+  if total is :grand { clue.low() == clue.high() } else { clue.allows_one_int() }
+}
+
 // Says what's known about a total, in place of any earlier clue for it.
 pub fn Puzzle.set_total(edit self, total: Total, clue: Clue) fails InputError {
   spec exists = (old self).clue_for(total) is not none
@@ -309,4 +326,21 @@ pub spec fn Puzzle.is_range_of(self, row: Int, column: Int, range: Range) -> Boo
     })
     and (any table: Table { @is_filling(table) and table[row][column] == range.low })
     and (any table: Table { @is_filling(table) and table[row][column] == range.high })
+}
+
+pub spec fn sum_of(table: Table, total: Total) -> Int {
+  match total {
+    :row(row) => row_sum(table, row)
+    :column(column) => column_sum(table, column)
+    :grand => grand_sum(table)
+  }
+}
+
+// Says whether two numbers are the least and the most that a total is in any filling.
+pub spec fn Puzzle.are_ends_of(self, total: Total, low: Int, high: Int) -> Bool {
+  (every table: Table {
+    if @is_filling(table) { low <= sum_of(table, total) <= high }
+  })
+    and (any table: Table { @is_filling(table) and sum_of(table, total) == low })
+    and (any table: Table { @is_filling(table) and sum_of(table, total) == high })
 }

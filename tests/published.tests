@@ -73,6 +73,8 @@ pub fn most(clue: Clue) -> Int? {
   value
 }
 
+pub fn is_given(clue: Clue) -> Bool { most(clue) == least(clue) }
+
 fn Published.clues_over(self, row: Size, column: Size) -> List<Clue> {
   [@cells[row][column], @rows[row], @columns[column], @grand]
 }
