@@ -64,6 +64,8 @@ internal fn Clue.fault(self) -> Fault? {
   }
 }
 
+pub fn Clue.has_upper_end(self) -> Bool { self is not :unknown | :at_least(_) }
+
 // Returns the least number that a valid clue allows.
 internal fn Clue.low(self) -> i128 {
   match self {

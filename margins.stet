@@ -66,7 +66,10 @@ pub fn solve(puzzle: Puzzle) -> Solution fails Conflict {
 
   claim if succeeds { are_forced_cells(result.forced, puzzle, result.ranges) }
   claim if succeeds { are_in_reading_order(result.forced) }
-  claim if succeeds { result.totals.are_tightest(puzzle) }
+  claim if succeeds {
+    result.totals.are_tightest(puzzle) and result.totals.mark_the_unlimited(puzzle)
+  }
+
   claim if succeeds {
     are_in_order(result.forced_totals) and every total: ForcedTotal {
       result.forced_totals.has(total) == result.totals.force(total, puzzle)
@@ -77,8 +80,7 @@ pub fn solve(puzzle: Puzzle) -> Solution fails Conflict {
   lower_grand_total(edit draft)
   filling = table_in(draft.values)
   spans = ranges_of(edit draft)
-  ranges =
-    spans[..puzzle.height()].map(in_row => in_row[..puzzle.width()].map(span => range_of(span)))
+  ranges = cell_ranges(puzzle, spans)
   totals = TotalRanges.new(puzzle, spans)
   Solution {
     filling,
@@ -89,12 +91,24 @@ pub fn solve(puzzle: Puzzle) -> Solution fails Conflict {
   }
 }
 
-fn range_of(span: Span) -> Range { Range { low: Int(span.low), high: Int(span.high) } }
+// Reads the ranges of a puzzle's own cells from those of its grid.
+fn cell_ranges(puzzle: Puzzle, spans: [List<Span>]) -> List<List<Range>> {
+  List.filled_by(puzzle.height(), row => List.filled_by(puzzle.width(), column => {
+    span = spans[row][column]
+    Range {
+      low: Int(span.low),
+      high: Int(span.high),
+      is_unlimited: puzzle.is_unlimited(row, column),
+    }
+  }))
+}
 
 pub spec fn are_ranges_of(ranges: [List<Range>], puzzle: Puzzle) -> Bool {
   every row, in_row in ranges {
-    in_row.size == puzzle.width()
-      and every column, range in in_row { puzzle.is_range_of(row, column, range) }
+    in_row.size == puzzle.width() and every column, range in in_row {
+      puzzle.is_range_of(row, column, range)
+        and range.is_unlimited == puzzle.is_unlimited(row, column)
+    }
   }
 }
 

@@ -8,19 +8,22 @@ pub type Table = List<List<Int>>
 // A sum of Ints. It has room for 2^62 of them, which is more than fit in memory.
 pub type Sum = i128 where -(1 << 125) <= it <= 1 << 125
 
-// The whole numbers from low to high, with both ends included.
-pub data Range { low: Int, high: Int } where 0 <= low <= high
+// The whole numbers from low to high, with both ends included. A range is unlimited if no clue
+// gives it an upper limit, and `high` is then just the most that the largest Int leaves room for.
+pub data Range { low: Int, high: Int, is_unlimited: Bool = false } where 0 <= low <= high
 
 pub fn Range.has(self, value: Int) -> Bool { @low <= value <= @high }
 
 pub fn Range.is_single(self) -> Bool { @low == @high }
 
 Range is Shown {
-  fn text(self) -> Text { "{SumRange { low: @low, high: @high }}" }
+  fn text(self) -> Text {
+    "{SumRange { low: @low, high: @high, is_unlimited: @is_unlimited }}"
+  }
 }
 
 // The same for the grand total, whose ends may not fit in an Int.
-pub data SumRange { low: Sum, high: Sum } where 0 <= low <= high
+pub data SumRange { low: Sum, high: Sum, is_unlimited: Bool = false } where 0 <= low <= high
 
 pub fn SumRange.has(self, value: i128) -> Bool { @low <= value <= @high }
 
@@ -28,7 +31,13 @@ pub fn SumRange.is_single(self) -> Bool { @low == @high }
 
 SumRange is Shown {
   fn text(self) -> Text {
-    if @is_single() { "{@low}" } else { "{@low} to {@high}" }
+    if @is_single() {
+      "{@low}"
+    } else if @is_unlimited {
+      "{@low} or more"
+    } else {
+      "{@low} to {@high}"
+    }
   }
 }
 
@@ -96,10 +105,14 @@ pub type Puzzle {
 
   pub readonly grand_clue: Clue,
   pub readonly bounds: List<List<Range>>,
+  pub readonly has_upper_end: List<List<Bool>>,  // Whether each cell's own clue has one.
 }
   claim are_lower_ends(@row_totals, @row_clues) and are_lower_ends(@column_totals, @column_clues)
   claim @bounds.size == @row_totals.size
   claim every row in @bounds { row.size == @column_totals.size }
+  claim @has_upper_end.size == @row_totals.size
+  claim every row in @has_upper_end { row.size == @column_totals.size }
+  claim @grand_clue.is_valid()
 
 pub spec fn are_lower_ends(totals: [Int], clues: [Clue]) -> Bool {
   totals.size == clues.size
@@ -119,14 +132,17 @@ pub fn Puzzle.of_size(height: Size, width: Size) -> Puzzle {
     column_totals: List.filled(width, 0),
     grand_clue: :unknown,
     bounds: List.filled(height, List.filled(width, Range { low: 0, high: largest })),
+    has_upper_end: List.filled(height, List.filled(width, false)),
   }
 }
 
 // Says whether nothing is known, except perhaps about the rows' and the columns' totals.
 pub spec fn Puzzle.has_only_line_clues(self) -> Bool {
-  @grand_clue is :unknown and every row in @bounds {
-    every bounds in row { bounds.low == 0 and bounds.high == Int.max_value() }
-  }
+  @grand_clue is :unknown
+    and (every row in @has_upper_end { not row.has(true) })
+    and every row in @bounds {
+      every bounds in row { bounds.low == 0 and bounds.high == Int.max_value() }
+    }
 }
 
 // Makes a puzzle with exact row and column totals, in which every cell is unknown.
@@ -190,9 +206,12 @@ pub fn Puzzle.set(edit self, row: Int, column: Int, clue: Clue) fails InputError
     every value: Int { @bounds[row][column].has(value) == clue.allows(value) }
   }
 
+  claim if succeeds { @has_upper_end[row][column] == clue.has_upper_end() }
   claim every r in 0..@height() {
     every c in 0..@width() {
-      (r == row and c == column) or @bounds[r][c] == (old @bounds)[r][c]
+      (r == row and c == column)
+        or (@bounds[r][c] == (old @bounds)[r][c]
+          and @has_upper_end[r][c] == (old @has_upper_end)[r][c])
     }
   }
 
@@ -212,6 +231,16 @@ pub fn Puzzle.set(edit self, row: Int, column: Int, clue: Clue) fails InputError
   if not @has_cell(row, column) { fail :no_such_cell(row, column) }
   if clue.fault() is some(fault) { fail cell_error(row, column, fault) }
   @bounds[row][column] = Range { low: Int(clue.low()), high: Int(clue.int_high()) }
+  @has_upper_end[row][column] = clue.has_upper_end()
+}
+
+// Says whether a cell gets no upper limit from its own clue, or from any of its totals'.
+pub fn Puzzle.is_unlimited(self, row: Int, column: Int) -> Bool {
+  @has_cell(row, column)
+    and not @row_clues[row].has_upper_end()
+    and not @column_clues[column].has_upper_end()
+    and not @grand_clue.has_upper_end()
+    and not @has_upper_end[row][column]
 }
 
 // Returns what's known about a total, or none if the table has no such total.
@@ -239,7 +268,7 @@ pub fn Puzzle.set_total(edit self, total: Total, clue: Clue) fails InputError {
     other == total or @clue_for(other) == (old self).clue_for(other)
   }
 
-  claim @bounds == old @bounds
+  claim @bounds == old @bounds and @has_upper_end == old @has_upper_end
   claim if fails InputError(error) {
     match error {
       :no_such_total(named) => named == total and not exists

@@ -19,18 +19,44 @@ pub spec fn TotalRanges.are_tightest(self, puzzle: Puzzle) -> Bool {
     and puzzle.are_ends_of(:grand, @grand.low, @grand.high)
 }
 
+// Says whether the ranges that are called unlimited are just those with an unlimited cell.
+pub spec fn TotalRanges.mark_the_unlimited(self, puzzle: Puzzle) -> Bool {
+  (height, width) = (puzzle.height(), puzzle.width())
+  @fit(puzzle)
+    and (every row in 0..height {
+      @rows[row].is_unlimited == any column in 0..width { puzzle.is_unlimited(row, column) }
+    })
+    and (every column in 0..width {
+      @columns[column].is_unlimited == any row in 0..height { puzzle.is_unlimited(row, column) }
+    })
+    and @grand.is_unlimited == any row in 0..height {
+      any column in 0..width { puzzle.is_unlimited(row, column) }
+    }
+}
+
 // Reads the totals' ranges from those of the cells in the puzzle's grid.
 internal fn TotalRanges.new(puzzle: Puzzle, spans: [List<Span>]) -> TotalRanges {
   (height, width) = (puzzle.height(), puzzle.width())
   corner = spans[height][width]
+  rows = List.filled_by(height, row => {
+    negated(spans[row][width], any column in 0..width { puzzle.is_unlimited(row, column) })
+  })
+
+  columns = List.filled_by(width, column => {
+    negated(spans[height][column], any row in 0..height { puzzle.is_unlimited(row, column) })
+  })
+
+  is_unlimited = rows.any(range => range.is_unlimited)
   TotalRanges {
-    rows: List.filled_by(height, row => negated(spans[row][width])),
-    columns: List.filled_by(width, column => negated(spans[height][column])),
-    grand: SumRange { low: corner.low, high: corner.high },
+    rows,
+    columns,
+    grand: SumRange { low: corner.low, high: corner.high, is_unlimited },
   }
 }
 
-fn negated(span: Span) -> Range { Range { low: Int(-span.high), high: Int(-span.low) } }
+fn negated(span: Span, is_unlimited: Bool) -> Range {
+  Range { low: Int(-span.high), high: Int(-span.low), is_unlimited }
+}
 
 // A total that its clue left open, but that has the same value in every filling.
 pub data ForcedTotal { total: Total, value: Sum }

@@ -1,5 +1,5 @@
 // A slow, plain account of tables whose totals have clues, which calls none of the package's
-// solving code. Its numbers are all far below the largest Int.
+// solving code. Its clues are all far below the largest Int.
 
 import margins { Clue, Puzzle, Table, Total }
 import random
@@ -57,7 +57,14 @@ pub fn Published.is_filled_by(self, table: Table) -> Bool {
     }
   }
 
-  @totals().all(((total, clue)) => allows(clue, sum_of(table, total)))
+  is_vast = table.sum(values => i128(values.sum())) > Int.max_value()
+  @totals().all(((total, clue)) => {
+    if total is :grand and is_vast {
+      most(clue) is none
+    } else {
+      allows(clue, sum_of(table, total))
+    }
+  })
 }
 
 pub fn least(clue: Clue) -> Int {

@@ -111,7 +111,7 @@ fn range_of(solution: Solution, total: Total) -> SumRange {
     :grand => return solution.totals.grand
   }
 
-  SumRange { low: range.low, high: range.high }
+  SumRange { low: range.low, high: range.high, is_unlimited: range.is_unlimited }
 }
 
 fn has_cell(total: Total, row: Int, column: Int) -> Bool {
@@ -130,7 +130,8 @@ test "ranges and forced totals agree with a list of every filling" (seed: u32) {
       for column, range in ranges {
         values = fillings.map(table => table[row][column])
         expect range.low == values.min()
-        if not unlimited.has((row, column)) { expect range.high == values.max() }
+        expect range.is_unlimited == unlimited.has((row, column))
+        if not range.is_unlimited { expect range.high == values.max() }
       }
     }
 
@@ -138,9 +139,8 @@ test "ranges and forced totals agree with a list of every filling" (seed: u32) {
     for (total, clue) in published.totals() {
       (range, sums) = (range_of(solution, total), fillings.map(table => sum_of(table, total)))
       expect Int(range.low) == sums.min()
-      if not unlimited.any(((row, column)) => has_cell(total, row, column)) {
-        expect Int(range.high) == sums.max()
-      }
+      expect range.is_unlimited == unlimited.any(((row, column)) => has_cell(total, row, column))
+      if not range.is_unlimited { expect Int(range.high) == sums.max() }
 
       if sums.min() == sums.max() and not is_given(clue) {
         forced.push(ForcedTotal { total, value: sums[0] })
@@ -181,15 +181,48 @@ test "a total of a larger table can be given either end of its range" (seed: u32
     value => clue_for(edit rng, value, 9),
   )
   solution = margins.solve(published.puzzle())
-  unlimited = published.unlimited_cells()
   for (total, _) in published.totals() {
     range = range_of(solution, total)
-    is_unlimited = unlimited.any(((row, column)) => has_cell(total, row, column))
-    for end in [range.low, if is_unlimited { 1 << 60 } else { range.high }] {
+    for end in [range.low, min(range.high, Int.max_value())] {
       var puzzle = published.puzzle()
       puzzle.set_total(total, :known(Int(end)))
       table = margins.fill(puzzle)
       expect published.is_filled_by(table) and sum_of(table, total) == end
     }
   }
+}
+
+test "a range with no upper limit says so, until the grand total gives it one" {
+  var puzzle = Puzzle.of_size(2, 2)
+  puzzle.set_total(:row(0), :known(5))
+  puzzle.set_total(:column(0), :known(3))
+  solution = margins.solve(puzzle)
+  expect "{solution.ranges}" == "[[0 to 3, 2 to 5], [0 to 3, 0 or more]]"
+  expect "{solution.totals.rows} {solution.totals.columns}" == "[5, 0 or more] [3, 2 or more]"
+  expect "{solution.totals.grand}" == "5 or more"
+  expect solution.ranges[1][1].high == Int.max_value() - 2
+  expect solution.totals.grand.high == i128(Int.max_value()) + 3
+  expect solution.filling == [[3, 2], [0, 0]]
+  expect margins.fill_with(puzzle, 0, 0, 1) == [[1, 4], [2, 0]]
+  var fillings = margins.fillings(puzzle)
+  expect fillings.next() == [[0, 5], [3, 0]]
+  expect fillings.next() == [[0, 5], [3, 1]]
+
+  puzzle.set_total(:grand, :at_most(6))
+  expect margins.fillings(puzzle).list() == [[[2, 3], [1, 0]], [[3, 2], [0, 0]], [[3, 2], [0, 1]]]
+}
+
+test "a range that ends at the largest Int is only unlimited if no clue names that end" {
+  most = Int.max_value()
+  (clue, is_unlimited, text) = each(
+    (Clue.at_least(3), true, "3 or more"),
+    (Clue.between(3, most), false, "3 to 9223372036854775807"),
+    (Clue.at_least(most), true, "9223372036854775807"),
+  )
+
+  var puzzle = Puzzle.of_size(1, 1)
+  puzzle.set(0, 0, :known(1))
+  puzzle.set(0, 0, clue)
+  range = margins.solve(puzzle).ranges[0][0]
+  expect range.is_unlimited == is_unlimited and "{range}" == text
 }
