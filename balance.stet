@@ -178,18 +178,21 @@ fn shift_directly(edit draft: Draft) {
   (first, end) = if width <= height { (0, height) } else { (height, height + width) }
   for line in first..end {
     for other in neediest_across(draft, line) {
+      if draft.surplus[line] == 0 { break }
       (row, column) = (min(line, other), max(line, other))
       if draft.surplus[row] > 0 and draft.surplus[column] < 0 { draft.shift([row, column]) }
     }
   }
 }
 
-// Returns the lines that cross one at a free cell, with the furthest from its total first.
+// Returns the lines that cross one at a free cell and don't add up to 0, with the furthest first.
 fn neediest_across(draft: Draft, line: Size) -> List<Size> {
   proved require line < draft.surplus.size
   claim every other in result { do_cross(draft.grid, line, other) }
 
   // This doesn't use `sorted_by`, since every proof would then rest on its `assumed claim`.
-  ranked = draft.links[line].map(other => (-draft.surplus[other].abs(), other))
-  ranked.sorted().map(((_, other)) => other)
+  var ranked = draft.links[line].map(other => (-draft.surplus[other].abs(), other))
+  ranked.retain(((need, _)) => need != 0)
+  ranked.sort()
+  ranked.map(((_, other)) => other)
 }

@@ -92,15 +92,22 @@ fn Comparison.add_up(self, first: Size, clues: [Clue], is_larger: Bool) -> Sum {
 pub fn Comparison.gap(self, puzzle: Puzzle) -> i128 {
   proved require @fits(puzzle)
 
-  excess = signed(@row_total(puzzle), @larger.has_rows)
-    + signed(@column_total(puzzle), @larger.has_columns)
+  @excess(puzzle) - @allowance(puzzle)
+}
+
+// Returns the least by which the clues make the larger side exceed the other.
+pub fn Comparison.excess(self, puzzle: Puzzle) -> Sum {
+  proved require @fits(puzzle)
+
   grand_total = match @larger {
     :rows | :columns => i128(0)
     :lines => -puzzle.grand_clue.high()
     :grand_total => puzzle.grand_clue.low()
   }
 
-  excess + grand_total - @allowance(puzzle)
+  signed(@row_total(puzzle), @larger.has_rows)
+    + signed(@column_total(puzzle), @larger.has_columns)
+    + grand_total
 }
 
 fn signed(sum: Sum, is_larger: Bool) -> Sum {

@@ -202,8 +202,11 @@ fn grand_total_in(larger: Larger, clue: Clue) -> GrandTotal? {
 pub fn obvious_conflict(puzzle: Puzzle) -> Conflict? {
   claim if result is some(conflict) { conflict.explains(puzzle) }
 
-  if conflict_in(puzzle, Comparison.whole(puzzle, :rows)) is some(conflict) { return conflict }
-  if conflict_in(puzzle, Comparison.whole(puzzle, :columns)) is some(conflict) { return conflict }
+  // Both sides have every cell, so the cells needn't be read unless the totals differ.
+  for larger in [Larger.rows, Larger.columns] {
+    whole = Comparison.whole(puzzle, larger)
+    if whole.excess(puzzle) > 0 and conflict_in(puzzle, whole) is some(conflict) { return conflict }
+  }
 
   for line in 0..puzzle.line_count() {
     if conflict_in_line(puzzle, line) is some(conflict) { return conflict }

@@ -42,6 +42,8 @@ fn Slack.new(bounds: Span, value: Amount) -> Slack {
   Slack { can_rise: value < bounds.high, can_fall: value > bounds.low }
 }
 
+fn Slack.can_move(self) -> Bool { @can_rise or @can_fall }
+
 spec fn is_slack_of(slack: List<List<Slack>>, grid: Grid, values: Cells) -> Bool {
   grid.allows(values)
     and slack.size == grid.height()
@@ -145,40 +147,46 @@ pub spec fn Draft.agrees_except(self, table: Cells, row: Int, column: Int) -> Bo
 pub fn Draft.new(take grid: Grid) -> Draft {
   claim identical(result.grid, old grid) and result.holds_nothing()
 
-  height = grid.height()
-  values: Cells = grid.bounds.map(row => row.map(bounds => bounds.nearest_zero()))
-  surplus = List.filled_by(grid.line_count(), line => {
-    column = line - height
-    if column < 0 {
-      -values[line].sum(value => i128(value))
-    } else {
-      values.sum(row => i128(row[column]))
-    }
-  })
-
-  is_held = List.filled(height, List.filled(grid.width(), false))
-  slack = grid.bounds.map(row => row.map(bounds => Slack.new(bounds, bounds.nearest_zero())))
-  Draft { links: links_of(grid), grid, values, is_held, surplus, slack }
-}
-
-fn links_of(grid: Grid) -> List<List<Size>> {
-  claim are_links_of(result, grid)
-
-  height = grid.height()
-  var links = List.filled(grid.line_count(), List<Size>())
-  for row in 0..height {
-    invariant every line, others in links {
-      every other in others { do_cross(grid, line, other) }
-    }
-
-    for column in 0..grid.width() {
-      if grid.bounds[row][column].is_single() { continue }
-      links[row].push(height + column)
-      links[height + column].push(row)
-    }
+  // All the work on a row is done while it's in the cache.
+  var values = Cells(), slack = List<List<Slack>>(), surplus = List<i128>()
+  var column_sums = List.filled(grid.width(), i128(0))
+  for row in grid.bounds {
+    in_row = row.map(bounds => bounds.nearest_zero())
+    slack.push(row.map(bounds => Slack.new(bounds, bounds.nearest_zero())))
+    surplus.push(-in_row.sum(value => i128(value)))
+    for column, value in in_row { column_sums[column] += value }
+    values.push(in_row)
   }
 
-  links
+  surplus.append(column_sums)
+  is_held = List.filled(grid.height(), List.filled(grid.width(), false))
+  links = List.filled_by(grid.line_count(), line => links_of(slack, line))
+  Draft { surplus, grid, values, is_held, links, slack }
+}
+
+fn links_of(slack: [List<Slack>], line: Size) -> List<Size> {
+  height = slack.size
+  if line < height {
+    lines_where(height, slack[line].size, column => slack[line][column].can_move())
+  } else {
+    lines_where(0, height, row => slack[row][line - height].can_move())
+  }
+}
+
+// Returns some of the `count` lines from `first` on. Each is tested by its position among them.
+fn lines_where(first: Size, count: Size, is_linked: pure fn(Size) -> Bool) -> List<Size> {
+  var size = 0
+  for at in 0..count {
+    if is_linked(at) { size += 1 }
+  }
+
+  var lines = List<Size>()
+  lines.reserve(size)
+  for at in 0..count {
+    if is_linked(at) { lines.push(first + at) }
+  }
+
+  lines
 }
 
 // Returns the most that one line can pass to a line that crosses it.
