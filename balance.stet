@@ -1,17 +1,21 @@
 // Makes a draft's lines add up to 0.
 
-import ./comparison { Comparison }
-import ./conflict { Conflict, conflict_in, obvious_conflict }
+import ./comparison { Comparison, overfull_border_has_gap, tight_border_limits_grand_total }
+import ./conflict { Conflict, conflict_in, nearest_table_explains, obvious_conflict }
 import ./detours { shift_with_detours }
 import ./draft { Draft, do_cross }
-import ./grid { Amount, Cells, Grid, Span }
-import ./puzzle { Puzzle }
+import ./grid {
+  Amount, Cells, Grid, Span, any_grand_total, filling_fills_grid, grid_filling_fills_puzzle,
+  with_totals, without_totals,
+}
+import ./puzzle { Puzzle, Table, grand_sum }
 import ./region { Region, last_cell_makes_up, stuck_is_overfull }
 import ./search { find_chain }
 
 // Returns a draft that keeps to all of a puzzle's clues, and in which every line adds up to 0. The
 // grand total's clue comes last, so that it's only blamed if all the others can be met.
 pub fn balanced_draft(puzzle: Puzzle) -> Draft fails Conflict {
+  claim if succeeds { result.grid.has_clues_of(puzzle) }
   claim if succeeds { result.is_balanced() and result.holds_nothing() }
   claim if fails Conflict(conflict) { conflict.explains(puzzle) }
 
@@ -21,8 +25,7 @@ pub fn balanced_draft(puzzle: Puzzle) -> Draft fails Conflict {
   nearest = min(max(draft.values[row][column], bounds.low), bounds.high)
   draft.hold(row, column)
   if push(edit draft, row, column, nearest) is some(region) {
-    conflict = conflict_in(puzzle, Comparison.on_border(puzzle, region)) else never
-    fail conflict
+    fail grand_total_conflict(puzzle, region, proof_only(draft))
   }
 
   draft.release(row, column)
@@ -30,8 +33,40 @@ pub fn balanced_draft(puzzle: Puzzle) -> Draft fails Conflict {
   draft
 }
 
-// The same, but for the grand total's clue.
+// Returns the conflict for a region that has stopped a draft's grand total short of its clue.
+fn grand_total_conflict(puzzle: Puzzle, region: Region, draft: ProofOnly<Draft>) -> Conflict {
+  spec height = puzzle.height()
+  spec width = puzzle.width()
+  proved require draft.is_balanced() and draft.grid.has_line_clues_of(puzzle)
+  proved require region.is_tight_except(draft.grid, draft.values, height, width)
+  proved require match region.weight(draft.grid, height, width) {
+    -1 => draft.values[height][width] < puzzle.grand_clue.low()
+    1 => draft.values[height][width] > puzzle.grand_clue.high()
+    else => false
+  }
+
+  claim result.explains(puzzle)
+
+  border = Comparison.on_border(puzzle, region)
+  prove draft.grid.is_filling(draft.values)
+  proof tight_border_limits_grand_total(border, puzzle, region, draft.grid, draft.values)
+  prove border.exact_gap(puzzle) > 0
+  conflict = conflict_in(puzzle, border) else never
+
+  spec nearest = without_totals(draft.values, height, width)
+  proof grid_filling_fills_puzzle(draft.grid, puzzle, draft.values, nearest)
+  prove grand_sum(nearest) == draft.values[height][width]
+  proof nearest_table_explains(conflict, puzzle, nearest)
+  conflict
+}
+
+// Returns a balanced draft that keeps to all of a puzzle's clues except the grand total's.
 fn balance_lines(puzzle: Puzzle) -> Draft fails Conflict {
+  claim if succeeds {
+    result.grid.has_line_clues_of(puzzle)
+      and result.grid.bounds[puzzle.height()][puzzle.width()] == any_grand_total
+  }
+
   claim if succeeds { result.is_balanced() and result.holds_nothing() }
   claim if fails Conflict(conflict) { conflict.explains(puzzle) }
 
@@ -41,7 +76,7 @@ fn balance_lines(puzzle: Puzzle) -> Draft fails Conflict {
   spec grid = draft.grid
   shift_directly(edit draft)
   loop {
-    decreases draft.surplus.sum(amount => max(amount, 0))
+    decreases left_to_pass(draft.surplus)
     invariant identical(draft.grid, grid) and draft.holds_nothing()
 
     giver = draft.surplus.find_where(amount => amount > 0)
@@ -71,6 +106,7 @@ fn balance_lines(puzzle: Puzzle) -> Draft fails Conflict {
         prove draft.surplus == before
           .with_item_at(first, draft.surplus[first])
           .with_item_at(last, draft.surplus[last])
+        prove left_to_pass(draft.surplus) < left_to_pass(before)
       }
       :cut_off(region) => {
         proof stuck_is_overfull(
@@ -80,11 +116,19 @@ fn balance_lines(puzzle: Puzzle) -> Draft fails Conflict {
           if region.side is :rows { from } else { to },
         )
         prove region.is_overfull(grid)
-        conflict = conflict_in(puzzle, Comparison.on_border(puzzle, region)) else never
+        border = Comparison.on_border(puzzle, region)
+        proof overfull_border_has_gap(border, puzzle, region, grid)
+        conflict = conflict_in(puzzle, border) else never
         fail conflict
       }
     }
   }
+}
+
+spec fn left_to_pass(surplus: [Int]) -> Int {
+  claim result >= 0
+
+  surplus.sum(amount => max(amount, 0))
 }
 
 // Moves a held cell of a balanced draft as near to a goal within its bounds as the totals and the
@@ -109,8 +153,10 @@ pub fn push(edit draft: Draft, row: Size, column: Size, goal: Amount) -> Region?
     }
   }
 
+  claim (result is none) == (draft.values[row][column] == goal)
   claim if result is some(region) and draft.holds_only(row, column) {
-    region.is_tight(draft.grid, draft.values)
+    region.is_tight_except(draft.grid, draft.values, row, column)
+      and region.weight(draft.grid, row, column) == if goal > start { -1 } else { 1 }
   }
 
   draft.put(row, column, goal)
@@ -158,9 +204,51 @@ pub fn push(edit draft: Draft, row: Size, column: Size, goal: Amount) -> Region?
   none
 }
 
+// Returns a filling with the smallest grand total, of those that keep a balanced draft's held
+// cells.
+pub fn smallest_filling(edit draft: Draft, puzzle: ProofOnly<Puzzle>) -> Table {
+  spec width = puzzle.width()
+  proved require draft.is_balanced() and draft.grid.has_clues_of(puzzle)
+  proved require not draft.is_held[puzzle.height()][width]
+  claim identical(draft.grid, old draft.grid) and draft.is_held == old draft.is_held
+  claim draft.is_balanced() and puzzle.is_filling(result)
+  claim (old draft).agrees_with(with_totals(result, width))
+  claim every other: Table {
+    if puzzle.is_filling(other) and (old draft).keeps_held_cells(with_totals(other, width)) {
+      grand_sum(result) <= grand_sum(other)
+    }
+  }
+
+  lower_grand_total(edit draft)
+  table = draft.filling(puzzle)
+  prove every other: Table {
+    if puzzle.is_filling(other) and (old draft).keeps_held_cells(with_totals(other, width)) {
+      grand_sum(table) <= grand_sum(other)
+    }
+  } by {
+    filling_fills_grid(draft.grid, puzzle, other)
+    prove every cells: Cells {
+      if cells == with_totals(other, width) { grand_sum(table) <= grand_sum(other) }
+    } by {
+      prove draft.grid.is_filling(cells) and (old draft).agrees_with(cells)
+      prove draft.values[puzzle.height()][width] <= cells[puzzle.height()][width]
+    }
+  }
+
+  table
+}
+
 // Makes a balanced draft's grand total as small as the clues and the held cells allow.
-pub fn lower_grand_total(edit draft: Draft) {
-  proved require draft.is_balanced()
+fn lower_grand_total(edit draft: Draft) {
+  spec corner = (old draft).grid.corner()
+  proved require draft.is_balanced() and not draft.is_held[corner.0][corner.1]
+  claim identical(draft.grid, old draft.grid) and draft.is_held == old draft.is_held
+  claim draft.is_balanced() and (old draft).agrees_with(draft.values)
+  claim every table: Cells {
+    if draft.grid.is_filling(table) and (old draft).agrees_with(table) {
+      draft.values[corner.0][corner.1] <= table[corner.0][corner.1]
+    }
+  }
 
   (row, column) = draft.grid.corner()
   draft.hold(row, column)
@@ -191,7 +279,11 @@ fn neediest_across(draft: Draft, line: Size) -> List<Size> {
   claim every other in result { do_cross(draft.grid, line, other) }
 
   // This doesn't use `sorted_by`, since every proof would then rest on its `assumed claim`.
-  var ranked = draft.links[line].map(other => (-draft.surplus[other].abs(), other))
+  var ranked = draft.links[line].map(other => {
+    amount = draft.surplus[other]
+    (if amount > 0 { -amount } else { amount }, other)
+  })
+
   ranked.retain(((need, _)) => need != 0)
   ranked.sort()
   ranked.map(((_, other)) => other)

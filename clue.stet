@@ -98,3 +98,11 @@ pub proof fn rounded_allows_what_rounds_to_it(figure: Int, step: Int, value: Int
   spec nearest = if 2 * (value % step) < step { below } else { below + step }
   claim Clue.rounded(figure, step).allows(value) == (nearest == figure)
 }
+
+pub proof fn ends_bound_what_is_allowed(clue: Clue, value: Int) {
+  require clue.is_valid()
+  claim 0 <= clue.low() <= clue.int_high() and clue.high() <= ceiling
+  claim if value <= ceiling or clue.has_upper_end() {
+    clue.allows(value) == (clue.low() <= value <= clue.high())
+  }
+}

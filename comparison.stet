@@ -3,10 +3,15 @@
 // A cell that's in totals on both sides counts toward both. So the sides differ by just what's in
 // the cells that only one of them has, and the bounds limit those.
 
-import ./clue { Clue }
-import ./grid { Grid }
-import ./puzzle { Puzzle, Sum }
-import ./region { Region }
+part proofs/comparison
+
+import ./clue { Clue, ceiling, largest }
+import ./grid { Cells, Grid, any_grand_total }
+import ./puzzle {
+  Puzzle, Range, Sum, Table, cell_of, column_sum, grand_sum, grand_sum_by_lines, row_sum,
+  row_sum_by_index,
+}
+import ./region { Region, last_cell_has_all_room, sum_has_term }
 
 // Which totals are suspected of being too large. Either rows are weighed against columns, or lines
 // of both sorts are weighed against the grand total.
@@ -19,6 +24,16 @@ pub table Larger | has_rows: Bool | has_columns: Bool {
 
 pub fn Larger.weighs_grand_total(self) -> Bool { self is :lines | :grand_total }
 
+// How far the larger side exceeds the other, given an amount for each sort of total.
+pub spec fn Larger.excess(self, in_rows: Int, in_columns: Int, in_all: Int) -> Int {
+  match self {
+    :rows => in_rows - in_columns
+    :columns => in_columns - in_rows
+    :lines => in_rows + in_columns - in_all
+    :grand_total => in_all - in_rows - in_columns
+  }
+}
+
 // It has a flag for each of the puzzle's rows, and then one for each column.
 pub data Comparison { larger: Larger, has_line: List<Bool> }
 
@@ -29,6 +44,7 @@ pub fn Comparison.whole(puzzle: Puzzle, larger: Larger) -> Comparison {
 // Compares the totals whose cells are on the border of a region of the puzzle's grid.
 pub fn Comparison.on_border(puzzle: Puzzle, region: Region) -> Comparison {
   proved require region.has_line.size == puzzle.line_count() + 2
+  claim result.is_border_of(region, puzzle)
 
   has_last_row = region.has_line[puzzle.height()]
   has_last_column = region.has_line[puzzle.line_count() + 1]
@@ -51,6 +67,20 @@ pub fn Comparison.on_border(puzzle: Puzzle, region: Region) -> Comparison {
   Comparison { larger, has_line }
 }
 
+pub spec fn Comparison.is_border_of(self, region: Region, puzzle: Puzzle) -> Bool {
+  height = puzzle.height()
+  (has_last_row, has_last_column) = (region.has(height), region.has(puzzle.line_count() + 1))
+  @fits(puzzle)
+    and @larger.has_rows == (has_last_column != (region.side is :rows))
+    and @larger.has_columns == (has_last_row == (region.side is :rows))
+    and (every row in 0..height { @has(row) == (region.has(row) != has_last_column) })
+    and every column in 0..puzzle.width() {
+      @has(height + column) == (region.has(height + 1 + column) != has_last_row)
+    }
+}
+
+pub spec fn Comparison.has(self, line: Int) -> Bool { @has_line.get(line) else false }
+
 pub spec fn Comparison.fits(self, puzzle: Puzzle) -> Bool { @has_line.size == puzzle.line_count() }
 
 // Says whether a line's total belongs on the larger side.
@@ -59,29 +89,86 @@ pub fn Comparison.is_larger(self, puzzle: Puzzle, line: Int) -> Bool {
 }
 
 // Returns the end of a line's clue that does the most to bring the two sides together.
-pub fn nearest_end(clue: Clue, is_larger: Bool) -> i128 {
+fn nearest_end(clue: Clue, is_larger: Bool) -> i128 {
   if is_larger { clue.low() } else { clue.int_high() }
+}
+
+// A line's nearest end, or 0 if it isn't compared.
+pub spec fn Comparison.row_end(self, puzzle: Puzzle, row: Int) -> Int {
+  if @has(row) and puzzle.row_clues.get(row) is some(clue) {
+    nearest_end(clue, @larger.has_rows)
+  } else {
+    0
+  }
+}
+
+pub spec fn Comparison.column_end(self, puzzle: Puzzle, column: Int) -> Int {
+  if @has(puzzle.height() + column) and puzzle.column_clues.get(column) is some(clue) {
+    nearest_end(clue, @larger.has_columns)
+  } else {
+    0
+  }
+}
+
+pub spec fn Comparison.row_ends(self, puzzle: Puzzle) -> Int {
+  range_list(0, puzzle.height()).sum(row => @row_end(puzzle, row))
+}
+
+pub spec fn Comparison.column_ends(self, puzzle: Puzzle) -> Int {
+  range_list(0, puzzle.width()).sum(column => @column_end(puzzle, column))
+}
+
+// The most that a cell can add to the larger side, less what it adds to the other.
+pub spec fn Comparison.limit(self, puzzle: Puzzle, row: Int, column: Int) -> Int {
+  if not (0 <= row < puzzle.height() and 0 <= column < puzzle.width()) { return 0 }
+  weight = @larger.weight(@has(row), @has(puzzle.height() + column))
+  bounds = puzzle.bounds[row][column]
+  if weight == 0 { 0 } else if weight > 0 { bounds.high } else { -bounds.low }
+}
+
+pub spec fn Comparison.row_limit(self, puzzle: Puzzle, row: Int) -> Int {
+  range_list(0, puzzle.width()).sum(column => @limit(puzzle, row, column))
+}
+
+pub spec fn Comparison.total_limit(self, puzzle: Puzzle) -> Int {
+  range_list(0, puzzle.height()).sum(row => @row_limit(puzzle, row))
+}
+
+// The gap before the grand total's clue is counted.
+pub spec fn Comparison.line_gap(self, puzzle: Puzzle) -> Int {
+  opaque
+  @larger.excess(@row_ends(puzzle), @column_ends(puzzle), 0) - @total_limit(puzzle)
+}
+
+pub spec fn Comparison.exact_gap(self, puzzle: Puzzle) -> Int {
+  @line_gap(puzzle) + @larger.grand_part(puzzle.grand_clue)
 }
 
 pub fn Comparison.row_total(self, puzzle: Puzzle) -> Sum {
   proved require @fits(puzzle)
+  claim result == @row_ends(puzzle) and 0 <= result <= ceiling
 
-  @add_up(0, puzzle.row_clues, @larger.has_rows)
+  var sum: i128 = 0
+  for row, clue in puzzle.row_clues {
+    invariant sum == range_list(0, row).sum(at => @row_end(puzzle, at))
+      and 0 <= sum <= row * largest
+
+    if @has_line[row] { sum += nearest_end(clue, @larger.has_rows) }
+  }
+
+  sum
 }
 
 pub fn Comparison.column_total(self, puzzle: Puzzle) -> Sum {
   proved require @fits(puzzle)
-
-  @add_up(puzzle.height(), puzzle.column_clues, @larger.has_columns)
-}
-
-// Adds up the nearest ends of the clues that are compared, where the first clue is line `first`'s.
-fn Comparison.add_up(self, first: Size, clues: [Clue], is_larger: Bool) -> Sum {
-  proved require first + clues.size <= @has_line.size
+  claim result == @column_ends(puzzle) and 0 <= result <= ceiling
 
   var sum: i128 = 0
-  for at, clue in clues {
-    if @has_line[first + at] { sum += nearest_end(clue, is_larger) }
+  for column, clue in puzzle.column_clues {
+    invariant sum == range_list(0, column).sum(at => @column_end(puzzle, at))
+      and 0 <= sum <= column * largest
+
+    if @has_line[puzzle.height() + column] { sum += nearest_end(clue, @larger.has_columns) }
   }
 
   sum
@@ -91,6 +178,7 @@ fn Comparison.add_up(self, first: Size, clues: [Clue], is_larger: Bool) -> Sum {
 // conflict if that's more than 0.
 pub fn Comparison.gap(self, puzzle: Puzzle) -> i128 {
   proved require @fits(puzzle)
+  claim result == @exact_gap(puzzle) and result <= 1 << 126
 
   @excess(puzzle) - @allowance(puzzle)
 }
@@ -98,16 +186,22 @@ pub fn Comparison.gap(self, puzzle: Puzzle) -> i128 {
 // Returns the least by which the clues make the larger side exceed the other.
 pub fn Comparison.excess(self, puzzle: Puzzle) -> Sum {
   proved require @fits(puzzle)
-
-  grand_total = match @larger {
-    :rows | :columns => i128(0)
-    :lines => -puzzle.grand_clue.high()
-    :grand_total => puzzle.grand_clue.low()
-  }
+  claim result
+    == @larger.excess(@row_ends(puzzle), @column_ends(puzzle), 0)
+      + @larger.grand_part(puzzle.grand_clue)
 
   signed(@row_total(puzzle), @larger.has_rows)
     + signed(@column_total(puzzle), @larger.has_columns)
-    + grand_total
+    + @larger.grand_part(puzzle.grand_clue)
+}
+
+// Returns the least that the grand total's clue adds to that.
+pub fn Larger.grand_part(self, clue: Clue) -> i128 {
+  match self {
+    :rows | :columns => 0
+    :lines => -clue.high()
+    :grand_total => clue.low()
+  }
 }
 
 fn signed(sum: Sum, is_larger: Bool) -> Sum {
@@ -117,6 +211,7 @@ fn signed(sum: Sum, is_larger: Bool) -> Sum {
 // Returns the most by which the bounds let the larger side exceed the other.
 fn Comparison.allowance(self, puzzle: Puzzle) -> Sum {
   proved require @fits(puzzle)
+  claim result == @total_limit(puzzle)
 
   var allowed: Sum = 0
   for row in 0..puzzle.height() {
@@ -129,6 +224,7 @@ fn Comparison.allowance(self, puzzle: Puzzle) -> Sum {
 
 fn Comparison.row_allowance(self, puzzle: Puzzle, row: Size) -> Sum {
   proved require @fits(puzzle) and row < puzzle.height()
+  claim result == @row_limit(puzzle, row)
 
   var allowed: i128 = 0
   for column, bounds in puzzle.bounds[row] {
@@ -155,26 +251,67 @@ fn Larger.weight(self, has_row: Bool, has_column: Bool) -> Int {
 // pass the largest Int.
 pub fn Comparison.drop_missing(edit self, puzzle: Puzzle) {
   proved require @fits(puzzle)
+  proved require @exact_gap(puzzle) > 0
+  claim @fits(puzzle)
+    and @larger == old @larger
+    and @exact_gap(puzzle) > 0
+    and @spares_missing(puzzle)
+  claim if @larger.weighs_grand_total() { @exact_gap(puzzle) >= (old self).exact_gap(puzzle) }
 
   // A missing total on the larger side only counts as 0, so it's never needed.
   @has_line = List.filled_by(@has_line.size, line => {
     @has_line[line] and not (puzzle.is_missing(line) and @is_larger(puzzle, line))
   })
 
+  proof missing_totals_add_nothing(old self, self, puzzle)
+
   // No clue needs a grand total above the largest Int, so then the smaller side has none either.
   if @larger.weighs_grand_total() { return }
-  while @drop_needless(puzzle) {}
+  loop {
+    decreases @has_line.count(has => has)
+    invariant @fits(puzzle)
+      and @larger == old @larger
+      and @exact_gap(puzzle) > 0
+      and @spares_missing(puzzle)
+
+    if not @drop_needless(puzzle) { return }
+  }
+}
+
+// Says whether the larger side has no missing total.
+pub spec fn Comparison.spares_missing(self, puzzle: Puzzle) -> Bool {
+  every line in 0..puzzle.line_count() {
+    not (@has(line) and puzzle.is_missing(line) and @is_larger(puzzle, line))
+  }
 }
 
 // Tries leaving out each missing total in turn, and returns true if any stays out.
 fn Comparison.drop_needless(edit self, puzzle: Puzzle) -> Bool {
-  proved require @fits(puzzle)
+  proved require @fits(puzzle) and @exact_gap(puzzle) > 0
+  claim @fits(puzzle) and @larger == old @larger and @exact_gap(puzzle) > 0
+  claim every line in 0..puzzle.line_count() {
+    if @has_line[line] { (old @has_line)[line] }
+  }
+
+  claim if result {
+    @has_line.count(has => has) < (old @has_line).count(has => has)
+  }
 
   var has_dropped = false
   for line in 0..puzzle.line_count() {
+    invariant @fits(puzzle) and @larger == old @larger and @exact_gap(puzzle) > 0
+    invariant @has_line.count(has => has) + (if has_dropped { 1 } else { 0 })
+      <= (old @has_line).count(has => has)
+
     if not (@has_line[line] and puzzle.is_missing(line)) { continue }
+    spec before = self
     @has_line[line] = false
-    if @gap(puzzle) > 0 { has_dropped = true } else { @has_line[line] = true }
+    if @gap(puzzle) > 0 {
+      has_dropped = true
+    } else {
+      @has_line[line] = true
+      prove identical(self, before)
+    }
   }
 
   has_dropped

@@ -2,8 +2,8 @@
 
 part proofs/conflict
 
-import ./clue { Clue }
-import ./comparison { Comparison, Larger, nearest_end }
+import ./clue { Clue, ends_bound_what_is_allowed }
+import ./comparison { Comparison, Larger, excess_is_limited, lows_fit, overfull_row_has_gap }
 import ./puzzle { Puzzle, Range, Sum, Table, column_sum, grand_sum, row_sum }
 import ./region { Side }
 
@@ -56,8 +56,10 @@ pub spec fn Conflict.explains(self, puzzle: Puzzle) -> Bool {
 }
 
 pub spec fn Conflict.is_true_of(self, puzzle: Puzzle) -> Bool {
+  opaque
   @is_real(puzzle)
     and @has_exact_totals(puzzle)
+    and @marks_exact_sums(puzzle)
     and @has_exact_gap(puzzle)
     and @spares_missing_totals(puzzle)
     and every table: Table {
@@ -97,9 +99,14 @@ pub spec fn Conflict.has_exact_totals(self, puzzle: Puzzle) -> Bool {
     and (if @grand_total is some(total) {
       clue = puzzle.grand_clue
       total.sum == (if total.is_too_large { clue.low() } else { clue.high() })
+        and (total.is_too_large or clue.has_upper_end())
         and total.is_exact == (clue.low() == clue.high())
     })
-    and @are_rows_exact == (every row in @rows { is_exact_at(puzzle.row_clues, row) })
+}
+
+// Says whether the sums that are called exact are just those of exact totals.
+pub spec fn Conflict.marks_exact_sums(self, puzzle: Puzzle) -> Bool {
+  @are_rows_exact == (every row in @rows { is_exact_at(puzzle.row_clues, row) })
     and @are_columns_exact == every column in @columns { is_exact_at(puzzle.column_clues, column) }
 }
 
@@ -166,17 +173,35 @@ pub spec fn Conflict.limit_holds_in(self, table: Table) -> Bool {
 
 // Returns the conflict among some totals, if those on the larger side are too large.
 pub fn conflict_in(puzzle: Puzzle, take comparison: Comparison) -> Conflict? {
+  spec first = old comparison
   proved require comparison.fits(puzzle)
-  claim if result is some(conflict) { conflict.explains(puzzle) }
+  proved require if comparison.larger is :lines { puzzle.grand_clue.has_upper_end() }
+  claim (result is not none) == (first.exact_gap(puzzle) > 0)
+  claim if result is some(conflict) { conflict.is_true_of(puzzle) }
+  claim if result is some(conflict) {
+    conflict.grand_total == grand_total_in(first.larger, puzzle.grand_clue)
+      and (conflict.grand_total is none or conflict.gap >= first.exact_gap(puzzle))
+  }
 
   if comparison.gap(puzzle) <= 0 { return none }
 
   comparison.drop_missing(puzzle)
+  Conflict.new(puzzle, comparison)
+}
+
+fn Conflict.new(puzzle: Puzzle, comparison: Comparison) -> Conflict {
+  proved require comparison.fits(puzzle)
+    and comparison.exact_gap(puzzle) > 0
+    and comparison.spares_missing(puzzle)
+  proved require if comparison.larger is :lines { puzzle.grand_clue.has_upper_end() }
+  claim result.is_true_of(puzzle) and result.gap == comparison.exact_gap(puzzle)
+  claim result.grand_total == grand_total_in(comparison.larger, puzzle.grand_clue)
+
   rows = chosen(comparison.has_line[..puzzle.height()])
   columns = chosen(comparison.has_line[puzzle.height()..])
   larger = comparison.larger
   are_rows_larger = if rows.is_empty() { not larger.has_columns } else { larger.has_rows }
-  Conflict {
+  conflict = Conflict {
     row_total: comparison.row_total(puzzle),
     column_total: comparison.column_total(puzzle),
     are_rows_exact: rows.all(row => puzzle.row_clues[row].allows_one_int()),
@@ -187,6 +212,22 @@ pub fn conflict_in(puzzle: Puzzle, take comparison: Comparison) -> Conflict? {
     too_large: if are_rows_larger { :rows } else { :columns },
     gap: comparison.gap(puzzle),
   }
+
+  prove conflict.is_made_from(comparison, puzzle)
+  prove conflict.marks_exact_sums(puzzle)
+  prove conflict.spares_missing_totals(puzzle)
+  proof totals_are_exact(conflict, comparison, puzzle)
+  proof gap_is_exact(conflict, comparison, puzzle)
+  prove every table: Table {
+    if puzzle.allows(table) {
+      conflict.limit_holds_in(table) and not conflict.is_met_by(puzzle, table)
+    }
+  } by {
+    limit_holds(conflict, comparison, puzzle, table)
+    limit_rules_out(conflict, puzzle, table)
+  }
+
+  conflict
 }
 
 fn grand_total_in(larger: Larger, clue: Clue) -> GrandTotal? {
@@ -200,6 +241,10 @@ fn grand_total_in(larger: Larger, clue: Clue) -> GrandTotal? {
 
 // Looks for the conflicts that are easiest to read: in the grand totals, or in one row or column.
 pub fn obvious_conflict(puzzle: Puzzle) -> Conflict? {
+  claim if result is none {
+    every row in 0..puzzle.height() { lows_fit(puzzle, row) }
+  }
+
   claim if result is some(conflict) { conflict.explains(puzzle) }
 
   // Both sides have every cell, so the cells needn't be read unless the totals differ.
@@ -218,6 +263,7 @@ pub fn obvious_conflict(puzzle: Puzzle) -> Conflict? {
 // Returns the conflict between a line's total and the bounds of its own cells, if there is one.
 fn conflict_in_line(puzzle: Puzzle, line: Size) -> Conflict? {
   proved require line < puzzle.line_count()
+  claim if result is none and line < puzzle.height() { lows_fit(puzzle, line) }
   claim if result is some(conflict) { conflict.explains(puzzle) }
 
   column = line - puzzle.height()
@@ -233,6 +279,7 @@ fn conflict_in_line(puzzle: Puzzle, line: Size) -> Conflict? {
     has_line: List.filled_by(puzzle.line_count(), other => other == line),
   }
 
+  proof if column < 0 and way is :too_small { overfull_row_has_gap(alone, puzzle, line) }
   conflict_in(puzzle, alone)
 }
 

@@ -6,8 +6,8 @@
 // row by lowering that cell.
 
 import ./clue { ceiling, largest }
-import ./grid { Amount, Cells, Grid, Span }
-import ./puzzle { cell_of, column_sum, row_sum }
+import ./grid { Amount, Cells, Grid, Span, grid_filling_fills_puzzle, table_in, with_totals }
+import ./puzzle { Puzzle, Table, cell_of, column_sum, row_sum }
 
 pub type Draft {
   pub readonly grid: Grid,
@@ -126,16 +126,21 @@ pub spec fn Draft.holds_only(self, row: Int, column: Int) -> Bool {
 }
 
 // Says whether a table has the draft's value in every cell that's held.
-pub spec fn Draft.agrees_with(self, table: Cells) -> Bool {
-  @grid.allows(table) and every row in 0..@grid.height() {
+pub spec fn Draft.keeps_held_cells(self, table: Table) -> Bool {
+  every row in 0..@grid.height() {
     every column in 0..@grid.width() {
-      if @is_held[row][column] { table[row][column] == @values[row][column] }
+      if @is_held[row][column] { cell_of(table, row, column) == @values[row][column] }
     }
   }
 }
 
+// Says whether it's also within the bounds.
+pub spec fn Draft.agrees_with(self, table: Table) -> Bool {
+  @grid.allows(table) and @keeps_held_cells(table)
+}
+
 // The same, apart from one cell.
-pub spec fn Draft.agrees_except(self, table: Cells, row: Int, column: Int) -> Bool {
+pub spec fn Draft.agrees_except(self, table: Table, row: Int, column: Int) -> Bool {
   @grid.allows(table) and every r in 0..@grid.height() {
     every c in 0..@grid.width() {
       if @is_held[r][c] and not (r == row and c == column) { table[r][c] == @values[r][c] }
@@ -150,31 +155,101 @@ pub fn Draft.new(take grid: Grid) -> Draft {
   // All the work on a row is done while it's in the cache.
   var values = Cells(), slack = List<List<Slack>>(), surplus = List<i128>()
   var column_sums = List.filled(grid.width(), i128(0))
-  for row in grid.bounds {
+  for done, row in grid.bounds {
+    invariant values.size == done and slack.size == done and surplus.size == done
+    invariant every r in 0..done {
+      values[r].size == grid.width()
+        and slack[r].size == grid.width()
+        and surplus[r] == -values[r].sum()
+    }
+
+    invariant every r in 0..done {
+      every c in 0..grid.width() {
+        values[r][c] == grid.bounds[r][c].nearest_zero()
+          and slack[r][c] == Slack.new(grid.bounds[r][c], values[r][c])
+      }
+    }
+
+    invariant column_sums.size == grid.width() and every c in 0..grid.width() {
+      column_sums[c] == column_sum(values, c)
+        and -done * largest <= column_sums[c] <= done * largest
+    }
+
     in_row = row.map(bounds => bounds.nearest_zero())
     slack.push(row.map(bounds => Slack.new(bounds, bounds.nearest_zero())))
-    surplus.push(-in_row.sum(value => i128(value)))
-    for column, value in in_row { column_sums[column] += value }
+    surplus.push(-add_up(in_row, edit column_sums))
     values.push(in_row)
   }
 
   surplus.append(column_sums)
   is_held = List.filled(grid.height(), List.filled(grid.width(), false))
-  links = List.filled_by(grid.line_count(), line => links_of(slack, line))
+  links = links_of(grid, slack)
   Draft { surplus, grid, values, is_held, links, slack }
 }
 
-fn links_of(slack: [List<Slack>], line: Size) -> List<Size> {
-  height = slack.size
-  if line < height {
-    lines_where(height, slack[line].size, column => slack[line][column].can_move())
-  } else {
-    lines_where(0, height, row => slack[row][line - height].can_move())
+// Returns the sum of a row's values, and adds each of them to its column's sum.
+fn add_up(row: [Amount], edit column_sums: List<i128>) -> i128 {
+  proved require row.size == column_sums.size, every value in row { -largest <= value <= largest }
+  proved require every sum in column_sums { -ceiling <= sum <= ceiling }
+  claim result == row.sum() and -ceiling <= result <= ceiling and column_sums.size == row.size
+  claim every c in 0..row.size { column_sums[c] == (old column_sums)[c] + row[c] }
+
+  var sum: i128 = 0
+  for column, value in row {
+    invariant sum == row[..column].sum() and -column * largest <= sum <= column * largest
+
+    sum += value
+    column_sums[column] += value
   }
+
+  sum
+}
+
+fn links_of(grid: Grid, slack: [List<Slack>]) -> List<List<Size>> {
+  proved require slack.size == grid.height(), every row in slack { row.size == grid.width() }
+  proved require every row in 0..grid.height() {
+    every column in 0..grid.width() {
+      slack[row][column].can_move() != grid.bounds[row][column].is_single()
+    }
+  }
+
+  claim are_links_of(result, grid)
+
+  (height, width) = (grid.height(), grid.width())
+  var links = List<List<Size>>()
+  for row in 0..height {
+    invariant links.size == row and every r in 0..row {
+      (every line in links[r] { height <= line < height + width }) and every c in 0..width {
+        if slack[r][c].can_move() { links[r].has(height + c) }
+      }
+    }
+
+    links.push(lines_where(height, width, column => slack[row][column].can_move()))
+  }
+
+  spec of_rows = links
+  for column in 0..width {
+    invariant links.size == height + column and every r in 0..height { links[r] == of_rows[r] }
+    invariant every at in height..height + column {
+      (every line in links[at] { line < height }) and every r in 0..height {
+        if slack[r][at - height].can_move() { links[at].has(r) }
+      }
+    }
+
+    links.push(lines_where(0, height, row => slack[row][column].can_move()))
+  }
+
+  links
 }
 
 // Returns some of the `count` lines from `first` on. Each is tested by its position among them.
 fn lines_where(first: Size, count: Size, is_linked: pure fn(Size) -> Bool) -> List<Size> {
+  proved require first + count <= 1 << 56
+  claim every line in result { first <= line < first + count }
+  claim every at in 0..count {
+    if is_linked(at) { result.has(first + at) }
+  }
+
   var size = 0
   for at in 0..count {
     if is_linked(at) { size += 1 }
@@ -187,6 +262,17 @@ fn lines_where(first: Size, count: Size, is_linked: pure fn(Size) -> Bool) -> Li
   }
 
   lines
+}
+
+// Returns the table that a balanced draft has reached.
+pub fn Draft.filling(self, puzzle: ProofOnly<Puzzle>) -> Table {
+  proved require @is_balanced() and @grid.has_clues_of(puzzle)
+  claim puzzle.is_filling(result) and @values == with_totals(result, puzzle.width())
+
+  table = table_in(@values)
+  prove @grid.is_filling(@values)
+  proof grid_filling_fills_puzzle(@grid, puzzle, @values, table)
+  table
 }
 
 // Returns the most that one line can pass to a line that crosses it.

@@ -5,23 +5,30 @@
 
 import ./balance { push }
 import ./draft { Draft }
-import ./grid { Cells, table_in }
+import ./grid {
+  Cells, are_cells, filling_fills_grid, order_carries_over, totals_keep_tables_apart, with_totals,
+}
 import ./order {
   agree_before, comes_before, compare, is_earlier, later_cells_are_ignored, positive_means_later,
   ties_agree,
 }
-import ./puzzle { Table }
+import ./puzzle { Puzzle, Table }
 
 type Stage = fresh | listing | finished
 
 // While it's listing, the draft is the last filling that was returned, with every cell held.
-pub type Fillings { draft: Draft, stage: Stage }
-  claim @draft.is_balanced()
+pub type Fillings { draft: Draft, stage: Stage, puzzle: ProofOnly<Puzzle> }
+  claim @draft.is_balanced() and @draft.grid.has_clues_of(@puzzle)
   claim if @stage is :fresh { @draft.holds_nothing() }
   claim if @stage is :listing { holds_before(@draft, @draft.grid.height(), 0) }
 
 // Says whether a table is one of the fillings that `next` has yet to return.
 pub spec fn Fillings.is_to_come(self, table: Table) -> Bool {
+  @puzzle.is_filling(table) and @is_ahead(with_totals(table, @puzzle.width()))
+}
+
+// The same, for the grid's fillings.
+spec fn Fillings.is_ahead(self, table: Table) -> Bool {
   @draft.grid.is_filling(table) and match @stage {
     :fresh => true
     :listing => order_of(table, @draft, @draft.grid.height(), 0) > 0
@@ -37,15 +44,21 @@ spec fn holds_before(draft: Draft, row: Int, column: Int) -> Bool {
 }
 
 // Compares a table with the draft, by the cells that come before the given one.
-spec fn order_of(table: Cells, draft: Draft, row: Int, column: Int) -> Int {
+spec fn order_of(table: Table, draft: Draft, row: Int, column: Int) -> Int {
   compare(table, draft.values, draft.grid.width(), row, column)
 }
 
-internal fn Fillings.new(take draft: Draft) -> Fillings {
-  proved require draft.is_balanced() and draft.holds_nothing()
-  claim every table: Cells { result.is_to_come(table) == draft.grid.is_filling(table) }
+internal fn Fillings.new(take draft: Draft, puzzle: ProofOnly<Puzzle>) -> Fillings {
+  proved require draft.is_balanced() and draft.holds_nothing() and draft.grid.has_clues_of(puzzle)
+  claim every table: Table { result.is_to_come(table) == puzzle.is_filling(table) }
 
-  Fillings { draft, stage: :fresh }
+  prove every table: Table {
+    if puzzle.is_filling(table) { draft.grid.is_filling(with_totals(table, puzzle.width())) }
+  } by {
+    filling_fills_grid(draft.grid, puzzle, table)
+  }
+
+  Fillings { draft, stage: :fresh, puzzle }
 }
 
 pub Fillings is Iterator {
@@ -54,49 +67,104 @@ pub Fillings is Iterator {
 
     // It takes one filling out of those that are to come, and only returns none if there are none.
     claim if result is some(table) { (old self).is_to_come(table) and not @is_to_come(table) }
-    claim every table: Cells {
+    claim every table: Table {
       (old self).is_to_come(table) == (result == table or @is_to_come(table))
     }
 
     claim if result is none {
-      every table: Cells { not @is_to_come(table) }
+      every table: Table { not @is_to_come(table) }
     }
 
     // The one that it takes is the first of them in dictionary order.
     claim if result is some(table) {
-      every later: Cells {
+      every later: Table {
         if @is_to_come(later) { is_earlier(table, later) }
       }
     }
 
-    if @stage is :finished { return none }
-    start = if @stage is :fresh { Place { row: 0, column: 0 } } else { raise_last(edit @draft) }
-    place = start else {
-      @stage = :finished
-      return none
-    }
-
-    lower_from(edit @draft, place)
-    @stage = :listing
-    spec grid = @draft.grid
-    prove grid.is_filling(@draft.values)
-    proof ties_agree(@draft.values, @draft.values, grid.width(), grid.height(), 0)
-    prove every table: Cells {
-      if grid.allows(table) and order_of(table, @draft, grid.height(), 0) == 0 {
-        table == @draft.values
+    has_advanced = @advance()
+    spec width = @puzzle.width()
+    prove every table: Table {
+      if @puzzle.is_filling(table) {
+        has_stepped(old self, self, has_advanced, with_totals(table, width))
       }
     } by {
-      ties_agree(table, @draft.values, grid.width(), grid.height(), 0)
+      filling_fills_grid(@draft.grid, @puzzle, table)
+      prove every cells: Cells {
+        if cells == with_totals(table, width) {
+          has_stepped(old self, self, has_advanced, with_totals(table, width))
+        }
+      } by {
+        prove has_stepped(old self, self, has_advanced, cells)
+      }
     }
 
-    prove every later: Cells {
-      if @is_to_come(later) { is_earlier(@draft.values, later) }
+    if not has_advanced { return none }
+
+    filling = @draft.filling(@puzzle)
+    prove every table: Table {
+      if @puzzle.is_filling(table) and with_totals(table, width) == @draft.values {
+        table == filling
+      }
     } by {
-      positive_means_later(later, @draft.values, grid.width(), grid.height(), 0)
+      totals_keep_tables_apart(table, filling, width)
     }
 
-    table_in(@draft.values)
+    prove every later: Table {
+      if @is_to_come(later) { is_earlier(filling, later) }
+    } by {
+      order_carries_over(filling, later, width)
+    }
+
+    filling
   }
+}
+
+// Says whether a step has passed some cells only by stopping at them, and has otherwise stopped
+// before them.
+spec fn has_stepped(before: Fillings, after: Fillings, has_advanced: Bool, cells: Table) -> Bool {
+  before.is_ahead(cells)
+      == ((has_advanced and cells == after.draft.values) or after.is_ahead(cells))
+    and if after.is_ahead(cells) { has_advanced and is_earlier(after.draft.values, cells) }
+}
+
+// Moves the draft on to the first of the grid's fillings that are ahead, or returns false if there
+// are none.
+fn Fillings.advance(edit self) -> Bool {
+  claim identical(@puzzle, old @puzzle)
+  claim if result {
+    (old self).is_ahead(@draft.values) and not @is_ahead(@draft.values)
+  }
+
+  claim every cells: Cells { has_stepped(old self, self, result, cells) }
+
+  if @stage is :finished { return false }
+  start = if @stage is :fresh { Place { row: 0, column: 0 } } else { raise_last(edit @draft) }
+  place = start else {
+    @stage = :finished
+    return false
+  }
+
+  lower_from(edit @draft, place)
+  @stage = :listing
+  spec grid = @draft.grid
+  prove grid.is_filling(@draft.values)
+  proof ties_agree(@draft.values, @draft.values, grid.width(), grid.height(), 0)
+  prove every table: Cells {
+    if grid.allows(table) and order_of(table, @draft, grid.height(), 0) == 0 {
+      table == @draft.values
+    }
+  } by {
+    ties_agree(table, @draft.values, grid.width(), grid.height(), 0)
+  }
+
+  prove every later: Cells {
+    if @is_ahead(later) { is_earlier(@draft.values, later) }
+  } by {
+    positive_means_later(later, @draft.values, grid.width(), grid.height(), 0)
+  }
+
+  true
 }
 
 // Where a cell is, or where a row ends.

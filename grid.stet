@@ -4,8 +4,14 @@
 // table's lines holds that line's total, negated, and the corner holds the grand total. So every
 // line of a filled grid adds up to 0, and whatever can be done to a cell can be done to a total.
 
-import ./clue { Clue, ceiling, largest }
-import ./puzzle { Puzzle, Range, Table, cell_of, column_sum, row_sum }
+part proofs/grid
+
+import ./clue { Clue, ceiling, ends_bound_what_is_allowed, largest }
+import ./order { agree_before, comes_before, is_earlier }
+import ./puzzle {
+  Puzzle, Range, Table, cell_of, column_sum, column_sum_by_index, grand_sum, grand_sum_by_lines,
+  grand_sum_is_below_ceiling, row_sum, row_sum_by_index,
+}
 
 // It's wider than an Int, since the grand total may not fit in one.
 pub type Amount = i128 where -ceiling <= it <= ceiling
@@ -27,7 +33,7 @@ pub type Grid { pub readonly bounds: List<List<Span>>, column_count: Size }
   claim @bounds.size >= 1 and @column_count >= 1
   claim every row in @bounds { row.size == @column_count }
   claim every row in @bounds {
-    every bounds in row { -largest <= bounds.low <= largest }
+    every bounds in row { -largest <= bounds.nearest_zero() <= largest }
   }
 
 pub fn Grid.height(self) -> Size { @bounds.size }
@@ -42,23 +48,62 @@ pub fn Grid.has_cell(self, row: Int, column: Int) -> Bool {
 }
 
 // No grand total passes either end of this, so it never takes part in a conflict.
-const any_grand_total = Span { low: 0, high: ceiling }
+pub const any_grand_total = Span { low: 0, high: ceiling }
 
 // Makes the grid for all of a puzzle's clues except the grand total's.
 pub fn Grid.new(puzzle: Puzzle) -> Grid {
-  var bounds = List<List<Span>>()
-  for row, in_row in puzzle.bounds {
-    bounds.push(List.filled_by(in_row.size + 1, column => {
-      if in_row.get(column) is some(range) {
-        Span { low: range.low, high: range.high }
-      } else {
-        total_span(puzzle.row_clues[row])
-      }
-    }))
-  }
+  claim result.has_line_clues_of(puzzle)
+  claim result.bounds[puzzle.height()][puzzle.width()] == any_grand_total
 
+  var bounds =
+    List.filled_by(puzzle.height(), row => row_spans(puzzle.bounds[row], puzzle.row_clues[row]))
   bounds.push(puzzle.column_clues.map(clue => total_span(clue)) + [any_grand_total])
   Grid { bounds, column_count: puzzle.width() + 1 }
+}
+
+fn row_spans(cells: [Range], total: Clue) -> List<Span> {
+  proved require total.is_valid()
+  claim result.size == cells.size + 1 and is_negation(result[cells.size], total)
+  claim every at, range in cells {
+    result[at].low == range.low and result[at].high == range.high
+  }
+
+  claim every span in result { -largest <= span.nearest_zero() <= largest }
+
+  List.filled_by(cells.size + 1, column => {
+    if cells.get(column) is some(range) {
+      Span { low: range.low, high: range.high }
+    } else {
+      total_span(total)
+    }
+  })
+}
+
+// Says whether every cell but the corner has the bounds that a puzzle gives it.
+pub spec fn Grid.has_line_clues_of(self, puzzle: Puzzle) -> Bool {
+  (height, width) = (puzzle.height(), puzzle.width())
+  @height() == height + 1
+    and @width() == width + 1
+    and (every row in 0..height { is_negation(@bounds[row][width], puzzle.row_clues[row]) })
+    and (every column in 0..width {
+      is_negation(@bounds[height][column], puzzle.column_clues[column])
+    })
+    and every row in 0..height {
+      every column in 0..width {
+        @bounds[row][column].low == puzzle.bounds[row][column].low
+          and @bounds[row][column].high == puzzle.bounds[row][column].high
+      }
+    }
+}
+
+pub spec fn is_negation(span: Span, clue: Clue) -> Bool {
+  span.low == -clue.int_high() and span.high == -clue.low()
+}
+
+pub spec fn Grid.has_clues_of(self, puzzle: Puzzle) -> Bool {
+  @has_line_clues_of(puzzle)
+    and @bounds[puzzle.height()][puzzle.width()].low == puzzle.grand_clue.low()
+    and @bounds[puzzle.height()][puzzle.width()].high == puzzle.grand_clue.high()
 }
 
 // Returns the row and the column of the cell that holds the grand total.
@@ -80,11 +125,18 @@ fn total_span(clue: Clue) -> Span {
 
 // Returns the cells of the table itself, without its totals.
 pub fn table_in(cells: Cells) -> Table {
+  proved require cells.size >= 1, every values in cells { 1 <= values.size == cells[0].size }
+  proved require every row in 0..cells.size - 1 {
+    every column in 0..cells[0].size - 1 { 0 <= cells[row][column] <= largest }
+  }
+
+  claim is_table_in(result, cells, cells[0].size - 1)
+
   cells[..cells.size - 1].map(row => row[..row.size - 1].map(value => Int(value)))
 }
 
 // Says whether some cells have the grid's shape, and are all within their bounds.
-pub spec fn Grid.allows(self, cells: Cells) -> Bool {
+pub spec fn Grid.allows(self, cells: Table) -> Bool {
   cells.size == @height()
     and (every values in cells { values.size == @width() })
     and every row in 0..@height() {
@@ -94,7 +146,7 @@ pub spec fn Grid.allows(self, cells: Cells) -> Bool {
     }
 }
 
-pub spec fn Grid.is_filling(self, cells: Cells) -> Bool {
+pub spec fn Grid.is_filling(self, cells: Table) -> Bool {
   @allows(cells)
     and (every row in 0..@height() { row_sum(cells, row) == 0 })
     and every column in 0..@width() { column_sum(cells, column) == 0 }

@@ -5,14 +5,14 @@ pub module
 
 must only panic explicitly
 
-import ./balance { balanced_draft, lower_grand_total, push }
+import ./balance { balanced_draft, push, smallest_filling }
 import ./clue as clues
 import ./conflict as conflicts
 import ./fillings as listing
-import ./grid { Span, table_in }
+import ./grid { Cells, Span, filling_fills_grid, is_span_of, with_totals }
 import ./order { comes_before }
 import ./puzzle as puzzles { grand_sum, sum_of }
-import ./ranges { ranges_of }
+import ./ranges { are_spans_of, spans_of }
 import ./region
 import ./totals as sums { are_in_order }
 
@@ -40,8 +40,7 @@ pub fn fill(puzzle: Puzzle) -> Table fails Conflict {
   claim if succeeds { puzzle.is_smallest_filling(result) }
 
   var draft = balanced_draft(puzzle)
-  lower_grand_total(edit draft)
-  table_in(draft.values)
+  smallest_filling(edit draft, proof_only(puzzle))
 }
 
 // A cell that its clue left open, but that has the same value in every filling.
@@ -77,9 +76,8 @@ pub fn solve(puzzle: Puzzle) -> Solution fails Conflict {
   }
 
   var draft = balanced_draft(puzzle)
-  lower_grand_total(edit draft)
-  filling = table_in(draft.values)
-  spans = ranges_of(edit draft)
+  filling = smallest_filling(edit draft, proof_only(puzzle))
+  spans = spans_of(edit draft, proof_only(puzzle))
   ranges = cell_ranges(puzzle, spans)
   totals = TotalRanges.new(puzzle, spans)
   Solution {
@@ -93,14 +91,20 @@ pub fn solve(puzzle: Puzzle) -> Solution fails Conflict {
 
 // Reads the ranges of a puzzle's own cells from those of its grid.
 fn cell_ranges(puzzle: Puzzle, spans: [List<Span>]) -> List<List<Range>> {
-  List.filled_by(puzzle.height(), row => List.filled_by(puzzle.width(), column => {
-    span = spans[row][column]
-    Range {
-      low: Int(span.low),
-      high: Int(span.high),
-      is_unlimited: puzzle.is_unlimited(row, column),
-    }
-  }))
+  proved require are_spans_of(spans, puzzle)
+  claim result.size == puzzle.height() and are_ranges_of(result, puzzle)
+
+  List.filled_by(puzzle.height(), row => {
+    List.filled_by(puzzle.width(), column => cell_range(puzzle, row, column, spans[row][column]))
+  })
+}
+
+fn cell_range(puzzle: Puzzle, row: Size, column: Size, span: Span) -> Range {
+  proved require puzzle.has_cell(row, column) and is_span_of(puzzle, row, column, span)
+  claim puzzle.is_range_of(row, column, result)
+    and result.is_unlimited == puzzle.is_unlimited(row, column)
+
+  Range { low: Int(span.low), high: Int(span.high), is_unlimited: puzzle.is_unlimited(row, column) }
 }
 
 pub spec fn are_ranges_of(ranges: [List<Range>], puzzle: Puzzle) -> Bool {
@@ -180,10 +184,24 @@ pub fn fill_with(puzzle: Puzzle, row: Size, column: Size, value: Int) -> Table? 
   var draft = balanced_draft(puzzle)
   if not puzzle.bounds[row][column].has(value) { return none }
   draft.hold(row, column)
+  spec held = draft
   _ = push(edit draft, row, column, value)
+  prove every table: Table {
+    if puzzle.is_filling(table) and table[row][column] == value {
+      draft.values[row][column] == value
+    }
+  } by {
+    filling_fills_grid(draft.grid, puzzle, table)
+    prove every cells: Cells {
+      if cells == with_totals(table, puzzle.width()) { draft.values[row][column] == value }
+    } by {
+      prove draft.grid.is_filling(cells) and cells[row][column] == value
+      prove held.agrees_except(cells, row, column)
+    }
+  }
+
   if draft.values[row][column] != value { return none }
-  lower_grand_total(edit draft)
-  table_in(draft.values)
+  smallest_filling(edit draft, proof_only(puzzle))
 }
 
 // Returns an iterator over every filling, in dictionary order. There can be very many, and each is
@@ -195,7 +213,7 @@ pub fn fillings(puzzle: Puzzle) -> Fillings fails Conflict {
     every table: Table { result.is_to_come(table) == puzzle.is_filling(table) }
   }
 
-  Fillings.new(balanced_draft(puzzle))
+  Fillings.new(balanced_draft(puzzle), proof_only(puzzle))
 }
 
 // A puzzle that has a filling never gets a conflict.

@@ -1,6 +1,8 @@
 // What survives of a table: what's known about each total and each cell.
 
-import ./clue { Clue, Fault, largest }
+part proofs/puzzle
+
+import ./clue { Clue, Fault, ceiling, largest }
 
 // A table's cells, as a list of rows.
 pub type Table = List<List<Int>>

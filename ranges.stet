@@ -2,10 +2,35 @@
 
 import ./balance { push }
 import ./draft { Draft }
-import ./grid { Grid, Span }
+import ./grid { Grid, Span, is_span_of, range_carries_over }
 import ./groups { Groups }
+import ./puzzle { Puzzle }
 
-pub spec fn are_ranges_of(ranges: [List<Span>], grid: Grid) -> Bool {
+pub spec fn are_spans_of(spans: [List<Span>], puzzle: Puzzle) -> Bool {
+  spans.size == puzzle.height() + 1
+    and (every in_row in spans { in_row.size == puzzle.width() + 1 })
+    and every row in 0..=puzzle.height() {
+      every column in 0..=puzzle.width() { is_span_of(puzzle, row, column, spans[row][column]) }
+    }
+}
+
+// Returns the least and the most that a puzzle's fillings put in each cell of its grid.
+pub fn spans_of(edit draft: Draft, puzzle: ProofOnly<Puzzle>) -> List<List<Span>> {
+  proved require draft.is_balanced() and draft.holds_nothing() and draft.grid.has_clues_of(puzzle)
+  claim are_spans_of(result, puzzle)
+
+  spec grid = draft.grid
+  spans = ranges_of(edit draft)
+  prove every row in 0..=puzzle.height() {
+    every column in 0..=puzzle.width() { is_span_of(puzzle, row, column, spans[row][column]) }
+  } by {
+    range_carries_over(grid, puzzle, row, column, spans[row][column])
+  }
+
+  spans
+}
+
+spec fn are_ranges_of(ranges: [List<Span>], grid: Grid) -> Bool {
   every row, in_row in ranges {
     in_row.size == grid.width()
       and every column, range in in_row { grid.is_range_of(row, column, range) }
@@ -13,7 +38,7 @@ pub spec fn are_ranges_of(ranges: [List<Span>], grid: Grid) -> Bool {
 }
 
 // Returns the least and the greatest value that each cell has in any filling.
-pub fn ranges_of(edit draft: Draft) -> List<List<Span>> {
+fn ranges_of(edit draft: Draft) -> List<List<Span>> {
   proved require draft.is_balanced() and draft.holds_nothing()
   spec grid = (old draft).grid
   claim result.size == grid.height() and are_ranges_of(result, grid)

@@ -8,7 +8,7 @@ part proofs/region
 
 import ./draft { surplus_of }
 import ./grid { Cells, Grid }
-import ./puzzle { cell_of, column_sum, row_sum }
+import ./puzzle { cell_of, column_sum, row_sum, row_sum_by_index }
 
 pub type Side = rows | columns
 

@@ -1,7 +1,8 @@
 // What a solution says about the totals: how far each can move, and which are forced.
 
-import ./grid { Span }
+import ./grid { Span, is_span_of }
 import ./puzzle { Puzzle, Range, Sum, SumRange, Total }
+import ./ranges { are_spans_of }
 
 pub data TotalRanges { rows: List<Range>, columns: List<Range>, grand: SumRange }
 
@@ -36,26 +37,40 @@ pub spec fn TotalRanges.mark_the_unlimited(self, puzzle: Puzzle) -> Bool {
 
 // Reads the totals' ranges from those of the cells in the puzzle's grid.
 internal fn TotalRanges.new(puzzle: Puzzle, spans: [List<Span>]) -> TotalRanges {
+  proved require are_spans_of(spans, puzzle)
+  claim result.are_tightest(puzzle) and result.mark_the_unlimited(puzzle)
+
   (height, width) = (puzzle.height(), puzzle.width())
-  corner = spans[height][width]
-  rows = List.filled_by(height, row => {
-    negated(spans[row][width], any column in 0..width { puzzle.is_unlimited(row, column) })
-  })
-
-  columns = List.filled_by(width, column => {
-    negated(spans[height][column], any row in 0..height { puzzle.is_unlimited(row, column) })
-  })
-
-  is_unlimited = rows.any(range => range.is_unlimited)
-  TotalRanges {
-    rows,
-    columns,
-    grand: SumRange { low: corner.low, high: corner.high, is_unlimited },
-  }
+  rows = List.filled_by(height, row => row_range(puzzle, row, spans[row][width]))
+  columns = List.filled_by(width, column => column_range(puzzle, column, spans[height][column]))
+  grand =
+    grand_range(proof_only(puzzle), spans[height][width], rows.any(range => range.is_unlimited))
+  TotalRanges { rows, columns, grand }
 }
 
-fn negated(span: Span, is_unlimited: Bool) -> Range {
+fn row_range(puzzle: Puzzle, row: Size, span: Span) -> Range {
+  proved require row < puzzle.height() and is_span_of(puzzle, row, puzzle.width(), span)
+  claim puzzle.are_ends_of(:row(row), result.low, result.high)
+  claim result.is_unlimited == any column in 0..puzzle.width() { puzzle.is_unlimited(row, column) }
+
+  is_unlimited = any column in 0..puzzle.width() { puzzle.is_unlimited(row, column) }
   Range { low: Int(-span.high), high: Int(-span.low), is_unlimited }
+}
+
+fn column_range(puzzle: Puzzle, column: Size, span: Span) -> Range {
+  proved require column < puzzle.width() and is_span_of(puzzle, puzzle.height(), column, span)
+  claim puzzle.are_ends_of(:column(column), result.low, result.high)
+  claim result.is_unlimited == any row in 0..puzzle.height() { puzzle.is_unlimited(row, column) }
+
+  is_unlimited = any row in 0..puzzle.height() { puzzle.is_unlimited(row, column) }
+  Range { low: Int(-span.high), high: Int(-span.low), is_unlimited }
+}
+
+fn grand_range(puzzle: ProofOnly<Puzzle>, span: Span, is_unlimited: Bool) -> SumRange {
+  proved require is_span_of(puzzle, puzzle.height(), puzzle.width(), span)
+  claim puzzle.are_ends_of(:grand, result.low, result.high) and result.is_unlimited == is_unlimited
+
+  SumRange { low: span.low, high: span.high, is_unlimited }
 }
 
 // A total that its clue left open, but that has the same value in every filling.

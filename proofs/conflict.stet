@@ -1,7 +1,24 @@
-// Why a conflict's figures are right. They're worked out from a region's flags, but are claimed of
-// the lists of rows and columns that the caller gets.
+// Why a conflict's figures are right. They're worked out from a comparison's flags, but are claimed
+// of the lists of rows and columns that the caller gets.
 
 part of conflict
+
+spec fn Conflict.is_made_from(self, comparison: Comparison, puzzle: Puzzle) -> Bool {
+  lists_lines(@rows, comparison, 0, puzzle.height())
+    and lists_lines(@columns, comparison, puzzle.height(), puzzle.width())
+    and @are_too_large(:rows) == comparison.larger.has_rows
+    and @are_too_large(:columns) == comparison.larger.has_columns
+    and @grand_total == grand_total_in(comparison.larger, puzzle.grand_clue)
+    and @row_total == comparison.row_ends(puzzle)
+    and @column_total == comparison.column_ends(puzzle)
+    and @gap == comparison.exact_gap(puzzle)
+}
+
+// Says whether the indexes are just those of the compared lines, among the `count` from `first` on.
+spec fn lists_lines(indexes: [Size], comparison: Comparison, first: Int, count: Size) -> Bool {
+  (every index in indexes { index < count })
+    and every index in 0..count { indexes.has(index) == comparison.has(first + index) }
+}
 
 // A sum over some indexes equals a sum over all of them, in which the others count as 0.
 proof fn sum_over_listed(
@@ -25,4 +42,135 @@ proof fn sum_over_listed(
       sum_over_listed(indexes, count - 1, term, padded)
     }
   }
+}
+
+proof fn totals_are_exact(conflict: Conflict, comparison: Comparison, puzzle: Puzzle) {
+  require conflict.is_made_from(comparison, puzzle)
+  require if comparison.larger is :lines { puzzle.grand_clue.has_upper_end() }
+  claim conflict.has_exact_totals(puzzle)
+
+  sum_over_listed(
+    conflict.rows,
+    puzzle.height(),
+    row => end_at(puzzle.row_clues, row, conflict.are_too_large(:rows)),
+    row => comparison.row_end(puzzle, row),
+  )
+  sum_over_listed(
+    conflict.columns,
+    puzzle.width(),
+    column => end_at(puzzle.column_clues, column, conflict.are_too_large(:columns)),
+    column => comparison.column_end(puzzle, column),
+  )
+}
+
+proof fn gap_is_exact(conflict: Conflict, comparison: Comparison, puzzle: Puzzle) {
+  require conflict.is_made_from(comparison, puzzle)
+  claim conflict.has_exact_gap(puzzle)
+
+  prove every row in 0..puzzle.height() {
+    conflict.row_leeway(puzzle, row) == comparison.row_limit(puzzle, row)
+  } by {
+    sum_same(
+      range_list(0, puzzle.width()),
+      column => conflict.leeway(puzzle, row, column),
+      column => comparison.limit(puzzle, row, column),
+    )
+  }
+
+  sum_same(
+    range_list(0, puzzle.height()),
+    row => conflict.row_leeway(puzzle, row),
+    row => comparison.row_limit(puzzle, row),
+  )
+}
+
+proof fn limit_holds(conflict: Conflict, comparison: Comparison, puzzle: Puzzle, table: Table) {
+  require conflict.is_made_from(comparison, puzzle) and puzzle.allows(table)
+  claim conflict.limit_holds_in(table)
+
+  excess_is_limited(comparison, puzzle, table)
+  sum_over_listed(
+    conflict.rows,
+    puzzle.height(),
+    row => row_sum(table, row),
+    row => comparison.row_part(table, row),
+  )
+  sum_over_listed(
+    conflict.columns,
+    puzzle.width(),
+    column => column_sum(table, column),
+    column => comparison.column_part(puzzle, table, column),
+  )
+}
+
+// Totals that keep within their clues add up to between the sums of those clues' ends.
+proof fn ends_bound_sum(indexes: [Size], clues: [Clue], is_lower: Bool, total: fn(Int) -> Int) {
+  require every at in indexes {
+    at < clues.size
+      and clues[at].is_valid()
+      and clues[at].allows(total(at))
+      and total(at) <= Int.max_value()
+  }
+
+  spec ends = indexes.sum(at => end_at(clues, at, is_lower))
+  claim if is_lower {
+    ends <= indexes.sum(at => total(at))
+  } else {
+    indexes.sum(at => total(at)) <= ends
+  }
+
+  prove every at in indexes { clues[at].low() <= total(at) <= clues[at].int_high() } by {
+    ends_bound_what_is_allowed(clues[at], total(at))
+  }
+}
+
+proof fn limit_rules_out(conflict: Conflict, puzzle: Puzzle, table: Table) {
+  require conflict.has_exact_totals(puzzle) and conflict.limit_holds_in(table)
+  claim not conflict.is_met_by(puzzle, table)
+
+  if conflict.is_met_by(puzzle, table) {
+    ends_bound_sum(
+      conflict.rows,
+      puzzle.row_clues,
+      conflict.are_too_large(:rows),
+      row => row_sum(table, row),
+    )
+    ends_bound_sum(
+      conflict.columns,
+      puzzle.column_clues,
+      conflict.are_too_large(:columns),
+      column => column_sum(table, column),
+    )
+    ends_bound_what_is_allowed(puzzle.grand_clue, grand_sum(table))
+  }
+}
+
+// If a table meets the other clues and comes as near to the grand total's as a conflict's limit,
+// then that's the nearest grand total possible.
+pub proof fn nearest_table_explains(conflict: Conflict, puzzle: Puzzle, table: Table) {
+  require conflict.is_true_of(puzzle) and puzzle.allows(table) and puzzle.meets_lines(table)
+  require conflict.grand_total is some(total)
+    and if total.is_too_large {
+      grand_sum(table) >= total.limit(conflict.gap)
+    } else {
+      grand_sum(table) <= total.limit(conflict.gap)
+    }
+
+  claim conflict.explains(puzzle)
+
+  prove conflict.limit_holds_in(table)
+
+  ends_bound_sum(
+    conflict.rows,
+    puzzle.row_clues,
+    conflict.are_too_large(:rows),
+    row => row_sum(table, row),
+  )
+  ends_bound_sum(
+    conflict.columns,
+    puzzle.column_clues,
+    conflict.are_too_large(:columns),
+    column => column_sum(table, column),
+  )
+  prove conflict.grand_total is some(total) and grand_sum(table) == total.limit(conflict.gap)
 }

@@ -40,11 +40,6 @@ spec fn Region.row_in_columns(self, grid: Grid, table: Cells, row: Int) -> Int {
   range_list(0, grid.width()).sum(column => @in_columns(grid, table, row, column))
 }
 
-proof fn row_sum_by_index(table: Cells, row: Int, width: Int) {
-  require 0 <= row < table.size and table[row].size == width
-  claim row_sum(table, row) == range_list(0, width).sum(column => cell_of(table, row, column))
-}
-
 proof fn row_share_is_difference(region: Region, grid: Grid, table: Cells, row: Int) {
   require grid.allows(table) and 0 <= row < grid.height()
 
@@ -94,19 +89,6 @@ proof fn shares_cancel(region: Region, grid: Grid, table: Cells) {
   shared_cells_cancel(region, grid, table)
 }
 
-// In any table within the bounds, the region's side exceeds the other by no more than its limit.
-pub proof fn difference_is_limited(region: Region, grid: Grid, table: Cells) {
-  require grid.allows(table)
-
-  spec difference = region.difference(grid, table)
-  claim (if region.side is :rows { difference } else { -difference }) <= region.total_limit(grid)
-
-  shared_cells_cancel(region, grid, table)
-  prove every row in 0..grid.height() {
-    region.row_share(grid, table, row) <= region.row_limit(grid, row)
-  }
-}
-
 // How much of the region's excess one of its lines has yet to make up, in a table.
 pub spec fn Region.shortfall(self, grid: Grid, table: Cells, line: Int) -> Int {
   if not @has(line) {
@@ -118,7 +100,7 @@ pub spec fn Region.shortfall(self, grid: Grid, table: Cells, line: Int) -> Int {
   }
 }
 
-proof fn sum_has_term(count: Int, at: Int, term: fn(Int) -> Int) {
+pub proof fn sum_has_term(count: Int, at: Int, term: fn(Int) -> Int) {
   require every i in 0..count { term(i) >= 0 }
   claim range_list(0, count).sum(term) >= if 0 <= at < count { term(at) } else { 0 }
 }
@@ -217,6 +199,49 @@ pub spec fn Region.is_tight(self, grid: Grid, table: Cells) -> Bool {
       @share(grid, table, row, column) == @limit(grid, row, column)
     }
   }
+}
+
+// The same, apart from one cell.
+pub spec fn Region.is_tight_except(self, grid: Grid, table: Cells, row: Int, column: Int) -> Bool {
+  @fits(grid) and every r in 0..grid.height() {
+    every c in 0..grid.width() {
+      (r == row and c == column) or @share(grid, table, r, c) == @limit(grid, r, c)
+    }
+  }
+}
+
+// All the room that such a filling leaves the region is in that cell.
+pub proof fn last_cell_has_all_room(
+  region: Region,
+  grid: Grid,
+  table: Cells,
+  row: Size,
+  column: Size,
+) {
+  require grid.is_filling(table) and grid.has_cell(row, column)
+  require region.is_tight_except(grid, table, row, column)
+
+  spec room = region.limit(grid, row, column) - region.share(grid, table, row, column)
+  claim region.total_limit(grid) == room
+
+  prove every r in 0..grid.height() {
+    region.row_limit(grid, r) == region.row_share(grid, table, r) + if r == row { room } else { 0 }
+  } by {
+    sum_differs_at(
+      range_list(0, grid.width()),
+      column,
+      c => region.limit(grid, r, c),
+      c => region.share(grid, table, r, c),
+    )
+  }
+
+  sum_differs_at(
+    range_list(0, grid.height()),
+    row,
+    r => region.row_limit(grid, r),
+    r => region.row_share(grid, table, r),
+  )
+  shares_cancel(region, grid, table)
 }
 
 // If one filling needs all that the cells on a region's border can add, then so does every other.

@@ -1,0 +1,342 @@
+// Why a comparison's gap limits every table, and how it follows from a region of the grid.
+
+part of comparison
+
+pub spec fn Comparison.row_part(self, table: Table, row: Int) -> Int {
+  if @has(row) { row_sum(table, row) } else { 0 }
+}
+
+pub spec fn Comparison.column_part(self, puzzle: Puzzle, table: Table, column: Int) -> Int {
+  if @has(puzzle.height() + column) { column_sum(table, column) } else { 0 }
+}
+
+// A cell's value if it's in one of the columns that are compared.
+spec fn Comparison.in_columns(self, puzzle: Puzzle, table: Table, row: Int, column: Int) -> Int {
+  if @has(puzzle.height() + column) { cell_of(table, row, column) } else { 0 }
+}
+
+spec fn Comparison.row_in_columns(self, puzzle: Puzzle, table: Table, row: Int) -> Int {
+  range_list(0, puzzle.width()).sum(column => @in_columns(puzzle, table, row, column))
+}
+
+// If each term's excess is within a limit, then so is the excess of their sums.
+proof fn excesses_add_up(
+  larger: Larger,
+  count: Size,
+  rows: fn(Int) -> Int,
+  columns: fn(Int) -> Int,
+  all: fn(Int) -> Int,
+  limit: fn(Int) -> Int,
+) {
+  require every at in 0..count { larger.excess(rows(at), columns(at), all(at)) <= limit(at) }
+  decreases count
+
+  spec terms = range_list(0, count)
+  claim larger.excess(terms.sum(rows), terms.sum(columns), terms.sum(all)) <= terms.sum(limit)
+
+  if count > 0 {
+    excesses_add_up(larger, count - 1, rows, columns, all, limit)
+  }
+}
+
+proof fn row_excess_is_limited(comparison: Comparison, puzzle: Puzzle, table: Table, row: Int) {
+  require puzzle.allows(table) and 0 <= row < puzzle.height()
+  claim comparison.larger.excess(
+    comparison.row_part(table, row),
+    comparison.row_in_columns(puzzle, table, row),
+    row_sum(table, row),
+  ) <= comparison.row_limit(puzzle, row)
+
+  row_sum_by_index(table, row, puzzle.width())
+  prove comparison.row_part(table, row)
+    == range_list(0, puzzle.width())
+      .sum(column => if comparison.has(row) { cell_of(table, row, column) } else { 0 })
+  excesses_add_up(
+    comparison.larger,
+    puzzle.width(),
+    column => if comparison.has(row) { cell_of(table, row, column) } else { 0 },
+    column => comparison.in_columns(puzzle, table, row, column),
+    column => cell_of(table, row, column),
+    column => comparison.limit(puzzle, row, column),
+  )
+}
+
+// In any table within the bounds, the larger side exceeds the other by no more than the limit.
+pub proof fn excess_is_limited(comparison: Comparison, puzzle: Puzzle, table: Table) {
+  require puzzle.allows(table)
+
+  spec rows = range_list(0, puzzle.height())
+  spec columns = range_list(0, puzzle.width())
+  spec in_rows = rows.sum(row => comparison.row_part(table, row))
+  spec in_columns = columns.sum(column => comparison.column_part(puzzle, table, column))
+  claim comparison.larger.excess(in_rows, in_columns, grand_sum(table))
+    <= comparison.total_limit(puzzle)
+
+  grand_sum_by_lines(table, puzzle.width())
+  sum_by_rows_or_columns(
+    rows,
+    columns,
+    (row, column) => comparison.in_columns(puzzle, table, row, column),
+    row => comparison.row_in_columns(puzzle, table, row),
+    column => comparison.column_part(puzzle, table, column),
+  )
+
+  prove every row in 0..puzzle.height() {
+    comparison.larger.excess(
+      comparison.row_part(table, row),
+      comparison.row_in_columns(puzzle, table, row),
+      row_sum(table, row),
+    ) <= comparison.row_limit(puzzle, row)
+  } by {
+    row_excess_is_limited(comparison, puzzle, table, row)
+  }
+
+  excesses_add_up(
+    comparison.larger,
+    puzzle.height(),
+    row => comparison.row_part(table, row),
+    row => comparison.row_in_columns(puzzle, table, row),
+    row => row_sum(table, row),
+    row => comparison.row_limit(puzzle, row),
+  )
+}
+
+// Leaving missing totals out of the larger side takes nothing from it, and can only widen the gap.
+proof fn missing_totals_add_nothing(before: Comparison, after: Comparison, puzzle: Puzzle) {
+  require before.fits(puzzle) and after.fits(puzzle) and after.larger == before.larger
+  require every line in 0..puzzle.line_count() {
+    after.has_line[line]
+      == (before.has_line[line]
+        and not (puzzle.is_missing(line) and before.is_larger(puzzle, line)))
+  }
+
+  claim after.line_gap(puzzle) >= before.line_gap(puzzle)
+
+  spec rows = range_list(0, puzzle.height())
+  spec columns = range_list(0, puzzle.width())
+  sum_same(rows, row => after.row_end(puzzle, row), row => before.row_end(puzzle, row))
+  sum_same(
+    columns,
+    column => after.column_end(puzzle, column),
+    column => before.column_end(puzzle, column),
+  )
+  prove every row in rows {
+    after.row_limit(puzzle, row) <= before.row_limit(puzzle, row)
+  } by {
+    sum_le(
+      columns,
+      column => after.limit(puzzle, row, column),
+      column => before.limit(puzzle, row, column),
+    )
+  }
+
+  sum_le(rows, row => after.row_limit(puzzle, row), row => before.row_limit(puzzle, row))
+}
+
+// What one row's total and its cells add to the gap.
+spec fn Comparison.row_gap(self, puzzle: Puzzle, row: Int) -> Int {
+  @larger.excess(@row_end(puzzle, row), 0, 0) - @row_limit(puzzle, row)
+}
+
+proof fn gap_by_rows(comparison: Comparison, puzzle: Puzzle) {
+  claim comparison.line_gap(puzzle)
+    == range_list(0, puzzle.height()).sum(row => comparison.row_gap(puzzle, row))
+      + comparison.larger.excess(0, comparison.column_ends(puzzle), 0)
+
+  spec gaps = range_list(0, puzzle.height()).sum(row => comparison.row_gap(puzzle, row))
+  if comparison.larger.has_rows {
+    prove gaps == comparison.row_ends(puzzle) - comparison.total_limit(puzzle)
+  } else {
+    prove gaps == -comparison.row_ends(puzzle) - comparison.total_limit(puzzle)
+  }
+}
+
+proof fn row_on_border(
+  comparison: Comparison,
+  puzzle: Puzzle,
+  region: Region,
+  grid: Grid,
+  row: Int,
+) {
+  require comparison.is_border_of(region, puzzle) and grid.has_line_clues_of(puzzle)
+  require 0 <= row < puzzle.height()
+  claim region.row_limit(grid, row) == -comparison.row_gap(puzzle, row)
+
+  sum_same(
+    range_list(0, puzzle.width()),
+    column => region.limit(grid, row, column),
+    column => comparison.limit(puzzle, row, column),
+  )
+  prove region.limit(grid, row, puzzle.width())
+    == -comparison.larger.excess(comparison.row_end(puzzle, row), 0, 0)
+}
+
+proof fn columns_on_border(comparison: Comparison, puzzle: Puzzle, region: Region, grid: Grid) {
+  require comparison.is_border_of(region, puzzle) and grid.has_line_clues_of(puzzle)
+
+  spec height = puzzle.height()
+  claim region.row_limit(grid, height)
+    == region.limit(grid, height, puzzle.width())
+      - comparison.larger.excess(0, comparison.column_ends(puzzle), 0)
+
+  spec columns = range_list(0, puzzle.width())
+  if comparison.larger.has_columns {
+    sum_scaled(
+      columns,
+      -1,
+      column => comparison.column_end(puzzle, column),
+      column => region.limit(grid, height, column),
+    )
+  } else {
+    sum_same(
+      columns,
+      column => comparison.column_end(puzzle, column),
+      column => region.limit(grid, height, column),
+    )
+  }
+}
+
+// Apart from the corner, a region falls short by just the gap among the totals on its border.
+proof fn border_has_gap(comparison: Comparison, puzzle: Puzzle, region: Region, grid: Grid) {
+  require comparison.is_border_of(region, puzzle) and grid.has_line_clues_of(puzzle)
+  claim region.total_limit(grid)
+    == region.limit(grid, puzzle.height(), puzzle.width()) - comparison.line_gap(puzzle)
+
+  spec rows = range_list(0, puzzle.height())
+  prove every row in rows {
+    region.row_limit(grid, row) == -comparison.row_gap(puzzle, row)
+  } by {
+    row_on_border(comparison, puzzle, region, grid, row)
+  }
+
+  sum_scaled(rows, -1, row => comparison.row_gap(puzzle, row), row => region.row_limit(grid, row))
+  columns_on_border(comparison, puzzle, region, grid)
+  gap_by_rows(comparison, puzzle)
+}
+
+// Says whether the lower bounds of a row's cells add up to no more than its total can be.
+pub spec fn lows_fit(puzzle: Puzzle, row: Int) -> Bool {
+  0 <= row < puzzle.height()
+    and puzzle.bounds[row].sum(bounds => bounds.low) <= puzzle.row_clues[row].int_high()
+}
+
+spec fn low_at(cells: [Range], at: Int) -> Int {
+  if 0 <= at < cells.size { cells[at].low } else { 0 }
+}
+
+proof fn lows_by_index(cells: [Range]) {
+  claim range_list(0, cells.size).sum(at => -low_at(cells, at)) == -cells.sum(bounds => bounds.low)
+}
+
+// A row whose lower bounds don't fit is a conflict by itself.
+pub proof fn overfull_row_has_gap(comparison: Comparison, puzzle: Puzzle, row: Size) {
+  require row < puzzle.height() and not lows_fit(puzzle, row)
+  require comparison.fits(puzzle) and comparison.larger is :columns
+  require every line in 0..puzzle.line_count() { comparison.has_line[line] == (line == row) }
+  claim comparison.exact_gap(puzzle) > 0
+
+  spec columns = range_list(0, puzzle.width())
+  lows_by_index(puzzle.bounds[row])
+  sum_same(
+    columns,
+    column => comparison.limit(puzzle, row, column),
+    at => -low_at(puzzle.bounds[row], at),
+  )
+  prove comparison.row_gap(puzzle, row) > 0
+  prove every other in 0..puzzle.height() {
+    if other != row { comparison.row_gap(puzzle, other) == 0 }
+  } by {
+    sum_bounds(columns, column => comparison.limit(puzzle, other, column), 0, 0)
+  }
+
+  sum_has_term(puzzle.height(), row, other => comparison.row_gap(puzzle, other))
+  sum_bounds(columns, column => comparison.column_end(puzzle, column), 0, 0)
+  gap_by_rows(comparison, puzzle)
+}
+
+proof fn row_gap_is_small(comparison: Comparison, puzzle: Puzzle, row: Int) {
+  require lows_fit(puzzle, row) and comparison.larger.weighs_grand_total()
+  claim comparison.row_gap(puzzle, row) <= if comparison.larger is :lines { largest } else { 0 }
+
+  spec columns = range_list(0, puzzle.width())
+  if comparison.has(row) == (comparison.larger is :lines) {
+    sum_bounds(columns, column => comparison.limit(puzzle, row, column), 0, largest)
+  } else {
+    lows_by_index(puzzle.bounds[row])
+    sum_le(
+      columns,
+      at => -low_at(puzzle.bounds[row], at),
+      column => comparison.limit(puzzle, row, column),
+    )
+  }
+}
+
+// If each row has room for its own cells, no lines need a grand total below 0 or above the ceiling.
+proof fn lines_leave_a_grand_total(comparison: Comparison, puzzle: Puzzle) {
+  require comparison.larger.weighs_grand_total(),
+    every row in 0..puzzle.height() { lows_fit(puzzle, row) }
+  claim comparison.line_gap(puzzle) <= if comparison.larger is :lines { ceiling } else { 0 }
+
+  gap_by_rows(comparison, puzzle)
+  sum_bounds(
+    range_list(0, puzzle.width()),
+    column => comparison.column_end(puzzle, column),
+    0,
+    largest,
+  )
+  prove every row in 0..puzzle.height() {
+    comparison.row_gap(puzzle, row) <= if comparison.larger is :lines { largest } else { 0 }
+  } by {
+    row_gap_is_small(comparison, puzzle, row)
+  }
+
+  if comparison.larger is :lines {
+    sum_of_ints_is_limited(puzzle.height(), row => comparison.row_gap(puzzle, row))
+  } else {
+    prove range_list(0, puzzle.height()).sum(row => comparison.row_gap(puzzle, row)) <= 0
+  }
+}
+
+proof fn sum_of_ints_is_limited(count: Size, term: fn(Int) -> Int) {
+  require every at in 0..count { term(at) <= largest }
+  decreases count
+  claim range_list(0, count).sum(term) <= count * largest
+
+  if count > 0 { sum_of_ints_is_limited(count - 1, term) }
+}
+
+// If a grid that takes any grand total can't be filled, then some rows conflict with some columns.
+pub proof fn overfull_border_has_gap(
+  comparison: Comparison,
+  puzzle: Puzzle,
+  region: Region,
+  grid: Grid,
+) {
+  require comparison.is_border_of(region, puzzle) and grid.has_line_clues_of(puzzle)
+  require grid.bounds[puzzle.height()][puzzle.width()] == any_grand_total
+  require region.is_overfull(grid), every row in 0..puzzle.height() { lows_fit(puzzle, row) }
+  claim comparison.exact_gap(puzzle) > 0 and not comparison.larger.weighs_grand_total()
+
+  border_has_gap(comparison, puzzle, region, grid)
+  if comparison.larger.weighs_grand_total() { lines_leave_a_grand_total(comparison, puzzle) }
+}
+
+// If a region stops the grand total, the totals on its border limit it to just what it is.
+pub proof fn tight_border_limits_grand_total(
+  comparison: Comparison,
+  puzzle: Puzzle,
+  region: Region,
+  grid: Grid,
+  cells: Cells,
+) {
+  spec height = puzzle.height()
+  spec width = puzzle.width()
+
+  require comparison.is_border_of(region, puzzle) and grid.has_line_clues_of(puzzle)
+  require grid.is_filling(cells) and region.is_tight_except(grid, cells, height, width)
+
+  claim comparison.line_gap(puzzle) == region.share(grid, cells, height, width)
+
+  border_has_gap(comparison, puzzle, region, grid)
+  last_cell_has_all_room(region, grid, cells, height, width)
+}
