@@ -99,6 +99,14 @@ pub proof fn rounded_allows_what_rounds_to_it(figure: Int, step: Int, value: Int
   claim Clue.rounded(figure, step).allows(value) == (nearest == figure)
 }
 
+// So a number that's rounded always gives a clue that's accepted, and is true of it.
+pub proof fn rounding_gives_a_true_clue(value: Int, step: Int, figure: Int) {
+  require value >= 0 and step >= 1
+  require figure == (value + step / 2) / step * step
+  claim Clue.rounded(figure, step).is_valid() and Clue.rounded(figure, step).allows(value)
+}
+
+// A clue allows just the numbers between its ends.
 pub proof fn ends_bound_what_is_allowed(clue: Clue, value: Int) {
   require clue.is_valid()
   claim 0 <= clue.low() <= clue.int_high() and clue.high() <= ceiling

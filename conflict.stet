@@ -7,7 +7,7 @@ import ./comparison { Comparison, Larger, excess_is_limited, lows_fit, overfull_
 import ./puzzle { Puzzle, Range, Sum, Table, column_sum, grand_sum, row_sum }
 import ./region { Side }
 
-// Some rows and columns whose totals can't all be met, whatever the other totals are. The totals
+// Some totals that can't all keep within their clues, whatever the other totals are. The totals
 // on one side are larger, by `gap`, than those on the other side and the bounds leave room for.
 pub type Conflict {
   pub readonly rows: List<Size>,
@@ -169,6 +169,21 @@ pub spec fn Conflict.limit_holds_in(self, table: Table) -> Bool {
     :at_most(:rows, most) => in_rows <= most or in_columns > @column_total
     :at_most(:columns, most) => in_columns <= most or in_rows > @row_total
   }
+}
+
+// No table that meets the other clues has a grand total that's nearer to its own than the gap.
+pub proof fn no_grand_total_is_nearer(conflict: Conflict, puzzle: Puzzle, table: Table) {
+  require conflict.explains(puzzle) and conflict.grand_total is not none
+  require puzzle.allows(table) and puzzle.meets_lines(table)
+  claim every allowed: Sum {
+    if puzzle.grand_clue.allows(allowed) {
+      max(grand_sum(table) - allowed, allowed - grand_sum(table)) >= conflict.gap
+    }
+  }
+
+  prove conflict.limit_holds_in(table)
+
+  named_lines_keep_to_their_ends(conflict, puzzle, table)
 }
 
 // Returns the conflict among some totals, if those on the larger side are too large.

@@ -242,3 +242,19 @@ pub proof fn forced_total_means_every_filling_agrees(puzzle: Puzzle, forced: For
     }
   }
 }
+
+// If every clue is true of some table, each of that table's figures lies in its range.
+pub proof fn true_table_lies_in_its_ranges(puzzle: Puzzle, table: Table, row: Size, column: Size) {
+  require puzzle.is_filling(table)
+  claim if solve(puzzle) returns solution {
+    totals = solution.totals
+    totals.grand.low <= sum_of(table, :grand) <= totals.grand.high
+      and (if row < puzzle.height() {
+        totals.rows[row].low <= sum_of(table, :row(row)) <= totals.rows[row].high
+      })
+      and (if column < puzzle.width() {
+        totals.columns[column].low <= sum_of(table, :column(column)) <= totals.columns[column].high
+      })
+      and if puzzle.has_cell(row, column) { solution.ranges[row][column].has(table[row][column]) }
+  }
+}

@@ -124,23 +124,45 @@ proof fn ends_bound_sum(indexes: [Size], clues: [Clue], is_lower: Bool, total: f
   }
 }
 
+proof fn named_lines_keep_to_their_ends(conflict: Conflict, puzzle: Puzzle, table: Table) {
+  require conflict.has_exact_totals(puzzle)
+  require every row in conflict.rows { puzzle.meets_row(table, row) }
+  require every column in conflict.columns { puzzle.meets_column(table, column) }
+
+  spec in_rows = conflict.rows.sum(row => row_sum(table, row))
+  spec in_columns = conflict.columns.sum(column => column_sum(table, column))
+  claim if conflict.are_too_large(:rows) {
+    in_rows >= conflict.row_total
+  } else {
+    in_rows <= conflict.row_total
+  }
+
+  claim if conflict.are_too_large(:columns) {
+    in_columns >= conflict.column_total
+  } else {
+    in_columns <= conflict.column_total
+  }
+
+  ends_bound_sum(
+    conflict.rows,
+    puzzle.row_clues,
+    conflict.are_too_large(:rows),
+    row => row_sum(table, row),
+  )
+  ends_bound_sum(
+    conflict.columns,
+    puzzle.column_clues,
+    conflict.are_too_large(:columns),
+    column => column_sum(table, column),
+  )
+}
+
 proof fn limit_rules_out(conflict: Conflict, puzzle: Puzzle, table: Table) {
   require conflict.has_exact_totals(puzzle) and conflict.limit_holds_in(table)
   claim not conflict.is_met_by(puzzle, table)
 
   if conflict.is_met_by(puzzle, table) {
-    ends_bound_sum(
-      conflict.rows,
-      puzzle.row_clues,
-      conflict.are_too_large(:rows),
-      row => row_sum(table, row),
-    )
-    ends_bound_sum(
-      conflict.columns,
-      puzzle.column_clues,
-      conflict.are_too_large(:columns),
-      column => column_sum(table, column),
-    )
+    named_lines_keep_to_their_ends(conflict, puzzle, table)
     ends_bound_what_is_allowed(puzzle.grand_clue, grand_sum(table))
   }
 }
@@ -160,17 +182,6 @@ pub proof fn nearest_table_explains(conflict: Conflict, puzzle: Puzzle, table: T
 
   prove conflict.limit_holds_in(table)
 
-  ends_bound_sum(
-    conflict.rows,
-    puzzle.row_clues,
-    conflict.are_too_large(:rows),
-    row => row_sum(table, row),
-  )
-  ends_bound_sum(
-    conflict.columns,
-    puzzle.column_clues,
-    conflict.are_too_large(:columns),
-    column => column_sum(table, column),
-  )
+  named_lines_keep_to_their_ends(conflict, puzzle, table)
   prove conflict.grand_total is some(total) and grand_sum(table) == total.limit(conflict.gap)
 }

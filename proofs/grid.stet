@@ -13,6 +13,7 @@ pub spec fn entry(table: Table, width: Int, row: Int, column: Int) -> Int {
   }
 }
 
+// The cells that a table and its totals make in the grid.
 pub spec fn with_totals(table: Table, width: Size) -> Table {
   opaque
 
