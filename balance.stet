@@ -48,14 +48,11 @@ fn grand_total_conflict(puzzle: Puzzle, region: Region, draft: ProofOnly<Draft>)
   claim result.explains(puzzle)
 
   border = Comparison.on_border(puzzle, region)
-  prove draft.grid.is_filling(draft.values)
   proof tight_border_limits_grand_total(border, puzzle, region, draft.grid, draft.values)
-  prove border.exact_gap(puzzle) > 0
   conflict = conflict_in(puzzle, border) else never
 
   spec nearest = without_totals(draft.values, height, width)
   proof grid_filling_fills_puzzle(draft.grid, puzzle, draft.values, nearest)
-  prove grand_sum(nearest) == draft.values[height][width]
   proof nearest_table_explains(conflict, puzzle, nearest)
   conflict
 }
@@ -229,9 +226,6 @@ pub fn smallest_filling(edit draft: Draft, puzzle: ProofOnly<Puzzle>) -> Table {
     filling_fills_grid(draft.grid, puzzle, other)
     prove every cells: Cells {
       if cells == with_totals(other, width) { grand_sum(table) <= grand_sum(other) }
-    } by {
-      prove draft.grid.is_filling(cells) and (old draft).agrees_with(cells)
-      prove draft.values[puzzle.height()][width] <= cells[puzzle.height()][width]
     }
   }
 

@@ -9,7 +9,6 @@ import ./clue { Clue, ceiling, largest }
 import ./grid { Cells, Grid, any_grand_total }
 import ./puzzle {
   Puzzle, Range, Sum, Table, cell_of, column_sum, grand_sum, grand_sum_by_lines, row_sum,
-  row_sum_by_index,
 }
 import ./region { Region, last_cell_has_all_room, sum_has_term }
 
@@ -269,10 +268,6 @@ pub fn Comparison.drop_missing(edit self, puzzle: Puzzle) {
   if @larger.weighs_grand_total() { return }
   loop {
     decreases @has_line.count(has => has)
-    invariant @fits(puzzle)
-      and @larger == old @larger
-      and @exact_gap(puzzle) > 0
-      and @spares_missing(puzzle)
 
     if not @drop_needless(puzzle) { return }
   }
@@ -299,10 +294,6 @@ fn Comparison.drop_needless(edit self, puzzle: Puzzle) -> Bool {
 
   var has_dropped = false
   for line in 0..puzzle.line_count() {
-    invariant @fits(puzzle) and @larger == old @larger and @exact_gap(puzzle) > 0
-    invariant @has_line.count(has => has) + (if has_dropped { 1 } else { 0 })
-      <= (old @has_line).count(has => has)
-
     if not (@has_line[line] and puzzle.is_missing(line)) { continue }
     spec before = self
     @has_line[line] = false

@@ -2,7 +2,7 @@
 
 part proofs/conflict
 
-import ./clue { Clue, ends_bound_what_is_allowed }
+import ./clue { Clue }
 import ./comparison { Comparison, Larger, excess_is_limited, lows_fit, overfull_row_has_gap }
 import ./puzzle { Puzzle, Range, Sum, Table, column_sum, grand_sum, row_sum }
 import ./region { Side }
@@ -228,9 +228,7 @@ fn Conflict.new(puzzle: Puzzle, comparison: Comparison) -> Conflict {
     gap: comparison.gap(puzzle),
   }
 
-  prove conflict.is_made_from(comparison, puzzle)
   prove conflict.marks_exact_sums(puzzle)
-  prove conflict.spares_missing_totals(puzzle)
   proof totals_are_exact(conflict, comparison, puzzle)
   proof gap_is_exact(conflict, comparison, puzzle)
   prove every table: Table {

@@ -163,6 +163,7 @@ pub fn Draft.new(take grid: Grid) -> Draft {
         and surplus[r] == -values[r].sum()
     }
 
+    // The rows that are done have their starting values.
     invariant every r in 0..done {
       every c in 0..grid.width() {
         values[r][c] == grid.bounds[r][c].nearest_zero()
@@ -270,7 +271,6 @@ pub fn Draft.filling(self, puzzle: ProofOnly<Puzzle>) -> Table {
   claim puzzle.is_filling(result) and @values == with_totals(result, puzzle.width())
 
   table = table_in(@values)
-  prove @grid.is_filling(@values)
   proof grid_filling_fills_puzzle(@grid, puzzle, @values, table)
   table
 }

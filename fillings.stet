@@ -5,12 +5,9 @@
 
 import ./balance { push }
 import ./draft { Draft }
-import ./grid {
-  Cells, are_cells, filling_fills_grid, order_carries_over, totals_keep_tables_apart, with_totals,
-}
+import ./grid { Cells, filling_fills_grid, order_carries_over, with_totals }
 import ./order {
-  agree_before, comes_before, compare, is_earlier, later_cells_are_ignored, positive_means_later,
-  ties_agree,
+  comes_before, compare, is_earlier, later_cells_are_ignored, positive_means_later, ties_agree,
 }
 import ./puzzle { Puzzle, Table }
 
@@ -94,21 +91,12 @@ pub Fillings is Iterator {
         if cells == with_totals(table, width) {
           has_stepped(old self, self, has_advanced, with_totals(table, width))
         }
-      } by {
-        prove has_stepped(old self, self, has_advanced, cells)
       }
     }
 
     if not has_advanced { return none }
 
     filling = @draft.filling(@puzzle)
-    prove every table: Table {
-      if @puzzle.is_filling(table) and with_totals(table, width) == @draft.values {
-        table == filling
-      }
-    } by {
-      totals_keep_tables_apart(table, filling, width)
-    }
 
     prove every later: Table {
       if @is_to_come(later) { is_earlier(filling, later) }

@@ -6,7 +6,7 @@
 
 part proofs/grid
 
-import ./clue { Clue, ceiling, ends_bound_what_is_allowed, largest }
+import ./clue { Clue, ceiling, largest }
 import ./order { agree_before, comes_before, is_earlier }
 import ./puzzle {
   Puzzle, Range, Table, cell_of, column_sum, column_sum_by_index, grand_sum, grand_sum_by_lines,

@@ -35,7 +35,6 @@ pub fn Groups.split(edit self, row: Size, column: Size, region: Region, draft: P
   claim @is_true_of(draft.grid)
 
   spec grid = draft.grid
-  prove grid.is_filling(draft.values)
   prove every r in 0..grid.height() {
     every c in 0..grid.width() {
       if region.has(r) != region.has(grid.height() + c) { grid.is_fixed(r, c) }

@@ -184,7 +184,6 @@ pub fn fill_with(puzzle: Puzzle, row: Size, column: Size, value: Int) -> Table? 
   var draft = balanced_draft(puzzle)
   if not puzzle.bounds[row][column].has(value) { return none }
   draft.hold(row, column)
-  spec held = draft
   _ = push(edit draft, row, column, value)
   prove every table: Table {
     if puzzle.is_filling(table) and table[row][column] == value {
@@ -194,9 +193,6 @@ pub fn fill_with(puzzle: Puzzle, row: Size, column: Size, value: Int) -> Table? 
     filling_fills_grid(draft.grid, puzzle, table)
     prove every cells: Cells {
       if cells == with_totals(table, puzzle.width()) { draft.values[row][column] == value }
-    } by {
-      prove draft.grid.is_filling(cells) and cells[row][column] == value
-      prove held.agrees_except(cells, row, column)
     }
   }
 

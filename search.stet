@@ -3,7 +3,7 @@
 // The search is breadth first, so its chains are short, and it works from both ends. That finds a
 // chain after looking at few lines, and when there's none it soon runs out on the smaller side.
 
-import ./draft { Draft, are_distinct, do_cross }
+import ./draft { Draft, are_distinct }
 import ./region { Region }
 
 type Direction = forward | backward

@@ -47,10 +47,10 @@ proof fn row_excess_is_limited(comparison: Comparison, puzzle: Puzzle, table: Ta
     row_sum(table, row),
   ) <= comparison.row_limit(puzzle, row)
 
-  row_sum_by_index(table, row, puzzle.width())
   prove comparison.row_part(table, row)
     == range_list(0, puzzle.width())
       .sum(column => if comparison.has(row) { cell_of(table, row, column) } else { 0 })
+
   excesses_add_up(
     comparison.larger,
     puzzle.width(),
@@ -122,15 +122,7 @@ proof fn missing_totals_add_nothing(before: Comparison, after: Comparison, puzzl
   )
   prove every row in rows {
     after.row_limit(puzzle, row) <= before.row_limit(puzzle, row)
-  } by {
-    sum_le(
-      columns,
-      column => after.limit(puzzle, row, column),
-      column => before.limit(puzzle, row, column),
-    )
   }
-
-  sum_le(rows, row => after.row_limit(puzzle, row), row => before.row_limit(puzzle, row))
 }
 
 // What one row's total and its cells add to the gap.
@@ -142,13 +134,6 @@ proof fn gap_by_rows(comparison: Comparison, puzzle: Puzzle) {
   claim comparison.line_gap(puzzle)
     == range_list(0, puzzle.height()).sum(row => comparison.row_gap(puzzle, row))
       + comparison.larger.excess(0, comparison.column_ends(puzzle), 0)
-
-  spec gaps = range_list(0, puzzle.height()).sum(row => comparison.row_gap(puzzle, row))
-  if comparison.larger.has_rows {
-    prove gaps == comparison.row_ends(puzzle) - comparison.total_limit(puzzle)
-  } else {
-    prove gaps == -comparison.row_ends(puzzle) - comparison.total_limit(puzzle)
-  }
 }
 
 proof fn row_on_border(
@@ -167,8 +152,6 @@ proof fn row_on_border(
     column => region.limit(grid, row, column),
     column => comparison.limit(puzzle, row, column),
   )
-  prove region.limit(grid, row, puzzle.width())
-    == -comparison.larger.excess(comparison.row_end(puzzle, row), 0, 0)
 }
 
 proof fn columns_on_border(comparison: Comparison, puzzle: Puzzle, region: Region, grid: Grid) {
@@ -242,12 +225,6 @@ pub proof fn overfull_row_has_gap(comparison: Comparison, puzzle: Puzzle, row: S
     column => comparison.limit(puzzle, row, column),
     at => -low_at(puzzle.bounds[row], at),
   )
-  prove comparison.row_gap(puzzle, row) > 0
-  prove every other in 0..puzzle.height() {
-    if other != row { comparison.row_gap(puzzle, other) == 0 }
-  } by {
-    sum_bounds(columns, column => comparison.limit(puzzle, other, column), 0, 0)
-  }
 
   sum_has_term(puzzle.height(), row, other => comparison.row_gap(puzzle, other))
   sum_bounds(columns, column => comparison.column_end(puzzle, column), 0, 0)
@@ -257,18 +234,6 @@ pub proof fn overfull_row_has_gap(comparison: Comparison, puzzle: Puzzle, row: S
 proof fn row_gap_is_small(comparison: Comparison, puzzle: Puzzle, row: Int) {
   require lows_fit(puzzle, row) and comparison.larger.weighs_grand_total()
   claim comparison.row_gap(puzzle, row) <= if comparison.larger is :lines { largest } else { 0 }
-
-  spec columns = range_list(0, puzzle.width())
-  if comparison.has(row) == (comparison.larger is :lines) {
-    sum_bounds(columns, column => comparison.limit(puzzle, row, column), 0, largest)
-  } else {
-    lows_by_index(puzzle.bounds[row])
-    sum_le(
-      columns,
-      at => -low_at(puzzle.bounds[row], at),
-      column => comparison.limit(puzzle, row, column),
-    )
-  }
 }
 
 // If each row has room for its own cells, no lines need a grand total below 0 or above the ceiling.
@@ -292,8 +257,6 @@ proof fn lines_leave_a_grand_total(comparison: Comparison, puzzle: Puzzle) {
 
   if comparison.larger is :lines {
     sum_of_ints_is_limited(puzzle.height(), row => comparison.row_gap(puzzle, row))
-  } else {
-    prove range_list(0, puzzle.height()).sum(row => comparison.row_gap(puzzle, row)) <= 0
   }
 }
 

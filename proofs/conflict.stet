@@ -103,27 +103,6 @@ proof fn limit_holds(conflict: Conflict, comparison: Comparison, puzzle: Puzzle,
   )
 }
 
-// Totals that keep within their clues add up to between the sums of those clues' ends.
-proof fn ends_bound_sum(indexes: [Size], clues: [Clue], is_lower: Bool, total: fn(Int) -> Int) {
-  require every at in indexes {
-    at < clues.size
-      and clues[at].is_valid()
-      and clues[at].allows(total(at))
-      and total(at) <= Int.max_value()
-  }
-
-  spec ends = indexes.sum(at => end_at(clues, at, is_lower))
-  claim if is_lower {
-    ends <= indexes.sum(at => total(at))
-  } else {
-    indexes.sum(at => total(at)) <= ends
-  }
-
-  prove every at in indexes { clues[at].low() <= total(at) <= clues[at].int_high() } by {
-    ends_bound_what_is_allowed(clues[at], total(at))
-  }
-}
-
 proof fn named_lines_keep_to_their_ends(conflict: Conflict, puzzle: Puzzle, table: Table) {
   require conflict.has_exact_totals(puzzle)
   require every row in conflict.rows { puzzle.meets_row(table, row) }
@@ -142,29 +121,13 @@ proof fn named_lines_keep_to_their_ends(conflict: Conflict, puzzle: Puzzle, tabl
   } else {
     in_columns <= conflict.column_total
   }
-
-  ends_bound_sum(
-    conflict.rows,
-    puzzle.row_clues,
-    conflict.are_too_large(:rows),
-    row => row_sum(table, row),
-  )
-  ends_bound_sum(
-    conflict.columns,
-    puzzle.column_clues,
-    conflict.are_too_large(:columns),
-    column => column_sum(table, column),
-  )
 }
 
 proof fn limit_rules_out(conflict: Conflict, puzzle: Puzzle, table: Table) {
   require conflict.has_exact_totals(puzzle) and conflict.limit_holds_in(table)
   claim not conflict.is_met_by(puzzle, table)
 
-  if conflict.is_met_by(puzzle, table) {
-    named_lines_keep_to_their_ends(conflict, puzzle, table)
-    ends_bound_what_is_allowed(puzzle.grand_clue, grand_sum(table))
-  }
+  if conflict.is_met_by(puzzle, table) { named_lines_keep_to_their_ends(conflict, puzzle, table) }
 }
 
 // If a table meets the other clues and comes as near to the grand total's as a conflict's limit,
@@ -180,8 +143,5 @@ pub proof fn nearest_table_explains(conflict: Conflict, puzzle: Puzzle, table: T
 
   claim conflict.explains(puzzle)
 
-  prove conflict.limit_holds_in(table)
-
   named_lines_keep_to_their_ends(conflict, puzzle, table)
-  prove conflict.grand_total is some(total) and grand_sum(table) == total.limit(conflict.gap)
 }

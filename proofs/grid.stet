@@ -50,21 +50,13 @@ pub spec fn without_totals(cells: Table, height: Size, width: Size) -> Table {
 proof fn row_adds_last_cell(table: Table, cells: Table, width: Size, row: Int) {
   require is_table_in(table, cells, width) and 0 <= row < table.size
   claim row_sum(cells, row) == row_sum(table, row) + cells[row][width]
-
-  prove cells[row] == table[row] + [cells[row][width]]
 }
 
 proof fn column_adds_last_cell(table: Table, cells: Table, width: Size, column: Int) {
   require is_table_in(table, cells, width) and 0 <= column < width
   claim column_sum(cells, column) == column_sum(table, column) + cells[table.size][column]
 
-  column_sum_by_index(table, column)
   column_sum_by_index(cells, column)
-  sum_same(
-    range_list(0, table.size),
-    row => cell_of(table, row, column),
-    row => cell_of(cells, row, column),
-  )
 }
 
 // Says whether the last cell of each of a table's lines is its total, negated.
@@ -106,7 +98,6 @@ pub proof fn filling_fills_grid(grid: Grid, puzzle: Puzzle, table: Table) {
   spec height = puzzle.height()
   spec width = puzzle.width()
   spec cells = with_totals(table, width)
-  prove has_line_totals(table, cells, width)
   corner_balances_totals(table, cells, width)
   prove every row in 0..height { row_sum(cells, row) == 0 } by {
     row_adds_last_cell(table, cells, width, row)
@@ -117,27 +108,8 @@ pub proof fn filling_fills_grid(grid: Grid, puzzle: Puzzle, table: Table) {
   }
 
   grand_sum_is_below_ceiling(puzzle, table)
-  ends_bound_what_is_allowed(puzzle.grand_clue, grand_sum(table))
-  prove every row in 0..height {
-    grid.bounds[row][width].low <= cells[row][width] <= grid.bounds[row][width].high
-  } by {
-    prove puzzle.meets_row(table, row)
-    ends_bound_what_is_allowed(puzzle.row_clues[row], row_sum(table, row))
-  }
-
-  prove every column in 0..width {
-    grid.bounds[height][column].low <= cells[height][column] <= grid.bounds[height][column].high
-  } by {
-    prove puzzle.meets_column(table, column)
-    ends_bound_what_is_allowed(puzzle.column_clues[column], column_sum(table, column))
-  }
 
   prove grid.allows(cells)
-  prove cells.size == grid.bounds.size
-    and every values in cells { values.size == grid.bounds[0].size }
-  prove every row in 0..cells.size {
-    every column in 0..cells[row].size { -ceiling <= cells[row][column] <= ceiling }
-  }
 
   amounts_are_cells(cells)
 }
@@ -162,20 +134,15 @@ pub proof fn grid_filling_fills_puzzle(grid: Grid, puzzle: Puzzle, cells: Cells,
     cells[row][width] == -row_sum(table, row) and puzzle.meets_row(table, row)
   } by {
     row_adds_last_cell(table, cells, width, row)
-    ends_bound_what_is_allowed(puzzle.row_clues[row], row_sum(table, row))
   }
 
   prove every column in 0..width {
     cells[table.size][column] == -column_sum(table, column) and puzzle.meets_column(table, column)
   } by {
     column_adds_last_cell(table, cells, width, column)
-    ends_bound_what_is_allowed(puzzle.column_clues[column], column_sum(table, column))
   }
 
   corner_balances_totals(table, cells, width)
-  prove cells[table.size][width] == grand_sum(table)
-  ends_bound_what_is_allowed(puzzle.grand_clue, grand_sum(table))
-  prove every row in 0..=table.size { cells[row] == with_totals(table, width)[row] }
 }
 
 // Says whether a span is the tightest one that holds what a puzzle's fillings put in a cell of its
@@ -202,7 +169,6 @@ proof fn value_is_reached(grid: Grid, puzzle: Puzzle, cells: Cells, row: Int, co
 
   spec inner = without_totals(cells, puzzle.height(), puzzle.width())
   grid_filling_fills_puzzle(grid, puzzle, cells, inner)
-  prove puzzle.is_filling(inner) and entry(inner, puzzle.width(), row, column) == cells[row][column]
 }
 
 pub proof fn range_carries_over(grid: Grid, puzzle: Puzzle, row: Int, column: Int, span: Span) {
@@ -272,28 +238,12 @@ proof fn first_difference_is_in_table(
     every c in 0..width {
       if comes_before(r, c, row, column) { table[r][c] == other[r][c] }
     }
-  } by {
-    prove cell_of(a, r, c) == cell_of(b, r, c)
   }
 
+  // If the place is a total's, then all its cells agree, and so it can't differ.
   if row == table.size {
-    prove every r in 0..table.size { table[r] == other[r] }
     prove table == other
   } else if column == width {
     prove table[row] == other[row]
-  } else {
-    prove cell_of(table, row, column) < cell_of(other, row, column)
-      and agree_before(table, other, table[row].size, row, column)
   }
-}
-
-pub proof fn totals_keep_tables_apart(table: Table, other: Table, width: Size) {
-  require every values in table { values.size == width },
-    every values in other { values.size == width }
-  require with_totals(table, width) == with_totals(other, width)
-  claim table == other
-
-  prove is_table_in(table, with_totals(table, width), width)
-    and is_table_in(other, with_totals(other, width), width)
-  prove every row in 0..table.size { table[row] == other[row] }
 }

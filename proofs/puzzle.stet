@@ -23,18 +23,6 @@ pub proof fn grand_sum_by_lines(table: Table, width: Size) {
 
   spec rows = range_list(0, table.size)
   spec columns = range_list(0, width)
-  grand_sum_by_rows(table)
-  prove every row in rows {
-    row_sum(table, row) == columns.sum(column => cell_of(table, row, column))
-  } by {
-    row_sum_by_index(table, row, width)
-  }
-
-  prove every column in columns {
-    column_sum(table, column) == rows.sum(row => cell_of(table, row, column))
-  } by {
-    column_sum_by_index(table, column)
-  }
 
   sum_by_rows_or_columns(
     rows,
@@ -50,9 +38,6 @@ pub proof fn grand_sum_is_below_ceiling(puzzle: Puzzle, table: Table) {
   claim 0 <= grand_sum(table) < ceiling
 
   grand_sum_by_rows(table)
-  prove every row in 0..table.size { 0 <= row_sum(table, row) <= largest } by {
-    prove puzzle.meets_row(table, row) and puzzle.row_clues[row].is_valid()
-  }
 
   sum_bounds(range_list(0, table.size), row => row_sum(table, row), 0, largest)
 }
