@@ -1,13 +1,17 @@
 # Notes
 
 ## Open questions about the spec
-- When would a missing total "have to pass the largest number"? We name one only if the conflict's
-  other totals could be met without it. Where several are named, at least one of them would pass.
+- When would a missing total "have to pass the largest number"? We name one only if the conflict has
+  a gap with that total at the largest Int, and would have none if it were left out. The table may
+  have other conflicts as well.
 - Is a total that's "at least 0" missing? We take it that only "unknown" is, so a conflict may name
   the other.
 - Do the grand totals still "differ" first, if a missing total is left out of that conflict? We take
   it that they do. The cells of that line then count against the others, so if they also overfill a
   total by themselves, the sentence can say "hold at most" a negative number.
+- What is `too_large` when the grand total takes part? We kept its two cases, so that today's
+  programs still build. The grand total stands in for the columns, or for the rows if no row is
+  named, and `grand_total.is_too_large` says it plainly.
 
 ## Rules that must always hold
 1. Every filling that I'm given keeps each cell, each row total, each column total and the grand

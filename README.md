@@ -1,6 +1,6 @@
 # margins
 
-Fills a table of whole numbers to match its row and column totals, and finds the tightest range for each unknown cell. Use it when only a table's margins survive, along with a few cells and some limits, or to see what a published table gives away about the cells that it hides.
+Fills a table of whole numbers to match its row and column totals, and finds the tightest range for each unknown cell. The totals may be exact, rounded, bounded or missing. Use it when only a table's margins survive, along with a few cells and some limits, or to see what a published table gives away about the cells that it hides.
 
 Add it to a Stet project with `stet add PATH/TO/THIS/FOLDER tables/margins`.
 
@@ -27,59 +27,88 @@ fn main() {
 }
 ```
 
-demo/main.stet is a longer example, which recovers a harvest ledger.
+demo/main.stet is a longer example, which recovers a harvest ledger. Totals take the same clues as cells:
+
+```stet
+var puzzle = Puzzle.of_size(2, 2)  // Every total starts out missing.
+puzzle.set_total(:row(0), :rounded(10, 5))  // This allows 8 to 12.
+puzzle.set_total(:column(0), :known(3))
+
+solution = margins.solve(puzzle)
+Console.print("{solution.ranges}")  // [[0 to 3, 5 to 12], [0 to 3, 0 or more]]
+Console.print("{solution.totals.grand}")  // 8 or more
+```
 
 | Call | What it does |
 |-|-|
-| `Puzzle.new(row_totals, column_totals)` | Makes a puzzle in which every cell is unknown. |
-| `puzzle.set(row, column, clue)` | Replaces a cell's clue with `:known(n)`, `:at_least(n)`, `:at_most(n)`, `:between(low, high)` or `:unknown`. Bounds include their ends. |
-| `fill(puzzle)` | Returns one filling, as a list of rows. |
-| `solve(puzzle)` | Returns a `filling`, every cell's `ranges`, and the cells that weren't given but are `forced`. |
-| `fill_with(puzzle, row, column, value)` | Returns a filling in which that cell has that value, or none if the value is outside its range. The cell has to exist. |
+| `Puzzle.new(row_totals, column_totals)` | Makes a puzzle with those exact totals. Every cell is unknown, and the grand total is missing. |
+| `Puzzle.of_size(height, width)` | Makes one in which every total is missing too. |
+| `puzzle.set(row, column, clue)` | Replaces a cell's clue with `:known(n)`, `:at_least(n)`, `:at_most(n)`, `:between(low, high)`, `:rounded(figure, step)` or `:unknown`. Bounds include their ends, and halves round up. |
+| `puzzle.set_total(total, clue)` | Replaces the clue for `:row(n)`, `:column(n)` or `:grand`, which is the sum of all the cells. A total that's `:unknown` is missing. |
+| `fill(puzzle)` | Returns one filling, as a list of rows. It has the smallest grand total possible. |
+| `solve(puzzle)` | Returns that `filling`, every cell's `ranges`, and the cells that weren't given but are `forced`. The totals' ranges are in `totals.rows`, `totals.columns` and `totals.grand`, and `forced_totals` lists the forced ones in that order. |
+| `fill_with(puzzle, row, column, value)` | Returns a filling in which that cell has that value, with the smallest grand total that allows, or none if the value is outside its range. The cell has to exist. |
 | `fillings(puzzle)` | Returns an iterator over every filling, in dictionary order. There can be very many, so each is worked out when you ask for it. |
 
-Totals and cells can be any Int from 0 up. The first two calls fail with an `InputError` for a negative number, reversed bounds or a cell that doesn't exist.
+Cells, row totals and column totals can be any Int from 0 up. The grand total may be larger, so its range is a `SumRange`, whose ends are i128s. `Puzzle.new`, `set` and `set_total` fail with an `InputError` that names the cell or total, for one that doesn't exist, a negative number, reversed bounds, a step below 1 or a figure that isn't a multiple of its step. `puzzle.clue_for(total)` reads a total's clue back, and `puzzle.row_totals` and `puzzle.column_totals` have the least that each allows.
 
-If no filling exists, the other four fail with a `Conflict`. It lists some `rows` and `columns` whose totals can't all be met, whatever the other totals are, and the `gap` by which they miss. `row_total` and `column_total` are the sums of those totals, and `too_large` says which side has more than the other side and the clues leave room for. That side may have no lines: a row whose known cells already exceed its total is reported with `:columns`, and an empty list of them. It prints as a sentence:
+A cell has no upper limit if its own clue, its row's, its column's and the grand total's are each `:unknown` or `:at_least`. A total has none if one of its cells has none. Such a range `is_unlimited`, and prints as "3 or more" unless it has just one value. Its `high` is still the most that any filling has.
 
-> rows 1 and 2 must add up to 6, but the cells there hold at most 5 if column 0 must add up to 5
+If no filling exists, the last four calls fail with a `Conflict`. It lists some `rows` and `columns` whose totals can't all keep within their clues, whatever the other totals are, and the `gap` by which they miss. `too_large` says which side has more than the other side and the cells leave room for. `row_total` and `column_total` add up the lower ends of that side's clues, and the upper ends of the other's. The side that's too large may have no lines: a row whose known cells already exceed its total is reported with `:columns`, and an empty list of them. It prints as a sentence, with "at least" or "at most" before a sum that isn't exact:
+
+> rows 1 and 2 must add up to at least 6, but the cells there hold at most 5 if column 0 must add up to 5
+
+A conflict's `grand_total` is none unless the grand total takes part, which it only does if all the other clues can be met. It's then one side, and all the lines that are named are the other. `grand_total.is_too_large` says which way they miss, and the `gap` is the distance from its clue to the nearest grand total possible:
+
+> the grand total must be at least 13, but the cells hold at most 10 if rows 0 and 1 must add up to at most 10
 
 ## How it works
-Every cell starts at its lower bound. Amounts are then shifted along chains of cells, which go up and down in turn so that only the totals at a chain's two ends change. If no chain is left while a total is unmet, the rows and columns that the search reached are the conflict. A cell's range comes from pushing it down and then up, until no chain can make up for it. If it can't leave its bound, the same search shows which other cells can't, and those aren't pushed.
+The totals are treated as cells too, in one more row and one more column, with the grand total in the corner. Every cell starts at its lower bound. Amounts are then shifted along chains of cells, which go up and down in turn so that only the lines at a chain's two ends change. If no chain is left while a line misses its total, the totals on the border of what the search reached are the conflict. The grand total's clue is left until the others are met. A cell's range comes from pushing it down and then up, until no chain can make up for it. If it can't leave its bound, the same search shows which other cells can't, and those aren't pushed.
 
 These times are on one core:
 
-| A 300 by 300 table | `fill` | `solve` | The first two of `fillings` |
+| A 300 by 300 table, with exact totals unless it says | `fill` | `solve` | The first two of `fillings` |
 |-|-|-|-|
-| About ten unknown cells in each row | 1 ms | 0.05 s | 0.01 s |
-| Every cell unknown, with no bounds or equally wide ones | 2 to 6 ms | 0.3 to 0.7 s | 0.2 to 0.8 s |
-| Every cell unknown, with some bounds far narrower than others | 5 ms to 0.7 s | 1 to 7 s | 0.2 to 4 s |
+| About ten unknown cells in each row | 3 ms | 0.06 s | 0.01 s |
+| Every cell unknown, with no bounds or equally wide ones | 5 to 12 ms | 0.3 to 0.7 s | 0.2 to 0.8 s |
+| Every cell unknown, with some bounds far narrower than others | 5 ms to 0.7 s | 1 to 10 s | 0.2 to 4 s |
 | Large parts that the totals force | 3 ms to 0.1 s | 0.1 to 0.3 s | 0.1 to 5 s |
+| Every total rounded | 10 ms to 0.3 s | 0.1 to 5 s | 0.02 to 10 s |
+| Every total rounded, with some cells' bounds far narrower than others | 20 ms | 8 to 12 s | 0.4 to 0.7 s |
+| Totals that are bounded or missing | 10 ms to 1 s | 0.03 to 16 s | 0.01 to 10 s |
 
-`solve` usually takes time in proportion to the number of unknown cells, times the number of rows and columns. So doubling both sides of a table makes it about 8 times slower, and a long, narrow table is slow for its size: 3,000 by 20 takes 1 to 2 s, and 1 by 50,000 takes 7 s. Doubling both sides can cost up to 16 times as much for `fillings`, and for any call if wide and narrow bounds are mixed or a large part is forced.
+`solve` usually takes time in proportion to the number of unknown cells, times the number of rows and columns. So doubling both sides of a table makes it about 8 times slower, and a long, narrow table is slow for its size: 3,000 by 20 takes 1 to 2 s, and 1 by 50,000 takes 7 s. Doubling both sides can cost up to 16 times as much for `fillings`, and for any call if wide and narrow bounds are mixed or a large part is forced. If totals aren't exact, a long table can be slow to `fill` too: 2 by 20,000 can take several seconds.
 
 ## What's proved
-These hold for every puzzle:
+These hold for every puzzle. To meet a total is to keep within its clue, and for a row or a column, within the largest Int.
 - Each filling that any call returns meets all the totals, and keeps every cell within its clue.
-- A call only fails with a conflict if no filling exists. No table that keeps to the clues meets the totals of the rows and columns that it names.
-- A conflict's `rows` and `columns` exist, and are in increasing order, with none twice. `row_total` and `column_total` are the sums of their totals.
-- A conflict's `gap` is exact. It's the sum on the `too_large` side, less the other side's sum, less the most that the clues let the first side's cells exceed the other's.
-- The limit that's worked out for a conflict's sentence, as in "hold at most 5", is true of every table that keeps to the clues, and misses that side's total by just the `gap`. An upper limit supposes that the other side adds up to its total, as the sentence says.
-- No filling has a cell outside its range, and both ends of each range are reached by some filling.
-- A cell is listed as forced just when its clue allows several values and every filling gives it the listed one. The list is in reading order, with no cell twice.
+- No filling has a smaller grand total than the one from `fill` or `solve`. The same goes for `fill_with`, among the fillings with that value.
+- A call only fails with a conflict if no filling exists. No table that keeps to the cells' clues meets the totals that it names.
+- A conflict's `rows` and `columns` exist, and are in increasing order, with none twice. Its sums take the lower ends of the clues on the side that's too large, and the upper ends on the other. A sum is called exact just when all its totals are.
+- A conflict's `gap` is exact. It's the sum on the side that's too large, less the other side's sum, less the most that the cells' clues let the first side exceed the other.
+- The limit that's worked out for a conflict's sentence, as in "hold at most 5", is true of every table that keeps to the cells' clues and to the sums after the sentence's "if". It misses the sentence's first figure by just the `gap`.
+- If a conflict names the grand total, the other clues can all be met, and the `gap` is the distance from its clue to the nearest grand total that they allow.
+- A conflict names no missing total on the side that's too large. On the other side, one counts as the largest Int.
+- No filling has a cell or a total outside its range, and both ends of each range are reached by some filling.
+- A rounded figure allows just the numbers that round to it. So if you round or hide any figures of a true table, there's no conflict, and each true figure lies in its range.
+- A cell or a total is listed as forced just when it isn't given and every filling gives it the listed value. Cells are in reading order, and totals have rows first, then columns, then the grand total. None is listed twice.
+- A cell's range `is_unlimited` just when `puzzle.is_unlimited` says that the cell is, and a total's just when one of its cells is.
 - `fill_with` returns a filling with the value that you asked for whenever there is one.
 - `fillings` gives every filling, and none twice. They come in dictionary order: of any two, the earlier has the smaller value in the first cell where they differ, reading row by row.
 - `fill`, `solve`, `fill_with`, `fillings` and each step of the iterator come to an end. No index or sum in them can fail, in a table of up to 2^62 cells.
-- `set` changes just its own cell, to allow just what the clue says, and changes nothing if it fails.
-- `Puzzle.new` and `set` accept every valid input, and an `InputError` names a fault that the input really has.
+- `set` changes just its own cell, to allow just what the clue says, and `set_total` changes just its own total's clue. Neither changes anything if it fails.
+- `Puzzle.new`, `set` and `set_total` accept every valid input, and an `InputError` names a fault that the input really has.
 
 These are only tested:
 - Putting a conflict into words, from its lines, its totals and that limit. The same goes for printing an `InputError` or a range.
-- That a conflict's limit can be reached, when the grand totals agree. When they differ, the limit is just the smaller one, and the clues may allow less.
+- That a conflict's limit can be reached, when the totals are exact and the rows add up to the same as the columns. Otherwise the cells' clues may allow less.
+- That a missing total on a conflict's smaller side is left out whenever there's still a gap without it.
 - Which conflict is reported when there are several, and that all four calls report the same one.
+- What `too_large` says when the grand total takes part.
+- That `puzzle.is_unlimited` follows the rule above, and that a total counts as given just when its clue allows one value. The claims share those two tests with the code.
 - That `fill` and `solve` give the same filling.
-- Speed. test/speed.stet times `fill` and `solve` on tables with many kinds of clue, against tables with none.
+- Speed. test/speed.stet times `fill` and `solve` on tables with many kinds of clue, against tables with none. test/rounded.stet does the same for `solve` with rounded totals.
 
-The tests also compare all the answers with a brute-force search of small tables, including each conflict's whole sentence.
+The tests also compare the answers with a brute-force search of small tables, and check each conflict's whole sentence.
 
 Two things are checked at run time, and panic if they're false: that `fill_with` is given a cell that exists, and that a sum of bounds stays within what 2^62 cells can hold.

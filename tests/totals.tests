@@ -226,3 +226,22 @@ test "a range that ends at the largest Int is only unlimited if no clue names th
   range = margins.solve(puzzle).ranges[0][0]
   expect range.is_unlimited == is_unlimited and "{range}" == text
 }
+
+test "the README's second example gives the answers that it shows" {
+  var puzzle = Puzzle.of_size(2, 2)
+  puzzle.set_total(:row(0), :rounded(10, 5))
+  puzzle.set_total(:column(0), :known(3))
+  solution = margins.solve(puzzle)
+  expect "{solution.ranges}" == "[[0 to 3, 5 to 12], [0 to 3, 0 or more]]"
+  expect "{solution.totals.grand}" == "8 or more"
+}
+
+test "a total whose clue allows one value counts as given" {
+  most = Int.max_value()
+  (clue, value) = each((Clue.rounded(7, 1), 7), (Clue.at_most(0), 0), (Clue.at_least(most), most))
+  solution = margins.solve(Published.new([clue], [clue], clue).puzzle())
+  expect solution.filling == [[value]]
+
+  // Only the grand total's clue can allow more than the largest Int.
+  expect forced_totals(solution) == if value == most { [(:grand, most)] } else { [] }
+}
