@@ -107,12 +107,19 @@ internal fn TotalRanges.forced(self, puzzle: Puzzle) -> List<ForcedTotal> {
 
   var forced = List<ForcedTotal>()
   for row, range in @rows {
+    // Each total comes after all those that are listed already.
+    invariant are_in_order(forced) and every listed in forced { precedes(listed.total, :row(row)) }
+
     if range.is_single() and not puzzle.is_given(:row(row)) {
       forced.push(ForcedTotal { total: :row(row), value: range.low })
     }
   }
 
   for column, range in @columns {
+    // The same goes for the columns.
+    invariant are_in_order(forced)
+      and every listed in forced { precedes(listed.total, :column(column)) }
+
     if range.is_single() and not puzzle.is_given(:column(column)) {
       forced.push(ForcedTotal { total: :column(column), value: range.low })
     }
