@@ -1,17 +1,12 @@
 # Notes
 
 ## Open questions about the spec
-- When would a missing total "have to pass the largest number"? We name one only if the conflict has
-  a gap with that total at the largest Int, and would have none if it were left out. The table may
-  have other conflicts as well.
-- Is a total that's "at least 0" missing? We take it that only "unknown" is, so a conflict may name
-  the other.
-- Do the grand totals still "differ" first, if a missing total is left out of that conflict? We take
-  it that they do. The cells of that line then count against the others, so if they also overfill a
-  total by themselves, the sentence can say "hold at most" a negative number.
-- What is `too_large` when the grand total takes part? We kept its two cases, so that today's
-  programs still build. The grand total stands in for the columns, or for the rows if no row is
-  named, and `grand_total.is_too_large` says it plainly.
+- May leaving out an empty line change a conflict's gap? We take it that it may, so long as some gap
+  is left. So if a column's total is 0 and its cells could hold 1, a gap of 2 becomes a gap of 1.
+- May it do so when the grand total takes part? We take it that it may not, because of rule 12. Such
+  a conflict keeps an empty line whose cells could hold anything more without it.
+- Which sentence mustn't say "hold at most" a negative number, the one with the empty lines or the
+  one without? We judge the one without, since that's the one that would be shown.
 
 ## Rules that must always hold
 1. Every filling that I'm given keeps each cell, each row total, each column total and the grand
@@ -33,16 +28,27 @@
 12. A conflict names the grand total only if the puzzle could be filled without that clue. Its gap
     is then the distance from that clue to the nearest grand total possible.
 13. A conflict never names a missing total, unless it would have to pass the largest Int.
+14. I'm never sent to check an empty line for nothing. A line is empty if it adds 0 to its sum in
+    the conflict. One is only named if there would be no gap without it, or if rule 12 needs it.
+15. A conflict's sentence never says that cells hold at most a negative number.
 
 ## Other rules
+- Only a total that's "unknown" is missing, and one that's "at least 0" isn't. A missing total
+  "would have to pass the largest Int" if the conflict has a gap with that total at the largest Int,
+  and would have none if it were left out. The table may have other conflicts as well.
+- When the grand total takes part in a conflict, `too_large` has it stand in for the columns, or for
+  the rows if no row is left to name.
+- If a conflict can spare some of its empty lines but not all, the earlier ones are left out first,
+  with rows before columns. Missing totals are left out before any of those.
 - A cell or a total counts as given if its clue allows just one value, as `:between(3, 3)`,
   `:at_most(0)` and `:rounded(7, 1)` do. It's never listed as forced, and a conflict calls such a
   total exact. "At least the largest Int" is given too, except for the grand total.
 - A rounded figure stands for no number below 0. It stands for none above the largest Int either,
   unless it's the grand total's.
 - If there are several conflicts, just one is reported. First come rows whose lower ends add up to
-  more than the columns' upper ends, or the reverse, and then a row or a column that conflicts with
-  its own cells. Any other conflict is real, but may not be the smallest one.
+  more than the columns' upper ends, or the reverse, unless that sentence would break rule 15. Then
+  comes the first line that conflicts with its own cells, with rows before columns. Any other
+  conflict is real, but may not be the smallest one.
 - A table may have no rows or no columns. It has one filling if all its totals can be 0.
 - The same puzzle always gives the same filling, which isn't chosen to be typical or likely.
 - If a clue has several faults, a cell or a total that doesn't exist is reported first, then a
