@@ -263,7 +263,11 @@ pub fn obvious_conflict(puzzle: Puzzle) -> Conflict? {
   // Both sides have every cell, so the cells needn't be read unless the totals differ.
   for larger in [Larger.rows, Larger.columns] {
     whole = Comparison.whole(puzzle, larger)
-    if whole.excess(puzzle) > 0 and conflict_in(puzzle, whole) is some(conflict) { return conflict }
+    if whole.excess(puzzle) <= 0 { continue }
+    conflict = conflict_in(puzzle, whole) else continue
+
+    // A limit is only negative if some line's own cells overfill it, which is found below.
+    if not conflict.has_negative_limit() { return conflict }
   }
 
   for line in 0..puzzle.line_count() {
@@ -345,6 +349,8 @@ fn Conflict.limit(self) -> Limit {
   other = @too_large.opposite()
   :at_least(other, @lines(other).sum + @gap)
 }
+
+fn Conflict.has_negative_limit(self) -> Bool { @limit() is :at_most(_, most) and most < 0 }
 
 // Returns the nearest to its clue that the grand total can come.
 pub fn GrandTotal.limit(self, gap: Gap) -> i128 {

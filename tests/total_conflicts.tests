@@ -38,6 +38,21 @@ test "a bounded total conflicts with its own cells" {
   expect sentence(puzzle) == "row 0 must add up to at most 3, but the cells there hold at least 5"
 }
 
+test "a line that its own cells overfill is reported in place of a negative limit" {
+  var puzzle = Published.new([:known(5), :unknown], [:known(3)]).puzzle()
+  puzzle.set(1, 0, :known(10))
+  expect margins.fill(puzzle) fails Conflict { rows: [], columns: [0], gap: 7, .. }
+  expect sentence(puzzle) == "column 0 must add up to 3, but the cells there hold at least 10"
+
+  // An earlier line comes first, though it isn't what made the limit negative.
+  puzzle.set(0, 0, :at_most(4))
+  expect sentence(puzzle) == "row 0 must add up to 5, but the cells there hold at most 4"
+
+  puzzle.set(1, 0, :known(3))
+  expect sentence(puzzle)
+    == "row 0 must add up to 5, but the cells there hold at most 0 if column 0 must add up to 3"
+}
+
 test "the grand total is weighed against the rows that limit it" {
   (clue, gap, expected) = each(
     (
@@ -119,27 +134,17 @@ fn differ(first: [Clue], second: [Clue]) -> Bool {
     or second.sum(clue => end_of(clue, true)) > first.sum(clue => end_of(clue, false))
 }
 
-type Kind = all_lines | one_line | several_lines
-
-// Returns the kind of conflict that's to be reported, for a table that has no filling.
-fn simplest_kind(published: Published) -> Kind {
-  if differ(published.rows, published.columns) { return :all_lines }
-  for row, total in published.rows {
-    if differ([total], published.cells[row]) { return :one_line }
-  }
-
-  for column, total in published.columns {
-    if differ([total], published.cells.map(clues => clues[column])) { return :one_line }
-  }
-
-  :several_lines
-}
-
 // The rows or the columns that a conflict names.
 type Party { noun: Text, lines: List<Size>, clues: List<Clue>, is_too_large: Bool }
 
 fn Party.new(noun: Str, lines: [Size], totals: [Clue], is_too_large: Bool) -> Party {
   Party { noun, lines, clues: lines.map(line => totals[line]), is_too_large }
+}
+
+// Takes every line whose total isn't missing.
+fn Party.of_all(noun: Str, totals: [Clue], is_too_large: Bool) -> Party {
+  lines = List.filled_by(totals.size, line => Size(line)).filter(line => totals[line] != :unknown)
+  Party.new(noun, lines, totals, is_too_large)
 }
 
 fn Party.sum(self) -> Int { @clues.sum(clue => end_of(clue, @is_too_large)) }
@@ -184,6 +189,39 @@ fn gap_between(published: Published, rows: Party, columns: Party) -> Int {
   gap
 }
 
+// Returns the rows and the columns to name if all of one sort need more than all of the other can
+// hold, unless the sentence would then give a negative limit.
+fn all_lines_conflict(published: Published) -> (Party, Party)? {
+  if not differ(published.rows, published.columns) { return none }
+  are_rows_large =
+    published.rows.sum(clue => least(clue)) > published.columns.sum(clue => end_of(clue, false))
+  rows = Party.of_all("row", published.rows, are_rows_large)
+  columns = Party.of_all("column", published.columns, not are_rows_large)
+  held = max(rows.sum(), columns.sum()) - gap_between(published, rows, columns)
+  if held < 0 { none } else { (rows, columns) }
+}
+
+// Returns the first line that conflicts with its own cells, as lists of rows and of columns.
+fn first_misfit(published: Published) -> (List<Size>, List<Size>)? {
+  for row, total in published.rows {
+    if differ([total], published.cells[row]) { return ([row], []) }
+  }
+
+  for column, total in published.columns {
+    if differ([total], published.cells.map(clues => clues[column])) { return ([], [column]) }
+  }
+
+  none
+}
+
+type Kind = all_lines | one_line | several_lines
+
+// Returns the kind of conflict that's to be reported, for a table that has no filling.
+fn simplest_kind(published: Published) -> Kind {
+  if all_lines_conflict(published) is not none { return :all_lines }
+  if first_misfit(published) is not none { :one_line } else { :several_lines }
+}
+
 fn grand_sentence(clue: Clue, rows: Party, columns: Party, gap: Int) -> Text {
   held = if rows.is_too_large {
     "at least {end_of(clue, false) + gap}"
@@ -218,9 +256,8 @@ fn expect_true_report(published: Published, conflict: Conflict) {
 
   expect otherwise == conflict
   match simplest_kind(published) {
-    :all_lines =>
-      expect named == (published.rows + published.columns).filter(clue => clue != :unknown)
-    :one_line => expect named.size == 1
+    :all_lines => expect all_lines_conflict(published) == (rows, columns)
+    :one_line => expect first_misfit(published) == (conflict.rows, conflict.columns)
     :several_lines => expect named.size > 1
   }
 
@@ -231,6 +268,7 @@ fn expect_true_report(published: Published, conflict: Conflict) {
   } else {
     condition = if other.lines.is_empty() { "" } else { " if {other.demand()}" }
     held = larger.sum() - conflict.gap
+    expect held >= 0
     expect "{conflict}" == "{larger.demand()}, but the cells there hold at most {held}{condition}"
   }
 }
