@@ -92,6 +92,11 @@ fn nearest_end(clue: Clue, is_larger: Bool) -> i128 {
   if is_larger { clue.low() } else { clue.int_high() }
 }
 
+// Says whether a line adds 0 to its side's sum.
+pub fn Comparison.is_empty(self, puzzle: Puzzle, line: Size) -> Bool {
+  puzzle.line_clue(line) is some(clue) and nearest_end(clue, @is_larger(puzzle, line)) == 0
+}
+
 // A line's nearest end, or 0 if it isn't compared.
 pub spec fn Comparison.row_end(self, puzzle: Puzzle, row: Int) -> Int {
   if @has(row) and puzzle.row_clues.get(row) is some(clue) {
@@ -246,9 +251,9 @@ fn Larger.weight(self, has_row: Bool, has_column: Bool) -> Int {
   }
 }
 
-// Leaves out every missing total that the others conflict without. Any that remain would have to
-// pass the largest Int.
-pub fn Comparison.drop_missing(edit self, puzzle: Puzzle) {
+// Leaves out the empty lines on the larger side, and every missing total that the others conflict
+// without. Any that remain would have to pass the largest Int.
+pub fn Comparison.trim(edit self, puzzle: Puzzle) {
   proved require @fits(puzzle)
   proved require @exact_gap(puzzle) > 0
   claim @fits(puzzle)
@@ -257,12 +262,12 @@ pub fn Comparison.drop_missing(edit self, puzzle: Puzzle) {
     and @spares_missing(puzzle)
   claim if @larger.weighs_grand_total() { @exact_gap(puzzle) >= (old self).exact_gap(puzzle) }
 
-  // A missing total on the larger side only counts as 0, so it's never needed.
+  // An empty line is never needed on the larger side, where a missing total counts as one.
   @has_line = List.filled_by(@has_line.size, line => {
-    @has_line[line] and not (puzzle.is_missing(line) and @is_larger(puzzle, line))
+    @has_line[line] and not (@is_empty(puzzle, line) and @is_larger(puzzle, line))
   })
 
-  proof missing_totals_add_nothing(old self, self, puzzle)
+  proof empty_lines_add_nothing(old self, self, puzzle)
 
   // No clue needs a grand total above the largest Int, so then the smaller side has none either.
   if @larger.weighs_grand_total() { return }

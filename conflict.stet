@@ -200,7 +200,7 @@ pub fn conflict_in(puzzle: Puzzle, take comparison: Comparison) -> Conflict? {
 
   if comparison.gap(puzzle) <= 0 { return none }
 
-  comparison.drop_missing(puzzle)
+  comparison.trim(puzzle)
   Conflict.new(puzzle, comparison)
 }
 

@@ -189,10 +189,11 @@ pub fn Puzzle.width(self) -> Size { @column_totals.size }
 // Rows and columns are both called lines, and are numbered together with the rows first.
 internal fn Puzzle.line_count(self) -> Size { @height() + @width() }
 
-internal fn Puzzle.is_missing(self, line: Size) -> Bool {
-  clue = if line < @height() { @row_clues.get(line) } else { @column_clues.get(line - @height()) }
-  clue is some(:unknown)
+internal fn Puzzle.line_clue(self, line: Size) -> Clue? {
+  if line < @height() { @row_clues.get(line) } else { @column_clues.get(line - @height()) }
 }
+
+internal fn Puzzle.is_missing(self, line: Size) -> Bool { @line_clue(line) is some(:unknown) }
 
 pub fn Puzzle.has_cell(self, row: Int, column: Int) -> Bool {
   0 <= row < @height() and 0 <= column < @width()

@@ -101,13 +101,13 @@ pub proof fn excess_is_limited(comparison: Comparison, puzzle: Puzzle, table: Ta
   )
 }
 
-// Leaving missing totals out of the larger side takes nothing from it, and can only widen the gap.
-proof fn missing_totals_add_nothing(before: Comparison, after: Comparison, puzzle: Puzzle) {
+// Leaving empty lines out of the larger side takes nothing from it, and can only widen the gap.
+proof fn empty_lines_add_nothing(before: Comparison, after: Comparison, puzzle: Puzzle) {
   require before.fits(puzzle) and after.fits(puzzle) and after.larger == before.larger
   require every line in 0..puzzle.line_count() {
     after.has_line[line]
       == (before.has_line[line]
-        and not (puzzle.is_missing(line) and before.is_larger(puzzle, line)))
+        and not (before.is_empty(puzzle, line) and before.is_larger(puzzle, line)))
   }
 
   claim after.line_gap(puzzle) >= before.line_gap(puzzle)

@@ -3,12 +3,23 @@
 import margins { Clue, Conflict, Puzzle, Side }
 import random
 import ./model { Problem, allows, cramped_problem, small_problem, splits }
+import ./published { Published }
+import ./total_conflicts { all_lines_conflict }
 
 type Kind = grand_totals | one_line | several_lines
 
+// Returns the rows and the columns to name, if the grand totals' difference is to be reported.
+fn differing_lines(problem: Problem) -> (List<Size>, List<Size>)? {
+  all_lines_conflict(Published {
+    rows: problem.row_totals.map(total => Clue.known(total)),
+    columns: problem.column_totals.map(total => Clue.known(total)),
+    cells: problem.clues,
+  })
+}
+
 // Returns the kind of conflict that's to be reported, for a problem that has no filling.
 fn simplest_kind(problem: Problem) -> Kind {
-  if problem.row_totals.sum() != problem.column_totals.sum() { return :grand_totals }
+  if differing_lines(problem) is not none { return :grand_totals }
   for view in [problem, problem.transposed()] {
     for row, total in view.row_totals {
       if splits(total, view.clues[row]).is_empty() { return :one_line }
@@ -48,6 +59,16 @@ type Party { noun: Text, lines: List<Size>, view: Problem }
 
 fn Party.total(self) -> Int { @lines.sum(line => @view.column_totals[line]) }
 
+// Adds up one end of the clue of each cell that's in this side's lines, and not in the other's.
+fn Party.sum_outside(self, other: Party, end: fn([Int]) -> Int) -> Int {
+  var sum = 0
+  for across, clues in @view.clues {
+    if not other.lines.has(across) { sum += @lines.sum(line => end(values_of(clues[line]))) }
+  }
+
+  sum
+}
+
 fn Party.demand(self) -> Text {
   var names = @lines.map(line => "{line}")
   last = names.pop() else panic("a sentence doesn't mention a side with no lines")
@@ -69,7 +90,7 @@ fn expect_true_report(problem: Problem, conflict: Conflict) {
   kind = simplest_kind(problem)
   line_count = rows.lines.size + columns.lines.size
   match kind {
-    :grand_totals => expect line_count == problem.row_totals.size + problem.column_totals.size
+    :grand_totals => expect differing_lines(problem) == (rows.lines, columns.lines)
     :one_line => expect line_count == 1
     :several_lines => expect line_count > 1
   }
@@ -82,9 +103,11 @@ fn expect_true_report(problem: Problem, conflict: Conflict) {
     return
   }
 
-  // If the grand totals differ, both sides cover every cell, and the clues don't matter.
+  // If the grand totals differ, the clues only matter in the empty lines that are left out.
   most = if kind is :grand_totals {
     other.total()
+      + larger.sum_outside(other, values => values[values.size - 1])
+      - other.sum_outside(larger, values => values[0])
   } else {
     most_held(larger.view, larger.lines, other.lines) else panic("each line can be met by itself")
   }
@@ -142,6 +165,8 @@ fn sentence(puzzle: Puzzle) -> Text {
 
 test "a sentence is right for a table with no cells" {
   expect sentence(Puzzle.new([0, 2], []))
+    == "row 1 must add up to 2, but the cells there hold at most 0"
+  expect sentence(Puzzle.new([1, 1], []))
     == "rows 0 and 1 must add up to 2, but the cells there hold at most 0"
   expect sentence(Puzzle.new([], [1]))
     == "column 0 must add up to 1, but the cells there hold at most 0"

@@ -5,12 +5,12 @@ import random
 import ./model { clue_for, cramped_problem }
 import ./published { Published, grand_sum, least, misprinted, most, small_published }
 
-fn conflict_of(puzzle: Puzzle) -> Conflict? {
+pub fn conflict_of(puzzle: Puzzle) -> Conflict? {
   _ = margins.fill(puzzle) catch conflict { return conflict }
   none
 }
 
-fn sentence(puzzle: Puzzle) -> Text { "{conflict_of(puzzle) else return "no conflict"}" }
+pub fn sentence(puzzle: Puzzle) -> Text { "{conflict_of(puzzle) else return "no conflict"}" }
 
 test "a conflict takes the nearest ends of rounded totals, and leaves out a missing one" {
   (ten, five) = (Clue.rounded(10, 5), Clue.rounded(5, 5))
@@ -141,9 +141,12 @@ fn Party.new(noun: Str, lines: [Size], totals: [Clue], is_too_large: Bool) -> Pa
   Party { noun, lines, clues: lines.map(line => totals[line]), is_too_large }
 }
 
-// Takes every line whose total isn't missing.
+// Takes every line, except those whose totals are missing, or allow 0 and are too large.
 fn Party.of_all(noun: Str, totals: [Clue], is_too_large: Bool) -> Party {
-  lines = List.filled_by(totals.size, line => Size(line)).filter(line => totals[line] != :unknown)
+  lines = List.filled_by(totals.size, line => Size(line)).filter(line => {
+    if is_too_large { least(totals[line]) > 0 } else { totals[line] != :unknown }
+  })
+
   Party.new(noun, lines, totals, is_too_large)
 }
 
@@ -191,14 +194,14 @@ fn gap_between(published: Published, rows: Party, columns: Party) -> Int {
 
 // Returns the rows and the columns to name if all of one sort need more than all of the other can
 // hold, unless the sentence would then give a negative limit.
-fn all_lines_conflict(published: Published) -> (Party, Party)? {
+pub fn all_lines_conflict(published: Published) -> (List<Size>, List<Size>)? {
   if not differ(published.rows, published.columns) { return none }
   are_rows_large =
     published.rows.sum(clue => least(clue)) > published.columns.sum(clue => end_of(clue, false))
   rows = Party.of_all("row", published.rows, are_rows_large)
   columns = Party.of_all("column", published.columns, not are_rows_large)
   held = max(rows.sum(), columns.sum()) - gap_between(published, rows, columns)
-  if held < 0 { none } else { (rows, columns) }
+  if held < 0 { none } else { (rows.lines, columns.lines) }
 }
 
 // Returns the first line that conflicts with its own cells, as lists of rows and of columns.
@@ -247,6 +250,10 @@ fn expect_true_report(published: Published, conflict: Conflict) {
 
   named = rows.clues + columns.clues
   expect not named.has(:unknown)
+  for party in [rows, columns] {
+    if party.is_too_large { expect party.clues.all(clue => least(clue) > 0) }
+  }
+
   otherwise = conflict_of(Published { ..published, grand: :unknown }.puzzle())
   if conflict.grand_total is not none {
     expect otherwise is none
@@ -256,7 +263,7 @@ fn expect_true_report(published: Published, conflict: Conflict) {
 
   expect otherwise == conflict
   match simplest_kind(published) {
-    :all_lines => expect all_lines_conflict(published) == (rows, columns)
+    :all_lines => expect all_lines_conflict(published) == (conflict.rows, conflict.columns)
     :one_line => expect first_misfit(published) == (conflict.rows, conflict.columns)
     :several_lines => expect named.size > 1
   }

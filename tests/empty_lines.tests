@@ -1,0 +1,76 @@
+// Checks that a conflict leaves out the rows and columns that add nothing to its sums.
+
+import margins { Clue, Conflict, Puzzle }
+import ./published { Published }
+import ./total_conflicts { sentence }
+
+test "empty rows are left out of the side that's too large" {
+  puzzle = Puzzle.new([4, 0, 0, 3, 0], [2, 3])
+  expect margins.fill(puzzle) fails Conflict { rows: [0, 3], columns: [0, 1], gap: 2, .. }
+  expect sentence(puzzle)
+    == "rows 0 and 3 must add up to 7, but the cells there hold at most 5"
+      + " if columns 0 and 1 must add up to 5"
+}
+
+test "so are empty columns, and the sentence is worded for the one that's left" {
+  puzzle = Puzzle.new([2, 3], [0, 9, 0])
+  expect margins.fill(puzzle) fails Conflict { rows: [0, 1], columns: [1], gap: 4, .. }
+  expect sentence(puzzle)
+    == "column 1 must add up to 9, but the cells there hold at most 5"
+      + " if rows 0 and 1 must add up to 5"
+}
+
+test "any total that allows 0 is empty on the side that's too large" {
+  puzzle =
+    Published.new([:known(9), :rounded(0, 5), :at_most(6), :at_least(0)], [:known(5)]).puzzle()
+  expect margins.fill(puzzle) fails Conflict { rows: [0], are_rows_exact: true, gap: 4, .. }
+  expect sentence(puzzle)
+    == "row 0 must add up to 9, but the cells there hold at most 5 if column 0 must add up to 5"
+}
+
+test "a total that allows more than 0 isn't empty on the other side" {
+  ten = Clue.rounded(10, 5)
+  puzzle = Published.new([ten, ten], [:rounded(5, 5), :rounded(0, 5)]).puzzle()
+  expect margins.fill(puzzle) fails Conflict { rows: [0, 1], columns: [0, 1], gap: 7, .. }
+  expect sentence(puzzle)
+    == "rows 0 and 1 must add up to at least 16, but the cells there hold at most 9"
+      + " if columns 0 and 1 must add up to at most 9"
+}
+
+test "empty lines are left out when they're weighed against the grand total" {
+  puzzle =
+    Published.new([:known(4), :known(0), :known(5)], [:unknown, :unknown], :at_most(7)).puzzle()
+  expect margins.fill(puzzle) fails Conflict {
+    rows: [0, 2],
+    columns: [],
+    grand_total: some(_),
+    gap: 2,
+    ..,
+  }
+
+  expect sentence(puzzle)
+    == "the grand total must be at most 7, but the cells hold at least 9"
+      + " if rows 0 and 2 must add up to 9"
+}
+
+test "what an empty line's cells must hold widens the gap, but never makes the limit negative" {
+  var puzzle = Published.new([:known(5), :at_most(20)], [:known(3)]).puzzle()
+  puzzle.set(1, 0, :known(1))
+  expect sentence(puzzle)
+    == "row 0 must add up to 5, but the cells there hold at most 2 if column 0 must add up to 3"
+
+  puzzle.set(1, 0, :known(10))
+  expect sentence(puzzle) == "column 0 must add up to 3, but the cells there hold at least 10"
+}
+
+test "an empty line is named if its own cells overfill it" {
+  var puzzle = Puzzle.new([5, 0], [3])
+  puzzle.set(1, 0, :known(10))
+  expect sentence(puzzle) == "row 1 must add up to 0, but the cells there hold at least 10"
+}
+
+test "a puzzle that can be filled still has answers for its empty lines" {
+  puzzle = Puzzle.new([3, 0], [0, 3])
+  expect margins.fillings(puzzle).list() == [[[0, 3], [0, 0]]]
+  expect margins.solve(puzzle).forced.size == 4
+}
