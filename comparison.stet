@@ -251,8 +251,8 @@ fn Larger.weight(self, has_row: Bool, has_column: Bool) -> Int {
   }
 }
 
-// Leaves out the empty lines on the larger side, and every missing total that the others conflict
-// without. Any that remain would have to pass the largest Int.
+// Leaves out every empty line and missing total that the others conflict without. Any missing total
+// that remains would have to pass the largest Int.
 pub fn Comparison.trim(edit self, puzzle: Puzzle) {
   proved require @fits(puzzle)
   proved require @exact_gap(puzzle) > 0
@@ -270,12 +270,13 @@ pub fn Comparison.trim(edit self, puzzle: Puzzle) {
   proof empty_lines_add_nothing(old self, self, puzzle)
 
   // No clue needs a grand total above the largest Int, so then the smaller side has none either.
-  if @larger.weighs_grand_total() { return }
-  loop {
+  while not @larger.weighs_grand_total() {
     decreases @has_line.count(has => has)
 
-    if not @drop_needless(puzzle) { return }
+    if not @drop_missing(puzzle) { break }
   }
+
+  @drop_empty(puzzle)
 }
 
 // Says whether the larger side has no missing total.
@@ -286,7 +287,7 @@ pub spec fn Comparison.spares_missing(self, puzzle: Puzzle) -> Bool {
 }
 
 // Tries leaving out each missing total in turn, and returns true if any stays out.
-fn Comparison.drop_needless(edit self, puzzle: Puzzle) -> Bool {
+fn Comparison.drop_missing(edit self, puzzle: Puzzle) -> Bool {
   proved require @fits(puzzle) and @exact_gap(puzzle) > 0
   claim @fits(puzzle) and @larger == old @larger and @exact_gap(puzzle) > 0
   claim every line in 0..puzzle.line_count() {
@@ -311,4 +312,37 @@ fn Comparison.drop_needless(edit self, puzzle: Puzzle) -> Bool {
   }
 
   has_dropped
+}
+
+// Leaves out each empty line on the smaller side that the gap can spare. That never widens the gap
+// or makes another line easier to spare, so one pass is enough.
+fn Comparison.drop_empty(edit self, puzzle: Puzzle) {
+  proved require @fits(puzzle) and @exact_gap(puzzle) > 0
+
+  // The grand total's gap has to stay the distance to the nearest one possible.
+  var spare: i128 = if @larger.weighs_grand_total() { 0 } else { @gap(puzzle) - 1 }
+  for line in 0..puzzle.line_count() {
+    if not (@has_line[line] and @is_empty(puzzle, line)) { continue }
+    room = @room_in(puzzle, line)
+    if room <= spare {
+      @has_line[line] = false
+      spare -= room
+    }
+  }
+}
+
+// Returns how much of the gap the cells of an empty line on the smaller side could make up, if it
+// were left out. This reads only that line, since a long table may have very many such lines.
+fn Comparison.room_in(self, puzzle: Puzzle, line: Size) -> i128 {
+  proved require @fits(puzzle) and line < puzzle.line_count()
+
+  height = puzzle.height()
+  (first, end) = if line < height { (height, puzzle.line_count()) } else { (0, height) }
+  var room: i128 = 0
+  for other in first..end {
+    bounds = puzzle.bounds[min(line, other)][max(line, other) - height]
+    room += if @has_line[other] == @is_larger(puzzle, other) { bounds.high } else { bounds.low }
+  }
+
+  room
 }

@@ -109,8 +109,27 @@ fn finds_large_conflict(size: Size) -> Bool {
   false
 }
 
+// All the columns but the first are empty, and the cells of every other one are known to be 0.
+fn trims_long_conflict(width: Size) -> Bool {
+  var puzzle = Puzzle.new([4, 3], List.filled_by(width, column => if column == 0 { 5 } else { 0 }))
+  for column in 1..width by 2 {
+    for row in 0..2 { puzzle.set(row, column, :known(0)) }
+  }
+
+  start = Clock.monotonic()
+  _ = margins.fill(puzzle) catch conflict {
+    time = Clock.monotonic() - start
+    Console.print("a conflict with empty columns, 2 by {width}: {time}")
+    kept = List.filled_by(width.ceil_div(2), at => Size(2 * at))
+    return conflict.columns == kept and conflict.gap == 2 and time < 5s
+  }
+
+  false
+}
+
 // The argument, if there is one, is the number of rows and of columns.
 fn main() -> u8 {
   size = Size(Env.args().first()?.to_int() else 200)
-  if Kind.all.all(kind => run(kind, size)) and finds_large_conflict(size) { 0 } else { 1 }
+  are_conflicts_right = finds_large_conflict(size) and trims_long_conflict(size * size * 5)
+  if Kind.all.all(kind => run(kind, size)) and are_conflicts_right { 0 } else { 1 }
 }

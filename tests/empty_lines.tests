@@ -1,8 +1,10 @@
 // Checks that a conflict leaves out the rows and columns that add nothing to its sums.
 
 import margins { Clue, Conflict, Puzzle }
-import ./published { Published }
-import ./total_conflicts { sentence }
+import random
+import ./model { clue_for }
+import ./published { Published, most, publish, true_table }
+import ./total_conflicts { checked_conflict, sentence }
 
 test "empty rows are left out of the side that's too large" {
   puzzle = Puzzle.new([4, 0, 0, 3, 0], [2, 3])
@@ -26,6 +28,30 @@ test "any total that allows 0 is empty on the side that's too large" {
   expect margins.fill(puzzle) fails Conflict { rows: [0], are_rows_exact: true, gap: 4, .. }
   expect sentence(puzzle)
     == "row 0 must add up to 9, but the cells there hold at most 5 if column 0 must add up to 5"
+}
+
+test "an empty line on the other side is left out if its cells are known to be 0" {
+  var puzzle = Puzzle.new([4, 3], [5, 0])
+  for row in 0..2 { puzzle.set(row, 1, :known(0)) }
+  expect margins.fill(puzzle) fails Conflict { rows: [0, 1], columns: [0], gap: 2, .. }
+  expect sentence(puzzle)
+    == "rows 0 and 1 must add up to 7, but the cells there hold at most 5"
+      + " if column 0 must add up to 5"
+}
+
+test "it's kept just if its cells could otherwise make up the whole gap" {
+  var puzzle = Puzzle.new([4, 3], [5, 0])
+  expect margins.fill(puzzle) fails Conflict { columns: [0, 1], gap: 2, .. }
+  for row in 0..2 { puzzle.set(row, 1, :at_most(1)) }
+  expect margins.fill(puzzle) fails Conflict { columns: [0, 1], gap: 2, .. }
+  puzzle.set(0, 1, :known(0))
+  expect margins.fill(puzzle) fails Conflict { columns: [0], gap: 1, .. }
+}
+
+test "if the gap can't spare all the empty lines, the earlier ones are left out" {
+  var puzzle = Published.new([:known(8)], [:known(0), :at_most(0), :known(5), :known(0)]).puzzle()
+  for column in [0, 1, 3] { puzzle.set(0, column, :at_most(1)) }
+  expect margins.fill(puzzle) fails Conflict { columns: [2, 3], gap: 1, .. }
 }
 
 test "a total that allows more than 0 isn't empty on the other side" {
@@ -53,6 +79,22 @@ test "empty lines are left out when they're weighed against the grand total" {
       + " if rows 0 and 2 must add up to 9"
 }
 
+test "an empty line is kept if the grand total's gap would be too small without it" {
+  var puzzle = Published.new([:known(4), :known(0), :known(5)], [:unknown], :known(13)).puzzle()
+  puzzle.set(1, 0, :at_most(1))
+  expect margins.fill(puzzle) fails Conflict { rows: [0, 1, 2], columns: [], gap: 4, .. }
+  puzzle.set(1, 0, :known(0))
+  expect margins.fill(puzzle) fails Conflict { rows: [0, 2], columns: [], gap: 4, .. }
+}
+
+test "a missing total isn't named if it's only needed along with an empty line" {
+  largest = Int.max_value()
+  var puzzle = Published.new([:known(largest), :known(5), :at_least(0)], [:unknown]).puzzle()
+  puzzle.set(0, 0, :at_most(largest - 1))
+  puzzle.set(1, 0, :at_most(5))
+  expect margins.fill(puzzle) fails Conflict { rows: [0, 1], columns: [], gap: 1, .. }
+}
+
 test "what an empty line's cells must hold widens the gap, but never makes the limit negative" {
   var puzzle = Published.new([:known(5), :at_most(20)], [:known(3)]).puzzle()
   puzzle.set(1, 0, :known(1))
@@ -73,4 +115,63 @@ test "a puzzle that can be filled still has answers for its empty lines" {
   puzzle = Puzzle.new([3, 0], [0, 3])
   expect margins.fillings(puzzle).list() == [[[0, 3], [0, 0]]]
   expect margins.solve(puzzle).forced.size == 4
+}
+
+// Publishes a table in which about half of the lines hold nothing, and mistypes one of its totals.
+fn sparse(edit rng: random.Rng) -> Published {
+  (height, width) = (1 + rng.below(5), 1 + rng.below(5))
+  var table = true_table(edit rng, height, width, 3)
+  for edit values in table {
+    if rng.below(2) == 0 { values = List.filled(width, 0) }
+  }
+
+  for column in 0..width {
+    if rng.below(2) == 0 { continue }
+    for edit values in table { values[column] = 0 }
+  }
+
+  var published = publish(table, width, value => {
+    if rng.below(2) == 0 { :known(value) } else { clue_for(edit rng, value, 2) }
+  })
+
+  mistyped = Clue.known(rng.below(12))
+  match rng.below(3) {
+    0 => published.rows[rng.below(height)] = mistyped
+    1 => published.columns[rng.below(width)] = mistyped
+    else => published.grand = mistyped
+  }
+
+  published
+}
+
+test "a sparse table's conflict is exact, and the same from every call" (seed: u32) {
+  var rng = random.new(seed)
+  for _ in 0..5 {
+    published = sparse(edit rng)
+    expected = checked_conflict(published) else continue
+    puzzle = published.puzzle()
+    var reported = List<Conflict>()
+    _ = margins.solve(puzzle) catch conflict { reported.push(conflict) }
+    _ = margins.fill_with(puzzle, 0, 0, 0) catch conflict { reported.push(conflict) }
+    _ = margins.fillings(puzzle) catch conflict { reported.push(conflict) }
+    expect reported == [expected, expected, expected]
+  }
+}
+
+test "the sparse tables need empty rows and columns, with the grand total and without" {
+  var rng = random.new(1), counts = Map<(Text, Bool), Int>()
+  for _ in 0..2000 {
+    published = sparse(edit rng)
+    conflict = checked_conflict(published) else continue
+    has_grand_total = conflict.grand_total is not none
+    if conflict.rows.any(row => most(published.rows[row]) == 0) {
+      counts.increment(("rows", has_grand_total))
+    }
+
+    if conflict.columns.any(column => most(published.columns[column]) == 0) {
+      counts.increment(("columns", has_grand_total))
+    }
+  }
+
+  expect counts.size == 4 and counts.values().all(count => count >= 10)
 }

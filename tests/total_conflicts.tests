@@ -5,7 +5,7 @@ import random
 import ./model { clue_for, cramped_problem }
 import ./published { Published, grand_sum, least, misprinted, most, small_published }
 
-pub fn conflict_of(puzzle: Puzzle) -> Conflict? {
+fn conflict_of(puzzle: Puzzle) -> Conflict? {
   _ = margins.fill(puzzle) catch conflict { return conflict }
   none
 }
@@ -152,6 +152,24 @@ fn Party.of_all(noun: Str, totals: [Clue], is_too_large: Bool) -> Party {
 
 fn Party.sum(self) -> Int { @clues.sum(clue => end_of(clue, @is_too_large)) }
 
+// Returns the lines that add 0 to the sum.
+fn Party.empty_lines(self) -> List<Size> {
+  var lines = List<Size>()
+  for at, clue in @clues {
+    if end_of(clue, @is_too_large) == 0 { lines.push(@lines[at]) }
+  }
+
+  lines
+}
+
+fn Party.without(self, line: Size) -> Party {
+  at = @lines.find(line) else panic("only a line that's named is left out")
+  var rest = copy self
+  _ = rest.lines.remove(at)
+  _ = rest.clues.remove(at)
+  rest
+}
+
 fn Party.sign(self) -> Int {
   if @is_too_large { 1 } else { -1 }
 }
@@ -198,8 +216,17 @@ pub fn all_lines_conflict(published: Published) -> (List<Size>, List<Size>)? {
   if not differ(published.rows, published.columns) { return none }
   are_rows_large =
     published.rows.sum(clue => least(clue)) > published.columns.sum(clue => end_of(clue, false))
-  rows = Party.of_all("row", published.rows, are_rows_large)
-  columns = Party.of_all("column", published.columns, not are_rows_large)
+  var rows = Party.of_all("row", published.rows, are_rows_large)
+  var columns = Party.of_all("column", published.columns, not are_rows_large)
+  for row in rows.empty_lines() {
+    if gap_between(published, rows.without(row), columns) > 0 { rows = rows.without(row) }
+  }
+
+  for column in columns.empty_lines() {
+    fewer = columns.without(column)
+    if gap_between(published, rows, fewer) > 0 { columns = fewer }
+  }
+
   held = max(rows.sum(), columns.sum()) - gap_between(published, rows, columns)
   if held < 0 { none } else { (rows.lines, columns.lines) }
 }
@@ -250,8 +277,15 @@ fn expect_true_report(published: Published, conflict: Conflict) {
 
   named = rows.clues + columns.clues
   expect not named.has(:unknown)
-  for party in [rows, columns] {
-    if party.is_too_large { expect party.clues.all(clue => least(clue) > 0) }
+
+  // Without an empty line that's named, there'd be no gap, or the grand total's would be too small.
+  needed = if conflict.grand_total is none { 1 } else { Int(conflict.gap) }
+  for row in rows.empty_lines() {
+    expect gap_between(published, rows.without(row), columns) < needed
+  }
+
+  for column in columns.empty_lines() {
+    expect gap_between(published, rows, columns.without(column)) < needed
   }
 
   otherwise = conflict_of(Published { ..published, grand: :unknown }.puzzle())
@@ -298,7 +332,7 @@ fn loosened(edit rng: random.Rng, total: Int) -> Clue {
 }
 
 // Returns a table's conflict, once it has checked that or the filling.
-fn checked_conflict(published: Published) -> Conflict? {
+pub fn checked_conflict(published: Published) -> Conflict? {
   table = margins.fill(published.puzzle()) catch Conflict(conflict) {
     expect_true_report(published, conflict)
     return conflict
