@@ -138,6 +138,26 @@ pub spec fn Comparison.total_limit(self, puzzle: Puzzle) -> Int {
   range_list(0, puzzle.height()).sum(row => @row_limit(puzzle, row))
 }
 
+// What a line's cell could take from the gap, if that line were left out of the smaller side.
+pub spec fn Comparison.room_at(self, puzzle: Puzzle, line: Int, at: Int) -> Int {
+  height = puzzle.height()
+  (row, column, other) = if line < height {
+    (line, at, height + at)
+  } else {
+    (at, line - height, at)
+  }
+
+  if not (0 <= row < height and 0 <= column < puzzle.width()) { return 0 }
+  bounds = puzzle.bounds[row][column]
+  is_larger = if line < height { @larger.has_columns } else { @larger.has_rows }
+  if @has(other) == is_larger { bounds.high } else { bounds.low }
+}
+
+pub spec fn Comparison.room(self, puzzle: Puzzle, line: Int) -> Int {
+  count = if line < puzzle.height() { puzzle.width() } else { puzzle.height() }
+  range_list(0, count).sum(at => @room_at(puzzle, line, at))
+}
+
 // The gap before the grand total's clue is counted.
 pub spec fn Comparison.line_gap(self, puzzle: Puzzle) -> Int {
   opaque
@@ -259,7 +279,8 @@ pub fn Comparison.trim(edit self, puzzle: Puzzle) {
   claim @fits(puzzle)
     and @larger == old @larger
     and @exact_gap(puzzle) > 0
-    and @spares_missing(puzzle)
+    and @needs_empty_lines(puzzle)
+  claim @is_within(old self)
   claim if @larger.weighs_grand_total() { @exact_gap(puzzle) >= (old self).exact_gap(puzzle) }
 
   // An empty line is never needed on the larger side, where a missing total counts as one.
@@ -272,6 +293,7 @@ pub fn Comparison.trim(edit self, puzzle: Puzzle) {
   // No clue needs a grand total above the largest Int, so then the smaller side has none either.
   while not @larger.weighs_grand_total() {
     decreases @has_line.count(has => has)
+    invariant @is_within(old self) and @has_no_empty_larger(puzzle)
 
     if not @drop_missing(puzzle) { break }
   }
@@ -279,10 +301,24 @@ pub fn Comparison.trim(edit self, puzzle: Puzzle) {
   @drop_empty(puzzle)
 }
 
-// Says whether the larger side has no missing total.
-pub spec fn Comparison.spares_missing(self, puzzle: Puzzle) -> Bool {
+// Says whether every line that's compared here is compared in the other too.
+pub spec fn Comparison.is_within(self, other: Comparison) -> Bool {
+  every line in 0..@has_line.size {
+    if @has(line) { other.has(line) }
+  }
+}
+
+pub spec fn Comparison.has_no_empty_larger(self, puzzle: Puzzle) -> Bool {
   every line in 0..puzzle.line_count() {
-    not (@has(line) and puzzle.is_missing(line) and @is_larger(puzzle, line))
+    not (@has(line) and @is_empty(puzzle, line) and @is_larger(puzzle, line))
+  }
+}
+
+// Says whether each empty line is on the smaller side, and has more room than the gap can spare.
+pub spec fn Comparison.needs_empty_lines(self, puzzle: Puzzle) -> Bool {
+  spare = if @larger.weighs_grand_total() { 0 } else { @exact_gap(puzzle) - 1 }
+  @has_no_empty_larger(puzzle) and every line in 0..puzzle.line_count() {
+    if @has(line) and @is_empty(puzzle, line) { @room(puzzle, line) > spare }
   }
 }
 
@@ -290,10 +326,7 @@ pub spec fn Comparison.spares_missing(self, puzzle: Puzzle) -> Bool {
 fn Comparison.drop_missing(edit self, puzzle: Puzzle) -> Bool {
   proved require @fits(puzzle) and @exact_gap(puzzle) > 0
   claim @fits(puzzle) and @larger == old @larger and @exact_gap(puzzle) > 0
-  claim every line in 0..puzzle.line_count() {
-    if @has_line[line] { (old @has_line)[line] }
-  }
-
+  claim @is_within(old self)
   claim if result {
     @has_line.count(has => has) < (old @has_line).count(has => has)
   }
@@ -317,16 +350,35 @@ fn Comparison.drop_missing(edit self, puzzle: Puzzle) -> Bool {
 // Leaves out each empty line on the smaller side that the gap can spare. That never widens the gap
 // or makes another line easier to spare, so one pass is enough.
 fn Comparison.drop_empty(edit self, puzzle: Puzzle) {
-  proved require @fits(puzzle) and @exact_gap(puzzle) > 0
+  proved require @fits(puzzle) and @exact_gap(puzzle) > 0 and @has_no_empty_larger(puzzle)
+  claim @fits(puzzle) and @larger == old @larger and @exact_gap(puzzle) > 0
+  claim @is_within(old self) and @needs_empty_lines(puzzle)
+  claim if @larger.weighs_grand_total() { @exact_gap(puzzle) == (old self).exact_gap(puzzle) }
 
   // The grand total's gap has to stay the distance to the nearest one possible.
   var spare: i128 = if @larger.weighs_grand_total() { 0 } else { @gap(puzzle) - 1 }
   for line in 0..puzzle.line_count() {
+    invariant @fits(puzzle) and @larger == old @larger and @is_within(old self) and spare >= 0
+    invariant if @larger.weighs_grand_total() {
+      spare == 0 and @exact_gap(puzzle) == (old self).exact_gap(puzzle)
+    } else {
+      spare == @exact_gap(puzzle) - 1
+    }
+
+    invariant every kept in 0..line {
+      if @has(kept) and @is_empty(puzzle, kept) { @room(puzzle, kept) > spare }
+    }
+
     if not (@has_line[line] and @is_empty(puzzle, line)) { continue }
     room = @room_in(puzzle, line)
     if room <= spare {
+      spec before = self
       @has_line[line] = false
       spare -= room
+      proof gap_loses_room(before, self, puzzle, line)
+      prove every kept in 0..line { @room(puzzle, kept) >= before.room(puzzle, kept) } by {
+        room_only_grows(before, self, puzzle, line, kept)
+      }
     }
   }
 }
@@ -335,11 +387,16 @@ fn Comparison.drop_empty(edit self, puzzle: Puzzle) {
 // were left out. This reads only that line, since a long table may have very many such lines.
 fn Comparison.room_in(self, puzzle: Puzzle, line: Size) -> i128 {
   proved require @fits(puzzle) and line < puzzle.line_count()
+  claim result == @room(puzzle, line) and result >= 0
 
   height = puzzle.height()
-  (first, end) = if line < height { (height, puzzle.line_count()) } else { (0, height) }
+  (first, count) = if line < height { (height, puzzle.width()) } else { (0, height) }
   var room: i128 = 0
-  for other in first..end {
+  for at in 0..count {
+    invariant room == range_list(0, at).sum(done => @room_at(puzzle, line, done))
+      and 0 <= room <= at * largest
+
+    other = first + at
     bounds = puzzle.bounds[min(line, other)][max(line, other) - height]
     room += if @has_line[other] == @is_larger(puzzle, other) { bounds.high } else { bounds.low }
   }

@@ -62,6 +62,7 @@ pub spec fn Conflict.is_true_of(self, puzzle: Puzzle) -> Bool {
     and @marks_exact_sums(puzzle)
     and @has_exact_gap(puzzle)
     and @spares_missing_totals(puzzle)
+    and @needs_empty_lines(puzzle)
     and every table: Table {
       if puzzle.allows(table) { @limit_holds_in(table) }
     }
@@ -75,6 +76,35 @@ pub spec fn Conflict.spares_missing_totals(self, puzzle: Puzzle) -> Bool {
     and if @are_too_large(:columns) {
       every column in @columns { puzzle.column_clues.get(column) != Clue.unknown }
     }
+}
+
+// Says whether every line that's named and adds 0 to its sum is on the smaller side, and is needed
+// there. Without it, its cells could make up the whole gap, or some of the grand total's.
+pub spec fn Conflict.needs_empty_lines(self, puzzle: Puzzle) -> Bool {
+  needed = if @grand_total is none { @gap } else { 1 }
+  (every row in @rows {
+    if end_at(puzzle.row_clues, row, @are_too_large(:rows)) == 0 {
+      not @are_too_large(:rows) and @room_in_row(puzzle, row) >= needed
+    }
+  })
+    and every column in @columns {
+      if end_at(puzzle.column_clues, column, @are_too_large(:columns)) == 0 {
+        not @are_too_large(:columns) and @room_in_column(puzzle, column) >= needed
+      }
+    }
+}
+
+// How much more leeway a row's cells would have if it weren't named.
+pub spec fn Conflict.room_in_row(self, puzzle: Puzzle, row: Int) -> Int {
+  range_list(0, puzzle.width()).sum(column => {
+    @leeway_if(puzzle, row, column, false, true) - @leeway(puzzle, row, column)
+  })
+}
+
+pub spec fn Conflict.room_in_column(self, puzzle: Puzzle, column: Int) -> Int {
+  range_list(0, puzzle.height()).sum(row => {
+    @leeway_if(puzzle, row, column, true, false) - @leeway(puzzle, row, column)
+  })
 }
 
 // Says whether the conflict names lines of the puzzle, and no table within the bounds meets the
@@ -145,9 +175,22 @@ pub spec fn Conflict.row_leeway(self, puzzle: Puzzle, row: Int) -> Int {
 
 // The most that a cell can add to the side that's too large, less what it adds to the other side.
 pub spec fn Conflict.leeway(self, puzzle: Puzzle, row: Int, column: Int) -> Int {
+  @leeway_if(puzzle, row, column, true, true)
+}
+
+// The same, if the cell's row or its column is left out of the conflict.
+pub spec fn Conflict.leeway_if(
+  self,
+  puzzle: Puzzle,
+  row: Int,
+  column: Int,
+  keeps_row: Bool,
+  keeps_column: Bool,
+) -> Int {
   if not (0 <= row < puzzle.height() and 0 <= column < puzzle.width()) { return 0 }
   bounds = puzzle.bounds[row][column]
-  count = @excess(if @rows.has(row) { 1 } else { 0 }, if @columns.has(column) { 1 } else { 0 }, 1)
+  (has_row, has_column) = (keeps_row and @rows.has(row), keeps_column and @columns.has(column))
+  count = @excess(if has_row { 1 } else { 0 }, if has_column { 1 } else { 0 }, 1)
   if count > 0 { bounds.high } else if count < 0 { -bounds.low } else { 0 }
 }
 
@@ -207,7 +250,7 @@ pub fn conflict_in(puzzle: Puzzle, take comparison: Comparison) -> Conflict? {
 fn Conflict.new(puzzle: Puzzle, comparison: Comparison) -> Conflict {
   proved require comparison.fits(puzzle)
     and comparison.exact_gap(puzzle) > 0
-    and comparison.spares_missing(puzzle)
+    and comparison.needs_empty_lines(puzzle)
   proved require if comparison.larger is :lines { puzzle.grand_clue.has_upper_end() }
   claim result.is_true_of(puzzle) and result.gap == comparison.exact_gap(puzzle)
   claim result.grand_total == grand_total_in(comparison.larger, puzzle.grand_clue)
@@ -231,6 +274,7 @@ fn Conflict.new(puzzle: Puzzle, comparison: Comparison) -> Conflict {
   prove conflict.marks_exact_sums(puzzle)
   proof totals_are_exact(conflict, comparison, puzzle)
   proof gap_is_exact(conflict, comparison, puzzle)
+  proof empty_lines_are_needed(conflict, comparison, puzzle)
   prove every table: Table {
     if puzzle.allows(table) {
       conflict.limit_holds_in(table) and not conflict.is_met_by(puzzle, table)

@@ -125,6 +125,139 @@ proof fn empty_lines_add_nothing(before: Comparison, after: Comparison, puzzle: 
   }
 }
 
+// Says whether one comparison is another, less one line of its smaller side.
+spec fn Comparison.is_without(self, before: Comparison, puzzle: Puzzle, line: Size) -> Bool {
+  before.fits(puzzle)
+    and @larger == before.larger
+    and before.has(line)
+    and not before.is_larger(puzzle, line)
+    and @has_line == before.has_line.with_item_at(line, false)
+}
+
+// A sum of differences is the difference of the sums.
+proof fn sums_add_up(
+  count: Size,
+  whole: fn(Int) -> Int,
+  part: fn(Int) -> Int,
+  rest: fn(Int) -> Int,
+) {
+  require every at in 0..count { whole(at) == part(at) + rest(at) }
+  decreases count
+
+  spec terms = range_list(0, count)
+  claim terms.sum(whole) == terms.sum(part) + terms.sum(rest)
+
+  if count > 0 { sums_add_up(count - 1, whole, part, rest) }
+}
+
+// Two sums that agree in all their other terms differ by just as much as the one that's left.
+proof fn one_term_differs(count: Size, at: Int, first: fn(Int) -> Int, second: fn(Int) -> Int) {
+  require every other in 0..count { other == at or first(other) == second(other) }
+  decreases count
+
+  spec terms = range_list(0, count)
+  claim terms.sum(first) - terms.sum(second)
+    == if 0 <= at < count { first(at) - second(at) } else { 0 }
+
+  if count > 0 { one_term_differs(count - 1, at, first, second) }
+}
+
+proof fn limit_gains_row(before: Comparison, after: Comparison, puzzle: Puzzle, line: Size) {
+  require after.is_without(before, puzzle, line) and line < puzzle.height()
+  claim after.total_limit(puzzle) == before.total_limit(puzzle) + before.room(puzzle, line)
+
+  sums_add_up(
+    puzzle.width(),
+    column => after.limit(puzzle, line, column),
+    column => before.limit(puzzle, line, column),
+    column => before.room_at(puzzle, line, column),
+  )
+  prove every row in 0..puzzle.height() {
+    if row != line {
+      after.row_limit(puzzle, row) == before.row_limit(puzzle, row)
+    }
+  } by {
+    if row != line {
+      sum_same(
+        range_list(0, puzzle.width()),
+        column => after.limit(puzzle, row, column),
+        column => before.limit(puzzle, row, column),
+      )
+    }
+  }
+
+  one_term_differs(
+    puzzle.height(),
+    line,
+    row => after.row_limit(puzzle, row),
+    row => before.row_limit(puzzle, row),
+  )
+}
+
+proof fn limit_gains_column(before: Comparison, after: Comparison, puzzle: Puzzle, line: Size) {
+  require after.is_without(before, puzzle, line) and line >= puzzle.height()
+  claim after.total_limit(puzzle) == before.total_limit(puzzle) + before.room(puzzle, line)
+
+  prove every row in 0..puzzle.height() {
+    after.row_limit(puzzle, row)
+      == before.row_limit(puzzle, row) + before.room_at(puzzle, line, row)
+  } by {
+    one_term_differs(
+      puzzle.width(),
+      line - puzzle.height(),
+      column => after.limit(puzzle, row, column),
+      column => before.limit(puzzle, row, column),
+    )
+  }
+
+  sums_add_up(
+    puzzle.height(),
+    row => after.row_limit(puzzle, row),
+    row => before.row_limit(puzzle, row),
+    row => before.room_at(puzzle, line, row),
+  )
+}
+
+// Leaving an empty line out of the smaller side narrows the gap by just that line's room.
+proof fn gap_loses_room(before: Comparison, after: Comparison, puzzle: Puzzle, line: Size) {
+  require after.is_without(before, puzzle, line) and before.is_empty(puzzle, line)
+  claim after.line_gap(puzzle) == before.line_gap(puzzle) - before.room(puzzle, line)
+
+  sum_same(
+    range_list(0, puzzle.height()),
+    row => after.row_end(puzzle, row),
+    row => before.row_end(puzzle, row),
+  )
+  sum_same(
+    range_list(0, puzzle.width()),
+    column => after.column_end(puzzle, column),
+    column => before.column_end(puzzle, column),
+  )
+  if line < puzzle.height() {
+    limit_gains_row(before, after, puzzle, line)
+  } else {
+    limit_gains_column(before, after, puzzle, line)
+  }
+}
+
+// It also leaves every other line at least as much room as it had.
+proof fn room_only_grows(
+  before: Comparison,
+  after: Comparison,
+  puzzle: Puzzle,
+  line: Size,
+  kept: Int,
+) {
+  require after.is_without(before, puzzle, line)
+  claim after.room(puzzle, kept) >= before.room(puzzle, kept)
+
+  sum_le(
+    range_list(0, if kept < puzzle.height() { puzzle.width() } else { puzzle.height() }),
+    at => before.room_at(puzzle, kept, at),
+    at => after.room_at(puzzle, kept, at),
+  )
+}
+
 // What one row's total and its cells add to the gap.
 spec fn Comparison.row_gap(self, puzzle: Puzzle, row: Int) -> Int {
   @larger.excess(@row_end(puzzle, row), 0, 0) - @row_limit(puzzle, row)

@@ -84,6 +84,58 @@ proof fn gap_is_exact(conflict: Conflict, comparison: Comparison, puzzle: Puzzle
   )
 }
 
+proof fn empty_lines_are_needed(conflict: Conflict, comparison: Comparison, puzzle: Puzzle) {
+  require conflict.is_made_from(comparison, puzzle) and comparison.needs_empty_lines(puzzle)
+  claim conflict.needs_empty_lines(puzzle) and conflict.spares_missing_totals(puzzle)
+
+  prove every row in conflict.rows {
+    comparison.larger.has_rows or conflict.room_in_row(puzzle, row) == comparison.room(puzzle, row)
+  } by {
+    if not comparison.larger.has_rows { row_has_same_room(conflict, comparison, puzzle, row) }
+  }
+
+  prove every column in conflict.columns {
+    comparison.larger.has_columns
+      or conflict.room_in_column(puzzle, column)
+        == comparison.room(puzzle, puzzle.height() + column)
+  } by {
+    if not comparison.larger.has_columns {
+      column_has_same_room(conflict, comparison, puzzle, column)
+    }
+  }
+}
+
+proof fn row_has_same_room(conflict: Conflict, comparison: Comparison, puzzle: Puzzle, row: Size) {
+  require conflict.is_made_from(comparison, puzzle)
+  require conflict.rows.has(row) and not comparison.larger.has_rows
+  claim conflict.room_in_row(puzzle, row) == comparison.room(puzzle, row)
+
+  sum_same(
+    range_list(0, puzzle.width()),
+    column => conflict.leeway_if(puzzle, row, column, false, true)
+      - conflict.leeway(puzzle, row, column),
+    column => comparison.room_at(puzzle, row, column),
+  )
+}
+
+proof fn column_has_same_room(
+  conflict: Conflict,
+  comparison: Comparison,
+  puzzle: Puzzle,
+  column: Size,
+) {
+  require conflict.is_made_from(comparison, puzzle)
+  require conflict.columns.has(column) and not comparison.larger.has_columns
+  claim conflict.room_in_column(puzzle, column) == comparison.room(puzzle, puzzle.height() + column)
+
+  sum_same(
+    range_list(0, puzzle.height()),
+    row => conflict.leeway_if(puzzle, row, column, true, false)
+      - conflict.leeway(puzzle, row, column),
+    row => comparison.room_at(puzzle, puzzle.height() + column, row),
+  )
+}
+
 proof fn limit_holds(conflict: Conflict, comparison: Comparison, puzzle: Puzzle, table: Table) {
   require conflict.is_made_from(comparison, puzzle) and puzzle.allows(table)
   claim conflict.limit_holds_in(table)
