@@ -1,7 +1,9 @@
 // Makes a draft's lines add up to 0.
 
 import ./comparison { Comparison, overfull_border_has_gap, tight_border_limits_grand_total }
-import ./conflict { Conflict, conflict_in, nearest_table_explains, obvious_conflict }
+import ./conflict {
+  Conflict, conflict_in, limit_is_not_negative, nearest_table_explains, obvious_conflict,
+}
 import ./detours { shift_with_detours }
 import ./draft { Draft, do_cross }
 import ./grid {
@@ -116,6 +118,7 @@ fn balance_lines(puzzle: Puzzle) -> Draft fails Conflict {
         border = Comparison.on_border(puzzle, region)
         proof overfull_border_has_gap(border, puzzle, region, grid)
         conflict = conflict_in(puzzle, border) else never
+        proof limit_is_not_negative(conflict, puzzle)
         fail conflict
       }
     }

@@ -3,7 +3,10 @@
 part proofs/conflict
 
 import ./clue { Clue }
-import ./comparison { Comparison, Larger, excess_is_limited, lows_fit, overfull_row_has_gap }
+import ./comparison {
+  Comparison, Larger, all_lows_fit, column_lows_fit, excess_is_limited, low_at, lows_fit,
+  overfull_column_has_gap, overfull_row_has_gap,
+}
 import ./puzzle { Puzzle, Range, Sum, Table, column_sum, grand_sum, row_sum }
 import ./region { Side }
 
@@ -47,6 +50,7 @@ pub spec fn is_increasing(indexes: [Size]) -> Bool {
 // Says whether all that the conflict reports is true of the puzzle.
 pub spec fn Conflict.explains(self, puzzle: Puzzle) -> Bool {
   @is_true_of(puzzle)
+    and @has_no_negative_limit()
     and if @grand_total is some(total) {
       // The other clues can all be met, with a grand total that misses its own by just the gap.
       any table: Table {
@@ -214,6 +218,14 @@ pub spec fn Conflict.limit_holds_in(self, table: Table) -> Bool {
   }
 }
 
+// Says whether the sentence's limit, as in "hold at most 5", is 0 or more.
+pub spec fn Conflict.has_no_negative_limit(self) -> Bool {
+  if @grand_total is some(total) { return total.limit(@gap) >= 0 }
+  match @limit() {
+    :at_least(_, limit) | :at_most(_, limit) => limit >= 0
+  }
+}
+
 // No table that meets the other clues has a grand total that's nearer to its own than the gap.
 pub proof fn no_grand_total_is_nearer(conflict: Conflict, puzzle: Puzzle, table: Table) {
   require conflict.explains(puzzle) and conflict.grand_total is not none
@@ -235,7 +247,10 @@ pub fn conflict_in(puzzle: Puzzle, take comparison: Comparison) -> Conflict? {
   proved require comparison.fits(puzzle)
   proved require if comparison.larger is :lines { puzzle.grand_clue.has_upper_end() }
   claim (result is not none) == (first.exact_gap(puzzle) > 0)
-  claim if result is some(conflict) { conflict.is_true_of(puzzle) }
+  claim if result is some(conflict) {
+    conflict.is_true_of(puzzle) and conflict.is_within(first, puzzle)
+  }
+
   claim if result is some(conflict) {
     conflict.grand_total == grand_total_in(first.larger, puzzle.grand_clue)
       and (conflict.grand_total is none or conflict.gap >= first.exact_gap(puzzle))
@@ -254,6 +269,7 @@ fn Conflict.new(puzzle: Puzzle, comparison: Comparison) -> Conflict {
   proved require if comparison.larger is :lines { puzzle.grand_clue.has_upper_end() }
   claim result.is_true_of(puzzle) and result.gap == comparison.exact_gap(puzzle)
   claim result.grand_total == grand_total_in(comparison.larger, puzzle.grand_clue)
+  claim result.is_within(comparison, puzzle)
 
   rows = chosen(comparison.has_line[..puzzle.height()])
   columns = chosen(comparison.has_line[puzzle.height()..])
@@ -298,10 +314,7 @@ fn grand_total_in(larger: Larger, clue: Clue) -> GrandTotal? {
 
 // Looks for the conflicts that are easiest to read: in the grand totals, or in one row or column.
 pub fn obvious_conflict(puzzle: Puzzle) -> Conflict? {
-  claim if result is none {
-    every row in 0..puzzle.height() { lows_fit(puzzle, row) }
-  }
-
+  claim if result is none { all_lows_fit(puzzle) }
   claim if result is some(conflict) { conflict.explains(puzzle) }
 
   // Both sides have every cell, so the cells needn't be read unless the totals differ.
@@ -311,7 +324,8 @@ pub fn obvious_conflict(puzzle: Puzzle) -> Conflict? {
     conflict = conflict_in(puzzle, whole) else continue
 
     // A limit is only negative if some line's own cells overfill it, which is found below.
-    if not conflict.has_negative_limit() { return conflict }
+    if conflict.limit() is :at_most(_, most) and most < 0 { continue }
+    return conflict
   }
 
   for line in 0..puzzle.line_count() {
@@ -325,6 +339,10 @@ pub fn obvious_conflict(puzzle: Puzzle) -> Conflict? {
 fn conflict_in_line(puzzle: Puzzle, line: Size) -> Conflict? {
   proved require line < puzzle.line_count()
   claim if result is none and line < puzzle.height() { lows_fit(puzzle, line) }
+  claim if result is none and line >= puzzle.height() {
+    column_lows_fit(puzzle, line - puzzle.height())
+  }
+
   claim if result is some(conflict) { conflict.explains(puzzle) }
 
   column = line - puzzle.height()
@@ -341,7 +359,10 @@ fn conflict_in_line(puzzle: Puzzle, line: Size) -> Conflict? {
   }
 
   proof if column < 0 and way is :too_small { overfull_row_has_gap(alone, puzzle, line) }
-  conflict_in(puzzle, alone)
+  proof if column >= 0 and way is :too_small { overfull_column_has_gap(alone, puzzle, column) }
+  conflict = try conflict_in(puzzle, alone)
+  proof limit_is_not_negative(conflict, puzzle)
+  conflict
 }
 
 type Misfit = too_small | too_large
@@ -393,8 +414,6 @@ fn Conflict.limit(self) -> Limit {
   other = @too_large.opposite()
   :at_least(other, @lines(other).sum + @gap)
 }
-
-fn Conflict.has_negative_limit(self) -> Bool { @limit() is :at_most(_, most) and most < 0 }
 
 // Returns the nearest to its clue that the grand total can come.
 pub fn GrandTotal.limit(self, gap: Gap) -> i128 {

@@ -336,7 +336,18 @@ pub spec fn lows_fit(puzzle: Puzzle, row: Int) -> Bool {
     and puzzle.bounds[row].sum(bounds => bounds.low) <= puzzle.row_clues[row].int_high()
 }
 
-spec fn low_at(cells: [Range], at: Int) -> Int {
+// The same for a column.
+pub spec fn column_lows_fit(puzzle: Puzzle, column: Int) -> Bool {
+  0 <= column < puzzle.width()
+    and puzzle.bounds.sum(cells => low_at(cells, column)) <= puzzle.column_clues[column].int_high()
+}
+
+pub spec fn all_lows_fit(puzzle: Puzzle) -> Bool {
+  (every row in 0..puzzle.height() { lows_fit(puzzle, row) })
+    and every column in 0..puzzle.width() { column_lows_fit(puzzle, column) }
+}
+
+pub spec fn low_at(cells: [Range], at: Int) -> Int {
   if 0 <= at < cells.size { cells[at].low } else { 0 }
 }
 
@@ -362,6 +373,42 @@ pub proof fn overfull_row_has_gap(comparison: Comparison, puzzle: Puzzle, row: S
   sum_has_term(puzzle.height(), row, other => comparison.row_gap(puzzle, other))
   sum_bounds(columns, column => comparison.column_end(puzzle, column), 0, 0)
   gap_by_rows(comparison, puzzle)
+}
+
+spec fn low_in(bounds: [List<Range>], row: Int, column: Int) -> Int {
+  if 0 <= row < bounds.size { low_at(bounds[row], column) } else { 0 }
+}
+
+proof fn column_lows_by_index(bounds: [List<Range>], column: Int) {
+  claim range_list(0, bounds.size).sum(row => -low_in(bounds, row, column))
+    == -bounds.sum(cells => low_at(cells, column))
+}
+
+// So is such a column.
+pub proof fn overfull_column_has_gap(comparison: Comparison, puzzle: Puzzle, column: Size) {
+  require column < puzzle.width() and not column_lows_fit(puzzle, column)
+  require comparison.fits(puzzle) and comparison.larger is :rows
+  require every line in 0..puzzle.line_count() {
+    comparison.has_line[line] == (line == puzzle.height() + column)
+  }
+
+  claim comparison.exact_gap(puzzle) > 0
+
+  spec rows = range_list(0, puzzle.height())
+  column_lows_by_index(puzzle.bounds, column)
+  prove every row in rows {
+    comparison.row_limit(puzzle, row) == -low_in(puzzle.bounds, row, column)
+  } by {
+    one_term_differs(puzzle.width(), column, at => comparison.limit(puzzle, row, at), _ => 0)
+  }
+
+  sum_same(
+    rows,
+    row => comparison.row_limit(puzzle, row),
+    row => -low_in(puzzle.bounds, row, column),
+  )
+  one_term_differs(puzzle.width(), column, at => comparison.column_end(puzzle, at), _ => 0)
+  sum_bounds(rows, row => comparison.row_end(puzzle, row), 0, 0)
 }
 
 proof fn row_gap_is_small(comparison: Comparison, puzzle: Puzzle, row: Int) {

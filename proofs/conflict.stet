@@ -14,6 +14,12 @@ spec fn Conflict.is_made_from(self, comparison: Comparison, puzzle: Puzzle) -> B
     and @gap == comparison.exact_gap(puzzle)
 }
 
+// Says whether every line that the conflict names is one of the comparison's.
+internal spec fn Conflict.is_within(self, comparison: Comparison, puzzle: Puzzle) -> Bool {
+  (every row in @rows { comparison.has(row) and row < puzzle.height() })
+    and every column in @columns { comparison.has(puzzle.height() + column) }
+}
+
 // Says whether the indexes are just those of the compared lines, among the `count` from `first` on.
 spec fn lists_lines(indexes: [Size], comparison: Comparison, first: Int, count: Size) -> Bool {
   (every index in indexes { index < count })
@@ -180,6 +186,38 @@ proof fn limit_rules_out(conflict: Conflict, puzzle: Puzzle, table: Table) {
   claim not conflict.is_met_by(puzzle, table)
 
   if conflict.is_met_by(puzzle, table) { named_lines_keep_to_their_ends(conflict, puzzle, table) }
+}
+
+// A limit can only be negative if it supposes that an overfull line meets its total. Otherwise it
+// holds of the table in which every cell is at its lower bound.
+pub proof fn limit_is_not_negative(conflict: Conflict, puzzle: Puzzle) {
+  require conflict.is_true_of(puzzle) and conflict.grand_total is none
+  require conflict.rows.is_empty() or conflict.columns.is_empty() or all_lows_fit(puzzle)
+  claim conflict.has_no_negative_limit()
+
+  spec lows = puzzle.bounds.map(cells => cells.map(bounds => bounds.low))
+  prove puzzle.allows(lows)
+  prove conflict.limit_holds_in(lows)
+  prove every row in 0..puzzle.height() {
+    0 <= row_sum(lows, row) == puzzle.bounds[row].sum(bounds => bounds.low)
+  }
+
+  prove every column in 0..puzzle.width() {
+    0 <= column_sum(lows, column) == puzzle.bounds.sum(cells => low_at(cells, column))
+  }
+
+  spec in_rows = conflict.rows.sum(row => row_sum(lows, row))
+  spec in_columns = conflict.columns.sum(column => column_sum(lows, column))
+  prove in_rows >= 0 and in_columns >= 0 and conflict.row_total >= 0 and conflict.column_total >= 0
+  if conflict.too_large is :rows and not conflict.rows.is_empty() {
+    prove every column in conflict.columns { column_lows_fit(puzzle, column) }
+    prove in_columns <= conflict.column_total
+  }
+
+  if conflict.too_large is :columns and not conflict.columns.is_empty() {
+    prove every row in conflict.rows { lows_fit(puzzle, row) }
+    prove in_rows <= conflict.row_total
+  }
 }
 
 // If a table meets the other clues and comes as near to the grand total's as a conflict's limit,
