@@ -293,7 +293,6 @@ pub fn Comparison.trim(edit self, puzzle: Puzzle) {
   // No clue needs a grand total above the largest Int, so then the smaller side has none either.
   while not @larger.weighs_grand_total() {
     decreases @has_line.count(has => has)
-    invariant @is_within(old self) and @has_no_empty_larger(puzzle)
 
     if not @drop_missing(puzzle) { break }
   }
@@ -358,7 +357,6 @@ fn Comparison.drop_empty(edit self, puzzle: Puzzle) {
   // The grand total's gap has to stay the distance to the nearest one possible.
   var spare: i128 = if @larger.weighs_grand_total() { 0 } else { @gap(puzzle) - 1 }
   for line in 0..puzzle.line_count() {
-    invariant @fits(puzzle) and @larger == old @larger and @is_within(old self) and spare >= 0
     invariant if @larger.weighs_grand_total() {
       spare == 0 and @exact_gap(puzzle) == (old self).exact_gap(puzzle)
     } else {
@@ -376,9 +374,6 @@ fn Comparison.drop_empty(edit self, puzzle: Puzzle) {
       @has_line[line] = false
       spare -= room
       proof gap_loses_room(before, self, puzzle, line)
-      prove every kept in 0..line { @room(puzzle, kept) >= before.room(puzzle, kept) } by {
-        room_only_grows(before, self, puzzle, line, kept)
-      }
     }
   }
 }

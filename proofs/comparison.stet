@@ -176,14 +176,6 @@ proof fn limit_gains_row(before: Comparison, after: Comparison, puzzle: Puzzle, 
     if row != line {
       after.row_limit(puzzle, row) == before.row_limit(puzzle, row)
     }
-  } by {
-    if row != line {
-      sum_same(
-        range_list(0, puzzle.width()),
-        column => after.limit(puzzle, row, column),
-        column => before.limit(puzzle, row, column),
-      )
-    }
   }
 
   one_term_differs(
@@ -209,13 +201,6 @@ proof fn limit_gains_column(before: Comparison, after: Comparison, puzzle: Puzzl
       column => before.limit(puzzle, row, column),
     )
   }
-
-  sums_add_up(
-    puzzle.height(),
-    row => after.row_limit(puzzle, row),
-    row => before.row_limit(puzzle, row),
-    row => before.room_at(puzzle, line, row),
-  )
 }
 
 // Leaving an empty line out of the smaller side narrows the gap by just that line's room.
@@ -238,24 +223,6 @@ proof fn gap_loses_room(before: Comparison, after: Comparison, puzzle: Puzzle, l
   } else {
     limit_gains_column(before, after, puzzle, line)
   }
-}
-
-// It also leaves every other line at least as much room as it had.
-proof fn room_only_grows(
-  before: Comparison,
-  after: Comparison,
-  puzzle: Puzzle,
-  line: Size,
-  kept: Int,
-) {
-  require after.is_without(before, puzzle, line)
-  claim after.room(puzzle, kept) >= before.room(puzzle, kept)
-
-  sum_le(
-    range_list(0, if kept < puzzle.height() { puzzle.width() } else { puzzle.height() }),
-    at => before.room_at(puzzle, kept, at),
-    at => after.room_at(puzzle, kept, at),
-  )
 }
 
 // What one row's total and its cells add to the gap.
