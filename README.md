@@ -62,6 +62,8 @@ A conflict's `grand_total` is none unless the grand total takes part, which it o
 
 > the grand total must be at least 13, but the cells hold at most 10 if rows 0 and 1 must add up to at most 10
 
+A conflict leaves out its empty lines, which are those that add 0 to its sums. On the side that's too large, that's any total whose clue allows 0, and none is ever named. On the other side, it's a total whose clue allows only 0. One of those is named only if its cells could otherwise make up the whole `gap`, or any of the `gap` if the grand total takes part. So mark a blank line's cells as `:known(0)` to keep it off the list. The `gap` and the sentence are for the lines that remain. A sentence never says that cells hold at most a negative number: the first line that conflicts with its own cells is reported instead, with rows before columns.
+
 ## How it works
 The totals are treated as cells too, in one more row and one more column, with the grand total in the corner. Every cell starts at its lower bound. Amounts are then shifted along chains of cells, which go up and down in turn so that only the lines at a chain's two ends change. If no chain is left while a line misses its total, the totals on the border of what the search reached are the conflict. The grand total's clue is left until the others are met. A cell's range comes from pushing it down and then up, until no chain can make up for it. If it can't leave its bound, the same search shows which other cells can't, and those aren't pushed.
 
@@ -89,6 +91,8 @@ These hold for every puzzle. To meet a total is to keep within its clue, and for
 - The limit that's worked out for a conflict's sentence, as in "hold at most 5", is true of every table that keeps to the cells' clues and to the sums after the sentence's "if". It misses the sentence's first figure by just the `gap`.
 - If a conflict names the grand total, the other clues can all be met, and the `gap` is the distance from its clue to the nearest grand total that they allow.
 - A conflict names no missing total on the side that's too large. On the other side, one counts as the largest Int.
+- A conflict names no empty line on the side that's too large. If it names one on the other side, leaving that out would close the `gap`, or narrow it if the grand total takes part.
+- The limit that's worked out for a conflict's sentence is never negative.
 - No filling has a cell or a total outside its range, and both ends of each range are reached by some filling.
 - A rounded figure allows just the numbers that round to it. So if you round or hide any figures of a true table, there's no conflict, and each true figure lies in its range.
 - A cell or a total is listed as forced just when it isn't given and every filling gives it the listed value. Cells are in reading order, and totals have rows first, then columns, then the grand total. None is listed twice.
@@ -103,11 +107,12 @@ These are only tested:
 - Putting a conflict into words, from its lines, its totals and that limit. The same goes for printing an `InputError` or a range.
 - That a conflict's limit can be reached, when the totals are exact and the rows add up to the same as the columns. Otherwise the cells' clues may allow less.
 - That a missing total on a conflict's smaller side is left out whenever there's still a gap without it.
-- Which conflict is reported when there are several, and that all four calls report the same one.
+- Which empty lines are left out when the gap can't spare them all.
+- Which conflict is reported when there are several, including the one that replaces a negative limit, and that all four calls report the same one.
 - What `too_large` says when the grand total takes part.
 - That `puzzle.is_unlimited` follows the rule above, and that a total counts as given just when its clue allows one value. The claims share those two tests with the code.
 - That `fill` and `solve` give the same filling.
-- Speed. test/speed.stet times `fill` and `solve` on tables with many kinds of clue, against tables with none. test/rounded.stet does the same for `solve` with rounded totals.
+- Speed. test/speed.stet times `fill` and `solve` on tables with many kinds of clue, against tables with none. test/rounded.stet does the same for `solve` with rounded totals, and test/large.stet times a conflict in a table with 200,000 columns, nearly all empty.
 
 The tests also compare the answers with a brute-force search of small tables, and check each conflict's whole sentence.
 
