@@ -62,7 +62,7 @@ A conflict's `grand_total` is none unless the grand total takes part, which it o
 
 > the grand total must be at least 13, but the cells hold at most 10 if rows 0 and 1 must add up to at most 10
 
-A conflict leaves out its empty lines, which are those that add 0 to its sums. On the side that's too large, that's any total whose clue allows 0, and none is ever named. On the other side, it's a total whose clue allows only 0. One of those is named only if its cells could otherwise make up the whole `gap`, or any of the `gap` if the grand total takes part. So mark a blank line's cells as `:known(0)` to keep it off the list. The `gap` and the sentence are for the lines that remain. A sentence never says that cells hold at most a negative number: the first line that conflicts with its own cells is reported instead, with rows before columns.
+A conflict leaves out its empty lines, which are those that add 0 to its sums. On the side that's too large, that's any total whose clue allows 0, and none is ever named. On the other side, it's a total whose clue allows only 0. One of those is named only if its cells' own clues would otherwise let them make up the whole `gap`, or any of the `gap` if the grand total takes part. So mark a blank line's cells as `:known(0)` to keep it off the list. The `gap` and the sentence are for the lines that remain. A sentence never says that cells hold at most a negative number: the first line that conflicts with its own cells is reported instead, with rows before columns.
 
 ## How it works
 The totals are treated as cells too, in one more row and one more column, with the grand total in the corner. Every cell starts at its lower bound. Amounts are then shifted along chains of cells, which go up and down in turn so that only the lines at a chain's two ends change. If no chain is left while a line misses its total, the totals on the border of what the search reached are the conflict. The grand total's clue is left until the others are met. A cell's range comes from pushing it down and then up, until no chain can make up for it. If it can't leave its bound, the same search shows which other cells can't, and those aren't pushed.
@@ -82,35 +82,45 @@ These times are on one core:
 `solve` usually takes time in proportion to the number of unknown cells, times the number of rows and columns. So doubling both sides of a table makes it about 8 times slower, and a long, narrow table is slow for its size: 3,000 by 20 takes 1 to 2 s, and 1 by 50,000 takes 7 s. Doubling both sides can cost up to 16 times as much for `fillings`, and for any call if wide and narrow bounds are mixed or a large part is forced. If totals aren't exact, a long table can be slow to `fill` too: 2 by 20,000 can take several seconds.
 
 ## What's proved
-These hold for every puzzle. To meet a total is to keep within its clue, and for a row or a column, within the largest Int.
+These hold for every puzzle. A table meets a total if that sum is within the total's clue. A row's or a column's sum also has to fit in an Int.
+
+Fillings:
 - Each filling that any call returns meets all the totals, and keeps every cell within its clue.
-- No filling has a smaller grand total than the one from `fill` or `solve`. The same goes for `fill_with`, among the fillings with that value.
-- A call only fails with a conflict if no filling exists. No table that keeps to the cells' clues meets the totals that it names.
-- A conflict's `rows` and `columns` exist, and are in increasing order, with none twice. Its sums take the lower ends of the clues on the side that's too large, and the upper ends on the other. A sum is called exact just when all its totals are.
-- A conflict's `gap` is exact. It's the sum on the side that's too large, less the other side's sum, less the most that the cells' clues let the first side exceed the other.
-- The limit that's worked out for a conflict's sentence, as in "hold at most 5", is true of every table that keeps to the cells' clues and to the sums after the sentence's "if". It misses the sentence's first figure by just the `gap`.
-- If a conflict names the grand total, the other clues can all be met, and the `gap` is the distance from its clue to the nearest grand total that they allow.
-- A conflict names no missing total on the side that's too large. On the other side, one counts as the largest Int.
-- A conflict names no empty line on the side that's too large. If it names one on the other side, leaving that out would close the `gap`, or narrow it if the grand total takes part.
-- The limit that's worked out for a conflict's sentence is never negative.
+- No filling has a smaller grand total than the one from `fill` or `solve`.
+- `fill_with` returns a filling with the value that you asked for whenever there is one. No other filling with that value has a smaller grand total.
+- `fillings` gives every filling, and none twice. They come in dictionary order: of any two, the earlier has the smaller value in the first cell where they differ, reading row by row.
+
+Ranges:
 - No filling has a cell or a total outside its range, and both ends of each range are reached by some filling.
 - A rounded figure allows just the numbers that round to it. So if you round or hide any figures of a true table, there's no conflict, and each true figure lies in its range.
-- A cell or a total is listed as forced just when it isn't given and every filling gives it the listed value. Cells are in reading order, and totals have rows first, then columns, then the grand total. None is listed twice.
+- A cell or a total is listed as forced just when its clue allows several values, and every filling gives it the listed one. Cells are in reading order, and totals have rows first, then columns, then the grand total. None is listed twice.
 - A cell's range `is_unlimited` just when `puzzle.is_unlimited` says that the cell is, and a total's just when one of its cells is.
-- `fill_with` returns a filling with the value that you asked for whenever there is one.
-- `fillings` gives every filling, and none twice. They come in dictionary order: of any two, the earlier has the smaller value in the first cell where they differ, reading row by row.
-- `fill`, `solve`, `fill_with`, `fillings` and each step of the iterator come to an end. No index or sum in them can fail, in a table of up to 2^62 cells.
+
+Conflicts:
+- A call only fails with a conflict if no filling exists. No table that keeps to the cells' clues meets all the totals that the conflict names.
+- Its `rows` and `columns` exist, and are in increasing order, with none twice.
+- Its sums take the lower ends of the clues on the side that's too large, and the upper ends on the other. A sum is called exact just when all its totals are.
+- Its `gap` is how far the one sum exceeds the other, less the most that the cells' own clues could make up.
+- The limit in its sentence, such as the 5 in "hold at most 5", is never negative, and misses the sentence's first figure by just the `gap`. It's true of every table that keeps to the cells' clues and to the sums after the sentence's "if".
+- If it names the grand total, the other clues can all be met, and the `gap` is the distance from the grand total's clue to the nearest value that they allow.
+- It names no missing total and no empty line on the side that's too large. On the other side, a missing total counts as the largest Int.
+- It names an empty line on the other side only if there would be no `gap` without that line, or a smaller one if the grand total takes part.
+
+A conflict may still name more lines than it needs, even empty ones. With row totals 9 and 1, column totals 5 and 0, and cell (0, 1) known to be 0, it names all four lines, though row 0 and column 0 conflict by themselves.
+
+Input and safety:
+- `Puzzle.new`, `set` and `set_total` accept every valid input and refuse any other, with an `InputError` that names a fault that the input really has.
 - `set` changes just its own cell, to allow just what the clue says, and `set_total` changes just its own total's clue. Neither changes anything if it fails.
-- `Puzzle.new`, `set` and `set_total` accept every valid input, and an `InputError` names a fault that the input really has.
+- `fill`, `solve`, `fill_with`, `fillings` and each step of the iterator come to an end. No index in them is out of range and no sum overflows, in a table of up to 2^62 cells.
 
 These are only tested:
-- Putting a conflict into words, from its lines, its totals and that limit. The same goes for printing an `InputError` or a range.
+- Putting a conflict into words, from its lines, its sums and its limit. The same goes for printing an `InputError` or a range.
 - That a conflict's limit can be reached, when the totals are exact and the rows add up to the same as the columns. Otherwise the cells' clues may allow less.
 - That a missing total on a conflict's smaller side is left out whenever there's still a gap without it.
 - Which empty lines are left out when the gap can't spare them all.
 - Which conflict is reported when there are several, including the one that replaces a negative limit, and that all four calls report the same one.
 - What `too_large` says when the grand total takes part.
-- That `puzzle.is_unlimited` follows the rule above, and that a total counts as given just when its clue allows one value. The claims share those two tests with the code.
+- Telling whether a total's clue allows several values, for `forced_totals`, and whether a cell has no upper limit, for `puzzle.is_unlimited`. The proofs take the code's word for both.
 - That `fill` and `solve` give the same filling.
 - Speed. test/speed.stet times `fill` and `solve` on tables with many kinds of clue, against tables with none. test/rounded.stet does the same for `solve` with rounded totals, and test/large.stet times a conflict in a table with 200,000 columns, nearly all empty.
 
