@@ -2,7 +2,10 @@
 // allows only 0, when the other totals conflict by themselves.
 
 import margins { Clue, Conflict, Puzzle }
-import ./total_conflicts { sentence }
+import random
+import ./empty_lines { sparse }
+import ./published { misprinted }
+import ./total_conflicts { conflict_of, sentence }
 
 test "a blank column isn't named if no total for it would mend the table" {
   var puzzle = Puzzle.new([9, 1], [5, 0])
@@ -38,4 +41,18 @@ test "blank lines are named if any of their totals could be the mistake" {
   expect sentence(puzzle)
     == "rows 0 and 1 must add up to 7, but the cells there hold at most 5"
       + " if columns 0, 1, 2 and 3 must add up to 5"
+}
+
+test "a blank line is only named if other totals for such lines would mend the table" (seed: u32) {
+  var rng = random.new(seed)
+  for _ in 0..10 {
+    for published in [sparse(edit rng), misprinted(edit rng, rng.below(5), rng.below(5))] {
+      conflict = conflict_of(published.puzzle()) else continue
+      if conflict.grand_total is none
+          and published.has_blank_among(conflict.rows, conflict.columns) {
+        mended = published.without_blank_totals()
+        expect mended.is_filled_by(margins.fill(mended.puzzle()))
+      }
+    }
+  }
 }

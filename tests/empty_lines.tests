@@ -118,7 +118,7 @@ test "a puzzle that can be filled still has answers for its empty lines" {
 }
 
 // Publishes a table in which about half of the lines hold nothing, and mistypes one of its totals.
-fn sparse(edit rng: random.Rng) -> Published {
+pub fn sparse(edit rng: random.Rng) -> Published {
   (height, width) = (1 + rng.below(5), 1 + rng.below(5))
   var table = true_table(edit rng, height, width, 3)
   for edit values in table {

@@ -82,6 +82,21 @@ pub fn most(clue: Clue) -> Int? {
 
 pub fn is_given(clue: Clue) -> Bool { most(clue) == least(clue) }
 
+pub fn is_blank(total: Clue) -> Bool { most(total) == 0 }
+
+pub fn Published.has_blank_among(self, rows: [Size], columns: [Size]) -> Bool {
+  rows.any(row => is_blank(@rows[row])) or columns.any(column => is_blank(@columns[column]))
+}
+
+// Returns the same table with the grand total and every blank line's total missing.
+pub fn Published.without_blank_totals(self) -> Published {
+  Published {
+    rows: @rows.map(total => if is_blank(total) { Clue.unknown } else { total }),
+    columns: @columns.map(total => if is_blank(total) { Clue.unknown } else { total }),
+    cells: @cells,
+  }
+}
+
 fn Published.clues_over(self, row: Size, column: Size) -> List<Clue> {
   [@cells[row][column], @rows[row], @columns[column], @grand]
 }

@@ -5,7 +5,7 @@ import random
 import ./model { clue_for, cramped_problem }
 import ./published { Published, grand_sum, least, misprinted, most, small_published }
 
-fn conflict_of(puzzle: Puzzle) -> Conflict? {
+pub fn conflict_of(puzzle: Puzzle) -> Conflict? {
   _ = margins.fill(puzzle) catch conflict { return conflict }
   none
 }
