@@ -1,12 +1,9 @@
 # Notes
 
 ## Open questions about the spec
-- May leaving out an empty line change a conflict's gap? We take it that it may, so long as some gap
-  is left. So if a column's total is 0 and its cells could hold 1, a gap of 2 becomes a gap of 1.
-- May it do so when the grand total takes part? We take it that it may not, because of rule 12. Such
-  a conflict keeps an empty line whose cells could hold anything more without it.
-- Which sentence mustn't say "hold at most" a negative number, the one with the empty lines or the
-  one without? We judge the one without, since that's the one that would be shown.
+- With its blank lines' totals missing, a puzzle may have several conflicts. Must we search them all
+  for one that names no blank line? We only look at the one that would be reported for that puzzle.
+  That names a blank line only if its total would have to pass the largest Int.
 
 ## Rules that must always hold
 1. Every filling that I'm given keeps each cell, each row total, each column total and the grand
@@ -31,8 +28,13 @@
 14. I'm never sent to check an empty line for nothing. A line is empty if it adds 0 to its sum in
     the conflict. One is only named if there would be no gap without it, or if rule 12 needs it.
 15. A conflict's sentence never says that cells hold at most a negative number.
+16. A conflict that doesn't name the grand total only names a blank line, whose total's clue allows
+    only 0, if the puzzle could be filled with all such totals and the grand total missing, or if
+    one of them would have to pass the largest Int.
 
 ## Other rules
+- Leaving out an empty line may change a conflict's gap, unless the grand total takes part. Rule 15
+  is judged after the empty lines go.
 - Only a total that's "unknown" is missing, and one that's "at least 0" isn't. A missing total
   "would have to pass the largest Int" if the conflict has a gap with that total at the largest Int,
   and would have none if it were left out. The table may have other conflicts as well.
@@ -48,7 +50,7 @@
 - If there are several conflicts, just one is reported. First come rows whose lower ends add up to
   more than the columns' upper ends, or the reverse, unless that sentence would break rule 15. Then
   comes the first line that conflicts with its own cells, with rows before columns. Any other
-  conflict is real, but may not be the smallest one.
+  conflict is real, but may not be the smallest one. Rule 16 then applies to the one that's chosen.
 - A table may have no rows or no columns. It has one filling if all its totals can be 0.
 - The same puzzle always gives the same filling, which isn't chosen to be typical or likely.
 - If a clue has several faults, a cell or a total that doesn't exist is reported first, then a

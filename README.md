@@ -64,6 +64,8 @@ A conflict's `grand_total` is none unless the grand total takes part, which it o
 
 A conflict leaves out its empty lines, which are those that add 0 to its sums. On the side that's too large, that's any total whose clue allows 0, and none is ever named. On the other side, it's a total whose clue allows only 0. One of those is named only if its cells' own clues would otherwise let them make up the whole `gap`, or any of the `gap` if the grand total takes part. So mark a blank line's cells as `:known(0)` to keep it off the list. The `gap` and the sentence are for the lines that remain. A sentence never says that cells hold at most a negative number: the first line that conflicts with its own cells is reported instead, with rows before columns.
 
+A line is blank if its total's clue allows only 0. If a conflict would name a blank line and not the grand total, the puzzle is tried again with the grand total and every blank line's total missing. If that gives a conflict that names no blank line, it's reported instead. A needless blank line can still be named when another one is needed. With row totals 9 and 1, column totals 5, 0 and 0, and cell (0, 1) known to be 0, all three columns are named, though only a new total for column 0 or 2 could mend the table.
+
 ## How it works
 The totals are treated as cells too, in one more row and one more column, with the grand total in the corner. Every cell starts at its lower bound. Amounts are then shifted along chains of cells, which go up and down in turn so that only the lines at a chain's two ends change. If no chain is left while a line misses its total, the totals on the border of what the search reached are the conflict. The grand total's clue is left until the others are met. A cell's range comes from pushing it down and then up, until no chain can make up for it. If it can't leave its bound, the same search shows which other cells can't, and those aren't pushed.
 
@@ -106,7 +108,7 @@ Conflicts:
 - It names no missing total and no empty line on the side that's too large. On the other side, a missing total counts as the largest Int.
 - It names an empty line on the other side only if there would be no `gap` without that line, or a smaller one if the grand total takes part.
 
-A conflict may still name more lines than it needs, even empty ones. With row totals 9 and 1, column totals 5 and 0, and cell (0, 1) known to be 0, it names all four lines, though row 0 and column 0 conflict by themselves.
+A conflict may still name more lines than it needs.
 
 Input and safety:
 - `Puzzle.new`, `set` and `set_total` accept every valid input and refuse any other, with an `InputError` that names a fault that the input really has.
@@ -115,10 +117,10 @@ Input and safety:
 
 These are only tested:
 - Putting a conflict into words, from its lines, its sums and its limit. The same goes for printing an `InputError` or a range.
-- That a conflict's limit can be reached, when the totals are exact and the rows add up to the same as the columns. Otherwise the cells' clues may allow less.
+- That a conflict's limit can be reached, when the totals are exact, the rows add up to the same as the columns, and it wasn't found with the blank lines' totals missing. Otherwise the cells' clues may allow less.
 - That a missing total on a conflict's smaller side is left out whenever there's still a gap without it.
 - Which empty lines are left out when the gap can't spare them all.
-- Which conflict is reported when there are several, including the one that replaces a negative limit, and that all four calls report the same one.
+- Which conflict is reported when there are several, including those that replace a negative limit or a needless blank line, and that all four calls report the same one.
 - What `too_large` says when the grand total takes part.
 - Telling whether a total's clue allows several values, for `forced_totals`, and whether a cell has no upper limit, for `puzzle.is_unlimited`. The proofs take the code's word for both.
 - That `fill` and `solve` give the same filling.

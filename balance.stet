@@ -3,6 +3,7 @@
 import ./comparison { Comparison, overfull_border_has_gap, tight_border_limits_grand_total }
 import ./conflict {
   Conflict, conflict_in, limit_is_not_negative, nearest_table_explains, obvious_conflict,
+  other_totals_are_ignored,
 }
 import ./detours { shift_with_detours }
 import ./draft { Draft, do_cross }
@@ -21,7 +22,7 @@ pub fn balanced_draft(puzzle: Puzzle) -> Draft fails Conflict {
   claim if succeeds { result.is_balanced() and result.holds_nothing() }
   claim if fails Conflict(conflict) { conflict.explains(puzzle) }
 
-  var draft = balance_lines(puzzle)
+  var draft = balance_lines(puzzle) catch conflict { fail spare_blank_lines(conflict, puzzle) }
   (row, column) = draft.grid.corner()
   bounds = Span { low: puzzle.grand_clue.low(), high: puzzle.grand_clue.high() }
   nearest = min(max(draft.values[row][column], bounds.low), bounds.high)
@@ -33,6 +34,24 @@ pub fn balanced_draft(puzzle: Puzzle) -> Draft fails Conflict {
   draft.release(row, column)
   draft.limit_grand_total(bounds)
   draft
+}
+
+// Replaces a conflict that names a blank line, if the other lines conflict by themselves.
+fn spare_blank_lines(take conflict: Conflict, puzzle: Puzzle) -> Conflict {
+  proved require conflict.explains(puzzle)
+  claim result.explains(puzzle)
+
+  if not conflict.names_blank_line(puzzle) { return conflict }
+  loosened = puzzle.without_blank_totals()
+  _ = balance_lines(loosened) catch other {
+    // A missing total is still named if it would have to pass the largest Int.
+    if not other.names_blank_line(puzzle) {
+      proof other_totals_are_ignored(other, loosened, puzzle)
+      return other
+    }
+  }
+
+  conflict
 }
 
 // Returns the conflict for a region that has stopped a draft's grand total short of its clue.
@@ -67,7 +86,7 @@ fn balance_lines(puzzle: Puzzle) -> Draft fails Conflict {
   }
 
   claim if succeeds { result.is_balanced() and result.holds_nothing() }
-  claim if fails Conflict(conflict) { conflict.explains(puzzle) }
+  claim if fails Conflict(conflict) { conflict.explains(puzzle) and conflict.grand_total is none }
 
   if obvious_conflict(puzzle) is some(conflict) { fail conflict }
 

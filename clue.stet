@@ -90,6 +90,9 @@ internal fn Clue.int_high(self) -> i128 { min(@high(), largest) }
 // Says whether a valid clue gives a row's or a column's total exactly.
 internal fn Clue.allows_one_int(self) -> Bool { @low() == @int_high() }
 
+// Says whether a valid clue allows only 0. A row or a column with such a total is called blank.
+internal fn Clue.is_blank(self) -> Bool { @high() == 0 }
+
 // A rounded figure allows just the numbers that round to it.
 pub proof fn rounded_allows_what_rounds_to_it(figure: Int, step: Int, value: Int) {
   require Clue.rounded(figure, step).is_valid() and value >= 0

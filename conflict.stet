@@ -315,7 +315,7 @@ fn grand_total_in(larger: Larger, clue: Clue) -> GrandTotal? {
 // Looks for the conflicts that are easiest to read: in the grand totals, or in one row or column.
 pub fn obvious_conflict(puzzle: Puzzle) -> Conflict? {
   claim if result is none { all_lows_fit(puzzle) }
-  claim if result is some(conflict) { conflict.explains(puzzle) }
+  claim if result is some(conflict) { conflict.explains(puzzle) and conflict.grand_total is none }
 
   // Both sides have every cell, so the cells needn't be read unless the totals differ.
   for larger in [Larger.rows, Larger.columns] {
@@ -343,7 +343,7 @@ fn conflict_in_line(puzzle: Puzzle, line: Size) -> Conflict? {
     column_lows_fit(puzzle, line - puzzle.height())
   }
 
-  claim if result is some(conflict) { conflict.explains(puzzle) }
+  claim if result is some(conflict) { conflict.explains(puzzle) and conflict.grand_total is none }
 
   column = line - puzzle.height()
   way = try if column < 0 {
@@ -452,6 +452,14 @@ fn Conflict.sentence_about(self, total: GrandTotal) -> Text {
 // Says whether the rows, or else the columns, are on the side that's too large.
 pub fn Conflict.are_too_large(self, lines: Side) -> Bool {
   if @grand_total is some(total) { not total.is_too_large } else { lines == @too_large }
+}
+
+internal fn Conflict.names_blank_line(self, puzzle: Puzzle) -> Bool {
+  proved require every row in @rows { row < puzzle.height() }
+  proved require every column in @columns { column < puzzle.width() }
+
+  @rows.any(row => puzzle.row_clues[row].is_blank())
+    or @columns.any(column => puzzle.column_clues[column].is_blank())
 }
 
 // One side of a conflict, as a message names it.

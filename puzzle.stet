@@ -195,6 +195,15 @@ internal fn Puzzle.line_clue(self, line: Size) -> Clue? {
 
 internal fn Puzzle.is_missing(self, line: Size) -> Bool { @line_clue(line) is some(:unknown) }
 
+// Returns the same puzzle with every blank line's total missing.
+internal fn Puzzle.without_blank_totals(self) -> Puzzle {
+  Puzzle {
+    ..self,
+    row_clues: @row_clues.map(clue => if clue.is_blank() { Clue.unknown } else { clue }),
+    column_clues: @column_clues.map(clue => if clue.is_blank() { Clue.unknown } else { clue }),
+  }
+}
+
 pub fn Puzzle.has_cell(self, row: Int, column: Int) -> Bool {
   0 <= row < @height() and 0 <= column < @width()
 }

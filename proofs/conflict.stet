@@ -235,3 +235,33 @@ pub proof fn nearest_table_explains(conflict: Conflict, puzzle: Puzzle, table: T
 
   named_lines_keep_to_their_ends(conflict, puzzle, table)
 }
+
+// A conflict between rows and columns is true whatever the totals that it doesn't name are.
+pub proof fn other_totals_are_ignored(conflict: Conflict, puzzle: Puzzle, other: Puzzle) {
+  require conflict.explains(puzzle) and conflict.grand_total is none
+  require other.bounds == puzzle.bounds and other.width() == puzzle.width()
+  require every row in conflict.rows { other.row_clues.get(row) == puzzle.row_clues.get(row) }
+  require every column in conflict.columns {
+    other.column_clues.get(column) == puzzle.column_clues.get(column)
+  }
+
+  claim conflict.explains(other)
+
+  prove conflict.is_real(other)
+  prove conflict.has_exact_totals(other)
+  prove conflict.marks_exact_sums(other)
+  prove every row in 0..puzzle.height() {
+    conflict.row_leeway(other, row) == conflict.row_leeway(puzzle, row)
+  }
+
+  prove conflict.has_exact_gap(other)
+  prove every row in conflict.rows {
+    conflict.room_in_row(other, row) == conflict.room_in_row(puzzle, row)
+  }
+
+  prove every column in conflict.columns {
+    conflict.room_in_column(other, column) == conflict.room_in_column(puzzle, column)
+  }
+
+  prove conflict.needs_empty_lines(other)
+}

@@ -43,6 +43,18 @@ test "blank lines are named if any of their totals could be the mistake" {
       + " if columns 0, 1, 2 and 3 must add up to 5"
 }
 
+test "a needless blank line is still named when another one is needed" {
+  var puzzle = Puzzle.new([9, 1], [5, 0, 0])
+  puzzle.set(0, 1, :known(0))
+  expect margins.fill(puzzle) fails Conflict { rows: [0, 1], columns: [0, 1, 2], gap: 5, .. }
+}
+
+test "a conflict is kept if a blank line's total would have to pass the largest Int" {
+  largest = Int.max_value()
+  puzzle = Puzzle.new([0], [largest, 3])
+  expect margins.fill(puzzle) fails Conflict { rows: [0], columns: [0, 1], row_total: 0, .. }
+}
+
 test "a blank line is only named if other totals for such lines would mend the table" (seed: u32) {
   var rng = random.new(seed)
   for _ in 0..10 {

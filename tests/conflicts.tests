@@ -4,25 +4,46 @@ import margins { Clue, Conflict, Puzzle, Side }
 import random
 import ./model { Problem, allows, cramped_problem, small_problem, splits }
 import ./published { Published }
-import ./total_conflicts { all_lines_conflict }
+import ./total_conflicts { all_lines_conflict, gives_way }
 
 type Kind = grand_totals | one_line | several_lines
 
-// Returns the rows and the columns to name, if the grand totals' difference is to be reported.
-fn differing_lines(problem: Problem) -> (List<Size>, List<Size>)? {
-  all_lines_conflict(Published {
+fn as_published(problem: Problem) -> Published {
+  Published {
     rows: problem.row_totals.map(total => Clue.known(total)),
     columns: problem.column_totals.map(total => Clue.known(total)),
     cells: problem.clues,
-  })
+  }
+}
+
+// Says whether a problem has blank lines, and has this conflict when their totals are missing.
+fn ignores_blank_lines(problem: Problem, conflict: Conflict) -> Bool {
+  loosened = as_published(problem).without_blank_totals()
+  _ = margins.fill(loosened.puzzle()) catch Conflict(other) {
+    return other == conflict and loosened != as_published(problem)
+  }
+
+  false
+}
+
+// Returns the clues whose simplest conflict is to be reported.
+fn blamed(problem: Problem) -> Published {
+  published = as_published(problem)
+  if gives_way(published) { published.without_blank_totals() } else { published }
+}
+
+// Returns the rows and the columns to name, if the grand totals' difference is to be reported.
+fn differing_lines(problem: Problem) -> (List<Size>, List<Size>)? {
+  all_lines_conflict(blamed(problem))
 }
 
 // Returns the kind of conflict that's to be reported, for a problem that has no filling.
 fn simplest_kind(problem: Problem) -> Kind {
   if differing_lines(problem) is not none { return :grand_totals }
-  for view in [problem, problem.transposed()] {
+  clues = blamed(problem)
+  for (view, totals) in [(problem, clues.rows), (problem.transposed(), clues.columns)] {
     for row, total in view.row_totals {
-      if splits(total, view.clues[row]).is_empty() { return :one_line }
+      if totals[row] != :unknown and splits(total, view.clues[row]).is_empty() { return :one_line }
     }
   }
 
@@ -103,8 +124,9 @@ fn expect_true_report(problem: Problem, conflict: Conflict) {
     return
   }
 
-  // If the grand totals differ, the clues only matter in the empty lines that are left out.
-  most = if kind is :grand_totals {
+  // If the grand totals differ or some totals are missing, the limit only goes by the cells that
+  // the two sides don't share.
+  most = if kind is :grand_totals or ignores_blank_lines(problem, conflict) {
     other.total()
       + larger.sum_outside(other, values => values[values.size - 1])
       - other.sum_outside(larger, values => values[0])

@@ -106,9 +106,13 @@ test "what an empty line's cells must hold widens the gap, but never makes the l
 }
 
 test "an empty line is named if its own cells overfill it" {
-  var puzzle = Puzzle.new([5, 0], [3])
+  var puzzle = Published.new([:known(5), :known(0)], [:at_least(3)]).puzzle()
   puzzle.set(1, 0, :known(10))
   expect sentence(puzzle) == "row 1 must add up to 0, but the cells there hold at least 10"
+
+  // No total for row 1 would mend this one.
+  puzzle.set_total(:column(0), :known(3))
+  expect sentence(puzzle) == "column 0 must add up to 3, but the cells there hold at least 10"
 }
 
 test "a puzzle that can be filled still has answers for its empty lines" {

@@ -252,6 +252,13 @@ fn simplest_kind(published: Published) -> Kind {
   if first_misfit(published) is not none { :one_line } else { :several_lines }
 }
 
+// Says whether the simplest conflict names a blank line, and so gives way to one that doesn't.
+pub fn gives_way(published: Published) -> Bool {
+  (rows, columns) = (all_lines_conflict(published) else first_misfit(published)) else return false
+  published.has_blank_among(rows, columns)
+    and conflict_of(published.without_blank_totals().puzzle()) is not none
+}
+
 fn grand_sentence(clue: Clue, rows: Party, columns: Party, gap: Int) -> Text {
   held = if rows.is_too_large {
     "at least {end_of(clue, false) + gap}"
@@ -296,9 +303,11 @@ fn expect_true_report(published: Published, conflict: Conflict) {
   }
 
   expect otherwise == conflict
-  match simplest_kind(published) {
-    :all_lines => expect all_lines_conflict(published) == (conflict.rows, conflict.columns)
-    :one_line => expect first_misfit(published) == (conflict.rows, conflict.columns)
+  blamed = if gives_way(published) { published.without_blank_totals() } else { published }
+  expect conflict_of(blamed.puzzle()) == conflict
+  match simplest_kind(blamed) {
+    :all_lines => expect all_lines_conflict(blamed) == (conflict.rows, conflict.columns)
+    :one_line => expect first_misfit(blamed) == (conflict.rows, conflict.columns)
     :several_lines => expect named.size > 1
   }
 
