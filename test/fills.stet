@@ -1,0 +1,34 @@
+// Fills large tables in which many narrow cells each have to carry a little.
+
+import margins { Puzzle }
+import ./tables { Totals, check, is_filling, publish, rounded, table_of }
+
+fn check_fill(name: Str, puzzle: Puzzle) {
+  check("fill, {name}", () => is_filling(margins.fill(puzzle) catch _ { return false }, puzzle))
+}
+
+fn hidden_band() {
+  table = table_of(600, 600, (r, c) => (7919 * r * r + 104729 * c * c + 1299709 * r * c) % 1000003)
+  for totals in [Totals.exact, :in_fives] {
+    puzzle = publish(table, totals, (row, column, value) => {
+      if (row - column).abs() <= 5 { :unknown } else { rounded(value, 5) }
+    })
+
+    check_fill("a hidden band, totals {totals.name}", puzzle)
+    check("fill_with, a hidden band, totals {totals.name}", () => {
+      filling = (margins.fill_with(puzzle, 300, 300, 0) catch _ { none }) else return false
+      filling[300][300] == 0 and is_filling(filling, puzzle)
+    })
+  }
+}
+
+fn long_table() {
+  table = table_of(100_000, 4, (r, c) => (7 * r + 13 * c + r * c) % 201)
+  puzzle = publish(table, :some_missing, (_, _, value) => rounded(value, 5))
+  check_fill("a long table with missing totals", puzzle)
+}
+
+fn main() {
+  long_table()
+  hidden_band()
+}
