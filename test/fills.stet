@@ -1,7 +1,8 @@
 // Fills large tables in which many narrow cells each have to carry a little.
 
 import margins { Puzzle }
-import ./tables { Totals, check, is_filling, publish, rounded, table_of }
+import random
+import ./tables { Layout, Totals, check, is_filling, publish, rounded, table_of }
 
 fn check_fill(name: Str, puzzle: Puzzle) {
   check("fill, {name}", () => is_filling(margins.fill(puzzle) catch _ { return false }, puzzle))
@@ -28,7 +29,25 @@ fn long_table() {
   check_fill("a long table with missing totals", puzzle)
 }
 
+// Tries each layout of unknown cells among rounded ones, with each kind of total, in each shape.
+fn drawn_tables() {
+  var rng = random.new(1)
+  for (height, width) in [(400, 400), (100_000, 4), (4, 100_000), (5000, 40)] {
+    table = table_of(height, width, (_, _) => rng.below(1_000_000))
+    for layout in Layout.all {
+      for totals in [Totals.exact, :in_fives, :some_missing] {
+        puzzle = publish(table, totals, (row, column, value) => {
+          if layout.hides(row, column, height, width) { :unknown } else { rounded(value, 5) }
+        })
+
+        check_fill("{height} by {width}, hidden {layout.name}, totals {totals.name}", puzzle)
+      }
+    }
+  }
+}
+
 fn main() {
+  drawn_tables()
   long_table()
   hidden_band()
 }

@@ -40,6 +40,20 @@ pub fn publish(table: Table, totals: Totals, clue_at: fn(Int, Int, Int) -> Clue)
   puzzle
 }
 
+// Which cells are hidden. A band or a triangle is stretched to suit the table's shape.
+pub type Layout = nowhere | band | triangle | scattered | everywhere
+
+pub fn Layout.hides(self, row: Int, column: Int, height: Size, width: Size) -> Bool {
+  (along, across) = (row * min(height, width) / height, column * min(height, width) / width)
+  match self {
+    :nowhere => false
+    :band => (along - across).abs() <= 1
+    :triangle => across < along
+    :scattered => (7919 * row * row + 104729 * column * column + row * column) % 101 < 30
+    :everywhere => true
+  }
+}
+
 fn meets(total: Clue, sum: Int) -> Bool {
   match total {
     :unknown => true
