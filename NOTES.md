@@ -4,6 +4,9 @@
 - With its blank lines' totals missing, a puzzle may have several conflicts. Must we search them all
   for one that names no blank line? We only look at the one that would be reported for that puzzle.
   That names a blank line only if its total would have to pass the largest Int.
+- Must a large table with several conflicts always get the one that it got before? We take it that
+  any real one will do, once finding chains one at a time would be slow. That takes over 13,000
+  searches in a 100 by 100 table, and over 1,400 in a 300 by 300 one.
 
 ## Rules that must always hold
 1. Every filling that I'm given keeps each cell, each row total, each column total and the grand

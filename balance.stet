@@ -6,13 +6,14 @@ import ./conflict {
   other_totals_are_ignored,
 }
 import ./detours { shift_with_detours }
-import ./draft { Draft, do_cross }
+import ./draft { Draft, do_cross, left_to_pass }
 import ./grid {
   Amount, Cells, Grid, Span, any_grand_total, filling_fills_grid, grid_filling_fills_puzzle,
   with_totals, without_totals,
 }
 import ./puzzle { Puzzle, Table, grand_sum }
 import ./region { Region, last_cell_makes_up, stuck_is_overfull }
+import ./rounds { shift_in_rounds }
 import ./search { find_chain }
 
 // Returns a draft that keeps to all of a puzzle's clues, and in which every line adds up to 0. The
@@ -93,6 +94,7 @@ fn balance_lines(puzzle: Puzzle) -> Draft fails Conflict {
   var draft = Draft.new(Grid.new(puzzle))
   spec grid = draft.grid
   shift_directly(edit draft)
+  var patience = patience_for(draft.grid)
   loop {
     decreases left_to_pass(draft.surplus)
     invariant identical(draft.grid, grid) and draft.holds_nothing()
@@ -125,6 +127,7 @@ fn balance_lines(puzzle: Puzzle) -> Draft fails Conflict {
           .with_item_at(first, draft.surplus[first])
           .with_item_at(last, draft.surplus[last])
         prove left_to_pass(draft.surplus) < left_to_pass(before)
+        if patience > 0 { patience -= 1 } else { shift_in_rounds(edit draft) }
       }
       :cut_off(region) => {
         proof stuck_is_overfull(
@@ -144,11 +147,9 @@ fn balance_lines(puzzle: Puzzle) -> Draft fails Conflict {
   }
 }
 
-spec fn left_to_pass(surplus: [Int]) -> Int {
-  claim result >= 0
-
-  surplus.sum(amount => max(amount, 0))
-}
+// Returns how many chains to search for one at a time, before turning to rounds. A search can read
+// every cell, but most read very few, and they stop at a conflict among a few lines at once.
+fn patience_for(grid: Grid) -> Size { (1 << 27) / grid.height() / grid.width() }
 
 // Moves a held cell of a balanced draft as near to a goal within its bounds as the totals and the
 // other held cells allow. The draft ends up balanced again. If the cell stops short, this returns
@@ -181,6 +182,7 @@ pub fn push(edit draft: Draft, row: Size, column: Size, goal: Amount) -> Region?
   draft.put(row, column, goal)
   column_line = draft.grid.height() + column
   (giver, taker) = if draft.surplus[row] > 0 { (row, column_line) } else { (column_line, row) }
+  var patience = patience_for(draft.grid)
   while draft.surplus[giver] > 0 {
     decreases draft.surplus[giver]
     invariant draft.values[row][column] == goal
@@ -192,7 +194,14 @@ pub fn push(edit draft: Draft, row: Size, column: Size, goal: Amount) -> Region?
     }
 
     match find_chain(draft, giver, taker) {
-      :chain(chain) => shift_with_detours(edit draft, chain)
+      :chain(chain) => {
+        shift_with_detours(edit draft, chain)
+        spec before = draft.surplus
+        if patience > 0 { patience -= 1 } else { shift_in_rounds(edit draft) }
+        prove draft.surplus == before
+          .with_item_at(giver, draft.surplus[giver])
+          .with_item_at(taker, draft.surplus[taker])
+      }
       :cut_off(region) => {
         // The cell takes back whatever the chains couldn't carry.
         draft.put(row, column, goal + draft.surplus[row])

@@ -113,6 +113,12 @@ pub spec fn Draft.is_balanced(self) -> Bool {
   every amount in @surplus { amount == 0 }
 }
 
+pub spec fn left_to_pass(surplus: [Int]) -> Int {
+  claim result >= 0
+
+  surplus.sum(amount => max(amount, 0))
+}
+
 pub spec fn Draft.holds_nothing(self) -> Bool {
   every row in @is_held {
     every is_held in row { not is_held }
