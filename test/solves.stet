@@ -1,0 +1,37 @@
+// Solves large tables in which pushing every cell by itself would take minutes.
+
+import margins { Clue, Puzzle, Range, Solution, Table }
+import ./tables { Totals, check, is_filling, publish, table_of }
+
+// Checks that the true table lies in its ranges, along with anything else that's known of them.
+fn check_solve(name: Str, table: Table, puzzle: Puzzle, is_right: fn(Solution) -> Bool) {
+  check("solve, {name}", () => {
+    solution = margins.solve(puzzle) catch _ { return false }
+    is_filling(solution.filling, puzzle) and is_right(solution) and every row, values in table {
+      every column, value in values { solution.ranges[row][column].has(value) }
+    }
+  })
+}
+
+fn trips(row: Int, column: Int) -> Int { 100_000 / (1 + (row - column).abs()).pow(2) }
+
+fn within_a_tenth(value: Int) -> Clue { :between(value - value / 10, value + value / 10) }
+
+fn trip_tables() {
+  table = table_of(300, 300, trips)
+  for totals in [Totals.in_hundreds, :exact] {
+    puzzle = publish(table, totals, (r, c, v) => if c >= r { :at_most(2 * v) } else { :unknown })
+    check_solve("trips, totals {totals.name}", table, puzzle, solution => {
+      solution.forced.is_empty()
+        and solution.forced_totals.is_empty()
+        and (totals is :exact
+          or (solution.ranges[0][0] == Range { low: 35_906, high: 164_049 }
+            and solution.ranges[1][0] == Range { low: 0, high: 128_143 }))
+    })
+  }
+
+  puzzle = publish(table, :in_fives, (r, c, v) => if c >= r { within_a_tenth(v) } else { :unknown })
+  check_solve("trips within a tenth", table, puzzle, _ => true)
+}
+
+fn main() { trip_tables() }
