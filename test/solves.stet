@@ -1,7 +1,8 @@
 // Solves large tables in which pushing every cell by itself would take minutes.
 
 import margins { Clue, Puzzle, Range, Solution, Table }
-import ./tables { Totals, check, is_filling, publish, table_of }
+import random
+import ./tables { Layout, Totals, check, is_filling, publish, table_of }
 
 // Checks that the true table lies in its ranges, along with anything else that's known of them.
 fn check_solve(name: Str, table: Table, puzzle: Puzzle, is_right: fn(Solution) -> Bool) {
@@ -34,4 +35,30 @@ fn trip_tables() {
   check_solve("trips within a tenth", table, puzzle, _ => true)
 }
 
-fn main() { trip_tables() }
+// Tries each layout of unknown cells among bounded ones, with each kind of total.
+fn check_layouts(name: Str, table: Table, bounds_of: fn(Int) -> Clue) {
+  (height, width) = (table.size, table[0].size)
+  for layout in Layout.all {
+    for totals in [Totals.exact, :in_fives, :some_missing] {
+      puzzle = publish(table, totals, (row, column, value) => {
+        if layout.hides(row, column, height, width) { :unknown } else { bounds_of(value) }
+      })
+
+      case = "{name}, {height} by {width}, hidden {layout.name}, totals {totals.name}"
+      check_solve(case, table, puzzle, _ => true)
+    }
+  }
+}
+
+// Their values differ greatly in size, so a wide cell's push has to go through many narrow ones.
+fn uneven_tables() {
+  var rng = random.new(1)
+  skewed = table_of(300, 300, (_, _) => rng.below(1 << rng.below(20)))
+  check_layouts("skewed", skewed, value => :at_most(2 * value))
+  check_layouts("trips", table_of(300, 300, trips), within_a_tenth)
+}
+
+fn main() {
+  uneven_tables()
+  trip_tables()
+}
