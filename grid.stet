@@ -24,6 +24,10 @@ pub fn Span.has(self, value: i128) -> Bool { @low <= value <= @high }
 
 pub fn Span.is_single(self) -> Bool { @low == @high }
 
+pub fn Span.width(self) -> i128 { @high - @low }
+
+pub spec fn Span.is_within(self, other: Span) -> Bool { other.low <= @low and @high <= other.high }
+
 // Returns the value that makes a cell or a total as small as it can be.
 pub fn Span.nearest_zero(self) -> Amount {
   if @low >= 0 { @low } else { @high }
@@ -42,6 +46,15 @@ pub fn Grid.width(self) -> Size { @column_count }
 
 // Rows and columns are both called lines, and are numbered together with the rows first.
 pub fn Grid.line_count(self) -> Size { @height() + @width() }
+
+pub fn Grid.length_of(self, line: Size) -> Size {
+  if line < @height() { @width() } else { @height() }
+}
+
+// Returns the row and the column of one of a line's cells.
+pub fn Grid.place_on(self, line: Size, at: Size) -> (Size, Size) {
+  if line < @height() { (line, at) } else { (at, line - @height()) }
+}
 
 pub fn Grid.has_cell(self, row: Int, column: Int) -> Bool {
   0 <= row < @height() and 0 <= column < @width()
@@ -156,18 +169,25 @@ pub spec fn Grid.is_filling(self, cells: Table) -> Bool {
 pub spec fn Grid.is_range_of(self, row: Int, column: Int, span: Span) -> Bool {
   0 <= row < @height()
     and 0 <= column < @width()
-    and (every cells: Cells {
-      if @is_filling(cells) { span.low <= cells[row][column] <= span.high }
-    })
+    and @keeps_within(row, column, span)
     and (any cells: Cells { @is_filling(cells) and cells[row][column] == span.low })
     and (any cells: Cells { @is_filling(cells) and cells[row][column] == span.high })
 }
 
-// Says whether a cell has the same value in every filling.
-pub spec fn Grid.is_fixed(self, row: Int, column: Int) -> Bool {
+// Says whether a span holds a cell's value in every filling.
+pub spec fn Grid.keeps_within(self, row: Int, column: Int, span: Span) -> Bool {
+  0 <= row < @height() and 0 <= column < @width() and every cells: Cells {
+    if @is_filling(cells) { span.low <= cells[row][column] <= span.high }
+  }
+}
+
+// Says whether no two fillings differ by more than an amount in a cell.
+pub spec fn Grid.varies_by_at_most(self, row: Int, column: Int, amount: Int) -> Bool {
   every a: Cells {
     every b: Cells {
-      if @is_filling(a) and @is_filling(b) { cell_of(a, row, column) == cell_of(b, row, column) }
+      if @is_filling(a) and @is_filling(b) {
+        cell_of(a, row, column) - cell_of(b, row, column) <= amount
+      }
     }
   }
 }

@@ -7,7 +7,7 @@
 part proofs/region
 
 import ./draft { surplus_of }
-import ./grid { Cells, Grid }
+import ./grid { Cells, Grid, Span }
 import ./puzzle { cell_of, column_sum, row_sum, row_sum_by_index }
 
 pub type Side = rows | columns
@@ -30,6 +30,15 @@ pub spec fn Region.has(self, line: Int) -> Bool { @has_line.get(line) else false
 
 // Says whether the bounds keep the region's excess below 0, which is what it is in every filling.
 pub spec fn Region.is_overfull(self, grid: Grid) -> Bool { @fits(grid) and @total_limit(grid) < 0 }
+
+// Says whether no cell on the region's border has a range that's wider than `width`.
+pub spec fn Region.is_narrow(self, grid: Grid, width: Int) -> Bool {
+  every row in 0..grid.height() {
+    every column in 0..grid.width() {
+      if @has(row) != @has(grid.height() + column) { grid.varies_by_at_most(row, column, width) }
+    }
+  }
+}
 
 // Whether a cell's value adds to the excess, takes from it or leaves it alone.
 pub spec fn Region.weight(self, grid: Grid, row: Int, column: Int) -> Int {

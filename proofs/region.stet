@@ -192,16 +192,7 @@ pub proof fn last_cell_makes_up(
   }
 }
 
-// Says whether every cell of a table adds all that it can to the region's excess.
-pub spec fn Region.is_tight(self, grid: Grid, table: Cells) -> Bool {
-  @fits(grid) and every row in 0..grid.height() {
-    every column in 0..grid.width() {
-      @share(grid, table, row, column) == @limit(grid, row, column)
-    }
-  }
-}
-
-// The same, apart from one cell.
+// Says whether every cell of a table but one adds all that it can to the region's excess.
 pub spec fn Region.is_tight_except(self, grid: Grid, table: Cells, row: Int, column: Int) -> Bool {
   @fits(grid) and every r in 0..grid.height() {
     every c in 0..grid.width() {
@@ -244,25 +235,103 @@ pub proof fn last_cell_has_all_room(
   shares_cancel(region, grid, table)
 }
 
-// If one filling needs all that the cells on a region's border can add, then so does every other.
-pub proof fn tight_border_is_fixed(
+// Whatever another cell on such a region's border gives up, the last one has to make up.
+proof fn last_cell_makes_up_for(
   region: Region,
   grid: Grid,
-  filling: Cells,
+  tight: Cells,
+  other: Cells,
+  last: (Int, Int),
+  cell: (Int, Int),
+) {
+  require grid.is_filling(tight) and grid.is_filling(other)
+  require region.is_tight_except(grid, tight, last.0, last.1) and cell != last
+  require 0 <= last.0 < grid.height() and 0 <= last.1 < grid.width()
+  require 0 <= cell.0 < grid.height() and 0 <= cell.1 < grid.width()
+
+  spec given_up =
+    region.share(grid, tight, cell.0, cell.1) - region.share(grid, other, cell.0, cell.1)
+  spec made_up =
+    region.share(grid, other, last.0, last.1) - region.share(grid, tight, last.0, last.1)
+  claim 0 <= given_up <= made_up
+
+  prove every r in 0..grid.height() {
+    region.row_share(grid, other, r) + (if r == cell.0 { given_up } else { 0 })
+      <= region.row_share(grid, tight, r) + if r == last.0 { made_up } else { 0 }
+  } by {
+    sums_compare(
+      grid.width(),
+      c => region.share(grid, other, r, c),
+      if r == cell.0 { cell.1 } else { -1 },
+      given_up,
+      c => region.share(grid, tight, r, c),
+      if r == last.0 { last.1 } else { -1 },
+      made_up,
+    )
+  }
+
+  sums_compare(
+    grid.height(),
+    r => region.row_share(grid, other, r),
+    cell.0,
+    given_up,
+    r => region.row_share(grid, tight, r),
+    last.0,
+    made_up,
+  )
+  shares_cancel(region, grid, tight)
+  shares_cancel(region, grid, other)
+}
+
+// So no cell on the border of a region that has stopped one has a wider range than that one.
+pub proof fn stopped_cell_is_widest(
+  region: Region,
+  grid: Grid,
+  tight: Cells,
   row: Int,
   column: Int,
+  span: Span,
 ) {
-  require grid.is_filling(filling) and region.is_tight(grid, filling)
-  require 0 <= row < grid.height() and 0 <= column < grid.width()
-  require region.has(row) != region.has(grid.height() + column)
-  claim grid.is_fixed(row, column)
+  require grid.is_filling(tight) and region.is_tight_except(grid, tight, row, column)
+  require grid.keeps_within(row, column, span)
+  claim region.is_narrow(grid, span.high - span.low)
 
-  prove every table: Cells {
-    if grid.is_filling(table) { table[row][column] == filling[row][column] }
-  } by {
-    if grid.is_filling(table) {
-      last_cell_makes_up(region, grid, filling, table, row, column)
+  prove every r in 0..grid.height() {
+    every c in 0..grid.width() {
+      every other: Cells {
+        if grid.is_filling(other) and (r, c) != (row, column) {
+          0
+            <= region.share(grid, tight, r, c) - region.share(grid, other, r, c)
+            <= span.high - span.low
+        }
+      }
     }
+  } by {
+    last_cell_makes_up_for(region, grid, tight, other, (row, column), (r, c))
+  }
+}
+
+// Compares two sums term by term, when one term of each has something added to it.
+proof fn sums_compare(
+  count: Size,
+  small: fn(Int) -> Int,
+  small_at: Int,
+  small_extra: Int,
+  large: fn(Int) -> Int,
+  large_at: Int,
+  large_extra: Int,
+) {
+  require every i in 0..count {
+    small(i) + (if i == small_at { small_extra } else { 0 })
+      <= large(i) + if i == large_at { large_extra } else { 0 }
+  }
+
+  decreases count
+  claim range_list(0, count).sum(small) + (if 0 <= small_at < count { small_extra } else { 0 })
+    <= range_list(0, count).sum(large) + if 0 <= large_at < count { large_extra } else { 0 }
+
+  if count > 0 {
+    sums_compare(count - 1, small, small_at, small_extra, large, large_at, large_extra)
   }
 }
 

@@ -1,0 +1,175 @@
+// What's known so far about the range of each of a grid's cells. Every filling keeps within these
+// limits, but their ends may not be reached.
+
+import ./draft { Draft }
+import ./grid { Cells, Grid, Span }
+import ./puzzle { Sum, cell_of, column_sum_by_index, row_sum_by_index }
+import ./region { Region, sum_has_term }
+
+pub type Limits { pub readonly spans: List<List<Span>> }
+
+pub spec fn Limits.are_true_of(self, grid: Grid) -> Bool {
+  @spans.size == grid.height()
+    and (every in_row in @spans { in_row.size == grid.width() })
+    and every row in 0..grid.height() {
+      every column in 0..grid.width() {
+        @spans[row][column].is_within(grid.bounds[row][column])
+          and grid.keeps_within(row, column, @spans[row][column])
+      }
+    }
+}
+
+// Says whether they're still true, and none is wider than it was.
+pub spec fn Limits.improve_on(self, before: Limits, grid: Grid) -> Bool {
+  @are_true_of(grid) and before.are_true_of(grid) and every row in 0..grid.height() {
+    every column in 0..grid.width() { @spans[row][column].is_within(before.spans[row][column]) }
+  }
+}
+
+// Starts from the cells' bounds, and narrows them by each line in turn.
+pub fn Limits.new(draft: Draft) -> Limits {
+  proved require draft.is_balanced()
+  claim result.are_true_of(draft.grid)
+
+  var limits = Limits { spans: draft.grid.bounds }
+  for line in 0..draft.grid.line_count() {
+    invariant limits.are_true_of(draft.grid)
+
+    limits.narrow_line(line, draft)
+  }
+
+  limits
+}
+
+// Records that every filling keeps a cell from `low` to `high`.
+pub fn Limits.narrow(
+  edit self,
+  row: Size,
+  column: Size,
+  low: i128,
+  high: i128,
+  draft: ProofOnly<Draft>,
+) {
+  proved require draft.is_balanced()
+    and @are_true_of(draft.grid)
+    and draft.grid.has_cell(row, column)
+  proved require every cells: Cells {
+    if draft.grid.is_filling(cells) { low <= cells[row][column] <= high }
+  }
+
+  claim @improve_on(old self, draft.grid)
+  claim low <= @spans[row][column].low and @spans[row][column].high <= high
+
+  prove draft.grid.is_filling(draft.values)
+  span = @spans[row][column]
+  @spans[row][column] = Span { low: max(span.low, low), high: min(span.high, high) }
+}
+
+// A line adds up to 0, so each of its cells can only move as far as the others can make up for.
+pub fn Limits.narrow_line(edit self, line: Size, draft: Draft) {
+  spec grid = draft.grid
+  proved require draft.is_balanced() and @are_true_of(grid) and line < grid.line_count()
+  claim @improve_on(old self, grid)
+
+  length = draft.grid.length_of(line)
+  var least: Sum = 0, most: Sum = 0
+  for at in 0..length {
+    invariant least == range_list(0, at).sum(done => @low_on(grid, line, done))
+      and most == range_list(0, at).sum(done => @high_on(grid, line, done))
+
+    (row, column) = draft.grid.place_on(line, at)
+    least = Sum.of(least + @spans[row][column].low) else panic("a table has at most 2^62 cells")
+    most = Sum.of(most + @spans[row][column].high) else panic("a table has at most 2^62 cells")
+  }
+
+  for at in 0..length {
+    invariant @improve_on(old self, grid)
+
+    (row, column) = draft.grid.place_on(line, at)
+    span = @spans[row][column]
+    prove every cells: Cells {
+      if grid.is_filling(cells) { span.high - most <= cells[row][column] <= span.low - least }
+    } by {
+      others_make_up(old self, grid, cells, line, at)
+    }
+
+    @narrow(row, column, span.high - most, span.low - least, proof_only(draft))
+  }
+}
+
+// Keeps each cell on a region's border within `width` of its value in the draft.
+pub fn Limits.narrow_border(edit self, region: Region, width: i128, draft: Draft) {
+  spec grid = draft.grid
+  proved require draft.is_balanced() and @are_true_of(grid)
+  proved require region.fits(grid) and region.is_narrow(grid, width) and 0 <= width <= 1 << 121
+  claim @improve_on(old self, grid)
+
+  prove grid.is_filling(draft.values)
+  for line, is_inside in region.has_line {
+    invariant @improve_on(old self, grid)
+
+    if not is_inside { continue }
+    for other in draft.links[line] {
+      invariant @improve_on(old self, grid)
+
+      if region.has_line[other] { continue }
+      (row, column) = (min(line, other), max(line, other) - draft.grid.height())
+      value = draft.values[row][column]
+      prove grid.varies_by_at_most(row, column, width)
+      @narrow(row, column, value - width, value + width, proof_only(draft))
+    }
+  }
+}
+
+spec fn Limits.low_on(self, grid: Grid, line: Int, at: Int) -> Int {
+  (row, column) = if line < grid.height() { (line, at) } else { (at, line - grid.height()) }
+  if @spans.get(row) is some(in_row) and in_row.get(column) is some(span) { span.low } else { 0 }
+}
+
+spec fn Limits.high_on(self, grid: Grid, line: Int, at: Int) -> Int {
+  (row, column) = if line < grid.height() { (line, at) } else { (at, line - grid.height()) }
+  if @spans.get(row) is some(in_row) and in_row.get(column) is some(span) { span.high } else { 0 }
+}
+
+spec fn value_on(cells: Cells, grid: Grid, line: Int, at: Int) -> Int {
+  if line < grid.height() {
+    cell_of(cells, line, at)
+  } else {
+    cell_of(cells, at, line - grid.height())
+  }
+}
+
+proof fn others_make_up(limits: Limits, grid: Grid, cells: Cells, line: Size, at: Size) {
+  require limits.are_true_of(grid) and grid.is_filling(cells)
+  require line < grid.line_count() and at < grid.length_of(line)
+
+  spec length = grid.length_of(line)
+  spec least = range_list(0, length).sum(other => limits.low_on(grid, line, other))
+  spec most = range_list(0, length).sum(other => limits.high_on(grid, line, other))
+  claim limits.high_on(grid, line, at) - most <= value_on(cells, grid, line, at)
+  claim value_on(cells, grid, line, at) <= limits.low_on(grid, line, at) - least
+
+  if line < grid.height() {
+    row_sum_by_index(cells, line, length)
+  } else {
+    column_sum_by_index(cells, line - grid.height())
+  }
+
+  prove range_list(0, length).sum(other => value_on(cells, grid, line, other)) == 0
+  prove every other in 0..length {
+    limits.low_on(grid, line, other)
+      <= value_on(cells, grid, line, other)
+      <= limits.high_on(grid, line, other)
+  }
+
+  sum_has_term(
+    length,
+    at,
+    other => value_on(cells, grid, line, other) - limits.low_on(grid, line, other),
+  )
+  sum_has_term(
+    length,
+    at,
+    other => limits.high_on(grid, line, other) - value_on(cells, grid, line, other),
+  )
+}
