@@ -67,7 +67,9 @@ A conflict leaves out its empty lines, which are those that add 0 to its sums. O
 A line is blank if its total's clue allows only 0. If a conflict would name a blank line and not the grand total, the puzzle is tried again with the grand total and every blank line's total missing. If that gives a conflict that names no blank line, it's reported instead. A needless blank line can still be named when another one is needed. With row totals 9 and 1, column totals 5, 0 and 0, and cell (0, 1) known to be 0, all three columns are named, though only a new total for column 0 or 2 could mend the table.
 
 ## How it works
-The totals are treated as cells too, in one more row and one more column, with the grand total in the corner. Every cell starts at its lower bound. Amounts are then shifted along chains of cells, which go up and down in turn so that only the lines at a chain's two ends change. Each chain has its own search, unless there are very many, and then they're found in rounds (Dinic's method). If no chain is left while a line misses its total, the totals on the border of what the search reached are the conflict. The grand total's clue is left until the others are met. A cell's range comes from pushing it down and then up, until no chain can make up for it. If it can't leave its bound, the same search shows which other cells can't, and those aren't pushed.
+The totals are treated as cells too, in one more row and one more column, with the grand total in the corner. Every cell starts at its lower bound. Amounts are then shifted along chains of cells, which go up and down in turn so that only the lines at a chain's two ends change. Each chain has its own search, unless there are very many, and then they're found in rounds (Dinic's method). If no chain is left while a line misses its total, the totals on the border of what the search reached are the conflict. The grand total's clue is left until the others are met.
+
+A cell's range comes from pushing it down and then up, until no chain can make up for it. Few cells have to be pushed. Each starts with the limits that its row and its column give it, and a push that stops short narrows those of all the cells that stopped it. The cells with the widest limits go first. If a cell's row and column are already linked through cells whose ranges are at least as wide as its limits, those limits are its range.
 
 These times are on one core:
 

@@ -153,8 +153,15 @@ fn patience_for(grid: Grid) -> Size { (1 << 27) / grid.height() / grid.width() }
 
 // Moves a held cell of a balanced draft as near to a goal within its bounds as the totals and the
 // other held cells allow. The draft ends up balanced again. If the cell stops short, this returns
-// the region that stopped it.
-pub fn push(edit draft: Draft, row: Size, column: Size, goal: Amount) -> Region? {
+// the region that stopped it. A caller whose pushes are mostly hard can limit the `searches` that
+// come before any rounds.
+pub fn push(
+  edit draft: Draft,
+  row: Size,
+  column: Size,
+  goal: Amount,
+  searches: Size? = none,
+) -> Region? {
   proved require draft.is_balanced() and draft.grid.has_cell(row, column)
   proved require draft.is_held[row][column] and draft.grid.bounds[row][column].has(goal)
   claim identical(draft.grid, old draft.grid) and identical(draft.is_held, old draft.is_held)
@@ -182,7 +189,7 @@ pub fn push(edit draft: Draft, row: Size, column: Size, goal: Amount) -> Region?
   draft.put(row, column, goal)
   column_line = draft.grid.height() + column
   (giver, taker) = if draft.surplus[row] > 0 { (row, column_line) } else { (column_line, row) }
-  var patience = patience_for(draft.grid)
+  var patience = searches else patience_for(draft.grid)
   while draft.surplus[giver] > 0 {
     decreases draft.surplus[giver]
     invariant draft.values[row][column] == goal

@@ -1,15 +1,24 @@
 // What's known so far about the range of each of a grid's cells. Every filling keeps within these
 // limits, but their ends may not be reached.
 
-import ./draft { Draft }
+import ./draft { Draft, do_cross }
 import ./grid { Cells, Grid, Span }
 import ./puzzle { Sum, cell_of, column_sum_by_index, row_sum_by_index }
 import ./region { Region, sum_has_term }
 
-pub type Limits { pub readonly spans: List<List<Span>> }
+pub type Limits {
+  pub readonly spans: List<List<Span>>,
+
+  // The draft's links, less some whose cells are known to be stuck. Borders often overlap.
+  links: List<List<Size>>,
+}
 
 pub spec fn Limits.are_true_of(self, grid: Grid) -> Bool {
   @spans.size == grid.height()
+    and @links.size == grid.line_count()
+    and (every line, others in @links {
+      every other in others { do_cross(grid, line, other) }
+    })
     and (every in_row in @spans { in_row.size == grid.width() })
     and every row in 0..grid.height() {
       every column in 0..grid.width() {
@@ -31,7 +40,7 @@ pub fn Limits.new(draft: Draft) -> Limits {
   proved require draft.is_balanced()
   claim result.are_true_of(draft.grid)
 
-  var limits = Limits { spans: draft.grid.bounds }
+  var limits = Limits { spans: draft.grid.bounds, links: draft.links }
   for line in 0..draft.grid.line_count() {
     invariant limits.are_true_of(draft.grid)
 
@@ -109,15 +118,18 @@ pub fn Limits.narrow_border(edit self, region: Region, width: i128, draft: Draft
     invariant @improve_on(old self, grid)
 
     if not is_inside { continue }
-    for other in draft.links[line] {
+    for link in 0..@links[line].size {
       invariant @improve_on(old self, grid)
 
+      other = @links[line][link]
       if region.has_line[other] { continue }
       (row, column) = (min(line, other), max(line, other) - draft.grid.height())
       value = draft.values[row][column]
       prove grid.varies_by_at_most(row, column, width)
       @narrow(row, column, value - width, value + width, proof_only(draft))
     }
+
+    if width == 0 { @links[line].retain(other => region.has_line[other]) }
   }
 }
 

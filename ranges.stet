@@ -1,4 +1,9 @@
 // Finds how far each cell can move.
+//
+// The cells with the widest limits go first, and each then ties its row to its column. Few cells
+// have to be pushed, since most find that their lines are tied already.
+
+part proofs/ranges
 
 import ./balance { push }
 import ./draft { Draft }
@@ -6,6 +11,7 @@ import ./grid { Amount, Cells, Grid, Span, is_span_of, range_carries_over }
 import ./limits { Limits }
 import ./puzzle { Puzzle }
 import ./region { stopped_cell_is_widest }
+import ./ties { Ties, are_tied, range_ties_lines, tied_limits_are_range }
 
 pub spec fn are_spans_of(spans: [List<Span>], puzzle: Puzzle) -> Bool {
   spans.size == puzzle.height() + 1
@@ -44,22 +50,137 @@ fn ranges_of(edit draft: Draft) -> List<List<Span>> {
   spec grid = (old draft).grid
   claim result.size == grid.height() and are_ranges_of(result, grid)
 
-  var limits = Limits.new(draft), ranges = List<List<Span>>()
-  for row in 0..draft.grid.height() {
-    invariant ranges.size == row and are_ranges_of(ranges, grid) and limits.are_true_of(grid)
+  var limits = Limits.new(draft), ties = Ties.new(draft.grid)
+  var queue = Heap.of(open_cells(limits, proof_only(draft)), goes_before)
+  while not queue.is_empty() {
+    decreases queue.items().sum(turn => turns_left(turn))
+    invariant draft.is_balanced() and draft.holds_nothing() and identical(draft.grid, grid)
+    invariant limits.are_true_of(grid) and ties.are_true_of(grid)
+    invariant every turn in queue.items() { turn.is_true_of(grid) }
+    invariant waits_for_the_rest(queue.items(), limits, grid)
 
-    var in_row = List<Span>()
-    for column in 0..draft.grid.width() {
-      invariant in_row.size == column and limits.are_true_of(grid)
-
-      find_range(edit draft, edit limits, row, column)
-      in_row.push(limits.spans[row][column])
-    }
-
-    ranges.push(in_row)
+    spec before = queue.items()
+    spec earlier = limits
+    turn = queue.pop(goes_before) else never
+    spec rest = queue.items()
+    next = take_turn(turn, edit draft, edit limits, edit ties)
+    if next is some(again) { queue.push(again, goes_before) }
+    proof turn_is_replaced(before, rest, queue.items(), turn, next)
+    proof ranges_stay_found(earlier, limits, grid)
   }
 
-  ranges
+  limits.spans
+}
+
+// A cell's place in the queue. `width` is that of its range if that's been found, and otherwise
+// that of its limits when it was queued.
+type Turn { row: Size, column: Size, width: i128, is_found: Bool }
+
+// Equal cells go in reading order, since neighbors tend to need similar fillings.
+fn goes_before(a: Turn, b: Turn) -> Bool {
+  if a.width != b.width { return a.width > b.width }
+  if a.is_found != b.is_found { a.is_found } else { (a.row, a.column) < (b.row, b.column) }
+}
+
+spec fn Turn.is_true_of(self, grid: Grid) -> Bool {
+  @row < grid.height()
+    and @column < grid.width()
+    and if @is_found { are_tied(grid, @row, grid.height() + @column, @width) }
+}
+
+spec fn turns_left(turn: Turn) -> Int {
+  claim result >= 1
+
+  if turn.is_found { 1 } else { max(turn.width, 0) + 2 }
+}
+
+// Says whether each cell's limits are its range, unless it has a turn to come that will see to
+// that.
+spec fn waits_for_the_rest(turns: [Turn], limits: Limits, grid: Grid) -> Bool {
+  limits.are_true_of(grid) and every row in 0..grid.height() {
+    every column in 0..grid.width() {
+      grid.is_range_of(row, column, limits.spans[row][column]) or has_turn(turns, row, column)
+    }
+  }
+}
+
+// Returns a turn for each cell whose limits have more than one value.
+fn open_cells(limits: Limits, draft: ProofOnly<Draft>) -> List<Turn> {
+  spec grid = draft.grid
+  proved require draft.is_balanced() and limits.are_true_of(grid)
+  claim waits_for_the_rest(result, limits, grid) and every turn in result { turn.is_true_of(grid) }
+
+  prove grid.is_filling(draft.values)
+  var turns = List<Turn>()
+  for row, in_row in limits.spans {
+    invariant every turn in turns { turn.is_true_of(grid) }
+    invariant every r in 0..row {
+      every c in 0..grid.width() { limits.spans[r][c].is_single() or has_turn(turns, r, c) }
+    }
+
+    for column, span in in_row {
+      invariant every turn in turns { turn.is_true_of(grid) }
+      invariant every r in 0..=row {
+        every c in 0..grid.width() {
+          (r == row and c >= column) or limits.spans[r][c].is_single() or has_turn(turns, r, c)
+        }
+      }
+
+      if not span.is_single() {
+        turns.push(Turn { row, column, width: span.width(), is_found: false })
+      }
+    }
+  }
+
+  turns
+}
+
+spec fn has_turn(turns: [Turn], row: Int, column: Int) -> Bool {
+  any turn in turns {
+    turn.row == row and turn.column == column and not turn.is_found
+  }
+}
+
+// Returns the cell's next turn, if it needs another.
+fn take_turn(turn: Turn, edit draft: Draft, edit limits: Limits, edit ties: Ties) -> Turn? {
+  spec grid = (old draft).grid
+  proved require draft.is_balanced() and draft.holds_nothing() and turn.is_true_of(draft.grid)
+  proved require limits.are_true_of(draft.grid) and ties.are_true_of(draft.grid)
+  claim draft.is_balanced() and draft.holds_nothing() and identical(draft.grid, grid)
+  claim limits.improve_on(old limits, grid) and ties.are_true_of(grid)
+  claim if result is some(next) {
+    next.is_true_of(grid) and turns_left(next) < turns_left(turn)
+  }
+
+  claim turn.is_found
+    or grid.is_range_of(turn.row, turn.column, limits.spans[turn.row][turn.column])
+    or (result is some(next)
+      and next.row == turn.row
+      and next.column == turn.column
+      and not next.is_found)
+
+  Turn { row, column, .. } = turn
+  column_line = draft.grid.height() + column
+  if turn.is_found {
+    ties.add(row, column_line, turn.width, proof_only(grid))
+    return none
+  }
+
+  span = limits.spans[row][column]
+  if span.is_single() {
+    prove grid.is_filling(draft.values)
+    return none
+  }
+
+  if span.width() < turn.width { return Turn { ..turn, width: span.width() } }
+  if ties.connect(row, column_line, span.width(), proof_only(grid)) {
+    proof tied_limits_are_range(grid, draft.values, row, column, span)
+    return none
+  }
+
+  find_range(edit draft, edit limits, row, column)
+  proof range_ties_lines(grid, row, column, limits.spans[row][column])
+  Turn { ..turn, width: limits.spans[row][column].width(), is_found: true }
 }
 
 // Pushes a cell to each of its limits, which leaves them as its range. The next cell starts from
@@ -101,7 +222,7 @@ fn push_to_limit(edit draft: Draft, edit limits: Limits, row: Size, column: Size
 
   prove grid.is_filling(draft.values)
   span = limits.spans[row][column]
-  stop = push(edit draft, row, column, end.of(span))
+  stop = push(edit draft, row, column, end.of(span), searches: 4)
   prove grid.is_filling(draft.values)
   region = stop else return
   value = draft.values[row][column]

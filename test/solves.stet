@@ -23,11 +23,15 @@ fn trip_tables() {
   for totals in [Totals.in_hundreds, :exact] {
     puzzle = publish(table, totals, (r, c, v) => if c >= r { :at_most(2 * v) } else { :unknown })
     check_solve("trips, totals {totals.name}", table, puzzle, solution => {
+      if totals is :exact {
+        return solution.forced.is_empty()
+          and solution.forced_totals.map(one => one.total) == [:grand]
+      }
+
       solution.forced.is_empty()
         and solution.forced_totals.is_empty()
-        and (totals is :exact
-          or (solution.ranges[0][0] == Range { low: 35_906, high: 164_049 }
-            and solution.ranges[1][0] == Range { low: 0, high: 128_143 }))
+        and solution.ranges[0][0] == Range { low: 35_906, high: 164_049 }
+        and solution.ranges[1][0] == Range { low: 0, high: 128_143 }
     })
   }
 

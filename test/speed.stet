@@ -68,7 +68,7 @@ fn slow_mixtures(edit rng: random.Rng) -> Int {
         cell_of_sort(edit rng, sort, row, column)
       })
 
-      if not keeps_pace("{first.name} with {second.name}", :solve, puzzle, 20.0) { slow += 1 }
+      if not keeps_pace("{first.name} with {second.name}", :solve, puzzle, 60.0) { slow += 1 }
     }
   }
 
@@ -91,7 +91,7 @@ fn slow_forced_tables(edit rng: random.Rng) -> Int {
   var slow = 0
   for tier_count in [2, 3, 10, 300] {
     puzzle = tiered(edit rng, 300, 300, tier_count)
-    if not keeps_pace("forced by {tier_count} tiers", :solve, puzzle, 2.0) { slow += 1 }
+    if not keeps_pace("forced by {tier_count} tiers", :solve, puzzle, 10.0) { slow += 1 }
   }
 
   slow

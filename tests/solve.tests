@@ -107,3 +107,17 @@ test "with no clues, the ranges are the Fréchet bounds" (seed: u32) {
     }
   }
 }
+
+test "a larger table's ranges have just the values that a cell can be given" (seed: u32) {
+  var rng = random.new(seed)
+  (height, width) = each((7, 7), (40, 2), (3, 50))
+  puzzle = solvable(edit rng, height, width, each(2, 1000)).puzzle()
+  ranges = margins.solve(puzzle).ranges
+  for _ in 0..3 {
+    (row, column) = (rng.below(height), rng.below(width))
+    range = ranges[row][column]
+    for value in [range.low - 1, range.low, range.high, range.high + 1] {
+      expect (margins.fill_with(puzzle, row, column, value) is not none) == range.has(value)
+    }
+  }
+}
