@@ -39,6 +39,27 @@ fn trip_tables() {
   check_solve("trips within a tenth", table, puzzle, _ => true)
 }
 
+fn districts(long: Int, short: Int) -> Int { (7 * long + 13 * short + long * short) % 201 }
+
+fn district_tables() {
+  tall = table_of(100_000, 4, districts)
+  wide = table_of(4, 100_000, (row, column) => districts(column, row))
+  for table in [tall, wide] {
+    name = "districts, {table.size} by {table[0].size}"
+    puzzle = publish(table, :exact, (_, _, _) => :unknown)
+    check_solve(name, table, puzzle, solution => {
+      solution.forced.is_empty() and every row, ranges in solution.ranges {
+        every column, range in ranges {
+          range == Range { low: 0, high: min(puzzle.row_totals[row], puzzle.column_totals[column]) }
+        }
+      }
+    })
+
+    some_known = publish(table, :exact, (_, _, v) => if v >= 60 { :known(v) } else { :unknown })
+    check_solve("{name}, with the large cells known", table, some_known, _ => true)
+  }
+}
+
 // Tries each layout of unknown cells among bounded ones, with each kind of total.
 fn check_layouts(name: Str, table: Table, bounds_of: fn(Int) -> Clue) {
   (height, width) = (table.size, table[0].size)
@@ -63,6 +84,7 @@ fn uneven_tables() {
 }
 
 fn main() {
+  district_tables()
   uneven_tables()
   trip_tables()
 }
