@@ -2,7 +2,7 @@
 
 import margins { Clue, Puzzle, Range, Solution, Table }
 import random
-import ./tables { Layout, Totals, check, is_filling, publish, table_of }
+import ./tables { Layout, Totals, check, is_filling, publish, rounded, table_of }
 
 // Checks that the true table lies in its ranges, along with anything else that's known of them.
 fn check_solve(name: Str, table: Table, puzzle: Puzzle, is_right: fn(Solution) -> Bool) {
@@ -60,11 +60,11 @@ fn district_tables() {
   }
 }
 
-// Tries each layout of unknown cells among bounded ones, with each kind of total.
-fn check_layouts(name: Str, table: Table, bounds_of: fn(Int) -> Clue) {
+// Tries each layout of unknown cells among bounded ones, with each of some kinds of total.
+fn check_layouts(name: Str, table: Table, kinds: [Totals], bounds_of: fn(Int) -> Clue) {
   (height, width) = (table.size, table[0].size)
   for layout in Layout.all {
-    for totals in [Totals.exact, :in_fives, :some_missing] {
+    for totals in kinds {
       puzzle = publish(table, totals, (row, column, value) => {
         if layout.hides(row, column, height, width) { :unknown } else { bounds_of(value) }
       })
@@ -79,11 +79,24 @@ fn check_layouts(name: Str, table: Table, bounds_of: fn(Int) -> Clue) {
 fn uneven_tables() {
   var rng = random.new(1)
   skewed = table_of(300, 300, (_, _) => rng.below(1 << rng.below(20)))
-  check_layouts("skewed", skewed, value => :at_most(2 * value))
-  check_layouts("trips", table_of(300, 300, trips), within_a_tenth)
+  kinds = [Totals.exact, :in_fives, :some_missing]
+  check_layouts("skewed", skewed, kinds, value => :at_most(2 * value))
+  check_layouts("trips", table_of(300, 300, trips), kinds, within_a_tenth)
+}
+
+// A push in one of these mustn't read a whole long line. README.md says that they can still be slow
+// if some totals are missing.
+fn long_tables() {
+  var rng = random.new(1)
+  for (height, width) in [(100_000, 4), (3, 50_000), (20_000, 20)] {
+    table = table_of(height, width, (_, _) => rng.below(1000))
+    check_layouts("some known", table, [:exact, :in_fives], value => :known(value))
+    check_layouts("some rounded", table, [:exact], value => rounded(value, 5))
+  }
 }
 
 fn main() {
+  long_tables()
   district_tables()
   uneven_tables()
   trip_tables()
