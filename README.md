@@ -69,7 +69,7 @@ A line is blank if its total's clue allows only 0. If a conflict would name a bl
 ## How it works
 The totals are treated as cells too, in one more row and one more column, with the grand total in the corner. Every cell starts at its lower bound. Amounts are then shifted along chains of cells, which go up and down in turn so that only the lines at a chain's two ends change. Each chain has its own search, unless there are very many, and then they're found in rounds (Dinic's method). If no chain is left while a line misses its total, the totals on the border of what the search reached are the conflict. The grand total's clue is left until the others are met.
 
-A cell's range comes from pushing it down and then up, until no chain can make up for it. Few cells have to be pushed. Each starts with the limits that its row and its column give it, and a push that stops short narrows those of all the cells that stopped it. The cells with the widest limits go first. If a cell's row and column are already linked through cells whose ranges are at least as wide as its limits, those limits are its range.
+A cell's range comes from pushing it down and then up, until no chain can make up for it. Few cells have to be pushed. Each starts with the limits that its row and its column give it, and a push that stops short narrows those of all the cells that stopped it. The cells with the widest limits go first. If a cell's row and column are already linked through cells whose ranges are at least as wide as its limits, those limits are its range. In a long table, each pair of long lines remembers which short lines can pass an amount between them, so that a push needn't read a whole long line.
 
 These times are on one core:
 

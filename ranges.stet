@@ -11,6 +11,7 @@ import ./grid { Amount, Cells, Grid, Span, is_span_of, range_carries_over }
 import ./limits { Limits }
 import ./puzzle { Puzzle }
 import ./region { stopped_cell_is_widest }
+import ./relays { Relays }
 import ./ties { Ties, are_tied, range_ties_lines, tied_limits_are_range }
 
 pub spec fn are_spans_of(spans: [List<Span>], puzzle: Puzzle) -> Bool {
@@ -50,12 +51,12 @@ fn ranges_of(edit draft: Draft) -> List<List<Span>> {
   spec grid = (old draft).grid
   claim result.size == grid.height() and are_ranges_of(result, grid)
 
-  var limits = Limits.new(draft), ties = Ties.new(draft.grid)
+  var limits = Limits.new(draft), ties = Ties.new(draft.grid), relays = Relays.new(draft.grid)
   var queue = Heap.of(open_cells(limits, proof_only(draft)), goes_before)
   while not queue.is_empty() {
     decreases queue.items().sum(turn => turns_left(turn))
     invariant draft.is_balanced() and draft.holds_nothing() and identical(draft.grid, grid)
-    invariant limits.are_true_of(grid) and ties.are_true_of(grid)
+    invariant limits.are_true_of(grid) and ties.are_true_of(grid) and relays.fit(grid)
     invariant every turn in queue.items() { turn.is_true_of(grid) }
     invariant waits_for_the_rest(queue.items(), limits, grid)
 
@@ -63,7 +64,7 @@ fn ranges_of(edit draft: Draft) -> List<List<Span>> {
     spec earlier = limits
     turn = queue.pop(goes_before) else never
     spec rest = queue.items()
-    next = take_turn(turn, edit draft, edit limits, edit ties)
+    next = take_turn(turn, edit draft, edit limits, edit ties, edit relays)
     if next is some(again) { queue.push(again, goes_before) }
     proof turn_is_replaced(before, rest, queue.items(), turn, next)
     proof ranges_stay_found(earlier, limits, grid)
@@ -142,12 +143,20 @@ spec fn has_turn(turns: [Turn], row: Int, column: Int) -> Bool {
 }
 
 // Returns the cell's next turn, if it needs another.
-fn take_turn(turn: Turn, edit draft: Draft, edit limits: Limits, edit ties: Ties) -> Turn? {
+fn take_turn(
+  turn: Turn,
+  edit draft: Draft,
+  edit limits: Limits,
+  edit ties: Ties,
+  edit relays: Relays,
+) -> Turn? {
   spec grid = (old draft).grid
   proved require draft.is_balanced() and draft.holds_nothing() and turn.is_true_of(draft.grid)
-  proved require limits.are_true_of(draft.grid) and ties.are_true_of(draft.grid)
+  proved require limits.are_true_of(draft.grid)
+    and ties.are_true_of(draft.grid)
+    and relays.fit(draft.grid)
   claim draft.is_balanced() and draft.holds_nothing() and identical(draft.grid, grid)
-  claim limits.improve_on(old limits, grid) and ties.are_true_of(grid)
+  claim limits.improve_on(old limits, grid) and ties.are_true_of(grid) and relays.fit(grid)
   claim if result is some(next) {
     next.is_true_of(grid) and turns_left(next) < turns_left(turn)
   }
@@ -178,25 +187,35 @@ fn take_turn(turn: Turn, edit draft: Draft, edit limits: Limits, edit ties: Ties
     return none
   }
 
-  find_range(edit draft, edit limits, row, column)
+  find_range(edit draft, edit limits, edit relays, row, column)
   proof range_ties_lines(grid, row, column, limits.spans[row][column])
   Turn { ..turn, width: limits.spans[row][column].width(), is_found: true }
 }
 
 // Pushes a cell to each of its limits, which leaves them as its range. The next cell starts from
 // the filling that this ends with, since any filling will do.
-fn find_range(edit draft: Draft, edit limits: Limits, row: Size, column: Size) {
+fn find_range(
+  edit draft: Draft,
+  edit limits: Limits,
+  edit relays: Relays,
+  row: Size,
+  column: Size,
+) {
   spec grid = (old draft).grid
   proved require draft.is_balanced() and draft.holds_nothing() and draft.grid.has_cell(row, column)
-  proved require limits.are_true_of(draft.grid)
+  proved require limits.are_true_of(draft.grid) and relays.fit(draft.grid)
   claim draft.is_balanced() and draft.holds_nothing() and identical(draft.grid, grid)
-  claim limits.improve_on(old limits, grid)
-    and grid.is_range_of(row, column, limits.spans[row][column])
+  claim limits.improve_on(old limits, grid) and relays.fit(grid)
+  claim grid.is_range_of(row, column, limits.spans[row][column])
+
+  // Other cells' pushes may have narrowed the rest of the cell's shorter line.
+  (height, width) = (draft.grid.height(), draft.grid.width())
+  limits.narrow_line(if width <= height { row } else { height + column }, draft)
 
   draft.hold(row, column)
-  push_to_limit(edit draft, edit limits, row, column, :low)
+  push_to_limit(edit draft, edit limits, edit relays, row, column, :low)
   prove grid.is_filling(draft.values)
-  push_to_limit(edit draft, edit limits, row, column, :high)
+  push_to_limit(edit draft, edit limits, edit relays, row, column, :high)
   prove grid.is_filling(draft.values)
   draft.release(row, column)
 }
@@ -208,20 +227,28 @@ fn End.of(self, span: Span) -> Amount {
 }
 
 // If the cell stops short, that narrows its limits, and those of the cells that stopped it.
-fn push_to_limit(edit draft: Draft, edit limits: Limits, row: Size, column: Size, end: End) {
+fn push_to_limit(
+  edit draft: Draft,
+  edit limits: Limits,
+  edit relays: Relays,
+  row: Size,
+  column: Size,
+  end: End,
+) {
   spec grid = (old draft).grid
   proved require draft.is_balanced()
     and draft.grid.has_cell(row, column)
     and draft.holds_only(row, column)
-  proved require limits.are_true_of(draft.grid)
+  proved require limits.are_true_of(draft.grid) and relays.fit(draft.grid)
   claim draft.is_balanced()
     and identical(draft.grid, grid)
     and identical(draft.is_held, old draft.is_held)
-  claim limits.improve_on(old limits, grid)
+  claim limits.improve_on(old limits, grid) and relays.fit(grid)
   claim draft.values[row][column] == end.of(limits.spans[row][column])
 
-  prove grid.is_filling(draft.values)
   span = limits.spans[row][column]
+  relays.move(edit draft, row, column, end.of(span))
+  prove grid.is_filling(draft.values)
   stop = push(edit draft, row, column, end.of(span), searches: 4)
   prove grid.is_filling(draft.values)
   region = stop else return
