@@ -35,16 +35,21 @@ pub spec fn Limits.improve_on(self, before: Limits, grid: Grid) -> Bool {
   }
 }
 
-// Starts from the cells' bounds, and narrows them by each line in turn.
+// Starts from the cells' bounds, and narrows them by each line in turn. A second pass lets the rows
+// gain from what the columns have shown.
 pub fn Limits.new(draft: Draft) -> Limits {
   proved require draft.is_balanced()
   claim result.are_true_of(draft.grid)
 
   var limits = Limits { spans: draft.grid.bounds, links: draft.links }
-  for line in 0..draft.grid.line_count() {
+  for _ in 0..2 {
     invariant limits.are_true_of(draft.grid)
 
-    limits.narrow_line(line, draft)
+    for line in 0..draft.grid.line_count() {
+      invariant limits.are_true_of(draft.grid)
+
+      limits.narrow_line(line, draft)
+    }
   }
 
   limits

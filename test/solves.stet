@@ -88,9 +88,9 @@ fn uneven_tables() {
 // if some totals are missing.
 fn long_tables() {
   var rng = random.new(1)
-  for (height, width) in [(100_000, 4), (3, 50_000), (20_000, 20)] {
+  for (height, width) in [(100_000, 4), (4, 100_000), (20_000, 20)] {
     table = table_of(height, width, (_, _) => rng.below(1000))
-    check_layouts("some known", table, [:exact, :in_fives], value => :known(value))
+    check_layouts("some known", table, [:exact, :in_fives, :only_grand], value => :known(value))
     check_layouts("some rounded", table, [:exact], value => rounded(value, 5))
   }
 }

@@ -14,7 +14,7 @@ fn column_sums(table: Table) -> List<Int> {
 
 // With `some_missing`, the totals of rows and columns 0, 4, 8 and so on are, and the rest are
 // exact.
-pub type Totals = exact | in_fives | in_hundreds | some_missing
+pub type Totals = exact | in_fives | in_hundreds | some_missing | only_grand
 
 fn Totals.clue(self, line: Size, sum: Int) -> Clue {
   match self {
@@ -22,6 +22,7 @@ fn Totals.clue(self, line: Size, sum: Int) -> Clue {
     :in_fives => rounded(sum, 5)
     :in_hundreds => rounded(sum, 100)
     :some_missing => if line % 4 == 0 { :unknown } else { :known(sum) }
+    :only_grand => :unknown
   }
 }
 
@@ -37,6 +38,7 @@ pub fn publish(table: Table, totals: Totals, clue_at: fn(Int, Int, Int) -> Clue)
     puzzle.set_total(:column(column), totals.clue(column, sum))
   }
 
+  if totals is :only_grand { puzzle.set_total(:grand, :known(column_sums(table).sum())) }
   puzzle
 }
 
@@ -64,6 +66,7 @@ fn meets(total: Clue, sum: Int) -> Bool {
 
 pub fn is_filling(table: Table, puzzle: Puzzle) -> Bool {
   table.size == puzzle.height()
+    and meets(puzzle.grand_clue, column_sums(table).sum())
     and (every column, sum in column_sums(table) { meets(puzzle.column_clues[column], sum) })
     and every row, values in table {
       meets(puzzle.row_clues[row], values.sum())
