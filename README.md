@@ -64,26 +64,39 @@ A conflict's `grand_total` is none unless the grand total takes part, which it o
 
 A conflict leaves out its empty lines, which are those that add 0 to its sums. On the side that's too large, that's any total whose clue allows 0, and none is ever named. On the other side, it's a total whose clue allows only 0. One of those is named only if its cells' own clues would otherwise let them make up the whole `gap`, or any of the `gap` if the grand total takes part. So mark a blank line's cells as `:known(0)` to keep it off the list. The `gap` and the sentence are for the lines that remain. A sentence never says that cells hold at most a negative number: the first line that conflicts with its own cells is reported instead, with rows before columns.
 
-A line is blank if its total's clue allows only 0. If a conflict would name a blank line and not the grand total, the puzzle is tried again with the grand total and every blank line's total missing. If that gives a conflict that names no blank line, it's reported instead. A needless blank line can still be named when another one is needed. With row totals 9 and 1, column totals 5, 0 and 0, and cell (0, 1) known to be 0, all three columns are named, though only a new total for column 0 or 2 could mend the table.
+A line is blank if its total's clue allows only 0. If a conflict would name a blank line and not the grand total, the puzzle is tried again with the grand total and every blank line's total missing. If that gives a conflict that names no blank line, it's reported instead. A needless blank line can still be named when another one is needed. With row totals 9 and 1, column totals 5, 0 and 0, and cell (0, 1) known to be 0, all three columns are named. A new total for column 2 could mend the table, but none for column 1 could.
 
 ## How it works
 The totals are treated as cells too, in one more row and one more column, with the grand total in the corner. Every cell starts at its lower bound. Amounts are then shifted along chains of cells, which go up and down in turn so that only the lines at a chain's two ends change. Each chain has its own search, unless there are very many, and then they're found in rounds (Dinic's method). If no chain is left while a line misses its total, the totals on the border of what the search reached are the conflict. The grand total's clue is left until the others are met.
 
 A cell's range comes from pushing it down and then up, until no chain can make up for it. Few cells have to be pushed. Each starts with the limits that its row and its column give it, and a push that stops short narrows those of all the cells that stopped it. The cells with the widest limits go first. If a cell's row and column are already linked through cells whose ranges are at least as wide as its limits, those limits are its range. In a long table, each pair of long lines remembers which short lines can pass an amount between them, so that a push needn't read a whole long line.
 
+## Speed
 These times are on one core:
 
 | A 300 by 300 table, with exact totals unless it says | `fill` | `solve` | The first two of `fillings` |
 |-|-|-|-|
-| About ten unknown cells in each row | 3 ms | 0.06 s | 0.01 s |
-| Every cell unknown, with no bounds or equally wide ones | 5 to 12 ms | 0.3 to 0.7 s | 0.2 to 0.8 s |
-| Every cell unknown, with some bounds far narrower than others | 5 ms to 0.7 s | 1 to 10 s | 0.2 to 4 s |
-| Large parts that the totals force | 3 ms to 0.1 s | 0.1 to 0.3 s | 0.1 to 5 s |
-| Every total rounded | 10 ms to 0.3 s | 0.1 to 5 s | 0.02 to 10 s |
-| Every total rounded, with some cells' bounds far narrower than others | 20 ms | 8 to 12 s | 0.4 to 0.7 s |
-| Totals that are bounded or missing | 10 ms to 1 s | 0.03 to 16 s | 0.01 to 10 s |
+| About ten unknown cells in each row | 5 ms | 0.05 s | 0.01 s |
+| Every cell unknown, with no bounds or equally wide ones | 5 to 12 ms | 0.05 s | 0.1 to 1 s |
+| Every cell unknown, with some bounds far narrower than others | 5 ms to 0.7 s | 0.04 to 2 s | 0.2 to 10 s |
+| Large parts that the totals force | 3 ms to 0.1 s | 0.04 to 0.3 s | 0.1 to 5 s |
+| Every total rounded | 5 ms to 0.3 s | 0.03 to 0.3 s | 0.01 to 10 s |
+| Every total rounded, with some cells' bounds far narrower than others | 5 ms to 0.3 s | 0.04 to 2 s | 0.4 to 10 s |
+| Totals that are bounded or missing | 5 ms to 1 s | 0.01 to 2 s | 0.01 to 10 s |
 
-`solve` usually takes time in proportion to the number of unknown cells, times the number of rows and columns. So doubling both sides of a table makes it about 8 times slower, and a long, narrow table is slow for its size: 3,000 by 20 takes 1 to 2 s, and 1 by 50,000 takes 7 s. Doubling both sides can cost up to 16 times as much for `fillings`, and for any call if wide and narrow bounds are mixed or a large part is forced. If totals aren't exact, a long table can be slow to `fill` too: 2 by 20,000 can take several seconds.
+| A larger table | `fill` | `solve` |
+|-|-|-|
+| 600 by 600, with every cell unknown | 0.05 s | 0.2 s |
+| 600 by 600, with some bounds far narrower than others | Up to 2 s | 1 to 10 s |
+| 100,000 by 4 or 4 by 100,000, apart from the kinds below | Up to 1 s | 0.05 to 2 s |
+| 20,000 by 20, 10,000 by 100 or 100,000 by 10 | Up to 2 s | 0.1 to 5 s |
+
+`fill_with` takes about as long as `fill`. Doubling both sides of a table makes those two and `solve` about 4 to 8 times slower, and `fillings` up to 16 times.
+
+These are known to be slow:
+- Each further filling of a large table may take seconds. With 300 by 300 rounded cells and only a grand total, each takes about 2 s.
+- `fillings` is slow to start on a long table. The first two take up to 17 s at 20,000 by 4, and minutes at 100,000 by 4.
+- `solve` can take from 15 s to minutes on a 100,000 by 4 table, or a 4 by 100,000 one, that has unknown cells scattered among known or rounded ones. That happens if many of its short lines have totals that are missing or have no upper end, or if two of its long lines hold almost nothing. Such a table takes seconds at 20,000 by 4.
 
 ## What's proved
 These hold for every puzzle. A table meets a total if that sum is within the total's clue. A row's or a column's sum also has to fit in an Int.
@@ -122,11 +135,12 @@ These are only tested:
 - That a conflict's limit can be reached, when the totals are exact, the rows add up to the same as the columns, and it wasn't found with the blank lines' totals missing. Otherwise the cells' clues may allow less.
 - That a missing total on a conflict's smaller side is left out whenever there's still a gap without it.
 - Which empty lines are left out when the gap can't spare them all.
+- That a blank line isn't named when the other totals conflict by themselves. The conflict that's reported in its place is proved true, like any other.
 - Which conflict is reported when there are several, including those that replace a negative limit or a needless blank line, and that all four calls report the same one.
 - What `too_large` says when the grand total takes part.
 - Telling whether a total's clue allows several values, for `forced_totals`, and whether a cell has no upper limit, for `puzzle.is_unlimited`. The proofs take the code's word for both.
 - That `fill` and `solve` give the same filling.
-- Speed. test/speed.stet times `fill` and `solve` on tables with many kinds of clue, against tables with none. test/rounded.stet does the same for `solve` with rounded totals, and test/large.stet times a conflict in a table with 200,000 columns, nearly all empty.
+- Speed. test/speed.stet times `fill` and `solve` on tables with many kinds of clue, against tables with none. test/rounded.stet does the same for `solve` with rounded totals, and test/large.stet times a conflict in a table with 200,000 columns, nearly all empty. test/fills.stet and test/solves.stet allow 12 s for each of many long or uneven tables.
 
 The tests also compare the answers with a brute-force search of small tables, and check each conflict's whole sentence.
 
