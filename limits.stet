@@ -43,13 +43,7 @@ pub fn Limits.new(draft: Draft) -> Limits {
 
   var limits = Limits { spans: draft.grid.bounds, links: draft.links }
   for _ in 0..2 {
-    invariant limits.are_true_of(draft.grid)
-
-    for line in 0..draft.grid.line_count() {
-      invariant limits.are_true_of(draft.grid)
-
-      limits.narrow_line(line, draft)
-    }
+    for line in 0..draft.grid.line_count() { limits.narrow_line(line, draft) }
   }
 
   limits
@@ -74,7 +68,6 @@ pub fn Limits.narrow(
   claim @improve_on(old self, draft.grid)
   claim low <= @spans[row][column].low and @spans[row][column].high <= high
 
-  prove draft.grid.is_filling(draft.values)
   span = @spans[row][column]
   @spans[row][column] = Span { low: max(span.low, low), high: min(span.high, high) }
 }

@@ -55,8 +55,6 @@ fn ranges_of(edit draft: Draft) -> List<List<Span>> {
   var queue = Heap.of(open_cells(limits, proof_only(draft)), goes_before)
   while not queue.is_empty() {
     decreases queue.items().sum(turn => turns_left(turn))
-    invariant draft.is_balanced() and draft.holds_nothing() and identical(draft.grid, grid)
-    invariant limits.are_true_of(grid) and ties.are_true_of(grid) and relays.fit(grid)
     invariant every turn in queue.items() { turn.is_true_of(grid) }
     invariant waits_for_the_rest(queue.items(), limits, grid)
 
@@ -120,13 +118,6 @@ fn open_cells(limits: Limits, draft: ProofOnly<Draft>) -> List<Turn> {
     }
 
     for column, span in in_row {
-      invariant every turn in turns { turn.is_true_of(grid) }
-      invariant every r in 0..=row {
-        every c in 0..grid.width() {
-          (r == row and c >= column) or limits.spans[r][c].is_single() or has_turn(turns, r, c)
-        }
-      }
-
       if not span.is_single() {
         turns.push(Turn { row, column, width: span.width(), is_found: false })
       }
@@ -176,10 +167,7 @@ fn take_turn(
   }
 
   span = limits.spans[row][column]
-  if span.is_single() {
-    prove grid.is_filling(draft.values)
-    return none
-  }
+  if span.is_single() { return none }
 
   if span.width() < turn.width { return Turn { ..turn, width: span.width() } }
   if ties.connect(row, column_line, span.width(), proof_only(grid)) {
@@ -248,7 +236,6 @@ fn push_to_limit(
 
   span = limits.spans[row][column]
   relays.move(edit draft, row, column, end.of(span))
-  prove grid.is_filling(draft.values)
   stop = push(edit draft, row, column, end.of(span), searches: 4)
   prove grid.is_filling(draft.values)
   region = stop else return

@@ -82,8 +82,6 @@ fn Relays.try_again(edit self, lines: [Size], grid: Grid) {
   // Starting afresh keeps the list from filling the memory.
   if @candidates.size > 4 * grid.line_count() { self = Relays.new(grid) }
   for line in lines {
-    invariant @fit(grid)
-
     if not @is_hub(line) { @candidates.push(line) }
   }
 }

@@ -11,7 +11,6 @@ pub fn shift_in_rounds(edit draft: Draft) {
 
   loop {
     decreases left_to_pass(draft.surplus)
-    invariant has_evened_out(old draft, draft)
 
     if not shift_for_a_round(edit draft) { return }
   }
@@ -43,9 +42,6 @@ fn shift_for_a_round(edit draft: Draft) -> Bool {
     while draft.surplus[giver] > 0 {
       decreases left_to_pass(draft.surplus)
       invariant has_evened_out(old draft, draft) and tried.size == distances.size
-      invariant if has_shifted {
-        left_to_pass(draft.surplus) < left_to_pass((old draft).surplus)
-      }
 
       chain = next_chain(draft, distances, edit tried, giver) else break
       shift_along(edit draft, chain)
@@ -62,11 +58,6 @@ fn shift_along(edit draft: Draft, chain: [Size]) {
   claim left_to_pass(draft.surplus) < left_to_pass((old draft).surplus)
 
   draft.shift(chain)
-  spec first = chain[0]
-  spec last = chain[chain.size - 1]
-  prove draft.surplus == (old draft).surplus
-    .with_item_at(first, draft.surplus[first])
-    .with_item_at(last, draft.surplus[last])
 }
 
 // Returns how many steps each line is from one that's owed, or the number of lines if it can't
@@ -107,7 +98,6 @@ fn next_chain(draft: Draft, distances: [Size], edit tried: List<Size>, giver: Si
   var chain: List<Size> = [giver], line = giver
   while draft.surplus[line] >= 0 {
     decreases (untried(draft, tried), distances[line])
-    invariant tried.size == distances.size
     invariant every passed in chain[..chain.size - 1] { tried[passed] < draft.links[passed].size }
     invariant chain.size >= 1 and chain[0] == giver and chain[chain.size - 1] == line
     invariant draft.is_open_along(chain) and every at, passed in chain {

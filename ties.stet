@@ -62,7 +62,6 @@ fn Ties.first_tied_to(edit self, line: Size, grid: ProofOnly<Grid>) -> Size {
   var at = line
   while @parents[at] != at {
     decreases at
-    invariant @are_true_of(grid) and at <= line and are_tied(grid, line, at, @width)
 
     @parents[at] = @parents[@parents[at]]
     at = @parents[at]

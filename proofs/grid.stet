@@ -55,8 +55,6 @@ proof fn row_adds_last_cell(table: Table, cells: Table, width: Size, row: Int) {
 proof fn column_adds_last_cell(table: Table, cells: Table, width: Size, column: Int) {
   require is_table_in(table, cells, width) and 0 <= column < width
   claim column_sum(cells, column) == column_sum(table, column) + cells[table.size][column]
-
-  column_sum_by_index(cells, column)
 }
 
 // Says whether the last cell of each of a table's lines is its total, negated.

@@ -12,11 +12,6 @@ proof fn turn_is_replaced(before: [Turn], rest: [Turn], after: [Turn], turn: Tur
       + if next is some(again) { turns_left(again) } else { 0 }
   claim every other in before { other == turn or after.has(other) }
   claim if next is some(again) { after.has(again) }
-
-  permutation_sum(rest + [turn], before, other => turns_left(other))
-  if next is some(again) {
-    permutation_sum(after, rest + [again], other => turns_left(other))
-  }
 }
 
 proof fn ranges_stay_found(before: Limits, after: Limits, grid: Grid) {

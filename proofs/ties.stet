@@ -7,8 +7,6 @@ part of ties
 pub proof fn range_ties_lines(grid: Grid, row: Size, column: Size, span: Span) {
   require grid.is_range_of(row, column, span)
   claim are_tied(grid, row, grid.height() + column, span.high - span.low)
-
-  prove not grid.varies_by_at_most(row, column, span.high - span.low - 1)
 }
 
 // One cell of a filling is to move by one, which leaves a line with 1 to pass on and another owed.
@@ -94,10 +92,9 @@ proof fn carry_further(move: Move, region: Region, carried: [Cells], grid: Grid)
   spec height = grid.height()
   if region.has(move.taker(grid)) {
     spec cells = carried[move.taker(grid)]
-    prove every r in 0..height { surplus_of(grid, cells, r) == 0 }
-    prove every c in 0..grid.width() { surplus_of(grid, cells, height + c) == 0 }
     prove grid.is_filling(cells)
   } else {
+    // Some cell on the border has room, and the line beyond it joins the region.
     prove not move.is_stopped_by(region, grid)
     prove every r in 0..height {
       every c in 0..grid.width() {
@@ -112,7 +109,6 @@ proof fn carry_further(move: Move, region: Region, carried: [Cells], grid: Grid)
       spec larger = Region { side: :rows, has_line: region.has_line.with_item_at(to, true) }
       prove move.is_carried(carried[from], from, region, grid)
       spec cells = with_step(carried[from], grid, r, c, if region.has(r) { 1 } else { -1 })
-      prove move.is_carried(cells, to, larger, grid)
       prove every line in 0..carried.size {
         if region.has(line) { move.is_carried(carried[line], line, larger, grid) }
       }
@@ -134,7 +130,6 @@ proof fn unstopped_move_is_made(move: Move, grid: Grid) {
   spec has_line = range_list(0, grid.line_count()).map(line => line == giver)
   spec region = Region { side: :rows, has_line }
   spec cells = with_step(move.filling, grid, move.row, move.column, if move.is_up { 1 } else { -1 })
-  prove move.is_carried(cells, giver, region, grid)
   carry_further(move, region, has_line.map(_ => cells), grid)
 }
 
@@ -163,6 +158,8 @@ proof fn tied_cell_is_not_stopped(move: Move, region: Region, grid: Grid, span: 
     }
 
     stopped_cell_is_widest(region, grid, move.filling, move.row, move.column, narrower)
+
+    // That border runs between the cell's lines, so they couldn't be tied.
     prove region.is_narrow(grid, span.high - span.low - 1)
   }
 }
