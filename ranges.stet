@@ -169,8 +169,9 @@ fn take_turn(
   span = limits.spans[row][column]
   if span.is_single() { return none }
 
+  // Limits that have narrowed since the cell was queued may now be behind others.
   if span.width() < turn.width { return Turn { ..turn, width: span.width() } }
-  if ties.connect(row, column_line, span.width(), proof_only(grid)) {
+  if ties.has(row, column_line, span.width(), proof_only(grid)) {
     proof tied_limits_are_range(grid, draft.values, row, column, span)
     return none
   }
@@ -236,6 +237,8 @@ fn push_to_limit(
 
   span = limits.spans[row][column]
   relays.move(edit draft, row, column, end.of(span))
+
+  // Few cells are pushed, and they're the widest, so rounds soon pay for themselves.
   stop = push(edit draft, row, column, end.of(span), searches: 4)
   prove grid.is_filling(draft.values)
   region = stop else return

@@ -35,7 +35,7 @@ pub fn Ties.new(grid: Grid) -> Ties {
 }
 
 // Says whether two lines are known to be tied by cells of at least that width.
-pub fn Ties.connect(edit self, a: Size, b: Size, width: i128, grid: ProofOnly<Grid>) -> Bool {
+pub fn Ties.has(edit self, a: Size, b: Size, width: i128, grid: ProofOnly<Grid>) -> Bool {
   proved require @are_true_of(grid) and a < grid.line_count() and b < grid.line_count()
   claim @are_true_of(grid) and if result { are_tied(grid, a, b, width) }
 
