@@ -75,6 +75,18 @@ test "a total's clue that's refused names the total, and changes nothing" {
   expect puzzle == before
 }
 
+test "the grand total stays missing if its clue is refused" {
+  (clue, expected) = each(
+    (Clue.rounded(12, 5), "the figure for the grand total isn't a multiple of its step"),
+    (Clue.between(6, 4), "the bounds for the grand total are reversed"),
+    (Clue.known(-1), "the clue for the grand total is negative"),
+  )
+
+  var puzzle = Puzzle.of_size(2, 2)
+  expect refusal(edit puzzle, :grand, clue) is some(error) and message(error) == expected
+  expect puzzle.clue_for(:grand) == Clue.unknown
+}
+
 fn refusal(edit puzzle: Puzzle, total: Total, clue: Clue) -> InputError? {
   puzzle.set_total(total, clue) catch error { return error }
   none

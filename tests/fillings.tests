@@ -11,6 +11,17 @@ test "fillings come in dictionary order, and then stay finished" {
   expect fillings.next() is none
 }
 
+test "an iterator and its copy carry on with the puzzle as it was" {
+  var puzzle = Puzzle.new([2, 2], [2, 2])
+  var fillings = margins.fillings(puzzle)
+  expect fillings.next() == [[0, 2], [2, 0]]
+  twin = copy fillings
+  puzzle.set(0, 0, :known(2))
+  expect (take fillings).list() == [[[1, 1], [1, 1]], [[2, 0], [0, 2]]]
+  expect (take twin).list() == [[[1, 1], [1, 1]], [[2, 0], [0, 2]]]
+  expect margins.fillings(puzzle).list() == [[[2, 0], [0, 2]]]
+}
+
 test "there are as many semi-magic squares as the published counts say" {
   // These are from OEIS A000142, A000681 and A001500.
   (size, total, count) = each((5, 1, 120), (4, 2, 282), (4, 3, 2008))

@@ -16,6 +16,16 @@ test "a cell is forced by totals that its own row and column don't show" {
   expect "{solution.ranges[0]}" == "[1 to 5, 1 to 5, 3, 0]"
 }
 
+test "a long table is forced everywhere but in the two rows that can trade" {
+  var puzzle = Puzzle.new(List.filled(40, 1), [39, 1])
+  for row in 2..40 { puzzle.set(row, 1, :known(0)) }
+  solution = margins.solve(puzzle)
+  expect "{solution.ranges[..2]}" == "[[0 to 1, 0 to 1], [0 to 1, 0 to 1]]"
+  expect solution.forced
+    == List.filled_by(38, at => ForcedCell { row: at + 2, column: 0, value: 1 })
+  expect margins.fillings(puzzle).count() == 2
+}
+
 test "a table with no filling has no ranges" {
   expect margins.solve(Puzzle.new([1], [2])) fails Conflict { gap: 1, .. }
 }

@@ -90,6 +90,15 @@ test "the grand total can conflict with rows and columns together, with columns,
     == "the grand total must be 5, but the cells hold at most 0"
 }
 
+test "a row and a column can need more than the grand total allows, if they share little" {
+  var puzzle = Published.new([:known(5), :unknown], [:known(4), :unknown], :at_most(6)).puzzle()
+  puzzle.set(0, 0, :at_most(1))
+  expect conflict_of(puzzle)?.gap == 2
+  expect sentence(puzzle)
+    == "the grand total must be at most 6, but the cells hold at least 8"
+      + " if row 0 must add up to 5 and column 0 must add up to 4"
+}
+
 const largest = Int.max_value()
 
 test "a missing total is named if it would have to pass the largest Int" {
@@ -111,6 +120,16 @@ test "a missing total isn't named if its own cells keep it small" {
   expect conflict_of(puzzle)?.columns == [Size(1 - small)]
   for row in 0..3 { puzzle.set(row, 1 - small, :at_most(largest - 2)) }
   expect margins.fill(puzzle) fails Conflict { rows: [0, 1, 2], columns: [], gap: 3, .. }
+}
+
+test "a total that's at least 0 isn't missing, so it's named even if its cells keep it small" {
+  var puzzle = Published.new(List.filled(3, Clue.known(largest)), [:unknown, :unknown]).puzzle()
+  for row in 0..3 { puzzle.set(row, 0, :at_most(1)) }
+  expect margins.fill(puzzle) fails Conflict { rows: [0, 1, 2], columns: [1], .. }
+
+  puzzle.set_total(:column(0), :at_least(0))
+  expect margins.fill(puzzle) fails Conflict { rows: [0, 1, 2], columns: [0, 1], .. }
+  expect conflict_of(puzzle)?.gap == i128(largest)
 }
 
 test "the grand total's clue isn't cut off at the largest Int" {

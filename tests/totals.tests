@@ -97,6 +97,12 @@ test "a missing total is forced by the exact ones" {
   expect forced_totals(solution) == [(:column(2), 4), (:grand, 16)]
 }
 
+test "a table with no rows has every total forced to 0" {
+  puzzle = Published.new([], [fives(0), :unknown]).puzzle()
+  expect margins.fillings(puzzle).list() == [[]]
+  expect forced_totals(margins.solve(puzzle)) == [(:column(0), 0), (:column(1), 0), (:grand, 0)]
+}
+
 test "the grand total can be forced beyond the largest Int" {
   most = Int.max_value()
   solution = margins.solve(Puzzle.new([most, most], [most, most]))
@@ -210,6 +216,15 @@ test "a range with no upper limit says so, until the grand total gives it one" {
 
   puzzle.set_total(:grand, :at_most(6))
   expect margins.fillings(puzzle).list() == [[[2, 3], [1, 0]], [[3, 2], [0, 0]], [[3, 2], [0, 1]]]
+}
+
+test "a grand total's lower end is met with no more than it needs, also when a cell is chosen" {
+  puzzle = Published.new([:known(5), :unknown], [:known(3), :unknown], :at_least(7)).puzzle()
+  expect margins.fill(puzzle) == [[3, 2], [0, 2]]
+  totals = margins.solve(puzzle).totals
+  expect "{totals.rows[1]}, {totals.columns[1]}" == "2 or more, 4 or more"
+  expect margins.fill_with(puzzle, 0, 0, 0) == [[0, 5], [3, 0]]
+  expect margins.fill_with(puzzle, 0, 0, 4) is none
 }
 
 test "a range that ends at the largest Int is only unlimited if no clue names that end" {
