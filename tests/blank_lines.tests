@@ -3,9 +3,8 @@
 
 import margins { Clue, Conflict, Puzzle }
 import random
-import ./empty_lines { sparse }
-import ./published { misprinted }
-import ./total_conflicts { conflict_of, sentence }
+import ./kit/published { misprinted, sparse }
+import ./kit/reports { conflict_of, sentence }
 
 test "a blank column isn't named if no total for it would mend the table" {
   var puzzle = Puzzle.new([9, 1], [5, 0])

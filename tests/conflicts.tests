@@ -2,9 +2,9 @@
 
 import margins { Clue, Conflict, Puzzle, Side }
 import random
-import ./model { Problem, allows, cramped_problem, small_problem, splits }
-import ./published { Published }
-import ./total_conflicts { all_lines_conflict, gives_way }
+import ./kit/model { Problem, allows, cramped_problem, small_problem, splits }
+import ./kit/published { Published }
+import ./kit/reports { all_lines_conflict, gives_way }
 
 type Kind = grand_totals | one_line | several_lines
 

@@ -2,9 +2,8 @@
 
 import margins { Clue, Conflict, Puzzle }
 import random
-import ./model { clue_for }
-import ./published { Published, most, publish, true_table }
-import ./total_conflicts { checked_conflict, sentence }
+import ./kit/published { Published, most, sparse }
+import ./kit/reports { checked_conflict, sentence }
 
 test "empty rows are left out of the side that's too large" {
   puzzle = Puzzle.new([4, 0, 0, 3, 0], [2, 3])
@@ -119,33 +118,6 @@ test "a puzzle that can be filled still has answers for its empty lines" {
   puzzle = Puzzle.new([3, 0], [0, 3])
   expect margins.fillings(puzzle).list() == [[[0, 3], [0, 0]]]
   expect margins.solve(puzzle).forced.size == 4
-}
-
-// Publishes a table in which about half of the lines hold nothing, and mistypes one of its totals.
-pub fn sparse(edit rng: random.Rng) -> Published {
-  (height, width) = (1 + rng.below(5), 1 + rng.below(5))
-  var table = true_table(edit rng, height, width, 3)
-  for edit values in table {
-    if rng.below(2) == 0 { values = List.filled(width, 0) }
-  }
-
-  for column in 0..width {
-    if rng.below(2) == 0 { continue }
-    for edit values in table { values[column] = 0 }
-  }
-
-  var published = publish(table, width, value => {
-    if rng.below(2) == 0 { :known(value) } else { clue_for(edit rng, value, 2) }
-  })
-
-  mistyped = Clue.known(rng.below(12))
-  match rng.below(3) {
-    0 => published.rows[rng.below(height)] = mistyped
-    1 => published.columns[rng.below(width)] = mistyped
-    else => published.grand = mistyped
-  }
-
-  published
 }
 
 test "a sparse table's conflict is exact, and the same from every call" (seed: u32) {

@@ -1,6 +1,6 @@
 import margins { Conflict, Puzzle }
 import random
-import ./model { Problem, allows, small_problem, solvable }
+import ./kit/model { Problem, allows, small_problem, solvable }
 
 test "a table is filled even where the first guess has to be undone" {
   var puzzle = Puzzle.new([1, 1, 1], [1, 1, 1])

@@ -1,6 +1,6 @@
 import margins { Conflict, Puzzle, Table }
 import random
-import ./model { small_problem, solvable }
+import ./kit/model { small_problem, solvable }
 
 test "fillings come in dictionary order, and then stay finished" {
   var fillings = margins.fillings(Puzzle.new([2, 2], [2, 2]))

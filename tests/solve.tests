@@ -1,6 +1,6 @@
 import margins { Clue, Conflict, ForcedCell, Puzzle, Range }
 import random
-import ./model { small_problem, solvable }
+import ./kit/model { small_problem, solvable }
 
 test "a cell is forced by totals that its own row and column don't show" {
   // The two-by-two corners can each move freely, but the cell that joins them can't.

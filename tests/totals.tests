@@ -2,8 +2,10 @@
 
 import margins { Clue, Conflict, ForcedCell, ForcedTotal, Puzzle, Solution, SumRange, Table, Total }
 import random
-import ./model { clue_for, round }
-import ./published { Published, grand_sum, is_given, publish, small_published, sum_of, true_table }
+import ./kit/model { clue_for, round }
+import ./kit/published {
+  Published, grand_sum, is_given, publish, small_published, sum_of, true_table,
+}
 
 test "the fillings are those that keep every total within its clue, in dictionary order" (
   seed: u32,

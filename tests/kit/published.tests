@@ -3,7 +3,7 @@
 
 import margins { Clue, Puzzle, Table, Total }
 import random
-import ./model { allows, clue_for }
+import ./model { allows, clue_for, cramped_problem }
 
 pub data Published {
   rows: List<Clue>,
@@ -177,4 +177,48 @@ pub fn small_published(edit rng: random.Rng, has_grand_total: Bool = true) -> Pu
 
     if mixes <= 2000 { return published }
   }
+}
+
+// Returns a table with narrow bounds, some of whose totals have been loosened.
+pub fn cramped(edit rng: random.Rng) -> Published {
+  problem = cramped_problem(edit rng)
+  rows = problem.row_totals.map(total => loosened(edit rng, total))
+  columns = problem.column_totals.map(total => loosened(edit rng, total))
+  Published { rows, columns, cells: problem.clues }
+}
+
+fn loosened(edit rng: random.Rng, total: Int) -> Clue {
+  match rng.below(8) {
+    0 => clue_for(edit rng, total, 1)
+    1 => :between(total, total + 1)
+    2 => :between(max(total - 1, 0), total)
+    else => :known(total)
+  }
+}
+
+// Publishes a table in which about half of the lines hold nothing, and mistypes one of its totals.
+pub fn sparse(edit rng: random.Rng) -> Published {
+  (height, width) = (1 + rng.below(5), 1 + rng.below(5))
+  var table = true_table(edit rng, height, width, 3)
+  for edit values in table {
+    if rng.below(2) == 0 { values = List.filled(width, 0) }
+  }
+
+  for column in 0..width {
+    if rng.below(2) == 0 { continue }
+    for edit values in table { values[column] = 0 }
+  }
+
+  var published = publish(table, width, value => {
+    if rng.below(2) == 0 { :known(value) } else { clue_for(edit rng, value, 2) }
+  })
+
+  mistyped = Clue.known(rng.below(12))
+  match rng.below(3) {
+    0 => published.rows[rng.below(height)] = mistyped
+    1 => published.columns[rng.below(width)] = mistyped
+    else => published.grand = mistyped
+  }
+
+  published
 }
