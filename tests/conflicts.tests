@@ -1,12 +1,12 @@
-// Checks all that a conflict says against a brute-force search.
+// Checks all that a conflict says, for tables that are drawn in every way.
 
 import margins { Clue, Conflict, Puzzle, Side }
 import random
-import ./kit/model { Problem, allows, cramped_problem, small_problem, splits }
-import ./kit/published { Published }
-import ./kit/reports { all_lines_conflict, gives_way }
-
-type Kind = grand_totals | one_line | several_lines
+import ./kit/model { Problem, cramped_problem, small_problem, splits }
+import ./kit/published { Published, cramped, least, misprinted, sparse }
+import ./kit/reports {
+  Kind, blamed_clues, checked_conflict, conflict_of, end_of, sentence, simplest_kind,
+}
 
 fn as_published(problem: Problem) -> Published {
   Published {
@@ -16,151 +16,92 @@ fn as_published(problem: Problem) -> Published {
   }
 }
 
-// Says whether a problem has blank lines, and has this conflict when their totals are missing.
-fn ignores_blank_lines(problem: Problem, conflict: Conflict) -> Bool {
-  loosened = as_published(problem).without_blank_totals()
-  _ = margins.fill(loosened.puzzle()) catch Conflict(other) {
-    return other == conflict and loosened != as_published(problem)
+test "a conflict is of the simplest kind, and its figures and sentence are exact" (seed: u32) {
+  var rng = random.new(seed)
+  for _ in 0..5 {
+    _ = checked_conflict(cramped(edit rng))
+    _ = checked_conflict(misprinted(edit rng, rng.below(5), rng.below(5)))
+    _ = checked_conflict(sparse(edit rng))
   }
-
-  false
 }
 
-// Returns the clues whose simplest conflict is to be reported.
-fn blamed(problem: Problem) -> Published {
-  published = as_published(problem)
-  if gives_way(published) { published.without_blank_totals() } else { published }
-}
-
-// Returns the rows and the columns to name, if the grand totals' difference is to be reported.
-fn differing_lines(problem: Problem) -> (List<Size>, List<Size>)? {
-  all_lines_conflict(blamed(problem))
-}
-
-// Returns the kind of conflict that's to be reported, for a problem that has no filling.
-fn simplest_kind(problem: Problem) -> Kind {
-  if differing_lines(problem) is not none { return :grand_totals }
-  clues = blamed(problem)
-  for (view, totals) in [(problem, clues.rows), (problem.transposed(), clues.columns)] {
-    for row, total in view.row_totals {
-      if totals[row] != :unknown and splits(total, view.clues[row]).is_empty() { return :one_line }
+test "the drawn tables have every kind of conflict, with totals that aren't exact" {
+  var rng = random.new(1), counts = Map<Kind, Int>()
+  for _ in 0..2000 {
+    published = cramped(edit rng)
+    conflict = checked_conflict(published) else continue
+    if not (conflict.are_rows_exact and conflict.are_columns_exact) {
+      counts.increment(simplest_kind(published))
     }
   }
 
-  :several_lines
+  expect counts.size == 3 and counts.values().all(count => count >= 10)
 }
 
-// No total in these problems comes near 100, so that stands for a cell with no upper bound.
-fn values_of(clue: Clue) -> List<Int> {
-  List.filled_by(101, value => Int(value)).filter(value => allows(clue, value))
+// Says whether a table has blank lines, and has this conflict when their totals are missing.
+fn ignores_blank_lines(published: Published, conflict: Conflict) -> Bool {
+  loosened = published.without_blank_totals()
+  loosened != published and conflict_of(loosened.puzzle()) == conflict
 }
 
-fn least_held(problem: Problem, columns: [Size]) -> Int {
-  problem.clues.sum(clues => columns.sum(column => values_of(clues[column])[0]))
-}
-
-// Returns the most that some columns can hold while some rows meet their totals, or none if those
-// rows can't.
-fn most_held(problem: Problem, columns: [Size], rows: [Size]) -> Int? {
+// Returns the most that some columns can hold while some rows meet their exact totals, by trying
+// every way to fill those rows.
+fn most_held(published: Published, columns: [Size], rows: [Size]) -> Int {
   var most = 0
-  for row, clues in problem.clues {
+  for row, clues in published.cells {
     if rows.has(row) {
-      ways = splits(problem.row_totals[row], clues)
-      most += try ways.map(way => columns.sum(column => way[column])).max()
+      held = splits(least(published.rows[row]), clues).map(way => columns.sum(at => way[at]))
+      most += held.max() else panic("each line can be met by itself")
     } else {
-      for column in columns { most += try values_of(clues[column]).max() }
+      most += columns.sum(column => end_of(clues[column], false))
     }
   }
 
   most
 }
 
-// One side of a conflict. In `view`, its lines are the columns.
-type Party { noun: Text, lines: List<Size>, view: Problem }
-
-fn Party.total(self) -> Int { @lines.sum(line => @view.column_totals[line]) }
-
-// Adds up one end of the clue of each cell that's in this side's lines, and not in the other's.
-fn Party.sum_outside(self, other: Party, end: fn([Int]) -> Int) -> Int {
-  var sum = 0
-  for across, clues in @view.clues {
-    if not other.lines.has(across) { sum += @lines.sum(line => end(values_of(clues[line]))) }
+// The table's totals have to be exact. A sentence's limit misses its first figure by the gap, so
+// it's reached if the nearest that the cells can come misses that figure by as much.
+fn expect_limit_is_reached(published: Published, conflict: Conflict) {
+  // In `view`, the columns are the side that's too large.
+  (view, rows, columns) = match conflict.too_large {
+    :rows => (published.transposed(), conflict.columns, conflict.rows)
+    :columns => (published, conflict.rows, conflict.columns)
   }
 
-  sum
-}
-
-fn Party.demand(self) -> Text {
-  var names = @lines.map(line => "{line}")
-  last = names.pop() else panic("a sentence doesn't mention a side with no lines")
-  subject = if names.is_empty() {
-    "{@noun} {last}"
-  } else {
-    "{@noun}s {names.join(", ")} and {last}"
-  }
-
-  "{subject} must add up to {@total()}"
-}
-
-fn expect_true_report(problem: Problem, conflict: Conflict) {
-  rows = Party { noun: "row", lines: conflict.rows, view: problem.transposed() }
-  columns = Party { noun: "column", lines: conflict.columns, view: problem }
-  expect conflict.row_total == rows.total() and conflict.column_total == columns.total()
-  for party in [rows, columns] { expect party.lines == Set.of(party.lines).keys().sorted() }
-
-  kind = simplest_kind(problem)
-  line_count = rows.lines.size + columns.lines.size
-  match kind {
-    :grand_totals => expect differing_lines(problem) == (rows.lines, columns.lines)
-    :one_line => expect line_count == 1
-    :several_lines => expect line_count > 1
-  }
-
-  (larger, other) = if conflict.too_large is :rows { (rows, columns) } else { (columns, rows) }
-  if larger.lines.is_empty() {
-    least = least_held(other.view, other.lines)
-    expect conflict.gap == least - other.total()
-    expect "{conflict}" == "{other.demand()}, but the cells there hold at least {least}"
+  if columns.is_empty() {
+    least_held = rows.sum(row => view.cells[row].sum(clue => least(clue)))
+    expect conflict.gap == least_held - rows.sum(row => least(view.rows[row]))
     return
   }
 
-  // If the grand totals differ or some totals are missing, the limit only goes by the cells that
-  // the two sides don't share.
-  most = if kind is :grand_totals or ignores_blank_lines(problem, conflict) {
-    other.total()
-      + larger.sum_outside(other, values => values[values.size - 1])
-      - other.sum_outside(larger, values => values[0])
-  } else {
-    most_held(larger.view, larger.lines, other.lines) else panic("each line can be met by itself")
-  }
+  // If the rows' sum isn't the columns' sum, or some totals are taken as missing, the cells' clues
+  // may allow less than the limit.
+  if simplest_kind(blamed_clues(published)) is :all_lines { return }
+  if ignores_blank_lines(published, conflict) { return }
 
-  condition = if other.lines.is_empty() { "" } else { " if {other.demand()}" }
-  expect conflict.gap == larger.total() - most
-  expect "{conflict}" == "{larger.demand()}, but the cells there hold at most {most}{condition}"
+  needed = columns.sum(column => least(view.columns[column]))
+  expect conflict.gap == needed - most_held(view, columns, rows)
 }
 
-fn conflict_of(problem: Problem) -> Conflict? {
-  table = margins.fill(problem.puzzle()) catch Conflict(conflict) { return conflict }
-  expect problem.is_filled_by(table)
-  none
-}
-
-test "a conflict is of the simplest kind, and its figures and sentence are exact" (seed: u32) {
+test "with exact totals, a conflict is right too, and its limit can be reached" (seed: u32) {
   var rng = random.new(seed)
   for _ in 0..5 {
     for problem in [small_problem(edit rng), cramped_problem(edit rng)] {
-      if conflict_of(problem) is some(conflict) { expect_true_report(problem, conflict) }
+      published = as_published(problem)
+      conflict = checked_conflict(published) else continue
+      expect_limit_is_reached(published, conflict)
     }
   }
 }
 
-test "the drawn problems have every kind of conflict, on both sides" {
+test "the drawn tables have every kind of conflict on both sides, with exact totals" {
   var rng = random.new(1), counts = Map<(Kind, Side), Int>()
   for _ in 0..500 {
-    problem = cramped_problem(edit rng)
-    conflict = conflict_of(problem) else continue
-    expect_true_report(problem, conflict)
-    counts.increment((simplest_kind(problem), conflict.too_large))
+    published = as_published(cramped_problem(edit rng))
+    conflict = checked_conflict(published) else continue
+    expect_limit_is_reached(published, conflict)
+    counts.increment((simplest_kind(blamed_clues(published)), conflict.too_large))
   }
 
   expect counts.size == 6 and counts.values().all(count => count >= 10)
@@ -169,20 +110,16 @@ test "the drawn problems have every kind of conflict, on both sides" {
 test "every call reports the same conflict" (seed: u32) {
   var rng = random.new(seed)
   for _ in 0..5 {
-    problem = cramped_problem(edit rng)
-    expected = conflict_of(problem) else continue
-    puzzle = problem.puzzle()
-    var reported = List<Conflict>()
-    _ = margins.solve(puzzle) catch conflict { reported.push(conflict) }
-    _ = margins.fill_with(puzzle, 0, 0, 0) catch conflict { reported.push(conflict) }
-    _ = margins.fillings(puzzle) catch conflict { reported.push(conflict) }
-    expect reported == [expected, expected, expected]
+    for published in [as_published(cramped_problem(edit rng)), sparse(edit rng)] {
+      expected = checked_conflict(published) else continue
+      puzzle = published.puzzle()
+      var reported = List<Conflict>()
+      _ = margins.solve(puzzle) catch conflict { reported.push(conflict) }
+      _ = margins.fill_with(puzzle, 0, 0, 0) catch conflict { reported.push(conflict) }
+      _ = margins.fillings(puzzle) catch conflict { reported.push(conflict) }
+      expect reported == [expected, expected, expected]
+    }
   }
-}
-
-fn sentence(puzzle: Puzzle) -> Text {
-  _ = margins.fill(puzzle) catch conflict { return "{conflict}" }
-  "no conflict"
 }
 
 test "a sentence is right for a table with no cells" {

@@ -120,20 +120,6 @@ test "a puzzle that can be filled still has answers for its empty lines" {
   expect margins.solve(puzzle).forced.size == 4
 }
 
-test "a sparse table's conflict is exact, and the same from every call" (seed: u32) {
-  var rng = random.new(seed)
-  for _ in 0..5 {
-    published = sparse(edit rng)
-    expected = checked_conflict(published) else continue
-    puzzle = published.puzzle()
-    var reported = List<Conflict>()
-    _ = margins.solve(puzzle) catch conflict { reported.push(conflict) }
-    _ = margins.fill_with(puzzle, 0, 0, 0) catch conflict { reported.push(conflict) }
-    _ = margins.fillings(puzzle) catch conflict { reported.push(conflict) }
-    expect reported == [expected, expected, expected]
-  }
-}
-
 test "the sparse tables need empty rows and columns, with the grand total and without" {
   var rng = random.new(1), counts = Map<(Text, Bool), Int>()
   for _ in 0..2000 {

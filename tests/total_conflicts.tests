@@ -3,8 +3,8 @@
 import margins { Clue, Conflict, Puzzle }
 import random
 import ./kit/model { clue_for }
-import ./kit/published { Published, cramped, grand_sum, least, misprinted, small_published }
-import ./kit/reports { Kind, checked_conflict, conflict_of, end_of, sentence, simplest_kind }
+import ./kit/published { Published, grand_sum, least, small_published }
+import ./kit/reports { checked_conflict, conflict_of, end_of, sentence }
 
 test "a conflict takes the nearest ends of rounded totals, and leaves out a missing one" {
   (ten, five) = (Clue.rounded(10, 5), Clue.rounded(5, 5))
@@ -132,27 +132,6 @@ test "the grand total's clue isn't cut off at the largest Int" {
   expect conflict_of(puzzle) is none
   puzzle.set_total(:grand, :at_most(largest))
   expect conflict_of(puzzle)?.gap == 3
-}
-
-test "a conflict is of the simplest kind, and its figures and sentence are exact" (seed: u32) {
-  var rng = random.new(seed)
-  for _ in 0..5 {
-    _ = checked_conflict(cramped(edit rng))
-    _ = checked_conflict(misprinted(edit rng, rng.below(5), rng.below(5)))
-  }
-}
-
-test "the drawn tables have every kind of conflict, with totals that aren't exact" {
-  var rng = random.new(1), counts = Map<Kind, Int>()
-  for _ in 0..2000 {
-    published = cramped(edit rng)
-    conflict = checked_conflict(published) else continue
-    if not (conflict.are_rows_exact and conflict.are_columns_exact) {
-      counts.increment(simplest_kind(published))
-    }
-  }
-
-  expect counts.size == 3 and counts.values().all(count => count >= 10)
 }
 
 test "the grand total's gap is the distance to the nearest one that's possible" (seed: u32) {

@@ -14,12 +14,6 @@ pub fn Problem.puzzle(self) -> Puzzle {
   puzzle
 }
 
-// Returns the same problem with its rows and columns swapped.
-pub fn Problem.transposed(self) -> Problem {
-  clues = List.filled_by(@column_totals.size, column => @clues.map(in_row => in_row[column]))
-  Problem { row_totals: @column_totals, column_totals: @row_totals, clues }
-}
-
 pub fn allows(clue: Clue, value: Int) -> Bool {
   value >= 0 and match clue {
     :unknown => true

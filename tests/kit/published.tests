@@ -39,6 +39,12 @@ pub fn Published.puzzle(self) -> Puzzle {
   puzzle
 }
 
+// Returns the same table with its rows and columns swapped.
+pub fn Published.transposed(self) -> Published {
+  cells = List.filled_by(@columns.size, column => @cells.map(in_row => in_row[column]))
+  Published { rows: @columns, columns: @rows, cells, grand: @grand }
+}
+
 pub fn grand_sum(table: Table) -> Int { table.sum(values => values.sum()) }
 
 pub fn sum_of(table: Table, total: Total) -> Int {

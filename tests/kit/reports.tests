@@ -102,7 +102,7 @@ fn gap_between(published: Published, rows: Party, columns: Party) -> Int {
 
 // Returns the rows and the columns to name if all of one sort need more than all of the other can
 // hold, unless the sentence would then give a negative limit.
-pub fn all_lines_conflict(published: Published) -> (List<Size>, List<Size>)? {
+fn all_lines_conflict(published: Published) -> (List<Size>, List<Size>)? {
   if not differ(published.rows, published.columns) { return none }
   are_rows_large =
     published.rows.sum(clue => least(clue)) > published.columns.sum(clue => end_of(clue, false))
@@ -143,10 +143,15 @@ pub fn simplest_kind(published: Published) -> Kind {
 }
 
 // Says whether the simplest conflict names a blank line, and so gives way to one that doesn't.
-pub fn gives_way(published: Published) -> Bool {
+fn gives_way(published: Published) -> Bool {
   (rows, columns) = (all_lines_conflict(published) else first_misfit(published)) else return false
   published.has_blank_among(rows, columns)
     and conflict_of(published.without_blank_totals().puzzle()) is not none
+}
+
+// Returns the clues whose simplest conflict is to be reported.
+pub fn blamed_clues(published: Published) -> Published {
+  if gives_way(published) { published.without_blank_totals() } else { published }
 }
 
 fn grand_sentence(clue: Clue, rows: Party, columns: Party, gap: Int) -> Text {
@@ -171,6 +176,7 @@ fn expect_true_report(published: Published, conflict: Conflict) {
   columns = Party.new("column", conflict.columns, published.columns, are_columns_large)
   expect conflict.row_total == rows.sum() and conflict.column_total == columns.sum()
   expect conflict.gap == gap_between(published, rows, columns)
+  for party in [rows, columns] { expect party.lines == Set.of(party.lines).keys().sorted() }
 
   named = rows.clues + columns.clues
   expect not named.has(:unknown)
@@ -193,7 +199,7 @@ fn expect_true_report(published: Published, conflict: Conflict) {
   }
 
   expect otherwise == conflict
-  blamed = if gives_way(published) { published.without_blank_totals() } else { published }
+  blamed = blamed_clues(published)
   expect conflict_of(blamed.puzzle()) == conflict
   match simplest_kind(blamed) {
     :all_lines => expect all_lines_conflict(blamed) == (conflict.rows, conflict.columns)
