@@ -3,7 +3,7 @@
 
 import margins { Clue, Conflict, Puzzle }
 import random
-import ./kit/published { misprinted, sparse }
+import ./kit/draws { misprinted, sparse }
 import ./kit/reports { conflict_of, sentence }
 
 test "a blank column isn't named if no total for it would mend the table" {

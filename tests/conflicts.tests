@@ -2,18 +2,10 @@
 
 import margins { Clue, Conflict, Puzzle, Side }
 import random
-import ./kit/model { Problem, cramped_problem, small_problem, splits }
-import ./kit/published { Published, cramped, least, misprinted, sparse }
+import ./kit/draws { cramped, cramped_exact, misprinted, small_exact, sparse }
+import ./kit/model { Published, least, splits }
 import ./kit/reports {
   Kind, blamed_clues, checked_conflict, conflict_of, end_of, sentence, simplest_kind,
-}
-
-fn as_published(problem: Problem) -> Published {
-  Published {
-    rows: problem.row_totals.map(total => Clue.known(total)),
-    columns: problem.column_totals.map(total => Clue.known(total)),
-    cells: problem.clues,
-  }
 }
 
 test "a conflict is of the simplest kind, and its figures and sentence are exact" (seed: u32) {
@@ -87,8 +79,7 @@ fn expect_limit_is_reached(published: Published, conflict: Conflict) {
 test "with exact totals, a conflict is right too, and its limit can be reached" (seed: u32) {
   var rng = random.new(seed)
   for _ in 0..5 {
-    for problem in [small_problem(edit rng), cramped_problem(edit rng)] {
-      published = as_published(problem)
+    for published in [small_exact(edit rng), cramped_exact(edit rng)] {
       conflict = checked_conflict(published) else continue
       expect_limit_is_reached(published, conflict)
     }
@@ -98,7 +89,7 @@ test "with exact totals, a conflict is right too, and its limit can be reached" 
 test "the drawn tables have every kind of conflict on both sides, with exact totals" {
   var rng = random.new(1), counts = Map<(Kind, Side), Int>()
   for _ in 0..500 {
-    published = as_published(cramped_problem(edit rng))
+    published = cramped_exact(edit rng)
     conflict = checked_conflict(published) else continue
     expect_limit_is_reached(published, conflict)
     counts.increment((simplest_kind(blamed_clues(published)), conflict.too_large))
@@ -110,7 +101,7 @@ test "the drawn tables have every kind of conflict on both sides, with exact tot
 test "every call reports the same conflict" (seed: u32) {
   var rng = random.new(seed)
   for _ in 0..5 {
-    for published in [as_published(cramped_problem(edit rng)), sparse(edit rng)] {
+    for published in [cramped_exact(edit rng), sparse(edit rng)] {
       expected = checked_conflict(published) else continue
       puzzle = published.puzzle()
       var reported = List<Conflict>()

@@ -2,7 +2,8 @@
 
 import margins { Clue, Conflict, Puzzle }
 import random
-import ./kit/published { Published, most, sparse }
+import ./kit/draws { sparse }
+import ./kit/model { Published, most }
 import ./kit/reports { checked_conflict, sentence }
 
 test "empty rows are left out of the side that's too large" {

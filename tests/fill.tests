@@ -1,6 +1,7 @@
 import margins { Conflict, Puzzle }
 import random
-import ./kit/model { Problem, allows, small_problem, solvable }
+import ./kit/draws { small_exact, solvable }
+import ./kit/model { Published, allows, least }
 
 test "a table is filled even where the first guess has to be undone" {
   var puzzle = Puzzle.new([1, 1, 1], [1, 1, 1])
@@ -40,12 +41,16 @@ test "a conflict among a few lines names just those" {
   expect false
 }
 
-// Says whether the named lines can all meet their totals, by trying every value in their cells.
-fn can_reconcile(problem: Problem, conflict: Conflict) -> Bool {
+// Says whether the named lines can all meet their exact totals, by trying every value in their
+// cells.
+fn can_reconcile(published: Published, conflict: Conflict) -> Bool {
+  row_totals = published.rows.map(total => least(total))
+  column_totals = published.columns.map(total => least(total))
+  largest = max(row_totals.sum(), column_totals.sum())
+
   // The totals that are left to meet, for each way to fill the cells so far.
-  var states = Set.of([(problem.row_totals, problem.column_totals)])
-  largest = max(problem.row_totals.sum(), problem.column_totals.sum())
-  for row, clues in problem.clues {
+  var states = Set.of([(row_totals, column_totals)])
+  for row, clues in published.cells {
     for column, clue in clues {
       in_row = conflict.rows.has(row)
       in_column = conflict.columns.has(column)
@@ -70,28 +75,28 @@ fn can_reconcile(problem: Problem, conflict: Conflict) -> Bool {
   })
 }
 
-test "a small problem gets a valid filling, or else lines that can't be reconciled" (seed: u32) {
+test "a small table gets a valid filling, or else lines that can't be reconciled" (seed: u32) {
   var rng = random.new(seed)
   for _ in 0..10 {
-    problem = small_problem(edit rng)
-    puzzle = problem.puzzle()
+    published = small_exact(edit rng)
+    puzzle = published.puzzle()
     table = margins.fill(puzzle) catch conflict {
-      expect problem.all_fillings().is_empty()
-      expect not can_reconcile(problem, conflict)
-      expect conflict.row_total == conflict.rows.sum(row => problem.row_totals[row])
-      expect conflict.column_total == conflict.columns.sum(at => problem.column_totals[at])
+      expect published.fillings().is_empty()
+      expect not can_reconcile(published, conflict)
+      expect conflict.row_total == conflict.rows.sum(row => least(published.rows[row]))
+      expect conflict.column_total == conflict.columns.sum(at => least(published.columns[at]))
       expect conflict.rows.is_sorted() and conflict.columns.is_sorted()
       continue
     }
 
-    expect problem.is_filled_by(table)
+    expect published.is_filled_by(table)
   }
 }
 
-test "a larger problem that was made from a table is always filled" (seed: u32) {
+test "a larger puzzle that was made from a table is always filled" (seed: u32) {
   var rng = random.new(seed)
-  problem = solvable(edit rng, rng.below(20), rng.below(20), each(1, 1 << 55))
-  expect problem.is_filled_by(margins.fill(problem.puzzle()))
+  published = solvable(edit rng, rng.below(20), rng.below(20), each(1, 1 << 55))
+  expect published.is_filled_by(margins.fill(published.puzzle()))
 }
 
 test "the same conflict is named by its small side when rows and columns are swapped" {

@@ -1,6 +1,6 @@
 import margins { Conflict, Puzzle, Table }
 import random
-import ./kit/model { small_problem, solvable }
+import ./kit/draws { small_exact, solvable }
 
 test "fillings come in dictionary order, and then stay finished" {
   var fillings = margins.fillings(Puzzle.new([2, 2], [2, 2]))
@@ -48,22 +48,22 @@ test "a table with no filling is reported, whatever is asked of it" {
 test "every filling is listed, and none twice" (seed: u32) {
   var rng = random.new(seed)
   for _ in 0..10 {
-    problem = small_problem(edit rng)
-    expected = problem.all_fillings()
-    if not expected.is_empty() { expect margins.fillings(problem.puzzle()).list() == expected }
+    published = small_exact(edit rng)
+    expected = published.fillings()
+    if not expected.is_empty() {
+      expect margins.fillings(published.puzzle()).list() == expected
+    }
   }
 }
 
-test "the first fillings of a larger problem are valid, and each is later than the last" (
-  seed: u32,
-) {
+test "the first fillings of a larger table are valid, and each is later than the last" (seed: u32) {
   var rng = random.new(seed)
-  problem = solvable(edit rng, 1 + rng.below(8), 1 + rng.below(8), each(1, 1 << 55))
-  var fillings = margins.fillings(problem.puzzle())
+  published = solvable(edit rng, 1 + rng.below(8), 1 + rng.below(8), each(1, 1 << 55))
+  var fillings = margins.fillings(published.puzzle())
   var last: Table = []
   for _ in 0..20 {
     table = fillings.next() else break
-    expect problem.is_filled_by(table) and last < table
+    expect published.is_filled_by(table) and last < table
     last = table
   }
 
@@ -72,15 +72,15 @@ test "the first fillings of a larger problem are valid, and each is later than t
 
 test "a cell can be given just the values in its range" (seed: u32) {
   var rng = random.new(seed)
-  problem = solvable(edit rng, 1 + rng.below(6), 1 + rng.below(6), each(3, 1 << 55))
-  puzzle = problem.puzzle()
+  published = solvable(edit rng, 1 + rng.below(6), 1 + rng.below(6), each(3, 1 << 55))
+  puzzle = published.puzzle()
   for row, ranges in margins.solve(puzzle).ranges {
     for column, range in ranges {
       expect margins.fill_with(puzzle, row, column, range.low - 1) is none
       expect margins.fill_with(puzzle, row, column, range.high + 1) is none
       for value in [range.low, (range.low + range.high) / 2, range.high] {
         expect margins.fill_with(puzzle, row, column, value) is some(table)
-          and problem.is_filled_by(table)
+          and published.is_filled_by(table)
           and table[row][column] == value
       }
     }

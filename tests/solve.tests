@@ -1,6 +1,7 @@
 import margins { Clue, Conflict, ForcedCell, Puzzle, Range }
 import random
-import ./kit/model { small_problem, solvable }
+import ./kit/draws { small_exact, solvable, true_table }
+import ./kit/model { column_sums, is_given, row_sums }
 
 test "a cell is forced by totals that its own row and column don't show" {
   // The two-by-two corners can each move freely, but the cell that joins them can't.
@@ -36,32 +37,21 @@ test "a range can span every Int from 0 up" {
   expect margins.solve(Puzzle.new([most, most], [most, most])).ranges == [[all, all], [all, all]]
 }
 
-fn is_given(clue: Clue) -> Bool {
-  match clue {
-    :known(_) => true
-    :at_most(most) => most == 0
-    :between(least, most) => least == most
-    :at_least(least) => least == Int.max_value()
-    :rounded(figure, step) => step == 1 or (figure == 0 and step == 2)
-    :unknown => false
-  }
-}
-
 test "a cell whose clue allows one Int counts as given, and any other can be forced" {
   most = Int.max_value()
-  (clue, value) = each(
-    (Clue.between(3, 3), 3),
-    (Clue.between(3, 4), 3),
-    (Clue.at_most(0), 0),
-    (Clue.rounded(7, 1), 7),
-    (Clue.rounded(6, 2), 6),
-    (Clue.at_least(most), most),
-    (Clue.at_least(most - 1), most),
+  (clue, value, is_forced) = each(
+    (Clue.between(3, 3), 3, false),
+    (Clue.between(3, 4), 3, true),
+    (Clue.at_most(0), 0, false),
+    (Clue.rounded(7, 1), 7, false),
+    (Clue.rounded(6, 2), 6, true),
+    (Clue.at_least(most), most, false),
+    (Clue.at_least(most - 1), most, true),
   )
 
   var puzzle = Puzzle.new([value], [value])
   puzzle.set(0, 0, clue)
-  expect margins.solve(puzzle).forced.is_empty() == is_given(clue)
+  expect margins.solve(puzzle).forced.is_empty() == not is_forced
 }
 
 test "the README's example gives the answers that it shows" {
@@ -77,21 +67,21 @@ test "the README's example gives the answers that it shows" {
 
 test "the same puzzle always gives the same filling" (seed: u32) {
   var rng = random.new(seed)
-  problem = solvable(edit rng, rng.below(8), rng.below(8), 9)
-  expect margins.solve(problem.puzzle()).filling == margins.fill(problem.puzzle())
+  published = solvable(edit rng, rng.below(8), rng.below(8), 9)
+  expect margins.solve(published.puzzle()).filling == margins.fill(published.puzzle())
 }
 
 test "ranges and forced cells agree with a list of every filling" (seed: u32) {
   var rng = random.new(seed)
   for _ in 0..10 {
-    problem = small_problem(edit rng)
-    fillings = problem.all_fillings()
+    published = small_exact(edit rng)
+    fillings = published.fillings()
     if fillings.is_empty() { continue }
 
-    solution = margins.solve(problem.puzzle())
+    solution = margins.solve(published.puzzle())
     expect fillings.has(solution.filling)
     var forced = List<ForcedCell>()
-    for row, clues in problem.clues {
+    for row, clues in published.cells {
       for column, clue in clues {
         values = fillings.map(table => table[row][column]).sorted()
         range = Range { low: values[0], high: values[values.size - 1] }
@@ -108,11 +98,12 @@ test "ranges and forced cells agree with a list of every filling" (seed: u32) {
 
 test "with no clues, the ranges are the Fréchet bounds" (seed: u32) {
   var rng = random.new(seed)
-  problem = solvable(edit rng, 1 + rng.below(8), 1 + rng.below(8), each(3, 1 << 55))
-  ranges = margins.solve(Puzzle.new(problem.row_totals, problem.column_totals)).ranges
-  for row, row_total in problem.row_totals {
-    for column, column_total in problem.column_totals {
-      low = max(0, row_total + column_total - problem.row_totals.sum())
+  table = true_table(edit rng, 1 + rng.below(8), 1 + rng.below(8), each(3, 1 << 55))
+  (row_totals, column_totals) = (row_sums(table), column_sums(table, table[0].size))
+  ranges = margins.solve(Puzzle.new(row_totals, column_totals)).ranges
+  for row, row_total in row_totals {
+    for column, column_total in column_totals {
+      low = max(0, row_total + column_total - row_totals.sum())
       expect ranges[row][column] == Range { low, high: min(row_total, column_total) }
     }
   }

@@ -2,8 +2,8 @@
 
 import margins { Clue, Conflict, Puzzle }
 import random
-import ./kit/model { clue_for }
-import ./kit/published { Published, grand_sum, least, small_published }
+import ./kit/draws { clue_for, small_published }
+import ./kit/model { Published, grand_sum, least }
 import ./kit/reports { checked_conflict, conflict_of, end_of, sentence }
 
 test "a conflict takes the nearest ends of rounded totals, and leaves out a missing one" {

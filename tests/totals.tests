@@ -2,10 +2,8 @@
 
 import margins { Clue, Conflict, ForcedCell, ForcedTotal, Puzzle, Solution, SumRange, Table, Total }
 import random
-import ./kit/model { clue_for, round }
-import ./kit/published {
-  Published, grand_sum, is_given, publish, small_published, sum_of, true_table,
-}
+import ./kit/draws { clue_for, publish, small_published, true_table }
+import ./kit/model { Published, grand_sum, is_given, round, sum_of }
 
 test "the fillings are those that keep every total within its clue, in dictionary order" (
   seed: u32,

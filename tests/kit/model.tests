@@ -1,18 +1,6 @@
 // A slow, plain account of the spec, which calls none of the package's solving code.
 
-import margins { Clue, Puzzle, Table }
-import random
-
-pub data Problem { row_totals: List<Int>, column_totals: List<Int>, clues: List<List<Clue>> }
-
-pub fn Problem.puzzle(self) -> Puzzle {
-  var puzzle = Puzzle.new(@row_totals, @column_totals)
-  for row, clues in @clues {
-    for column, clue in clues { puzzle.set(row, column, clue) }
-  }
-
-  puzzle
-}
+import margins { Clue, Puzzle, Table, Total }
 
 pub fn allows(clue: Clue, value: Int) -> Bool {
   value >= 0 and match clue {
@@ -31,32 +19,23 @@ pub fn round(value: Int, step: Int) -> Int {
   if value - below < below + step - value { below } else { below + step }
 }
 
-pub fn Problem.is_filled_by(self, table: Table) -> Bool {
-  if table.size != @row_totals.size { return false }
-  for row, values in table {
-    if values.size != @column_totals.size or values.sum() != @row_totals[row] { return false }
-    for column, value in values {
-      if not allows(@clues[row][column], value) { return false }
-    }
-  }
-
-  for column, total in @column_totals {
-    if table.sum(values => values[column]) != total { return false }
-  }
-
-  true
+// This counts up from 0, so it and the three below are only for small clues.
+pub fn least(clue: Clue) -> Int {
+  var value = 0
+  while not allows(clue, value) { value += 1 }
+  value
 }
 
-// Tries every way to split each row's total, and returns the valid tables in dictionary order.
-pub fn Problem.all_fillings(self) -> List<Table> {
-  var tables: List<Table> = [[]]
-  for row, total in @row_totals {
-    ways = splits(total, @clues[row])
-    tables = tables.flat_map(table => ways.map(way => table + [way]))
-  }
-
-  tables.filter(table => @is_filled_by(table))
+pub fn most(clue: Clue) -> Int? {
+  if clue is :unknown | :at_least(_) { return none }
+  var value = least(clue)
+  while allows(clue, value + 1) { value += 1 }
+  value
 }
+
+pub fn is_given(clue: Clue) -> Bool { most(clue) == least(clue) }
+
+pub fn is_blank(total: Clue) -> Bool { most(total) == 0 }
 
 // Returns every way to fill one line, given its total and its clues.
 pub fn splits(total: Int, clues: [Clue]) -> List<List<Int>> {
@@ -73,79 +52,141 @@ pub fn splits(total: Int, clues: [Clue]) -> List<List<Int>> {
   ways
 }
 
-// Returns a problem that has a filling, by taking the totals and clues from a hidden table.
-pub fn solvable(edit rng: random.Rng, height: Size, width: Size, largest_cell: Int) -> Problem {
-  var hidden = Table(), clues = List<List<Clue>>()
-  for _ in 0..height {
-    values = List.filled_by(width, _ => Int(rng.below(largest_cell + 1)))
-    clues.push(values.map(value => clue_for(edit rng, value, largest_cell)))
-    hidden.push(values)
-  }
-
-  row_totals = hidden.map(values => values.sum())
-  column_totals = List.filled_by(width, column => hidden.sum(values => values[column]))
-  Problem { row_totals, column_totals, clues }
+// A table as it was published, with a clue for each cell and each total.
+pub data Published {
+  rows: List<Clue>,
+  columns: List<Clue>,
+  cells: List<List<Clue>>,
+  grand: Clue = :unknown,
 }
 
-pub fn clue_for(edit rng: random.Rng, value: Int, largest_slack: Int) -> Clue {
-  least = value - rng.below(value + 1)
-  most = value + rng.below(largest_slack + 1)
-  step = 1 + rng.below(largest_slack + 2)
-  match rng.below(7) {
-    0 => :known(value)
-    1 => :at_least(least)
-    2 => :at_most(most)
-    3 => :between(least, most)
-    4 => :rounded(round(value, step), step)
-    else => :unknown
+// Returns a table whose cells are all unknown.
+pub fn Published.new(rows: [Clue], columns: [Clue], grand: Clue = :unknown) -> Published {
+  Published {
+    grand,
+    rows,
+    columns,
+    cells: List.filled(rows.size, List.filled(columns.size, Clue.unknown)),
   }
 }
 
-// Returns a problem of at most 12 cells. Some amounts are moved among its totals, so it may have
-// no filling even though its grand totals agree.
-pub fn small_problem(edit rng: random.Rng) -> Problem {
-  height = 1 + rng.below(4)
-  var problem = solvable(edit rng, height, 1 + rng.below(min(4, 12 / height)), 2)
-  for _ in 0..rng.below(3) {
-    move_one(edit rng, edit problem.row_totals)
-    move_one(edit rng, edit problem.column_totals)
+// Returns a table whose row and column totals are exact, and whose grand total is missing.
+pub fn Published.exact(row_totals: [Int], column_totals: [Int], cells: [List<Clue>]) -> Published {
+  Published {
+    rows: row_totals.map(total => Clue.known(total)),
+    columns: column_totals.map(total => Clue.known(total)),
+    cells,
   }
-
-  problem
 }
 
-// Returns a problem with narrow bounds, which often has no filling. Each line's total is drawn to
-// suit its own cells, and is drawn again while the grand totals differ, so that it can take several
-// lines to make a conflict. Some problems are left with the simpler kinds of conflict.
-pub fn cramped_problem(edit rng: random.Rng) -> Problem {
-  (height, width) = (2 + rng.below(4), 2 + rng.below(4))
-  choices = [Clue.known(0), :known(0), :known(1), :known(2), :at_most(1), :between(1, 3), :unknown]
-  clues = List.filled_by(height, _ => List.filled_by(width, _ => choices[rng.below(choices.size)]))
-  var problem = Problem { row_totals: [], column_totals: [], clues }
-  for _ in 0..20 {
-    problem.row_totals = clues.map(in_row => in_row.sum(clue => value_for(edit rng, clue)))
-    problem.column_totals =
-      List.filled_by(width, column => { clues.sum(in_row => value_for(edit rng, in_row[column])) })
-
-    if problem.row_totals.sum() == problem.column_totals.sum() { break }
-  }
-
-  if rng.below(3) == 0 {
-    move_one(edit rng, edit problem.row_totals)
-    move_one(edit rng, edit problem.column_totals)
-  }
-
-  problem
+// Returns every total and its clue, with the rows first and the grand total last.
+pub fn Published.totals(self) -> List<(Total, Clue)> {
+  List.filled_by(@rows.size, row => (Total.row(row), @rows[row]))
+    + List.filled_by(@columns.size, column => (Total.column(column), @columns[column]))
+    + [(Total.grand, @grand)]
 }
 
-fn value_for(edit rng: random.Rng, clue: Clue) -> Int {
-  values = [0, 1, 2, 3].filter(value => allows(clue, value))
-  values[rng.below(values.size)]
+pub fn Published.puzzle(self) -> Puzzle {
+  var puzzle = Puzzle.of_size(@rows.size, @columns.size)
+  for (total, clue) in @totals() { puzzle.set_total(total, clue) }
+  for row, clues in @cells {
+    for column, clue in clues { puzzle.set(row, column, clue) }
+  }
+
+  puzzle
 }
 
-fn move_one(edit rng: random.Rng, edit totals: List<Int>) {
-  from = rng.below(totals.size)
-  if totals[from] == 0 { return }
-  totals[from] -= 1
-  totals[rng.below(totals.size)] += 1
+// Returns the same table with its rows and columns swapped.
+pub fn Published.transposed(self) -> Published {
+  cells = List.filled_by(@columns.size, column => @cells.map(in_row => in_row[column]))
+  Published { rows: @columns, columns: @rows, cells, grand: @grand }
+}
+
+pub fn row_sums(table: Table) -> List<Int> { table.map(values => values.sum()) }
+
+pub fn column_sums(table: Table, width: Size) -> List<Int> {
+  List.filled_by(width, column => sum_of(table, :column(column)))
+}
+
+pub fn grand_sum(table: Table) -> Int { table.sum(values => values.sum()) }
+
+pub fn sum_of(table: Table, total: Total) -> Int {
+  match total {
+    :row(row) => table[row].sum()
+    :column(column) => table.sum(values => values[column])
+    :grand => grand_sum(table)
+  }
+}
+
+pub fn Published.is_filled_by(self, table: Table) -> Bool {
+  if table.size != @rows.size or table.any(values => values.size != @columns.size) { return false }
+  for row, values in table {
+    for column, value in values {
+      if not allows(@cells[row][column], value) { return false }
+    }
+  }
+
+  is_vast = table.sum(values => i128(values.sum())) > Int.max_value()
+  @totals().all(((total, clue)) => {
+    if total is :grand and is_vast {
+      most(clue) is none
+    } else {
+      allows(clue, sum_of(table, total))
+    }
+  })
+}
+
+pub fn Published.has_blank_among(self, rows: [Size], columns: [Size]) -> Bool {
+  rows.any(row => is_blank(@rows[row])) or columns.any(column => is_blank(@columns[column]))
+}
+
+// Returns the same table with the grand total and every blank line's total missing.
+pub fn Published.without_blank_totals(self) -> Published {
+  Published {
+    rows: @rows.map(total => if is_blank(total) { Clue.unknown } else { total }),
+    columns: @columns.map(total => if is_blank(total) { Clue.unknown } else { total }),
+    cells: @cells,
+  }
+}
+
+fn Published.clues_over(self, row: Size, column: Size) -> List<Clue> {
+  [@cells[row][column], @rows[row], @columns[column], @grand]
+}
+
+// Returns the row and the column of each cell that has no upper limit.
+pub fn Published.unlimited_cells(self) -> List<(Int, Int)> {
+  var cells = List<(Int, Int)>()
+  for row in 0..@rows.size {
+    for column in 0..@columns.size {
+      if @clues_over(row, column).all(clue => most(clue) is none) { cells.push((row, column)) }
+    }
+  }
+
+  cells
+}
+
+// Returns the values to try in a cell. If nothing limits it, they stop at one more than any clue
+// could need.
+pub fn Published.candidates(self, row: Size, column: Size) -> List<Int> {
+  clues = @clues_over(row, column)
+  needed = clues.map(clue => least(clue)).max() else panic("a cell has clues")
+  last = clues.filter_map(clue => most(clue)).min() else (needed + 1)
+  List.filled_by(last + 1, value => Int(value)).filter(value => allows(clues[0], value))
+}
+
+// Tries every mix of the cells' candidates, and returns the valid tables in dictionary order.
+pub fn Published.fillings(self) -> List<Table> {
+  var tables: List<Table> = [[]]
+  for row, total in @rows {
+    var ways: List<List<Int>> = [[]]
+    for column in 0..@columns.size {
+      values = @candidates(row, column)
+      ways = ways.flat_map(way => values.map(value => way + [value]))
+    }
+
+    ways.retain(way => allows(total, way.sum()))
+    tables = tables.flat_map(table => ways.map(way => table + [way]))
+  }
+
+  tables.filter(table => @is_filled_by(table))
 }

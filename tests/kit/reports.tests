@@ -2,7 +2,7 @@
 // a real report against it.
 
 import margins { Clue, Conflict, Puzzle }
-import ./published { Published, least, most }
+import ./model { Published, least, most }
 
 pub fn conflict_of(puzzle: Puzzle) -> Conflict? {
   _ = margins.fill(puzzle) catch conflict { return conflict }
