@@ -1,16 +1,18 @@
-// Solves large tables in which pushing every cell by itself would take minutes.
+// Guards the time that `solve` takes on large tables in which pushing every cell by itself would
+// take minutes.
 
 import margins { Clue, Puzzle, Range, Solution, Table }
 import random
-import ./tables { Layout, Totals, check, is_filling, publish, rounded, table_of }
+import ./kit/checks { check_in_time, is_solution }
+import ./kit/tables { Layout, Totals, publish, rounded, table_of }
+
+const time_limit = 12s
 
 // Checks that the true table lies in its ranges, along with anything else that's known of them.
 fn check_solve(name: Str, table: Table, puzzle: Puzzle, is_right: fn(Solution) -> Bool) {
-  check("solve, {name}", () => {
-    solution = margins.solve(puzzle) catch _ { return false }
-    is_filling(solution.filling, puzzle) and is_right(solution) and every row, values in table {
-      every column, value in values { solution.ranges[row][column].has(value) }
-    }
+  check_in_time("solve, {name}", time_limit, () => {
+    solution = margins.solve(puzzle)
+    is_solution(solution, puzzle, table) and is_right(solution)
   })
 }
 
@@ -20,9 +22,9 @@ fn within_a_tenth(value: Int) -> Clue { :between(value - value / 10, value + val
 
 fn trip_tables() {
   table = table_of(300, 300, trips)
-  for totals in [Totals.in_hundreds, :exact] {
+  for totals in [Totals.lines_rounded(100), :exact] {
     puzzle = publish(table, totals, (r, c, v) => if c >= r { :at_most(2 * v) } else { :unknown })
-    check_solve("trips, totals {totals.name}", table, puzzle, solution => {
+    check_solve("trips, totals {totals}", table, puzzle, solution => {
       if totals is :exact {
         return solution.forced.is_empty()
           and solution.forced_totals.map(one => one.total) == [:grand]
@@ -35,7 +37,12 @@ fn trip_tables() {
     })
   }
 
-  puzzle = publish(table, :in_fives, (r, c, v) => if c >= r { within_a_tenth(v) } else { :unknown })
+  puzzle = publish(table, :lines_rounded(5), (r, c, v) => if c >= r {
+    within_a_tenth(v)
+  } else {
+    :unknown
+  })
+
   check_solve("trips within a tenth", table, puzzle, _ => true)
 }
 
@@ -69,7 +76,7 @@ fn check_layouts(name: Str, table: Table, kinds: [Totals], bounds_of: fn(Int) ->
         if layout.hides(row, column, height, width) { :unknown } else { bounds_of(value) }
       })
 
-      case = "{name}, {height} by {width}, hidden {layout.name}, totals {totals.name}"
+      case = "{name}, {height} by {width}, hidden {layout.name}, totals {totals}"
       check_solve(case, table, puzzle, _ => true)
     }
   }
@@ -79,7 +86,7 @@ fn check_layouts(name: Str, table: Table, kinds: [Totals], bounds_of: fn(Int) ->
 fn uneven_tables() {
   var rng = random.new(1)
   skewed = table_of(300, 300, (_, _) => rng.below(1 << rng.below(20)))
-  kinds = [Totals.exact, :in_fives, :some_missing]
+  kinds = [Totals.exact, :lines_rounded(5), :some_missing]
   check_layouts("skewed", skewed, kinds, value => :at_most(2 * value))
   check_layouts("trips", table_of(300, 300, trips), kinds, within_a_tenth)
 }
@@ -90,7 +97,12 @@ fn long_tables() {
   var rng = random.new(1)
   for (height, width) in [(100_000, 4), (4, 100_000), (20_000, 20)] {
     table = table_of(height, width, (_, _) => rng.below(1000))
-    check_layouts("some known", table, [:exact, :in_fives, :only_grand], value => :known(value))
+    check_layouts(
+      "some known",
+      table,
+      [:exact, :lines_rounded(5), :only_grand],
+      value => :known(value),
+    )
     check_layouts("some rounded", table, [:exact], value => rounded(value, 5))
   }
 }
