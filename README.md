@@ -140,7 +140,7 @@ These are only tested:
 - What `too_large` says when the grand total takes part.
 - Telling whether a total's clue allows several values, for `forced_totals`, and whether a cell has no upper limit, for `puzzle.is_unlimited`. The proofs take the code's word for both.
 - That `fill` and `solve` give the same filling.
-- Speed. test/speed.stet times `fill` and `solve` on tables with many kinds of clue, against tables with none. test/rounded.stet does the same for `solve` with rounded totals, and test/large.stet times a conflict in a table with 200,000 columns, nearly all empty. test/fill_in_time.stet and test/solve_in_time.stet allow 12 s for each of many long or uneven tables.
+- Speed. test/clues_keep_pace.stet times `fill` and `solve` on tables with many kinds of clue, against tables with none. test/rounded_totals_keep_pace.stet does the same for `solve` with rounded totals, and test/large_conflicts.stet times a conflict in a table with 200,000 columns, nearly all empty. test/fill_in_time.stet and test/solve_in_time.stet allow 12 s for each of many long or uneven tables.
 
 The tests also compare the answers with a brute-force search of small tables, and check each conflict's whole sentence.
 

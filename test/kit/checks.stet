@@ -64,3 +64,23 @@ pub fn check_in_time<E>(name: Str, limit: Duration, is_right: fn() -> Bool fails
   check(name, answer)
   if time > limit { fail Failed { name, why: "took {time}" } }
 }
+
+// Fails unless `time_for` is at most `limit` times as long for a puzzle as for a plain one. The two
+// are timed one after the other, so the machine's speed doesn't matter. Other work on the machine
+// can spoil a timing, so a slow one is taken up to `tries` times.
+pub fn check_pace<E>(
+  name: Str,
+  limit: F64,
+  tries: Size,
+  puzzle: Puzzle,
+  plain: Puzzle,
+  time_for: fn(Puzzle) -> Duration fails E,
+) {
+  for _ in 0..tries {
+    ratio = time_for(puzzle).float_seconds() / time_for(plain).float_seconds()
+    Console.print("{name}: {ratio.to_fixed(1)} times as long, of at most {limit}")
+    if ratio <= limit { return }
+  }
+
+  fail Failed { name, why: "too slow" }
+}

@@ -1,6 +1,7 @@
 // Draws and publishes large tables for the scripts.
 
 import margins { Clue, Puzzle, Table }
+import random
 
 pub fn rounded(value: Int, step: Int) -> Clue { :rounded((value + step / 2) / step * step, step) }
 
@@ -54,6 +55,68 @@ pub fn publish(table: Table, totals: Totals, clue_at: fn(Int, Int, Int) -> Clue)
   puzzle.set_total(:grand, totals.grand_clue(row_sums(table).sum()))
   puzzle
 }
+
+// Returns a true table and its puzzle. `draw_cell` is given each row and column in reading order,
+// and returns that cell's true value and its clue.
+pub fn draw(
+  height: Size,
+  width: Size,
+  totals: Totals,
+  draw_cell: fn(Size, Size) -> (Int, Clue),
+) -> (Table, Puzzle) {
+  cells = List.filled_by(height, row => List.filled_by(width, column => draw_cell(row, column)))
+  table = table_of(height, width, (row, column) => cells[row][column].0)
+  (table, publish(table, totals, (row, column, _) => cells[row][column].1))
+}
+
+// The same, for cells of one kind. They're the same on every call.
+pub fn draw_kind(kind: Kind, height: Size, width: Size, totals: Totals) -> (Table, Puzzle) {
+  var rng = random.new(1)
+  draw(height, width, totals, (row, column) => kind.draw_cell(edit rng, row, column, width))
+}
+
+// What a drawn table's cells hold, and what's published about them.
+pub type Kind =
+  | no_clues
+  | small_counts
+  | known
+  | suppressed  // About ten cells in each row are unknown.
+  | rounded_to_fives
+  | between_hundreds
+  | zero_or_one
+  | any_scale
+  | scaled_by_place
+  | banded
+  | tight_blocks  // The top right quarter of a square is unknown, but the totals force it to 0.
+
+pub fn Kind.draw_cell(
+  self,
+  edit rng: random.Rng,
+  row: Size,
+  column: Size,
+  width: Size,
+) -> (Int, Clue) {
+  value = Int(rng.below(1_000_000))
+  match self {
+    :no_clues => (value, :unknown)
+    :small_counts => (value % 20, :unknown)
+    :known => (value, :known(value))
+    :suppressed => (value, if rng.below(width) < 10 { :unknown } else { :known(value) })
+    :rounded_to_fives => (value, rounded(value, 5))
+    :between_hundreds => (value, :between(value - value % 100, value - value % 100 + 99))
+    :zero_or_one => cell_of_at_most(1, value)
+    :any_scale => cell_of_at_most(1 << rng.below(20), value)
+    :scaled_by_place => cell_of_at_most((row + 1) * (column + 1), value)
+    :banded => if (row - column).abs() <= 2 { (value, :unknown) } else { (0, :known(0)) }
+    :tight_blocks => match (row < width / 2, column < width / 2) {
+      (true, true) | (false, false) => (value, :unknown)
+      (true, false) => (0, :unknown)
+      (false, true) => (0, :known(0))
+    }
+  }
+}
+
+fn cell_of_at_most(most: Int, drawn: Int) -> (Int, Clue) { (drawn % (most + 1), :at_most(most)) }
 
 // Which cells are hidden. A band or a triangle is stretched to suit the table's shape.
 pub type Layout = nowhere | band | triangle | scattered | everywhere
