@@ -1,98 +1,21 @@
 // Makes a draft's lines add up to 0.
 
-import ./comparison { Comparison, overfull_border_has_gap, tight_border_limits_grand_total }
-import ./conflict {
-  Conflict, conflict_in, limit_is_not_negative, nearest_table_explains, obvious_conflict,
-  other_totals_are_ignored,
-}
 import ./detours { shift_with_detours }
 import ./draft { Draft, do_cross, left_to_pass }
-import ./grid {
-  Amount, Cells, Grid, Span, any_grand_total, filling_fills_grid, grid_filling_fills_puzzle,
-  with_totals, without_totals,
-}
+import ./grid { Amount, Cells, Grid, filling_fills_grid, with_totals }
 import ./puzzle { Puzzle, Table, grand_sum }
 import ./region { Region, last_cell_makes_up, stuck_is_overfull }
 import ./rounds { shift_in_rounds }
 import ./search { find_chain }
 
-// Returns a draft that keeps to all of a puzzle's clues, and in which every line adds up to 0. The
-// grand total's clue comes last, so that it's only blamed if all the others can be met.
-pub fn balanced_draft(puzzle: Puzzle) -> Draft fails Conflict {
-  claim if succeeds { result.grid.has_clues_of(puzzle) }
-  claim if succeeds { result.is_balanced() and result.holds_nothing() }
-  claim if fails Conflict(conflict) { conflict.explains(puzzle) }
+// Shifts amounts until every line adds up to 0. If that can't be done, this returns a region that
+// shows why.
+pub fn balance(edit draft: Draft) -> Region? {
+  spec grid = (old draft).grid
+  proved require draft.holds_nothing()
+  claim identical(draft.grid, grid) and draft.holds_nothing()
+  claim if result is some(region) { region.is_overfull(grid) } else { draft.is_balanced() }
 
-  var draft = balance_lines(puzzle) catch conflict { fail spare_blank_lines(conflict, puzzle) }
-  (row, column) = draft.grid.corner()
-  bounds = Span { low: puzzle.grand_clue.low(), high: puzzle.grand_clue.high() }
-  nearest = min(max(draft.values[row][column], bounds.low), bounds.high)
-  draft.hold(row, column)
-  if push(edit draft, row, column, nearest) is some(region) {
-    fail grand_total_conflict(puzzle, region, proof_only(draft))
-  }
-
-  draft.release(row, column)
-  draft.limit_grand_total(bounds)
-  draft
-}
-
-// Replaces a conflict that names a blank line, if the other lines conflict by themselves.
-fn spare_blank_lines(take conflict: Conflict, puzzle: Puzzle) -> Conflict {
-  proved require conflict.explains(puzzle)
-  claim result.explains(puzzle)
-
-  if not conflict.names_blank_line(puzzle) { return conflict }
-  loosened = puzzle.without_blank_totals()
-  _ = balance_lines(loosened) catch other {
-    // A missing total is still named if it would have to pass the largest Int.
-    if not other.names_blank_line(puzzle) {
-      proof other_totals_are_ignored(other, loosened, puzzle)
-      return other
-    }
-  }
-
-  conflict
-}
-
-// Returns the conflict for a region that has stopped a draft's grand total short of its clue.
-fn grand_total_conflict(puzzle: Puzzle, region: Region, draft: ProofOnly<Draft>) -> Conflict {
-  spec height = puzzle.height()
-  spec width = puzzle.width()
-  proved require draft.is_balanced() and draft.grid.has_line_clues_of(puzzle)
-  proved require region.is_tight_except(draft.grid, draft.values, height, width)
-  proved require match region.weight(draft.grid, height, width) {
-    -1 => draft.values[height][width] < puzzle.grand_clue.low()
-    1 => draft.values[height][width] > puzzle.grand_clue.high()
-    else => false
-  }
-
-  claim result.explains(puzzle)
-
-  border = Comparison.on_border(puzzle, region)
-  proof tight_border_limits_grand_total(border, puzzle, region, draft.grid, draft.values)
-  conflict = conflict_in(puzzle, border) else never
-
-  spec nearest = without_totals(draft.values, height, width)
-  proof grid_filling_fills_puzzle(draft.grid, puzzle, draft.values, nearest)
-  proof nearest_table_explains(conflict, puzzle, nearest)
-  conflict
-}
-
-// Returns a balanced draft that keeps to all of a puzzle's clues except the grand total's.
-fn balance_lines(puzzle: Puzzle) -> Draft fails Conflict {
-  claim if succeeds {
-    result.grid.has_line_clues_of(puzzle)
-      and result.grid.bounds[puzzle.height()][puzzle.width()] == any_grand_total
-  }
-
-  claim if succeeds { result.is_balanced() and result.holds_nothing() }
-  claim if fails Conflict(conflict) { conflict.explains(puzzle) and conflict.grand_total is none }
-
-  if obvious_conflict(puzzle) is some(conflict) { fail conflict }
-
-  var draft = Draft.new(Grid.new(puzzle))
-  spec grid = draft.grid
   shift_directly(edit draft)
   var patience = patience_for(draft.grid)
   loop {
@@ -101,7 +24,7 @@ fn balance_lines(puzzle: Puzzle) -> Draft fails Conflict {
 
     giver = draft.surplus.find_where(amount => amount > 0)
     taker = draft.surplus.find_where(amount => amount < 0)
-    if giver is none and taker is none { return draft }
+    if giver is none and taker is none { return none }
 
     // The rows and the columns have the same cells, so if one line has a surplus then another is
     // owed.
@@ -136,12 +59,7 @@ fn balance_lines(puzzle: Puzzle) -> Draft fails Conflict {
           draft.values,
           if region.side is :rows { from } else { to },
         )
-        prove region.is_overfull(grid)
-        border = Comparison.on_border(puzzle, region)
-        proof overfull_border_has_gap(border, puzzle, region, grid)
-        conflict = conflict_in(puzzle, border) else never
-        proof limit_is_not_negative(conflict, puzzle)
-        fail conflict
+        return region
       }
     }
   }

@@ -1,13 +1,13 @@
-// Explains why a puzzle has no filling.
+// The report of why a puzzle has no filling, and how one is made from a comparison of some totals.
+// diagnosis.stet chooses which totals to compare.
 
 part conflict_meaning, conflict_sentence, proofs/conflict
 
 import ./clue { Clue }
 import ./comparison {
   Comparison, Larger, all_lows_fit, column_lows_fit, excess_is_limited, low_at, lows_fit,
-  overfull_column_has_gap, overfull_row_has_gap,
 }
-import ./puzzle { Puzzle, Range, Sum, Table, column_sum, grand_sum, row_sum }
+import ./puzzle { Puzzle, Sum, Table, column_sum, grand_sum, row_sum }
 import ./region { Side }
 
 // Some totals that can't all keep within their clues, whatever the other totals are. The totals
@@ -116,74 +116,6 @@ fn grand_total_in(larger: Larger, clue: Clue) -> GrandTotal? {
     :lines => GrandTotal { sum: clue.high(), is_exact, is_too_large: false }
     :grand_total => GrandTotal { sum: clue.low(), is_exact, is_too_large: true }
   }
-}
-
-// Looks for the conflicts that are easiest to read: in the grand totals, or in one row or column.
-pub fn obvious_conflict(puzzle: Puzzle) -> Conflict? {
-  claim if result is none { all_lows_fit(puzzle) }
-  claim if result is some(conflict) { conflict.explains(puzzle) and conflict.grand_total is none }
-
-  // Both sides have every cell, so the cells needn't be read unless the totals differ.
-  for larger in [Larger.rows, Larger.columns] {
-    whole = Comparison.whole(puzzle, larger)
-    if whole.excess(puzzle) <= 0 { continue }
-    conflict = conflict_in(puzzle, whole) else continue
-
-    // A limit is only negative if some line's own cells overfill it, which is found below.
-    if conflict.limit() is :at_most(_, most) and most < 0 { continue }
-    return conflict
-  }
-
-  for line in 0..puzzle.line_count() {
-    if conflict_in_line(puzzle, line) is some(conflict) { return conflict }
-  }
-
-  none
-}
-
-// Returns the conflict between a line's total and the bounds of its own cells, if there is one.
-fn conflict_in_line(puzzle: Puzzle, line: Size) -> Conflict? {
-  proved require line < puzzle.line_count()
-  claim if result is none and line < puzzle.height() { lows_fit(puzzle, line) }
-  claim if result is none and line >= puzzle.height() {
-    column_lows_fit(puzzle, line - puzzle.height())
-  }
-
-  claim if result is some(conflict) { conflict.explains(puzzle) and conflict.grand_total is none }
-
-  column = line - puzzle.height()
-  way = try if column < 0 {
-    misfit(puzzle.row_clues[line], puzzle.bounds[line])
-  } else {
-    misfit(puzzle.column_clues[column], puzzle.bounds.map(row => row[column]))
-  }
-
-  larger: Larger = if (column < 0) == (way is :too_large) { :rows } else { :columns }
-  alone = Comparison {
-    larger,
-    has_line: List.filled_by(puzzle.line_count(), other => other == line),
-  }
-
-  proof if column < 0 and way is :too_small { overfull_row_has_gap(alone, puzzle, line) }
-  proof if column >= 0 and way is :too_small { overfull_column_has_gap(alone, puzzle, column) }
-  conflict = try conflict_in(puzzle, alone)
-  proof limit_is_not_negative(conflict, puzzle)
-  conflict
-}
-
-type Misfit = too_small | too_large
-
-// Says how a total misses what a line of cells can add up to, if it does.
-fn misfit(total: Clue, cells: [Range]) -> Misfit? {
-  claim (result == :too_small) == (total.int_high() < cells.sum(bounds => bounds.low))
-
-  var least: i128 = 0, most: i128 = 0
-  for bounds in cells {
-    least += bounds.low
-    most += bounds.high
-  }
-
-  if total.int_high() < least { :too_small } else if total.low() > most { :too_large } else { none }
 }
 
 fn chosen(flags: [Bool]) -> List<Size> {

@@ -22,6 +22,11 @@ fn Conflict.limit(self) -> Limit {
   :at_least(other, @lines(other).sum + @gap)
 }
 
+// Says whether the sentence would have the cells hold at most a negative number.
+internal fn Conflict.states_negative_limit(self) -> Bool {
+  @grand_total is none and @limit() is :at_most(_, most) and most < 0
+}
+
 Conflict is Shown {
   fn text(self) -> Text {
     if @grand_total is some(total) { return @sentence_about(total) }

@@ -1,4 +1,5 @@
-import ./balance { balanced_draft, push }
+import ./balance { push }
+import ./diagnosis { balanced_draft }
 import ./puzzle { Puzzle }
 
 test "a cell's limits start from its bounds, its row's total and its column's" {

@@ -5,9 +5,10 @@ pub module
 
 must only panic explicitly
 
-import ./balance { balanced_draft, push, smallest_filling }
+import ./balance { push, smallest_filling }
 import ./clue as clues
 import ./conflict as conflicts
+import ./diagnosis { balanced_draft }
 import ./fillings as listing
 import ./grid { Cells, Span, filling_fills_grid, is_span_of, with_totals }
 import ./order { comes_before }

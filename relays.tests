@@ -1,5 +1,6 @@
 import random
-import ./balance { balanced_draft, push }
+import ./balance { push }
+import ./diagnosis { balanced_draft }
 import ./puzzle { Puzzle }
 
 test "relays move each cell of a long table as far as it can go" (seed: u32) {
