@@ -290,12 +290,8 @@ pub fn Comparison.trim(edit self, puzzle: Puzzle) {
 
   proof empty_lines_add_nothing(old self, self, puzzle)
 
-  // No clue needs a grand total above the largest Int, so then the smaller side has none either.
-  while not @larger.weighs_grand_total() {
-    decreases @has_line.count(has => has)
-
-    if not @drop_missing(puzzle) { break }
-  }
+  // No clue needs a grand total above the largest Int, so no missing total is weighed against one.
+  if not @larger.weighs_grand_total() { @drop_missing(puzzle) }
 
   @drop_empty(puzzle)
 }
@@ -321,8 +317,22 @@ pub spec fn Comparison.needs_empty_lines(self, puzzle: Puzzle) -> Bool {
   }
 }
 
+// Leaves out the missing totals that the gap can spare. Losing one can make another easier to
+// spare, so this goes on until a pass loses none.
+fn Comparison.drop_missing(edit self, puzzle: Puzzle) {
+  proved require @fits(puzzle) and @exact_gap(puzzle) > 0
+  claim @fits(puzzle) and @larger == old @larger and @exact_gap(puzzle) > 0
+  claim @is_within(old self)
+
+  loop {
+    decreases @has_line.count(has => has)
+
+    if not @drop_missing_once(puzzle) { return }
+  }
+}
+
 // Tries leaving out each missing total in turn, and returns true if any stays out.
-fn Comparison.drop_missing(edit self, puzzle: Puzzle) -> Bool {
+fn Comparison.drop_missing_once(edit self, puzzle: Puzzle) -> Bool {
   proved require @fits(puzzle) and @exact_gap(puzzle) > 0
   claim @fits(puzzle) and @larger == old @larger and @exact_gap(puzzle) > 0
   claim @is_within(old self)
