@@ -2,9 +2,8 @@
 
 import ./detours { shift_with_detours }
 import ./draft { Draft, do_cross, left_to_pass }
-import ./grid { Amount, Cells, Grid, filling_fills_grid, with_totals }
-import ./puzzle { Puzzle, Table, grand_sum }
-import ./region { Region, last_cell_makes_up, stuck_is_overfull }
+import ./patience { patience_for }
+import ./region { Region, stuck_is_overfull }
 import ./rounds { shift_in_rounds }
 import ./search { find_chain }
 
@@ -63,147 +62,6 @@ pub fn balance(edit draft: Draft) -> Region? {
       }
     }
   }
-}
-
-// Returns how many chains to search for one at a time, before turning to rounds. A search can read
-// every cell, but most read very few, and they stop at a conflict among a few lines at once.
-fn patience_for(grid: Grid) -> Size { (1 << 27) / grid.height() / grid.width() }
-
-// Moves a held cell of a balanced draft as near to a goal within its bounds as the totals and the
-// other held cells allow. The draft ends up balanced again. If the cell stops short, this returns
-// the region that stopped it. A caller whose pushes are mostly hard can limit the `searches` that
-// come before any rounds.
-pub fn push(
-  edit draft: Draft,
-  row: Size,
-  column: Size,
-  goal: Amount,
-  searches: Size? = none,
-) -> Region? {
-  proved require draft.is_balanced() and draft.grid.has_cell(row, column)
-  proved require draft.is_held[row][column] and draft.grid.bounds[row][column].has(goal)
-  claim identical(draft.grid, old draft.grid) and identical(draft.is_held, old draft.is_held)
-  spec start = (old draft).values[row][column]
-  claim draft.is_balanced() and (old draft).agrees_except(draft.values, row, column)
-  claim min(start, goal) <= draft.values[row][column] <= max(start, goal)
-
-  // If it stops short, no filling that keeps the other held cells gets any further.
-  claim draft.values[row][column] == goal or every table: Cells {
-    if draft.grid.is_filling(table) and (old draft).agrees_except(table, row, column) {
-      if goal > start {
-        table[row][column] <= draft.values[row][column]
-      } else {
-        table[row][column] >= draft.values[row][column]
-      }
-    }
-  }
-
-  claim (result is none) == (draft.values[row][column] == goal)
-  claim if result is some(region) and draft.holds_only(row, column) {
-    region.is_tight_except(draft.grid, draft.values, row, column)
-      and region.weight(draft.grid, row, column) == if goal > start { -1 } else { 1 }
-  }
-
-  draft.put(row, column, goal)
-  column_line = draft.grid.height() + column
-  (giver, taker) = if draft.surplus[row] > 0 { (row, column_line) } else { (column_line, row) }
-  var patience = searches else patience_for(draft.grid)
-  while draft.surplus[giver] > 0 {
-    decreases draft.surplus[giver]
-    invariant draft.values[row][column] == goal
-      and (old draft).agrees_except(draft.values, row, column)
-    invariant 0 <= draft.surplus[giver] <= (goal - start).abs()
-      and draft.surplus[taker] == -draft.surplus[giver]
-    invariant every line in 0..draft.surplus.size {
-      line == giver or line == taker or draft.surplus[line] == 0
-    }
-
-    match find_chain(draft, giver, taker) {
-      :chain(chain) => {
-        shift_with_detours(edit draft, chain)
-        spec before = draft.surplus
-        if patience > 0 { patience -= 1 } else { shift_in_rounds(edit draft) }
-        prove draft.surplus == before
-          .with_item_at(giver, draft.surplus[giver])
-          .with_item_at(taker, draft.surplus[taker])
-      }
-      :cut_off(region) => {
-        // The cell takes back whatever the chains couldn't carry.
-        draft.put(row, column, goal + draft.surplus[row])
-
-        // Every other free cell on the region's border is at its limit, so this one is too.
-        spec grid = draft.grid
-        prove grid.is_filling(draft.values)
-        prove every r in 0..grid.height() {
-          every c in 0..grid.width() {
-            draft.is_held[r][c]
-              or region.share(grid, draft.values, r, c) == region.limit(grid, r, c)
-          }
-        }
-
-        prove every table: Cells {
-          if grid.is_filling(table) and (old draft).agrees_except(table, row, column) {
-            region.share(grid, table, row, column) >= region.share(grid, draft.values, row, column)
-          }
-        } by {
-          last_cell_makes_up(region, grid, draft.values, table, row, column)
-        }
-
-        return region
-      }
-    }
-  }
-
-  none
-}
-
-// Returns a filling with the smallest grand total, of those that keep a balanced draft's held
-// cells.
-pub fn smallest_filling(edit draft: Draft, puzzle: ProofOnly<Puzzle>) -> Table {
-  spec width = puzzle.width()
-  proved require draft.is_balanced() and draft.grid.has_clues_of(puzzle)
-  proved require not draft.is_held[puzzle.height()][width]
-  claim identical(draft.grid, old draft.grid) and draft.is_held == old draft.is_held
-  claim draft.is_balanced() and puzzle.is_filling(result)
-  claim (old draft).agrees_with(with_totals(result, width))
-  claim every other: Table {
-    if puzzle.is_filling(other) and (old draft).keeps_held_cells(with_totals(other, width)) {
-      grand_sum(result) <= grand_sum(other)
-    }
-  }
-
-  lower_grand_total(edit draft)
-  table = draft.filling(puzzle)
-  prove every other: Table {
-    if puzzle.is_filling(other) and (old draft).keeps_held_cells(with_totals(other, width)) {
-      grand_sum(table) <= grand_sum(other)
-    }
-  } by {
-    filling_fills_grid(draft.grid, puzzle, other)
-    prove every cells: Cells {
-      if cells == with_totals(other, width) { grand_sum(table) <= grand_sum(other) }
-    }
-  }
-
-  table
-}
-
-// Makes a balanced draft's grand total as small as the clues and the held cells allow.
-fn lower_grand_total(edit draft: Draft) {
-  spec corner = (old draft).grid.corner()
-  proved require draft.is_balanced() and not draft.is_held[corner.0][corner.1]
-  claim identical(draft.grid, old draft.grid) and draft.is_held == old draft.is_held
-  claim draft.is_balanced() and (old draft).agrees_with(draft.values)
-  claim every table: Cells {
-    if draft.grid.is_filling(table) and (old draft).agrees_with(table) {
-      draft.values[corner.0][corner.1] <= table[corner.0][corner.1]
-    }
-  }
-
-  (row, column) = draft.grid.corner()
-  draft.hold(row, column)
-  _ = push(edit draft, row, column, draft.grid.bounds[row][column].low)
-  draft.release(row, column)
 }
 
 // Tries each cell as a chain by itself, which does most of the work with no search. Each of the

@@ -12,7 +12,7 @@
 // missing. A conflict that this finds is reported instead, unless it names a blank line too.
 // Whichever is chosen, `Comparison.trim` has left out the lines that it can spare.
 
-import ./balance { balance, push }
+import ./balance { balance }
 import ./clue { Clue }
 import ./comparison {
   Comparison, Larger, all_lows_fit, column_lows_fit, lows_fit, overfull_border_has_gap,
@@ -23,6 +23,7 @@ import ./conflict {
 }
 import ./draft { Draft }
 import ./grid { Grid, Span, any_grand_total, grid_filling_fills_puzzle, without_totals }
+import ./pushes { push }
 import ./puzzle { Puzzle, Range }
 import ./region { Region }
 

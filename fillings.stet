@@ -3,12 +3,12 @@
 // It works like an odometer. The last cell that can rise by one does so, and each cell after it is
 // pushed as low as it goes. A push always leaves a valid filling, so there are no dead ends.
 
-import ./balance { push }
 import ./draft { Draft }
 import ./grid { Cells, filling_fills_grid, order_carries_over, with_totals }
 import ./order {
   comes_before, compare, is_earlier, later_cells_are_ignored, positive_means_later, ties_agree,
 }
+import ./pushes { push }
 import ./puzzle { Puzzle, Table }
 
 type Stage = fresh | listing | finished

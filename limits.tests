@@ -1,5 +1,5 @@
-import ./balance { push }
 import ./diagnosis { balanced_draft }
+import ./pushes { push }
 import ./puzzle { Puzzle }
 
 test "a cell's limits start from its bounds, its row's total and its column's" {

@@ -5,16 +5,17 @@ pub module
 
 must only panic explicitly
 
-import ./balance { push, smallest_filling }
 import ./clue as clues
 import ./conflict as conflicts
 import ./diagnosis { balanced_draft }
 import ./fillings as listing
 import ./grid { Cells, Span, filling_fills_grid, is_span_of, with_totals }
 import ./order { comes_before }
+import ./pushes { push }
 import ./puzzle as puzzles { grand_sum, sum_of }
 import ./ranges { are_spans_of, spans_of }
 import ./region
+import ./smallest { smallest_filling }
 import ./totals as sums { are_in_order }
 
 pub type Puzzle = puzzles.Puzzle

@@ -5,10 +5,10 @@
 
 part proofs/ranges
 
-import ./balance { push }
 import ./draft { Draft }
 import ./grid { Amount, Cells, Grid, Span, is_span_of, range_carries_over }
 import ./limits { Limits }
+import ./pushes { push }
 import ./puzzle { Puzzle }
 import ./region { stopped_cell_is_widest }
 import ./relays { Relays }

@@ -1,6 +1,6 @@
 import random
-import ./balance { push }
 import ./diagnosis { balanced_draft }
+import ./pushes { push }
 import ./puzzle { Puzzle }
 
 test "relays move each cell of a long table as far as it can go" (seed: u32) {
