@@ -1,10 +1,8 @@
 // Makes a draft's lines add up to 0.
 
-import ./detours { shift_with_detours }
 import ./draft { Draft, do_cross, left_to_pass }
-import ./patience { patience_for }
+import ./patience { Patience }
 import ./region { Region, stuck_is_overfull }
-import ./rounds { shift_in_rounds }
 import ./search { find_chain }
 
 // Shifts amounts until every line adds up to 0. If that can't be done, this returns a region that
@@ -16,7 +14,7 @@ pub fn balance(edit draft: Draft) -> Region? {
   claim if result is some(region) { region.is_overfull(grid) } else { draft.is_balanced() }
 
   shift_directly(edit draft)
-  var patience = patience_for(draft.grid)
+  var patience = Patience.for_grid(draft.grid)
   loop {
     decreases left_to_pass(draft.surplus)
     invariant identical(draft.grid, grid) and draft.holds_nothing()
@@ -38,19 +36,7 @@ pub fn balance(edit draft: Draft) -> Region? {
     prove giver is not none and taker is not none
     (some(from), some(to)) = (giver, taker) else never
     match find_chain(draft, from, to) {
-      :chain(chain) => {
-        spec before = draft.surplus
-        shift_with_detours(edit draft, chain)
-
-        // Only the chain's ends have changed, so less surplus is left.
-        spec first = chain[0]
-        spec last = chain[chain.size - 1]
-        prove draft.surplus == before
-          .with_item_at(first, draft.surplus[first])
-          .with_item_at(last, draft.surplus[last])
-        prove left_to_pass(draft.surplus) < left_to_pass(before)
-        if patience > 0 { patience -= 1 } else { shift_in_rounds(edit draft) }
-      }
+      :chain(chain) => patience.shift(edit draft, chain)
       :cut_off(region) => {
         proof stuck_is_overfull(
           region,

@@ -1,23 +1,21 @@
 // Moves one cell of a balanced draft, and has chains of other cells make up for it.
 
-import ./detours { shift_with_detours }
 import ./draft { Draft }
 import ./grid { Amount, Cells }
-import ./patience { patience_for }
+import ./patience { Patience }
 import ./region { Region, last_cell_makes_up }
-import ./rounds { shift_in_rounds }
 import ./search { find_chain }
 
 // Moves a held cell of a balanced draft as near to a goal within its bounds as the totals and the
 // other held cells allow. The draft ends up balanced again. If the cell stops short, this returns
-// the region that stopped it. A caller whose pushes are mostly hard can limit the `searches` that
-// come before any rounds.
+// the region that stopped it. A caller whose pushes are mostly hard can give it a
+// `short_patience`, so that it turns to rounds sooner.
 pub fn push(
   edit draft: Draft,
   row: Size,
   column: Size,
   goal: Amount,
-  searches: Size? = none,
+  short_patience: Patience? = none,
 ) -> Region? {
   proved require draft.is_balanced() and draft.grid.has_cell(row, column)
   proved require draft.is_held[row][column] and draft.grid.bounds[row][column].has(goal)
@@ -46,7 +44,7 @@ pub fn push(
   draft.put(row, column, goal)
   column_line = draft.grid.height() + column
   (giver, taker) = if draft.surplus[row] > 0 { (row, column_line) } else { (column_line, row) }
-  var patience = searches else patience_for(draft.grid)
+  var patience = short_patience else Patience.for_grid(draft.grid)
   while draft.surplus[giver] > 0 {
     decreases draft.surplus[giver]
     invariant draft.values[row][column] == goal
@@ -59,9 +57,8 @@ pub fn push(
 
     match find_chain(draft, giver, taker) {
       :chain(chain) => {
-        shift_with_detours(edit draft, chain)
         spec before = draft.surplus
-        if patience > 0 { patience -= 1 } else { shift_in_rounds(edit draft) }
+        patience.shift(edit draft, chain)
         prove draft.surplus == before
           .with_item_at(giver, draft.surplus[giver])
           .with_item_at(taker, draft.surplus[taker])

@@ -8,6 +8,7 @@ part proofs/ranges
 import ./draft { Draft }
 import ./grid { Amount, Cells, Grid, Span, is_span_of, range_carries_over }
 import ./limits { Limits }
+import ./patience { Patience }
 import ./pushes { push }
 import ./puzzle { Puzzle }
 import ./region { stopped_cell_is_widest }
@@ -239,7 +240,7 @@ fn push_to_limit(
   relays.move(edit draft, row, column, end.of(span))
 
   // Few cells are pushed, and they're the widest, so rounds soon pay for themselves.
-  stop = push(edit draft, row, column, end.of(span), searches: 4)
+  stop = push(edit draft, row, column, end.of(span), Patience { searches: 4 })
   prove grid.is_filling(draft.values)
   region = stop else return
   value = draft.values[row][column]
