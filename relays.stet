@@ -6,6 +6,13 @@
 
 import ./draft { Draft, are_distinct, do_cross }
 import ./grid { Amount, Grid }
+import ./pushes { Push }
+
+// A grid is long if it has at least this many lines for each hub. A search among the hubs may try
+// every pair of them, so it only beats reading the long lines if hubs are few. This is a round
+// number near where the two take the same time. Relays would make `solve` about 7 times slower at
+// 300 by 300, and make it about 7 times faster at 4,500 by 20. No answer depends on it.
+const lines_per_hub = 10
 
 pub type Relays {
   first_hub: Size,
@@ -42,7 +49,7 @@ pub fn Relays.new(grid: Grid) -> Relays {
 fn Relays.is_hub(self, line: Int) -> Bool { @first_hub <= line < @first_hub + @hub_count }
 
 // Moves a held cell of a balanced draft toward a goal, and leaves the draft balanced. It does
-// nothing unless the table is long, since there would be too many pairs of hubs.
+// nothing unless the grid is long.
 pub fn Relays.move(edit self, edit draft: Draft, row: Size, column: Size, goal: Amount) {
   spec grid = (old draft).grid
   proved require @fit(draft.grid) and draft.is_balanced() and draft.grid.has_cell(row, column)
@@ -50,29 +57,21 @@ pub fn Relays.move(edit self, edit draft: Draft, row: Size, column: Size, goal: 
   claim identical(draft.grid, grid) and identical(draft.is_held, old draft.is_held)
   claim @fit(grid) and draft.is_balanced()
 
-  if draft.grid.line_count() < 10 * @hub_count { return }
+  if draft.grid.line_count() < lines_per_hub * @hub_count { return }
 
-  spec start = draft.values[row][column]
-  draft.put(row, column, goal)
-  column_line = draft.grid.height() + column
-  (giver, taker) = if draft.surplus[row] > 0 { (row, column_line) } else { (column_line, row) }
+  pushed = Push.begin(edit draft, row, column, goal)
+  Push { giver, taker, .. } = pushed
   while draft.surplus[giver] > 0 {
     decreases draft.surplus[giver]
-    invariant @fit(grid) and draft.values[row][column] == goal
-    invariant 0 <= draft.surplus[giver] <= (goal - start).abs()
-      and draft.surplus[taker] == -draft.surplus[giver]
-    invariant every line in 0..draft.surplus.size {
-      line == giver or line == taker or draft.surplus[line] == 0
-    }
+    invariant @fit(grid) and pushed.is_under_way(draft)
 
     chain = @find_chain(draft, giver, taker) else break
     draft.shift(chain)
     @try_again(chain, draft.grid)
   }
 
-  // The cell takes back whatever the chains couldn't carry.
-  draft.put(row, column, goal + draft.surplus[row])
-  @try_again([row, column_line], draft.grid)
+  pushed.take_back(edit draft)
+  @try_again([giver, taker], draft.grid)
 }
 
 fn Relays.try_again(edit self, lines: [Size], grid: Grid) {
