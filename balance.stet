@@ -1,6 +1,7 @@
 // Makes a draft's lines add up to 0.
 
-import ./draft { Draft, do_cross, left_to_pass }
+import ./draft { Draft, left_to_pass }
+import ./grid { do_cross }
 import ./patience { Patience }
 import ./region { Region, stuck_is_overfull }
 import ./search { find_chain }

@@ -33,26 +33,26 @@ pub spec fn Larger.excess(self, in_rows: Int, in_columns: Int, in_all: Int) -> I
   }
 }
 
-// It has a flag for each of the puzzle's rows, and then one for each column.
+// It has a flag for each of the puzzle's lines.
 pub data Comparison { larger: Larger, has_line: List<Bool> }
 
 pub fn Comparison.whole(puzzle: Puzzle, larger: Larger) -> Comparison {
   Comparison { larger, has_line: List.filled(puzzle.line_count(), true) }
 }
 
-// Compares the totals whose cells are on the border of a region of the puzzle's grid.
-pub fn Comparison.on_border(puzzle: Puzzle, region: Region) -> Comparison {
-  proved require region.has_line.size == puzzle.line_count() + 2
-  claim result.is_border_of(region, puzzle)
+// Compares the totals whose cells are on the border of a region of the puzzle's grid. A row's total
+// is in the grid's last column, so it's on the border if the region has just one of those two
+// lines. The same goes for a column and the last row.
+pub fn Comparison.on_border(puzzle: Puzzle, region: Region, grid: Grid) -> Comparison {
+  proved require grid.has_line_clues_of(puzzle) and region.fits(grid)
+  claim result.is_border_of(region, puzzle, grid)
 
-  has_last_row = region.has_line[puzzle.height()]
-  has_last_column = region.has_line[puzzle.line_count() + 1]
-  has_line = List.filled_by(puzzle.line_count(), line => {
-    if line < puzzle.height() {
-      region.has_line[line] != has_last_column
-    } else {
-      region.has_line[line + 1] != has_last_row
-    }
+  (last_row, last_column) = grid.corner()
+  has_last_row = region.has_line[last_row]
+  has_last_column = region.has_line[grid.column_line(last_column)]
+  rows = List.filled_by(puzzle.height(), row => region.has_line[row] != has_last_column)
+  columns = List.filled_by(puzzle.width(), column => {
+    region.has_line[grid.column_line(column)] != has_last_row
   })
 
   is_outward = region.side is :rows
@@ -63,18 +63,18 @@ pub fn Comparison.on_border(puzzle: Puzzle, region: Region) -> Comparison {
     (false, false) => :grand_total
   }
 
-  Comparison { larger, has_line }
+  Comparison { larger, has_line: rows + columns }
 }
 
-pub spec fn Comparison.is_border_of(self, region: Region, puzzle: Puzzle) -> Bool {
+pub spec fn Comparison.is_border_of(self, region: Region, puzzle: Puzzle, grid: Grid) -> Bool {
   height = puzzle.height()
-  (has_last_row, has_last_column) = (region.has(height), region.has(puzzle.line_count() + 1))
+  (has_last_row, has_last_column) = (region.has(height), region.has(grid.height() + puzzle.width()))
   @fits(puzzle)
     and @larger.has_rows == (has_last_column != (region.side is :rows))
     and @larger.has_columns == (has_last_row == (region.side is :rows))
     and (every row in 0..height { @has(row) == (region.has(row) != has_last_column) })
     and every column in 0..puzzle.width() {
-      @has(height + column) == (region.has(height + 1 + column) != has_last_row)
+      @has(height + column) == (region.has(grid.height() + column) != has_last_row)
     }
 }
 

@@ -39,7 +39,7 @@ pub fn balanced_draft(puzzle: Puzzle) -> Draft fails Conflict {
   nearest = min(max(draft.values[row][column], bounds.low), bounds.high)
   draft.hold(row, column)
   if push(edit draft, row, column, nearest) is some(region) {
-    fail grand_total_conflict(puzzle, region, proof_only(draft))
+    fail grand_total_conflict(puzzle, region, draft)
   }
 
   draft.release(row, column)
@@ -61,7 +61,7 @@ fn meet_line_totals(puzzle: Puzzle) -> Draft fails Conflict {
 
   var draft = Draft.new(Grid.new(puzzle))
   region = balance(edit draft) else return draft
-  border = Comparison.on_border(puzzle, region)
+  border = Comparison.on_border(puzzle, region, draft.grid)
   proof overfull_border_has_gap(border, puzzle, region, draft.grid)
   conflict = conflict_in(puzzle, border) else never
   proof limit_is_not_negative(conflict, puzzle)
@@ -156,7 +156,7 @@ fn misfit(total: Clue, cells: [Range]) -> Misfit? {
 }
 
 // Returns the conflict for a region that has stopped a draft's grand total short of its clue.
-fn grand_total_conflict(puzzle: Puzzle, region: Region, draft: ProofOnly<Draft>) -> Conflict {
+fn grand_total_conflict(puzzle: Puzzle, region: Region, draft: Draft) -> Conflict {
   spec height = puzzle.height()
   spec width = puzzle.width()
   proved require draft.is_balanced() and draft.grid.has_line_clues_of(puzzle)
@@ -169,7 +169,7 @@ fn grand_total_conflict(puzzle: Puzzle, region: Region, draft: ProofOnly<Draft>)
 
   claim result.explains(puzzle)
 
-  border = Comparison.on_border(puzzle, region)
+  border = Comparison.on_border(puzzle, region, draft.grid)
   proof tight_border_limits_grand_total(border, puzzle, region, draft.grid, draft.values)
   conflict = conflict_in(puzzle, border) else never
 

@@ -1,12 +1,13 @@
 // A grid that's being worked on. Its cells are always within their bounds, but its rows and
 // columns may not add up to 0 yet.
 //
-// Rows and columns are both called lines, and are numbered together with the rows first. A row
-// passes an amount to a column by raising the cell where they cross, and a column passes it to a
-// row by lowering that cell.
+// Lines have the grid's numbers. A row passes an amount to a column by raising the cell where they
+// cross, and a column passes it to a row by lowering that cell.
 
 import ./clue { ceiling, largest }
-import ./grid { Amount, Cells, Grid, Span, grid_filling_fills_puzzle, table_in, with_totals }
+import ./grid {
+  Amount, Cells, Grid, Span, do_cross, grid_filling_fills_puzzle, table_in, with_totals,
+}
 import ./puzzle { Puzzle, Table, cell_of, column_sum, row_sum }
 
 pub type Draft {
@@ -59,12 +60,6 @@ spec fn is_slack_of(slack: List<List<Slack>>, grid: Grid, values: Cells) -> Bool
 pub spec fn surplus_of(grid: Grid, table: Cells, line: Int) -> Int {
   column = line - grid.height()
   if column < 0 { -row_sum(table, line) } else { column_sum(table, column) }
-}
-
-// Says whether one of two lines is a row, and the other is a column.
-pub spec fn do_cross(grid: Grid, a: Int, b: Int) -> Bool {
-  height = grid.height()
-  0 <= a < height <= b < grid.line_count() or 0 <= b < height <= a < grid.line_count()
 }
 
 pub spec fn are_links_of(links: List<List<Size>>, grid: Grid) -> Bool {
@@ -286,11 +281,10 @@ pub fn Draft.room(self, from: Size, to: Size) -> i128 {
   proved require do_cross(@grid, from, to)
   claim result >= 0
 
-  height = @grid.height()
-  (row, column) = if from < height { (from, to - height) } else { (to, from - height) }
+  (row, column) = @grid.crossing(from, to)
   if @is_held[row][column] { return 0 }
   bounds = @grid.bounds[row][column]
-  if from < height { bounds.high - @values[row][column] } else { @values[row][column] - bounds.low }
+  if from == row { bounds.high - @values[row][column] } else { @values[row][column] - bounds.low }
 }
 
 // Says whether one line has any room to pass an amount to a line that crosses it.
@@ -298,10 +292,9 @@ pub fn Draft.has_room(self, from: Size, to: Size) -> Bool {
   proved require do_cross(@grid, from, to)
   claim result == (@room(from, to) > 0)
 
-  height = @grid.height()
-  (row, column) = if from < height { (from, to - height) } else { (to, from - height) }
+  (row, column) = @grid.crossing(from, to)
   if @is_held[row][column] { return false }
-  if from < height { @slack[row][column].can_rise } else { @slack[row][column].can_fall }
+  if from == row { @slack[row][column].can_rise } else { @slack[row][column].can_fall }
 }
 
 pub fn Draft.hold(edit self, row: Size, column: Size) {
@@ -354,7 +347,7 @@ pub fn Draft.put(edit self, row: Size, column: Size, value: Amount) {
   add_to_cell(edit @values, row, column, rise)
   @slack[row][column] = Slack.new(@grid.bounds[row][column], value)
   @surplus[row] -= rise
-  @surplus[@grid.height() + column] += rise
+  @surplus[@grid.column_line(column)] += rise
 }
 
 // Shifts as much as it can from the first line of a chain to the last. Each line between them gains
@@ -367,7 +360,7 @@ pub fn Draft.shift(edit self, chain: [Size]) {
   claim if (old self).is_open_along(chain) { @surplus[chain[0]] < (old @surplus)[chain[0]] }
 
   amount = @capacity_of(chain)
-  height = @grid.height()
+  spec height = @grid.height()
   spec start = self
   for at in 1..chain.size {
     invariant start.agrees_with(@values) and is_slack_of(@slack, @grid, @values)
@@ -380,14 +373,14 @@ pub fn Draft.shift(edit self, chain: [Size]) {
 
     // No line comes twice, so the cells that are still to come haven't changed.
     invariant every later in at..chain.size {
-      crossing(@values, height, chain[later - 1], chain[later])
-        == crossing(start.values, height, chain[later - 1], chain[later])
+      value_between(@values, height, chain[later - 1], chain[later])
+        == value_between(start.values, height, chain[later - 1], chain[later])
     }
 
     (from, to) = (chain[at - 1], chain[at])
     prove amount <= start.room(from, to)
-    (row, column) = if from < height { (from, to - height) } else { (to, from - height) }
-    add_to_cell(edit @values, row, column, if from < height { amount } else { -amount })
+    (row, column) = @grid.crossing(from, to)
+    add_to_cell(edit @values, row, column, if from == row { amount } else { -amount })
     @slack[row][column] = Slack.new(@grid.bounds[row][column], @values[row][column])
   }
 
@@ -424,7 +417,7 @@ fn Draft.capacity_of(self, chain: [Size]) -> i128 {
 }
 
 // The value of the cell where two lines cross.
-spec fn crossing(table: Cells, height: Int, a: Int, b: Int) -> Int {
+spec fn value_between(table: Cells, height: Int, a: Int, b: Int) -> Int {
   cell_of(table, min(a, b), max(a, b) - height)
 }
 

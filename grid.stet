@@ -44,8 +44,13 @@ pub fn Grid.height(self) -> Size { @bounds.size }
 
 pub fn Grid.width(self) -> Size { @column_count }
 
-// Rows and columns are both called lines, and are numbered together with the rows first.
+// A grid's lines are its rows and then its columns, counting those that hold the totals. So a
+// column has a different number here than among the puzzle's lines, and only `Comparison.on_border`
+// goes from one to the other.
 pub fn Grid.line_count(self) -> Size { @height() + @width() }
+
+// A row's line has the row's own number, but a column's doesn't.
+pub fn Grid.column_line(self, column: Size) -> Size { @height() + column }
 
 pub fn Grid.length_of(self, line: Size) -> Size {
   if line < @height() { @width() } else { @height() }
@@ -54,6 +59,19 @@ pub fn Grid.length_of(self, line: Size) -> Size {
 // Returns the row and the column of one of a line's cells.
 pub fn Grid.place_on(self, line: Size, at: Size) -> (Size, Size) {
   if line < @height() { (line, at) } else { (at, line - @height()) }
+}
+
+// Says whether one of two lines is a row, and the other is a column.
+pub spec fn do_cross(grid: Grid, a: Int, b: Int) -> Bool {
+  height = grid.height()
+  0 <= a < height <= b < grid.line_count() or 0 <= b < height <= a < grid.line_count()
+}
+
+// Returns the row and the column of the cell where two lines cross.
+pub fn Grid.crossing(self, a: Size, b: Size) -> (Size, Size) {
+  proved require do_cross(self, a, b)
+
+  if a < @height() { (a, b - @height()) } else { (b, a - @height()) }
 }
 
 pub fn Grid.has_cell(self, row: Int, column: Int) -> Bool {

@@ -1,8 +1,8 @@
 // What's known so far about the range of each of a grid's cells. Every filling keeps within these
 // limits, but their ends may not be reached.
 
-import ./draft { Draft, do_cross }
-import ./grid { Cells, Grid, Span }
+import ./draft { Draft }
+import ./grid { Cells, Grid, Span, do_cross }
 import ./puzzle { Sum, cell_of, column_sum_by_index, row_sum_by_index }
 import ./region { Region, sum_has_term }
 
@@ -121,7 +121,7 @@ pub fn Limits.narrow_border(edit self, region: Region, width: i128, draft: Draft
 
       other = @links[line][link]
       if region.has_line[other] { continue }
-      (row, column) = (min(line, other), max(line, other) - draft.grid.height())
+      (row, column) = draft.grid.crossing(line, other)
       value = draft.values[row][column]
       prove grid.varies_by_at_most(row, column, width)
       @narrow(row, column, value - width, value + width, proof_only(draft))

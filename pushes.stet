@@ -20,7 +20,7 @@ pub fn Push.begin(edit draft: Draft, row: Size, column: Size, goal: Amount) -> P
 
   start = draft.values[row][column]
   draft.put(row, column, goal)
-  column_line = draft.grid.height() + column
+  column_line = draft.grid.column_line(column)
   (giver, taker) = if goal < start { (row, column_line) } else { (column_line, row) }
   Push { row, column, start, goal, giver, taker }
 }

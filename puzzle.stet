@@ -186,7 +186,8 @@ pub fn Puzzle.height(self) -> Size { @row_totals.size }
 
 pub fn Puzzle.width(self) -> Size { @column_totals.size }
 
-// Rows and columns are both called lines, and are numbered together with the rows first.
+// A puzzle's lines are its rows and then its columns, so column 0 is line `height()`. Only
+// comparisons use these numbers. The solver uses the grid's, which differ.
 internal fn Puzzle.line_count(self) -> Size { @height() + @width() }
 
 internal fn Puzzle.line_clue(self, line: Size) -> Clue? {

@@ -161,7 +161,7 @@ fn take_turn(
       and not next.is_found)
 
   Turn { row, column, .. } = turn
-  column_line = draft.grid.height() + column
+  column_line = draft.grid.column_line(column)
   if turn.is_found {
     ties.add(row, column_line, turn.width, proof_only(grid))
     return none
@@ -200,7 +200,7 @@ fn find_range(
 
   // Other cells' pushes may have narrowed the rest of the cell's shorter line.
   (height, width) = (draft.grid.height(), draft.grid.width())
-  limits.narrow_line(if width <= height { row } else { height + column }, draft)
+  limits.narrow_line(if width <= height { row } else { draft.grid.column_line(column) }, draft)
 
   draft.hold(row, column)
   push_to_limit(edit draft, edit limits, edit relays, row, column, :low)

@@ -16,7 +16,7 @@ internal fn Side.opposite(self) -> Side {
   if self is :rows { :columns } else { :rows }
 }
 
-// It has a flag for each row, and then one for each column. Its excess is the sum of the lines on
+// It has a flag for each of the grid's lines. Its excess is the sum of the lines on
 // `side`, less the sum of the others.
 pub data Region { side: Side, has_line: List<Bool> }
 

@@ -4,8 +4,8 @@
 // of the many short lines. Each pair of hubs remembers how far it has looked for a relay, so a
 // short line is only tried again once it has changed.
 
-import ./draft { Draft, are_distinct, do_cross }
-import ./grid { Amount, Grid }
+import ./draft { Draft, are_distinct }
+import ./grid { Amount, Grid, do_cross }
 import ./pushes { Push }
 
 // A grid is long if it has at least this many lines for each hub. A search among the hubs may try

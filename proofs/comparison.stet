@@ -243,7 +243,7 @@ proof fn row_on_border(
   grid: Grid,
   row: Int,
 ) {
-  require comparison.is_border_of(region, puzzle) and grid.has_line_clues_of(puzzle)
+  require comparison.is_border_of(region, puzzle, grid) and grid.has_line_clues_of(puzzle)
   require 0 <= row < puzzle.height()
   claim region.row_limit(grid, row) == -comparison.row_gap(puzzle, row)
 
@@ -255,7 +255,7 @@ proof fn row_on_border(
 }
 
 proof fn columns_on_border(comparison: Comparison, puzzle: Puzzle, region: Region, grid: Grid) {
-  require comparison.is_border_of(region, puzzle) and grid.has_line_clues_of(puzzle)
+  require comparison.is_border_of(region, puzzle, grid) and grid.has_line_clues_of(puzzle)
 
   spec height = puzzle.height()
   claim region.row_limit(grid, height)
@@ -281,7 +281,7 @@ proof fn columns_on_border(comparison: Comparison, puzzle: Puzzle, region: Regio
 
 // Apart from the corner, a region falls short by just the gap among the totals on its border.
 proof fn border_has_gap(comparison: Comparison, puzzle: Puzzle, region: Region, grid: Grid) {
-  require comparison.is_border_of(region, puzzle) and grid.has_line_clues_of(puzzle)
+  require comparison.is_border_of(region, puzzle, grid) and grid.has_line_clues_of(puzzle)
   claim region.total_limit(grid)
     == region.limit(grid, puzzle.height(), puzzle.width()) - comparison.line_gap(puzzle)
 
@@ -422,7 +422,7 @@ pub proof fn overfull_border_has_gap(
   region: Region,
   grid: Grid,
 ) {
-  require comparison.is_border_of(region, puzzle) and grid.has_line_clues_of(puzzle)
+  require comparison.is_border_of(region, puzzle, grid) and grid.has_line_clues_of(puzzle)
   require grid.bounds[puzzle.height()][puzzle.width()] == any_grand_total
   require region.is_overfull(grid), every row in 0..puzzle.height() { lows_fit(puzzle, row) }
   claim comparison.exact_gap(puzzle) > 0 and not comparison.larger.weighs_grand_total()
@@ -442,7 +442,7 @@ pub proof fn tight_border_limits_grand_total(
   spec height = puzzle.height()
   spec width = puzzle.width()
 
-  require comparison.is_border_of(region, puzzle) and grid.has_line_clues_of(puzzle)
+  require comparison.is_border_of(region, puzzle, grid) and grid.has_line_clues_of(puzzle)
   require grid.is_filling(cells) and region.is_tight_except(grid, cells, height, width)
 
   claim comparison.line_gap(puzzle) == region.share(grid, cells, height, width)
