@@ -27,11 +27,11 @@ pub fn balance(edit draft: Draft) -> Region? {
     // The rows and the columns have the same cells, so if one line has a surplus then another is
     // owed.
     proof if giver is some(line) and taker is none {
-      stuck_is_overfull(Region.whole(grid, :rows), grid, draft.values, line)
+      stuck_is_overfull(Region.whole(grid, :outward), grid, draft.values, line)
     }
 
     proof if taker is some(line) and giver is none {
-      stuck_is_overfull(Region.whole(grid, :columns), grid, draft.values, line)
+      stuck_is_overfull(Region.whole(grid, :inward), grid, draft.values, line)
     }
 
     prove giver is not none and taker is not none
@@ -43,7 +43,7 @@ pub fn balance(edit draft: Draft) -> Region? {
           region,
           grid,
           draft.values,
-          if region.side is :rows { from } else { to },
+          if region.direction is :outward { from } else { to },
         )
         return region
       }

@@ -55,7 +55,7 @@ pub fn Comparison.on_border(puzzle: Puzzle, region: Region, grid: Grid) -> Compa
     region.has_line[grid.column_line(column)] != has_last_row
   })
 
-  is_outward = region.side is :rows
+  is_outward = region.direction is :outward
   larger: Larger = match (has_last_column != is_outward, has_last_row == is_outward) {
     (true, false) => :rows
     (false, true) => :columns
@@ -70,8 +70,8 @@ pub spec fn Comparison.is_border_of(self, region: Region, puzzle: Puzzle, grid: 
   height = puzzle.height()
   (has_last_row, has_last_column) = (region.has(height), region.has(grid.height() + puzzle.width()))
   @fits(puzzle)
-    and @larger.has_rows == (has_last_column != (region.side is :rows))
-    and @larger.has_columns == (has_last_row == (region.side is :rows))
+    and @larger.has_rows == (has_last_column != (region.direction is :outward))
+    and @larger.has_columns == (has_last_row == (region.direction is :outward))
     and (every row in 0..height { @has(row) == (region.has(row) != has_last_column) })
     and every column in 0..puzzle.width() {
       @has(height + column) == (region.has(grid.height() + column) != has_last_row)

@@ -8,7 +8,6 @@ import ./comparison {
   Comparison, Larger, all_lows_fit, column_lows_fit, excess_is_limited, low_at, lows_fit,
 }
 import ./puzzle { Puzzle, Sum, Table, column_sum, grand_sum, row_sum }
-import ./region { Side }
 
 // Some totals that can't all keep within their clues, whatever the other totals are. The totals
 // on one side are larger, by `gap`, than those on the other side and the bounds leave room for.
@@ -32,6 +31,12 @@ pub type Conflict {
 }
   // No line is named twice.
   claim is_increasing(@rows) and is_increasing(@columns)
+
+pub type Side = rows | columns
+
+fn Side.opposite(self) -> Side {
+  if self is :rows { :columns } else { :rows }
+}
 
 // The grand total's part in a conflict. `sum` is the lower end of its clue if it's too large, and
 // otherwise the upper end.

@@ -14,7 +14,6 @@ import ./order { comes_before }
 import ./pushes { push }
 import ./puzzle as puzzles { grand_sum, sum_of }
 import ./ranges { are_spans_of, spans_of }
-import ./region
 import ./smallest { smallest_filling }
 import ./totals as sums { are_in_order }
 
@@ -30,7 +29,7 @@ pub type ForcedTotal = sums.ForcedTotal
 pub type Table = puzzles.Table
 pub type Conflict = conflicts.Conflict
 pub type GrandTotal = conflicts.GrandTotal
-pub type Side = region.Side
+pub type Side = conflicts.Side
 pub type Sum = puzzles.Sum
 pub type Gap = conflicts.Gap
 pub type Fillings = listing.Fillings

@@ -10,18 +10,17 @@ import ./draft { surplus_of }
 import ./grid { Cells, Grid, Span }
 import ./puzzle { cell_of, column_sum, row_sum, row_sum_by_index }
 
-pub type Side = rows | columns
+// Which way amounts go across a region's border. A search from a line with a surplus follows them
+// outward, and one from a line that's owed follows them inward.
+pub type Direction = outward | inward
 
-internal fn Side.opposite(self) -> Side {
-  if self is :rows { :columns } else { :rows }
-}
+// It has a flag for each of the grid's lines. Its excess grows as amounts cross the border in its
+// direction. If that's outward, the excess is the sum of its rows less the sum of its columns, and
+// otherwise it's the reverse.
+pub data Region { direction: Direction, has_line: List<Bool> }
 
-// It has a flag for each of the grid's lines. Its excess is the sum of the lines on
-// `side`, less the sum of the others.
-pub data Region { side: Side, has_line: List<Bool> }
-
-pub fn Region.whole(grid: Grid, side: Side) -> Region {
-  Region { side, has_line: List.filled(grid.line_count(), true) }
+pub fn Region.whole(grid: Grid, direction: Direction) -> Region {
+  Region { direction, has_line: List.filled(grid.line_count(), true) }
 }
 
 pub spec fn Region.fits(self, grid: Grid) -> Bool { @has_line.size == grid.line_count() }
@@ -44,7 +43,7 @@ pub spec fn Region.is_narrow(self, grid: Grid, width: Int) -> Bool {
 pub spec fn Region.weight(self, grid: Grid, row: Int, column: Int) -> Int {
   if @has(row) == @has(grid.height() + column) {
     0
-  } else if @has(row) == (@side is :rows) {
+  } else if @has(row) == (@direction is :outward) {
     1
   } else {
     -1

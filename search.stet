@@ -4,9 +4,7 @@
 // chain after looking at few lines, and when there's none it soon runs out on the smaller side.
 
 import ./draft { Draft, are_distinct }
-import ./region { Region }
-
-type Direction = forward | backward
+import ./region { Direction, Region }
 
 // A chain lists the lines that an amount passes through, in order.
 pub type Outcome = chain(List<Size>) | cut_off(Region)
@@ -16,10 +14,10 @@ pub type Outcome = chain(List<Size>) | cut_off(Region)
 pub spec fn is_cut_off(draft: Draft, region: Region, giver: Int, taker: Int) -> Bool {
   grid = draft.grid
   region.fits(grid)
-    and region.has(if region.side is :rows { giver } else { taker })
+    and region.has(if region.direction is :outward { giver } else { taker })
     and (every line, amount in draft.surplus {
       if region.has(line) {
-        if region.side is :rows { amount >= 0 } else { amount <= 0 }
+        if region.direction is :outward { amount >= 0 } else { amount <= 0 }
       }
     })
     and every row in 0..grid.height() {
@@ -37,16 +35,16 @@ pub fn find_chain(draft: Draft, giver: Size, taker: Size) -> Outcome {
   claim if result is :chain(chain) { draft.is_chain(chain) and draft.is_open_along(chain) }
   claim if result is :cut_off(region) { is_cut_off(draft, region, giver, taker) }
 
-  var ahead = Tree.new(:forward, giver, draft.surplus.size)
-  var behind = Tree.new(:backward, taker, draft.surplus.size)
+  var ahead = Tree.new(:outward, giver, draft.surplus.size)
+  var behind = Tree.new(:inward, taker, draft.surplus.size)
   loop {
     decreases 2 * draft.surplus.size - ahead.scanned - behind.scanned
 
     // One half has followed only open links, out from the giver.
-    invariant ahead.is_sound(draft) and ahead.direction is :forward and ahead.has_line[giver]
+    invariant ahead.is_sound(draft) and ahead.direction is :outward and ahead.has_line[giver]
 
     // The other has done the same, back from the taker.
-    invariant behind.is_sound(draft) and behind.direction is :backward and behind.has_line[taker]
+    invariant behind.is_sound(draft) and behind.direction is :inward and behind.has_line[taker]
 
     // Each has followed every open link from the lines that it has scanned.
     invariant ahead.misses_nothing(draft) and behind.misses_nothing(draft)
@@ -71,8 +69,8 @@ pub fn find_chain(draft: Draft, giver: Size, taker: Size) -> Outcome {
 
 // Joins the two halves of a search, at the only line that they may share.
 fn chain_through(draft: Draft, middle: Size, ahead: Tree, behind: Tree) -> List<Size> {
-  proved require ahead.is_sound(draft) and ahead.direction is :forward
-  proved require behind.is_sound(draft) and behind.direction is :backward
+  proved require ahead.is_sound(draft) and ahead.direction is :outward
+  proved require behind.is_sound(draft) and behind.direction is :inward
   proved require middle < draft.surplus.size
   proved require ahead.has_line[middle] or draft.surplus[middle] > 0
   proved require behind.has_line[middle] or draft.surplus[middle] < 0
@@ -119,7 +117,7 @@ type Tree {
 
 // Says whether a search that has reached one line can go on to another.
 spec fn can_step(draft: Draft, direction: Direction, line: Int, next: Int) -> Bool {
-  if direction is :forward { draft.is_open(line, next) } else { draft.is_open(next, line) }
+  if direction is :outward { draft.is_open(line, next) } else { draft.is_open(next, line) }
 }
 
 // Says whether the root can end a chain, and each other visit is one step from its parent.
@@ -167,7 +165,7 @@ fn Tree.waiting(self) -> Size { @visits.size - @scanned }
 
 fn Tree.into_region(take self, draft: ProofOnly<Draft>) -> Region {
   proved require @is_sound(draft) and @misses_nothing(draft) and @scanned == @visits.size
-  claim result.has_line == old @has_line and (result.side is :rows) == (old @direction is :forward)
+  claim result.has_line == old @has_line and result.direction == old @direction
   claim every row in 0..draft.grid.height() {
     every column in 0..draft.grid.width() {
       draft.is_held[row][column]
@@ -188,7 +186,7 @@ fn Tree.into_region(take self, draft: ProofOnly<Draft>) -> Region {
     }
   }
 
-  Region { side: if @direction is :forward { :rows } else { :columns }, has_line: @has_line }
+  Region { direction: @direction, has_line: @has_line }
 }
 
 // Reaches one step further. It stops at a line that completes a chain, and returns that line.
@@ -251,7 +249,7 @@ fn Tree.scan(edit self, draft: Draft, other: Tree) -> Size? {
     invariant @scanned == old @scanned and @visits[@scanned].line == line
 
     if @has_line[next] { continue }
-    is_open = if @direction is :forward {
+    is_open = if @direction is :outward {
       draft.has_room(line, next)
     } else {
       draft.has_room(next, line)
@@ -283,7 +281,7 @@ fn Tree.completes_chain(self, draft: Draft, line: Size) -> Bool {
 fn can_be_root(draft: Draft, direction: Direction, line: Size) -> Bool {
   proved require line < draft.surplus.size
 
-  if direction is :forward { draft.surplus[line] > 0 } else { draft.surplus[line] < 0 }
+  if direction is :outward { draft.surplus[line] > 0 } else { draft.surplus[line] < 0 }
 }
 
 // Returns the lines from `line` to the root, or just that line if this tree hasn't reached it.

@@ -15,5 +15,5 @@ test "a chain may end at a line that's owed, other than the one that was asked f
 
 test "a search that runs out returns the lines that it reached" {
   expect find_chain(diagonal([1, 0], [0, 1]), 0, 4)
-    == :cut_off(Region { side: :rows, has_line: [true, false, false, true, false, false] })
+    == :cut_off(Region { direction: :outward, has_line: [true, false, false, true, false, false] })
 }

@@ -45,7 +45,7 @@ proof fn row_share_is_difference(region: Region, grid: Grid, table: Cells, row: 
 
   spec difference = region.row_part(table, row) - region.row_in_columns(grid, table, row)
   claim region.row_share(grid, table, row)
-    == if region.side is :rows { difference } else { -difference }
+    == if region.direction is :outward { difference } else { -difference }
 
   row_sum_by_index(table, row, grid.width())
 }
@@ -56,7 +56,7 @@ proof fn shared_cells_cancel(region: Region, grid: Grid, table: Cells) {
 
   spec difference = region.difference(grid, table)
   claim region.total_share(grid, table)
-    == if region.side is :rows { difference } else { -difference }
+    == if region.direction is :outward { difference } else { -difference }
 
   spec rows = range_list(0, grid.height())
   spec columns = range_list(0, grid.width())
@@ -71,7 +71,7 @@ proof fn shared_cells_cancel(region: Region, grid: Grid, table: Cells) {
 
   prove every row in rows {
     region.row_share(grid, table, row)
-      == if region.side is :rows {
+      == if region.direction is :outward {
         region.row_part(table, row) - region.row_in_columns(grid, table, row)
       } else {
         region.row_in_columns(grid, table, row) - region.row_part(table, row)
@@ -93,7 +93,7 @@ proof fn shares_cancel(region: Region, grid: Grid, table: Cells) {
 pub spec fn Region.shortfall(self, grid: Grid, table: Cells, line: Int) -> Int {
   if not @has(line) {
     0
-  } else if @side is :rows {
+  } else if @direction is :outward {
     surplus_of(grid, table, line)
   } else {
     -surplus_of(grid, table, line)
@@ -143,8 +143,8 @@ proof fn shortfalls_make_up_excess(region: Region, grid: Grid, table: Cells) {
   shared_cells_cancel(region, grid, table)
   spec rows = -range_list(0, grid.height()).sum(row => region.row_part(table, row))
   spec columns = range_list(0, grid.width()).sum(column => region.column_part(grid, table, column))
-  prove if region.side is :rows { in_rows == rows } else { in_rows == -rows }
-  prove if region.side is :rows { in_columns == columns } else { in_columns == -columns }
+  prove if region.direction is :outward { in_rows == rows } else { in_rows == -rows }
+  prove if region.direction is :outward { in_columns == columns } else { in_columns == -columns }
 }
 
 // Two fillings have the same total share. So if no other cell's share is larger in the second, the

@@ -25,7 +25,7 @@ spec fn Move.taker(self, grid: Grid) -> Int {
 }
 
 spec fn Move.is_stopped_by(self, region: Region, grid: Grid) -> Bool {
-  region.side is :rows
+  region.direction is :outward
     and region.is_tight_except(grid, @filling, @row, @column)
     and region.has(@giver(grid))
     and not region.has(@taker(grid))
@@ -81,7 +81,7 @@ spec fn with_step(cells: Cells, grid: Grid, row: Size, column: Size, step: Int) 
 proof fn carry_further(move: Move, region: Region, carried: [Cells], grid: Grid) {
   require grid.is_filling(move.filling) and grid.has_cell(move.row, move.column)
   require every other: Region { not move.is_stopped_by(other, grid) }
-  require region.side is :rows and region.fits(grid) and region.has(move.giver(grid))
+  require region.direction is :outward and region.fits(grid) and region.has(move.giver(grid))
   require carried.size == grid.line_count() and every line, cells in carried {
     if region.has(line) { move.is_carried(cells, line, region, grid) }
   }
@@ -106,7 +106,7 @@ proof fn carry_further(move: Move, region: Region, carried: [Cells], grid: Grid)
     } by {
       spec from = if region.has(r) { r } else { height + c }
       spec to = if region.has(r) { height + c } else { r }
-      spec larger = Region { side: :rows, has_line: region.has_line.with_item_at(to, true) }
+      spec larger = Region { direction: :outward, has_line: region.has_line.with_item_at(to, true) }
       prove move.is_carried(carried[from], from, region, grid)
       spec cells = with_step(carried[from], grid, r, c, if region.has(r) { 1 } else { -1 })
       prove every line in 0..carried.size {
@@ -128,7 +128,7 @@ proof fn unstopped_move_is_made(move: Move, grid: Grid) {
 
   spec giver = move.giver(grid)
   spec has_line = range_list(0, grid.line_count()).map(line => line == giver)
-  spec region = Region { side: :rows, has_line }
+  spec region = Region { direction: :outward, has_line }
   spec cells = with_step(move.filling, grid, move.row, move.column, if move.is_up { 1 } else { -1 })
   carry_further(move, region, has_line.map(_ => cells), grid)
 }
