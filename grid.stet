@@ -18,6 +18,8 @@ pub type Amount = i128 where -ceiling <= it <= ceiling
 
 pub type Cells = List<List<Amount>>
 
+// The values from low to high in a cell of the grid. Unlike the Range that a caller gets, it can be
+// negative, or pass the largest Int.
 pub data Span { low: Amount, high: Amount } where low <= high
 
 pub fn Span.has(self, value: i128) -> Bool { @low <= value <= @high }
@@ -184,7 +186,7 @@ pub spec fn Grid.is_filling(self, cells: Table) -> Bool {
 }
 
 // Says whether a span is the tightest one that holds a cell's value in every filling.
-pub spec fn Grid.is_range_of(self, row: Int, column: Int, span: Span) -> Bool {
+pub spec fn Grid.is_tightest_span(self, row: Int, column: Int, span: Span) -> Bool {
   0 <= row < @height()
     and 0 <= column < @width()
     and @keeps_within(row, column, span)

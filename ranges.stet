@@ -1,4 +1,5 @@
-// Finds how far each cell can move.
+// Finds each cell's range, which is the tightest span that holds it in every filling. margins.stet
+// and totals.stet turn those spans into the Ranges that a caller gets.
 //
 // The cells with the widest limits go first, and each then ties its row to its column. Few cells
 // have to be pushed, since most find that their lines are tied already.
@@ -29,7 +30,7 @@ pub fn spans_of(edit draft: Draft, puzzle: ProofOnly<Puzzle>) -> List<List<Span>
   claim are_spans_of(result, puzzle)
 
   spec grid = draft.grid
-  spans = ranges_of(edit draft)
+  spans = tightest_spans(edit draft)
   prove every row in 0..=puzzle.height() {
     every column in 0..=puzzle.width() { is_span_of(puzzle, row, column, spans[row][column]) }
   } by {
@@ -39,18 +40,18 @@ pub fn spans_of(edit draft: Draft, puzzle: ProofOnly<Puzzle>) -> List<List<Span>
   spans
 }
 
-spec fn are_ranges_of(ranges: [List<Span>], grid: Grid) -> Bool {
-  every row, in_row in ranges {
+spec fn are_tightest_spans(spans: [List<Span>], grid: Grid) -> Bool {
+  every row, in_row in spans {
     in_row.size == grid.width()
-      and every column, range in in_row { grid.is_range_of(row, column, range) }
+      and every column, span in in_row { grid.is_tightest_span(row, column, span) }
   }
 }
 
-// Returns the least and the greatest value that each cell has in any filling.
-fn ranges_of(edit draft: Draft) -> List<List<Span>> {
+// The same, for the grid's own fillings.
+fn tightest_spans(edit draft: Draft) -> List<List<Span>> {
   proved require draft.is_balanced() and draft.holds_nothing()
   spec grid = (old draft).grid
-  claim result.size == grid.height() and are_ranges_of(result, grid)
+  claim result.size == grid.height() and are_tightest_spans(result, grid)
 
   var limits = Limits.new(draft), ties = Ties.new(draft.grid), relays = Relays.new(draft.grid)
   var queue = Heap.of(open_cells(limits, proof_only(draft)), goes_before)
@@ -99,7 +100,7 @@ spec fn turns_left(turn: Turn) -> Int {
 spec fn waits_for_the_rest(turns: [Turn], limits: Limits, grid: Grid) -> Bool {
   limits.are_true_of(grid) and every row in 0..grid.height() {
     every column in 0..grid.width() {
-      grid.is_range_of(row, column, limits.spans[row][column]) or has_turn(turns, row, column)
+      grid.is_tightest_span(row, column, limits.spans[row][column]) or has_turn(turns, row, column)
     }
   }
 }
@@ -154,7 +155,7 @@ fn take_turn(
   }
 
   claim turn.is_found
-    or grid.is_range_of(turn.row, turn.column, limits.spans[turn.row][turn.column])
+    or grid.is_tightest_span(turn.row, turn.column, limits.spans[turn.row][turn.column])
     or (result is some(next)
       and next.row == turn.row
       and next.column == turn.column
@@ -196,7 +197,7 @@ fn find_range(
   proved require limits.are_true_of(draft.grid) and relays.fit(draft.grid)
   claim draft.is_balanced() and draft.holds_nothing() and identical(draft.grid, grid)
   claim limits.improve_on(old limits, grid) and relays.fit(grid)
-  claim grid.is_range_of(row, column, limits.spans[row][column])
+  claim grid.is_tightest_span(row, column, limits.spans[row][column])
 
   // Other cells' pushes may have narrowed the rest of the cell's shorter line.
   (height, width) = (draft.grid.height(), draft.grid.width())

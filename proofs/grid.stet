@@ -170,7 +170,7 @@ proof fn value_is_reached(grid: Grid, puzzle: Puzzle, cells: Cells, row: Int, co
 }
 
 pub proof fn range_carries_over(grid: Grid, puzzle: Puzzle, row: Int, column: Int, span: Span) {
-  require grid.has_clues_of(puzzle) and grid.is_range_of(row, column, span)
+  require grid.has_clues_of(puzzle) and grid.is_tightest_span(row, column, span)
   claim is_span_of(puzzle, row, column, span)
 
   spec width = puzzle.width()

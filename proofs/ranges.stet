@@ -18,7 +18,7 @@ proof fn ranges_stay_found(before: Limits, after: Limits, grid: Grid) {
   require after.improve_on(before, grid)
   claim every row in 0..grid.height() {
     every column in 0..grid.width() {
-      if grid.is_range_of(row, column, before.spans[row][column]) {
+      if grid.is_tightest_span(row, column, before.spans[row][column]) {
         after.spans[row][column] == before.spans[row][column]
       }
     }

@@ -5,7 +5,7 @@ part of ties
 
 // A cell whose range is known ties its row to its column.
 pub proof fn range_ties_lines(grid: Grid, row: Size, column: Size, span: Span) {
-  require grid.is_range_of(row, column, span)
+  require grid.is_tightest_span(row, column, span)
   claim are_tied(grid, row, grid.height() + column, span.high - span.low)
 }
 
@@ -207,7 +207,7 @@ pub proof fn tied_limits_are_range(
   require grid.is_filling(filling)
   require grid.keeps_within(row, column, span) and span.is_within(grid.bounds[row][column])
   require are_tied(grid, row, grid.height() + column, span.high - span.low)
-  claim grid.is_range_of(row, column, span)
+  claim grid.is_tightest_span(row, column, span)
 
   tied_cell_reaches(grid, filling, row, column, span, span.low)
   tied_cell_reaches(grid, filling, row, column, span, span.high)
