@@ -123,19 +123,19 @@ pub spec fn Comparison.column_ends(self, puzzle: Puzzle) -> Int {
 }
 
 // The most that a cell can add to the larger side, less what it adds to the other.
-pub spec fn Comparison.limit(self, puzzle: Puzzle, row: Int, column: Int) -> Int {
+pub spec fn Comparison.leeway(self, puzzle: Puzzle, row: Int, column: Int) -> Int {
   if not (0 <= row < puzzle.height() and 0 <= column < puzzle.width()) { return 0 }
   weight = @larger.weight(@has(row), @has(puzzle.height() + column))
   bounds = puzzle.bounds[row][column]
   if weight == 0 { 0 } else if weight > 0 { bounds.high } else { -bounds.low }
 }
 
-pub spec fn Comparison.row_limit(self, puzzle: Puzzle, row: Int) -> Int {
-  range_list(0, puzzle.width()).sum(column => @limit(puzzle, row, column))
+pub spec fn Comparison.row_leeway(self, puzzle: Puzzle, row: Int) -> Int {
+  range_list(0, puzzle.width()).sum(column => @leeway(puzzle, row, column))
 }
 
-pub spec fn Comparison.total_limit(self, puzzle: Puzzle) -> Int {
-  range_list(0, puzzle.height()).sum(row => @row_limit(puzzle, row))
+pub spec fn Comparison.total_leeway(self, puzzle: Puzzle) -> Int {
+  range_list(0, puzzle.height()).sum(row => @row_leeway(puzzle, row))
 }
 
 // What a line's cell could take from the gap, if that line were left out of the smaller side.
@@ -161,7 +161,7 @@ pub spec fn Comparison.room(self, puzzle: Puzzle, line: Int) -> Int {
 // The gap before the grand total's clue is counted.
 pub spec fn Comparison.line_gap(self, puzzle: Puzzle) -> Int {
   opaque
-  @larger.excess(@row_ends(puzzle), @column_ends(puzzle), 0) - @total_limit(puzzle)
+  @larger.excess(@row_ends(puzzle), @column_ends(puzzle), 0) - @total_leeway(puzzle)
 }
 
 pub spec fn Comparison.exact_gap(self, puzzle: Puzzle) -> Int {
@@ -235,7 +235,7 @@ fn signed(sum: Sum, is_larger: Bool) -> Sum {
 // Returns the most by which the bounds let the larger side exceed the other.
 fn Comparison.allowance(self, puzzle: Puzzle) -> Sum {
   proved require @fits(puzzle)
-  claim result == @total_limit(puzzle)
+  claim result == @total_leeway(puzzle)
 
   var allowed: Sum = 0
   for row in 0..puzzle.height() {
@@ -248,7 +248,7 @@ fn Comparison.allowance(self, puzzle: Puzzle) -> Sum {
 
 fn Comparison.row_allowance(self, puzzle: Puzzle, row: Size) -> Sum {
   proved require @fits(puzzle) and row < puzzle.height()
-  claim result == @row_limit(puzzle, row)
+  claim result == @row_leeway(puzzle, row)
 
   var allowed: i128 = 0
   for column, bounds in puzzle.bounds[row] {

@@ -5,7 +5,7 @@ part conflict_meaning, conflict_sentence, proofs/conflict
 
 import ./clue { Clue }
 import ./comparison {
-  Comparison, Larger, all_lows_fit, column_lows_fit, excess_is_limited, low_at, lows_fit,
+  Comparison, Larger, all_lows_fit, column_lows_fit, excess_is_within_leeway, low_at, lows_fit,
 }
 import ./puzzle { Puzzle, Sum, Table, column_sum, grand_sum, row_sum }
 

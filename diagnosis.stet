@@ -16,7 +16,7 @@ import ./balance { balance }
 import ./clue { Clue }
 import ./comparison {
   Comparison, Larger, all_lows_fit, column_lows_fit, lows_fit, overfull_border_has_gap,
-  overfull_column_has_gap, overfull_row_has_gap, tight_border_limits_grand_total,
+  overfull_column_has_gap, overfull_row_has_gap, tight_border_bounds_grand_total,
 }
 import ./conflict {
   Conflict, conflict_in, limit_is_not_negative, nearest_table_explains, other_totals_are_ignored,
@@ -43,7 +43,7 @@ pub fn balanced_draft(puzzle: Puzzle) -> Draft fails Conflict {
   }
 
   draft.release(row, column)
-  draft.limit_grand_total(bounds)
+  draft.bound_grand_total(bounds)
   draft
 }
 
@@ -170,7 +170,7 @@ fn grand_total_conflict(puzzle: Puzzle, region: Region, draft: Draft) -> Conflic
   claim result.explains(puzzle)
 
   border = Comparison.on_border(puzzle, region, draft.grid)
-  proof tight_border_limits_grand_total(border, puzzle, region, draft.grid, draft.values)
+  proof tight_border_bounds_grand_total(border, puzzle, region, draft.grid, draft.values)
   conflict = conflict_in(puzzle, border) else never
 
   spec nearest = without_totals(draft.values, height, width)

@@ -310,13 +310,13 @@ pub fn Draft.release(edit self, row: Size, column: Size) {
 }
 
 // Gives the grand total narrower bounds, which it's already within.
-pub fn Draft.limit_grand_total(edit self, bounds: Span) {
+pub fn Draft.bound_grand_total(edit self, bounds: Span) {
   spec corner = (old @grid).corner()
   proved require bounds.has(@values[corner.0][corner.1]) and 0 <= bounds.low <= largest
   proved require not @grid.bounds[corner.0][corner.1].is_single()
 
   (row, column) = @grid.corner()
-  @grid.limit_grand_total(bounds)
+  @grid.bound_grand_total(bounds)
   @slack[row][column] = Slack.new(bounds, @values[row][column])
 }
 

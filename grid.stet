@@ -142,7 +142,7 @@ pub spec fn Grid.has_clues_of(self, puzzle: Puzzle) -> Bool {
 // Returns the row and the column of the cell that holds the grand total.
 pub fn Grid.corner(self) -> (Size, Size) { (@height() - 1, @width() - 1) }
 
-pub fn Grid.limit_grand_total(edit self, bounds: Span) {
+pub fn Grid.bound_grand_total(edit self, bounds: Span) {
   proved require 0 <= bounds.low <= largest
 
   (row, column) = @corner()

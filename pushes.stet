@@ -109,13 +109,13 @@ pub fn push(
       :cut_off(region) => {
         pushed.take_back(edit draft)
 
-        // Every other free cell on the region's border is at its limit, so this one is too.
+        // Every other free cell on the region's border adds all that it can, so this one does too.
         spec grid = draft.grid
         prove grid.is_filling(draft.values)
         prove every r in 0..grid.height() {
           every c in 0..grid.width() {
             draft.is_held[r][c]
-              or region.share(grid, draft.values, r, c) == region.limit(grid, r, c)
+              or region.share(grid, draft.values, r, c) == region.max_share(grid, r, c)
           }
         }
 

@@ -1,20 +1,20 @@
 // Finds each cell's range, which is the tightest span that holds it in every filling. margins.stet
 // and totals.stet turn those spans into the Ranges that a caller gets.
 //
-// The cells with the widest limits go first, and each then ties its row to its column. Few cells
+// The cells with the widest estimates go first, and each then ties its row to its column. Few cells
 // have to be pushed, since most find that their lines are tied already.
 
 part proofs/ranges
 
 import ./draft { Draft }
+import ./estimates { Estimates }
 import ./grid { Amount, Cells, Grid, Span, is_span_of, range_carries_over }
-import ./limits { Limits }
 import ./patience { Patience }
 import ./pushes { push }
 import ./puzzle { Puzzle }
 import ./region { stopped_cell_is_widest }
 import ./relays { Relays }
-import ./ties { Ties, are_tied, range_ties_lines, tied_limits_are_range }
+import ./ties { Ties, are_tied, range_ties_lines, tied_estimate_is_range }
 
 pub spec fn are_spans_of(spans: [List<Span>], puzzle: Puzzle) -> Bool {
   spans.size == puzzle.height() + 1
@@ -53,28 +53,28 @@ fn tightest_spans(edit draft: Draft) -> List<List<Span>> {
   spec grid = (old draft).grid
   claim result.size == grid.height() and are_tightest_spans(result, grid)
 
-  var limits = Limits.new(draft), ties = Ties.new(draft.grid), relays = Relays.new(draft.grid)
-  var queue = Heap.of(open_cells(limits, proof_only(draft)), goes_before)
+  var estimates = Estimates.new(draft), ties = Ties.new(draft.grid), relays = Relays.new(draft.grid)
+  var queue = Heap.of(open_cells(estimates, proof_only(draft)), goes_before)
   while not queue.is_empty() {
     decreases queue.items().sum(turn => turns_left(turn))
     invariant every turn in queue.items() { turn.is_true_of(grid) }
-    invariant waits_for_the_rest(queue.items(), limits, grid)
+    invariant waits_for_the_rest(queue.items(), estimates, grid)
 
     spec before = queue.items()
-    spec earlier = limits
+    spec earlier = estimates
     turn = queue.pop(goes_before) else never
     spec rest = queue.items()
-    next = take_turn(turn, edit draft, edit limits, edit ties, edit relays)
+    next = take_turn(turn, edit draft, edit estimates, edit ties, edit relays)
     if next is some(again) { queue.push(again, goes_before) }
     proof turn_is_replaced(before, rest, queue.items(), turn, next)
-    proof ranges_stay_found(earlier, limits, grid)
+    proof ranges_stay_found(earlier, estimates, grid)
   }
 
-  limits.spans
+  estimates.spans
 }
 
 // A cell's place in the queue. `width` is that of its range if that's been found, and otherwise
-// that of its limits when it was queued.
+// that of its estimate when it was queued.
 type Turn { row: Size, column: Size, width: i128, is_found: Bool }
 
 // Equal cells go in reading order, since neighbors tend to need similar fillings.
@@ -95,28 +95,30 @@ spec fn turns_left(turn: Turn) -> Int {
   if turn.is_found { 1 } else { max(turn.width, 0) + 2 }
 }
 
-// Says whether each cell's limits are its range, unless it has a turn to come that will see to
+// Says whether each cell's estimate is its range, unless it has a turn to come that will see to
 // that.
-spec fn waits_for_the_rest(turns: [Turn], limits: Limits, grid: Grid) -> Bool {
-  limits.are_true_of(grid) and every row in 0..grid.height() {
+spec fn waits_for_the_rest(turns: [Turn], estimates: Estimates, grid: Grid) -> Bool {
+  estimates.are_true_of(grid) and every row in 0..grid.height() {
     every column in 0..grid.width() {
-      grid.is_tightest_span(row, column, limits.spans[row][column]) or has_turn(turns, row, column)
+      grid.is_tightest_span(row, column, estimates.spans[row][column])
+        or has_turn(turns, row, column)
     }
   }
 }
 
-// Returns a turn for each cell whose limits have more than one value.
-fn open_cells(limits: Limits, draft: ProofOnly<Draft>) -> List<Turn> {
+// Returns a turn for each cell whose estimate has more than one value.
+fn open_cells(estimates: Estimates, draft: ProofOnly<Draft>) -> List<Turn> {
   spec grid = draft.grid
-  proved require draft.is_balanced() and limits.are_true_of(grid)
-  claim waits_for_the_rest(result, limits, grid) and every turn in result { turn.is_true_of(grid) }
+  proved require draft.is_balanced() and estimates.are_true_of(grid)
+  claim waits_for_the_rest(result, estimates, grid)
+    and every turn in result { turn.is_true_of(grid) }
 
   prove grid.is_filling(draft.values)
   var turns = List<Turn>()
-  for row, in_row in limits.spans {
+  for row, in_row in estimates.spans {
     invariant every turn in turns { turn.is_true_of(grid) }
     invariant every r in 0..row {
-      every c in 0..grid.width() { limits.spans[r][c].is_single() or has_turn(turns, r, c) }
+      every c in 0..grid.width() { estimates.spans[r][c].is_single() or has_turn(turns, r, c) }
     }
 
     for column, span in in_row {
@@ -139,23 +141,23 @@ spec fn has_turn(turns: [Turn], row: Int, column: Int) -> Bool {
 fn take_turn(
   turn: Turn,
   edit draft: Draft,
-  edit limits: Limits,
+  edit estimates: Estimates,
   edit ties: Ties,
   edit relays: Relays,
 ) -> Turn? {
   spec grid = (old draft).grid
   proved require draft.is_balanced() and draft.holds_nothing() and turn.is_true_of(draft.grid)
-  proved require limits.are_true_of(draft.grid)
+  proved require estimates.are_true_of(draft.grid)
     and ties.are_true_of(draft.grid)
     and relays.fit(draft.grid)
   claim draft.is_balanced() and draft.holds_nothing() and identical(draft.grid, grid)
-  claim limits.improve_on(old limits, grid) and ties.are_true_of(grid) and relays.fit(grid)
+  claim estimates.improve_on(old estimates, grid) and ties.are_true_of(grid) and relays.fit(grid)
   claim if result is some(next) {
     next.is_true_of(grid) and turns_left(next) < turns_left(turn)
   }
 
   claim turn.is_found
-    or grid.is_tightest_span(turn.row, turn.column, limits.spans[turn.row][turn.column])
+    or grid.is_tightest_span(turn.row, turn.column, estimates.spans[turn.row][turn.column])
     or (result is some(next)
       and next.row == turn.row
       and next.column == turn.column
@@ -168,45 +170,45 @@ fn take_turn(
     return none
   }
 
-  span = limits.spans[row][column]
+  span = estimates.spans[row][column]
   if span.is_single() { return none }
 
-  // Limits that have narrowed since the cell was queued may now be behind others.
+  // An estimate that has narrowed since the cell was queued may now be behind others.
   if span.width() < turn.width { return Turn { ..turn, width: span.width() } }
   if ties.has(row, column_line, span.width(), proof_only(grid)) {
-    proof tied_limits_are_range(grid, draft.values, row, column, span)
+    proof tied_estimate_is_range(grid, draft.values, row, column, span)
     return none
   }
 
-  find_range(edit draft, edit limits, edit relays, row, column)
-  proof range_ties_lines(grid, row, column, limits.spans[row][column])
-  Turn { ..turn, width: limits.spans[row][column].width(), is_found: true }
+  find_range(edit draft, edit estimates, edit relays, row, column)
+  proof range_ties_lines(grid, row, column, estimates.spans[row][column])
+  Turn { ..turn, width: estimates.spans[row][column].width(), is_found: true }
 }
 
-// Pushes a cell to each of its limits, which leaves them as its range. The next cell starts from
-// the filling that this ends with, since any filling will do.
+// Pushes a cell to each end of its estimate, which leaves that as its range. The next cell starts
+// from the filling that this ends with, since any filling will do.
 fn find_range(
   edit draft: Draft,
-  edit limits: Limits,
+  edit estimates: Estimates,
   edit relays: Relays,
   row: Size,
   column: Size,
 ) {
   spec grid = (old draft).grid
   proved require draft.is_balanced() and draft.holds_nothing() and draft.grid.has_cell(row, column)
-  proved require limits.are_true_of(draft.grid) and relays.fit(draft.grid)
+  proved require estimates.are_true_of(draft.grid) and relays.fit(draft.grid)
   claim draft.is_balanced() and draft.holds_nothing() and identical(draft.grid, grid)
-  claim limits.improve_on(old limits, grid) and relays.fit(grid)
-  claim grid.is_tightest_span(row, column, limits.spans[row][column])
+  claim estimates.improve_on(old estimates, grid) and relays.fit(grid)
+  claim grid.is_tightest_span(row, column, estimates.spans[row][column])
 
   // Other cells' pushes may have narrowed the rest of the cell's shorter line.
   (height, width) = (draft.grid.height(), draft.grid.width())
-  limits.narrow_line(if width <= height { row } else { draft.grid.column_line(column) }, draft)
+  estimates.narrow_line(if width <= height { row } else { draft.grid.column_line(column) }, draft)
 
   draft.hold(row, column)
-  push_to_limit(edit draft, edit limits, edit relays, row, column, :low)
+  push_to_end(edit draft, edit estimates, edit relays, row, column, :low)
   prove grid.is_filling(draft.values)
-  push_to_limit(edit draft, edit limits, edit relays, row, column, :high)
+  push_to_end(edit draft, edit estimates, edit relays, row, column, :high)
   prove grid.is_filling(draft.values)
   draft.release(row, column)
 }
@@ -217,10 +219,10 @@ fn End.of(self, span: Span) -> Amount {
   if self is :low { span.low } else { span.high }
 }
 
-// If the cell stops short, that narrows its limits, and those of the cells that stopped it.
-fn push_to_limit(
+// If the cell stops short, that narrows its estimate, and those of the cells that stopped it.
+fn push_to_end(
   edit draft: Draft,
-  edit limits: Limits,
+  edit estimates: Estimates,
   edit relays: Relays,
   row: Size,
   column: Size,
@@ -230,14 +232,14 @@ fn push_to_limit(
   proved require draft.is_balanced()
     and draft.grid.has_cell(row, column)
     and draft.holds_only(row, column)
-  proved require limits.are_true_of(draft.grid) and relays.fit(draft.grid)
+  proved require estimates.are_true_of(draft.grid) and relays.fit(draft.grid)
   claim draft.is_balanced()
     and identical(draft.grid, grid)
     and identical(draft.is_held, old draft.is_held)
-  claim limits.improve_on(old limits, grid) and relays.fit(grid)
-  claim draft.values[row][column] == end.of(limits.spans[row][column])
+  claim estimates.improve_on(old estimates, grid) and relays.fit(grid)
+  claim draft.values[row][column] == end.of(estimates.spans[row][column])
 
-  span = limits.spans[row][column]
+  span = estimates.spans[row][column]
   relays.move(edit draft, row, column, end.of(span))
 
   // Few cells are pushed, and they're the widest, so rounds soon pay for themselves.
@@ -250,7 +252,14 @@ fn push_to_limit(
     if grid.is_filling(cells) { low <= cells[row][column] <= high }
   }
 
-  limits.narrow(row, column, low, high, proof_only(draft))
-  proof stopped_cell_is_widest(region, grid, draft.values, row, column, limits.spans[row][column])
-  limits.narrow_border(region, limits.spans[row][column].width(), draft)
+  estimates.narrow(row, column, low, high, proof_only(draft))
+  proof stopped_cell_is_widest(
+    region,
+    grid,
+    draft.values,
+    row,
+    column,
+    estimates.spans[row][column],
+  )
+  estimates.narrow_border(region, estimates.spans[row][column].width(), draft)
 }

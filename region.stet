@@ -28,7 +28,9 @@ pub spec fn Region.fits(self, grid: Grid) -> Bool { @has_line.size == grid.line_
 pub spec fn Region.has(self, line: Int) -> Bool { @has_line.get(line) else false }
 
 // Says whether the bounds keep the region's excess below 0, which is what it is in every filling.
-pub spec fn Region.is_overfull(self, grid: Grid) -> Bool { @fits(grid) and @total_limit(grid) < 0 }
+pub spec fn Region.is_overfull(self, grid: Grid) -> Bool {
+  @fits(grid) and @max_total_share(grid) < 0
+}
 
 // Says whether no cell on the region's border has a range that's wider than `width`.
 pub spec fn Region.is_narrow(self, grid: Grid, width: Int) -> Bool {
@@ -51,17 +53,17 @@ pub spec fn Region.weight(self, grid: Grid, row: Int, column: Int) -> Int {
 }
 
 // The most that a cell can add to the excess.
-pub spec fn Region.limit(self, grid: Grid, row: Int, column: Int) -> Int {
+pub spec fn Region.max_share(self, grid: Grid, row: Int, column: Int) -> Int {
   if not (0 <= row < grid.height() and 0 <= column < grid.width()) { return 0 }
   weight = @weight(grid, row, column)
   bounds = grid.bounds[row][column]
   if weight == 0 { 0 } else if weight > 0 { bounds.high } else { -bounds.low }
 }
 
-pub spec fn Region.row_limit(self, grid: Grid, row: Int) -> Int {
-  range_list(0, grid.width()).sum(column => @limit(grid, row, column))
+pub spec fn Region.max_row_share(self, grid: Grid, row: Int) -> Int {
+  range_list(0, grid.width()).sum(column => @max_share(grid, row, column))
 }
 
-pub spec fn Region.total_limit(self, grid: Grid) -> Int {
-  range_list(0, grid.height()).sum(row => @row_limit(grid, row))
+pub spec fn Region.max_total_share(self, grid: Grid) -> Int {
+  range_list(0, grid.height()).sum(row => @max_row_share(grid, row))
 }

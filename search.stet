@@ -23,7 +23,7 @@ pub spec fn is_cut_off(draft: Draft, region: Region, giver: Int, taker: Int) -> 
     and every row in 0..grid.height() {
       every column in 0..grid.width() {
         draft.is_held[row][column]
-          or region.share(grid, draft.values, row, column) == region.limit(grid, row, column)
+          or region.share(grid, draft.values, row, column) == region.max_share(grid, row, column)
       }
     }
 }
@@ -170,7 +170,7 @@ fn Tree.into_region(take self, draft: ProofOnly<Draft>) -> Region {
     every column in 0..draft.grid.width() {
       draft.is_held[row][column]
         or result.share(draft.grid, draft.values, row, column)
-          == result.limit(draft.grid, row, column)
+          == result.max_share(draft.grid, row, column)
     }
   }
 

@@ -1,8 +1,8 @@
 // Ties together the lines that cross at cells whose ranges are known to be wide.
 //
-// Only a region whose border is narrow can stop a cell short of its limits, and no such border runs
-// between tied lines. So if a cell's row and column are tied by cells that are at least as wide as
-// its limits, those limits are its range, and it needn't be pushed.
+// Only a region whose border is narrow can stop a cell short of its estimate, and no such border
+// runs between tied lines. So if a cell's row and column are tied by cells that are at least as
+// wide as its estimate, that estimate is its range, and it needn't be pushed.
 
 part proofs/ties
 

@@ -19,33 +19,38 @@ spec fn Comparison.row_in_columns(self, puzzle: Puzzle, table: Table, row: Int) 
   range_list(0, puzzle.width()).sum(column => @in_columns(puzzle, table, row, column))
 }
 
-// If each term's excess is within a limit, then so is the excess of their sums.
+// If each term's excess is within its leeway, then so is the excess of their sums.
 proof fn excesses_add_up(
   larger: Larger,
   count: Size,
   rows: fn(Int) -> Int,
   columns: fn(Int) -> Int,
   all: fn(Int) -> Int,
-  limit: fn(Int) -> Int,
+  leeway: fn(Int) -> Int,
 ) {
-  require every at in 0..count { larger.excess(rows(at), columns(at), all(at)) <= limit(at) }
+  require every at in 0..count { larger.excess(rows(at), columns(at), all(at)) <= leeway(at) }
   decreases count
 
   spec terms = range_list(0, count)
-  claim larger.excess(terms.sum(rows), terms.sum(columns), terms.sum(all)) <= terms.sum(limit)
+  claim larger.excess(terms.sum(rows), terms.sum(columns), terms.sum(all)) <= terms.sum(leeway)
 
   if count > 0 {
-    excesses_add_up(larger, count - 1, rows, columns, all, limit)
+    excesses_add_up(larger, count - 1, rows, columns, all, leeway)
   }
 }
 
-proof fn row_excess_is_limited(comparison: Comparison, puzzle: Puzzle, table: Table, row: Int) {
+proof fn row_excess_is_within_leeway(
+  comparison: Comparison,
+  puzzle: Puzzle,
+  table: Table,
+  row: Int,
+) {
   require puzzle.allows(table) and 0 <= row < puzzle.height()
   claim comparison.larger.excess(
     comparison.row_part(table, row),
     comparison.row_in_columns(puzzle, table, row),
     row_sum(table, row),
-  ) <= comparison.row_limit(puzzle, row)
+  ) <= comparison.row_leeway(puzzle, row)
 
   prove comparison.row_part(table, row)
     == range_list(0, puzzle.width())
@@ -57,12 +62,12 @@ proof fn row_excess_is_limited(comparison: Comparison, puzzle: Puzzle, table: Ta
     column => if comparison.has(row) { cell_of(table, row, column) } else { 0 },
     column => comparison.in_columns(puzzle, table, row, column),
     column => cell_of(table, row, column),
-    column => comparison.limit(puzzle, row, column),
+    column => comparison.leeway(puzzle, row, column),
   )
 }
 
-// In any table within the bounds, the larger side exceeds the other by no more than the limit.
-pub proof fn excess_is_limited(comparison: Comparison, puzzle: Puzzle, table: Table) {
+// In any table within the bounds, the larger side exceeds the other by no more than the leeway.
+pub proof fn excess_is_within_leeway(comparison: Comparison, puzzle: Puzzle, table: Table) {
   require puzzle.allows(table)
 
   spec rows = range_list(0, puzzle.height())
@@ -70,7 +75,7 @@ pub proof fn excess_is_limited(comparison: Comparison, puzzle: Puzzle, table: Ta
   spec in_rows = rows.sum(row => comparison.row_part(table, row))
   spec in_columns = columns.sum(column => comparison.column_part(puzzle, table, column))
   claim comparison.larger.excess(in_rows, in_columns, grand_sum(table))
-    <= comparison.total_limit(puzzle)
+    <= comparison.total_leeway(puzzle)
 
   grand_sum_by_lines(table, puzzle.width())
   sum_by_rows_or_columns(
@@ -86,9 +91,9 @@ pub proof fn excess_is_limited(comparison: Comparison, puzzle: Puzzle, table: Ta
       comparison.row_part(table, row),
       comparison.row_in_columns(puzzle, table, row),
       row_sum(table, row),
-    ) <= comparison.row_limit(puzzle, row)
+    ) <= comparison.row_leeway(puzzle, row)
   } by {
-    row_excess_is_limited(comparison, puzzle, table, row)
+    row_excess_is_within_leeway(comparison, puzzle, table, row)
   }
 
   excesses_add_up(
@@ -97,7 +102,7 @@ pub proof fn excess_is_limited(comparison: Comparison, puzzle: Puzzle, table: Ta
     row => comparison.row_part(table, row),
     row => comparison.row_in_columns(puzzle, table, row),
     row => row_sum(table, row),
-    row => comparison.row_limit(puzzle, row),
+    row => comparison.row_leeway(puzzle, row),
   )
 }
 
@@ -121,7 +126,7 @@ proof fn empty_lines_add_nothing(before: Comparison, after: Comparison, puzzle: 
     column => before.column_end(puzzle, column),
   )
   prove every row in rows {
-    after.row_limit(puzzle, row) <= before.row_limit(puzzle, row)
+    after.row_leeway(puzzle, row) <= before.row_leeway(puzzle, row)
   }
 }
 
@@ -162,43 +167,43 @@ proof fn one_term_differs(count: Size, at: Int, first: fn(Int) -> Int, second: f
   if count > 0 { one_term_differs(count - 1, at, first, second) }
 }
 
-proof fn limit_gains_row(before: Comparison, after: Comparison, puzzle: Puzzle, line: Size) {
+proof fn leeway_gains_row(before: Comparison, after: Comparison, puzzle: Puzzle, line: Size) {
   require after.is_without(before, puzzle, line) and line < puzzle.height()
-  claim after.total_limit(puzzle) == before.total_limit(puzzle) + before.room(puzzle, line)
+  claim after.total_leeway(puzzle) == before.total_leeway(puzzle) + before.room(puzzle, line)
 
   sums_add_up(
     puzzle.width(),
-    column => after.limit(puzzle, line, column),
-    column => before.limit(puzzle, line, column),
+    column => after.leeway(puzzle, line, column),
+    column => before.leeway(puzzle, line, column),
     column => before.room_at(puzzle, line, column),
   )
   prove every row in 0..puzzle.height() {
     if row != line {
-      after.row_limit(puzzle, row) == before.row_limit(puzzle, row)
+      after.row_leeway(puzzle, row) == before.row_leeway(puzzle, row)
     }
   }
 
   one_term_differs(
     puzzle.height(),
     line,
-    row => after.row_limit(puzzle, row),
-    row => before.row_limit(puzzle, row),
+    row => after.row_leeway(puzzle, row),
+    row => before.row_leeway(puzzle, row),
   )
 }
 
-proof fn limit_gains_column(before: Comparison, after: Comparison, puzzle: Puzzle, line: Size) {
+proof fn leeway_gains_column(before: Comparison, after: Comparison, puzzle: Puzzle, line: Size) {
   require after.is_without(before, puzzle, line) and line >= puzzle.height()
-  claim after.total_limit(puzzle) == before.total_limit(puzzle) + before.room(puzzle, line)
+  claim after.total_leeway(puzzle) == before.total_leeway(puzzle) + before.room(puzzle, line)
 
   prove every row in 0..puzzle.height() {
-    after.row_limit(puzzle, row)
-      == before.row_limit(puzzle, row) + before.room_at(puzzle, line, row)
+    after.row_leeway(puzzle, row)
+      == before.row_leeway(puzzle, row) + before.room_at(puzzle, line, row)
   } by {
     one_term_differs(
       puzzle.width(),
       line - puzzle.height(),
-      column => after.limit(puzzle, row, column),
-      column => before.limit(puzzle, row, column),
+      column => after.leeway(puzzle, row, column),
+      column => before.leeway(puzzle, row, column),
     )
   }
 }
@@ -219,15 +224,15 @@ proof fn gap_loses_room(before: Comparison, after: Comparison, puzzle: Puzzle, l
     column => before.column_end(puzzle, column),
   )
   if line < puzzle.height() {
-    limit_gains_row(before, after, puzzle, line)
+    leeway_gains_row(before, after, puzzle, line)
   } else {
-    limit_gains_column(before, after, puzzle, line)
+    leeway_gains_column(before, after, puzzle, line)
   }
 }
 
 // What one row's total and its cells add to the gap.
 spec fn Comparison.row_gap(self, puzzle: Puzzle, row: Int) -> Int {
-  @larger.excess(@row_end(puzzle, row), 0, 0) - @row_limit(puzzle, row)
+  @larger.excess(@row_end(puzzle, row), 0, 0) - @row_leeway(puzzle, row)
 }
 
 proof fn gap_by_rows(comparison: Comparison, puzzle: Puzzle) {
@@ -245,12 +250,12 @@ proof fn row_on_border(
 ) {
   require comparison.is_border_of(region, puzzle, grid) and grid.has_line_clues_of(puzzle)
   require 0 <= row < puzzle.height()
-  claim region.row_limit(grid, row) == -comparison.row_gap(puzzle, row)
+  claim region.max_row_share(grid, row) == -comparison.row_gap(puzzle, row)
 
   sum_same(
     range_list(0, puzzle.width()),
-    column => region.limit(grid, row, column),
-    column => comparison.limit(puzzle, row, column),
+    column => region.max_share(grid, row, column),
+    column => comparison.leeway(puzzle, row, column),
   )
 }
 
@@ -258,8 +263,8 @@ proof fn columns_on_border(comparison: Comparison, puzzle: Puzzle, region: Regio
   require comparison.is_border_of(region, puzzle, grid) and grid.has_line_clues_of(puzzle)
 
   spec height = puzzle.height()
-  claim region.row_limit(grid, height)
-    == region.limit(grid, height, puzzle.width())
+  claim region.max_row_share(grid, height)
+    == region.max_share(grid, height, puzzle.width())
       - comparison.larger.excess(0, comparison.column_ends(puzzle), 0)
 
   spec columns = range_list(0, puzzle.width())
@@ -268,13 +273,13 @@ proof fn columns_on_border(comparison: Comparison, puzzle: Puzzle, region: Regio
       columns,
       -1,
       column => comparison.column_end(puzzle, column),
-      column => region.limit(grid, height, column),
+      column => region.max_share(grid, height, column),
     )
   } else {
     sum_same(
       columns,
       column => comparison.column_end(puzzle, column),
-      column => region.limit(grid, height, column),
+      column => region.max_share(grid, height, column),
     )
   }
 }
@@ -282,17 +287,22 @@ proof fn columns_on_border(comparison: Comparison, puzzle: Puzzle, region: Regio
 // Apart from the corner, a region falls short by just the gap among the totals on its border.
 proof fn border_has_gap(comparison: Comparison, puzzle: Puzzle, region: Region, grid: Grid) {
   require comparison.is_border_of(region, puzzle, grid) and grid.has_line_clues_of(puzzle)
-  claim region.total_limit(grid)
-    == region.limit(grid, puzzle.height(), puzzle.width()) - comparison.line_gap(puzzle)
+  claim region.max_total_share(grid)
+    == region.max_share(grid, puzzle.height(), puzzle.width()) - comparison.line_gap(puzzle)
 
   spec rows = range_list(0, puzzle.height())
   prove every row in rows {
-    region.row_limit(grid, row) == -comparison.row_gap(puzzle, row)
+    region.max_row_share(grid, row) == -comparison.row_gap(puzzle, row)
   } by {
     row_on_border(comparison, puzzle, region, grid, row)
   }
 
-  sum_scaled(rows, -1, row => comparison.row_gap(puzzle, row), row => region.row_limit(grid, row))
+  sum_scaled(
+    rows,
+    -1,
+    row => comparison.row_gap(puzzle, row),
+    row => region.max_row_share(grid, row),
+  )
   columns_on_border(comparison, puzzle, region, grid)
   gap_by_rows(comparison, puzzle)
 }
@@ -333,7 +343,7 @@ pub proof fn overfull_row_has_gap(comparison: Comparison, puzzle: Puzzle, row: S
   lows_by_index(puzzle.bounds[row])
   sum_same(
     columns,
-    column => comparison.limit(puzzle, row, column),
+    column => comparison.leeway(puzzle, row, column),
     at => -low_at(puzzle.bounds[row], at),
   )
 
@@ -364,14 +374,14 @@ pub proof fn overfull_column_has_gap(comparison: Comparison, puzzle: Puzzle, col
   spec rows = range_list(0, puzzle.height())
   column_lows_by_index(puzzle.bounds, column)
   prove every row in rows {
-    comparison.row_limit(puzzle, row) == -low_in(puzzle.bounds, row, column)
+    comparison.row_leeway(puzzle, row) == -low_in(puzzle.bounds, row, column)
   } by {
-    one_term_differs(puzzle.width(), column, at => comparison.limit(puzzle, row, at), _ => 0)
+    one_term_differs(puzzle.width(), column, at => comparison.leeway(puzzle, row, at), _ => 0)
   }
 
   sum_same(
     rows,
-    row => comparison.row_limit(puzzle, row),
+    row => comparison.row_leeway(puzzle, row),
     row => -low_in(puzzle.bounds, row, column),
   )
   one_term_differs(puzzle.width(), column, at => comparison.column_end(puzzle, at), _ => 0)
@@ -431,8 +441,8 @@ pub proof fn overfull_border_has_gap(
   if comparison.larger.weighs_grand_total() { lines_leave_a_grand_total(comparison, puzzle) }
 }
 
-// If a region stops the grand total, the totals on its border limit it to just what it is.
-pub proof fn tight_border_limits_grand_total(
+// If a region stops the grand total, the totals on its border bound it to just what it is.
+pub proof fn tight_border_bounds_grand_total(
   comparison: Comparison,
   puzzle: Puzzle,
   region: Region,

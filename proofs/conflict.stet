@@ -74,19 +74,19 @@ proof fn gap_is_exact(conflict: Conflict, comparison: Comparison, puzzle: Puzzle
   claim conflict.has_exact_gap(puzzle)
 
   prove every row in 0..puzzle.height() {
-    conflict.row_leeway(puzzle, row) == comparison.row_limit(puzzle, row)
+    conflict.row_leeway(puzzle, row) == comparison.row_leeway(puzzle, row)
   } by {
     sum_same(
       range_list(0, puzzle.width()),
       column => conflict.leeway(puzzle, row, column),
-      column => comparison.limit(puzzle, row, column),
+      column => comparison.leeway(puzzle, row, column),
     )
   }
 
   sum_same(
     range_list(0, puzzle.height()),
     row => conflict.row_leeway(puzzle, row),
-    row => comparison.row_limit(puzzle, row),
+    row => comparison.row_leeway(puzzle, row),
   )
 }
 
@@ -146,7 +146,7 @@ proof fn limit_holds(conflict: Conflict, comparison: Comparison, puzzle: Puzzle,
   require conflict.is_made_from(comparison, puzzle) and puzzle.allows(table)
   claim conflict.limit_holds_in(table)
 
-  excess_is_limited(comparison, puzzle, table)
+  excess_is_within_leeway(comparison, puzzle, table)
   sum_over_listed(
     conflict.rows,
     puzzle.height(),

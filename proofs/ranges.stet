@@ -14,7 +14,7 @@ proof fn turn_is_replaced(before: [Turn], rest: [Turn], after: [Turn], turn: Tur
   claim if next is some(again) { after.has(again) }
 }
 
-proof fn ranges_stay_found(before: Limits, after: Limits, grid: Grid) {
+proof fn ranges_stay_found(before: Estimates, after: Estimates, grid: Grid) {
   require after.improve_on(before, grid)
   claim every row in 0..grid.height() {
     every column in 0..grid.width() {

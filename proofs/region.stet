@@ -110,7 +110,7 @@ pub proof fn stuck_is_overfull(region: Region, grid: Grid, table: Cells, short_l
   require region.fits(grid) and grid.allows(table)
   require every row in 0..grid.height() {
     every column in 0..grid.width() {
-      region.share(grid, table, row, column) == region.limit(grid, row, column)
+      region.share(grid, table, row, column) == region.max_share(grid, row, column)
     }
   }
 
@@ -120,7 +120,7 @@ pub proof fn stuck_is_overfull(region: Region, grid: Grid, table: Cells, short_l
 
   spec height = grid.height()
   prove every row in 0..height {
-    region.row_share(grid, table, row) == region.row_limit(grid, row)
+    region.row_share(grid, table, row) == region.max_row_share(grid, row)
   }
 
   shortfalls_make_up_excess(region, grid, table)
@@ -196,7 +196,7 @@ pub proof fn last_cell_makes_up(
 pub spec fn Region.is_tight_except(self, grid: Grid, table: Cells, row: Int, column: Int) -> Bool {
   @fits(grid) and every r in 0..grid.height() {
     every c in 0..grid.width() {
-      (r == row and c == column) or @share(grid, table, r, c) == @limit(grid, r, c)
+      (r == row and c == column) or @share(grid, table, r, c) == @max_share(grid, r, c)
     }
   }
 }
@@ -212,16 +212,17 @@ pub proof fn last_cell_has_all_room(
   require grid.is_filling(table) and grid.has_cell(row, column)
   require region.is_tight_except(grid, table, row, column)
 
-  spec room = region.limit(grid, row, column) - region.share(grid, table, row, column)
-  claim region.total_limit(grid) == room
+  spec room = region.max_share(grid, row, column) - region.share(grid, table, row, column)
+  claim region.max_total_share(grid) == room
 
   prove every r in 0..grid.height() {
-    region.row_limit(grid, r) == region.row_share(grid, table, r) + if r == row { room } else { 0 }
+    region.max_row_share(grid, r)
+      == region.row_share(grid, table, r) + if r == row { room } else { 0 }
   } by {
     sum_differs_at(
       range_list(0, grid.width()),
       column,
-      c => region.limit(grid, r, c),
+      c => region.max_share(grid, r, c),
       c => region.share(grid, table, r, c),
     )
   }
@@ -229,7 +230,7 @@ pub proof fn last_cell_has_all_room(
   sum_differs_at(
     range_list(0, grid.height()),
     row,
-    r => region.row_limit(grid, r),
+    r => region.max_row_share(grid, r),
     r => region.row_share(grid, table, r),
   )
   shares_cancel(region, grid, table)

@@ -1,5 +1,5 @@
-// Why a cell between tied lines reaches its limits. It can be moved by one at a time, since there's
-// always a chain to make up for that unless a region stops it.
+// Why a cell between tied lines reaches both ends of its estimate. It can be moved by one at a
+// time, since there's always a chain to make up for that unless a region stops it.
 
 part of ties
 
@@ -99,7 +99,7 @@ proof fn carry_further(move: Move, region: Region, carried: [Cells], grid: Grid)
     prove every r in 0..height {
       every c in 0..grid.width() {
         if (r, c) != (move.row, move.column)
-            and region.share(grid, move.filling, r, c) != region.limit(grid, r, c) {
+            and region.share(grid, move.filling, r, c) != region.max_share(grid, r, c) {
           is_reached(grid, move.row, move.column, move.goal())
         }
       }
@@ -133,7 +133,7 @@ proof fn unstopped_move_is_made(move: Move, grid: Grid) {
   carry_further(move, region, has_line.map(_ => cells), grid)
 }
 
-// If a region stopped a tied cell, its range would be narrower than its limits, and so would that
+// If a region stopped a tied cell, its range would be narrower than its estimate, and so would that
 // region's border.
 proof fn tied_cell_is_not_stopped(move: Move, region: Region, grid: Grid, span: Span) {
   require grid.is_filling(move.filling) and grid.keeps_within(move.row, move.column, span)
@@ -196,7 +196,7 @@ proof fn tied_cell_reaches(
   }
 }
 
-pub proof fn tied_limits_are_range(
+pub proof fn tied_estimate_is_range(
   grid: Grid,
   filling: Cells,
   row: Size,

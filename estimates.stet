@@ -1,19 +1,19 @@
-// What's known so far about the range of each of a grid's cells. Every filling keeps within these
-// limits, but their ends may not be reached.
+// What's known so far about the range of each of a grid's cells. A cell's estimate is a span that
+// holds it in every filling, but whose ends may not be reached.
 
 import ./draft { Draft }
 import ./grid { Cells, Grid, Span, do_cross }
 import ./puzzle { Sum, cell_of, column_sum_by_index, row_sum_by_index }
 import ./region { Region, sum_has_term }
 
-pub type Limits {
+pub type Estimates {
   pub readonly spans: List<List<Span>>,
 
   // The draft's links, less some whose cells are known to be stuck. Borders often overlap.
   links: List<List<Size>>,
 }
 
-pub spec fn Limits.are_true_of(self, grid: Grid) -> Bool {
+pub spec fn Estimates.are_true_of(self, grid: Grid) -> Bool {
   @spans.size == grid.height()
     and @links.size == grid.line_count()
     and (every line, others in @links {
@@ -29,7 +29,7 @@ pub spec fn Limits.are_true_of(self, grid: Grid) -> Bool {
 }
 
 // Says whether they're still true, and none is wider than it was.
-pub spec fn Limits.improve_on(self, before: Limits, grid: Grid) -> Bool {
+pub spec fn Estimates.improve_on(self, before: Estimates, grid: Grid) -> Bool {
   @are_true_of(grid) and before.are_true_of(grid) and every row in 0..grid.height() {
     every column in 0..grid.width() { @spans[row][column].is_within(before.spans[row][column]) }
   }
@@ -37,20 +37,20 @@ pub spec fn Limits.improve_on(self, before: Limits, grid: Grid) -> Bool {
 
 // Starts from the cells' bounds, and narrows them by each line in turn. A second pass lets the rows
 // gain from what the columns have shown.
-pub fn Limits.new(draft: Draft) -> Limits {
+pub fn Estimates.new(draft: Draft) -> Estimates {
   proved require draft.is_balanced()
   claim result.are_true_of(draft.grid)
 
-  var limits = Limits { spans: draft.grid.bounds, links: draft.links }
+  var estimates = Estimates { spans: draft.grid.bounds, links: draft.links }
   for _ in 0..2 {
-    for line in 0..draft.grid.line_count() { limits.narrow_line(line, draft) }
+    for line in 0..draft.grid.line_count() { estimates.narrow_line(line, draft) }
   }
 
-  limits
+  estimates
 }
 
 // Records that every filling keeps a cell from `low` to `high`.
-pub fn Limits.narrow(
+pub fn Estimates.narrow(
   edit self,
   row: Size,
   column: Size,
@@ -73,7 +73,7 @@ pub fn Limits.narrow(
 }
 
 // A line adds up to 0, so each of its cells can only move as far as the others can make up for.
-pub fn Limits.narrow_line(edit self, line: Size, draft: Draft) {
+pub fn Estimates.narrow_line(edit self, line: Size, draft: Draft) {
   spec grid = draft.grid
   proved require draft.is_balanced() and @are_true_of(grid) and line < grid.line_count()
   claim @improve_on(old self, grid)
@@ -105,7 +105,7 @@ pub fn Limits.narrow_line(edit self, line: Size, draft: Draft) {
 }
 
 // Keeps each cell on a region's border within `width` of its value in the draft.
-pub fn Limits.narrow_border(edit self, region: Region, width: i128, draft: Draft) {
+pub fn Estimates.narrow_border(edit self, region: Region, width: i128, draft: Draft) {
   spec grid = draft.grid
   proved require draft.is_balanced() and @are_true_of(grid)
   proved require region.fits(grid) and region.is_narrow(grid, width) and 0 <= width <= 1 << 121
@@ -131,12 +131,12 @@ pub fn Limits.narrow_border(edit self, region: Region, width: i128, draft: Draft
   }
 }
 
-spec fn Limits.low_on(self, grid: Grid, line: Int, at: Int) -> Int {
+spec fn Estimates.low_on(self, grid: Grid, line: Int, at: Int) -> Int {
   (row, column) = if line < grid.height() { (line, at) } else { (at, line - grid.height()) }
   if @spans.get(row) is some(in_row) and in_row.get(column) is some(span) { span.low } else { 0 }
 }
 
-spec fn Limits.high_on(self, grid: Grid, line: Int, at: Int) -> Int {
+spec fn Estimates.high_on(self, grid: Grid, line: Int, at: Int) -> Int {
   (row, column) = if line < grid.height() { (line, at) } else { (at, line - grid.height()) }
   if @spans.get(row) is some(in_row) and in_row.get(column) is some(span) { span.high } else { 0 }
 }
@@ -149,15 +149,15 @@ spec fn value_on(cells: Cells, grid: Grid, line: Int, at: Int) -> Int {
   }
 }
 
-proof fn others_make_up(limits: Limits, grid: Grid, cells: Cells, line: Size, at: Size) {
-  require limits.are_true_of(grid) and grid.is_filling(cells)
+proof fn others_make_up(estimates: Estimates, grid: Grid, cells: Cells, line: Size, at: Size) {
+  require estimates.are_true_of(grid) and grid.is_filling(cells)
   require line < grid.line_count() and at < grid.length_of(line)
 
   spec length = grid.length_of(line)
-  spec least = range_list(0, length).sum(other => limits.low_on(grid, line, other))
-  spec most = range_list(0, length).sum(other => limits.high_on(grid, line, other))
-  claim limits.high_on(grid, line, at) - most <= value_on(cells, grid, line, at)
-  claim value_on(cells, grid, line, at) <= limits.low_on(grid, line, at) - least
+  spec least = range_list(0, length).sum(other => estimates.low_on(grid, line, other))
+  spec most = range_list(0, length).sum(other => estimates.high_on(grid, line, other))
+  claim estimates.high_on(grid, line, at) - most <= value_on(cells, grid, line, at)
+  claim value_on(cells, grid, line, at) <= estimates.low_on(grid, line, at) - least
 
   if line < grid.height() {
     row_sum_by_index(cells, line, length)
@@ -167,19 +167,19 @@ proof fn others_make_up(limits: Limits, grid: Grid, cells: Cells, line: Size, at
 
   prove range_list(0, length).sum(other => value_on(cells, grid, line, other)) == 0
   prove every other in 0..length {
-    limits.low_on(grid, line, other)
+    estimates.low_on(grid, line, other)
       <= value_on(cells, grid, line, other)
-      <= limits.high_on(grid, line, other)
+      <= estimates.high_on(grid, line, other)
   }
 
   sum_has_term(
     length,
     at,
-    other => value_on(cells, grid, line, other) - limits.low_on(grid, line, other),
+    other => value_on(cells, grid, line, other) - estimates.low_on(grid, line, other),
   )
   sum_has_term(
     length,
     at,
-    other => limits.high_on(grid, line, other) - value_on(cells, grid, line, other),
+    other => estimates.high_on(grid, line, other) - value_on(cells, grid, line, other),
   )
 }
