@@ -7,10 +7,11 @@ part proofs/comparison
 
 import ./clue { Clue, ceiling, largest }
 import ./grid { Cells, Grid, any_grand_total }
+import ./proofs/sums { sum_has_term, sum_is_at_most, sums_add_up }
 import ./puzzle {
   Puzzle, Range, Sum, Table, cell_of, column_sum, grand_sum, grand_sum_by_lines, row_sum,
 }
-import ./region { Region, last_cell_has_all_room, sum_has_term }
+import ./region { Region, last_cell_has_all_room }
 
 // Which totals are suspected of being too large. Either rows are weighed against columns, or lines
 // of both sorts are weighed against the grand total.

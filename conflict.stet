@@ -7,6 +7,8 @@ import ./clue { Clue }
 import ./comparison {
   Comparison, Larger, all_lows_fit, column_lows_fit, excess_is_within_leeway, low_at, lows_fit,
 }
+import ./order { is_increasing }
+import ./proofs/sums { sum_over_listed }
 import ./puzzle { Puzzle, Sum, Table, column_sum, grand_sum, row_sum }
 
 // Some totals that can't all keep within their clues, whatever the other totals are. The totals
@@ -45,12 +47,6 @@ pub data GrandTotal { sum: Sum, is_exact: Bool, is_too_large: Bool }
 pub type Gap = i128 where 0 < it <= 1 << 126
 
 pub Conflict is Equal
-
-pub spec fn is_increasing(indexes: [Size]) -> Bool {
-  every later in 0..indexes.size {
-    every earlier in 0..later { indexes[earlier] < indexes[later] }
-  }
-}
 
 // Returns the conflict among some totals, if those on the larger side are too large.
 pub fn conflict_in(puzzle: Puzzle, take comparison: Comparison) -> Conflict? {

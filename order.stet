@@ -1,6 +1,13 @@
-// The dictionary order of tables, which compares their cells in reading order. Only proofs use it.
+// The order of indexes and of cells, and the dictionary order of tables, which compares their cells
+// in reading order. Only proofs use them.
 
 import ./puzzle { Table, cell_of }
+
+pub spec fn is_increasing(indexes: [Size]) -> Bool {
+  every later in 0..indexes.size {
+    every earlier in 0..later { indexes[earlier] < indexes[later] }
+  }
+}
 
 pub spec fn comes_before(row: Int, column: Int, other_row: Int, other_column: Int) -> Bool {
   row < other_row or (row == other_row and column < other_column)

@@ -8,6 +8,7 @@ part proofs/region
 
 import ./draft { surplus_of }
 import ./grid { Cells, Grid, Span }
+import ./proofs/sums { sum_has_term, sums_compare }
 import ./puzzle { cell_of, column_sum, row_sum, row_sum_by_index }
 
 // Which way amounts go across a region's border. A search from a line with a surplus follows them

@@ -139,34 +139,6 @@ spec fn Comparison.is_without(self, before: Comparison, puzzle: Puzzle, line: Si
     and @has_line == before.has_line.with_item_at(line, false)
 }
 
-// A sum of differences is the difference of the sums.
-proof fn sums_add_up(
-  count: Size,
-  whole: fn(Int) -> Int,
-  part: fn(Int) -> Int,
-  rest: fn(Int) -> Int,
-) {
-  require every at in 0..count { whole(at) == part(at) + rest(at) }
-  decreases count
-
-  spec terms = range_list(0, count)
-  claim terms.sum(whole) == terms.sum(part) + terms.sum(rest)
-
-  if count > 0 { sums_add_up(count - 1, whole, part, rest) }
-}
-
-// Two sums that agree in all their other terms differ by just as much as the one that's left.
-proof fn one_term_differs(count: Size, at: Int, first: fn(Int) -> Int, second: fn(Int) -> Int) {
-  require every other in 0..count { other == at or first(other) == second(other) }
-  decreases count
-
-  spec terms = range_list(0, count)
-  claim terms.sum(first) - terms.sum(second)
-    == if 0 <= at < count { first(at) - second(at) } else { 0 }
-
-  if count > 0 { one_term_differs(count - 1, at, first, second) }
-}
-
 proof fn leeway_gains_row(before: Comparison, after: Comparison, puzzle: Puzzle, line: Size) {
   require after.is_without(before, puzzle, line) and line < puzzle.height()
   claim after.total_leeway(puzzle) == before.total_leeway(puzzle) + before.room(puzzle, line)
@@ -183,8 +155,8 @@ proof fn leeway_gains_row(before: Comparison, after: Comparison, puzzle: Puzzle,
     }
   }
 
-  one_term_differs(
-    puzzle.height(),
+  sum_differs_at(
+    range_list(0, puzzle.height()),
     line,
     row => after.row_leeway(puzzle, row),
     row => before.row_leeway(puzzle, row),
@@ -199,8 +171,8 @@ proof fn leeway_gains_column(before: Comparison, after: Comparison, puzzle: Puzz
     after.row_leeway(puzzle, row)
       == before.row_leeway(puzzle, row) + before.room_at(puzzle, line, row)
   } by {
-    one_term_differs(
-      puzzle.width(),
+    sum_differs_at(
+      range_list(0, puzzle.width()),
       line - puzzle.height(),
       column => after.leeway(puzzle, row, column),
       column => before.leeway(puzzle, row, column),
@@ -376,7 +348,12 @@ pub proof fn overfull_column_has_gap(comparison: Comparison, puzzle: Puzzle, col
   prove every row in rows {
     comparison.row_leeway(puzzle, row) == -low_in(puzzle.bounds, row, column)
   } by {
-    one_term_differs(puzzle.width(), column, at => comparison.leeway(puzzle, row, at), _ => 0)
+    sum_differs_at(
+      range_list(0, puzzle.width()),
+      column,
+      at => comparison.leeway(puzzle, row, at),
+      _ => 0,
+    )
   }
 
   sum_same(
@@ -384,7 +361,12 @@ pub proof fn overfull_column_has_gap(comparison: Comparison, puzzle: Puzzle, col
     row => comparison.row_leeway(puzzle, row),
     row => -low_in(puzzle.bounds, row, column),
   )
-  one_term_differs(puzzle.width(), column, at => comparison.column_end(puzzle, at), _ => 0)
+  sum_differs_at(
+    range_list(0, puzzle.width()),
+    column,
+    at => comparison.column_end(puzzle, at),
+    _ => 0,
+  )
   sum_bounds(rows, row => comparison.row_end(puzzle, row), 0, 0)
 }
 
@@ -413,16 +395,8 @@ proof fn lines_leave_a_grand_total(comparison: Comparison, puzzle: Puzzle) {
   }
 
   if comparison.larger is :lines {
-    sum_of_ints_is_limited(puzzle.height(), row => comparison.row_gap(puzzle, row))
+    sum_is_at_most(puzzle.height(), row => comparison.row_gap(puzzle, row), largest)
   }
-}
-
-proof fn sum_of_ints_is_limited(count: Size, term: fn(Int) -> Int) {
-  require every at in 0..count { term(at) <= largest }
-  decreases count
-  claim range_list(0, count).sum(term) <= count * largest
-
-  if count > 0 { sum_of_ints_is_limited(count - 1, term) }
 }
 
 // If a grid that takes any grand total can't be filled, then some rows conflict with some columns.

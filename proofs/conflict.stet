@@ -26,30 +26,6 @@ spec fn lists_lines(indexes: [Size], comparison: Comparison, first: Int, count: 
     and every index in 0..count { indexes.has(index) == comparison.has(first + index) }
 }
 
-// A sum over some indexes equals a sum over all of them, in which the others count as 0.
-proof fn sum_over_listed(
-  indexes: [Size],
-  count: Size,
-  term: fn(Int) -> Int,
-  padded: fn(Int) -> Int,
-) {
-  require is_increasing(indexes), every index in indexes { index < count }
-  require every index in 0..count {
-    padded(index) == if indexes.has(index) { term(index) } else { 0 }
-  }
-
-  decreases count
-  claim indexes.sum(index => term(index)) == range_list(0, count).sum(padded)
-
-  if count > 0 {
-    if indexes.last() == count - 1 {
-      sum_over_listed(indexes[..indexes.size - 1], count - 1, term, padded)
-    } else {
-      sum_over_listed(indexes, count - 1, term, padded)
-    }
-  }
-}
-
 proof fn totals_are_exact(conflict: Conflict, comparison: Comparison, puzzle: Puzzle) {
   require conflict.is_made_from(comparison, puzzle)
   require if comparison.larger is :lines { puzzle.grand_clue.has_upper_end() }

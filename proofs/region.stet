@@ -100,11 +100,6 @@ pub spec fn Region.shortfall(self, grid: Grid, table: Cells, line: Int) -> Int {
   }
 }
 
-pub proof fn sum_has_term(count: Int, at: Int, term: fn(Int) -> Int) {
-  require every i in 0..count { term(i) >= 0 }
-  claim range_list(0, count).sum(term) >= if 0 <= at < count { term(at) } else { 0 }
-}
-
 // If every cell adds all that it can, and the region's lines still fall short, they always will.
 pub proof fn stuck_is_overfull(region: Region, grid: Grid, table: Cells, short_line: Int) {
   require region.fits(grid) and grid.allows(table)
@@ -173,19 +168,25 @@ pub proof fn last_cell_makes_up(
       region.row_share(grid, second, r) + (if r == row { 1 } else { 0 })
         <= region.row_share(grid, first, r)
     } by {
-      sum_is_less(
+      sums_compare(
         grid.width(),
-        if r == row { column } else { -1 },
         c => region.share(grid, second, r, c),
+        column,
+        if r == row { 1 } else { 0 },
         c => region.share(grid, first, r, c),
+        column,
+        0,
       )
     }
 
-    sum_is_less(
+    sums_compare(
       grid.height(),
-      row,
       r => region.row_share(grid, second, r),
+      row,
+      1,
       r => region.row_share(grid, first, r),
+      row,
+      0,
     )
     shares_cancel(region, grid, first)
     shares_cancel(region, grid, second)
@@ -310,37 +311,4 @@ pub proof fn stopped_cell_is_widest(
   } by {
     last_cell_makes_up_for(region, grid, tight, other, (row, column), (r, c))
   }
-}
-
-// Compares two sums term by term, when one term of each has something added to it.
-proof fn sums_compare(
-  count: Size,
-  small: fn(Int) -> Int,
-  small_at: Int,
-  small_extra: Int,
-  large: fn(Int) -> Int,
-  large_at: Int,
-  large_extra: Int,
-) {
-  require every i in 0..count {
-    small(i) + (if i == small_at { small_extra } else { 0 })
-      <= large(i) + if i == large_at { large_extra } else { 0 }
-  }
-
-  decreases count
-  claim range_list(0, count).sum(small) + (if 0 <= small_at < count { small_extra } else { 0 })
-    <= range_list(0, count).sum(large) + if 0 <= large_at < count { large_extra } else { 0 }
-
-  if count > 0 {
-    sums_compare(count - 1, small, small_at, small_extra, large, large_at, large_extra)
-  }
-}
-
-proof fn sum_is_less(count: Int, at: Int, small: fn(Int) -> Int, large: fn(Int) -> Int) {
-  require every i in 0..count {
-    small(i) + (if i == at { 1 } else { 0 }) <= large(i)
-  }
-
-  claim range_list(0, count).sum(small) + (if 0 <= at < count { 1 } else { 0 })
-    <= range_list(0, count).sum(large)
 }
