@@ -52,7 +52,11 @@ pub fn Grid.width(self) -> Size { @column_count }
 pub fn Grid.line_count(self) -> Size { @height() + @width() }
 
 // A row's line has the row's own number, but a column's doesn't.
-pub fn Grid.column_line(self, column: Size) -> Size { @height() + column }
+pub fn Grid.column_line(self, column: Size) -> Size {
+  proved require column < @width()
+
+  @height() + column
+}
 
 pub fn Grid.length_of(self, line: Size) -> Size {
   if line < @height() { @width() } else { @height() }
@@ -69,8 +73,9 @@ pub spec fn do_cross(grid: Grid, a: Int, b: Int) -> Bool {
   0 <= a < height <= b < grid.line_count() or 0 <= b < height <= a < grid.line_count()
 }
 
-// Returns the row and the column of the cell where two lines cross.
-pub fn Grid.crossing(self, a: Size, b: Size) -> (Size, Size) {
+// Returns the row and the column of the cell where two lines cross. They aren't Sizes, since that
+// would add a guard to the searches' inner loops.
+pub fn Grid.crossing(self, a: Size, b: Size) -> (Int, Int) {
   proved require do_cross(self, a, b)
 
   if a < @height() { (a, b - @height()) } else { (b, a - @height()) }
