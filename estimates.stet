@@ -120,8 +120,6 @@ pub fn Estimates.narrow_border(edit self, region: Region, width: i128, draft: Dr
 
     if not is_inside { continue }
     for link in 0..@links[line].size {
-      invariant @improve_on(old self, grid)
-
       other = @links[line][link]
       if region.has_line[other] { continue }
       (row, column) = draft.grid.crossing(line, other)

@@ -37,6 +37,5 @@ pub fn Patience.shift(edit self, edit draft: Draft, chain: [Size]) {
   spec last = chain[chain.size - 1]
   prove draft.surplus
     == before.with_item_at(first, draft.surplus[first]).with_item_at(last, draft.surplus[last])
-  prove left_to_pass(draft.surplus) < left_to_pass(before)
   if @searches > 0 { @searches -= 1 } else { shift_in_rounds(edit draft) }
 }

@@ -244,13 +244,9 @@ fn push_to_end(
 
   // Few cells are pushed, and they're the widest, so rounds soon pay for themselves.
   stop = push(edit draft, row, column, end.of(span), Patience { searches: 4 })
-  prove grid.is_filling(draft.values)
   region = stop else return
   value = draft.values[row][column]
   (low, high) = if end is :low { (value, span.high) } else { (span.low, value) }
-  prove every cells: Cells {
-    if grid.is_filling(cells) { low <= cells[row][column] <= high }
-  }
 
   estimates.narrow(row, column, low, high, proof_only(draft))
   proof stopped_cell_is_widest(

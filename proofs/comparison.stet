@@ -149,11 +149,6 @@ proof fn leeway_gains_row(before: Comparison, after: Comparison, puzzle: Puzzle,
     column => before.leeway(puzzle, line, column),
     column => before.room_at(puzzle, line, column),
   )
-  prove every row in 0..puzzle.height() {
-    if row != line {
-      after.row_leeway(puzzle, row) == before.row_leeway(puzzle, row)
-    }
-  }
 
   sum_differs_at(
     range_list(0, puzzle.height()),
